@@ -1,0 +1,1 @@
+// Works out what a story's freely typed tags imply.
