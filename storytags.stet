@@ -1,1 +1,3 @@
 // Works out what a story's freely typed tags imply.
+
+import ./vocabulary

@@ -1,0 +1,34 @@
+// What volunteers write, and what can be wrong with it.
+
+// One decision by a volunteer. Rules can come in any order, and can be repeated.
+pub type Rule =
+  // Declares a standard tag, in the spelling that answers will use.
+  | tag(Text)
+  // `name` is another way to write the standard tag `tag`.
+  | synonym(name: Text, tag: Text)
+
+// A mistake in the rules. `rule` is a position in the list that was compiled, counting from 0.
+pub type Problem =
+  // The rule has a name with nothing visible in it.
+  | blank(rule: Size)
+  // The rule needs a standard tag, and no rule declares `name` as one.
+  | not_standard(rule: Size, name: Text)
+  // Another rule gives `name` a different spelling or sense.
+  | clash(rule: Size, name: Text)
+
+Problem is Shown {
+  fn text(self) -> Text {
+    match self {
+      :blank(rule) => "rule {rule} has a blank name"
+      :not_standard(rule, name) => "rule {rule}: \"{name}\" isn't a standard tag"
+      :clash(rule, name) => "rule {rule}: another rule says something else about \"{name}\""
+    }
+  }
+}
+
+// The rules weren't compiled, because of these problems.
+pub data BadRules { problems: List<Problem> }
+
+BadRules is Shown {
+  fn text(self) -> Text { @problems.map(problem => "{problem}").join("\n") }
+}

@@ -1,0 +1,64 @@
+// Checks volunteers' rules, and arranges them for looking up.
+
+import ./rules { BadRules, Problem, Rule }
+import ./wording { key_of }
+
+// What a name stands for. Here and everywhere else, a standard tag is in its declared spelling.
+pub type Sense = standard(Text) | synonym(Text) | unknown
+
+// Compiled rules. They never change, so any number of threads can share them.
+pub type Vocabulary {
+  senses: Map<Text, Sense> = Map(),  // By each name's key.
+}
+
+// Compiles the rules, or fails with all of their problems. Leaving a bad rule out could show
+// readers what they had excluded, so it's all or nothing.
+export fn Vocabulary.compile(rules: [Rule]) -> Vocabulary fails BadRules {
+  var vocabulary = Vocabulary {}, problems = List<Problem>()
+
+  // Tags are declared first, since a rule may come before a tag that it mentions.
+  for at, rule in rules {
+    vocabulary.declare(at, rule) catch problem { problems.push(problem) }
+  }
+
+  for at, rule in rules {
+    vocabulary.relate(at, rule) catch problem { problems.push(problem) }
+  }
+
+  if not problems.is_empty() { fail BadRules { problems } }
+
+  vocabulary
+}
+
+pub fn Vocabulary.sense_of(self, name: Str) -> Sense { @senses.get(key_of(name)) else :unknown }
+
+fn Vocabulary.declare(edit self, at: Size, rule: Rule) fails Problem {
+  :tag(tag) = rule else return
+  if @sense_to_define(at, tag, :standard(tag)) != :standard(tag) { fail :clash(at, tag) }
+}
+
+fn Vocabulary.relate(edit self, at: Size, rule: Rule) fails Problem {
+  match rule {
+    :tag(_) => {}
+    :synonym(name, tag) => @add_synonym(at, name, @standard_tag(at, tag))
+  }
+}
+
+fn Vocabulary.add_synonym(edit self, at: Size, name: Str, tag: Text) fails Problem {
+  // A name that only differs from its tag in case, say, already means it.
+  sense = @sense_to_define(at, name, :synonym(tag))
+  if sense != :synonym(tag) and sense != :standard(tag) { fail :clash(at, name) }
+}
+
+// Returns the sense that `name` has, after giving it `if_new` if it had none.
+fn Vocabulary.sense_to_define(edit self, at: Size, name: Str, take if_new: Sense) -> edit Sense
+    fails Problem {
+  key = key_of(name)
+  if key.is_empty() { fail :blank(at) }
+  @senses.get_or_insert(key, if_new)
+}
+
+fn Vocabulary.standard_tag(self, at: Size, name: Str) -> Text fails Problem {
+  :standard(tag) = @sense_of(name) else fail :not_standard(at, name)
+  tag
+}
