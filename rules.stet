@@ -6,6 +6,8 @@ pub type Rule =
   | tag(Text)
   // `name` is another way to write the standard tag `tag`.
   | synonym(name: Text, tag: Text)
+  // Any story with the standard tag `tag` also has the standard tag `broader`.
+  | broader(tag: Text, broader: Text)
 
 // A mistake in the rules. `rule` is a position in the list that was compiled, counting from 0.
 pub type Problem =
@@ -15,6 +17,8 @@ pub type Problem =
   | not_standard(rule: Size, name: Text)
   // Another rule gives `name` a different spelling or sense.
   | clash(rule: Size, name: Text)
+  // Each of these tags implies all the others, so some rule is the wrong way round.
+  | cycle(tags: List<Text>)
 
 Problem is Shown {
   fn text(self) -> Text {
@@ -22,6 +26,7 @@ Problem is Shown {
       :blank(rule) => "rule {rule} has a blank name"
       :not_standard(rule, name) => "rule {rule}: \"{name}\" isn't a standard tag"
       :clash(rule, name) => "rule {rule}: another rule says something else about \"{name}\""
+      :cycle(tags) => "these tags imply each other: {tags.join(", ")}"
     }
   }
 }

@@ -1,14 +1,26 @@
 // Checks volunteers' rules, and arranges them for looking up.
 
+import graph
 import ./rules { BadRules, Problem, Rule }
 import ./wording { key_of }
 
 // What a name stands for. Here and everywhere else, a standard tag is in its declared spelling.
 pub type Sense = standard(Text) | synonym(Text) | unknown
 
+// Why one step of a chain leads where it does.
+pub type Link =
+  // It's the standard tag itself, give or take case and spacing.
+  | spelling
+  | synonym
+  | broader
+
+// One standard tag that another implies directly.
+pub data Edge { link: Link, to: Text }
+
 // Compiled rules. They never change, so any number of threads can share them.
 pub type Vocabulary {
-  senses: Map<Text, Sense> = Map(),  // By each name's key.
+  senses: Map<Text, Sense> = Map(),      // By each name's key.
+  edges: Map<Text, List<Edge>> = Map(),  // By the tag that they leave.
 }
 
 // Compiles the rules, or fails with all of their problems. Leaving a bad rule out could show
@@ -25,12 +37,24 @@ export fn Vocabulary.compile(rules: [Rule]) -> Vocabulary fails BadRules {
     vocabulary.relate(at, rule) catch problem { problems.push(problem) }
   }
 
+  for tags in vocabulary.cycles() { problems.push(:cycle(tags)) }
   if not problems.is_empty() { fail BadRules { problems } }
+
+  // Sorting keeps the order of the rules from choosing between two chains.
+  for _, edit edges in vocabulary.edges {
+    edges.sort_by(edge => (edge.to[..], edge.link is :broader))
+    edges.dedup()
+  }
 
   vocabulary
 }
 
 pub fn Vocabulary.sense_of(self, name: Str) -> Sense { @senses.get(key_of(name)) else :unknown }
+
+pub fn Vocabulary.edges_from(self, tag: Str) -> [Edge] {
+  edges = @edges.get(tag) else return []
+  edges
+}
 
 fn Vocabulary.declare(edit self, at: Size, rule: Rule) fails Problem {
   :tag(tag) = rule else return
@@ -41,6 +65,11 @@ fn Vocabulary.relate(edit self, at: Size, rule: Rule) fails Problem {
   match rule {
     :tag(_) => {}
     :synonym(name, tag) => @add_synonym(at, name, @standard_tag(at, tag))
+    :broader(tag, broader) => {
+      from = @standard_tag(at, tag)
+      edge = Edge { link: :broader, to: @standard_tag(at, broader) }
+      @edges.get_or_insert(from, []).push(edge)
+    }
   }
 }
 
@@ -61,4 +90,16 @@ fn Vocabulary.sense_to_define(edit self, at: Size, name: Str, take if_new: Sense
 fn Vocabulary.standard_tag(self, at: Size, name: Str) -> Text fails Problem {
   :standard(tag) = @sense_of(name) else fail :not_standard(at, name)
   tag
+}
+
+// Returns each group of tags that imply one another.
+fn Vocabulary.cycles(self) -> List<List<Text>> {
+  // A tag that no edge leaves can't be on a cycle.
+  successors = @edges.map((_, edges) => edges.filter_map(edge => @edges.position(edge.to)))
+  graph.Graph.of_lists(successors)
+    .strongly_connected_components()
+    .to_lists()
+    .filter(members => members.size > 1)
+    .map(members => members.map(at => copy @edges.key_at(at)).sorted())
+    .sorted()
 }

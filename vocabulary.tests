@@ -37,3 +37,33 @@ test "every problem is reported, with its rule" {
       :blank(8),
     ]
 }
+
+test "both ends of a broader rule have to be standard tags" {
+  expect problems_of([:tag("Angst"), :broader("Angst", "Mood"), :broader("Woe", "Angst")])
+    == [:not_standard(1, "Mood"), :not_standard(2, "Woe")]
+}
+
+test "a cycle is refused, and names just its own tags" {
+  tags: List<Rule> = [:tag("A"), :tag("B"), :tag("C"), :tag("D"), :tag("E")]
+  line: List<Rule> = [
+    :broader("D", "C"),
+    :broader("C", "B"),
+    :broader("B", "A"),
+    :broader("A", "E"),
+  ]
+  expect problems_of(tags + line) == []
+  expect problems_of(tags + line + [:broader("A", "C")]) == [:cycle(["A", "B", "C"])]
+}
+
+test "a refusal reads as one line for each problem" {
+  bad = BadRules {
+    problems: [:blank(0), :not_standard(1, "Woe"), :clash(2, "Feels"), :cycle(["A", "B"])],
+  }
+
+  expect "{bad}".lines() == [
+    "rule 0 has a blank name",
+    `rule 1: "Woe" isn't a standard tag`,
+    `rule 2: another rule says something else about "Feels"`,
+    "these tags imply each other: A, B",
+  ]
+}
