@@ -8,6 +8,9 @@ pub type Rule =
   | synonym(name: Text, tag: Text)
   // Any story with the standard tag `tag` also has the standard tag `broader`.
   | broader(tag: Text, broader: Text)
+  // `name` is ambiguous, and can mean the standard tag `tag` in a story that has the standard tag
+  // `world`. Write one of these for each of its meanings.
+  | meaning(name: Text, world: Text, tag: Text)
 
 // A mistake in the rules. `rule` is a position in the list that was compiled, counting from 0.
 pub type Problem =

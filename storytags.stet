@@ -1,8 +1,13 @@
 // Works out what a story's freely typed tags imply.
 
 import ./chains { Chains, Implied, follow }
-import ./mentions { mentions_in }
-import ./vocabulary { Vocabulary }
+import ./meanings { fitting, remaining, settled }
+import ./mentions { Mention, mentions_in }
+import ./vocabulary { Meaning, Vocabulary }
+
+// A name that the story's other tags don't settle, and the standard tags that it could mean.
+// `wording` is the whole tag that it's in, as the author typed it.
+pub data Ambiguous { wording: Text, name: Text, meanings: List<Text> }
 
 // A name that no rule mentions. `wording` is the whole tag that it's in, as the author typed it.
 pub data Unknown { wording: Text, name: Text }
@@ -11,6 +16,9 @@ pub data Unknown { wording: Text, name: Text }
 pub data Resolution {
   // The standard tags that the story certainly has, sorted.
   implied: List<Implied>,
+  // The further ones that it might have, depending on what its ambiguous names mean, sorted.
+  possible: List<Text>,
+  ambiguous: List<Ambiguous>,
   unknown: List<Unknown>,
 }
 
@@ -19,12 +27,39 @@ export fn resolve(vocabulary: Vocabulary, tags: [Text]) -> Resolution {
   var wordings = tags.sorted()
   wordings.dedup()
   mentions = wordings.flat_map(wording => mentions_in(vocabulary, wording))
-  var certain = Chains()
-  follow(vocabulary, mentions.flat_map(mention => mention.starts()), edit certain)
+  suggested = spread(vocabulary, mentions, (meanings, found) => fitting(meanings, found))
+  certain = spread(vocabulary, mentions, (meanings, found) => settled(meanings, found, suggested))
+  possible = spread(vocabulary, mentions, (meanings, _) => remaining(meanings, certain, suggested))
   Resolution {
     implied: certain.map((tag, chain) => Implied { tag, chain }).sorted_by(each => each.tag[..]),
+    possible: possible.keys().filter(tag => not certain.has(tag)).sorted(),
+    ambiguous: mentions.filter_map(mention => as_ambiguous(mention, certain, suggested)),
     unknown: mentions
       .filter(mention => mention.sense is :unknown)
       .map(mention => Unknown { wording: mention.wording, name: mention.name }),
   }
+}
+
+// Returns all that the names imply, when `choose` picks an ambiguous one's meanings from the tags
+// that have been found so far. Each round asks about every name before it adds any tag, so no name
+// gains by coming first.
+fn spread(
+  vocabulary: Vocabulary,
+  mentions: [Mention],
+  choose: fn([Meaning], Chains) -> List<Meaning>,
+) -> Chains {
+  var found = Chains()
+  loop {
+    starts = mentions.flat_map(mention => mention.starts(meanings => choose(meanings, found)))
+    if starts.all(start => found.has(start.tag)) { return found }
+    follow(vocabulary, starts, edit found)
+  }
+}
+
+fn as_ambiguous(mention: Mention, certain: Chains, suggested: Chains) -> Ambiguous? {
+  :ambiguous(all) = mention.sense else return none
+  if not settled(all, certain, suggested).is_empty() { return none }
+  var meanings = remaining(all, certain, suggested).map(meaning => meaning.tag)
+  meanings.dedup()
+  Ambiguous { wording: mention.wording, name: mention.name, meanings }
 }

@@ -6,6 +6,33 @@ fn archive() -> Vocabulary {
     :tag("Major Character Death"),
     :synonym("MCD", "Major Character Death"),
     :broader("Major Character Death", "Death"),
+
+    :tag("Batman"),
+    :tag("Stranger Things"),
+    :tag("Teen Titans"),
+    :tag("Marvel"),
+    :tag("Dick Grayson"),
+    :tag("Robin Buckley"),
+    :tag("Steve Harrington"),
+    :tag("Steve Rogers"),
+    :tag("Nancy Wheeler"),
+    :tag("Starfire"),
+    :tag("Raven (Titans)"),
+    :tag("Mystique"),
+    :broader("Robin Buckley", "Stranger Things"),
+    :broader("Nancy Wheeler", "Stranger Things"),
+    :broader("Steve Harrington", "Stranger Things"),
+    :broader("Starfire", "Teen Titans"),
+    :broader("Mystique", "Marvel"),
+    :meaning("Robin", "Batman", "Dick Grayson"),
+    :meaning("Robin", "Teen Titans", "Dick Grayson"),
+    :meaning("Robin", "Stranger Things", "Robin Buckley"),
+    :meaning("Steve", "Stranger Things", "Steve Harrington"),
+    :meaning("Steve", "Marvel", "Steve Rogers"),
+    :meaning("Kory", "Batman", "Starfire"),
+    :meaning("Raven", "Teen Titans", "Raven (Titans)"),
+    :meaning("Raven", "Marvel", "Mystique"),
+    :meaning("Nance", "Marvel", "Nancy Wheeler"),
   ])
 }
 
@@ -40,4 +67,52 @@ test "an unknown tag comes back as it was typed, once" {
 
 test "order doesn't choose between two equally good chains" {
   expect resolve(archive(), ["MCD", "mcd"]) == resolve(archive(), ["mcd", "MCD"])
+}
+
+fn still_ambiguous(tags: [Text]) -> List<Text> {
+  resolve(archive(), tags).ambiguous.map(each => "{each.name}: {each.meanings.join(", ")}")
+}
+
+test "a name is resolved by its world, even one that's only implied" {
+  expect implied(["robin", "Nancy Wheeler"])
+    == ["Nancy Wheeler", "Robin Buckley", "Stranger Things"]
+  expect still_ambiguous(["robin", "Nancy Wheeler"]) == []
+  expect chain_to("Dick Grayson", ["robin", "Batman"])
+    == [Step { from: "robin", link: :meaning("Batman"), to: "Dick Grayson" }]
+}
+
+test "two worlds that agree leave one meaning" {
+  expect implied(["Robin", "Batman", "Teen Titans"]).has("Dick Grayson")
+}
+
+test "a name with no world implies nothing, and could mean anything" {
+  resolution = resolve(archive(), ["ROBIN"])
+  expect resolution.implied == []
+  expect resolution.possible == ["Dick Grayson", "Robin Buckley", "Stranger Things"]
+  expect resolution.ambiguous
+    == [Ambiguous { wording: "ROBIN", name: "ROBIN", meanings: ["Dick Grayson", "Robin Buckley"] }]
+}
+
+// Even a name with only one known meaning needs its world.
+expect still_ambiguous(["Kory"]) == ["Kory: Starfire"]
+
+// Names don't settle each other just because they could be in the same world.
+expect implied(["Robin", "Steve"]) == []
+
+test "a crossover leaves the name ambiguous" {
+  tags: List<Text> = ["Robin", "Batman", "Stranger Things"]
+  expect implied(tags) == ["Batman", "Stranger Things"]
+  expect still_ambiguous(tags) == ["Robin: Dick Grayson, Robin Buckley"]
+  expect resolve(archive(), tags).possible == ["Dick Grayson", "Robin Buckley"]
+}
+
+test "a resolved name can bring in the world that resolves another" {
+  expect implied(["Raven", "Kory", "Batman"])
+    == ["Batman", "Raven (Titans)", "Starfire", "Teen Titans"]
+}
+
+test "a resolved name can bring in the world of a rival meaning" {
+  expect implied(["Steve", "Marvel"]).has("Steve Rogers")
+  expect still_ambiguous(["Steve", "Marvel", "Nance"]) == ["Steve: Steve Harrington, Steve Rogers"]
+  expect implied(["Steve", "Marvel", "Nance"]) == ["Marvel", "Nancy Wheeler", "Stranger Things"]
 }

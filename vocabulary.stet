@@ -4,14 +4,18 @@ import graph
 import ./rules { BadRules, Problem, Rule }
 import ./wording { key_of }
 
+pub data Meaning { tag: Text, world: Text }
+
 // What a name stands for. Here and everywhere else, a standard tag is in its declared spelling.
-pub type Sense = standard(Text) | synonym(Text) | unknown
+pub type Sense = standard(Text) | synonym(Text) | ambiguous(List<Meaning>) | unknown
 
 // Why one step of a chain leads where it does.
 pub type Link =
   // It's the standard tag itself, give or take case and spacing.
   | spelling
   | synonym
+  // It's what an ambiguous name means in this world, which the story is in.
+  | meaning(world: Text)
   | broader
 
 // One standard tag that another implies directly.
@@ -40,12 +44,7 @@ export fn Vocabulary.compile(rules: [Rule]) -> Vocabulary fails BadRules {
   for tags in vocabulary.cycles() { problems.push(:cycle(tags)) }
   if not problems.is_empty() { fail BadRules { problems } }
 
-  // Sorting keeps the order of the rules from choosing between two chains.
-  for _, edit edges in vocabulary.edges {
-    edges.sort_by(edge => (edge.to[..], edge.link is :broader))
-    edges.dedup()
-  }
-
+  vocabulary.sort()
   vocabulary
 }
 
@@ -65,6 +64,10 @@ fn Vocabulary.relate(edit self, at: Size, rule: Rule) fails Problem {
   match rule {
     :tag(_) => {}
     :synonym(name, tag) => @add_synonym(at, name, @standard_tag(at, tag))
+    :meaning(name, world, tag) => {
+      meaning = Meaning { tag: @standard_tag(at, tag), world: @standard_tag(at, world) }
+      @add_meaning(at, name, meaning)
+    }
     :broader(tag, broader) => {
       from = @standard_tag(at, tag)
       edge = Edge { link: :broader, to: @standard_tag(at, broader) }
@@ -79,6 +82,11 @@ fn Vocabulary.add_synonym(edit self, at: Size, name: Str, tag: Text) fails Probl
   if sense != :synonym(tag) and sense != :standard(tag) { fail :clash(at, name) }
 }
 
+fn Vocabulary.add_meaning(edit self, at: Size, name: Str, take meaning: Meaning) fails Problem {
+  edit sense = @sense_to_define(at, name, :ambiguous([]))
+  if edit sense is :ambiguous(meanings) { meanings.push(meaning) } else { fail :clash(at, name) }
+}
+
 // Returns the sense that `name` has, after giving it `if_new` if it had none.
 fn Vocabulary.sense_to_define(edit self, at: Size, name: Str, take if_new: Sense) -> edit Sense
     fails Problem {
@@ -90,6 +98,21 @@ fn Vocabulary.sense_to_define(edit self, at: Size, name: Str, take if_new: Sense
 fn Vocabulary.standard_tag(self, at: Size, name: Str) -> Text fails Problem {
   :standard(tag) = @sense_of(name) else fail :not_standard(at, name)
   tag
+}
+
+// Keeps the order of the rules from showing in any answer.
+fn Vocabulary.sort(edit self) {
+  for _, edit edges in @edges {
+    edges.sort_by(edge => (edge.to[..], edge.link is :broader))
+    edges.dedup()
+  }
+
+  for _, edit sense in @senses {
+    if edit sense is :ambiguous(meanings) {
+      meanings.sort_by(meaning => (meaning.tag[..], meaning.world[..]))
+      meanings.dedup()
+    }
+  }
 }
 
 // Returns each group of tags that imply one another.

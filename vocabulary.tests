@@ -67,3 +67,12 @@ test "a refusal reads as one line for each problem" {
     "these tags imply each other: A, B",
   ]
 }
+
+test "an ambiguous name can't also be a standard tag or a synonym" {
+  rules: List<Rule> = [:tag("Batman"), :tag("Dick"), :meaning("Robin", "Batman", "Dick")]
+  expect problems_of(rules) == []
+  expect problems_of(rules + [:tag("robin")]) == [:clash(2, "Robin")]
+  expect problems_of(rules + [:synonym("robin", "Dick")]) == [:clash(3, "robin")]
+  expect problems_of(rules + [:meaning("Robin", "Sherwood", "Dick")])
+    == [:not_standard(3, "Sherwood")]
+}
