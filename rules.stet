@@ -1,5 +1,8 @@
 // What volunteers write, and what can be wrong with it.
 
+// Writers join a romantic pairing's names with "/", and a platonic one's with "&".
+pub type Bond = romantic | platonic
+
 // One decision by a volunteer. Rules can come in any order, and can be repeated.
 pub type Rule =
   // Declares a standard tag, in the spelling that answers will use.
@@ -8,6 +11,8 @@ pub type Rule =
   | synonym(name: Text, tag: Text)
   // Any story with the standard tag `tag` also has the standard tag `broader`.
   | broader(tag: Text, broader: Text)
+  // The standard tag `tag` pairs the standard tags `members`, and implies each of them.
+  | pairing(tag: Text, bond: Bond, members: List<Text>)
   // `name` is ambiguous, and can mean the standard tag `tag` in a story that has the standard tag
   // `world`. Write one of these for each of its meanings.
   | meaning(name: Text, world: Text, tag: Text)
@@ -18,8 +23,11 @@ pub type Problem =
   | blank(rule: Size)
   // The rule needs a standard tag, and no rule declares `name` as one.
   | not_standard(rule: Size, name: Text)
-  // Another rule gives `name` a different spelling or sense.
+  // Another rule gives `name` a different spelling, sense or members, or gives its members to
+  // another pairing.
   | clash(rule: Size, name: Text)
+  // The pairing lists fewer than two members.
+  | too_few_members(rule: Size)
   // Each of these tags implies all the others, so some rule is the wrong way round.
   | cycle(tags: List<Text>)
 
@@ -29,6 +37,7 @@ Problem is Shown {
       :blank(rule) => "rule {rule} has a blank name"
       :not_standard(rule, name) => "rule {rule}: \"{name}\" isn't a standard tag"
       :clash(rule, name) => "rule {rule}: another rule says something else about \"{name}\""
+      :too_few_members(rule) => "rule {rule}: a pairing needs at least two members"
       :cycle(tags) => "these tags imply each other: {tags.join(", ")}"
     }
   }

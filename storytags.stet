@@ -1,6 +1,7 @@
 // Works out what a story's freely typed tags imply.
 
 import ./chains { Chains, Implied, follow }
+import ./lists { in_order }
 import ./meanings { fitting, remaining, settled }
 import ./mentions { Mention, mentions_in }
 import ./vocabulary { Meaning, Vocabulary }
@@ -24,9 +25,7 @@ pub data Resolution {
 
 // Works out what a story's tags imply. Their order and any repeats make no difference.
 export fn resolve(vocabulary: Vocabulary, tags: [Text]) -> Resolution {
-  var wordings = tags.sorted()
-  wordings.dedup()
-  mentions = wordings.flat_map(wording => mentions_in(vocabulary, wording))
+  mentions = in_order(tags).flat_map(wording => mentions_in(vocabulary, wording))
   suggested = spread(vocabulary, mentions, (meanings, found) => fitting(meanings, found))
   certain = spread(vocabulary, mentions, (meanings, found) => settled(meanings, found, suggested))
   possible = spread(vocabulary, mentions, (meanings, _) => remaining(meanings, certain, suggested))
@@ -59,7 +58,6 @@ fn spread(
 fn as_ambiguous(mention: Mention, certain: Chains, suggested: Chains) -> Ambiguous? {
   :ambiguous(all) = mention.sense else return none
   if not settled(all, certain, suggested).is_empty() { return none }
-  var meanings = remaining(all, certain, suggested).map(meaning => meaning.tag)
-  meanings.dedup()
+  meanings = in_order(remaining(all, certain, suggested).map(meaning => meaning.tag))
   Ambiguous { wording: mention.wording, name: mention.name, meanings }
 }

@@ -33,6 +33,10 @@ fn archive() -> Vocabulary {
     :meaning("Raven", "Teen Titans", "Raven (Titans)"),
     :meaning("Raven", "Marvel", "Mystique"),
     :meaning("Nance", "Marvel", "Nancy Wheeler"),
+
+    :tag("Nancy Wheeler/Robin Buckley"),
+    :pairing("Nancy Wheeler/Robin Buckley", :romantic, ["Nancy Wheeler", "Robin Buckley"]),
+    :synonym("Ronance", "Nancy Wheeler/Robin Buckley"),
   ])
 }
 
@@ -115,4 +119,11 @@ test "a resolved name can bring in the world of a rival meaning" {
   expect implied(["Steve", "Marvel"]).has("Steve Rogers")
   expect still_ambiguous(["Steve", "Marvel", "Nance"]) == ["Steve: Steve Harrington, Steve Rogers"]
   expect implied(["Steve", "Marvel", "Nance"]) == ["Marvel", "Nancy Wheeler", "Stranger Things"]
+}
+
+test "a pairing implies its members, and so their world" {
+  expect implied(["Ronance"])
+    == ["Nancy Wheeler", "Nancy Wheeler/Robin Buckley", "Robin Buckley", "Stranger Things"]
+  expect chain_to("Robin Buckley", ["Ronance"]).map(step => step.link) == [:synonym, :member]
+  expect implied(["Ronance", "Steve"]).has("Steve Harrington")
 }

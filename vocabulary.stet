@@ -1,7 +1,8 @@
 // Checks volunteers' rules, and arranges them for looking up.
 
 import graph
-import ./rules { BadRules, Problem, Rule }
+import ./pairings { Pairings }
+import ./rules { BadRules, Bond, Problem, Rule }
 import ./wording { key_of }
 
 pub data Meaning { tag: Text, world: Text }
@@ -17,6 +18,8 @@ pub type Link =
   // It's what an ambiguous name means in this world, which the story is in.
   | meaning(world: Text)
   | broader
+  // It's one of the members of a standard pairing.
+  | member
 
 // One standard tag that another implies directly.
 pub data Edge { link: Link, to: Text }
@@ -25,6 +28,7 @@ pub data Edge { link: Link, to: Text }
 pub type Vocabulary {
   senses: Map<Text, Sense> = Map(),      // By each name's key.
   edges: Map<Text, List<Edge>> = Map(),  // By the tag that they leave.
+  pub readonly pairings: Pairings = Pairings.new(),
 }
 
 // Compiles the rules, or fails with all of their problems. Leaving a bad rule out could show
@@ -68,10 +72,10 @@ fn Vocabulary.relate(edit self, at: Size, rule: Rule) fails Problem {
       meaning = Meaning { tag: @standard_tag(at, tag), world: @standard_tag(at, world) }
       @add_meaning(at, name, meaning)
     }
-    :broader(tag, broader) => {
-      from = @standard_tag(at, tag)
-      edge = Edge { link: :broader, to: @standard_tag(at, broader) }
-      @edges.get_or_insert(from, []).push(edge)
+    :broader(tag, broader) =>
+      @add_edge(@standard_tag(at, tag), :broader, @standard_tag(at, broader))
+    :pairing(tag, bond, members) => {
+      @add_pairing(at, @standard_tag(at, tag), bond, members.map(name => @standard_tag(at, name)))
     }
   }
 }
@@ -85,6 +89,17 @@ fn Vocabulary.add_synonym(edit self, at: Size, name: Str, tag: Text) fails Probl
 fn Vocabulary.add_meaning(edit self, at: Size, name: Str, take meaning: Meaning) fails Problem {
   edit sense = @sense_to_define(at, name, :ambiguous([]))
   if edit sense is :ambiguous(meanings) { meanings.push(meaning) } else { fail :clash(at, name) }
+}
+
+fn Vocabulary.add_pairing(edit self, at: Size, tag: Text, bond: Bond, members: [Text])
+    fails Problem {
+  if members.size < 2 { fail :too_few_members(at) }
+  if not @pairings.add(tag, bond, members) { fail :clash(at, tag) }
+  for member in members { @add_edge(tag, :member, member) }
+}
+
+fn Vocabulary.add_edge(edit self, from: Text, link: Link, to: Text) {
+  @edges.get_or_insert(from, []).push(Edge { link, to })
 }
 
 // Returns the sense that `name` has, after giving it `if_new` if it had none.

@@ -57,7 +57,13 @@ test "a cycle is refused, and names just its own tags" {
 
 test "a refusal reads as one line for each problem" {
   bad = BadRules {
-    problems: [:blank(0), :not_standard(1, "Woe"), :clash(2, "Feels"), :cycle(["A", "B"])],
+    problems: [
+      :blank(0),
+      :not_standard(1, "Woe"),
+      :clash(2, "Feels"),
+      :cycle(["A", "B"]),
+      :too_few_members(3),
+    ],
   }
 
   expect "{bad}".lines() == [
@@ -65,6 +71,7 @@ test "a refusal reads as one line for each problem" {
     `rule 1: "Woe" isn't a standard tag`,
     `rule 2: another rule says something else about "Feels"`,
     "these tags imply each other: A, B",
+    "rule 3: a pairing needs at least two members",
   ]
 }
 
@@ -75,4 +82,22 @@ test "an ambiguous name can't also be a standard tag or a synonym" {
   expect problems_of(rules + [:synonym("robin", "Dick")]) == [:clash(3, "robin")]
   expect problems_of(rules + [:meaning("Robin", "Sherwood", "Dick")])
     == [:not_standard(3, "Sherwood")]
+}
+
+test "a pairing has one list of members, and they have one pairing of each kind" {
+  rules: List<Rule> = [
+    :tag("A"),
+    :tag("B"),
+    :tag("C"),
+    :tag("AB"),
+    :tag("Other"),
+    :pairing("AB", :romantic, ["A", "B"]),
+  ]
+  expect problems_of(rules + [:pairing("AB", :romantic, ["b", "a"])]) == []
+  expect problems_of(rules + [:pairing("Other", :platonic, ["A", "B"])]) == []
+  expect problems_of(rules + [:pairing("Other", :romantic, ["B", "A"])]) == [:clash(6, "Other")]
+  expect problems_of(rules + [:pairing("AB", :romantic, ["A", "C"])]) == [:clash(6, "AB")]
+  expect problems_of(rules + [:pairing("Other", :romantic, ["A"])]) == [:too_few_members(6)]
+  expect problems_of(rules + [:pairing("Other", :romantic, ["A", "Z"])]) == [:not_standard(6, "Z")]
+  expect problems_of(rules + [:broader("A", "AB")]) == [:cycle(["A", "AB"])]
 }
