@@ -1,26 +1,84 @@
-// Finds the names in a story's tags, and looks each one up.
+// Finds the names and pairings in a story's tags, and looks each one up.
 
 import ./chains { Implied, Step }
+import ./lists { in_order }
+import ./rules { Bond }
 import ./vocabulary { Link, Meaning, Sense, Vocabulary }
+import ./wording { split_at }
 
-// A name in one of the story's tags. `wording` is the whole tag, as it was typed.
-pub data Mention { wording: Text, name: Text, sense: Sense }
+// Some of the author's words, exactly as they were typed.
+pub data Name { text: Text, sense: Sense }
 
+// Names that the author joined with "/" or "&".
+pub data Joined { bond: Bond, names: List<Name> }
+
+// One of the story's tags, or a part of one. `wording` is the whole tag.
+pub data Mention { wording: Text, name: Name, joined: Joined? }
+
+// Returns the whole tag, and then its parts. A tag is split at "&" before "/", so that
+// "A/B & C/D" is two couples.
 pub fn mentions_in(vocabulary: Vocabulary, wording: Str) -> List<Mention> {
-  [Mention { wording, name: wording, sense: vocabulary.sense_of(wording) }]
+  whole = mention_of(vocabulary, wording)
+  parts = whole.parts(vocabulary)
+  smaller_parts = parts.flat_map(part => part.parts(vocabulary))
+  [whole] + parts + smaller_parts
 }
 
-// Returns the standard tags that the name stands for. If it's ambiguous, `choose` says which of its
-// meanings count.
-pub fn Mention.starts(self, choose: fn([Meaning]) -> List<Meaning>) -> List<Implied> {
-  match @sense {
+pub fn mention_of(vocabulary: Vocabulary, wording: Str) -> Mention {
+  name = Name { text: wording, sense: vocabulary.sense_of(wording) }
+  Mention { wording, joined: name.split(vocabulary), name }
+}
+
+fn Mention.parts(self, vocabulary: Vocabulary) -> List<Mention> {
+  joined = @joined else return []
+  joined.names.map(name => Mention { wording: @wording, name, joined: name.split(vocabulary) })
+}
+
+// A name that volunteers know is never split, since "Hurt/Comfort" isn't a couple.
+fn Name.split(self, vocabulary: Vocabulary) -> Joined? {
+  if @sense is not :unknown { return none }
+  for bond in [Bond.platonic, Bond.romantic] {
+    texts = split_at(@text, bond)
+    if texts.size >= 2 {
+      return Joined {
+        bond,
+        names: texts.map(text => Name { text, sense: vocabulary.sense_of(text) }),
+      }
+    }
+  }
+
+  none
+}
+
+// Returns the standard tags that the mention stands for. `choose` says which meanings of an
+// ambiguous name count.
+pub fn Mention.starts(
+  self,
+  vocabulary: Vocabulary,
+  choose: fn([Meaning]) -> List<Meaning>,
+) -> List<Implied> {
+  match @name.sense {
     :standard(tag) => [@start(:spelling, tag)]
     :synonym(tag) => [@start(:synonym, tag)]
     :ambiguous(meanings) => choose(meanings).map(each => @start(:meaning(each.world), each.tag))
+    :unknown => {
+      joined = @joined else return []
+      places = joined.names.map(name => name.tags(choose))
+      vocabulary.pairings.matching(joined.bond, places).map(tag => @start(:pairing, tag))
+    }
+  }
+}
+
+fn Name.tags(self, choose: fn([Meaning]) -> List<Meaning>) -> List<Text> {
+  match @sense {
+    :standard(tag) | :synonym(tag) => [tag]
+    :ambiguous(meanings) => in_order(choose(meanings).map(meaning => meaning.tag))
     :unknown => []
   }
 }
 
 fn Mention.start(self, link: Link, tag: Str) -> Implied {
-  Implied { tag, chain: [Step { from: @name, link, to: tag }] }
+  step = Step { from: @name.text, link, to: tag }
+  if @name.text == @wording { return Implied { tag, chain: [step] } }
+  Implied { tag, chain: [Step { from: @wording, link: :part, to: @name.text }, step] }
 }

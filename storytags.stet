@@ -10,7 +10,8 @@ import ./vocabulary { Meaning, Vocabulary }
 // `wording` is the whole tag that it's in, as the author typed it.
 pub data Ambiguous { wording: Text, name: Text, meanings: List<Text> }
 
-// A name that no rule mentions. `wording` is the whole tag that it's in, as the author typed it.
+// A name that no rule mentions, or a pairing of known names that nobody has declared. `wording` is
+// the whole tag that it's in, as the author typed it.
 pub data Unknown { wording: Text, name: Text }
 
 // What a story's tags come to.
@@ -34,8 +35,8 @@ export fn resolve(vocabulary: Vocabulary, tags: [Text]) -> Resolution {
     possible: possible.keys().filter(tag => not certain.has(tag)).sorted(),
     ambiguous: mentions.filter_map(mention => as_ambiguous(mention, certain, suggested)),
     unknown: mentions
-      .filter(mention => mention.sense is :unknown)
-      .map(mention => Unknown { wording: mention.wording, name: mention.name }),
+      .filter(mention => is_unknown(vocabulary, mention))
+      .map(mention => Unknown { wording: mention.wording, name: mention.name.text }),
   }
 }
 
@@ -49,15 +50,24 @@ fn spread(
 ) -> Chains {
   var found = Chains()
   loop {
-    starts = mentions.flat_map(mention => mention.starts(meanings => choose(meanings, found)))
+    starts =
+      mentions.flat_map(mention => mention.starts(vocabulary, meanings => choose(meanings, found)))
     if starts.all(start => found.has(start.tag)) { return found }
     follow(vocabulary, starts, edit found)
   }
 }
 
 fn as_ambiguous(mention: Mention, certain: Chains, suggested: Chains) -> Ambiguous? {
-  :ambiguous(all) = mention.sense else return none
+  :ambiguous(all) = mention.name.sense else return none
   if not settled(all, certain, suggested).is_empty() { return none }
   meanings = in_order(remaining(all, certain, suggested).map(meaning => meaning.tag))
-  Ambiguous { wording: mention.wording, name: mention.name, meanings }
+  Ambiguous { wording: mention.wording, name: mention.name.text, meanings }
+}
+
+fn is_unknown(vocabulary: Vocabulary, mention: Mention) -> Bool {
+  joined = mention.joined else return mention.name.sense is :unknown
+
+  // If one of its names is unknown, that's what is reported.
+  joined.names.all(name => name.sense is not :unknown)
+    and mention.starts(vocabulary, meanings => meanings).is_empty()
 }

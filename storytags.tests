@@ -37,6 +37,8 @@ fn archive() -> Vocabulary {
     :tag("Nancy Wheeler/Robin Buckley"),
     :pairing("Nancy Wheeler/Robin Buckley", :romantic, ["Nancy Wheeler", "Robin Buckley"]),
     :synonym("Ronance", "Nancy Wheeler/Robin Buckley"),
+    :tag("Hurt/Comfort"),
+    :tag("Hurt"),
   ])
 }
 
@@ -127,3 +129,41 @@ test "a pairing implies its members, and so their world" {
   expect chain_to("Robin Buckley", ["Ronance"]).map(step => step.link) == [:synonym, :member]
   expect implied(["Ronance", "Steve"]).has("Steve Harrington")
 }
+
+test "a typed pairing is found in either order, by any of its members' names" {
+  wording = each("Robin Buckley / nancy wheeler", "Nancy Wheeler/Robin", "Robin/Nancy Wheeler")
+  expect implied([wording]) == implied(["Ronance"])
+  expect chain_to("Nancy Wheeler/Robin Buckley", [wording])
+    == [Step { from: wording, link: :pairing, to: "Nancy Wheeler/Robin Buckley" }]
+}
+
+test "a part's chain begins with the whole tag" {
+  expect chain_to("Dick Grayson", ["robin / OC", "Batman"]) == [
+    Step { from: "robin / OC", link: :part, to: "robin" },
+    Step { from: "robin", link: :meaning("Batman"), to: "Dick Grayson" },
+  ]
+}
+
+test "a pairing with an ambiguous member is only possible" {
+  resolution = resolve(archive(), ["Robin/Nancy Wheeler", "Batman"])
+  expect resolution.possible == ["Dick Grayson", "Nancy Wheeler/Robin Buckley", "Robin Buckley"]
+  expect resolution.ambiguous.map(each => (each.wording, each.name))
+    == [("Robin/Nancy Wheeler", "Robin")]
+  expect resolution.unknown == []
+}
+
+test "friends aren't a couple, and nor are three people" {
+  wording = each("Nancy Wheeler & Robin", "Nancy Wheeler/Robin/Steve")
+  expect not implied([wording]).has("Nancy Wheeler/Robin Buckley")
+  expect implied([wording]).has("Robin Buckley")
+  expect resolve(archive(), [wording]).unknown == [Unknown { wording, name: wording }]
+}
+
+test "a couple is found in a list" {
+  wording = "Robin/Nancy Wheeler & Steve/OC & hurt/comfort"
+  expect implied([wording])
+    == (implied(["Ronance"]) + ["Hurt/Comfort", "Steve Harrington"]).sorted()
+  expect resolve(archive(), [wording]).unknown == [Unknown { wording, name: "OC" }]
+}
+
+expect implied(["hurt / comfort"]) == ["Hurt/Comfort"]

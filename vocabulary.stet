@@ -17,6 +17,11 @@ pub type Link =
   | synonym
   // It's what an ambiguous name means in this world, which the story is in.
   | meaning(world: Text)
+  // It's one of the names that the author joined with "/" or "&". This is the only step that leads
+  // to the author's words and not to a standard tag.
+  | part
+  // It's the standard pairing of the names that the author joined.
+  | pairing
   | broader
   // It's one of the members of a standard pairing.
   | member

@@ -24,3 +24,15 @@ expect key_of("the rapist") != key_of("therapist")
 test "spaces around a wording never matter" (wording: Text) {
   expect key_of("  {wording} ") == key_of(wording)
 }
+
+expect split_at("Harry / Draco", :romantic) == ["Harry", "Draco"]
+expect split_at("Harry/Draco & Ron", :platonic) == ["Harry/Draco", "Ron"]
+expect split_at("魏无羡\u{ff0f}蓝忘机", :romantic) == ["魏无羡", "蓝忘机"]
+expect split_at("/A// /B/", :romantic) == ["A", "B"]
+expect split_at("Saber (Fate/Zero)/Iri", :romantic) == ["Saber (Fate/Zero)", "Iri"]
+expect split_at("sad :(/Angst", :romantic) == ["sad :(", "Angst"]
+expect split_at("happy :)/Fluff", :romantic) == ["happy :)", "Fluff"]
+
+test "each part is a piece of the wording" (wording: Text, bond: Bond) {
+  expect split_at(wording, bond).all(part => wording.contains(part))
+}
