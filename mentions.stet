@@ -4,7 +4,7 @@ import ./chains { Implied, Step }
 import ./lists { in_order }
 import ./rules { Bond }
 import ./vocabulary { Link, Meaning, Sense, Vocabulary }
-import ./wording { split_at }
+import ./wording { key_of, split_at }
 
 // Some of the author's words, exactly as they were typed.
 pub data Name { text: Text, sense: Sense }
@@ -67,6 +67,19 @@ pub fn Mention.starts(
       vocabulary.pairings.matching(joined.bond, places).map(tag => @start(:pairing, tag))
     }
   }
+}
+
+// Returns search terms for the words themselves, so that even a tag that no volunteer has seen can
+// be excluded. Joined names also get one that's the same in any order, and for any synonyms.
+pub fn Mention.wording_terms(self) -> List<Text> {
+  key = key_of(@name.text)
+  if key.is_empty() { return [] }
+  joined = @joined else return [key]
+  names = joined.names.map(name => {
+    if name.sense is :standard(tag) | :synonym(tag) { key_of(tag) } else { key_of(name.text) }
+  })
+
+  [key, names.sorted().join(if joined.bond is :romantic { "/" } else { "&" })]
 }
 
 fn Name.tags(self, choose: fn([Meaning]) -> List<Meaning>) -> List<Text> {

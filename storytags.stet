@@ -3,7 +3,7 @@
 import ./chains { Chains, Implied, follow }
 import ./lists { in_order }
 import ./meanings { fitting, remaining, settled }
-import ./mentions { Mention, mentions_in }
+import ./mentions { Mention, mention_of, mentions_in }
 import ./vocabulary { Meaning, Vocabulary }
 
 // A name that the story's other tags don't settle, and the standard tags that it could mean.
@@ -22,6 +22,17 @@ pub data Resolution {
   possible: List<Text>,
   ambiguous: List<Ambiguous>,
   unknown: List<Unknown>,
+  // What the search index should file the story under. They aren't for showing.
+  terms: List<Text>,
+}
+
+// What it comes to when a reader excludes a tag.
+pub data Exclusion {
+  // The standard tags that the reader could mean. If there are none, only stories with the same
+  // wording are hidden, and the reader should be told so.
+  tags: List<Text>,
+  // Hide each story that's filed under any of these.
+  terms: List<Text>,
 }
 
 // Works out what a story's tags imply. Their order and any repeats make no difference.
@@ -37,7 +48,16 @@ export fn resolve(vocabulary: Vocabulary, tags: [Text]) -> Resolution {
     unknown: mentions
       .filter(mention => is_unknown(vocabulary, mention))
       .map(mention => Unknown { wording: mention.wording, name: mention.name.text }),
+    terms: in_order(possible.keys() + mentions.flat_map(mention => mention.wording_terms())),
   }
+}
+
+// Works out what to hide from a reader who excludes a tag, however they write it. An ambiguous name
+// excludes all of its meanings.
+export fn exclude(vocabulary: Vocabulary, wording: Str) -> Exclusion {
+  mention = mention_of(vocabulary, wording)
+  tags = in_order(mention.starts(vocabulary, meanings => meanings).map(start => start.tag))
+  Exclusion { terms: in_order(tags + mention.wording_terms()), tags }
 }
 
 // Returns all that the names imply, when `choose` picks an ambiguous one's meanings from the tags

@@ -167,3 +167,48 @@ test "a couple is found in a list" {
 }
 
 expect implied(["hurt / comfort"]) == ["Hurt/Comfort"]
+
+fn is_hidden(excluded: Str, tags: [Text]) -> Bool {
+  filed_under = resolve(archive(), tags).terms
+  exclude(archive(), excluded).terms.any(term => filed_under.has(term))
+}
+
+// Excluding a tag excludes its synonyms and what's narrower, but not what's broader.
+expect is_hidden(each("mcd", "Major Character Death", "DEATH"), [
+  each("MCD", "major character death"),
+])
+
+expect not is_hidden("MCD", ["Death"])
+expect not is_hidden("Death", [])
+
+// Excluding a character excludes their pairings, but not the other way round.
+expect is_hidden("Robin Buckley", [each("Ronance", "OC/Robin Buckley")])
+expect is_hidden(each("Ronance", "Robin/Nancy Wheeler"), [each("Ronance", "Nancy Wheeler/Robin")])
+expect not is_hidden("Robin/Nancy Wheeler", ["Robin Buckley", "Nancy Wheeler"])
+
+test "a story is hidden while one of its names might mean the excluded tag" {
+  expect is_hidden("Robin Buckley", ["Robin"])
+  expect is_hidden("Stranger Things", ["Robin"])
+  expect is_hidden("Ronance", ["Robin/Nancy Wheeler", "Batman"])
+  expect not is_hidden("Robin Buckley", ["Robin", "Batman"])
+}
+
+test "a reader's ambiguous name excludes all of its meanings" {
+  expect exclude(archive(), "robin").tags == ["Dick Grayson", "Robin Buckley"]
+  expect is_hidden("robin", [each("Dick Grayson", "Ronance", "Robin")])
+}
+
+test "a tag that no rule mentions is excluded by its wording" {
+  expect exclude(archive(), "Spiders").tags == []
+  expect is_hidden("Spiders", [each("SPIDERS", "snakes & spiders")])
+  expect not is_hidden("Spiders", ["Snakes"])
+  expect is_hidden("OC/MCD", ["major character death / oc"])
+  expect not is_hidden("OC/MCD", ["OC & MCD"])
+}
+
+test "a story that was filed before its tag was declared is still hidden by that wording" {
+  filed_under = resolve(Vocabulary.compile([]), ["mcd"]).terms
+  expect exclude(archive(), "MCD").terms.any(term => filed_under.has(term))
+}
+
+expect resolve(archive(), ["", " "]).terms == []
