@@ -211,4 +211,7 @@ test "a story that was filed before its tag was declared is still hidden by that
   expect exclude(archive(), "MCD").terms.any(term => filed_under.has(term))
 }
 
+// Wording is matched even where the story rules out some of what the reader meant.
+expect is_hidden("Robin", ["Robin", "Batman"])
+
 expect resolve(archive(), ["", " "]).terms == []

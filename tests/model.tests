@@ -1,0 +1,229 @@
+// Tries the library on thousands of small, crowded archives, against a slow model that reads the
+// rules as they were written, and against the harms that it must never do.
+
+import random
+import ../chains { Step }
+import ../rules { Bond, Rule }
+import ../storytags { exclude, resolve }
+import ../vocabulary { Vocabulary }
+import ../wording { key_of }
+
+const plain: List<Text> = ["A", "B", "C", "D", "E", "F", "G", "H"]
+const ambiguous: List<Text> = ["x", "y", "z"]
+const names: List<Text> = plain + ambiguous + ambiguous + ambiguous + ["s", "t", "P0", "who"]
+
+// A story's tag is kept as its names, so that the model needn't parse it.
+data Tag { names: List<Text>, bond: Bond }
+data Case { rules: List<Rule>, story: List<Tag> }
+
+fn Tag.wording(self) -> Text {
+  @names.join(if @bond is :romantic { "/" } else { " & " })
+}
+
+fn Case.wordings(self) -> List<Text> { @story.map(tag => tag.wording()) }
+
+fn pick(edit rng: random.Rng, texts: [Text]) -> Text { texts[rng.below(texts.size)] }
+
+fn draw_case(seed: Int) -> Case {
+  var rng = random.new(u64(seed))
+  var rules = plain.map(tag => Rule.tag(tag))
+
+  // Broader tags come later in the alphabet, and pairings' members first, so there are no cycles.
+  for _ in 0..rng.below(8) {
+    at = rng.below(plain.size - 1)
+    rules.push(:broader(plain[at], pick(edit rng, plain[at + 1..])))
+  }
+
+  for at, members in [("A", "B"), ("A", "C"), ("B", "B"), ("A", "B")] {
+    bond = if at < 3 { Bond.romantic } else { Bond.platonic }
+    rules.push(:tag("P{at}"))
+    rules.push(:pairing("P{at}", bond, [members.0, members.1]))
+    if rng.below(2) == 0 { rules.push(:broader("P{at}", pick(edit rng, plain))) }
+  }
+
+  for name in ["s", "t"] {
+    rules.push(:synonym(name, pick(edit rng, plain[..4] + ["P1"])))
+  }
+
+  for name in ambiguous {
+    for _ in 0..=rng.below(3) {
+      rules.push(:meaning(name, pick(edit rng, plain), pick(edit rng, plain[..5])))
+    }
+  }
+
+  var story = List<Tag>()
+  for _ in 0..=rng.below(5) {
+    var tag = Tag { names: [pick(edit rng, names)], bond: Bond.all[rng.below(4) / 3] }
+    if rng.below(3) == 0 {
+      tag.names.push(pick(edit rng, plain[..3] + ambiguous + ["s"]))
+    }
+
+    story.push(tag)
+  }
+
+  Case { rules, story }
+}
+
+// The model. It applies every rule again and again, until nothing changes.
+
+// Returns the tags that `name` can stand for in `worlds`, or in any world if that's none.
+fn Case.senses(self, name: Str, worlds: Set<Text>?) -> Set<Text> {
+  var tags = Set<Text>()
+  for rule in @rules {
+    if rule is :tag(tag) and tag == name { tags.add(tag) }
+    if rule is :synonym(other, tag) and other == name { tags.add(tag) }
+    if rule is :meaning(other, world, tag) and other == name {
+      if worlds.map(known => known.has(world)) else true { tags.add(tag) }
+    }
+  }
+
+  tags
+}
+
+fn Case.closure(self, senses: fn(Str, Set<Text>) -> Set<Text>) -> Set<Text> {
+  var tags = Set<Text>()
+  loop {
+    before = copy tags
+    for typed in @story {
+      for name in typed.names { tags.add_all(senses(name, before)) }
+      [left, right] = typed.names else continue
+      for rule in @rules {
+        :pairing(tag, bond, [a, b]) = rule else continue
+        (first, second) = (senses(left, before), senses(right, before))
+        is_named = (first.has(a) and second.has(b)) or (first.has(b) and second.has(a))
+        if bond == typed.bond and is_named { tags.add(tag) }
+      }
+    }
+
+    for rule in @rules {
+      if rule is :broader(tag, broader) and before.has(tag) { tags.add(broader) }
+      if rule is :pairing(tag, _, members) and before.has(tag) { tags.extend(members) }
+    }
+
+    if tags == before { return tags }
+  }
+}
+
+// Returns the tags that the story certainly has, and all that it might have.
+fn Case.model(self) -> (Set<Text>, Set<Text>) {
+  suggested = @closure((name, found) => @senses(name, found))
+  certain = @closure((name, found) => {
+    if @senses(name, suggested).size == 1 { @senses(name, found) } else { Set<Text>() }
+  })
+
+  possible = @closure((name, _) => {
+    if @senses(name, certain).is_empty() { @senses(name, none) } else { @senses(name, suggested) }
+  })
+
+  (certain, possible)
+}
+
+fn Case.allows(self, step: Step, certain: Set<Text>) -> Bool {
+  match step.link {
+    :spelling => step.from == step.to and @rules.has(:tag(step.to))
+    :synonym => @rules.has(:synonym(step.from, step.to))
+    :meaning(world) => @rules.has(:meaning(step.from, world, step.to)) and certain.has(world)
+    :part => @story.any(tag => tag.wording() == step.from and tag.names.has(step.to))
+    :pairing => @rules.any(rule => rule is :pairing(tag, _, _) and tag == step.to)
+    :broader => @rules.has(:broader(step.from, step.to))
+    :member => @rules.any(rule => {
+      rule is :pairing(tag, _, members) and tag == step.from and members.has(step.to)
+    })
+  }
+}
+
+const case_count = 3000
+
+test "answers agree with the model, and every step of a chain is a rule" {
+  set_time_limit(120s)
+  for seed in 0..case_count {
+    case = draw_case(seed)
+    resolution = resolve(Vocabulary.compile(case.rules), case.wordings())
+    (certain, possible) = case.model()
+    expect resolution.implied.map(each => each.tag) == certain.keys().sorted()
+    expect resolution.possible == possible.difference(certain).keys().sorted()
+    for implied in resolution.implied {
+      chain = implied.chain
+      expect case.wordings().has(chain[0].from) and chain[chain.size - 1].to == implied.tag
+      for at in 1..chain.size { expect chain[at].from == chain[at - 1].to }
+      expect chain.all(step => case.allows(step, certain))
+    }
+  }
+}
+
+test "a story is hidden exactly when it might have a tag that the reader means" {
+  set_time_limit(120s)
+  for seed in 0..case_count {
+    case = draw_case(seed)
+    vocabulary = Vocabulary.compile(case.rules)
+    filed_under = resolve(vocabulary, case.wordings()).terms
+    (_, possible) = case.model()
+    for name in plain + ambiguous + ["s", "t", "P0", "P1", "P2", "P3"] {
+      is_hidden = exclude(vocabulary, name).terms.any(term => filed_under.has(term))
+      expect is_hidden == possible.has_any(case.senses(name, none))
+    }
+  }
+}
+
+test "neither the order of the tags nor of the rules matters" {
+  set_time_limit(120s)
+  for seed in 0..case_count {
+    case = draw_case(seed)
+    var rng = random.new(u64(seed)), rules = case.rules + case.rules, tags = case.wordings()
+    tags.push(tags[0])
+    rng.shuffle(edit rules)
+    rng.shuffle(edit tags)
+    expect resolve(Vocabulary.compile(rules), tags)
+      == resolve(Vocabulary.compile(case.rules), case.wordings())
+  }
+}
+
+test "when a name is resolved, the story's other tags leave it just one meaning" {
+  set_time_limit(120s)
+  var resolved_count = 0
+  for seed in 0..case_count {
+    case = draw_case(seed)
+    vocabulary = Vocabulary.compile(case.rules)
+    resolution = resolve(vocabulary, case.wordings())
+    for name in ambiguous.filter(name => case.wordings().has(name)) {
+      if resolution.ambiguous.any(each => each.name == name) { continue }
+      others = case.story.flat_map(tag => {
+        if tag.names.has(name) { tag.names.filter(each => each != name) } else { [tag.wording()] }
+      })
+
+      worlds = Set.of(resolve(vocabulary, others).implied.map(each => each.tag))
+      expect case.senses(name, worlds).size == 1
+      resolved_count += 1
+    }
+  }
+
+  expect resolved_count > 300
+}
+
+test "whichever meaning an author had in mind, nothing comes of it that wasn't called possible" {
+  set_time_limit(120s)
+  for seed in 0..case_count {
+    case = draw_case(seed)
+    vocabulary = Vocabulary.compile(case.rules)
+    resolution = resolve(vocabulary, case.wordings())
+    for open in resolution.ambiguous {
+      for meant in open.meanings {
+        spelled_out = case.story.map(tag => {
+          Tag { ..tag, names: tag.names.map(name => if name == open.name { meant } else { name }) }
+        })
+
+        clear = resolve(vocabulary, spelled_out.map(tag => tag.wording()))
+        expect clear.implied.all(each => resolution.terms.has(each.tag))
+      }
+    }
+  }
+}
+
+test "any text at all is quoted as it was typed, and hidden by its own wording" (tags: List<Text>) {
+  vocabulary = Vocabulary.compile(draw_case(0).rules)
+  resolution = resolve(vocabulary, tags)
+  expect resolution.unknown.all(each => tags.has(each.wording) and each.wording.contains(each.name))
+  for tag in tags.filter(tag => key_of(tag) != "") {
+    expect exclude(vocabulary, tag).terms.any(term => resolution.terms.has(term))
+  }
+}
