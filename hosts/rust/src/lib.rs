@@ -1,0 +1,109 @@
+//! The site's side of the job: it keeps the stories and the search index.
+
+use std::collections::{BTreeSet, HashMap};
+use stet_storytags::{exclude, resolve, stet::CallError, Bond, Rule, Vocabulary};
+
+pub struct Story {
+    pub title: String,
+    pub tags: Vec<String>,
+}
+
+pub struct Archive {
+    vocabulary: Vocabulary,
+    stories: Vec<Story>,
+    /// The positions of the stories that are filed under each term.
+    index: HashMap<String, Vec<usize>>,
+}
+
+impl Archive {
+    pub fn new(vocabulary: Vocabulary, stories: Vec<Story>) -> Result<Archive, CallError> {
+        let index = index_of(&vocabulary, &stories)?;
+        Ok(Archive { vocabulary, stories, index })
+    }
+
+    /// Starts using new rules. The index is rebuilt first, since the old one doesn't know them.
+    pub fn set_vocabulary(&mut self, vocabulary: Vocabulary) -> Result<(), CallError> {
+        self.index = index_of(&vocabulary, &self.stories)?;
+        self.vocabulary = vocabulary;
+        Ok(())
+    }
+
+    /// Returns the stories that a reader sees after excluding some tags.
+    pub fn browse(&self, excluded: &[&str]) -> Result<Vec<&Story>, CallError> {
+        let mut hidden = BTreeSet::<usize>::new();
+        for wording in excluded {
+            for term in exclude(&self.vocabulary, wording)?.terms {
+                hidden.extend(self.index.get(&term).into_iter().flatten());
+            }
+        }
+        let numbered = self.stories.iter().enumerate();
+        Ok(numbered.filter(|(at, _)| !hidden.contains(at)).map(|(_, story)| story).collect())
+    }
+}
+
+fn index_of(
+    vocabulary: &Vocabulary,
+    stories: &[Story],
+) -> Result<HashMap<String, Vec<usize>>, CallError> {
+    let mut index = HashMap::<_, Vec<_>>::new();
+    for (at, story) in stories.iter().enumerate() {
+        for term in resolve(vocabulary, &story.tags)?.terms {
+            index.entry(term).or_default().push(at);
+        }
+    }
+    Ok(index)
+}
+
+/// A few volunteers' rules. A real site would load them from its database.
+pub fn sample_rules() -> Vec<Rule> {
+    let ronance = "Nancy Wheeler/Robin Buckley";
+    let tags = [
+        "Death",
+        "Major Character Death",
+        "Fluff",
+        "Batman",
+        "Stranger Things",
+        "Dick Grayson",
+        "Nancy Wheeler",
+        "Robin Buckley",
+        ronance,
+    ];
+    let synonym = |name: &str, tag: &str| Rule::Synonym { name: name.into(), tag: tag.into() };
+    let broader = |tag: &str, to: &str| Rule::Broader { tag: tag.into(), broader: to.into() };
+    let robin = |world: &str, tag: &str| Rule::Meaning {
+        name: "Robin".into(),
+        world: world.into(),
+        tag: tag.into(),
+    };
+
+    let mut rules = Vec::from(tags.map(|tag| Rule::Tag(tag.into())));
+    rules.extend([
+        synonym("MCD", "Major Character Death"),
+        synonym("Nancy", "Nancy Wheeler"),
+        synonym("Ronance", ronance),
+        broader("Major Character Death", "Death"),
+        broader("Nancy Wheeler", "Stranger Things"),
+        broader("Robin Buckley", "Stranger Things"),
+        robin("Batman", "Dick Grayson"),
+        robin("Stranger Things", "Robin Buckley"),
+        Rule::Pairing {
+            tag: ronance.into(),
+            bond: Bond::Romantic,
+            members: vec!["Nancy Wheeler".into(), "Robin Buckley".into()],
+        },
+    ]);
+    rules
+}
+
+pub fn sample_stories() -> Vec<Story> {
+    let story = |title: &str, tags: &[&str]| Story {
+        title: title.into(),
+        tags: tags.iter().map(|tag| tag.to_string()).collect(),
+    };
+    vec![
+        story("The Last Patrol", &["batman", "Robin", "mcd", "i'm so sorry"]),
+        story("Late Fees", &["robin/nancy", "fluff"]),
+        story("Gotham, Indiana", &["Batman", "Stranger Things", "Robin"]),
+        story("Night Off", &["Batman", "Robin", "Fluff"]),
+    ]
+}

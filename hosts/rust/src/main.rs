@@ -1,0 +1,62 @@
+//! Tries the library on a few sample rules and stories.
+
+use archive::{sample_rules, sample_stories, Archive};
+use std::{error::Error, process::ExitCode};
+use stet_storytags::{exclude, resolve, Link, Vocabulary};
+
+fn main() -> Result<ExitCode, Box<dyn Error>> {
+    let vocabulary = Vocabulary::compile(&sample_rules())?;
+    let args: Vec<String> = std::env::args().skip(1).collect();
+    match args.split_first() {
+        Some((command, tags)) if command == "explain" => explain(&vocabulary, tags)?,
+        Some((command, tags)) if command == "without" => browse(vocabulary, tags)?,
+        _ => {
+            eprintln!("usage: archive explain TAG...\n       archive without TAG...");
+            return Ok(ExitCode::from(2));
+        }
+    }
+    Ok(ExitCode::SUCCESS)
+}
+
+fn explain(vocabulary: &Vocabulary, tags: &[String]) -> Result<(), Box<dyn Error>> {
+    let resolution = resolve(vocabulary, tags)?;
+    for implied in &resolution.implied {
+        print!("{}: {:?}", implied.tag, implied.chain[0].from);
+        for (at, step) in implied.chain.iter().enumerate() {
+            print!("{} {} {}", if at == 0 { "" } else { " >" }, verb(&step.link), step.to);
+        }
+        println!();
+    }
+    for name in &resolution.ambiguous {
+        println!("ambiguous: {:?} could be {}", name.name, name.meanings.join(" or "));
+    }
+    for name in &resolution.unknown {
+        println!("unknown: {:?}", name.name);
+    }
+    Ok(())
+}
+
+fn verb(link: &Link) -> String {
+    match link {
+        Link::Spelling => "is".into(),
+        Link::Synonym => "means".into(),
+        Link::Meaning { world } => format!("in {world} means"),
+        Link::Part => "names".into(),
+        Link::Pairing => "is the pairing".into(),
+        Link::Broader => "implies".into(),
+        Link::Member => "features".into(),
+    }
+}
+
+fn browse(vocabulary: Vocabulary, excluded: &[String]) -> Result<(), Box<dyn Error>> {
+    for wording in excluded {
+        if exclude(&vocabulary, wording)?.tags.is_empty() {
+            eprintln!("{wording:?} isn't a known tag, so only that wording is hidden");
+        }
+    }
+    let excluded: Vec<&str> = excluded.iter().map(String::as_str).collect();
+    for story in Archive::new(vocabulary, sample_stories())?.browse(&excluded)? {
+        println!("{} [{}]", story.title, story.tags.join(", "));
+    }
+    Ok(())
+}

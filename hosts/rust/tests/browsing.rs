@@ -1,0 +1,64 @@
+use archive::{sample_rules, sample_stories, Archive};
+use std::process::Command;
+use stet_storytags::{Rule, Vocabulary};
+
+fn archive() -> Archive {
+    Archive::new(Vocabulary::compile(&sample_rules()).unwrap(), sample_stories()).unwrap()
+}
+
+fn titles(archive: &Archive, excluded: &[&str]) -> Vec<String> {
+    archive.browse(excluded).unwrap().iter().map(|story| story.title.clone()).collect()
+}
+
+#[test]
+fn excluding_a_tag_hides_what_implies_it() {
+    assert_eq!(titles(&archive(), &["death"]), ["Late Fees", "Gotham, Indiana", "Night Off"]);
+    assert_eq!(titles(&archive(), &["Ronance", "MCD"]), ["Gotham, Indiana", "Night Off"]);
+}
+
+#[test]
+fn a_crossover_that_might_have_the_character_is_hidden() {
+    assert_eq!(titles(&archive(), &["Robin Buckley"]), ["The Last Patrol", "Night Off"]);
+}
+
+#[test]
+fn a_new_rule_reaches_old_stories_and_leaves_their_wording_alone() {
+    let mut archive = archive();
+    assert_eq!(titles(&archive, &["Angst"]).len(), 4);
+    let mut rules = sample_rules();
+    rules.push(Rule::Tag("Angst".into()));
+    rules.push(Rule::Synonym { name: "I'm So Sorry".into(), tag: "Angst".into() });
+    archive.set_vocabulary(Vocabulary::compile(&rules).unwrap()).unwrap();
+    assert_eq!(titles(&archive, &["Angst"]), ["Late Fees", "Gotham, Indiana", "Night Off"]);
+    assert_eq!(archive.browse(&[]).unwrap()[0].tags, sample_stories()[0].tags);
+}
+
+#[test]
+fn many_readers_can_browse_at_once() {
+    let archive = archive();
+    std::thread::scope(|scope| {
+        for excluded in ["death", "robin", "nancy/robin", "i'm so sorry"] {
+            let (archive, alone) = (&archive, titles(&archive, &[excluded]));
+            scope.spawn(move || {
+                (0..500).for_each(|_| assert_eq!(titles(archive, &[excluded]), alone))
+            });
+        }
+    });
+}
+
+#[test]
+fn the_demo_explains_a_story() {
+    let args = ["explain", "Batman", "robin/nancy", "mcd", "i'm so sorry"];
+    let output = Command::new(env!("CARGO_BIN_EXE_archive")).args(args).output().unwrap();
+    assert_eq!(
+        String::from_utf8(output.stdout).unwrap(),
+        r#"Batman: "Batman" is Batman
+Death: "mcd" means Major Character Death > implies Death
+Major Character Death: "mcd" means Major Character Death
+Nancy Wheeler: "robin/nancy" names nancy > means Nancy Wheeler
+Stranger Things: "robin/nancy" names nancy > means Nancy Wheeler > implies Stranger Things
+ambiguous: "robin" could be Dick Grayson or Robin Buckley
+unknown: "i'm so sorry"
+"#
+    );
+}
