@@ -1,13 +1,12 @@
 // Finds the names and pairings in a story's tags, and looks each one up.
 
 import ./chains { Implied, Step }
-import ./lists { in_order }
 import ./rules { Bond }
 import ./vocabulary { Link, Meaning, Sense, Vocabulary }
 import ./wording { key_of, split_at }
 
 // Some of the author's words, exactly as they were typed.
-pub data Name { text: Text, sense: Sense }
+pub data Name { text: Text, key: Text, sense: Sense }
 
 // Names that the author joined with "/" or "&".
 pub data Joined { bond: Bond, names: List<Name> }
@@ -25,13 +24,21 @@ pub fn mentions_in(vocabulary: Vocabulary, wording: Str) -> List<Mention> {
 }
 
 pub fn mention_of(vocabulary: Vocabulary, wording: Str) -> Mention {
-  name = Name { text: wording, sense: vocabulary.sense_of(wording) }
+  name = look_up(vocabulary, wording)
   Mention { wording, joined: name.split(vocabulary), name }
 }
 
+fn look_up(vocabulary: Vocabulary, text: Str) -> Name {
+  key = key_of(text)
+  Name { text, sense: vocabulary.sense_of(key), key }
+}
+
+// Returns each of the joined names once.
 fn Mention.parts(self, vocabulary: Vocabulary) -> List<Mention> {
   joined = @joined else return []
-  joined.names.map(name => Mention { wording: @wording, name, joined: name.split(vocabulary) })
+  var names = joined.names.sorted_by(name => name.text[..])
+  names.dedup_by(name => name.text)
+  names.map(name => Mention { wording: @wording, name, joined: name.split(vocabulary) })
 }
 
 // A name that volunteers know is never split, since "Hurt/Comfort" isn't a couple.
@@ -40,10 +47,7 @@ fn Name.split(self, vocabulary: Vocabulary) -> Joined? {
   for bond in [Bond.platonic, Bond.romantic] {
     texts = split_at(@text, bond)
     if texts.size >= 2 {
-      return Joined {
-        bond,
-        names: texts.map(text => Name { text, sense: vocabulary.sense_of(text) }),
-      }
+      return Joined { bond, names: texts.map(text => look_up(vocabulary, text)) }
     }
   }
 
@@ -72,21 +76,21 @@ pub fn Mention.starts(
 // Returns search terms for the words themselves, so that even a tag that no volunteer has seen can
 // be excluded. Joined names also get one that's the same in any order, and for any synonyms.
 pub fn Mention.wording_terms(self) -> List<Text> {
-  key = key_of(@name.text)
+  key = @name.key
   if key.is_empty() { return [] }
   joined = @joined else return [key]
   names = joined.names.map(name => {
-    if name.sense is :standard(tag) | :synonym(tag) { key_of(tag) } else { key_of(name.text) }
+    if name.sense is :standard(tag) | :synonym(tag) { key_of(tag) } else { name.key }
   })
 
   [key, names.sorted().join(if joined.bond is :romantic { "/" } else { "&" })]
 }
 
-fn Name.tags(self, choose: fn([Meaning]) -> List<Meaning>) -> List<Text> {
+fn Name.tags(self, choose: fn([Meaning]) -> List<Meaning>) -> Set<Text> {
   match @sense {
-    :standard(tag) | :synonym(tag) => [tag]
-    :ambiguous(meanings) => in_order(choose(meanings).map(meaning => meaning.tag))
-    :unknown => []
+    :standard(tag) | :synonym(tag) => Set.of([tag])
+    :ambiguous(meanings) => Set.of(choose(meanings).map(meaning => meaning.tag))
+    :unknown => Set<Text>()
   }
 }
 

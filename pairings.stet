@@ -28,21 +28,23 @@ pub fn Pairings.add(edit self, tag: Str, bond: Bond, members: [Text]) -> Bool {
   true
 }
 
-// `places` has a list for each name in a typed pairing, of the characters that it could mean.
+// `places` has a set for each name in a typed pairing, of the characters that it could mean.
 // Returns the pairings that have one of those from each place, and nobody else.
-pub fn Pairings.matching(self, bond: Bond, places: [List<Text>]) -> List<Text> {
+pub fn Pairings.matching(self, bond: Bond, places: [Set<Text>]) -> List<Text> {
   if places.all(place => place.size == 1) {
-    tag = @tags.get(Pairing { bond, members: in_order(places.map(place => place[0])) })
+    tag = @tags.get(Pairing { bond, members: in_order(places.map(place => copy place.key_at(0))) })
       else return []
     return [tag]
   }
 
   // A popular character is in thousands of pairings, so search those of the least popular place.
-  rarest = places.min_by(place => place.sum(member => @positions_of(member).size)) else return []
-  var found = List<Text>()
+  rarest =
+    places.min_by(place => place.map(member => @positions_of(member).size).sum()) else return []
+  var named = Set<Text>(), found = List<Text>()
+  for place in places { named.add_all(place) }
   for member in rarest {
     for at in @positions_of(member) {
-      if @tags.key_at(at).fits(bond, places) { found.push(@tags.value_at(at)) }
+      if @tags.key_at(at).fits(bond, places, named) { found.push(@tags.value_at(at)) }
     }
   }
 
@@ -56,9 +58,9 @@ fn Pairings.positions_of(self, member: Str) -> [Int] {
 
 // With three or more ambiguous places, this can accept members that no choice of meanings gives all
 // at once. That only makes a pairing possible and never certain, so it errs toward hiding a story.
-fn Pairing.fits(self, bond: Bond, places: [List<Text>]) -> Bool {
+fn Pairing.fits(self, bond: Bond, places: [Set<Text>], named: Set<Text>) -> Bool {
   @bond == bond
     and @members.size <= places.size
+    and @members.all(member => named.has(member))
     and places.all(place => @members.any(member => place.has(member)))
-    and @members.all(member => places.any(place => place.has(member)))
 }

@@ -8,12 +8,16 @@ fn sample() -> Pairings {
   pairings
 }
 
-expect sample().matching(:romantic, [["B"], ["A"]]) == ["A/B"]
-expect sample().matching(:platonic, [["B"], ["A"]]) == ["A & B"]
-expect sample().matching(:romantic, [["C"], ["B"], ["A"]]) == ["A/B/C"]
-expect sample().matching(:romantic, [["A"], ["A"]]) == ["A/A"]
-expect sample().matching(:romantic, [["B"], ["C"]]) == []
+fn matching(bond: Bond, places: [List<Text>]) -> List<Text> {
+  sample().matching(bond, places.map(place => Set.of(place)))
+}
+
+expect matching(:romantic, [["B"], ["A"]]) == ["A/B"]
+expect matching(:platonic, [["B"], ["A"]]) == ["A & B"]
+expect matching(:romantic, [["C"], ["B"], ["A"]]) == ["A/B/C"]
+expect matching(:romantic, [["A"], ["A"]]) == ["A/A"]
+expect matching(:romantic, [["B"], ["C"]]) == []
 
 // A place that's ambiguous matches with any of its meanings, and one that's unknown with none.
-expect sample().matching(:romantic, [["A"], ["B", "C"]]) == ["A/B", "A/C"]
-expect sample().matching(:romantic, [["A"], ["B"], []]) == []
+expect matching(:romantic, [["A"], ["B", "C"]]) == ["A/B", "A/C"]
+expect matching(:romantic, [["A"], ["B"], []]) == []

@@ -8,7 +8,8 @@ import ./wording { key_of }
 pub data Meaning { tag: Text, world: Text }
 
 // What a name stands for. Here and everywhere else, a standard tag is in its declared spelling.
-pub type Sense = standard(Text) | synonym(Text) | ambiguous(List<Meaning>) | unknown
+// A common name has hundreds of meanings, so a lookup shares them and doesn't copy them.
+pub type Sense = standard(Text) | synonym(Text) | ambiguous(Frozen<List<Meaning>>) | unknown
 
 // Why one step of a chain leads where it does.
 pub type Link =
@@ -57,7 +58,7 @@ export fn Vocabulary.compile(rules: [Rule]) -> Vocabulary fails BadRules {
   vocabulary
 }
 
-pub fn Vocabulary.sense_of(self, name: Str) -> Sense { @senses.get(key_of(name)) else :unknown }
+pub fn Vocabulary.sense_of(self, key: Str) -> Sense { @senses.get(key) else :unknown }
 
 pub fn Vocabulary.edges_from(self, tag: Str) -> [Edge] {
   edges = @edges.get(tag) else return []
@@ -92,8 +93,12 @@ fn Vocabulary.add_synonym(edit self, at: Size, name: Str, tag: Text) fails Probl
 }
 
 fn Vocabulary.add_meaning(edit self, at: Size, name: Str, take meaning: Meaning) fails Problem {
-  edit sense = @sense_to_define(at, name, :ambiguous([]))
-  if edit sense is :ambiguous(meanings) { meanings.push(meaning) } else { fail :clash(at, name) }
+  edit sense = @sense_to_define(at, name, :ambiguous(Frozen.of(List<Meaning>())))
+  if edit sense is :ambiguous(meanings) {
+    meanings.edit_value(all => all.push(meaning))
+  } else {
+    fail :clash(at, name)
+  }
 }
 
 fn Vocabulary.add_pairing(edit self, at: Size, tag: Text, bond: Bond, members: [Text])
@@ -116,7 +121,7 @@ fn Vocabulary.sense_to_define(edit self, at: Size, name: Str, take if_new: Sense
 }
 
 fn Vocabulary.standard_tag(self, at: Size, name: Str) -> Text fails Problem {
-  :standard(tag) = @sense_of(name) else fail :not_standard(at, name)
+  :standard(tag) = @sense_of(key_of(name)) else fail :not_standard(at, name)
   tag
 }
 
@@ -129,8 +134,10 @@ fn Vocabulary.sort(edit self) {
 
   for _, edit sense in @senses {
     if edit sense is :ambiguous(meanings) {
-      meanings.sort_by(meaning => (meaning.tag[..], meaning.world[..]))
-      meanings.dedup()
+      meanings.edit_value(all => {
+        all.sort_by(meaning => (meaning.tag[..], meaning.world[..]))
+        all.dedup()
+      })
     }
   }
 }

@@ -6,7 +6,7 @@ fn problems_of(rules: [Rule]) -> List<Problem> {
 test "a synonym can come before its tag, and name it in any case" {
   vocabulary = Vocabulary.compile([:synonym("MCD", "death"), :tag("Death")])
   expect vocabulary.sense_of("mcd") == :synonym("Death")
-  expect vocabulary.sense_of("DEATH") == :standard("Death")
+  expect vocabulary.sense_of("death") == :standard("Death")
   expect vocabulary.sense_of("taxes") == :unknown
 }
 

@@ -1,0 +1,106 @@
+//! A large archive, and stories that are built to be slow. Run with --nocapture to see the times.
+
+use std::time::Instant;
+use stet_storytags::{resolve, Bond, Rule, Vocabulary};
+
+fn timed<T>(what: &str, job: impl FnOnce() -> T) -> T {
+    let start = Instant::now();
+    let answer = job();
+    println!("{what}: {:.1?}", start.elapsed());
+    answer
+}
+
+const WORLDS: usize = 1000;
+const CAST: usize = 100;
+
+fn world(w: usize) -> String {
+    format!("World {w}")
+}
+
+fn character(w: usize, c: usize) -> String {
+    format!("Character {c} (World {w})")
+}
+
+/// About a million rules. Ten names are shared by every world.
+fn large_rules() -> Vec<Rule> {
+    let mut rules = Vec::new();
+    for w in 0..WORLDS {
+        rules.push(Rule::Tag(world(w)));
+        for c in 0..CAST {
+            let tag = character(w, c);
+            rules.push(Rule::Tag(tag.clone()));
+            rules.push(Rule::Broader { tag: tag.clone(), broader: world(w) });
+            for n in 0..4 {
+                rules.push(Rule::Synonym { name: format!("nick{n} {c} {w}"), tag: tag.clone() });
+            }
+            if c < 10 {
+                rules.push(Rule::Meaning { name: format!("Name {c}"), world: world(w), tag });
+            }
+            for lead in (0..2).filter(|lead| *lead < c) {
+                let members = vec![character(w, lead), character(w, c)];
+                let tag = members.join("/");
+                rules.push(Rule::Tag(tag.clone()));
+                rules.push(Rule::Pairing { tag, bond: Bond::Romantic, members });
+            }
+        }
+    }
+    rules
+}
+
+#[test]
+fn a_large_archive() {
+    let rules = large_rules();
+    let vocabulary = timed("a million rules", || Vocabulary::compile(&rules).unwrap());
+    timed("2,000 stories of 20 tags", || {
+        for w in (0..2000).map(|n| n % WORLDS) {
+            let mut tags = vec!["Name 3".into(), format!("nick0 7 {w}/Name 0")];
+            tags.extend((20..32).map(|c| format!("Nick1 {c} {w}")));
+            tags.extend((0..6).map(|n| format!("no beta we die like men {n}")));
+            let resolution = resolve(&vocabulary, &tags).unwrap();
+            assert_eq!((resolution.implied.len(), resolution.ambiguous.len()), (17, 0));
+        }
+    });
+
+    let open = timed("two names with 1,000 meanings each", || {
+        resolve(&vocabulary, &["Name 0/Name 1".into()]).unwrap()
+    });
+    assert_eq!(open.possible.len(), 4 * WORLDS);
+
+    let mut tags: Vec<String> = (0..10_000).map(|n| character(n % WORLDS, n / WORLDS)).collect();
+    tags.push("Name 0/Name 1".into());
+    let crossover = timed("10,000 tags", || resolve(&vocabulary, &tags).unwrap());
+    assert_eq!((crossover.implied.len(), crossover.ambiguous.len()), (10_000 + WORLDS, 2));
+
+    let crowd = timed("one tag of 1,000 names", || {
+        resolve(&vocabulary, &[tags[..1000].join("/")]).unwrap()
+    });
+    assert_eq!(crowd.implied.len(), 2 * WORLDS);
+
+    let echo = timed("one ambiguous name 1,000 times in a tag", || {
+        resolve(&vocabulary, &[["Name 0"; 1000].join("/")]).unwrap()
+    });
+    assert_eq!(echo.possible.len(), 2 * WORLDS);
+
+    let essay = timed("one tag of 1 MB", || resolve(&vocabulary, &["so é (".repeat(150_000)]));
+    assert_eq!(essay.unwrap().unknown.len(), 1);
+}
+
+#[test]
+fn long_chains() {
+    let mut rules: Vec<Rule> = (0..=1000).map(|w| Rule::Tag(world(w))).collect();
+    let mut ladder = rules.clone();
+    ladder.extend((0..1000).map(|w| Rule::Broader { tag: world(w), broader: world(w + 1) }));
+    let vocabulary = Vocabulary::compile(&ladder).unwrap();
+    let deep = timed("1,000 broader tags in a row", || resolve(&vocabulary, &[world(0)]).unwrap());
+    assert_eq!(deep.implied.iter().map(|each| each.chain.len()).max(), Some(1001));
+
+    let mut tags: Vec<String> = (0..1000).map(|w| format!("Name {w}")).collect();
+    for (w, name) in tags.iter().enumerate() {
+        rules.push(Rule::Meaning { name: name.clone(), world: world(w), tag: world(w + 1) });
+    }
+    tags.push(world(0));
+    let vocabulary = Vocabulary::compile(&rules).unwrap();
+    let dominoes =
+        timed("1,000 names that settle in turn", || resolve(&vocabulary, &tags).unwrap());
+    assert_eq!((dominoes.implied.len(), dominoes.ambiguous.len()), (1001, 0));
+}
