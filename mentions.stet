@@ -8,15 +8,33 @@ import ./wording { key_of, split_at }
 // Some of the author's words, exactly as they were typed.
 pub data Name { text: Text, key: Text, sense: Sense }
 
+pub spec fn Name.is_from(self, vocabulary: Vocabulary) -> Bool {
+  identical(@sense, vocabulary.sense_of(key_of(@text)))
+}
+
 // Names that the author joined with "/" or "&".
 pub data Joined { bond: Bond, names: List<Name> }
 
 // One of the story's tags, or a part of one. `wording` is the whole tag.
 pub data Mention { wording: Text, name: Name, joined: Joined? }
 
+spec fn Mention.is_from(self, vocabulary: Vocabulary) -> Bool {
+  @name.is_from(vocabulary)
+    and if @joined is some(joined) {
+      every name in joined.names { name.is_from(vocabulary) }
+    } else {
+      true
+    }
+}
+
 // Returns the whole tag, and then its parts. A tag is split at "&" before "/", so that
 // "A/B & C/D" is two couples.
 pub fn mentions_in(vocabulary: Vocabulary, wording: Str) -> List<Mention> {
+  claim result.size > 0 and result[0].name.text == wording
+  claim every mention in result {
+    mention.wording == wording and mention.name.is_from(vocabulary)
+  }
+
   whole = mention_of(vocabulary, wording)
   parts = whole.parts(vocabulary)
   smaller_parts = parts.flat_map(part => part.parts(vocabulary))
@@ -24,17 +42,27 @@ pub fn mentions_in(vocabulary: Vocabulary, wording: Str) -> List<Mention> {
 }
 
 pub fn mention_of(vocabulary: Vocabulary, wording: Str) -> Mention {
+  claim result.wording == wording and result.name.text == wording
+  claim result.is_from(vocabulary)
+
   name = look_up(vocabulary, wording)
   Mention { wording, joined: name.split(vocabulary), name }
 }
 
 fn look_up(vocabulary: Vocabulary, text: Str) -> Name {
+  claim result.text == text and result.is_from(vocabulary)
+
   key = key_of(text)
   Name { text, sense: vocabulary.sense_of(key), key }
 }
 
 // Returns each of the joined names once.
 fn Mention.parts(self, vocabulary: Vocabulary) -> List<Mention> {
+  claim every part in result { part.wording == @wording }
+  claim if @is_from(vocabulary) {
+    every part in result { part.is_from(vocabulary) }
+  }
+
   joined = @joined else return []
   var names = joined.names.sorted_by(name => name.text[..])
   names.dedup_by(name => name.text)
@@ -43,6 +71,10 @@ fn Mention.parts(self, vocabulary: Vocabulary) -> List<Mention> {
 
 // A name that volunteers know is never split, since "Hurt/Comfort" isn't a couple.
 fn Name.split(self, vocabulary: Vocabulary) -> Joined? {
+  claim if result is some(joined) {
+    every name in joined.names { name.is_from(vocabulary) }
+  }
+
   if @sense is not :unknown { return none }
   for bond in [Bond.platonic, Bond.romantic] {
     texts = split_at(@text, bond)

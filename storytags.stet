@@ -1,6 +1,7 @@
 // Works out what a story's freely typed tags imply.
 
 import ./chains { Chains, Implied, follow }
+import ./inference { certain_tags, possible_tags, suggested_tags }
 import ./lists { in_order }
 import ./meanings { fitting, remaining, settled }
 import ./mentions { Mention, mention_of, mentions_in }
@@ -38,9 +39,10 @@ pub data Exclusion {
 // Works out what a story's tags imply. Their order and any repeats make no difference.
 export fn resolve(vocabulary: Vocabulary, tags: [Text]) -> Resolution {
   mentions = in_order(tags).flat_map(wording => mentions_in(vocabulary, wording))
-  suggested = spread(vocabulary, mentions, (meanings, found) => fitting(meanings, found))
-  certain = spread(vocabulary, mentions, (meanings, found) => settled(meanings, found, suggested))
-  possible = spread(vocabulary, mentions, (meanings, _) => remaining(meanings, certain, suggested))
+  suggested = suggested_tags(vocabulary, mentions)
+  certain = certain_tags(vocabulary, mentions, suggested)
+  if not certain.all((tag, _) => suggested.has(tag)) { panic("a certain tag is always suggested") }
+  possible = possible_tags(vocabulary, mentions, certain, suggested)
   Resolution {
     implied: certain.map((tag, chain) => Implied { tag, chain }).sorted_by(each => each.tag[..]),
     possible: possible.keys().filter(tag => not certain.has(tag)).sorted(),
@@ -58,23 +60,6 @@ export fn exclude(vocabulary: Vocabulary, wording: Str) -> Exclusion {
   mention = mention_of(vocabulary, wording)
   tags = in_order(mention.starts(vocabulary, meanings => meanings).map(start => start.tag))
   Exclusion { terms: in_order(tags + mention.wording_terms()), tags }
-}
-
-// Returns all that the names imply, when `choose` picks an ambiguous one's meanings from the tags
-// that have been found so far. Each round asks about every name before it adds any tag, so no name
-// gains by coming first.
-fn spread(
-  vocabulary: Vocabulary,
-  mentions: [Mention],
-  choose: fn([Meaning], Chains) -> List<Meaning>,
-) -> Chains {
-  var found = Chains()
-  loop {
-    starts =
-      mentions.flat_map(mention => mention.starts(vocabulary, meanings => choose(meanings, found)))
-    if starts.all(start => found.has(start.tag)) { return found }
-    follow(vocabulary, starts, edit found)
-  }
 }
 
 fn as_ambiguous(mention: Mention, certain: Chains, suggested: Chains) -> Ambiguous? {

@@ -28,7 +28,7 @@ pub type Link =
   | member
 
 // One standard tag that another implies directly.
-pub data Edge { link: Link, to: Text }
+pub data Edge { link: Link, to: Text } where link is :broader | :member
 
 // Compiled rules. They never change, so any number of threads can share them.
 pub type Vocabulary {
