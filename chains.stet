@@ -11,6 +11,16 @@ pub data Implied { tag: Text, chain: List<Step> }
 // Standard tags, each with its chain.
 pub type Chains = Map<Text, List<Step>>
 
+// Returns the tags in sorted order, each with its chain.
+pub fn listed(chains: Chains) -> List<Implied> {
+  claim every each in result { chains.has(each.tag) and chains[each.tag] == each.chain }
+  claim every tag, _ in chains {
+    any each in result { each.tag == tag }
+  }
+
+  chains.keys().sorted().map(tag => Implied { tag, chain: chains[tag] })
+}
+
 // Adds `starts` and everything that they imply. A tag that's there already keeps its chain. The
 // search is breadth first, so a new one gets a chain from the nearest start.
 pub fn follow(vocabulary: Vocabulary, starts: [Implied], edit chains: Chains) {

@@ -1,7 +1,7 @@
 // Works out which standard tags a story has, and which it might have.
 
 import ./chains { Chains, Implied, Step, follow, grew_from, is_closed, is_edge }
-import ./meanings { fitting, remaining, settled }
+import ./meanings { fitting, keeps_open, remaining, settled }
 import ./mentions { Mention }
 import ./vocabulary { Vocabulary }
 import ./wording { key_of }
@@ -100,9 +100,7 @@ pub fn possible_tags(
   claim every tag, _ in certain { result.has(tag) }
   claim if is_closed(vocabulary, certain) { is_closed(vocabulary, result) }
   claim every mention in mentions {
-    if mention.name.sense is :ambiguous(all) {
-      every meaning in remaining(all, certain, suggested) { result.has(meaning.tag) }
-    }
+    if mention.name.sense is :ambiguous(all) { keeps_open(all, certain, suggested, result) }
   }
 
   var found = copy certain

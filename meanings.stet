@@ -24,3 +24,16 @@ pub fn settled(meanings: [Meaning], certain: Chains, suggested: Chains) -> List<
 pub fn remaining(meanings: [Meaning], certain: Chains, suggested: Chains) -> List<Meaning> {
   if fitting(meanings, certain).is_empty() { meanings } else { fitting(meanings, suggested) }
 }
+
+// `possible` has each meaning whose world is suggested, or all of them if no world is certain.
+pub spec fn keeps_open(
+  meanings: [Meaning],
+  certain: Chains,
+  suggested: Chains,
+  possible: Chains,
+) -> Bool {
+  every meaning in meanings {
+    possible.has(meaning.tag)
+      or (not suggested.has(meaning.world) and any other in meanings { certain.has(other.world) })
+  }
+}

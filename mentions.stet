@@ -27,9 +27,21 @@ spec fn Mention.is_from(self, vocabulary: Vocabulary) -> Bool {
     }
 }
 
+pub fn mentions_in_all(vocabulary: Vocabulary, wordings: [Text]) -> List<Mention> {
+  claim every wording in wordings {
+    any mention in result { mention.name.text == wording }
+  }
+
+  claim every mention in result {
+    wordings.has(mention.wording) and mention.name.is_from(vocabulary)
+  }
+
+  wordings.flat_map(wording => mentions_in(vocabulary, wording))
+}
+
 // Returns the whole tag, and then its parts. A tag is split at "&" before "/", so that
 // "A/B & C/D" is two couples.
-pub fn mentions_in(vocabulary: Vocabulary, wording: Str) -> List<Mention> {
+fn mentions_in(vocabulary: Vocabulary, wording: Str) -> List<Mention> {
   claim result.size > 0 and result[0].name.text == wording
   claim every mention in result {
     mention.wording == wording and mention.name.is_from(vocabulary)

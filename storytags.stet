@@ -1,11 +1,14 @@
 // Works out what a story's freely typed tags imply.
 
-import ./chains { Chains, Implied, follow }
-import ./inference { certain_tags, possible_tags, suggested_tags }
+part promises
+
+import ./chains { Chains, Implied, Step, is_closed, listed }
+import ./inference { certain_tags, is_earned, is_sound, possible_tags, suggested_tags }
 import ./lists { in_order }
-import ./meanings { fitting, remaining, settled }
-import ./mentions { Mention, mention_of, mentions_in }
-import ./vocabulary { Meaning, Vocabulary }
+import ./meanings { keeps_open, remaining, settled }
+import ./mentions { Mention, mention_of, mentions_in_all }
+import ./vocabulary { Sense, Vocabulary }
+import ./wording { key_of }
 
 // A name that the story's other tags don't settle, and the standard tags that it could mean.
 // `wording` is the whole tag that it's in, as the author typed it.
@@ -38,35 +41,86 @@ pub data Exclusion {
 
 // Works out what a story's tags imply. Their order and any repeats make no difference.
 export fn resolve(vocabulary: Vocabulary, tags: [Text]) -> Resolution {
-  mentions = in_order(tags).flat_map(wording => mentions_in(vocabulary, wording))
-  suggested = suggested_tags(vocabulary, mentions)
-  certain = certain_tags(vocabulary, mentions, suggested)
-  if not certain.all((tag, _) => suggested.has(tag)) { panic("a certain tag is always suggested") }
-  possible = possible_tags(vocabulary, mentions, certain, suggested)
-  Resolution {
-    implied: certain.map((tag, chain) => Implied { tag, chain }).sorted_by(each => each.tag[..]),
-    possible: possible.keys().filter(tag => not certain.has(tag)).sorted(),
-    ambiguous: mentions.filter_map(mention => as_ambiguous(mention, certain, suggested)),
-    unknown: mentions
-      .filter(mention => is_unknown(vocabulary, mention))
-      .map(mention => Unknown { wording: mention.wording, name: mention.name.text }),
-    terms: in_order(possible.keys() + mentions.flat_map(mention => mention.wording_terms())),
-  }
+  claim result.covers(vocabulary, tags) and result.is_closed(vocabulary)
+  claim result.is_justified(vocabulary) and result.quotes(tags)
+  claim result == resolve_in_order(vocabulary, in_order(tags))
+
+  resolve_in_order(vocabulary, in_order(tags))
 }
 
 // Works out what to hide from a reader who excludes a tag, however they write it. An ambiguous name
 // excludes all of its meanings.
 export fn exclude(vocabulary: Vocabulary, wording: Str) -> Exclusion {
+  claim match vocabulary.sense_of(key_of(wording)) {
+    :standard(tag) | :synonym(tag) => result.terms.has(tag)
+    :ambiguous(meanings) => every meaning in meanings { result.terms.has(meaning.tag) }
+    :unknown => true
+  }
+
   mention = mention_of(vocabulary, wording)
   tags = in_order(mention.starts(vocabulary, meanings => meanings).map(start => start.tag))
   Exclusion { terms: in_order(tags + mention.wording_terms()), tags }
 }
 
-fn as_ambiguous(mention: Mention, certain: Chains, suggested: Chains) -> Ambiguous? {
-  :ambiguous(all) = mention.name.sense else return none
-  if not settled(all, certain, suggested).is_empty() { return none }
-  meanings = in_order(remaining(all, certain, suggested).map(meaning => meaning.tag))
-  Ambiguous { wording: mention.wording, name: mention.name.text, meanings }
+pub fn resolve_in_order(vocabulary: Vocabulary, tags: [Text]) -> Resolution {
+  claim result.covers(vocabulary, tags) and result.is_closed(vocabulary)
+  claim result.is_justified(vocabulary) and result.quotes(tags)
+
+  mentions = mentions_in_all(vocabulary, tags)
+  suggested = suggested_tags(vocabulary, mentions)
+  certain = certain_tags(vocabulary, mentions, suggested)
+  if not certain.all((tag, _) => suggested.has(tag)) { panic("a certain tag is always suggested") }
+  possible = possible_tags(vocabulary, mentions, certain, suggested)
+  resolution = Resolution {
+    implied: listed(certain),
+    possible: only_possible(certain, possible),
+    ambiguous: ambiguous_names(mentions, certain, suggested),
+    unknown: unknown_names(vocabulary, mentions),
+    terms: terms_of(mentions, possible),
+  }
+
+  prove resolution.lists(certain, possible)
+  proof covering(resolution, vocabulary, tags, mentions, certain, suggested, possible)
+  proof closing(resolution, vocabulary, certain, possible)
+  proof justifying(resolution, vocabulary, tags, mentions, certain, suggested, possible)
+  resolution
+}
+
+fn only_possible(certain: Chains, possible: Chains) -> List<Text> {
+  claim every tag: Text {
+    result.has(tag) == (possible.has(tag) and not certain.has(tag))
+  }
+
+  possible.keys().filter(tag => not certain.has(tag)).sorted()
+}
+
+fn terms_of(mentions: [Mention], possible: Chains) -> List<Text> {
+  claim every tag, _ in possible { result.has(tag) }
+
+  in_order(possible.keys() + mentions.flat_map(mention => mention.wording_terms()))
+}
+
+fn ambiguous_names(mentions: [Mention], certain: Chains, suggested: Chains) -> List<Ambiguous> {
+  claim every each in result {
+    any mention in mentions { mention.wording == each.wording }
+  }
+
+  mentions.filter_map(mention => {
+    :ambiguous(all) = mention.name.sense else return none
+    if not settled(all, certain, suggested).is_empty() { return none }
+    meanings = in_order(remaining(all, certain, suggested).map(meaning => meaning.tag))
+    Ambiguous { wording: mention.wording, name: mention.name.text, meanings }
+  })
+}
+
+fn unknown_names(vocabulary: Vocabulary, mentions: [Mention]) -> List<Unknown> {
+  claim every each in result {
+    any mention in mentions { mention.wording == each.wording }
+  }
+
+  mentions
+    .filter(mention => is_unknown(vocabulary, mention))
+    .map(mention => Unknown { wording: mention.wording, name: mention.name.text })
 }
 
 fn is_unknown(vocabulary: Vocabulary, mention: Mention) -> Bool {
