@@ -1,5 +1,7 @@
 // Checks volunteers' rules, and arranges them for looking up.
 
+part recorded
+
 import graph
 import ./pairings { Pairings }
 import ./rules { BadRules, Bond, Problem, Rule }
@@ -40,21 +42,44 @@ pub type Vocabulary {
 // Compiles the rules, or fails with all of their problems. Leaving a bad rule out could show
 // readers what they had excluded, so it's all or nothing.
 export fn Vocabulary.compile(rules: [Rule]) -> Vocabulary fails BadRules {
+  // No rule is dropped.
+  claim if succeeds {
+    every rule in rules { result.records(rule) }
+  }
+
   var vocabulary = Vocabulary {}, problems = List<Problem>()
 
   // Tags are declared first, since a rule may come before a tag that it mentions.
   for at, rule in rules {
+    invariant if problems.is_empty() {
+      every done in rules[..at] {
+        if done is :tag(_) { vocabulary.records(done) }
+      }
+    }
+
+    spec before = vocabulary
     vocabulary.declare(at, rule) catch problem { problems.push(problem) }
+    proof all_stay_recorded(before, vocabulary, rules)
   }
 
   for at, rule in rules {
+    invariant if problems.is_empty() {
+      every i, done in rules {
+        if i < at or done is :tag(_) { vocabulary.records(done) }
+      }
+    }
+
+    spec before = vocabulary
     vocabulary.relate(at, rule) catch problem { problems.push(problem) }
+    proof all_stay_recorded(before, vocabulary, rules)
   }
 
   for tags in vocabulary.cycles() { problems.push(:cycle(tags)) }
   if not problems.is_empty() { fail BadRules { problems } }
 
+  spec unsorted = vocabulary
   vocabulary.sort()
+  proof all_stay_recorded(unsorted, vocabulary, rules)
   vocabulary
 }
 
@@ -66,11 +91,17 @@ pub fn Vocabulary.edges_from(self, tag: Str) -> [Edge] {
 }
 
 fn Vocabulary.declare(edit self, at: Size, rule: Rule) fails Problem {
+  claim if succeeds { @keeps(old self) }
+  claim if succeeds and rule is :tag(_) { @records(rule) }
+
   :tag(tag) = rule else return
   if @sense_to_define(at, tag, :standard(tag)) != :standard(tag) { fail :clash(at, tag) }
 }
 
 fn Vocabulary.relate(edit self, at: Size, rule: Rule) fails Problem {
+  claim if succeeds { @keeps(old self) }
+  claim if succeeds and rule is not :tag(_) { @records(rule) }
+
   match rule {
     :tag(_) => {}
     :synonym(name, tag) => @add_synonym(at, name, @standard_tag(at, tag))
@@ -80,19 +111,28 @@ fn Vocabulary.relate(edit self, at: Size, rule: Rule) fails Problem {
     }
     :broader(tag, broader) =>
       @add_edge(@standard_tag(at, tag), :broader, @standard_tag(at, broader))
-    :pairing(tag, bond, members) => {
-      @add_pairing(at, @standard_tag(at, tag), bond, members.map(name => @standard_tag(at, name)))
-    }
+    :pairing(tag, bond, members) =>
+      @add_pairing(at, @standard_tag(at, tag), bond, @standard_tags(at, members))
   }
 }
 
 fn Vocabulary.add_synonym(edit self, at: Size, name: Str, tag: Text) fails Problem {
+  claim if succeeds { @keeps(old self) }
+  claim if succeeds {
+    @sense_of(key_of(name)) is :standard(found) | :synonym(found) and found == tag
+  }
+
   // A name that only differs from its tag in case, say, already means it.
   sense = @sense_to_define(at, name, :synonym(tag))
   if sense != :synonym(tag) and sense != :standard(tag) { fail :clash(at, name) }
 }
 
 fn Vocabulary.add_meaning(edit self, at: Size, name: Str, take meaning: Meaning) fails Problem {
+  claim if succeeds { @keeps(old self) }
+  claim if succeeds {
+    has_meaning(@sense_of(key_of(name)), meaning.tag, meaning.world)
+  }
+
   edit sense = @sense_to_define(at, name, :ambiguous(Frozen.of(List<Meaning>())))
   if edit sense is :ambiguous(meanings) {
     meanings.edit_value(all => all.push(meaning))
@@ -103,12 +143,18 @@ fn Vocabulary.add_meaning(edit self, at: Size, name: Str, take meaning: Meaning)
 
 fn Vocabulary.add_pairing(edit self, at: Size, tag: Text, bond: Bond, members: [Text])
     fails Problem {
+  claim if succeeds {
+    @keeps(old self) and every member in members { @has_edge(tag, member) }
+  }
+
   if members.size < 2 { fail :too_few_members(at) }
   if not @pairings.add(tag, bond, members) { fail :clash(at, tag) }
   for member in members { @add_edge(tag, :member, member) }
 }
 
 fn Vocabulary.add_edge(edit self, from: Text, link: Link, to: Text) {
+  claim @keeps(old self) and @has_edge(from, to)
+
   @edges.get_or_insert(from, []).push(Edge { link, to })
 }
 
@@ -125,20 +171,49 @@ fn Vocabulary.standard_tag(self, at: Size, name: Str) -> Text fails Problem {
   tag
 }
 
-// Keeps the order of the rules from showing in any answer.
-fn Vocabulary.sort(edit self) {
-  for _, edit edges in @edges {
-    edges.sort_by(edge => (edge.to[..], edge.link is :broader))
-    edges.dedup()
+fn Vocabulary.standard_tags(self, at: Size, names: [Text]) -> List<Text> fails Problem {
+  claim if succeeds {
+    every name in names {
+      @sense_of(key_of(name)) is :standard(tag) and result.has(tag)
+    }
   }
 
-  for _, edit sense in @senses {
-    if edit sense is :ambiguous(meanings) {
-      meanings.edit_value(all => {
-        all.sort_by(meaning => (meaning.tag[..], meaning.world[..]))
-        all.dedup()
-      })
+  var tags = List<Text>()
+  for done, name in names {
+    invariant every earlier in names[..done] {
+      @sense_of(key_of(earlier)) is :standard(tag) and tags.has(tag)
     }
+
+    tags.push(@standard_tag(at, name))
+  }
+
+  tags
+}
+
+// Keeps the order of the rules from showing in any answer.
+fn Vocabulary.sort(edit self) {
+  claim @keeps(old self)
+
+  for _, edit edges in @edges { sort_edges(edit edges) }
+
+  for _, edit sense in @senses { sense.sort() }
+}
+
+fn sort_edges(edit edges: List<Edge>) {
+  claim every edge in old edges { edges.has(edge) }
+
+  edges.sort_by(edge => (edge.to[..], edge.link is :broader))
+  edges.dedup()
+}
+
+fn Sense.sort(edit self) {
+  claim is_kept(old self, self)
+
+  if edit self is :ambiguous(meanings) {
+    meanings.edit_value(all => {
+      all.sort_by(meaning => (meaning.tag[..], meaning.world[..]))
+      all.dedup()
+    })
   }
 }
 
