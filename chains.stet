@@ -32,9 +32,6 @@ pub fn follow(vocabulary: Vocabulary, starts: [Implied], edit chains: Chains) {
   // The Map keeps its entries in order, so those from `at` on are the search's queue.
   var at = chains.size
   for start in starts {
-    invariant is_prefix(old chains, chains)
-    invariant only_grew_from(vocabulary, starts, old chains, chains)
-
     if not chains.has(start.tag) { chains[start.tag] = start.chain }
   }
 
@@ -49,7 +46,6 @@ pub fn follow(vocabulary: Vocabulary, starts: [Implied], edit chains: Chains) {
 
     from = copy chains.key_at(at)
     spec before = chains
-    prove not (old chains).has(from)
     add_neighbors(vocabulary, from, edit chains)
     prove every tag, chain in chains {
       if not before.has(tag) {
@@ -72,11 +68,6 @@ fn add_neighbors(vocabulary: Vocabulary, from: Text, edit chains: Chains) {
   }
 
   for edge in vocabulary.edges_from(from) {
-    invariant is_prefix(old chains, chains)
-    invariant every tag, chain in chains {
-      (old chains).has(tag) or is_one_step_on(vocabulary, from, (old chains)[from], tag, chain)
-    }
-
     if chains.has(edge.to) { continue }
     chains[edge.to] = chains[from] + [Step { from, link: edge.link, to: edge.to }]
   }

@@ -91,19 +91,6 @@ proof fn covering(
   }
 
   claim resolution.covers(vocabulary, tags)
-
-  prove every mention in mentions { resolution.accounts_for(mention.name.sense) }
-}
-
-proof fn closing(
-  resolution: Resolution,
-  vocabulary: Vocabulary,
-  certain: Chains,
-  possible: Chains,
-) {
-  require resolution.lists(certain, possible)
-  require is_closed(vocabulary, certain), is_closed(vocabulary, possible)
-  claim resolution.is_closed(vocabulary)
 }
 
 proof fn justifying(

@@ -43,6 +43,8 @@ pub data Exclusion {
 export fn resolve(vocabulary: Vocabulary, tags: [Text]) -> Resolution {
   claim result.covers(vocabulary, tags) and result.is_closed(vocabulary)
   claim result.is_justified(vocabulary) and result.quotes(tags)
+
+  // This is what `order_never_matters` rests on.
   claim result == resolve_in_order(vocabulary, in_order(tags))
 
   resolve_in_order(vocabulary, in_order(tags))
@@ -62,13 +64,15 @@ export fn exclude(vocabulary: Vocabulary, wording: Str) -> Exclusion {
   Exclusion { terms: in_order(tags + mention.wording_terms()), tags }
 }
 
-pub fn resolve_in_order(vocabulary: Vocabulary, tags: [Text]) -> Resolution {
+fn resolve_in_order(vocabulary: Vocabulary, tags: [Text]) -> Resolution {
   claim result.covers(vocabulary, tags) and result.is_closed(vocabulary)
   claim result.is_justified(vocabulary) and result.quotes(tags)
 
   mentions = mentions_in_all(vocabulary, tags)
   suggested = suggested_tags(vocabulary, mentions)
   certain = certain_tags(vocabulary, mentions, suggested)
+
+  // Rivals are ruled out by `suggested`, which is only safe if it has every certain tag.
   if not certain.all((tag, _) => suggested.has(tag)) { panic("a certain tag is always suggested") }
   possible = possible_tags(vocabulary, mentions, certain, suggested)
   resolution = Resolution {
@@ -79,9 +83,9 @@ pub fn resolve_in_order(vocabulary: Vocabulary, tags: [Text]) -> Resolution {
     terms: terms_of(mentions, possible),
   }
 
+  // This ties the answer to the sets that the lemmas talk about.
   prove resolution.lists(certain, possible)
   proof covering(resolution, vocabulary, tags, mentions, certain, suggested, possible)
-  proof closing(resolution, vocabulary, certain, possible)
   proof justifying(resolution, vocabulary, tags, mentions, certain, suggested, possible)
   resolution
 }

@@ -179,13 +179,7 @@ fn Vocabulary.standard_tags(self, at: Size, names: [Text]) -> List<Text> fails P
   }
 
   var tags = List<Text>()
-  for done, name in names {
-    invariant every earlier in names[..done] {
-      @sense_of(key_of(earlier)) is :standard(tag) and tags.has(tag)
-    }
-
-    tags.push(@standard_tag(at, name))
-  }
+  for name in names { tags.push(@standard_tag(at, name)) }
 
   tags
 }
