@@ -151,6 +151,29 @@ test "answers agree with the model, and every step of a chain is a rule" {
   }
 }
 
+test "exactly the names that aren't settled are reported, with the meanings that are left" {
+  set_time_limit(120s)
+  for seed in 0..case_count {
+    case = draw_case(seed)
+    reported = resolve(Vocabulary.compile(case.rules), case.wordings()).ambiguous
+    suggested = case.closure((name, found) => case.senses(name, found))
+    (certain, _) = case.model()
+    var expected = Set<(Text, Text, List<Text>)>()
+    for tag in case.story {
+      for name in tag.names.filter(name => ambiguous.has(name)) {
+        has_world = not case.senses(name, certain).is_empty()
+        left = if has_world { case.senses(name, suggested) } else { case.senses(name, none) }
+        if left.size > 1 or not has_world {
+          expected.add((tag.wording(), name, left.keys().sorted()))
+        }
+      }
+    }
+
+    expect reported.map(each => (each.wording, each.name, each.meanings)).sorted()
+      == expected.keys().sorted()
+  }
+}
+
 test "a story is hidden exactly when it might have a tag that the reader means" {
   set_time_limit(120s)
   for seed in 0..case_count {
