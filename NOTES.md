@@ -14,3 +14,28 @@
    meaning.
 4. My wording is never changed.
 5. The order of my tags never matters.
+
+## Other rules
+- Two wordings are the same name if they differ only in case, spacing, invisible characters, curly
+  apostrophes or Unicode form, such as full-width letters. Accents and other punctuation count.
+- A name is never found inside a sentence or by a near spelling. "tw: death" is unknown until a
+  volunteer makes it a synonym.
+- A world is any standard tag, and counts whether it's typed, implied, or brought in by another name
+  that was resolved.
+- A name stays ambiguous if the story is in none of its worlds, even if it has just one meaning.
+- A name also stays ambiguous if a rival meaning's world would follow from any meaning that fits the
+  story, of this name or another. A name that fits none of the story's worlds holds up no other.
+- A reader who excludes an ambiguous name excludes all of its meanings.
+- A tag that no rule mentions is split at "&" and then at "/", except inside parentheses. Each part
+  counts as a tag, even if the others are unknown. A known name, such as "Hurt/Comfort", isn't split,
+  but it is in "Hurt/Comfort/Angst".
+- A typed pairing needs the same members and the same sign as the standard one. "A/B/C" and "A & B"
+  don't imply "A/B" unless a volunteer says so.
+- Excluding a pairing doesn't exclude its members.
+- Excluding a tag that no rule mentions hides the stories that have that wording, as a tag or a part
+  of one. For an undeclared pairing that's in any order and by any synonyms, but an ambiguous member
+  only matches the same name.
+- A chain is one of the shortest from the names that were resolved by the time its tag was found.
+- The rules are refused if a name is blank or has two senses, a tag has two spellings, a rule refers
+  to something that isn't a standard tag (even a synonym), a pairing has under two members, two
+  pairings have the same members and sign, one has two lists of members, or tags imply each other.
