@@ -84,7 +84,7 @@ For every vocabulary and story, whenever the calls return:
 - That a name does get resolved when one meaning is left, and what's listed as ambiguous or unknown.
 - That no more stories are hidden than should be.
 - That good rules compile, bad ones are refused, nothing is added to them, and their order is ignored.
-- The Rust caller, and the times above.
+- The Rust caller. The times above were only measured.
 
 tests/model.tests compares thousands of small archives with a slow model. test/hosts.sh runs the Rust
 tests, which include the large inputs.
