@@ -39,7 +39,7 @@ pub fn mentions_in_all(vocabulary: Vocabulary, wordings: [Text]) -> List<Mention
   wordings.flat_map(wording => mentions_in(vocabulary, wording))
 }
 
-// Returns the whole tag, and then its parts. A tag is split at "&" before "/", so that
+// Returns the whole tag, and then each of its parts once. A tag is split at "&" before "/", so that
 // "A/B & C/D" is two couples.
 fn mentions_in(vocabulary: Vocabulary, wording: Str) -> List<Mention> {
   claim result.size > 0 and result[0].name.text == wording
@@ -48,9 +48,20 @@ fn mentions_in(vocabulary: Vocabulary, wording: Str) -> List<Mention> {
   }
 
   whole = mention_of(vocabulary, wording)
-  parts = whole.parts(vocabulary)
-  smaller_parts = parts.flat_map(part => part.parts(vocabulary))
-  [whole] + parts + smaller_parts
+  parts = names_of(whole.joined)
+  smaller_parts = parts.flat_map(part => names_of(part.split(vocabulary)))
+
+  // Repeats are dropped first, since each mention has a copy of the whole tag.
+  [whole] + once_each(parts + smaller_parts)
+    .map(name => Mention { wording, name, joined: name.split(vocabulary) })
+}
+
+fn names_of(joined: Joined?) -> List<Name> { joined?.names else [] }
+
+fn once_each(names: [Name]) -> List<Name> {
+  var sorted = names.sorted_by(name => name.text[..])
+  sorted.dedup_by(name => name.text)
+  sorted
 }
 
 pub fn mention_of(vocabulary: Vocabulary, wording: Str) -> Mention {
@@ -66,19 +77,6 @@ fn look_up(vocabulary: Vocabulary, text: Str) -> Name {
 
   key = key_of(text)
   Name { text, sense: vocabulary.sense_of(key), key }
-}
-
-// Returns each of the joined names once.
-fn Mention.parts(self, vocabulary: Vocabulary) -> List<Mention> {
-  claim every part in result { part.wording == @wording }
-  claim if @is_from(vocabulary) {
-    every part in result { part.is_from(vocabulary) }
-  }
-
-  joined = @joined else return []
-  var names = joined.names.sorted_by(name => name.text[..])
-  names.dedup_by(name => name.text)
-  names.map(name => Mention { wording: @wording, name, joined: name.split(vocabulary) })
 }
 
 // A name that volunteers know is never split, since "Hurt/Comfort" isn't a couple.

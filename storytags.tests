@@ -166,6 +166,13 @@ test "a couple is found in a list" {
   expect resolve(archive(), [wording]).unknown == [Unknown { wording, name: "OC" }]
 }
 
+test "a name that's in two couples of one tag is listed once" {
+  wording = each("OC/Steve & OC/Robin & Robin/Steve", "OC & Robin & Steve & OC/Robin/Steve")
+  resolution = resolve(archive(), [wording])
+  expect resolution.unknown.count(each => each.name == "OC") == 1
+  expect resolution.ambiguous.map(each => each.name) == ["Robin", "Steve"]
+}
+
 expect implied(["hurt / comfort"]) == ["Hurt/Comfort"]
 
 fn is_hidden(excluded: Str, tags: [Text]) -> Bool {

@@ -81,6 +81,11 @@ fn a_large_archive() {
     });
     assert_eq!(echo.possible.len(), 2 * WORLDS);
 
+    let chant = timed("one couple 50,000 times in a tag", || {
+        resolve(&vocabulary, &["OC/World 0 & ".repeat(50_000)]).unwrap()
+    });
+    assert_eq!((chant.implied.len(), chant.unknown.len()), (1, 1));
+
     let essay = timed("one tag of 1 MB", || resolve(&vocabulary, &["so é (".repeat(150_000)]));
     assert_eq!(essay.unwrap().unknown.len(), 1);
 }
