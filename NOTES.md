@@ -31,10 +31,14 @@
   but it is in "Hurt/Comfort/Angst".
 - A typed pairing needs the same members and the same sign as the standard one. "A/B/C" and "A & B"
   don't imply "A/B" unless a volunteer says so.
+- Each name in a typed pairing stands for one member, so with an ambiguous name a pairing is only
+  possible if some choice of meanings gives all of its members. A name that's typed twice, as in
+  "Robin/Robin", can mean two people.
 - Excluding a pairing doesn't exclude its members.
 - Excluding a tag that no rule mentions hides the stories that have that wording, as a tag or a part
   of one. For an undeclared pairing that's in any order and by any synonyms, but an ambiguous member
   only matches the same name.
+- An unknown or ambiguous name is listed once for each tag that it's in.
 - A chain is one of the shortest from the names that were resolved by the time its tag was found.
 - The rules are refused if a name is blank or has two senses, a tag has two spellings, a rule refers
   to something that isn't a standard tag (even a synonym), a pairing has under two members, two

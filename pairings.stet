@@ -1,5 +1,6 @@
 // Finds the declared pairings that some characters make up.
 
+import ./choices { can_choose }
 import ./lists { in_order }
 import ./rules { Bond }
 
@@ -56,11 +57,7 @@ fn Pairings.positions_of(self, member: Str) -> [Int] {
   positions
 }
 
-// With three or more ambiguous places, this can accept members that no choice of meanings gives all
-// at once. That only makes a pairing possible and never certain, so it errs toward hiding a story.
+// `named` is everyone in `places`. It turns most pairings away without a look at each place.
 fn Pairing.fits(self, bond: Bond, places: [Set<Text>], named: Set<Text>) -> Bool {
-  @bond == bond
-    and @members.size <= places.size
-    and @members.all(member => named.has(member))
-    and places.all(place => @members.any(member => place.has(member)))
+  @bond == bond and @members.all(member => named.has(member)) and can_choose(places, @members)
 }

@@ -21,3 +21,7 @@ expect matching(:romantic, [["B"], ["C"]]) == []
 // A place that's ambiguous matches with any of its meanings, and one that's unknown with none.
 expect matching(:romantic, [["A"], ["B", "C"]]) == ["A/B", "A/C"]
 expect matching(:romantic, [["A"], ["B"], []]) == []
+
+// One place can't stand for two members at once.
+expect matching(:romantic, [["A"], ["A"], ["B", "C"]]) == ["A/B", "A/C"]
+expect matching(:romantic, [["A"], ["B", "C"], ["B", "C"]]) == ["A/B", "A/B/C", "A/C"]

@@ -1,4 +1,5 @@
 import ./chains { Step }
+import ./rules { Rule }
 
 fn archive() -> Vocabulary {
   Vocabulary.compile([
@@ -150,6 +151,27 @@ test "a pairing with an ambiguous member is only possible" {
   expect resolution.ambiguous.map(each => (each.wording, each.name))
     == [("Robin/Nancy Wheeler", "Robin")]
   expect resolution.unknown == []
+}
+
+test "a pairing that no choice of meanings gives isn't possible, and holds up no name" {
+  tags: List<Text> = ["A", "B", "C", "P", "Q", "W", "Trio"]
+  vocabulary = Vocabulary.compile(
+    tags.map(tag => Rule.tag(tag)) + [
+      :pairing("Trio", :romantic, ["A", "B", "C"]),
+      :meaning("x", "W", "B"),
+      :meaning("x", "W", "C"),
+      :meaning("y", "W", "P"),
+      :meaning("y", "Trio", "Q"),
+    ]
+  )
+
+  resolution = resolve(vocabulary, ["W", "A/A/x", "y"])
+  expect resolution.implied.map(each => each.tag) == ["A", "P", "W"]
+  expect resolution.possible == ["B", "C"]
+  expect resolution.ambiguous.map(each => each.name) == ["x"]
+
+  // A name that's typed twice can mean two people.
+  expect resolve(vocabulary, ["W", "A/x/x", "y"]).possible == ["B", "C", "P", "Q", "Trio"]
 }
 
 test "friends aren't a couple, and nor are three people" {
