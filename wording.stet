@@ -27,30 +27,43 @@ pub fn key_of(wording: Str) -> Text {
 // Splits a wording where it has the bond's sign, and leaves out blank parts. A sign in parentheses
 // belongs to a name, as in "Saber (Fate/Zero)".
 pub fn split_at(wording: Str, bond: Bond) -> List<Str> {
-  // A parenthesis that's never closed, as in a sad face, doesn't hide the rest.
-  var last_close = 0
-  for (at, c) in unicode.char_indices(wording) {
-    if c is ')' | '）' { last_close = at }
+  signs = signs_in(wording, bond)
+  if signs.is_empty() { return [unicode.trim(wording)] }
+  var parts = List<Str>(), start = 0
+  for (at, sign) in signs {
+    parts.push(wording[start..at])
+    start = at + sign.utf8_size()
   }
 
-  var parts = List<Str>(), start = 0, depth = 0
-  for (at, c) in unicode.char_indices(wording) {
-    if c is '(' | '（' and at < last_close { depth += 1 }
-    if c is ')' | '）' and depth > 0 { depth -= 1 }
-    if depth == 0 and is_sign_of(bond, c) {
-      parts.push(wording[start..at])
-      start = at + c.utf8_size()
-    }
-  }
-
-  if parts.is_empty() { return [unicode.trim(wording)] }
   parts.push(wording[start..])
   parts.map(part => unicode.trim(part)).filter(part => not key_of(part).is_empty())
+}
+
+// Returns the signs that are outside parentheses, each with its position. A sign is only dropped
+// when its parenthesis closes, so one that never does, as in a sad face, hides nothing.
+fn signs_in(wording: Str, bond: Bond) -> List<(Int, Char)> {
+  var signs = List<(Int, Char)>(), counts_when_opened = List<Size>()
+  for (at, c) in unicode.char_indices(wording) {
+    if is_opening(c) { counts_when_opened.push(signs.size) }
+    if is_closing(c) and counts_when_opened.pop() is some(count) { signs.truncate(count) }
+    if is_sign_of(bond, c) { signs.push((at, c)) }
+  }
+
+  signs
+}
+
+// These have every character that `key_of` takes for a parenthesis or a sign.
+fn is_opening(c: Char) -> Bool {
+  c is '(' | '（' | '\u{207d}' | '\u{208d}' | '\u{fe35}' | '\u{fe59}'
+}
+
+fn is_closing(c: Char) -> Bool {
+  c is ')' | '）' | '\u{207e}' | '\u{208e}' | '\u{fe36}' | '\u{fe5a}'
 }
 
 fn is_sign_of(bond: Bond, c: Char) -> Bool {
   match bond {
     :romantic => c is '/' | '\u{ff0f}'
-    :platonic => c is '&' | '＆'
+    :platonic => c is '&' | '＆' | '\u{fe60}'
   }
 }

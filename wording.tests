@@ -36,3 +36,49 @@ expect split_at("happy :)/Fluff", :romantic) == ["happy :)", "Fluff"]
 test "each part is a piece of the wording" (wording: Text, bond: Bond) {
   expect split_at(wording, bond).all(part => wording.contains(part))
 }
+
+// A sad face doesn't borrow the parenthesis that closes a later name.
+expect split_at("sad :(/Saber (Fate/Zero)/MCD", :romantic) == ["sad :(", "Saber (Fate/Zero)", "MCD"]
+
+test "every form of a sign or a parenthesis counts as one, and a key is its own key" {
+  set_time_limit(120s)
+  for code in u32(0)..0x20000 {
+    c = Char.of(code) else continue
+    key = key_of("{c}")
+    expect key_of(key) == key
+    expect (is_sign_of(:romantic, c), is_sign_of(:platonic, c)) == (key == "/", key == "&")
+    expect (is_opening(c), is_closing(c)) == (key == "(", key == ")")
+  }
+}
+
+// Blots out the innermost parentheses until there are none left, and cuts at the slashes that show.
+fn split_slowly(wording: Str) -> List<Text> {
+  var blotted = copy wording.bytes
+  for close in 0..blotted.size {
+    if blotted[close] != ')' { continue }
+    open = blotted[..close].find_last('(') else continue
+    for at in open..=close { blotted[at] = '#' }
+  }
+
+  var parts: List<Text> = [""]
+  for at, byte in blotted {
+    if byte == '/' { parts.push("") } else { parts[parts.size - 1].add(wording[at..at + 1]) }
+  }
+
+  parts.map(part => copy part.trim()).filter(part => parts.size == 1 or part != "")
+}
+
+test "every short wording is split as a slow model splits it" {
+  set_time_limit(120s)
+  letters = "a/() "
+  for size in 0..=7 {
+    for code in 0..letters.size.pow(size) {
+      var wording = ""
+      for at in 0..size {
+        wording.push(letters[code / letters.size.pow(at) % letters.size])
+      }
+
+      expect split_at(wording, :romantic).map(part => copy part) == split_slowly(wording)
+    }
+  }
+}
