@@ -12,7 +12,7 @@ pub spec fn Name.is_from(self, vocabulary: Vocabulary) -> Bool {
   identical(@sense, vocabulary.sense_of(key_of(@text)))
 }
 
-// Names that the author joined with "/" or "&".
+// Names that the author joined with "/" or "&". There's only one in "MCD/".
 pub data Joined { bond: Bond, names: List<Name> }
 
 // One of the story's tags, or a part of one. `wording` is the whole tag.
@@ -88,7 +88,7 @@ fn Name.split(self, vocabulary: Vocabulary) -> Joined? {
   if @sense is not :unknown { return none }
   for bond in [Bond.platonic, Bond.romantic] {
     texts = split_at(@text, bond)
-    if texts.size >= 2 {
+    if not texts.is_empty() {
       return Joined { bond, names: texts.map(text => look_up(vocabulary, text)) }
     }
   }
@@ -109,6 +109,9 @@ pub fn Mention.starts(
     :ambiguous(meanings) => choose(meanings).map(each => @start(:meaning(each.world), each.tag))
     :unknown => {
       joined = @joined else return []
+
+      // "A/" isn't the pairing "A/A".
+      if joined.names.size < 2 { return [] }
       places = joined.names.map(name => name.tags(choose))
       vocabulary.pairings.matching(joined.bond, places).map(tag => @start(:pairing, tag))
     }

@@ -215,6 +215,17 @@ expect is_hidden("Robin Buckley", [each("Ronance", "OC/Robin Buckley")])
 expect is_hidden(each("Ronance", "Robin/Nancy Wheeler"), [each("Ronance", "Nancy Wheeler/Robin")])
 expect not is_hidden("Robin/Nancy Wheeler", ["Robin Buckley", "Nancy Wheeler"])
 
+// A stray sign or parenthesis doesn't get a tag past an exclusion.
+expect is_hidden("Death", [each("MCD/", "& MCD", "OC/MCD &", "sad :(/Raven (Titans)/MCD")])
+expect is_hidden("Ronance", ["Robin Buckley/Nancy Wheeler &"])
+
+test "one name and a sign aren't a pairing" {
+  vocabulary =
+    Vocabulary.compile([:tag("A"), :tag("Twins"), :pairing("Twins", :romantic, ["A", "A"])])
+  expect resolve(vocabulary, ["A/"]).implied.map(each => each.tag) == ["A"]
+  expect resolve(vocabulary, ["A/A"]).implied.map(each => each.tag) == ["A", "Twins"]
+}
+
 test "a story is hidden while one of its names might mean the excluded tag" {
   expect is_hidden("Robin Buckley", ["Robin"])
   expect is_hidden("Stranger Things", ["Robin"])

@@ -25,10 +25,10 @@ pub fn key_of(wording: Str) -> Text {
 }
 
 // Splits a wording where it has the bond's sign, and leaves out blank parts. A sign in parentheses
-// belongs to a name, as in "Saber (Fate/Zero)".
+// belongs to a name, as in "Saber (Fate/Zero)". A wording with no sign has no parts.
 pub fn split_at(wording: Str, bond: Bond) -> List<Str> {
   signs = signs_in(wording, bond)
-  if signs.is_empty() { return [unicode.trim(wording)] }
+  if signs.is_empty() { return [] }
   var parts = List<Str>(), start = 0
   for (at, sign) in signs {
     parts.push(wording[start..at])

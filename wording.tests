@@ -65,7 +65,7 @@ fn split_slowly(wording: Str) -> List<Text> {
     if byte == '/' { parts.push("") } else { parts[parts.size - 1].add(wording[at..at + 1]) }
   }
 
-  parts.map(part => copy part.trim()).filter(part => parts.size == 1 or part != "")
+  parts.map(part => copy part.trim()).filter(part => parts.size > 1 and part != "")
 }
 
 test "every short wording is split as a slow model splits it" {
