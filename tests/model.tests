@@ -11,18 +11,64 @@ import ../wording { key_of }
 const plain: List<Text> = ["A", "B", "C", "D", "E", "F", "G", "H"]
 const ambiguous: List<Text> = ["x", "y", "z"]
 const names: List<Text> = plain + ambiguous + ambiguous + ambiguous + ["s", "t", "P0", "who"]
+const castable: List<Text> = plain[..3] + ambiguous + ["s"]
 
-// A story's tag is kept as its names, so that the model needn't parse it.
-data Tag { names: List<Text>, bond: Bond }
+// A story's tag is kept as its names, so that the model needn't parse it. The names in a group are
+// joined with "/", and the groups with "&".
+data Tag { groups: List<List<Text>> }
+data Join { bond: Bond, names: List<Text> }
 data Case { rules: List<Rule>, story: List<Tag> }
 
-fn Tag.wording(self) -> Text {
+fn Join.wording(self) -> Text {
   @names.join(if @bond is :romantic { "/" } else { " & " })
+}
+
+fn Tag.wording(self) -> Text { @groups.map(group => group.join("/")).join(" & ") }
+
+fn Tag.names(self) -> List<Text> { @groups.flat_map(group => group) }
+
+fn Tag.joins(self) -> List<Join> {
+  couples = @groups.map(group => Join { bond: :romantic, names: group })
+  whole = Join { bond: :platonic, names: couples.map(couple => couple.wording()) }
+  (couples + [whole]).filter(join => join.names.size > 1)
+}
+
+fn Tag.with_name(self, replaced: Str, replacement: Text) -> Tag {
+  Tag {
+    groups: @groups.map(group => group.map(name => if name == replaced {
+      replacement
+    } else {
+      name
+    })),
+  }
 }
 
 fn Case.wordings(self) -> List<Text> { @story.map(tag => tag.wording()) }
 
 fn pick(edit rng: random.Rng, texts: [Text]) -> Text { texts[rng.below(texts.size)] }
+
+const pairings: List<Join> = [
+  Join { bond: :romantic, names: ["A", "B"] },
+  Join { bond: :romantic, names: ["A", "C"] },
+  Join { bond: :romantic, names: ["B", "B"] },
+  Join { bond: :platonic, names: ["A", "B"] },
+  Join { bond: :romantic, names: ["C", "A", "B"] },
+  Join { bond: :platonic, names: ["A", "B", "C"] },
+  Join { bond: :romantic, names: ["A", "B", "C", "D"] },
+]
+
+// Most tags are one name. The rest join up to five, with either sign or both.
+fn draw_tag(edit rng: random.Rng) -> Tag {
+  var groups: List<List<Text>> = [[pick(edit rng, names)]]
+  if rng.below(3) > 0 { return Tag { groups } }
+  for _ in 0..[1, 1, 1, 2, 2, 3, 4][rng.below(7)] {
+    if rng.below(4) == 0 { groups.push([]) }
+    name = if rng.below(8) == 0 { "who" } else { pick(edit rng, castable) }
+    groups[groups.size - 1].push(name)
+  }
+
+  Tag { groups }
+}
 
 fn draw_case(seed: Int) -> Case {
   var rng = random.new(u64(seed))
@@ -34,10 +80,9 @@ fn draw_case(seed: Int) -> Case {
     rules.push(:broader(plain[at], pick(edit rng, plain[at + 1..])))
   }
 
-  for at, members in [("A", "B"), ("A", "C"), ("B", "B"), ("A", "B")] {
-    bond = if at < 3 { Bond.romantic } else { Bond.platonic }
+  for at, pairing in pairings {
     rules.push(:tag("P{at}"))
-    rules.push(:pairing("P{at}", bond, [members.0, members.1]))
+    rules.push(:pairing("P{at}", pairing.bond, pairing.names))
     if rng.below(2) == 0 { rules.push(:broader("P{at}", pick(edit rng, plain))) }
   }
 
@@ -47,19 +92,13 @@ fn draw_case(seed: Int) -> Case {
 
   for name in ambiguous {
     for _ in 0..=rng.below(3) {
-      rules.push(:meaning(name, pick(edit rng, plain), pick(edit rng, plain[..5])))
+      world = pick(edit rng, plain + ["P0", "P4"])
+      rules.push(:meaning(name, world, pick(edit rng, plain[..5])))
     }
   }
 
   var story = List<Tag>()
-  for _ in 0..=rng.below(5) {
-    var tag = Tag { names: [pick(edit rng, names)], bond: Bond.all[rng.below(4) / 3] }
-    if rng.below(3) == 0 {
-      tag.names.push(pick(edit rng, plain[..3] + ambiguous + ["s"]))
-    }
-
-    story.push(tag)
-  }
+  for _ in 0..=rng.below(5) { story.push(draw_tag(edit rng)) }
 
   Case { rules, story }
 }
@@ -80,18 +119,29 @@ fn Case.senses(self, name: Str, worlds: Set<Text>?) -> Set<Text> {
   tags
 }
 
+// Returns the pairings that the joined names make, by trying every choice of their senses.
+fn Case.pairings_of(self, join: Join, senses: fn(Str) -> Set<Text>) -> List<Text> {
+  var choices: List<List<Text>> = [[]]
+  for name in join.names {
+    tags = senses(name)
+    choices = choices.flat_map(choice => tags.map(tag => choice + [tag]))
+  }
+
+  @rules.filter_map(rule => {
+    :pairing(tag, bond, members) = rule else return none
+    if bond != join.bond { return none }
+    if choices.any(choice => Set.of(choice) == Set.of(members)) { tag } else { none }
+  })
+}
+
 fn Case.closure(self, senses: fn(Str, Set<Text>) -> Set<Text>) -> Set<Text> {
   var tags = Set<Text>()
   loop {
     before = copy tags
     for typed in @story {
-      for name in typed.names { tags.add_all(senses(name, before)) }
-      [left, right] = typed.names else continue
-      for rule in @rules {
-        :pairing(tag, bond, [a, b]) = rule else continue
-        (first, second) = (senses(left, before), senses(right, before))
-        is_named = (first.has(a) and second.has(b)) or (first.has(b) and second.has(a))
-        if bond == typed.bond and is_named { tags.add(tag) }
+      for name in typed.names() { tags.add_all(senses(name, before)) }
+      for join in typed.joins() {
+        tags.extend(@pairings_of(join, name => senses(name, before)))
       }
     }
 
@@ -123,8 +173,14 @@ fn Case.allows(self, step: Step, certain: Set<Text>) -> Bool {
     :spelling => step.from == step.to and @rules.has(:tag(step.to))
     :synonym => @rules.has(:synonym(step.from, step.to))
     :meaning(world) => @rules.has(:meaning(step.from, world, step.to)) and certain.has(world)
-    :part => @story.any(tag => tag.wording() == step.from and tag.names.has(step.to))
-    :pairing => @rules.any(rule => rule is :pairing(tag, _, _) and tag == step.to)
+    :part => @story.any(tag => {
+      tag.wording() == step.from
+        and (tag.names().has(step.to) or tag.joins().any(join => join.wording() == step.to))
+    })
+    :pairing => @story.flat_map(tag => tag.joins()).any(join => {
+      join.wording() == step.from
+        and @pairings_of(join, name => @senses(name, certain)).has(step.to)
+    })
     :broader => @rules.has(:broader(step.from, step.to))
     :member => @rules.any(rule => {
       rule is :pairing(tag, _, members) and tag == step.from and members.has(step.to)
@@ -160,7 +216,7 @@ test "exactly the names that aren't settled are reported, with the meanings that
     (certain, _) = case.model()
     var expected = Set<(Text, Text, List<Text>)>()
     for tag in case.story {
-      for name in tag.names.filter(name => ambiguous.has(name)) {
+      for name in tag.names().filter(name => ambiguous.has(name)) {
         has_world = not case.senses(name, certain).is_empty()
         left = if has_world { case.senses(name, suggested) } else { case.senses(name, none) }
         if left.size > 1 or not has_world {
@@ -174,6 +230,26 @@ test "exactly the names that aren't settled are reported, with the meanings that
   }
 }
 
+test "exactly the unknown names and undeclared pairings are reported, once for each tag" {
+  set_time_limit(120s)
+  for seed in 0..case_count {
+    case = draw_case(seed)
+    var expected = Set<(Text, Text)>()
+    for tag in case.story {
+      if tag.names().has("who") { expected.add((tag.wording(), "who")) }
+      for join in tag.joins() {
+        if join.names.any(name => case.senses(name, none).is_empty()) { continue }
+        if case.pairings_of(join, name => case.senses(name, none)).is_empty() {
+          expected.add((tag.wording(), join.wording()))
+        }
+      }
+    }
+
+    reported = resolve(Vocabulary.compile(case.rules), case.wordings()).unknown
+    expect reported.map(each => (each.wording, each.name)).sorted() == expected.keys().sorted()
+  }
+}
+
 test "a story is hidden exactly when it might have a tag that the reader means" {
   set_time_limit(120s)
   for seed in 0..case_count {
@@ -181,9 +257,35 @@ test "a story is hidden exactly when it might have a tag that the reader means" 
     vocabulary = Vocabulary.compile(case.rules)
     filed_under = resolve(vocabulary, case.wordings()).terms
     (_, possible) = case.model()
-    for name in plain + ambiguous + ["s", "t", "P0", "P1", "P2", "P3"] {
+    for name in plain + ambiguous + ["s", "t"] + List.filled_by(pairings.size, at => "P{at}") {
       is_hidden = exclude(vocabulary, name).terms.any(term => filed_under.has(term))
       expect is_hidden == possible.has_any(case.senses(name, none))
+    }
+  }
+}
+
+// Puts the names in order, and spells out those that have one sense in any world.
+fn Case.spelled_out(self, join: Join) -> Join {
+  spelled = join.names.map(name => @senses(name, Set<Text>()).keys().first() else name)
+  Join { ..join, names: spelled.sorted() }
+}
+
+test "a typed pairing hides exactly the stories that might have it, or that join the same names" {
+  set_time_limit(120s)
+  for seed in 0..case_count {
+    case = draw_case(seed)
+    vocabulary = Vocabulary.compile(case.rules)
+    filed_under = resolve(vocabulary, case.wordings()).terms
+    (_, possible) = case.model()
+    typed = case.story.flat_map(tag => tag.joins())
+    reversed = typed.map(join => Join { ..join, names: join.names.reversed() })
+    for join in pairings + reversed + draw_case(seed + 1).story.flat_map(tag => tag.joins()) {
+      meant = case.pairings_of(join, name => case.senses(name, none))
+      exclusion = exclude(vocabulary, join.wording())
+      expect exclusion.tags == meant
+      expect exclusion.terms.any(term => filed_under.has(term))
+        == (meant.any(tag => possible.has(tag))
+          or typed.any(other => case.spelled_out(other) == case.spelled_out(join)))
     }
   }
 }
@@ -208,12 +310,9 @@ test "when a name is resolved, the story's other tags leave it just one meaning"
     case = draw_case(seed)
     vocabulary = Vocabulary.compile(case.rules)
     resolution = resolve(vocabulary, case.wordings())
-    for name in ambiguous.filter(name => case.wordings().has(name)) {
+    for name in ambiguous.filter(name => case.story.any(tag => tag.names().has(name))) {
       if resolution.ambiguous.any(each => each.name == name) { continue }
-      others = case.story.flat_map(tag => {
-        if tag.names.has(name) { tag.names.filter(each => each != name) } else { [tag.wording()] }
-      })
-
+      others = case.story.map(tag => tag.with_name(name, "who").wording())
       worlds = Set.of(resolve(vocabulary, others).implied.map(each => each.tag))
       expect case.senses(name, worlds).size == 1
       resolved_count += 1
@@ -231,11 +330,8 @@ test "whichever meaning an author had in mind, nothing comes of it that wasn't c
     resolution = resolve(vocabulary, case.wordings())
     for open in resolution.ambiguous {
       for meant in open.meanings {
-        spelled_out = case.story.map(tag => {
-          Tag { ..tag, names: tag.names.map(name => if name == open.name { meant } else { name }) }
-        })
-
-        clear = resolve(vocabulary, spelled_out.map(tag => tag.wording()))
+        spelled_out = case.story.map(tag => tag.with_name(open.name, meant).wording())
+        clear = resolve(vocabulary, spelled_out)
         expect clear.implied.all(each => resolution.terms.has(each.tag))
       }
     }
