@@ -3,20 +3,48 @@
 // Each name is a "place", which is the set of characters that it could mean. Trying every choice
 // would take exponential time, so this is the usual search for a bipartite matching.
 
+part proofs/choices
+
+// `choice` has one character from each place.
+pub spec fn is_choice(places: [Set<Text>], choice: [Text]) -> Bool {
+  choice.size == places.size and every at in 0..places.size { places[at].has(choice[at]) }
+}
+
+pub spec fn are_same_people(first: [Text], second: [Text]) -> Bool {
+  (every each in first { second.has(each) }) and every each in second { first.has(each) }
+}
+
 // Returns whether picking one character from each place can give these members, and nobody else.
 pub fn can_choose(places: [Set<Text>], members: [Text]) -> Bool {
+  claim result
+    == any goal: List<Text> { is_choice(places, goal) and are_same_people(goal, members) }
+
   var choice = List<Text>()
-  for place in places {
+  for at, place in places {
+    invariant is_choice(places[..at], choice) and every each in choice { members.has(each) }
+
     member = members.first_where(each => place.has(each)) else return false
     choice.push(member)
   }
 
-  for member in members {
+  for at, member in members {
+    invariant is_choice(places, choice) and every each in choice { members.has(each) }
+    invariant every done in members[..at] { choice.has(done) }
+
     if choice.has(member) { continue }
     var tried = Set<Int>()
-    if not make_room(places, member, edit choice, edit tried) { return false }
+    if not make_room(places, member, edit choice, edit tried) {
+      prove every goal: List<Text> {
+        not (is_choice(places, goal) and are_same_people(goal, members))
+      } by {
+        too_few_places(places, member, choice, tried, goal, members)
+      }
+
+      return false
+    }
   }
 
+  prove is_choice(places, choice) and are_same_people(choice, members)
   true
 }
 
@@ -27,7 +55,19 @@ fn make_room(
   edit choice: List<Text>,
   edit tried: Set<Int>,
 ) -> Bool {
+  proved require is_choice(places, choice)
+  claim is_choice(places, choice)
+  claim if result { has_moved_in(member, old choice, choice, old tried) }
+  claim if not result {
+    choice == old choice
+      and has_tried_all(places, member, tried)
+      and are_dead_ends(places, choice, old tried, tried)
+  }
+
   for at, place in places {
+    invariant choice == old choice and has_tried_all(places[..at], member, tried)
+    invariant are_dead_ends(places, choice, old tried, tried)
+
     if tried.has(at) or not place.has(member) { continue }
     tried.add(at)
     holder = copy choice[at]
@@ -41,5 +81,8 @@ fn make_room(
 }
 
 fn is_repeated(choice: [Text], at: Int) -> Bool {
+  require 0 <= at < choice.size
+  claim result == any other in 0..choice.size { other != at and choice[other] == choice[at] }
+
   choice[..at].has(choice[at]) or choice[at + 1..].has(choice[at])
 }
