@@ -31,6 +31,16 @@ pub spec fn Pairings.declares(self, tag: Str, bond: Bond, people: [Text]) -> Boo
   }
 }
 
+pub spec fn Pairings.has_all_of(self, before: Pairings) -> Bool {
+  every tag: Text {
+    every bond: Bond {
+      every people: List<Text> {
+        if before.declares(tag, bond, people) { @declares(tag, bond, people) }
+      }
+    }
+  }
+}
+
 pub fn Pairings.new() -> Pairings {
   claim every tag: Text {
     every bond: Bond {

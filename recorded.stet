@@ -12,7 +12,18 @@ spec fn Vocabulary.records(self, rule: Rule) -> Bool {
       and @sense_of(key_of(world)) is :standard(place)
       and has_meaning(@sense_of(key_of(name)), meant, place)
     :broader(tag, broader) => @connects(tag, broader)
-    :pairing(tag, _, members) => every member in members { @connects(tag, member) }
+    :pairing(tag, bond, members) => (every member in members { @connects(tag, member) })
+      and @sense_of(key_of(tag)) is :standard(meant)
+      and any people: List<Text> {
+        @are_spelled(members, people) and @pairings.declares(meant, bond, people)
+      }
+  }
+}
+
+// `tags` are the declared spellings of `names`, in the same order.
+spec fn Vocabulary.are_spelled(self, names: [Text], tags: [Text]) -> Bool {
+  names.size == tags.size and every at in 0..names.size {
+    @sense_of(key_of(names[at])) is :standard(tag) and tag == tags[at]
   }
 }
 
@@ -33,9 +44,10 @@ spec fn Vocabulary.has_edge(self, from: Str, to: Str) -> Bool {
 // Nothing that `before` had recorded is lost.
 spec fn Vocabulary.keeps(self, before: Vocabulary) -> Bool {
   (every key, sense in before.senses { @senses.has(key) and is_kept(sense, @senses[key]) })
-    and every from, edges in before.edges {
+    and (every from, edges in before.edges {
       every edge in edges { @has_edge(from, edge.to) }
-    }
+    })
+    and @pairings.has_all_of(before.pairings)
 }
 
 spec fn is_kept(before: Sense, after: Sense) -> Bool {

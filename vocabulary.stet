@@ -1,6 +1,6 @@
 // Checks volunteers' rules, and arranges them for looking up.
 
-part recorded
+part recorded, given
 
 import graph
 import ./pairings { Pairings }
@@ -47,6 +47,9 @@ export fn Vocabulary.compile(rules: [Rule]) -> Vocabulary fails BadRules {
     every rule in rules { result.records(rule) }
   }
 
+  // Nothing is added.
+  claim if succeeds { result.is_from(rules) }
+
   var vocabulary = Vocabulary {}, problems = List<Problem>()
 
   // Tags are declared first, since a rule may come before a tag that it mentions.
@@ -56,6 +59,8 @@ export fn Vocabulary.compile(rules: [Rule]) -> Vocabulary fails BadRules {
         if done is :tag(_) { vocabulary.records(done) }
       }
     }
+
+    invariant if problems.is_empty() { vocabulary.is_from(rules) }
 
     spec before = vocabulary
     vocabulary.declare(at, rule) catch problem { problems.push(problem) }
@@ -68,6 +73,8 @@ export fn Vocabulary.compile(rules: [Rule]) -> Vocabulary fails BadRules {
         if i < at or done is :tag(_) { vocabulary.records(done) }
       }
     }
+
+    invariant if problems.is_empty() { vocabulary.is_from(rules) }
 
     spec before = vocabulary
     vocabulary.relate(at, rule) catch problem { problems.push(problem) }
@@ -93,6 +100,9 @@ pub fn Vocabulary.edges_from(self, tag: Str) -> [Edge] {
 fn Vocabulary.declare(edit self, at: Size, rule: Rule) fails Problem {
   claim if succeeds { @keeps(old self) }
   claim if succeeds and rule is :tag(_) { @records(rule) }
+  claim every rules: List<Rule> {
+    if succeeds and (old self).is_from(rules) and rules.has(rule) { @is_from(rules) }
+  }
 
   :tag(tag) = rule else return
   if @sense_to_define(at, tag, :standard(tag)) != :standard(tag) { fail :clash(at, tag) }
@@ -101,6 +111,9 @@ fn Vocabulary.declare(edit self, at: Size, rule: Rule) fails Problem {
 fn Vocabulary.relate(edit self, at: Size, rule: Rule) fails Problem {
   claim if succeeds { @keeps(old self) }
   claim if succeeds and rule is not :tag(_) { @records(rule) }
+  claim every rules: List<Rule> {
+    if succeeds and (old self).is_from(rules) and rules.has(rule) { @is_from(rules) }
+  }
 
   match rule {
     :tag(_) => {}
@@ -122,6 +135,12 @@ fn Vocabulary.add_synonym(edit self, at: Size, name: Str, tag: Text) fails Probl
     @sense_of(key_of(name)) is :standard(found) | :synonym(found) and found == tag
   }
 
+  claim every rules: List<Rule> {
+    if succeeds and (old self).is_from(rules) and gives_synonym(rules, key_of(name), tag) {
+      @is_from(rules)
+    }
+  }
+
   // A name that only differs from its tag in case, say, already means it.
   sense = @sense_to_define(at, name, :synonym(tag))
   if sense != :synonym(tag) and sense != :standard(tag) { fail :clash(at, name) }
@@ -131,6 +150,12 @@ fn Vocabulary.add_meaning(edit self, at: Size, name: Str, take meaning: Meaning)
   claim if succeeds { @keeps(old self) }
   claim if succeeds {
     has_meaning(@sense_of(key_of(name)), meaning.tag, meaning.world)
+  }
+
+  claim every rules: List<Rule> {
+    if succeeds and (old self).is_from(rules) and gives_meaning(rules, key_of(name), meaning) {
+      @is_from(rules)
+    }
   }
 
   edit sense = @sense_to_define(at, name, :ambiguous(Frozen.of(List<Meaning>())))
@@ -147,13 +172,40 @@ fn Vocabulary.add_pairing(edit self, at: Size, tag: Text, bond: Bond, members: [
     @keeps(old self) and every member in members { @has_edge(tag, member) }
   }
 
+  claim if succeeds { @pairings.declares(tag, bond, members) }
+  claim every rules: List<Rule> {
+    if succeeds and (old self).is_from(rules) and gives_pairing(rules, tag, bond, members) {
+      @is_from(rules)
+    }
+  }
+
   if members.size < 2 { fail :too_few_members(at) }
+  spec before = self
   if not @pairings.add(tag, bond, members) { fail :clash(at, tag) }
-  for member in members { @add_edge(tag, :member, member) }
+  prove every rules: List<Rule> {
+    if before.is_from(rules) and gives_pairing(rules, tag, bond, members) { @is_from(rules) }
+  }
+
+  prove every rules: List<Rule> {
+    if gives_pairing(rules, tag, bond, members) {
+      every member in members { gives_edge(rules, tag, :member, member) }
+    }
+  }
+
+  for member in members {
+    invariant every rules: List<Rule> {
+      if before.is_from(rules) and gives_pairing(rules, tag, bond, members) { @is_from(rules) }
+    }
+
+    @add_edge(tag, :member, member)
+  }
 }
 
 fn Vocabulary.add_edge(edit self, from: Text, link: Link, to: Text) {
   claim @keeps(old self) and @has_edge(from, to)
+  claim every rules: List<Rule> {
+    if (old self).is_from(rules) and gives_edge(rules, from, link, to) { @is_from(rules) }
+  }
 
   @edges.get_or_insert(from, []).push(Edge { link, to })
 }
@@ -178,6 +230,8 @@ fn Vocabulary.standard_tags(self, at: Size, names: [Text]) -> List<Text> fails P
     }
   }
 
+  claim if succeeds { @are_spelled(names, result) }
+
   var tags = List<Text>()
   for name in names { tags.push(@standard_tag(at, name)) }
 
@@ -187,6 +241,9 @@ fn Vocabulary.standard_tags(self, at: Size, names: [Text]) -> List<Text> fails P
 // Keeps the order of the rules from showing in any answer.
 fn Vocabulary.sort(edit self) {
   claim @keeps(old self)
+  claim every rules: List<Rule> {
+    if (old self).is_from(rules) { @is_from(rules) }
+  }
 
   for _, edit edges in @edges { sort_edges(edit edges) }
 
@@ -195,13 +252,14 @@ fn Vocabulary.sort(edit self) {
 
 fn sort_edges(edit edges: List<Edge>) {
   claim every edge in old edges { edges.has(edge) }
+  claim every edge in edges { (old edges).has(edge) }
 
   edges.sort_by(edge => (edge.to[..], edge.link is :broader))
   edges.dedup()
 }
 
 fn Sense.sort(edit self) {
-  claim is_kept(old self, self)
+  claim is_kept(old self, self) and is_kept(self, old self)
 
   if edit self is :ambiguous(meanings) {
     meanings.edit_value(all => {
