@@ -1,6 +1,7 @@
 // Finds the names and pairings in a story's tags, and looks each one up.
 
 import ./chains { Implied, Step }
+import ./names { bond_of, is_name_in, is_part_of }
 import ./rules { Bond }
 import ./vocabulary { Link, Meaning, Sense, Vocabulary }
 import ./wording { key_of, split_at }
@@ -9,7 +10,7 @@ import ./wording { key_of, split_at }
 pub data Name { text: Text, key: Text, sense: Sense }
 
 pub spec fn Name.is_from(self, vocabulary: Vocabulary) -> Bool {
-  identical(@sense, vocabulary.sense_of(key_of(@text)))
+  key_of(@text) returns _ and @key == key_of(@text) and identical(@sense, vocabulary.sense_of(@key))
 }
 
 // Names that the author joined with "/" or "&". There's only one in "MCD/".
@@ -18,23 +19,44 @@ pub data Joined { bond: Bond, names: List<Name> }
 // One of the story's tags, or a part of one. `wording` is the whole tag.
 pub data Mention { wording: Text, name: Name, joined: Joined? }
 
-spec fn Mention.is_from(self, vocabulary: Vocabulary) -> Bool {
-  @name.is_from(vocabulary)
-    and if @joined is some(joined) {
-      every name in joined.names { name.is_from(vocabulary) }
-    } else {
-      true
+pub spec fn Mention.is_from(self, vocabulary: Vocabulary) -> Bool {
+  @name.is_from(vocabulary) and is_split_of(vocabulary, @name.text, @joined)
+}
+
+spec fn is_split_of(vocabulary: Vocabulary, text: Str, split: Joined?) -> Bool {
+  joined = split else return bond_of(vocabulary, text) is none
+  parts = split_at(text, joined.bond)
+  bond_of(vocabulary, text) == joined.bond
+    and joined.names.size == parts.size
+    and every at in 0..parts.size {
+      joined.names[at].text == parts[at] and joined.names[at].is_from(vocabulary)
+    }
+}
+
+spec fn are_parts_of(vocabulary: Vocabulary, text: Str, names: [Name]) -> Bool {
+  (every name in names { name.is_from(vocabulary) }) and every part: Text {
+    is_part_of(vocabulary, text, part) == any name in names { name.text == part }
+  }
+}
+
+// There's a mention for each name in each of the tags, and for nothing else.
+pub spec fn are_mentions_of(vocabulary: Vocabulary, tags: [Text], mentions: [Mention]) -> Bool {
+  (every mention in mentions {
+    mention.is_from(vocabulary)
+      and tags.has(mention.wording)
+      and is_name_in(vocabulary, mention.wording, mention.name.text)
+  })
+    and every wording in tags {
+      every name: Text {
+        if is_name_in(vocabulary, wording, name) {
+          any mention in mentions { mention.wording == wording and mention.name.text == name }
+        }
+      }
     }
 }
 
 pub fn mentions_in_all(vocabulary: Vocabulary, wordings: [Text]) -> List<Mention> {
-  claim every wording in wordings {
-    any mention in result { mention.name.text == wording }
-  }
-
-  claim every mention in result {
-    wordings.has(mention.wording) and mention.name.is_from(vocabulary)
-  }
+  claim are_mentions_of(vocabulary, wordings, result)
 
   wordings.flat_map(wording => mentions_in(vocabulary, wording))
 }
@@ -42,23 +64,52 @@ pub fn mentions_in_all(vocabulary: Vocabulary, wordings: [Text]) -> List<Mention
 // Returns the whole tag, and then each of its parts once. A tag is split at "&" before "/", so that
 // "A/B & C/D" is two couples.
 fn mentions_in(vocabulary: Vocabulary, wording: Str) -> List<Mention> {
-  claim result.size > 0 and result[0].name.text == wording
-  claim every mention in result {
-    mention.wording == wording and mention.name.is_from(vocabulary)
+  claim every mention in result { mention.wording == wording and mention.is_from(vocabulary) }
+  claim every name: Text {
+    is_name_in(vocabulary, wording, name) == any mention in result { mention.name.text == name }
   }
 
   whole = mention_of(vocabulary, wording)
-  parts = names_of(whole.joined)
-  smaller_parts = parts.flat_map(part => names_of(part.split(vocabulary)))
 
   // Repeats are dropped first, since each mention has a copy of the whole tag.
-  [whole] + once_each(parts + smaller_parts)
-    .map(name => Mention { wording, name, joined: name.split(vocabulary) })
+  names = once_each(names_inside(vocabulary, whole))
+  [whole] + names.map(name => Mention { wording, name, joined: name.split(vocabulary) })
+}
+
+fn names_inside(vocabulary: Vocabulary, whole: Mention) -> List<Name> {
+  proved require whole.is_from(vocabulary)
+  claim every name in result { name.is_from(vocabulary) }
+  claim every text: Text {
+    is_name_in(vocabulary, whole.name.text, text)
+      == (text == whole.name.text or any name in result { name.text == text })
+  }
+
+  parts = names_of(whole.joined)
+  prove are_parts_of(vocabulary, whole.name.text, parts)
+  smaller_parts = parts.flat_map(part => part.parts(vocabulary))
+  prove every name in smaller_parts { name.is_from(vocabulary) }
+  prove every text: Text {
+    (any name in smaller_parts { name.text == text })
+      == any part in parts { is_part_of(vocabulary, part.text, text) }
+  }
+
+  parts + smaller_parts
+}
+
+fn Name.parts(self, vocabulary: Vocabulary) -> List<Name> {
+  claim if @is_from(vocabulary) { are_parts_of(vocabulary, @text, result) }
+
+  names_of(@split(vocabulary))
 }
 
 fn names_of(joined: Joined?) -> List<Name> { joined?.names else [] }
 
 fn once_each(names: [Name]) -> List<Name> {
+  claim every name in result { names.has(name) }
+  claim every name in names {
+    any kept in result { kept.text == name.text }
+  }
+
   var sorted = names.sorted_by(name => name.text[..])
   sorted.dedup_by(name => name.text)
   sorted
@@ -81,19 +132,16 @@ fn look_up(vocabulary: Vocabulary, text: Str) -> Name {
 
 // A name that volunteers know is never split, since "Hurt/Comfort" isn't a couple.
 fn Name.split(self, vocabulary: Vocabulary) -> Joined? {
-  claim if result is some(joined) {
-    every name in joined.names { name.is_from(vocabulary) }
-  }
+  claim if @is_from(vocabulary) { is_split_of(vocabulary, @text, result) }
 
   if @sense is not :unknown { return none }
-  for bond in [Bond.platonic, Bond.romantic] {
-    texts = split_at(@text, bond)
-    if not texts.is_empty() {
-      return Joined { bond, names: texts.map(text => look_up(vocabulary, text)) }
-    }
-  }
+  @split_by(vocabulary, :platonic) else @split_by(vocabulary, :romantic)
+}
 
-  none
+fn Name.split_by(self, vocabulary: Vocabulary, bond: Bond) -> Joined? {
+  texts = split_at(@text, bond)
+  if texts.is_empty() { return none }
+  Joined { bond, names: texts.map(text => look_up(vocabulary, text)) }
 }
 
 // Returns the standard tags that the mention stands for. `choose` says which meanings of an

@@ -7,6 +7,7 @@ import ./inference { certain_tags, is_earned, is_sound, possible_tags, suggested
 import ./lists { in_order }
 import ./meanings { keeps_open, remaining, settled }
 import ./mentions { Mention, mention_of, mentions_in_all }
+import ./names { is_name_in }
 import ./vocabulary { Sense, Vocabulary }
 import ./wording { key_of }
 
@@ -85,6 +86,7 @@ fn resolve_in_order(vocabulary: Vocabulary, tags: [Text]) -> Resolution {
 
   // This ties the answer to the sets that the lemmas talk about.
   prove resolution.lists(certain, possible)
+  prove every wording in tags { is_name_in(vocabulary, wording, wording) }
   proof covering(resolution, vocabulary, tags, mentions, certain, suggested, possible)
   proof justifying(resolution, vocabulary, tags, mentions, certain, suggested, possible)
   resolution
