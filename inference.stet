@@ -1,16 +1,19 @@
 // Works out which standard tags a story has, and which it might have.
 
 import ./chains { Chains, Implied, Step, follow, grew_from, is_closed, is_edge }
-import ./meanings { fitting, keeps_open, remaining, settled }
+import ./meanings { Reading, keeps_open }
 import ./mentions { Mention }
+import ./names { stands_for }
 import ./vocabulary { Vocabulary }
 import ./wording { key_of }
 
 // Returns all that would follow if every meaning that fits one of the story's worlds were taken.
 pub fn suggested_tags(vocabulary: Vocabulary, mentions: [Mention]) -> Chains {
+  proved require every mention in mentions { mention.is_from(vocabulary) }
+
   var found = Chains()
   loop {
-    starts = mentions.flat_map(mention => mention.starts(vocabulary, all => fitting(all, found)))
+    starts = mentions.flat_map(mention => mention.starts(vocabulary, :fitting, found))
     if starts.all(start => found.has(start.tag)) { return found }
     follow(vocabulary, starts, edit found)
   }
@@ -19,7 +22,7 @@ pub fn suggested_tags(vocabulary: Vocabulary, mentions: [Mention]) -> Chains {
 // Returns the tags that the story has for certain. Each round asks about every name before it adds
 // any tag, so no name gains by coming first, and no chain leans on its own conclusion.
 pub fn certain_tags(vocabulary: Vocabulary, mentions: [Mention], suggested: Chains) -> Chains {
-  proved require every mention in mentions { mention.name.is_from(vocabulary) }
+  proved require every mention in mentions { mention.is_from(vocabulary) }
   claim is_closed(vocabulary, result)
   claim every mention in mentions {
     if mention.name.sense is :standard(tag) | :synonym(tag) { result.has(tag) }
@@ -54,7 +57,7 @@ fn certain_starts(
   found: Chains,
   suggested: Chains,
 ) -> List<Implied> {
-  proved require every mention in mentions { mention.name.is_from(vocabulary) }
+  proved require every mention in mentions { mention.is_from(vocabulary) }
   claim every mention in mentions {
     if mention.name.sense is :standard(tag) | :synonym(tag) {
       any start in result { start.tag == tag }
@@ -74,7 +77,7 @@ fn settled_starts(
   found: Chains,
   suggested: Chains,
 ) -> List<Implied> {
-  proved require mention.name.is_from(vocabulary)
+  proved require mention.is_from(vocabulary)
   claim if mention.name.sense is :standard(tag) | :synonym(tag) {
     result.size == 1 and result[0].tag == tag
   }
@@ -87,7 +90,7 @@ fn settled_starts(
     every step in start.chain { is_no_guess(vocabulary, step, found, suggested) }
   }
 
-  mention.starts(vocabulary, all => settled(all, found, suggested))
+  mention.starts(vocabulary, :settled(suggested), found)
 }
 
 // Returns the certain tags, and all that follows from any meaning that isn't ruled out.
@@ -97,6 +100,7 @@ pub fn possible_tags(
   certain: Chains,
   suggested: Chains,
 ) -> Chains {
+  proved require every mention in mentions { mention.is_from(vocabulary) }
   claim every tag, _ in certain { result.has(tag) }
   claim if is_closed(vocabulary, certain) { is_closed(vocabulary, result) }
   claim every mention in mentions {
@@ -105,8 +109,24 @@ pub fn possible_tags(
 
   var found = copy certain
   starts = mentions.flat_map(
-    mention => mention.starts(vocabulary, all => remaining(all, certain, suggested))
+    mention => mention.starts(vocabulary, :remaining(certain, suggested), certain)
   )
+  prove every mention in mentions {
+    if mention.name.sense is :ambiguous(all) {
+      every meaning in all {
+        if Reading.remaining(certain, suggested).counts(certain, all, meaning) {
+          stands_for(
+            vocabulary,
+            :remaining(certain, suggested),
+            certain,
+            mention.name.text,
+            meaning.tag,
+          ) and any start in starts { start.tag == meaning.tag }
+        }
+      }
+    }
+  }
+
   follow(vocabulary, starts, edit found)
   found
 }

@@ -8,21 +8,53 @@
 import ./chains { Chains }
 import ./vocabulary { Meaning }
 
-pub fn fitting(meanings: [Meaning], worlds: Chains) -> List<Meaning> {
+// Which of an ambiguous name's meanings count, given the tags that have been found so far.
+pub type Reading =
+  | all
+  // Those whose worlds have been found.
+  | fitting
+  // Those whose worlds have been found, and that have no rival. There's more than one if several
+  // of the story's worlds agree on the tag.
+  | settled(suggested: read Chains)
+  // Those that the story doesn't rule out. If it's in none of the name's worlds for certain, it
+  // rules out nothing.
+  | remaining(certain: read Chains, suggested: read Chains)
+
+pub spec fn Reading.counts(self, found: Chains, meanings: [Meaning], meaning: Meaning) -> Bool {
+  match self {
+    :all => true
+    :fitting => found.has(meaning.world)
+    :settled(suggested) => found.has(meaning.world) and every rival in meanings {
+      if suggested.has(rival.world) { rival.tag == meaning.tag }
+    }
+    :remaining(certain, suggested) => suggested.has(meaning.world)
+      or every other in meanings { not certain.has(other.world) }
+  }
+}
+
+pub fn Reading.choose(self, found: Chains, meanings: [Meaning]) -> List<Meaning> {
+  claim every meaning in result { meanings.has(meaning) and @counts(found, meanings, meaning) }
+  claim every meaning in meanings {
+    if @counts(found, meanings, meaning) { result.has(meaning) }
+  }
+
+  match self {
+    :all => meanings
+    :fitting => fitting(meanings, found)
+    :settled(suggested) => {
+      rivals = fitting(meanings, suggested)
+      fitting(meanings, found).filter(meaning => rivals.all(rival => rival.tag == meaning.tag))
+    }
+    :remaining(certain, suggested) => if fitting(meanings, certain).is_empty() {
+      meanings
+    } else {
+      fitting(meanings, suggested)
+    }
+  }
+}
+
+fn fitting(meanings: [Meaning], worlds: Chains) -> List<Meaning> {
   meanings.filter(meaning => worlds.has(meaning.world))
-}
-
-// Returns the meanings that settle the name, or none at all if it's still ambiguous. There's more
-// than one if several of the story's worlds agree on the tag.
-pub fn settled(meanings: [Meaning], certain: Chains, suggested: Chains) -> List<Meaning> {
-  rivals = fitting(meanings, suggested)
-  fitting(meanings, certain).filter(meaning => rivals.all(rival => rival.tag == meaning.tag))
-}
-
-// Returns the meanings that the story doesn't rule out. If it's in none of the name's worlds for
-// certain, it rules out nothing.
-pub fn remaining(meanings: [Meaning], certain: Chains, suggested: Chains) -> List<Meaning> {
-  if fitting(meanings, certain).is_empty() { meanings } else { fitting(meanings, suggested) }
 }
 
 // `possible` has each meaning whose world is suggested, or all of them if no world is certain.

@@ -1,7 +1,8 @@
 // Finds the names and pairings in a story's tags, and looks each one up.
 
-import ./chains { Implied, Step }
-import ./names { bond_of, is_name_in, is_part_of }
+import ./chains { Chains, Implied, Step }
+import ./meanings { Reading }
+import ./names { bond_of, is_name_in, is_part_of, means, pairs, stands_for }
 import ./rules { Bond }
 import ./vocabulary { Link, Meaning, Sense, Vocabulary }
 import ./wording { key_of, split_at }
@@ -144,26 +145,47 @@ fn Name.split_by(self, vocabulary: Vocabulary, bond: Bond) -> Joined? {
   Joined { bond, names: texts.map(text => look_up(vocabulary, text)) }
 }
 
-// Returns the standard tags that the mention stands for. `choose` says which meanings of an
-// ambiguous name count.
+// Returns the standard tags that the mention stands for.
 pub fn Mention.starts(
   self,
   vocabulary: Vocabulary,
-  choose: fn([Meaning]) -> List<Meaning>,
+  reading: Reading,
+  found: Chains,
 ) -> List<Implied> {
+  proved require @is_from(vocabulary)
+  claim every tag: Text {
+    (any start in result { start.tag == tag })
+      == stands_for(vocabulary, reading, found, @name.text, tag)
+  }
+
   match @name.sense {
     :standard(tag) => [@start(:spelling, tag)]
     :synonym(tag) => [@start(:synonym, tag)]
-    :ambiguous(meanings) => choose(meanings).map(each => @start(:meaning(each.world), each.tag))
-    :unknown => {
-      joined = @joined else return []
+    :ambiguous(meanings) =>
+      reading.choose(found, meanings).map(each => @start(:meaning(each.world), each.tag))
+    :unknown => @pairings(vocabulary, reading, found).map(tag => @start(:pairing, tag))
+  }
+}
 
-      // "A/" isn't the pairing "A/A".
-      if joined.names.size < 2 { return [] }
-      places = joined.names.map(name => name.tags(choose))
-      vocabulary.pairings.matching(joined.bond, places).map(tag => @start(:pairing, tag))
+fn Mention.pairings(self, vocabulary: Vocabulary, reading: Reading, found: Chains) -> List<Text> {
+  proved require @is_from(vocabulary)
+  claim every tag: Text {
+    result.has(tag) == pairs(vocabulary, reading, found, @name.text, tag)
+  }
+
+  joined = @joined else return []
+
+  // "A/" isn't the pairing "A/A".
+  if joined.names.size < 2 { return [] }
+  places = joined.names.map(name => name.tags(reading, found))
+  spec names = split_at(@name.text, joined.bond)
+  prove every at in 0..places.size {
+    every tag: Text {
+      places[at].has(tag) == means(vocabulary, reading, found, names[at], tag)
     }
   }
+
+  vocabulary.pairings.matching(joined.bond, places)
 }
 
 // Returns search terms for the words themselves, so that even a tag that no volunteer has seen can
@@ -179,10 +201,18 @@ pub fn Mention.wording_terms(self) -> List<Text> {
   [key, names.sorted().join(if joined.bond is :romantic { "/" } else { "&" })]
 }
 
-fn Name.tags(self, choose: fn([Meaning]) -> List<Meaning>) -> Set<Text> {
+fn Name.tags(self, reading: Reading, found: Chains) -> Set<Text> {
+  claim every vocabulary: Vocabulary {
+    if @is_from(vocabulary) {
+      every tag: Text {
+        result.has(tag) == means(vocabulary, reading, found, @text, tag)
+      }
+    }
+  }
+
   match @sense {
     :standard(tag) | :synonym(tag) => Set.of([tag])
-    :ambiguous(meanings) => Set.of(choose(meanings).map(meaning => meaning.tag))
+    :ambiguous(meanings) => Set.of(reading.choose(found, meanings).map(meaning => meaning.tag))
     :unknown => Set<Text>()
   }
 }

@@ -1,6 +1,8 @@
-// Says which names a tag holds, for the claims. It's in terms of the author's text, and shares only
-// `key_of` and `split_at` with the code that finds them.
+// Says which names a tag holds and what they stand for, for the claims. It's in terms of the
+// author's text, and shares only `key_of` and `split_at` with the code that reads it.
 
+import ./chains { Chains }
+import ./meanings { Reading }
 import ./rules { Bond }
 import ./vocabulary { Vocabulary }
 import ./wording { key_of, split_at }
@@ -26,4 +28,48 @@ pub spec fn is_name_in(vocabulary: Vocabulary, wording: Str, name: Str) -> Bool 
 
 pub spec fn is_in_story(vocabulary: Vocabulary, tags: [Text], name: Str) -> Bool {
   any wording in tags { is_name_in(vocabulary, wording, name) }
+}
+
+// `name` is a spelling or a synonym of `tag`, or has it as a meaning that counts.
+pub spec fn means(
+  vocabulary: Vocabulary,
+  reading: Reading,
+  found: Chains,
+  name: Str,
+  tag: Str,
+) -> Bool {
+  match vocabulary.sense_of(key_of(name)) {
+    :standard(meant) | :synonym(meant) => meant == tag
+    :ambiguous(meanings) => any meaning in meanings {
+      meaning.tag == tag and reading.counts(found, meanings, meaning)
+    }
+    :unknown => false
+  }
+}
+
+// `text` joins names that mean the members of the pairing `tag`, and nobody else.
+pub spec fn pairs(
+  vocabulary: Vocabulary,
+  reading: Reading,
+  found: Chains,
+  text: Str,
+  tag: Str,
+) -> Bool {
+  bond = bond_of(vocabulary, text) else return false
+  names = split_at(text, bond)
+  names.size >= 2 and any people: List<Text> {
+    people.size == names.size
+      and (every at in 0..names.size { means(vocabulary, reading, found, names[at], people[at]) })
+      and vocabulary.pairings.declares(tag, bond, people)
+  }
+}
+
+pub spec fn stands_for(
+  vocabulary: Vocabulary,
+  reading: Reading,
+  found: Chains,
+  text: Str,
+  tag: Str,
+) -> Bool {
+  means(vocabulary, reading, found, text, tag) or pairs(vocabulary, reading, found, text, tag)
 }

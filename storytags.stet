@@ -5,7 +5,7 @@ part promises
 import ./chains { Chains, Implied, Step, is_closed, listed }
 import ./inference { certain_tags, is_earned, is_sound, possible_tags, suggested_tags }
 import ./lists { in_order }
-import ./meanings { keeps_open, remaining, settled }
+import ./meanings { Reading, keeps_open }
 import ./mentions { Mention, mention_of, mentions_in_all }
 import ./names { is_name_in }
 import ./vocabulary { Sense, Vocabulary }
@@ -61,7 +61,7 @@ export fn exclude(vocabulary: Vocabulary, wording: Str) -> Exclusion {
   }
 
   mention = mention_of(vocabulary, wording)
-  tags = in_order(mention.starts(vocabulary, meanings => meanings).map(start => start.tag))
+  tags = in_order(mention.starts(vocabulary, :all, Chains()).map(start => start.tag))
   Exclusion { terms: in_order(tags + mention.wording_terms()), tags }
 }
 
@@ -113,13 +113,15 @@ fn ambiguous_names(mentions: [Mention], certain: Chains, suggested: Chains) -> L
 
   mentions.filter_map(mention => {
     :ambiguous(all) = mention.name.sense else return none
-    if not settled(all, certain, suggested).is_empty() { return none }
-    meanings = in_order(remaining(all, certain, suggested).map(meaning => meaning.tag))
+    if not Reading.settled(suggested).choose(certain, all).is_empty() { return none }
+    remaining = Reading.remaining(certain, suggested).choose(certain, all)
+    meanings = in_order(remaining.map(meaning => meaning.tag))
     Ambiguous { wording: mention.wording, name: mention.name.text, meanings }
   })
 }
 
 fn unknown_names(vocabulary: Vocabulary, mentions: [Mention]) -> List<Unknown> {
+  proved require every mention in mentions { mention.is_from(vocabulary) }
   claim every each in result {
     any mention in mentions { mention.wording == each.wording }
   }
@@ -130,9 +132,11 @@ fn unknown_names(vocabulary: Vocabulary, mentions: [Mention]) -> List<Unknown> {
 }
 
 fn is_unknown(vocabulary: Vocabulary, mention: Mention) -> Bool {
+  proved require mention.is_from(vocabulary)
+
   joined = mention.joined else return mention.name.sense is :unknown
 
   // If one of its names is unknown, that's what is reported.
   joined.names.all(name => name.sense is not :unknown)
-    and mention.starts(vocabulary, meanings => meanings).is_empty()
+    and mention.starts(vocabulary, :all, Chains()).is_empty()
 }
