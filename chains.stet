@@ -28,6 +28,9 @@ pub fn follow(vocabulary: Vocabulary, starts: [Implied], edit chains: Chains) {
   claim every start in starts { chains.has(start.tag) }
   claim if is_closed(vocabulary, old chains) { is_closed(vocabulary, chains) }
   claim only_grew_from(vocabulary, starts, old chains, chains)
+  claim every other: Chains {
+    if bounds(vocabulary, starts, old chains, other) { is_within(chains, other) }
+  }
 
   // The Map keeps its entries in order, so those from `at` on are the search's queue.
   var at = chains.size
@@ -38,6 +41,10 @@ pub fn follow(vocabulary: Vocabulary, starts: [Implied], edit chains: Chains) {
   while at < chains.size {
     invariant is_prefix(old chains, chains) and (old chains).size <= at
     invariant only_grew_from(vocabulary, starts, old chains, chains)
+    invariant every other: Chains {
+      if bounds(vocabulary, starts, old chains, other) { is_within(chains, other) }
+    }
+
     invariant if is_closed(vocabulary, old chains) {
       every done in 0..at {
         every edge in vocabulary.edges_from(chains.key_at(done)) { chains.has(edge.to) }
@@ -112,6 +119,23 @@ pub spec fn is_closed(vocabulary: Vocabulary, chains: Chains) -> Bool {
   every tag, _ in chains {
     every edge in vocabulary.edges_from(tag) { chains.has(edge.to) }
   }
+}
+
+// This is about the tags alone, and not their chains.
+pub spec fn is_within(smaller: Chains, larger: Chains) -> Bool {
+  every tag, _ in smaller { larger.has(tag) }
+}
+
+// `other` has the tags that a search begins with, and whatever its own tags imply.
+pub spec fn bounds(
+  vocabulary: Vocabulary,
+  starts: [Implied],
+  before: Chains,
+  other: Chains,
+) -> Bool {
+  is_closed(vocabulary, other)
+    and is_within(before, other)
+    and every start in starts { other.has(start.tag) }
 }
 
 pub spec fn only_grew_from(

@@ -56,16 +56,3 @@ pub fn Reading.choose(self, found: Chains, meanings: [Meaning]) -> List<Meaning>
 fn fitting(meanings: [Meaning], worlds: Chains) -> List<Meaning> {
   meanings.filter(meaning => worlds.has(meaning.world))
 }
-
-// `possible` has each meaning whose world is suggested, or all of them if no world is certain.
-pub spec fn keeps_open(
-  meanings: [Meaning],
-  certain: Chains,
-  suggested: Chains,
-  possible: Chains,
-) -> Bool {
-  every meaning in meanings {
-    possible.has(meaning.tag)
-      or (not suggested.has(meaning.world) and any other in meanings { certain.has(other.world) })
-  }
-}

@@ -25,6 +25,7 @@ pub spec fn Mention.is_from(self, vocabulary: Vocabulary) -> Bool {
 }
 
 spec fn is_split_of(vocabulary: Vocabulary, text: Str, split: Joined?) -> Bool {
+  if not was_split(vocabulary, text) { return false }
   joined = split else return bond_of(vocabulary, text) is none
   parts = split_at(text, joined.bond)
   bond_of(vocabulary, text) == joined.bond
@@ -34,32 +35,42 @@ spec fn is_split_of(vocabulary: Vocabulary, text: Str, split: Joined?) -> Bool {
     }
 }
 
+// The calls of `split_at` that `bond_of` makes are known to return, since the code has made them.
+spec fn was_split(vocabulary: Vocabulary, text: Str) -> Bool {
+  vocabulary.sense_of(key_of(text)) is not :unknown
+    or (split_at(text, :platonic) returns _
+      and (split_at(text, :platonic).size > 0 or split_at(text, :romantic) returns _))
+}
+
 spec fn are_parts_of(vocabulary: Vocabulary, text: Str, names: [Name]) -> Bool {
   (every name in names { name.is_from(vocabulary) }) and every part: Text {
     is_part_of(vocabulary, text, part) == any name in names { name.text == part }
   }
 }
 
+// A story's tags, and the names in them.
+pub data Story { tags: List<Text>, mentions: List<Mention> }
+
 // There's a mention for each name in each of the tags, and for nothing else.
-pub spec fn are_mentions_of(vocabulary: Vocabulary, tags: [Text], mentions: [Mention]) -> Bool {
-  (every mention in mentions {
+pub spec fn Story.is_from(self, vocabulary: Vocabulary) -> Bool {
+  (every mention in @mentions {
     mention.is_from(vocabulary)
-      and tags.has(mention.wording)
+      and @tags.has(mention.wording)
       and is_name_in(vocabulary, mention.wording, mention.name.text)
   })
-    and every wording in tags {
+    and every wording in @tags {
       every name: Text {
         if is_name_in(vocabulary, wording, name) {
-          any mention in mentions { mention.wording == wording and mention.name.text == name }
+          any mention in @mentions { mention.wording == wording and mention.name.text == name }
         }
       }
     }
 }
 
-pub fn mentions_in_all(vocabulary: Vocabulary, wordings: [Text]) -> List<Mention> {
-  claim are_mentions_of(vocabulary, wordings, result)
+pub fn Story.read(vocabulary: Vocabulary, take tags: List<Text>) -> Story {
+  claim result.tags == tags and result.is_from(vocabulary)
 
-  wordings.flat_map(wording => mentions_in(vocabulary, wording))
+  Story { mentions: tags.flat_map(wording => mentions_in(vocabulary, wording)), tags }
 }
 
 // Returns the whole tag, and then each of its parts once. A tag is split at "&" before "/", so that
@@ -171,6 +182,14 @@ fn Mention.pairings(self, vocabulary: Vocabulary, reading: Reading, found: Chain
   proved require @is_from(vocabulary)
   claim every tag: Text {
     result.has(tag) == pairs(vocabulary, reading, found, @name.text, tag)
+  }
+
+  prove every tag: Text {
+    if pairs(vocabulary, reading, found, @name.text, tag) {
+      @joined is some(joined) and joined.names.size >= 2
+    }
+  } by {
+    unfold pairs(vocabulary, reading, found, @name.text, tag)
   }
 
   joined = @joined else return []

@@ -55,6 +55,7 @@ pub spec fn pairs(
   text: Str,
   tag: Str,
 ) -> Bool {
+  opaque
   bond = bond_of(vocabulary, text) else return false
   names = split_at(text, bond)
   names.size >= 2 and any people: List<Text> {
@@ -71,5 +72,6 @@ pub spec fn stands_for(
   text: Str,
   tag: Str,
 ) -> Bool {
+  opaque
   means(vocabulary, reading, found, text, tag) or pairs(vocabulary, reading, found, text, tag)
 }

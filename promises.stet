@@ -1,4 +1,4 @@
-// What the claims on `resolve` mean, and the lemmas that prove them.
+// What the claims on `resolve` mean.
 
 part of storytags
 
@@ -8,9 +8,27 @@ pub spec fn Resolution.has(self, tag: Str) -> Bool {
 
 pub spec fn Resolution.might_have(self, tag: Str) -> Bool { @has(tag) or @possible.has(tag) }
 
-// Each of the story's tags that the vocabulary knows is accounted for.
+// The answer has all that follows from the story's tags, and nothing else.
+pub spec fn Resolution.is_exact(self, vocabulary: Vocabulary, tags: [Text]) -> Bool {
+  any findings: Findings { findings.follow_from(vocabulary, tags) and @lists(findings) }
+}
+
+pub spec fn Resolution.lists(self, findings: Findings) -> Bool {
+  (every tag: Text { @has(tag) == findings.certain.has(tag) })
+    and (every tag: Text {
+      @possible.has(tag) == (findings.possible.has(tag) and not @has(tag))
+    })
+    and (every tag, _ in findings.possible { @terms.has(tag) })
+    and every each in @implied { findings.certain.get(each.tag) == each.chain }
+}
+
+// The rest say what writers and readers rely on, in terms of the answer alone.
+
+// Each name in the story that the vocabulary knows is accounted for, even one inside "OC/MCD".
 pub spec fn Resolution.covers(self, vocabulary: Vocabulary, tags: [Text]) -> Bool {
-  every wording in tags { @accounts_for(vocabulary.sense_of(key_of(wording))) }
+  every name: Text {
+    if is_in_story(vocabulary, tags, name) { @accounts_for(vocabulary.sense_of(key_of(name))) }
+  }
 }
 
 spec fn Resolution.accounts_for(self, sense: Sense) -> Bool {
@@ -39,7 +57,7 @@ pub spec fn Resolution.is_closed(self, vocabulary: Vocabulary) -> Bool {
 // Every implied tag has a sound chain, in which no name is guessed at.
 pub spec fn Resolution.is_justified(self, vocabulary: Vocabulary) -> Bool {
   every each in @implied {
-    is_sound(vocabulary, each.tag, each.chain)
+    is_sound(vocabulary, :all, Chains(), each.tag, each.chain)
       and every step in each.chain { @leaves_one_meaning(vocabulary, step) }
   }
 }
@@ -58,60 +76,4 @@ pub spec fn Resolution.quotes(self, tags: [Text]) -> Bool {
   (every each in @implied { each.chain.size > 0 and tags.has(each.chain[0].from) })
     and (every each in @ambiguous { tags.has(each.wording) })
     and every each in @unknown { tags.has(each.wording) }
-}
-
-spec fn Resolution.lists(self, certain: Chains, possible: Chains) -> Bool {
-  (every tag: Text { @has(tag) == certain.has(tag) })
-    and (every tag: Text { @might_have(tag) == possible.has(tag) })
-    and (every tag, _ in possible { @terms.has(tag) })
-    and every each in @implied { certain.has(each.tag) and certain[each.tag] == each.chain }
-}
-
-proof fn covering(
-  resolution: Resolution,
-  vocabulary: Vocabulary,
-  tags: [Text],
-  mentions: [Mention],
-  certain: Chains,
-  suggested: Chains,
-  possible: Chains,
-) {
-  require resolution.lists(certain, possible), every tag, _ in certain { suggested.has(tag) }
-  require every wording in tags {
-    any mention in mentions { mention.name.text == wording }
-  }
-
-  require every mention in mentions { mention.name.is_from(vocabulary) }
-  require every mention in mentions {
-    if mention.name.sense is :standard(tag) | :synonym(tag) { certain.has(tag) }
-  }
-
-  require every mention in mentions {
-    if mention.name.sense is :ambiguous(all) { keeps_open(all, certain, suggested, possible) }
-  }
-
-  claim resolution.covers(vocabulary, tags)
-}
-
-proof fn justifying(
-  resolution: Resolution,
-  vocabulary: Vocabulary,
-  tags: [Text],
-  mentions: [Mention],
-  certain: Chains,
-  suggested: Chains,
-  possible: Chains,
-) {
-  require resolution.lists(certain, possible), every tag, _ in certain { suggested.has(tag) }
-  require every tag, chain in certain {
-    is_earned(vocabulary, mentions, certain, suggested, tag, chain)
-  }
-
-  require every mention in mentions { tags.has(mention.wording) }
-  claim resolution.is_justified(vocabulary)
-  claim every each in resolution.implied { each.chain.size > 0 and tags.has(each.chain[0].from) }
-
-  prove every each in resolution.implied {
-    is_earned(vocabulary, mentions, certain, suggested, each.tag, each.chain)
-  }
 }

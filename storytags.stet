@@ -1,15 +1,17 @@
 // Works out what a story's freely typed tags imply.
 
-part promises
+part promises, proofs/storytags
 
 import ./chains { Chains, Implied, Step, is_closed, listed }
-import ./inference { certain_tags, is_earned, is_sound, possible_tags, suggested_tags }
+import ./inference {
+  Findings, gives, infer, is_complete, is_earned, is_sound, pairs_more, stays_sound,
+}
 import ./lists { in_order }
-import ./meanings { Reading, keeps_open }
-import ./mentions { Mention, mention_of, mentions_in_all }
-import ./names { is_name_in }
+import ./meanings { Reading }
+import ./mentions { Mention, Story, mention_of }
+import ./names { bond_of, is_in_story, is_name_in, means, pairs, stands_for }
 import ./vocabulary { Sense, Vocabulary }
-import ./wording { key_of }
+import ./wording { key_of, split_at }
 
 // A name that the story's other tags don't settle, and the standard tags that it could mean.
 // `wording` is the whole tag that it's in, as the author typed it.
@@ -42,13 +44,16 @@ pub data Exclusion {
 
 // Works out what a story's tags imply. Their order and any repeats make no difference.
 export fn resolve(vocabulary: Vocabulary, tags: [Text]) -> Resolution {
+  claim result.is_exact(vocabulary, tags)
   claim result.covers(vocabulary, tags) and result.is_closed(vocabulary)
   claim result.is_justified(vocabulary) and result.quotes(tags)
 
   // This is what `order_never_matters` rests on.
   claim result == resolve_in_order(vocabulary, in_order(tags))
 
-  resolve_in_order(vocabulary, in_order(tags))
+  resolution = resolve_in_order(vocabulary, in_order(tags))
+  proof keeps_promises(resolution, vocabulary, in_order(tags), tags)
+  resolution
 }
 
 // Works out what to hide from a reader who excludes a tag, however they write it. An ambiguous name
@@ -66,30 +71,33 @@ export fn exclude(vocabulary: Vocabulary, wording: Str) -> Exclusion {
 }
 
 fn resolve_in_order(vocabulary: Vocabulary, tags: [Text]) -> Resolution {
-  claim result.covers(vocabulary, tags) and result.is_closed(vocabulary)
-  claim result.is_justified(vocabulary) and result.quotes(tags)
+  claim result.is_exact(vocabulary, tags)
+  claim result.quotes(tags)
 
-  mentions = mentions_in_all(vocabulary, tags)
-  suggested = suggested_tags(vocabulary, mentions)
-  certain = certain_tags(vocabulary, mentions, suggested)
+  story = Story.read(vocabulary, tags)
+  findings = infer(vocabulary, story)
+  prove every _, chain in findings.certain { chain.size > 0 and story.tags.has(chain[0].from) }
+  resolution = report(vocabulary, story, findings)
 
-  // Rivals are ruled out by `suggested`, which is only safe if it has every certain tag.
-  if not certain.all((tag, _) => suggested.has(tag)) { panic("a certain tag is always suggested") }
-  possible = possible_tags(vocabulary, mentions, certain, suggested)
-  resolution = Resolution {
-    implied: listed(certain),
-    possible: only_possible(certain, possible),
-    ambiguous: ambiguous_names(mentions, certain, suggested),
-    unknown: unknown_names(vocabulary, mentions),
-    terms: terms_of(mentions, possible),
+  // These are the findings that `is_exact` says there are.
+  prove findings.follow_from(vocabulary, tags) and resolution.lists(findings)
+  resolution
+}
+
+fn report(vocabulary: Vocabulary, story: Story, findings: Findings) -> Resolution {
+  proved require story.is_from(vocabulary)
+  claim result.lists(findings)
+  claim if every _, chain in findings.certain { chain.size > 0 and story.tags.has(chain[0].from) } {
+    result.quotes(story.tags)
   }
 
-  // This ties the answer to the sets that the lemmas talk about.
-  prove resolution.lists(certain, possible)
-  prove every wording in tags { is_name_in(vocabulary, wording, wording) }
-  proof covering(resolution, vocabulary, tags, mentions, certain, suggested, possible)
-  proof justifying(resolution, vocabulary, tags, mentions, certain, suggested, possible)
-  resolution
+  Resolution {
+    implied: listed(findings.certain),
+    possible: only_possible(findings.certain, findings.possible),
+    ambiguous: ambiguous_names(story.mentions, findings.certain, findings.suggested),
+    unknown: unknown_names(vocabulary, story.mentions),
+    terms: terms_of(story.mentions, findings.possible),
+  }
 }
 
 fn only_possible(certain: Chains, possible: Chains) -> List<Text> {

@@ -1,0 +1,115 @@
+// What it means for the findings to be exactly what a story's tags entail.
+
+part of inference
+
+pub spec fn Findings.follow_from(self, vocabulary: Vocabulary, tags: [Text]) -> Bool {
+  is_least(vocabulary, tags, :fitting, Chains(), @suggested)
+    and is_least(vocabulary, tags, :settled(@suggested), Chains(), @certain)
+    and is_least(vocabulary, tags, :remaining(@certain, @suggested), @certain, @possible)
+    and is_within(@certain, @suggested)
+    and are_earned(vocabulary, tags, :settled(@suggested), @certain)
+}
+
+// `found` is the smallest complete set that has `given`. Tags that only follow from each other,
+// such as a meaning and a world that it implies, aren't in it, since it's complete without them.
+pub spec fn is_least(
+  vocabulary: Vocabulary,
+  tags: [Text],
+  reading: Reading,
+  given: Chains,
+  found: Chains,
+) -> Bool {
+  is_complete(vocabulary, tags, reading, found)
+    and is_within(given, found)
+    and is_unavoidable(vocabulary, tags, reading, given, found)
+}
+
+// Nothing more follows, from the story's names or from a tag that's found.
+pub spec fn is_complete(
+  vocabulary: Vocabulary,
+  tags: [Text],
+  reading: Reading,
+  found: Chains,
+) -> Bool {
+  is_closed(vocabulary, found) and every tag: Text {
+    if gives(vocabulary, tags, reading, found, tag) { found.has(tag) }
+  }
+}
+
+pub spec fn is_unavoidable(
+  vocabulary: Vocabulary,
+  tags: [Text],
+  reading: Reading,
+  given: Chains,
+  found: Chains,
+) -> Bool {
+  every other: Chains {
+    if is_complete(vocabulary, tags, reading, other) and is_within(given, other) {
+      is_within(found, other)
+    }
+  }
+}
+
+// One of the story's names or typed pairings stands for `tag`.
+pub spec fn gives(
+  vocabulary: Vocabulary,
+  tags: [Text],
+  reading: Reading,
+  found: Chains,
+  tag: Str,
+) -> Bool {
+  any text: Text {
+    is_in_story(vocabulary, tags, text) and stands_for(vocabulary, reading, found, text, tag)
+  }
+}
+
+pub spec fn are_earned(
+  vocabulary: Vocabulary,
+  tags: [Text],
+  reading: Reading,
+  found: Chains,
+) -> Bool {
+  every tag, chain in found { is_earned(vocabulary, tags, reading, found, tag, chain) }
+}
+
+// The chain is sound, and begins with the author's wording.
+pub spec fn is_earned(
+  vocabulary: Vocabulary,
+  tags: [Text],
+  reading: Reading,
+  found: Chains,
+  tag: Str,
+  chain: [Step],
+) -> Bool {
+  is_sound(vocabulary, reading, found, tag, chain) and tags.has(chain[0].from)
+}
+
+// The chain's steps join up, lead to `tag`, and are each backed by the vocabulary.
+pub spec fn is_sound(
+  vocabulary: Vocabulary,
+  reading: Reading,
+  found: Chains,
+  tag: Str,
+  chain: [Step],
+) -> Bool {
+  chain.size > 0
+    and chain[chain.size - 1].to == tag
+    and (every at in 1..chain.size { chain[at].from == chain[at - 1].to })
+    and every step in chain { is_backed(vocabulary, reading, found, step) }
+}
+
+pub spec fn is_backed(vocabulary: Vocabulary, reading: Reading, found: Chains, step: Step) -> Bool {
+  match step.link {
+    :spelling => vocabulary.sense_of(key_of(step.from)) is :standard(tag) and tag == step.to
+    :synonym => vocabulary.sense_of(key_of(step.from)) is :synonym(tag) and tag == step.to
+    :meaning(world) => vocabulary.sense_of(key_of(step.from)) is :ambiguous(meanings)
+      and any meaning in meanings {
+        meaning.world == world
+          and meaning.tag == step.to
+          and reading.counts(found, meanings, meaning)
+      }
+    :broader | :member => is_edge(vocabulary, step)
+    :part => is_name_in(vocabulary, step.from, step.to)
+    :pairing => pairs(vocabulary, reading, found, step.from, step.to)
+  }
+}

@@ -1,0 +1,159 @@
+// Why an exact answer keeps the other promises.
+
+part of storytags
+
+proof fn keeps_promises(
+  resolution: Resolution,
+  vocabulary: Vocabulary,
+  sorted: [Text],
+  tags: [Text],
+) {
+  require resolution.is_exact(vocabulary, sorted), are_same(sorted, tags)
+  claim resolution.is_exact(vocabulary, tags)
+    and resolution.covers(vocabulary, tags)
+    and resolution.is_closed(vocabulary)
+    and resolution.is_justified(vocabulary)
+
+  prove every findings: Findings {
+    if findings.follow_from(vocabulary, sorted) and resolution.lists(findings) {
+      findings.follow_from(vocabulary, tags)
+        and resolution.covers(vocabulary, tags)
+        and resolution.is_closed(vocabulary)
+        and resolution.is_justified(vocabulary)
+    }
+  } by {
+    follow_in_any_order(vocabulary, sorted, tags, findings)
+    covering(resolution, vocabulary, tags, findings)
+    closing(resolution, vocabulary, tags, findings)
+    justifying(resolution, vocabulary, tags, findings)
+  }
+}
+
+spec fn are_same(first: [Text], second: [Text]) -> Bool {
+  (every tag in first { second.has(tag) }) and every tag in second { first.has(tag) }
+}
+
+proof fn follow_in_any_order(
+  vocabulary: Vocabulary,
+  first: [Text],
+  second: [Text],
+  findings: Findings,
+) {
+  require findings.follow_from(vocabulary, first), are_same(first, second)
+  claim findings.follow_from(vocabulary, second)
+
+  complete_in_any_order(vocabulary, first, second, :fitting)
+  complete_in_any_order(vocabulary, first, second, :settled(findings.suggested))
+  complete_in_any_order(vocabulary, first, second, :remaining(findings.certain, findings.suggested))
+}
+
+proof fn complete_in_any_order(
+  vocabulary: Vocabulary,
+  first: [Text],
+  second: [Text],
+  reading: Reading,
+) {
+  require are_same(first, second)
+  claim every found: Chains {
+    is_complete(vocabulary, first, reading, found)
+      == is_complete(vocabulary, second, reading, found)
+  }
+
+  prove every text: Text {
+    is_in_story(vocabulary, first, text) == is_in_story(vocabulary, second, text)
+  }
+}
+
+proof fn covering(
+  resolution: Resolution,
+  vocabulary: Vocabulary,
+  tags: [Text],
+  findings: Findings,
+) {
+  require findings.follow_from(vocabulary, tags), resolution.lists(findings)
+  claim resolution.covers(vocabulary, tags)
+
+  prove every name: Text {
+    if is_in_story(vocabulary, tags, name) {
+      resolution.accounts_for(vocabulary.sense_of(key_of(name)))
+    }
+  } by {
+    is_found(vocabulary, tags, :settled(findings.suggested), findings.certain, name)
+    is_found(
+      vocabulary,
+      tags,
+      :remaining(findings.certain, findings.suggested),
+      findings.possible,
+      name,
+    )
+  }
+}
+
+proof fn is_found(
+  vocabulary: Vocabulary,
+  tags: [Text],
+  reading: Reading,
+  found: Chains,
+  text: Text,
+) {
+  require is_complete(vocabulary, tags, reading, found), is_in_story(vocabulary, tags, text)
+  claim every tag: Text {
+    if pairs(vocabulary, reading, found, text, tag) { found.has(tag) }
+  } by {
+    prove stands_for(vocabulary, reading, found, text, tag)
+      and gives(vocabulary, tags, reading, found, tag)
+  }
+
+  claim match vocabulary.sense_of(key_of(text)) {
+    :standard(tag) | :synonym(tag) => found.has(tag)
+    :ambiguous(meanings) => every meaning in meanings {
+      if reading.counts(found, meanings, meaning) { found.has(meaning.tag) }
+    }
+    :unknown => true
+  }
+
+  prove every tag: Text {
+    if means(vocabulary, reading, found, text, tag) { found.has(tag) }
+  } by {
+    prove stands_for(vocabulary, reading, found, text, tag)
+      and gives(vocabulary, tags, reading, found, tag)
+  }
+}
+
+proof fn closing(resolution: Resolution, vocabulary: Vocabulary, tags: [Text], findings: Findings) {
+  require findings.follow_from(vocabulary, tags), resolution.lists(findings)
+  claim resolution.is_closed(vocabulary)
+}
+
+proof fn justifying(
+  resolution: Resolution,
+  vocabulary: Vocabulary,
+  tags: [Text],
+  findings: Findings,
+) {
+  require findings.follow_from(vocabulary, tags), resolution.lists(findings)
+  claim resolution.is_justified(vocabulary)
+
+  prove every each in resolution.implied {
+    is_sound(vocabulary, :all, Chains(), each.tag, each.chain)
+      and every step in each.chain { resolution.leaves_one_meaning(vocabulary, step) }
+  } by {
+    prove is_earned(
+      vocabulary,
+      tags,
+      :settled(findings.suggested),
+      findings.certain,
+      each.tag,
+      each.chain,
+    )
+    stays_sound(
+      vocabulary,
+      :settled(findings.suggested),
+      findings.certain,
+      :all,
+      Chains(),
+      each.tag,
+      each.chain,
+    )
+  }
+}
