@@ -2,10 +2,13 @@
 
 import ./chains { Chains, Implied, Step }
 import ./meanings { Reading }
-import ./names { bond_of, is_name_in, is_part_of, means, pairs, stands_for }
+import ./names {
+  bond_of, is_joined_term, is_name_in, is_part_of, is_standard_key, is_wording_term, means, pairs,
+  stands_for,
+}
 import ./rules { Bond }
 import ./vocabulary { Link, Meaning, Sense, Vocabulary }
-import ./wording { key_of, split_at }
+import ./wording { joined_key, key_of, split_at }
 
 // Some of the author's words, exactly as they were typed.
 pub data Name { text: Text, key: Text, sense: Sense }
@@ -210,14 +213,45 @@ fn Mention.pairings(self, vocabulary: Vocabulary, reading: Reading, found: Chain
 // Returns search terms for the words themselves, so that even a tag that no volunteer has seen can
 // be excluded. Joined names also get one that's the same in any order, and for any synonyms.
 pub fn Mention.wording_terms(self) -> List<Text> {
+  claim every vocabulary: Vocabulary {
+    if @is_from(vocabulary) {
+      every term: Text {
+        result.has(term) == is_wording_term(vocabulary, @name.text, term)
+      }
+    }
+  }
+
   key = @name.key
   if key.is_empty() { return [] }
   joined = @joined else return [key]
-  names = joined.names.map(name => {
-    if name.sense is :standard(tag) | :synonym(tag) { key_of(tag) } else { name.key }
-  })
+  [key, joined.term()]
+}
 
-  [key, names.sorted().join(if joined.bond is :romantic { "/" } else { "&" })]
+fn Joined.term(self) -> Text {
+  claim every vocabulary: Vocabulary {
+    every text: Text {
+      if is_split_of(vocabulary, text, self) {
+        every term: Text { (term == result) == is_joined_term(vocabulary, text, term) }
+      }
+    }
+  }
+
+  keys = @names.map(name => name.standard_key())
+  prove every vocabulary: Vocabulary {
+    every at in 0..keys.size {
+      if @names[at].is_from(vocabulary) {
+        every key: Text {
+          (key == keys[at]) == is_standard_key(vocabulary, @names[at].text, key)
+        }
+      }
+    }
+  }
+
+  joined_key(@bond, keys)
+}
+
+fn Name.standard_key(self) -> Text {
+  if @sense is :standard(tag) | :synonym(tag) { key_of(tag) } else { @key }
 }
 
 fn Name.tags(self, reading: Reading, found: Chains) -> Set<Text> {

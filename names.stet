@@ -1,11 +1,11 @@
 // Says which names a tag holds and what they stand for, for the claims. It's in terms of the
-// author's text, and shares only `key_of` and `split_at` with the code that reads it.
+// author's text, and shares only wording.stet with the code that reads it.
 
 import ./chains { Chains }
 import ./meanings { Reading }
 import ./rules { Bond }
 import ./vocabulary { Vocabulary }
-import ./wording { key_of, split_at }
+import ./wording { joined_key, key_of, split_at }
 
 // A known name is never split, and any other is split at "&" before "/".
 pub spec fn bond_of(vocabulary: Vocabulary, text: Str) -> Bond? {
@@ -74,4 +74,30 @@ pub spec fn stands_for(
 ) -> Bool {
   opaque
   means(vocabulary, reading, found, text, tag) or pairs(vocabulary, reading, found, text, tag)
+}
+
+// `term` is the key of `text`, or of the names that it joins. A blank text has no terms.
+pub spec fn is_wording_term(vocabulary: Vocabulary, text: Str, term: Str) -> Bool {
+  opaque
+  key_of(text) != "" and (term == key_of(text) or is_joined_term(vocabulary, text, term))
+}
+
+pub spec fn is_joined_term(vocabulary: Vocabulary, text: Str, term: Str) -> Bool {
+  bond = bond_of(vocabulary, text) else return false
+  names = split_at(text, bond)
+  any keys: List<Text> {
+    keys.size == names.size
+      and (every at in 0..names.size { is_standard_key(vocabulary, names[at], keys[at]) })
+      and term == joined_key(bond, keys)
+  }
+}
+
+// A synonym has the key of its standard tag.
+pub spec fn is_standard_key(vocabulary: Vocabulary, name: Str, key: Str) -> Bool {
+  key
+    == if vocabulary.sense_of(key_of(name)) is :standard(tag) | :synonym(tag) {
+      key_of(tag)
+    } else {
+      key_of(name)
+    }
 }

@@ -54,6 +54,16 @@ pub spec fn Resolution.is_closed(self, vocabulary: Vocabulary) -> Bool {
   }
 }
 
+// The story is filed under the tags that it might have, the words of its names, and nothing else.
+pub spec fn Resolution.is_filed_exactly(self, vocabulary: Vocabulary, tags: [Text]) -> Bool {
+  every term: Text {
+    @terms.has(term)
+      == (@might_have(term) or any name: Text {
+        is_in_story(vocabulary, tags, name) and is_wording_term(vocabulary, name, term)
+      })
+  }
+}
+
 // Every implied tag has a sound chain, in which no name is guessed at.
 pub spec fn Resolution.is_justified(self, vocabulary: Vocabulary) -> Bool {
   every each in @implied {

@@ -2,14 +2,14 @@
 
 part promises, proofs/storytags
 
-import ./chains { Chains, Implied, Step, is_closed, listed }
+import ./chains { Chains, Implied, Step, is_closed, is_within, listed }
 import ./inference {
   Findings, gives, infer, is_complete, is_earned, is_sound, pairs_more, stays_sound,
 }
 import ./lists { in_order }
 import ./meanings { Reading }
 import ./mentions { Mention, Story, mention_of }
-import ./names { bond_of, is_in_story, is_name_in, means, pairs, stands_for }
+import ./names { bond_of, is_in_story, is_name_in, is_wording_term, means, pairs, stands_for }
 import ./vocabulary { Sense, Vocabulary }
 import ./wording { key_of, split_at }
 
@@ -47,6 +47,7 @@ export fn resolve(vocabulary: Vocabulary, tags: [Text]) -> Resolution {
   claim result.is_exact(vocabulary, tags)
   claim result.covers(vocabulary, tags) and result.is_closed(vocabulary)
   claim result.is_justified(vocabulary) and result.quotes(tags)
+  claim result.is_filed_exactly(vocabulary, tags)
 
   // This is what `order_never_matters` rests on.
   claim result == resolve_in_order(vocabulary, in_order(tags))
@@ -65,14 +66,28 @@ export fn exclude(vocabulary: Vocabulary, wording: Str) -> Exclusion {
     :unknown => true
   }
 
+  claim every tag: Text {
+    result.tags.has(tag) == stands_for(vocabulary, :all, Chains(), wording, tag)
+  }
+
+  claim every term: Text {
+    result.terms.has(term) == (result.tags.has(term) or is_wording_term(vocabulary, wording, term))
+  }
+
   mention = mention_of(vocabulary, wording)
   tags = in_order(mention.starts(vocabulary, :all, Chains()).map(start => start.tag))
+  prove every tag: Text {
+    if means(vocabulary, :all, Chains(), wording, tag) { tags.has(tag) }
+  } by {
+    unfold stands_for(vocabulary, :all, Chains(), wording, tag)
+  }
+
   Exclusion { terms: in_order(tags + mention.wording_terms()), tags }
 }
 
 fn resolve_in_order(vocabulary: Vocabulary, tags: [Text]) -> Resolution {
   claim result.is_exact(vocabulary, tags)
-  claim result.quotes(tags)
+  claim result.quotes(tags) and result.is_filed_exactly(vocabulary, tags)
 
   story = Story.read(vocabulary, tags)
   findings = infer(vocabulary, story)
@@ -87,6 +102,10 @@ fn resolve_in_order(vocabulary: Vocabulary, tags: [Text]) -> Resolution {
 fn report(vocabulary: Vocabulary, story: Story, findings: Findings) -> Resolution {
   proved require story.is_from(vocabulary)
   claim result.lists(findings)
+  claim if is_within(findings.certain, findings.possible) {
+    result.is_filed_exactly(vocabulary, story.tags)
+  }
+
   claim if every _, chain in findings.certain { chain.size > 0 and story.tags.has(chain[0].from) } {
     result.quotes(story.tags)
   }
@@ -109,7 +128,15 @@ fn only_possible(certain: Chains, possible: Chains) -> List<Text> {
 }
 
 fn terms_of(mentions: [Mention], possible: Chains) -> List<Text> {
-  claim every tag, _ in possible { result.has(tag) }
+  claim every vocabulary: Vocabulary {
+    if every mention in mentions { mention.is_from(vocabulary) } {
+      every term: Text {
+        result.has(term)
+          == (possible.has(term)
+            or any mention in mentions { is_wording_term(vocabulary, mention.name.text, term) })
+      }
+    }
+  }
 
   in_order(possible.keys() + mentions.flat_map(mention => mention.wording_terms()))
 }

@@ -24,6 +24,11 @@ pub fn key_of(wording: Str) -> Text {
   key
 }
 
+// Returns a key for some joined names that's the same in any order.
+pub fn joined_key(bond: Bond, keys: [Text]) -> Text {
+  keys.sorted().join(if bond is :romantic { "/" } else { "&" })
+}
+
 // Splits a wording where it has the bond's sign, and leaves out blank parts. A sign in parentheses
 // belongs to a name, as in "Saber (Fate/Zero)". A wording with no sign has no parts.
 pub fn split_at(wording: Str, bond: Bond) -> List<Str> {
