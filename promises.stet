@@ -43,6 +43,40 @@ spec fn Resolution.accounts_for(self, sense: Sense) -> Bool {
   }
 }
 
+// The story might have each pairing that it names, in any order and by any of its members' names.
+pub spec fn Resolution.covers_pairings(self, vocabulary: Vocabulary, tags: [Text]) -> Bool {
+  every text: Text {
+    every tag: Text {
+      if is_in_story(vocabulary, tags, text) and @might_pair(vocabulary, text, tag) {
+        @might_have(tag)
+      }
+    }
+  }
+}
+
+pub spec fn Resolution.might_pair(self, vocabulary: Vocabulary, text: Str, tag: Str) -> Bool {
+  opaque
+  bond = bond_of(vocabulary, text) else return false
+  names = split_at(text, bond)
+  names.size >= 2 and any people: List<Text> {
+    people.size == names.size
+      and (every at in 0..names.size { @might_mean(vocabulary, names[at], people[at]) })
+      and vocabulary.pairings.declares(tag, bond, people)
+  }
+}
+
+// `name` is a name for `tag`, and the story's worlds don't rule that out.
+pub spec fn Resolution.might_mean(self, vocabulary: Vocabulary, name: Str, tag: Str) -> Bool {
+  match vocabulary.sense_of(key_of(name)) {
+    :standard(meant) | :synonym(meant) => meant == tag
+    :ambiguous(meanings) => any meaning in meanings {
+      meaning.tag == tag
+        and (@has(meaning.world) or every other in meanings { not @has(other.world) })
+    }
+    :unknown => false
+  }
+}
+
 // The story has whatever its tags imply, and is filed under all that it might have.
 pub spec fn Resolution.is_closed(self, vocabulary: Vocabulary) -> Bool {
   every tag: Text {

@@ -1,6 +1,8 @@
 // Rules about more than one call.
 
+import ./chains { Chains }
 import ./lists { in_order }
+import ./names { is_in_story, is_name_in, is_wording_term, pairs, stands_for }
 import ./storytags { Exclusion, Resolution, exclude, resolve }
 import ./vocabulary { Vocabulary }
 import ./wording { key_of }
@@ -16,9 +18,9 @@ pub proof fn order_never_matters(vocabulary: Vocabulary, first: [Text], second: 
   same_members_sorted(in_order(first), in_order(second), (a, b) => a < b)
 }
 
-// A reader excludes a tag by any of its names, and `path` leads to that tag in any number of steps
-// or none. A story is hidden if the author typed a name for the path's start, or if the story has
-// or might have that tag for any other reason.
+// A reader excludes a tag by any of its names or as a typed pairing, and `path` leads to that tag
+// in any number of steps or none. A story is hidden if the author typed the path's start in one of
+// those ways, even inside a longer tag, or if the story has or might have it for any other reason.
 pub proof fn exclusion_is_dependable(
   vocabulary: Vocabulary,
   excluded: Text,
@@ -30,7 +32,12 @@ pub proof fn exclusion_is_dependable(
     if exclude(vocabulary, excluded) returns exclusion {
       if can_mean(vocabulary, excluded, path[path.size - 1])
           and (story.might_have(path[0])
-            or any typed in tags { is_name_of(vocabulary, typed, path[0]) }) {
+            or (any typed in tags { is_name_of(vocabulary, typed, path[0]) })
+            or any typed: Text {
+              is_in_story(vocabulary, tags, typed)
+                and (story.might_mean(vocabulary, typed, path[0])
+                  or story.might_pair(vocabulary, typed, path[0]))
+            }) {
         hides(exclusion, story)
       }
     }
@@ -38,6 +45,29 @@ pub proof fn exclusion_is_dependable(
 
   if resolve(vocabulary, tags) returns story {
     follows_the_path(vocabulary, story, path, path.size - 1)
+  }
+}
+
+// Excluding some words hides a story that has them as a name, even if no rule mentions them.
+pub proof fn wording_is_excluded(
+  vocabulary: Vocabulary,
+  excluded: Text,
+  tags: [Text],
+  typed: Text,
+) {
+  claim if resolve(vocabulary, tags) returns story {
+    if exclude(vocabulary, excluded) returns exclusion {
+      if is_in_story(vocabulary, tags, typed)
+          and key_of(typed) == key_of(excluded)
+          and key_of(typed) != "" {
+        hides(exclusion, story)
+      }
+    }
+  }
+
+  prove if key_of(typed) == key_of(excluded) and key_of(typed) != "" {
+    is_wording_term(vocabulary, typed, key_of(typed))
+      and is_wording_term(vocabulary, excluded, key_of(typed))
   }
 }
 
@@ -67,6 +97,7 @@ spec fn is_name_of(vocabulary: Vocabulary, name: Str, tag: Str) -> Bool {
 
 spec fn can_mean(vocabulary: Vocabulary, name: Str, tag: Str) -> Bool {
   is_name_of(vocabulary, name, tag)
+    or pairs(vocabulary, :all, Chains(), name, tag)
     or (vocabulary.sense_of(key_of(name)) is :ambiguous(meanings)
       and any meaning in meanings { meaning.tag == tag })
 }

@@ -47,13 +47,14 @@ export fn resolve(vocabulary: Vocabulary, tags: [Text]) -> Resolution {
   claim result.is_exact(vocabulary, tags)
   claim result.covers(vocabulary, tags) and result.is_closed(vocabulary)
   claim result.is_justified(vocabulary) and result.quotes(tags)
-  claim result.is_filed_exactly(vocabulary, tags)
+  claim result.covers_pairings(vocabulary, tags) and result.is_filed_exactly(vocabulary, tags)
 
   // This is what `order_never_matters` rests on.
   claim result == resolve_in_order(vocabulary, in_order(tags))
 
   resolution = resolve_in_order(vocabulary, in_order(tags))
   proof keeps_promises(resolution, vocabulary, in_order(tags), tags)
+  proof covering_pairings(resolution, vocabulary, tags)
   resolution
 }
 

@@ -89,6 +89,58 @@ proof fn covering(
   }
 }
 
+proof fn covering_pairings(resolution: Resolution, vocabulary: Vocabulary, tags: [Text]) {
+  require resolution.is_exact(vocabulary, tags)
+  claim resolution.covers_pairings(vocabulary, tags)
+
+  prove every findings: Findings {
+    if findings.follow_from(vocabulary, tags) and resolution.lists(findings) {
+      resolution.covers_pairings(vocabulary, tags)
+    }
+  } by {
+    prove every text: Text {
+      if is_in_story(vocabulary, tags, text) {
+        every tag: Text {
+          if resolution.might_pair(vocabulary, text, tag) { resolution.might_have(tag) }
+        }
+      }
+    } by {
+      pairing_remains(resolution, vocabulary, findings, text)
+      is_found(
+        vocabulary,
+        tags,
+        :remaining(findings.certain, findings.suggested),
+        findings.possible,
+        text,
+      )
+    }
+  }
+}
+
+proof fn pairing_remains(
+  resolution: Resolution,
+  vocabulary: Vocabulary,
+  findings: Findings,
+  text: Text,
+) {
+  require resolution.lists(findings), is_within(findings.certain, findings.suggested)
+
+  spec reading = Reading.remaining(findings.certain, findings.suggested)
+  claim every tag: Text {
+    if resolution.might_pair(vocabulary, text, tag) {
+      pairs(vocabulary, reading, findings.possible, text, tag)
+    }
+  }
+
+  prove every name: Text {
+    every tag: Text {
+      if resolution.might_mean(vocabulary, name, tag) {
+        means(vocabulary, reading, findings.possible, name, tag)
+      }
+    }
+  }
+}
+
 proof fn is_found(
   vocabulary: Vocabulary,
   tags: [Text],
