@@ -10,7 +10,11 @@ pub spec fn Resolution.might_have(self, tag: Str) -> Bool { @has(tag) or @possib
 
 // The answer has all that follows from the story's tags, and nothing else.
 pub spec fn Resolution.is_exact(self, vocabulary: Vocabulary, tags: [Text]) -> Bool {
-  any findings: Findings { findings.follow_from(vocabulary, tags) and @lists(findings) }
+  any findings: Findings {
+    findings.follow_from(vocabulary, tags)
+      and @lists(findings)
+      and lists_open_names(@ambiguous, vocabulary, tags, findings)
+  }
 }
 
 pub spec fn Resolution.lists(self, findings: Findings) -> Bool {
@@ -20,6 +24,41 @@ pub spec fn Resolution.lists(self, findings: Findings) -> Bool {
     })
     and (every tag, _ in findings.possible { @terms.has(tag) })
     and every each in @implied { findings.certain.get(each.tag) == each.chain }
+}
+
+// The list has just the names that aren't settled, each with the meanings that remain.
+pub spec fn lists_open_names(
+  ambiguous: [Ambiguous],
+  vocabulary: Vocabulary,
+  tags: [Text],
+  findings: Findings,
+) -> Bool {
+  (every each in ambiguous {
+    tags.has(each.wording)
+      and is_name_in(vocabulary, each.wording, each.name)
+      and each.is_open(vocabulary, findings)
+  })
+    and every wording in tags {
+      every name: Text {
+        if is_name_in(vocabulary, wording, name)
+            and is_unsettled(vocabulary.sense_of(key_of(name)), findings) {
+          any each in ambiguous { each.wording == wording and each.name == name }
+        }
+      }
+    }
+}
+
+pub spec fn Ambiguous.is_open(self, vocabulary: Vocabulary, findings: Findings) -> Bool {
+  reading = Reading.remaining(findings.certain, findings.suggested)
+  is_unsettled(vocabulary.sense_of(key_of(@name)), findings) and every tag: Text {
+    @meanings.has(tag) == means(vocabulary, reading, findings.certain, @name, tag)
+  }
+}
+
+pub spec fn is_unsettled(sense: Sense, findings: Findings) -> Bool {
+  sense is :ambiguous(meanings) and every meaning in meanings {
+    not Reading.settled(findings.suggested).counts(findings.certain, meanings, meaning)
+  }
 }
 
 // The rest say what writers and readers rely on, in terms of the answer alone.

@@ -96,13 +96,16 @@ fn resolve_in_order(vocabulary: Vocabulary, tags: [Text]) -> Resolution {
   resolution = report(vocabulary, story, findings)
 
   // These are the findings that `is_exact` says there are.
-  prove findings.follow_from(vocabulary, tags) and resolution.lists(findings)
+  prove findings.follow_from(vocabulary, tags)
+    and resolution.lists(findings)
+    and lists_open_names(resolution.ambiguous, vocabulary, tags, findings)
   resolution
 }
 
 fn report(vocabulary: Vocabulary, story: Story, findings: Findings) -> Resolution {
   proved require story.is_from(vocabulary)
   claim result.lists(findings)
+    and lists_open_names(result.ambiguous, vocabulary, story.tags, findings)
   claim if is_within(findings.certain, findings.possible) {
     result.is_filed_exactly(vocabulary, story.tags)
   }
@@ -114,7 +117,7 @@ fn report(vocabulary: Vocabulary, story: Story, findings: Findings) -> Resolutio
   Resolution {
     implied: listed(findings.certain),
     possible: only_possible(findings.certain, findings.possible),
-    ambiguous: ambiguous_names(story.mentions, findings.certain, findings.suggested),
+    ambiguous: ambiguous_names(vocabulary, story, findings),
     unknown: unknown_names(vocabulary, story.mentions),
     terms: terms_of(story.mentions, findings.possible),
   }
@@ -142,18 +145,48 @@ fn terms_of(mentions: [Mention], possible: Chains) -> List<Text> {
   in_order(possible.keys() + mentions.flat_map(mention => mention.wording_terms()))
 }
 
-fn ambiguous_names(mentions: [Mention], certain: Chains, suggested: Chains) -> List<Ambiguous> {
-  claim every each in result {
-    any mention in mentions { mention.wording == each.wording }
+fn ambiguous_names(vocabulary: Vocabulary, story: Story, findings: Findings) -> List<Ambiguous> {
+  proved require story.is_from(vocabulary)
+  claim every each in result { story.tags.has(each.wording) }
+  claim lists_open_names(result, vocabulary, story.tags, findings)
+
+  open = story.mentions.filter_map(mention => as_ambiguous(mention, findings))
+  prove every each in open {
+    any mention in story.mentions {
+      each.wording == mention.wording and each.name == mention.name.text
+    }
   }
 
-  mentions.filter_map(mention => {
-    :ambiguous(all) = mention.name.sense else return none
-    if not Reading.settled(suggested).choose(certain, all).is_empty() { return none }
-    remaining = Reading.remaining(certain, suggested).choose(certain, all)
-    meanings = in_order(remaining.map(meaning => meaning.tag))
-    Ambiguous { wording: mention.wording, name: mention.name.text, meanings }
-  })
+  prove every each in open { each.is_open(vocabulary, findings) }
+  prove every mention in story.mentions {
+    if is_unsettled(mention.name.sense, findings) {
+      any each in open {
+        each.wording == mention.wording and each.name == mention.name.text
+      }
+    }
+  }
+
+  open
+}
+
+fn as_ambiguous(mention: Mention, findings: Findings) -> Ambiguous? {
+  claim (result is not none) == is_unsettled(mention.name.sense, findings)
+  claim if result is some(each) {
+    each.wording == mention.wording and each.name == mention.name.text
+  }
+
+  claim every vocabulary: Vocabulary {
+    if result is some(each) and mention.name.is_from(vocabulary) {
+      each.is_open(vocabulary, findings)
+    }
+  }
+
+  Findings { suggested, certain, .. } = findings
+  :ambiguous(all) = mention.name.sense else return none
+  if not Reading.settled(suggested).choose(certain, all).is_empty() { return none }
+  remaining = Reading.remaining(certain, suggested).choose(certain, all)
+  meanings = in_order(remaining.map(meaning => meaning.tag))
+  Ambiguous { wording: mention.wording, name: mention.name.text, meanings }
 }
 
 fn unknown_names(vocabulary: Vocabulary, mentions: [Mention]) -> List<Unknown> {

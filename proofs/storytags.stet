@@ -15,6 +15,12 @@ proof fn keeps_promises(
     and resolution.is_justified(vocabulary)
 
   prove every findings: Findings {
+    if lists_open_names(resolution.ambiguous, vocabulary, sorted, findings) {
+      lists_open_names(resolution.ambiguous, vocabulary, tags, findings)
+    }
+  }
+
+  prove every findings: Findings {
     if findings.follow_from(vocabulary, sorted) and resolution.lists(findings) {
       findings.follow_from(vocabulary, tags)
         and resolution.covers(vocabulary, tags)
