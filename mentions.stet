@@ -28,7 +28,6 @@ pub spec fn Mention.is_from(self, vocabulary: Vocabulary) -> Bool {
 }
 
 spec fn is_split_of(vocabulary: Vocabulary, text: Str, split: Joined?) -> Bool {
-  if not was_split(vocabulary, text) { return false }
   joined = split else return bond_of(vocabulary, text) is none
   parts = split_at(text, joined.bond)
   bond_of(vocabulary, text) == joined.bond
@@ -36,13 +35,6 @@ spec fn is_split_of(vocabulary: Vocabulary, text: Str, split: Joined?) -> Bool {
     and every at in 0..parts.size {
       joined.names[at].text == parts[at] and joined.names[at].is_from(vocabulary)
     }
-}
-
-// The calls of `split_at` that `bond_of` makes are known to return, since the code has made them.
-spec fn was_split(vocabulary: Vocabulary, text: Str) -> Bool {
-  vocabulary.sense_of(key_of(text)) is not :unknown
-    or (split_at(text, :platonic) returns _
-      and (split_at(text, :platonic).size > 0 or split_at(text, :romantic) returns _))
 }
 
 spec fn are_parts_of(vocabulary: Vocabulary, text: Str, names: [Name]) -> Bool {

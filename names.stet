@@ -9,10 +9,15 @@ import ./wording { joined_key, key_of, split_at }
 
 // A known name is never split, and any other is split at "&" before "/".
 pub spec fn bond_of(vocabulary: Vocabulary, text: Str) -> Bond? {
-  if vocabulary.sense_of(key_of(text)) is not :unknown { return none }
-  if split_at(text, :platonic).size > 0 { return :platonic }
-  if split_at(text, :romantic).size > 0 { return :romantic }
+  if not (key_of(text) returns _ and vocabulary.sense_of(key_of(text)) is :unknown) { return none }
+  if has_parts(text, :platonic) { return :platonic }
+  if has_parts(text, :romantic) { return :romantic }
   none
+}
+
+// Asking whether the calls return, here and above, gives `bond_of` a value for every text.
+pub spec fn has_parts(text: Str, bond: Bond) -> Bool {
+  split_at(text, bond) returns _ and split_at(text, bond).size > 0
 }
 
 pub spec fn is_part_of(vocabulary: Vocabulary, whole: Str, part: Str) -> Bool {

@@ -1,10 +1,16 @@
 // Rules about more than one call.
 
-import ./chains { Chains }
+part proofs/proved
+
+import ./chains { Chains, is_within }
+import ./inference { Findings, gives, is_complete, is_earned, is_found, stays_complete }
+import ./meanings { Reading }
 import ./lists { in_order }
-import ./names { is_in_story, is_name_in, is_wording_term, pairs, stands_for }
-import ./storytags { Exclusion, Resolution, exclude, resolve }
-import ./vocabulary { Vocabulary }
+import ./names {
+  bond_of, is_in_story, is_name_in, is_part_of, is_wording_term, means, pairs, stands_for,
+}
+import ./storytags { Exclusion, Resolution, exclude, is_unsettled, lists_open_names, resolve }
+import ./vocabulary { Meaning, Vocabulary }
 import ./wording { key_of }
 
 // Two stories with the same tags get the same answer, whatever their order and repeats.
@@ -71,13 +77,68 @@ pub proof fn wording_is_excluded(
   }
 }
 
-proof fn follows_the_path(vocabulary: Vocabulary, story: Resolution, path: [Text], at: Int) {
-  require 0 <= at < path.size and is_path(vocabulary, path)
-  claim if story.is_closed(vocabulary) and story.might_have(path[0]) {
-    story.might_have(path[at]) and story.terms.has(path[at])
+// An ambiguous name is only resolved if the story's other tags leave it one meaning. With the name
+// struck out, the story is still in that meaning's world, and in no rival's.
+pub proof fn other_tags_leave_one_meaning(
+  vocabulary: Vocabulary,
+  tags: [Text],
+  name: Text,
+  others: [Text],
+) {
+  claim if resolve(vocabulary, tags) returns story {
+    if resolve(vocabulary, others) returns rest {
+      if vocabulary.sense_of(key_of(name)) is :ambiguous(meanings)
+          and is_resolved(vocabulary, tags, story, name)
+          and is_struck_out(vocabulary, tags, name, others) {
+        leaves_one(meanings, story, rest)
+      }
+    }
   }
 
-  if at > 0 { follows_the_path(vocabulary, story, path, at - 1) }
+  if resolve(vocabulary, tags) returns story {
+    if resolve(vocabulary, others) returns rest {
+      if vocabulary.sense_of(key_of(name)) is :ambiguous(meanings)
+          and is_resolved(vocabulary, tags, story, name)
+          and is_struck_out(vocabulary, tags, name, others) {
+        exact_answers_leave_one(vocabulary, tags, name, meanings, others, story, rest)
+      }
+    }
+  }
+}
+
+// The story has the name, and either it isn't reported as ambiguous or a chain gives it a meaning.
+spec fn is_resolved(vocabulary: Vocabulary, tags: [Text], story: Resolution, name: Str) -> Bool {
+  is_in_story(vocabulary, tags, name)
+    and ((every each in story.ambiguous { each.name != name }) or any each in story.implied {
+      any step in each.chain { step.from == name and step.link is :meaning(_) }
+    })
+}
+
+// `others` has no new names, and lacks only spellings of `name` and what they're joined into. So
+// for "Robin/Nancy" and "Batman" without Robin, it could be "Nancy" and "Batman".
+spec fn is_struck_out(vocabulary: Vocabulary, tags: [Text], name: Str, others: [Text]) -> Bool {
+  (every text: Text {
+    if is_in_story(vocabulary, others, text) { is_in_story(vocabulary, tags, text) }
+  })
+    and every text: Text {
+      if is_in_story(vocabulary, tags, text) {
+        is_in_story(vocabulary, others, text) or involves(vocabulary, text, name)
+      }
+    }
+}
+
+spec fn involves(vocabulary: Vocabulary, text: Str, name: Str) -> Bool {
+  any inner: Text {
+    is_name_in(vocabulary, text, inner) and key_of(inner) == key_of(name)
+  }
+}
+
+spec fn leaves_one(meanings: [Meaning], story: Resolution, rest: Resolution) -> Bool {
+  any meaning in meanings {
+    story.has(meaning.tag) and rest.has(meaning.world) and every rival in meanings {
+      if rest.has(rival.world) { rival.tag == meaning.tag }
+    }
+  }
 }
 
 spec fn hides(exclusion: Exclusion, story: Resolution) -> Bool {

@@ -4,7 +4,7 @@ part promises, proofs/storytags
 
 import ./chains { Chains, Implied, Step, is_closed, is_within, listed }
 import ./inference {
-  Findings, gives, infer, is_complete, is_earned, is_sound, pairs_more, stays_sound,
+  Findings, gives, infer, is_complete, is_earned, is_found, is_sound, pairs_more, stays_sound,
 }
 import ./lists { in_order }
 import ./meanings { Reading }

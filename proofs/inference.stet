@@ -60,6 +60,37 @@ pub proof fn gives_more(
   pairs_more(vocabulary, first, before, second, after)
 }
 
+pub proof fn is_found(
+  vocabulary: Vocabulary,
+  tags: [Text],
+  reading: Reading,
+  found: Chains,
+  text: Text,
+) {
+  require is_complete(vocabulary, tags, reading, found), is_in_story(vocabulary, tags, text)
+  claim every tag: Text {
+    if pairs(vocabulary, reading, found, text, tag) { found.has(tag) }
+  } by {
+    prove stands_for(vocabulary, reading, found, text, tag)
+      and gives(vocabulary, tags, reading, found, tag)
+  }
+
+  claim match vocabulary.sense_of(key_of(text)) {
+    :standard(tag) | :synonym(tag) => found.has(tag)
+    :ambiguous(meanings) => every meaning in meanings {
+      if reading.counts(found, meanings, meaning) { found.has(meaning.tag) }
+    }
+    :unknown => true
+  }
+
+  prove every tag: Text {
+    if means(vocabulary, reading, found, text, tag) { found.has(tag) }
+  } by {
+    prove stands_for(vocabulary, reading, found, text, tag)
+      and gives(vocabulary, tags, reading, found, tag)
+  }
+}
+
 pub proof fn stays_complete(
   vocabulary: Vocabulary,
   tags: [Text],

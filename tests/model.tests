@@ -315,6 +315,12 @@ test "when a name is resolved, the story's other tags leave it just one meaning"
       others = case.story.map(tag => tag.with_name(name, "who").wording())
       worlds = Set.of(resolve(vocabulary, others).implied.map(each => each.tag))
       expect case.senses(name, worlds).size == 1
+
+      // The world that a chain gives as its reason doesn't come from the name either.
+      for step in resolution.implied.flat_map(each => each.chain) {
+        if step.from == name and step.link is :meaning(world) { expect worlds.has(world) }
+      }
+
       resolved_count += 1
     }
   }

@@ -1,0 +1,174 @@
+// Lemmas for the rules about more than one call.
+
+part of proved
+
+proof fn follows_the_path(vocabulary: Vocabulary, story: Resolution, path: [Text], at: Int) {
+  require 0 <= at < path.size and is_path(vocabulary, path)
+  claim if story.is_closed(vocabulary) and story.might_have(path[0]) {
+    story.might_have(path[at]) and story.terms.has(path[at])
+  }
+
+  if at > 0 { follows_the_path(vocabulary, story, path, at - 1) }
+}
+
+proof fn exact_answers_leave_one(
+  vocabulary: Vocabulary,
+  tags: [Text],
+  name: Text,
+  meanings: [Meaning],
+  others: [Text],
+  story: Resolution,
+  rest: Resolution,
+) {
+  require story.is_exact(vocabulary, tags), rest.is_exact(vocabulary, others)
+  require has_meanings(vocabulary, name, meanings), is_resolved(vocabulary, tags, story, name)
+  require is_struck_out(vocabulary, tags, name, others)
+  claim leaves_one(meanings, story, rest)
+
+  prove every whole: Findings {
+    if whole.follow_from(vocabulary, tags)
+        and story.lists(whole)
+        and lists_open_names(story.ambiguous, vocabulary, tags, whole) {
+      leaves_one(meanings, story, rest)
+    }
+  } by {
+    resolved_is_settled(vocabulary, tags, name, meanings, story, whole)
+    prove every without: Findings {
+      if without.follow_from(vocabulary, others) and rest.lists(without) {
+        leaves_one(meanings, story, rest)
+      }
+    } by {
+      suggests_less(vocabulary, tags, others, whole, without)
+      keeps_a_world(vocabulary, tags, name, meanings, others, whole, without)
+      prove is_within(without.certain, whole.suggested)
+      prove any meaning in meanings { without.certain.has(meaning.world) }
+    }
+  }
+}
+
+spec fn has_meanings(vocabulary: Vocabulary, name: Str, meanings: [Meaning]) -> Bool {
+  vocabulary.sense_of(key_of(name)) is :ambiguous(all) and all[..] == meanings
+}
+
+proof fn resolved_is_settled(
+  vocabulary: Vocabulary,
+  tags: [Text],
+  name: Text,
+  meanings: [Meaning],
+  story: Resolution,
+  whole: Findings,
+) {
+  require whole.follow_from(vocabulary, tags),
+    story.lists(whole),
+    lists_open_names(story.ambiguous, vocabulary, tags, whole)
+  require has_meanings(vocabulary, name, meanings), is_resolved(vocabulary, tags, story, name)
+
+  spec reading = Reading.settled(whole.suggested)
+  claim any meaning in meanings {
+    reading.counts(whole.certain, meanings, meaning) and whole.certain.has(meaning.tag)
+  }
+
+  is_found(vocabulary, tags, reading, whole.certain, name)
+  prove every each in story.implied {
+    is_earned(vocabulary, tags, reading, whole.certain, each.tag, each.chain)
+  }
+
+  prove if every each in story.ambiguous { each.name != name } {
+    not is_unsettled(vocabulary.sense_of(key_of(name)), whole)
+  }
+
+  prove every each in story.implied {
+    every step in each.chain {
+      if step.from == name and step.link is :meaning(_) {
+        not is_unsettled(vocabulary.sense_of(key_of(name)), whole)
+      }
+    }
+  }
+
+  prove not is_unsettled(vocabulary.sense_of(key_of(name)), whole)
+}
+
+proof fn suggests_less(
+  vocabulary: Vocabulary,
+  tags: [Text],
+  others: [Text],
+  whole: Findings,
+  without: Findings,
+) {
+  require whole.follow_from(vocabulary, tags), without.follow_from(vocabulary, others)
+  require every text: Text {
+    if is_in_story(vocabulary, others, text) { is_in_story(vocabulary, tags, text) }
+  }
+
+  claim is_within(without.suggested, whole.suggested)
+
+  prove is_complete(vocabulary, others, :fitting, whole.suggested)
+}
+
+// If the other tags gave none of the name's worlds, the name would add nothing to what they give.
+proof fn keeps_a_world(
+  vocabulary: Vocabulary,
+  tags: [Text],
+  name: Text,
+  meanings: [Meaning],
+  others: [Text],
+  whole: Findings,
+  without: Findings,
+) {
+  require whole.follow_from(vocabulary, tags), without.follow_from(vocabulary, others)
+  require has_meanings(vocabulary, name, meanings), is_struck_out(vocabulary, tags, name, others)
+  require is_within(without.suggested, whole.suggested)
+  claim is_within(whole.certain, without.certain)
+    or any meaning in meanings { without.certain.has(meaning.world) }
+
+  if every meaning in meanings { not without.certain.has(meaning.world) } {
+    reading = Reading.settled(whole.suggested)
+    stays_complete(vocabulary, others, :settled(without.suggested), reading, without.certain)
+    prove every tag: Text { not means(vocabulary, reading, without.certain, name, tag) }
+    prove every text: Text {
+      if involves(vocabulary, text, name) {
+        every tag: Text {
+          not stands_for(vocabulary, reading, without.certain, text, tag)
+        }
+      }
+    } by {
+      stands_for_nothing(vocabulary, reading, without.certain, name, meanings, text)
+    }
+
+    prove is_complete(vocabulary, tags, reading, without.certain)
+  }
+}
+
+proof fn stands_for_nothing(
+  vocabulary: Vocabulary,
+  reading: Reading,
+  found: Chains,
+  name: Text,
+  meanings: [Meaning],
+  text: Text,
+) {
+  require has_meanings(vocabulary, name, meanings), involves(vocabulary, text, name)
+  require every meaning in meanings { not reading.counts(found, meanings, meaning) }
+  claim every tag: Text { not stands_for(vocabulary, reading, found, text, tag) }
+
+  prove every inner: Text {
+    if key_of(inner) == key_of(name) { means_nothing(vocabulary, reading, found, inner) }
+  }
+
+  prove every whole: Text {
+    every part: Text {
+      if is_part_of(vocabulary, whole, part) { means_nothing(vocabulary, reading, found, whole) }
+    }
+  }
+
+  prove means_nothing(vocabulary, reading, found, text)
+  prove bond_of(vocabulary, text) is none or any part: Text {
+    is_part_of(vocabulary, text, part) and means_nothing(vocabulary, reading, found, part)
+  }
+
+  prove every tag: Text { not pairs(vocabulary, reading, found, text, tag) }
+}
+
+spec fn means_nothing(vocabulary: Vocabulary, reading: Reading, found: Chains, name: Str) -> Bool {
+  every tag: Text { not means(vocabulary, reading, found, name, tag) }
+}
