@@ -1,17 +1,20 @@
 // Rules about more than one call.
 
-part proofs/proved
+part by_the_rules, proofs/proved
 
-import ./chains { Chains, is_within }
-import ./inference { Findings, gives, is_complete, is_earned, is_found, stays_complete }
+import ./chains { Chains, Step, is_within }
+import ./inference { Findings, gives, is_backed, is_complete, is_earned, is_found, stays_complete }
 import ./meanings { Reading }
 import ./lists { in_order }
 import ./names {
   bond_of, is_in_story, is_name_in, is_part_of, is_wording_term, means, pairs, stands_for,
 }
+import ./rules { Bond, Rule }
 import ./storytags { Exclusion, Resolution, exclude, is_unsettled, lists_open_names, resolve }
-import ./vocabulary { Meaning, Vocabulary }
-import ./wording { key_of }
+import ./vocabulary {
+  Meaning, Vocabulary, gives_edge, gives_meaning, gives_pairing, gives_synonym, gives_tag,
+}
+import ./wording { key_of, split_at }
 
 // Two stories with the same tags get the same answer, whatever their order and repeats.
 pub proof fn order_never_matters(vocabulary: Vocabulary, first: [Text], second: [Text]) {

@@ -2,7 +2,7 @@
 
 part of vocabulary
 
-spec fn Vocabulary.records(self, rule: Rule) -> Bool {
+pub spec fn Vocabulary.records(self, rule: Rule) -> Bool {
   match rule {
     :tag(tag) => @sense_of(key_of(tag)) is :standard(spelling) and spelling == tag
     :synonym(name, tag) => @sense_of(key_of(tag)) is :standard(meant)

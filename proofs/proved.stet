@@ -172,3 +172,37 @@ proof fn stands_for_nothing(
 spec fn means_nothing(vocabulary: Vocabulary, reading: Reading, found: Chains, name: Str) -> Bool {
   every tag: Text { not means(vocabulary, reading, found, name, tag) }
 }
+
+proof fn backed_by_rule(rules: [Rule], vocabulary: Vocabulary, step: Step) {
+  require vocabulary.is_from(rules), is_backed(vocabulary, :all, Chains(), step)
+  claim is_by_rule(rules, vocabulary, step)
+
+  if step.link is :pairing {
+    prove every name: Text {
+      every tag: Text {
+        if means(vocabulary, :all, Chains(), name, tag) { can_name(rules, name, tag) }
+      }
+    }
+
+    unfold pairs(vocabulary, :all, Chains(), step.from, step.to)
+  }
+}
+
+proof fn has_what_is_given(rules: [Rule], vocabulary: Vocabulary) {
+  require every rule in rules { vocabulary.records(rule) }
+  claim every key: Text {
+    every tag: Text {
+      if gives_name(rules, key, tag) {
+        vocabulary.sense_of(key) is :standard(meant) | :synonym(meant) and meant == tag
+      }
+    }
+  }
+
+  claim every from: Text {
+    every to: Text {
+      if gives_edge(rules, from, :broader, to) or gives_edge(rules, from, :member, to) {
+        any edge in vocabulary.edges_from(from) { edge.to == to }
+      }
+    }
+  }
+}
