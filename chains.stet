@@ -41,9 +41,6 @@ pub fn follow(vocabulary: Vocabulary, starts: [Implied], edit chains: Chains) {
   while at < chains.size {
     invariant is_prefix(old chains, chains) and (old chains).size <= at
     invariant only_grew_from(vocabulary, starts, old chains, chains)
-    invariant every other: Chains {
-      if bounds(vocabulary, starts, old chains, other) { is_within(chains, other) }
-    }
 
     invariant if is_closed(vocabulary, old chains) {
       every done in 0..at {

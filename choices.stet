@@ -44,6 +44,7 @@ pub fn can_choose(places: [Set<Text>], members: [Text]) -> Bool {
     }
   }
 
+  // This is the `goal` that the claim says there is.
   prove is_choice(places, choice) and are_same_people(choice, members)
   true
 }

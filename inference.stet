@@ -51,7 +51,6 @@ fn deduce(vocabulary: Vocabulary, story: Story, reading: Reading) -> Chains {
     prove every other: Chains {
       if is_complete(vocabulary, story.tags, reading, other) { is_within(found, other) }
     } by {
-      prove is_within(before, other)
       gives_more(vocabulary, story.tags, reading, before, reading, other)
     }
   }
@@ -99,11 +98,6 @@ fn starts_in(
 
   claim every start in result {
     is_earned(vocabulary, story.tags, reading, found, start.tag, start.chain)
-  }
-
-  prove every text: Text {
-    is_in_story(vocabulary, story.tags, text)
-      == any mention in story.mentions { mention.name.text == text }
   }
 
   starts = story.mentions.flat_map(mention => earned_starts(vocabulary, mention, reading, found))

@@ -99,6 +99,8 @@ fn Pairings.look_up(self, bond: Bond, places: [Set<Text>]) -> List<Text> {
 
   people = places.map(place => copy place.key_at(0))
   prove is_choice(places, people)
+
+  // There's no other choice, so one lookup is enough.
   prove every choice: List<Text> {
     if is_choice(places, choice) { choice == people }
   }
@@ -111,7 +113,6 @@ fn Pairings.look_up(self, bond: Bond, places: [Set<Text>]) -> List<Text> {
   }
 
   tag = @tags.get(Pairing { bond, members }) else return []
-  prove @declares(tag, bond, people)
   [tag]
 }
 
@@ -131,12 +132,6 @@ fn Pairings.search(self, bond: Bond, places: [Set<Text>]) -> List<Text> {
   fitting = @candidates(places).filter(at => @tags.key_at(at).fits(bond, places, named))
   prove every at in 0..@tags.size { fitting.has(at) == @tags.key_at(at).is_made_of(bond, places) }
   found = fitting.map(at => copy @tags.value_at(at))
-  prove every tag: Text {
-    found.has(tag) == any at in 0..@tags.size {
-      @tags.value_at(at) == tag and @tags.key_at(at).is_made_of(bond, places)
-    }
-  }
-
   in_order(found)
 }
 
@@ -163,7 +158,6 @@ fn Pairings.candidates(self, places: [Set<Text>]) -> List<Int> {
     positions.extend(@positions_of(member))
   }
 
-  prove places.any(place => identical(place, rarest))
   positions
 }
 

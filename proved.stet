@@ -4,8 +4,8 @@ part by_the_rules, proofs/proved
 
 import ./chains { Chains, Step, is_within }
 import ./inference { Findings, gives, is_backed, is_complete, is_earned, is_found, stays_complete }
-import ./meanings { Reading }
 import ./lists { in_order }
+import ./meanings { Reading }
 import ./names {
   bond_of, is_in_story, is_name_in, is_part_of, is_wording_term, means, pairs, stands_for,
 }
@@ -52,7 +52,16 @@ pub proof fn exclusion_is_dependable(
     }
   }
 
+  // The term that the two have in common is the path's last tag.
+  last = path[path.size - 1]
+  if exclude(vocabulary, excluded) returns exclusion {
+    unfold stands_for(vocabulary, :all, Chains(), excluded, last)
+    prove if can_mean(vocabulary, excluded, last) { exclusion.terms.has(last) }
+  }
+
+  // However the path's start was typed, the story might have it, and so all the rest.
   if resolve(vocabulary, tags) returns story {
+    prove every typed in tags { is_in_story(vocabulary, tags, typed) }
     follows_the_path(vocabulary, story, path, path.size - 1)
   }
 }

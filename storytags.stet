@@ -151,21 +151,7 @@ fn ambiguous_names(vocabulary: Vocabulary, story: Story, findings: Findings) -> 
   claim lists_open_names(result, vocabulary, story.tags, findings)
 
   open = story.mentions.filter_map(mention => as_ambiguous(mention, findings))
-  prove every each in open {
-    any mention in story.mentions {
-      each.wording == mention.wording and each.name == mention.name.text
-    }
-  }
-
   prove every each in open { each.is_open(vocabulary, findings) }
-  prove every mention in story.mentions {
-    if is_unsettled(mention.name.sense, findings) {
-      any each in open {
-        each.wording == mention.wording and each.name == mention.name.text
-      }
-    }
-  }
-
   open
 }
 

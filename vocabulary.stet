@@ -186,19 +186,7 @@ fn Vocabulary.add_pairing(edit self, at: Size, tag: Text, bond: Bond, members: [
     if before.is_from(rules) and gives_pairing(rules, tag, bond, members) { @is_from(rules) }
   }
 
-  prove every rules: List<Rule> {
-    if gives_pairing(rules, tag, bond, members) {
-      every member in members { gives_edge(rules, tag, :member, member) }
-    }
-  }
-
-  for member in members {
-    invariant every rules: List<Rule> {
-      if before.is_from(rules) and gives_pairing(rules, tag, bond, members) { @is_from(rules) }
-    }
-
-    @add_edge(tag, :member, member)
-  }
+  for member in members { @add_edge(tag, :member, member) }
 }
 
 fn Vocabulary.add_edge(edit self, from: Text, link: Link, to: Text) {

@@ -70,9 +70,6 @@ pub proof fn is_found(
   require is_complete(vocabulary, tags, reading, found), is_in_story(vocabulary, tags, text)
   claim every tag: Text {
     if pairs(vocabulary, reading, found, text, tag) { found.has(tag) }
-  } by {
-    prove stands_for(vocabulary, reading, found, text, tag)
-      and gives(vocabulary, tags, reading, found, tag)
   }
 
   claim match vocabulary.sense_of(key_of(text)) {
@@ -81,13 +78,6 @@ pub proof fn is_found(
       if reading.counts(found, meanings, meaning) { found.has(meaning.tag) }
     }
     :unknown => true
-  }
-
-  prove every tag: Text {
-    if means(vocabulary, reading, found, text, tag) { found.has(tag) }
-  } by {
-    prove stands_for(vocabulary, reading, found, text, tag)
-      and gives(vocabulary, tags, reading, found, tag)
   }
 }
 

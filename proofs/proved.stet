@@ -124,7 +124,6 @@ proof fn keeps_a_world(
   if every meaning in meanings { not without.certain.has(meaning.world) } {
     reading = Reading.settled(whole.suggested)
     stays_complete(vocabulary, others, :settled(without.suggested), reading, without.certain)
-    prove every tag: Text { not means(vocabulary, reading, without.certain, name, tag) }
     prove every text: Text {
       if involves(vocabulary, text, name) {
         every tag: Text {

@@ -64,10 +64,6 @@ proof fn complete_in_any_order(
     is_complete(vocabulary, first, reading, found)
       == is_complete(vocabulary, second, reading, found)
   }
-
-  prove every text: Text {
-    is_in_story(vocabulary, first, text) == is_in_story(vocabulary, second, text)
-  }
 }
 
 proof fn covering(
@@ -112,13 +108,6 @@ proof fn covering_pairings(resolution: Resolution, vocabulary: Vocabulary, tags:
       }
     } by {
       pairing_remains(resolution, vocabulary, findings, text)
-      is_found(
-        vocabulary,
-        tags,
-        :remaining(findings.certain, findings.suggested),
-        findings.possible,
-        text,
-      )
     }
   }
 }
