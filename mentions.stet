@@ -216,13 +216,13 @@ pub fn Mention.wording_terms(self) -> List<Text> {
   key = @name.key
   if key.is_empty() { return [] }
   joined = @joined else return [key]
-  [key, joined.term()]
+  if joined.names.size < 2 { [key] } else { [key, joined.term()] }
 }
 
 fn Joined.term(self) -> Text {
   claim every vocabulary: Vocabulary {
     every text: Text {
-      if is_split_of(vocabulary, text, self) {
+      if @names.size >= 2 and is_split_of(vocabulary, text, self) {
         every term: Text { (term == result) == is_joined_term(vocabulary, text, term) }
       }
     }

@@ -90,7 +90,7 @@ pub spec fn is_wording_term(vocabulary: Vocabulary, text: Str, term: Str) -> Boo
 pub spec fn is_joined_term(vocabulary: Vocabulary, text: Str, term: Str) -> Bool {
   bond = bond_of(vocabulary, text) else return false
   names = split_at(text, bond)
-  any keys: List<Text> {
+  names.size >= 2 and any keys: List<Text> {
     keys.size == names.size
       and (every at in 0..names.size { is_standard_key(vocabulary, names[at], keys[at]) })
       and term == joined_key(bond, keys)

@@ -244,6 +244,7 @@ test "a tag that no rule mentions is excluded by its wording" {
   expect not is_hidden("Spiders", ["Snakes"])
   expect is_hidden("OC/MCD", ["major character death / oc"])
   expect not is_hidden("OC/MCD", ["OC & MCD"])
+  expect exclude(archive(), "MCD/") == Exclusion { tags: [], terms: ["mcd/"] }
 }
 
 test "a story that was filed before its tag was declared is still hidden by that wording" {
