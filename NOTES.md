@@ -38,7 +38,9 @@
 - Excluding a pairing doesn't exclude its members.
 - Excluding a tag that no rule mentions hides the stories that have that wording, as a tag or a part
   of one. For an undeclared pairing that's in any order and by any synonyms, but an ambiguous member
-  only matches the same name.
+  only matches the same name. A known name isn't split, so it only matches another order of its
+  parts if its own are alphabetical: "Dom/sub" matches "sub/Dom", but "Hurt/Comfort" not
+  "Comfort/Hurt".
 - An unknown or ambiguous name is listed once for each tag that it's in.
 - A chain is one of the shortest from the names that were resolved by the time its tag was found.
 - The rules are refused if a name is blank or has two senses, a tag has two spellings, a rule refers

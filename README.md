@@ -64,27 +64,49 @@ their chains, the `ambiguous` and `unknown` names, the tags that are only `possi
   with names that have 1,000 meanings each.
 
 ## What's proved
-For every vocabulary and story, whenever the calls return:
-- If a reader excludes a tag by any of its names, a story shares a term with that exclusion when it
-  has that tag, a synonym of it, or anything that implies it through broader tags and pairings'
-  members. So it does when one of its tags is an ambiguous name, and such a meaning isn't ruled out.
-  Only being in another meaning's world, and not in this one's, can rule it out.
-- Each implied tag has an unbroken chain that begins with one of the author's tags. Each step through
-  a spelling, a synonym, a meaning, a broader tag or a member is in the vocabulary.
-- A chain only takes a meaning if the story is in that meaning's world, and in no world where the name
-  means something else. This relies on one fact that's checked on every call: that the worlds that
-  were searched for rivals include all of the story's.
+These hold for all rules and stories, whenever the calls return. A story's *names* are its tags and
+the parts that they're split into, such as MCD in "OC/MCD".
+
+**Exclusions**
+- If the volunteers' rules lead from one of a story's names to the tag that a reader excludes,
+  through synonyms, broader tags and pairings' members, the story shares a term with that exclusion.
+- So it does if the path starts at a meaning of an ambiguous name that isn't ruled out, or at a
+  standard pairing that's typed in any order and by any of its members' names. A meaning is only
+  ruled out if the story is in another meaning's world, and not in this one's. The reader can type
+  an ambiguous name or a pairing too.
+- Excluding some words hides a story that has them as a name, even if no rule mentions them.
+- There are no other terms to hide a story by. A story's are just the tags that it has or might
+  have, and the words of its names. An exclusion's are just the tags that the reader could mean, and
+  the reader's words.
+
+**Answers**
+- The `implied` and `possible` tags are exactly those that follow by the rules in NOTES.md, and the
+  `ambiguous` names and their meanings are exactly those that are left.
+- When a name is resolved, the story with that name struck out is still in the meaning's world, and
+  in no world where the name means something else.
+- A typed pairing gives a standard one exactly when the sign is the same, and some choice of its
+  names' meanings that count gives all of the members and nobody else.
+- Each implied tag has an unbroken chain that begins with one of the author's tags. Each step is a
+  volunteer's rule, or picks a name out of a joined tag.
 - Where an answer quotes a whole tag, it's the author's, byte for byte.
 - The order of a story's tags, and any repeats, make no difference to the answer.
-- A vocabulary that compiles has every rule's tag, synonym, meaning, broader tag or members.
+
+**Rules**
+- A vocabulary that compiles has every rule's tag, synonym, meaning, broader tag or pairing, and
+  none that no rule gives.
+
+The claims are on `resolve`, `exclude` and `Vocabulary.compile`, and in proved.stet and
+by_the_rules.stet. None of them relies on a check at run time.
 
 ## What's only tested
-- Which wordings count as the same name, and excluding a tag that no rule mentions.
-- Splitting a typed pairing such as "robin/nancy", and finding the standard pairing that it names.
-- That a name does get resolved when one meaning is left, and what's listed as ambiguous or unknown.
-- That no more stories are hidden than should be.
-- That good rules compile, bad ones are refused, nothing is added to them, and their order is ignored.
+- The three functions in wording.stet, which the claims share with the code. They decide which
+  wordings are the same name, where a tag is cut into parts, and which undeclared pairings are the
+  same. So it's only tested that a part is quoted as it was typed.
+- That the calls return, and don't panic.
+- The list of unknown names, the order of each list, and that nothing is listed twice.
+- That a chain is a shortest one, and that the world it names didn't itself come from that name.
+- That good rules compile, bad ones are refused, and their order is ignored.
 - The Rust caller. The times above were only measured.
 
-tests/model.tests compares thousands of small archives with a slow model. test/hosts.sh runs the Rust
-tests, which include the large inputs.
+tests/model.tests compares thousands of small archives with a slow model, and tests/refusals.tests
+does that for bad rules. test/hosts.sh runs the Rust tests, which include the large inputs.

@@ -256,3 +256,11 @@ test "a story that was filed before its tag was declared is still hidden by that
 expect is_hidden("Robin", ["Robin", "Batman"])
 
 expect resolve(archive(), ["", " "]).terms == []
+
+test "a known name only matches another order of its parts if its own are alphabetical" {
+  vocabulary = Vocabulary.compile([:tag("Dom/sub"), :tag("Hurt/Comfort")])
+  expect resolve(vocabulary, ["sub/Dom"]).terms == ["dom", "dom/sub", "sub", "sub/dom"]
+  expect exclude(vocabulary, "Dom/sub").terms == ["Dom/sub", "dom/sub"]
+  expect resolve(vocabulary, ["Comfort/Hurt"]).terms == ["comfort", "comfort/hurt", "hurt"]
+  expect exclude(vocabulary, "Hurt/Comfort").terms == ["Hurt/Comfort", "hurt/comfort"]
+}
