@@ -69,8 +69,14 @@ proof fn resolved_is_settled(
   }
 
   is_found(vocabulary, tags, reading, whole.certain, name)
+  prove every _, chain in whole.certain {
+    every step in chain { is_backed(vocabulary, reading, whole.certain, step) }
+  }
+
   prove every each in story.implied {
-    is_earned(vocabulary, tags, reading, whole.certain, each.tag, each.chain)
+    every step in each.chain {
+      whole.certain.has(each.tag) and whole.certain[each.tag].has(step)
+    }
   }
 
   prove if every each in story.ambiguous { each.name != name } {
