@@ -40,6 +40,11 @@ fn archive() -> Vocabulary {
     :synonym("Ronance", "Nancy Wheeler/Robin Buckley"),
     :tag("Hurt/Comfort"),
     :tag("Hurt"),
+    :tag("Dungeons & Dragons"),
+    :tag("Reader"),
+    :synonym("Y/N", "Reader"),
+    :tag("Mystique/Reader"),
+    :pairing("Mystique/Reader", :romantic, ["Mystique", "Reader"]),
   ])
 }
 
@@ -218,6 +223,13 @@ expect not is_hidden("Robin/Nancy Wheeler", ["Robin Buckley", "Nancy Wheeler"])
 // A stray sign or parenthesis doesn't get a tag past an exclusion.
 expect is_hidden("Death", [each("MCD/", "& MCD", "OC/MCD &", "sad :(/Raven (Titans)/MCD")])
 expect is_hidden("Ronance", ["Robin Buckley/Nancy Wheeler &"])
+
+test "a known name with a sign in it is still that name in a longer tag" {
+  expect is_hidden(each("Y/N", "Reader", "Mystique/Reader"), [each("Mystique/Y/N", "y/n/Mystique")])
+  expect is_hidden("Hurt/Comfort", [each("Hurt/Comfort/Angst", "Hurt/Comfort/")])
+  expect is_hidden("Dungeons & Dragons", [each("Dungeons & Dragons & MCD", "MCD/Dungeons&Dragons")])
+  expect implied(["Hurt/Comfort/MCD"]) == implied(["Hurt/Comfort", "MCD"])
+}
 
 test "one name and a sign aren't a pairing" {
   vocabulary =
