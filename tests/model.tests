@@ -352,3 +352,42 @@ test "any text at all is quoted as it was typed, and hidden by its own wording" 
     expect exclude(vocabulary, tag).terms.any(term => resolution.terms.has(term))
   }
 }
+
+// Respells the plain and the ambiguous names. Each new name has a piece that's a standard tag too.
+fn with_signs(name: Str, seed: Int) -> Text {
+  at = (plain + ambiguous).find(name) else return name
+  ["{name}/Scrap", "{name} & Scrap", "{name} / Scrap&Co", "{name}/{name}/Scrap"][(seed + at) % 4]
+}
+
+fn Case.with_signs(self, seed: Int) -> Case {
+  rules = @rules.map(rule => match rule {
+    :tag(tag) => Rule.tag(with_signs(tag, seed))
+    :synonym(name, tag) => :synonym(name, with_signs(tag, seed))
+    :broader(tag, broader) => :broader(with_signs(tag, seed), with_signs(broader, seed))
+    :pairing(tag, bond, members) => :pairing(tag, bond, members.map(each => with_signs(each, seed)))
+    :meaning(name, world, tag) =>
+      :meaning(with_signs(name, seed), with_signs(world, seed), with_signs(tag, seed))
+  })
+
+  story = @story.map(tag => Tag {
+    groups: tag.groups.map(group => group.map(name => with_signs(name, seed))),
+  })
+
+  Case { rules: rules + [:tag("Scrap")], story }
+}
+
+test "a name with signs in it does just what a plain name would, wherever it's typed" {
+  set_time_limit(120s)
+  for seed in 0..case_count {
+    case = draw_case(seed)
+    signed = case.with_signs(seed)
+    expected = resolve(Vocabulary.compile(case.rules), case.wordings())
+    resolution = resolve(Vocabulary.compile(signed.rules), signed.wordings())
+    expect resolution.implied.map(each => each.tag)
+      == expected.implied.map(each => with_signs(each.tag, seed))
+    expect resolution.possible == expected.possible.map(tag => with_signs(tag, seed))
+    expect resolution.ambiguous.map(each => each.name).sorted()
+      == expected.ambiguous.map(each => with_signs(each.name, seed)).sorted()
+    expect resolution.unknown.size == expected.unknown.size
+  }
+}
