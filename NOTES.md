@@ -27,9 +27,11 @@
   story, of this name or another. A name that fits none of the story's worlds holds up no other.
 - A reader who excludes an ambiguous name excludes all of its meanings.
 - A tag that no rule mentions is split at "&" and then at "/", except inside parentheses. Each part
-  counts as a tag, even if the others are unknown or blank, as in "MCD/". A known name, such as
-  "Hurt/Comfort", isn't split, but it is in "Hurt/Comfort/Angst". A parenthesis that's never closed
-  hides nothing.
+  counts as a tag, even if the others are unknown or blank, as in "MCD/". A parenthesis that's never
+  closed hides nothing.
+- A known name, such as "Y/N", isn't split, even in a longer tag such as "Steve/Y/N". If two overlap,
+  both count, unless one is wholly inside the other. Only a pairing's own name is split in a longer
+  tag, so that "A/B/C" is three people.
 - A typed pairing needs the same members and the same sign as the standard one. "A/B/C" and "A & B"
   don't imply "A/B" unless a volunteer says so.
 - Each name in a typed pairing stands for one member, so with an ambiguous name a pairing is only

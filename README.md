@@ -99,9 +99,10 @@ The claims are on `resolve`, `exclude` and `Vocabulary.compile`, and in proved.s
 by_the_rules.stet. None of them relies on a check at run time.
 
 ## What's only tested
-- The three functions in wording.stet, which the claims share with the code. They decide which
-  wordings are the same name, where a tag is cut into parts, and which undeclared pairings are the
-  same. So it's only tested that a part is quoted as it was typed.
+- The functions in wording.stet, which the claims share with the code. They decide which wordings
+  are the same name, where a tag is cut into parts, and which undeclared pairings are the same. So
+  it's only tested that a part is quoted as it was typed, and that a known name with a sign in it,
+  such as "Y/N", is kept whole in a longer tag.
 - That the calls return, and don't panic.
 - The list of unknown names, the order of each list, and that nothing is listed twice.
 - That a chain is a shortest one, and that the world it names didn't itself come from that name.

@@ -64,14 +64,21 @@ spec fn is_by_rule(rules: [Rule], vocabulary: Vocabulary, step: Step) -> Bool {
     :broader | :member => gives_edge(rules, step.from, step.link, step.to)
     :part => is_name_in(vocabulary, step.from, step.to)
     :pairing => bond_of(vocabulary, step.from) is some(bond) and any people: List<Text> {
-      gives_pairing(rules, step.to, bond, people) and gives_names(rules, step.from, bond, people)
+      gives_pairing(rules, step.to, bond, people)
+        and gives_names(rules, vocabulary, step.from, bond, people)
     }
   }
 }
 
 // Each of the names that `text` joins can mean the person in the same position.
-spec fn gives_names(rules: [Rule], text: Str, bond: Bond, people: [Text]) -> Bool {
-  names = split_at(text, bond)
+spec fn gives_names(
+  rules: [Rule],
+  vocabulary: Vocabulary,
+  text: Str,
+  bond: Bond,
+  people: [Text],
+) -> Bool {
+  names = split_at(text, bond, vocabulary.compounds)
   names.size == people.size and every at in 0..names.size { can_name(rules, names[at], people[at]) }
 }
 

@@ -29,7 +29,7 @@ pub spec fn Mention.is_from(self, vocabulary: Vocabulary) -> Bool {
 
 spec fn is_split_of(vocabulary: Vocabulary, text: Str, split: Joined?) -> Bool {
   joined = split else return bond_of(vocabulary, text) is none
-  parts = split_at(text, joined.bond)
+  parts = split_at(text, joined.bond, vocabulary.compounds)
   bond_of(vocabulary, text) == joined.bond
     and joined.names.size == parts.size
     and every at in 0..parts.size {
@@ -146,7 +146,7 @@ fn Name.split(self, vocabulary: Vocabulary) -> Joined? {
 }
 
 fn Name.split_by(self, vocabulary: Vocabulary, bond: Bond) -> Joined? {
-  texts = split_at(@text, bond)
+  texts = split_at(@text, bond, vocabulary.compounds)
   if texts.is_empty() { return none }
   Joined { bond, names: texts.map(text => look_up(vocabulary, text)) }
 }
@@ -192,7 +192,7 @@ fn Mention.pairings(self, vocabulary: Vocabulary, reading: Reading, found: Chain
   // "A/" isn't the pairing "A/A".
   if joined.names.size < 2 { return [] }
   places = joined.names.map(name => name.tags(reading, found))
-  spec names = split_at(@name.text, joined.bond)
+  spec names = split_at(@name.text, joined.bond, vocabulary.compounds)
   prove every at in 0..places.size {
     every tag: Text {
       places[at].has(tag) == means(vocabulary, reading, found, names[at], tag)

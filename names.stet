@@ -10,18 +10,20 @@ import ./wording { joined_key, key_of, split_at }
 // A known name is never split, and any other is split at "&" before "/".
 pub spec fn bond_of(vocabulary: Vocabulary, text: Str) -> Bond? {
   if not (key_of(text) returns _ and vocabulary.sense_of(key_of(text)) is :unknown) { return none }
-  if has_parts(text, :platonic) { return :platonic }
-  if has_parts(text, :romantic) { return :romantic }
+  if has_parts(vocabulary, text, :platonic) { return :platonic }
+  if has_parts(vocabulary, text, :romantic) { return :romantic }
   none
 }
 
 // Asking whether the calls return, here and above, gives `bond_of` a value for every text.
-pub spec fn has_parts(text: Str, bond: Bond) -> Bool {
-  split_at(text, bond) returns _ and split_at(text, bond).size > 0
+pub spec fn has_parts(vocabulary: Vocabulary, text: Str, bond: Bond) -> Bool {
+  split_at(text, bond, vocabulary.compounds) returns _
+    and split_at(text, bond, vocabulary.compounds).size > 0
 }
 
 pub spec fn is_part_of(vocabulary: Vocabulary, whole: Str, part: Str) -> Bool {
-  bond_of(vocabulary, whole) is some(bond) and any each in split_at(whole, bond) { each == part }
+  bond_of(vocabulary, whole) is some(bond)
+    and any each in split_at(whole, bond, vocabulary.compounds) { each == part }
 }
 
 // `name` is the whole tag, one of its parts, or a part of one of those.
@@ -62,7 +64,7 @@ pub spec fn pairs(
 ) -> Bool {
   opaque
   bond = bond_of(vocabulary, text) else return false
-  names = split_at(text, bond)
+  names = split_at(text, bond, vocabulary.compounds)
   names.size >= 2 and any people: List<Text> {
     people.size == names.size
       and (every at in 0..names.size { means(vocabulary, reading, found, names[at], people[at]) })
@@ -89,7 +91,7 @@ pub spec fn is_wording_term(vocabulary: Vocabulary, text: Str, term: Str) -> Boo
 
 pub spec fn is_joined_term(vocabulary: Vocabulary, text: Str, term: Str) -> Bool {
   bond = bond_of(vocabulary, text) else return false
-  names = split_at(text, bond)
+  names = split_at(text, bond, vocabulary.compounds)
   names.size >= 2 and any keys: List<Text> {
     keys.size == names.size
       and (every at in 0..names.size { is_standard_key(vocabulary, names[at], keys[at]) })

@@ -51,6 +51,8 @@ pub fn Pairings.new() -> Pairings {
   Pairings {}
 }
 
+pub fn Pairings.has(self, tag: Str) -> Bool { @positions_by_tag.has(tag) }
+
 // Returns false if the tag already has other members, or these members already have another tag.
 pub fn Pairings.add(edit self, tag: Str, bond: Bond, members: [Text]) -> Bool {
   claim every other: Text {
@@ -65,7 +67,7 @@ pub fn Pairings.add(edit self, tag: Str, bond: Bond, members: [Text]) -> Bool {
 
   pairing = Pairing { bond, members: in_order(members) }
   if @tags.get(pairing) is some(known) { return known == tag }
-  if @positions_by_tag.has(tag) { return false }
+  if @has(tag) { return false }
   add_to_index(edit @positions_by_member, pairing.members, @tags.size)
   @positions_by_tag[tag] = @tags.size
   @tags[pairing] = tag

@@ -96,7 +96,7 @@ pub spec fn Resolution.covers_pairings(self, vocabulary: Vocabulary, tags: [Text
 pub spec fn Resolution.might_pair(self, vocabulary: Vocabulary, text: Str, tag: Str) -> Bool {
   opaque
   bond = bond_of(vocabulary, text) else return false
-  names = split_at(text, bond)
+  names = split_at(text, bond, vocabulary.compounds)
   names.size >= 2 and any people: List<Text> {
     people.size == names.size
       and (every at in 0..names.size { @might_mean(vocabulary, names[at], people[at]) })

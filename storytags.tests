@@ -231,6 +231,20 @@ test "a known name with a sign in it is still that name in a longer tag" {
   expect implied(["Hurt/Comfort/MCD"]) == implied(["Hurt/Comfort", "MCD"])
 }
 
+test "a pairing's own name is cut in a longer tag, whatever kind of name it is" {
+  vocabulary = Vocabulary.compile(
+    ["A", "B", "C", "A/B", "Trio"].map(tag => Rule.tag(tag)) + [
+      :pairing("A/B", :romantic, ["A", "B"]),
+      :pairing("Trio", :romantic, ["A", "B", "C"]),
+      :synonym("B/A", "A/B"),
+      :meaning("C/A", "B", "A/B"),
+    ]
+  )
+
+  expect resolve(vocabulary, [each("A/B/C", "B/A/C", "C/A/B")]).implied.map(each => each.tag)
+    == ["A", "B", "C", "Trio"]
+}
+
 test "one name and a sign aren't a pairing" {
   vocabulary =
     Vocabulary.compile([:tag("A"), :tag("Twins"), :pairing("Twins", :romantic, ["A", "A"])])

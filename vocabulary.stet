@@ -5,7 +5,7 @@ part recorded, given
 import graph
 import ./pairings { Pairings }
 import ./rules { BadRules, Bond, Problem, Rule }
-import ./wording { key_of }
+import ./wording { Compounds, key_of }
 
 pub data Meaning { tag: Text, world: Text }
 
@@ -37,6 +37,7 @@ pub type Vocabulary {
   senses: Map<Text, Sense> = Map(),      // By each name's key.
   edges: Map<Text, List<Edge>> = Map(),  // By the tag that they leave.
   pub readonly pairings: Pairings = Pairings.new(),
+  pub readonly compounds: Compounds = Compounds.among([]),
 }
 
 // Compiles the rules, or fails with all of their problems. Leaving a bad rule out could show
@@ -86,6 +87,7 @@ export fn Vocabulary.compile(rules: [Rule]) -> Vocabulary fails BadRules {
 
   spec unsorted = vocabulary
   vocabulary.sort()
+  vocabulary.compounds = vocabulary.find_compounds()
   proof all_stay_recorded(unsorted, vocabulary, rules)
   vocabulary
 }
@@ -254,6 +256,23 @@ fn Sense.sort(edit self) {
       all.sort_by(meaning => (meaning.tag[..], meaning.world[..]))
       all.dedup()
     })
+  }
+}
+
+// A pairing's own name is left out, since "A/B/C" is three people and not the couple A/B with C.
+fn Vocabulary.find_compounds(self) -> Compounds {
+  Compounds.among(@senses.filter_map((key, sense) => if @can_be_pairing(sense) {
+    none
+  } else {
+    key
+  }))
+}
+
+fn Vocabulary.can_be_pairing(self, sense: Sense) -> Bool {
+  match sense {
+    :standard(tag) | :synonym(tag) => @pairings.has(tag)
+    :ambiguous(meanings) => meanings.any(meaning => @pairings.has(meaning.tag))
+    :unknown => false
   }
 }
 

@@ -29,32 +29,88 @@ pub fn joined_key(bond: Bond, keys: [Text]) -> Text {
   keys.sorted().join(if bond is :romantic { "/" } else { "&" })
 }
 
-// Splits a wording where it has the bond's sign, and leaves out blank parts. A sign in parentheses
-// belongs to a name, as in "Saber (Fate/Zero)". A wording with no sign has no parts.
-pub fn split_at(wording: Str, bond: Bond) -> List<Str> {
-  signs = signs_in(wording, bond)
-  if signs.is_empty() { return [] }
-  var parts = List<Str>(), start = 0
-  for (at, sign) in signs {
-    parts.push(wording[start..at])
-    start = at + sign.utf8_size()
+// The keys of names that have a sign in them and mustn't be cut there, such as "Y/N".
+pub type Compounds {
+  keys: Set<Text> = Set(),
+  beginnings: Set<Text> = Set(),  // Each key as far as each of its signs.
+}
+
+// Keeps those of the keys that have a sign.
+pub fn Compounds.among(keys: [Text]) -> Compounds {
+  var compounds = Compounds {}
+  for key in keys {
+    for piece in pieces_of(key).filter(piece => piece.sign is not none) {
+      compounds.keys.add(key)
+      compounds.beginnings.add(key[..piece.end])
+    }
   }
 
+  compounds
+}
+
+// A stretch of a wording, and the sign that follows it. Only the last one has none.
+data Piece { start: Int, end: Int, sign: Bond? }
+
+// Splits a wording where it has the bond's sign, and leaves out blank parts. A sign in parentheses
+// or in a compound belongs to a name, as in "Saber (Fate/Zero)". With no other, there are no parts.
+pub fn split_at(wording: Str, bond: Bond, compounds: Compounds) -> List<Str> {
+  names = names_in(wording, compounds)
+  var parts = List<Str>(), start = 0
+  for at, name in names {
+    if name.sign != bond { continue }
+    parts.push(wording[start..name.end])
+    start = names[at + 1].start
+  }
+
+  if parts.is_empty() { return [] }
   parts.push(wording[start..])
   parts.map(part => unicode.trim(part)).filter(part => not key_of(part).is_empty())
 }
 
-// Returns the signs that are outside parentheses, each with its position. A sign is only dropped
-// when its parenthesis closes, so one that never does, as in a sad face, hides nothing.
-fn signs_in(wording: Str, bond: Bond) -> List<(Int, Char)> {
-  var signs = List<(Int, Char)>(), counts_when_opened = List<Size>()
-  for (at, c) in unicode.char_indices(wording) {
-    if is_opening(c) { counts_when_opened.push(signs.size) }
-    if is_closing(c) and counts_when_opened.pop() is some(count) { signs.truncate(count) }
-    if is_sign_of(bond, c) { signs.push((at, c)) }
+// Returns the pieces, with those of each compound put back together. Two compounds can share a
+// piece, and then both count, since choosing one would let the other slip past an exclusion.
+fn names_in(wording: Str, compounds: Compounds) -> List<Piece> {
+  pieces = pieces_of(wording)
+  var names = List<Piece>()
+  for at in 0..pieces.size {
+    name = longest_name(wording, pieces[at..], compounds)
+    if names.last() is some(last) and name.end <= last.end { continue }
+    names.push(name)
   }
 
-  signs
+  names
+}
+
+// Returns the longest compound that the pieces begin with, or else the first piece.
+fn longest_name(wording: Str, pieces: [Piece], compounds: Compounds) -> Piece {
+  var name = pieces[0]
+  for at in 1..pieces.size {
+    if not compounds.beginnings.has(key_of(wording[name.start..pieces[at - 1].end])) { break }
+    longer = Piece { ..pieces[at], start: name.start }
+    if compounds.keys.has(key_of(wording[longer.start..longer.end])) { name = longer }
+  }
+
+  name
+}
+
+// Cuts at each sign that's outside parentheses. A cut is only undone when its parenthesis closes,
+// so one that never does, as in a sad face, hides nothing.
+fn pieces_of(wording: Str) -> List<Piece> {
+  var pieces = List<Piece>(), start = 0, when_opened = List<(Size, Int)>()
+  for (at, c) in unicode.char_indices(wording) {
+    if is_opening(c) { when_opened.push((pieces.size, start)) }
+    if is_closing(c) and when_opened.pop() is some((count, earlier_start)) {
+      pieces.truncate(count)
+      start = earlier_start
+    }
+
+    sign = Bond.all.first_where(bond => is_sign_of(bond, c)) else continue
+    pieces.push(Piece { start, end: at, sign })
+    start = at + c.utf8_size()
+  }
+
+  pieces.push(Piece { start, end: wording.size, sign: none })
+  pieces
 }
 
 // These have every character that `key_of` takes for a parenthesis or a sign.

@@ -25,20 +25,53 @@ test "spaces around a wording never matter" (wording: Text) {
   expect key_of("  {wording} ") == key_of(wording)
 }
 
-expect split_at("Harry / Draco", :romantic) == ["Harry", "Draco"]
-expect split_at("Harry/Draco & Ron", :platonic) == ["Harry/Draco", "Ron"]
-expect split_at("魏无羡\u{ff0f}蓝忘机", :romantic) == ["魏无羡", "蓝忘机"]
-expect split_at("/A// /B/", :romantic) == ["A", "B"]
-expect split_at("Saber (Fate/Zero)/Iri", :romantic) == ["Saber (Fate/Zero)", "Iri"]
-expect split_at("sad :(/Angst", :romantic) == ["sad :(", "Angst"]
-expect split_at("happy :)/Fluff", :romantic) == ["happy :)", "Fluff"]
+fn split(wording: Str, bond: Bond, keys: [Text] = []) -> List<Text> {
+  split_at(wording, bond, Compounds.among(keys)).map(part => copy part)
+}
+
+expect split("Harry / Draco", :romantic) == ["Harry", "Draco"]
+expect split("Harry/Draco & Ron", :platonic) == ["Harry/Draco", "Ron"]
+expect split("魏无羡\u{ff0f}蓝忘机", :romantic) == ["魏无羡", "蓝忘机"]
+expect split("/A// /B/", :romantic) == ["A", "B"]
+expect split("Saber (Fate/Zero)/Iri", :romantic) == ["Saber (Fate/Zero)", "Iri"]
+expect split("sad :(/Angst", :romantic) == ["sad :(", "Angst"]
+expect split("happy :)/Fluff", :romantic) == ["happy :)", "Fluff"]
 
 test "each part is a piece of the wording" (wording: Text, bond: Bond) {
-  expect split_at(wording, bond).all(part => wording.contains(part))
+  expect split(wording, bond).all(part => wording.contains(part))
 }
 
 // A sad face doesn't borrow the parenthesis that closes a later name.
-expect split_at("sad :(/Saber (Fate/Zero)/MCD", :romantic) == ["sad :(", "Saber (Fate/Zero)", "MCD"]
+expect split("sad :(/Saber (Fate/Zero)/MCD", :romantic) == ["sad :(", "Saber (Fate/Zero)", "MCD"]
+
+// A compound is kept whole, however it's spelled, and whichever sign it has.
+expect split("Steve/y \u{ff0f} n/OC", :romantic, ["y/n"]) == ["Steve", "y \u{ff0f} n", "OC"]
+expect split("Steve/Y/No", :romantic, ["y/n"]) == ["Steve", "Y", "No"]
+expect split("D & D/R & R", :platonic, ["d&d", "r&r"]) == []
+expect split("D & D/R & R", :romantic, ["d&d", "r&r"]) == ["D & D", "R & R"]
+expect split("w//OC", :romantic, ["w/"]) == ["w/", "OC"]
+
+test "the parts are the longest runs that are compounds, and the pieces that are in none" {
+  set_time_limit(120s)
+  candidates: List<Text> = ["a/b", "b/a", "a/a", "a/b/a", "b/b/a/b"]
+  for mask in 0..32 {
+    keys =
+      candidates.filter(key => (mask >> (candidates.find(key) else panic("it's one"))) % 2 == 1)
+    for code in 0..64 {
+      pieces = List.filled_by(6, at => if (code >> at) % 2 == 0 { "a" } else { "b" })
+      var runs = List<(Int, Int)>()
+      for from in 0..6 {
+        for to in from + 1..=6 {
+          if to == from + 1 or keys.has(pieces[from..to].join("/")) { runs.push((from, to)) }
+        }
+      }
+
+      longest = runs.filter(run => runs.count(other => other.0 <= run.0 and run.1 <= other.1) == 1)
+      expect split(pieces.join("/"), :romantic, keys)
+        == longest.map(((from, to)) => pieces[from..to].join("/"))
+    }
+  }
+}
 
 test "every form of a sign or a parenthesis counts as one, and a key is its own key" {
   set_time_limit(120s)
@@ -78,7 +111,7 @@ test "every short wording is split as a slow model splits it" {
         wording.push(letters[code / letters.size.pow(at) % letters.size])
       }
 
-      expect split_at(wording, :romantic).map(part => copy part) == split_slowly(wording)
+      expect split(wording, :romantic) == split_slowly(wording)
     }
   }
 }

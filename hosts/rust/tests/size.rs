@@ -23,7 +23,7 @@ fn character(w: usize, c: usize) -> String {
 
 /// About a million rules. Ten names are shared by every world.
 fn large_rules() -> Vec<Rule> {
-    let mut rules = Vec::new();
+    let mut rules = vec![Rule::Tag("Y/N".into())];
     for w in 0..WORLDS {
         rules.push(Rule::Tag(world(w)));
         for c in 0..CAST {
@@ -85,6 +85,11 @@ fn a_large_archive() {
         resolve(&vocabulary, &["OC/World 0 & ".repeat(50_000)]).unwrap()
     });
     assert_eq!((chant.implied.len(), chant.unknown.len()), (1, 1));
+
+    let stutter = timed("the start of a name 100,000 times in a tag", || {
+        resolve(&vocabulary, &["Y/".repeat(100_000) + "N"]).unwrap()
+    });
+    assert_eq!((stutter.implied.len(), stutter.unknown.len()), (1, 1));
 
     let essay = timed("one tag of 1 MB", || resolve(&vocabulary, &["so é (".repeat(150_000)]));
     assert_eq!(essay.unwrap().unknown.len(), 1);
