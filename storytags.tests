@@ -283,6 +283,10 @@ expect is_hidden("Robin", ["Robin", "Batman"])
 
 expect resolve(archive(), ["", " "]).terms == []
 
+test "a control character or a blank Braille cell doesn't get a tag past an exclusion" {
+  expect is_hidden("Death", [each("MCD\u{0}", "M\u{7f}CD", "Major\u{2800}Character Death\u{2800}")])
+}
+
 test "a known name only matches another order of its parts if its own are alphabetical" {
   vocabulary = Vocabulary.compile([:tag("Dom/sub"), :tag("Hurt/Comfort")])
   expect resolve(vocabulary, ["sub/Dom"]).terms == ["dom", "dom/sub", "sub", "sub/dom"]
