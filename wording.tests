@@ -25,6 +25,20 @@ test "spaces around a wording never matter" (wording: Text) {
   expect key_of("  {wording} ") == key_of(wording)
 }
 
+test "no character that Unicode classes as a control, a format or a space tells names apart" {
+  set_time_limit(120s)
+
+  // These few format characters are drawn, such as the Arabic number sign.
+  drawn = unicode.property_ranges("Prepended_Concatenation_Mark") else panic("Unicode has it")
+  for code in u32(0)..0x110000 {
+    c = Char.of(code) else continue
+    if unicode.category(c).label is not "Cc" | "Cf" | "Zs" | "Zl" | "Zp" { continue }
+    if drawn.chunks(2).any(range => range[0] <= code <= range[1]) { continue }
+    expect key_of("{c}Major{c} Death{c}") == "major death"
+    expect key_of("M{c}CD") == if c.is_space() { "m cd" } else { "mcd" }
+  }
+}
+
 fn split(wording: Str, bond: Bond, keys: [Text] = []) -> List<Text> {
   split_at(wording, bond, Compounds.among(keys)).map(part => copy part)
 }
