@@ -8,8 +8,12 @@ import ./rules { Bond }
 pub fn key_of(wording: Str) -> Text {
   var visible = ""
   for c in wording.chars {
-    if unicode.is_default_ignorable(c) { continue }
-    visible.push_char(if c is '\u{2018}' | '\u{2019}' { '\'' } else { c })
+    if is_invisible(c) { continue }
+    visible.push_char(match c {
+      '\u{2018}' | '\u{2019}' => '\''
+      '\u{2800}' => ' '  // It's a Braille cell with no dots.
+      else => c
+    })
   }
 
   folded = unicode.name_key(unicode.nfkc(visible))
@@ -22,6 +26,14 @@ pub fn key_of(wording: Str) -> Text {
   }
 
   key
+}
+
+// Unicode's list of ignorable characters leaves out the controls, including those that lay out
+// annotations and hieroglyphs.
+fn is_invisible(c: Char) -> Bool {
+  is_control = c is '\u{0}'..='\u{1f}' | '\u{7f}'..='\u{9f}'
+    or c is '\u{fff9}'..='\u{fffb}' | '\u{13430}'..='\u{1343f}'
+  unicode.is_default_ignorable(c) or (is_control and not c.is_space())
 }
 
 // Returns a key for some joined names that's the same in any order.
