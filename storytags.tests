@@ -1,3 +1,4 @@
+import tasks
 import ./chains { Step }
 import ./rules { Rule }
 
@@ -293,4 +294,17 @@ test "a known name only matches another order of its parts if its own are alphab
   expect exclude(vocabulary, "Dom/sub").terms == ["Dom/sub", "dom/sub"]
   expect resolve(vocabulary, ["Comfort/Hurt"]).terms == ["comfort", "comfort/hurt", "hurt"]
   expect exclude(vocabulary, "Hurt/Comfort").terms == ["Hurt/Comfort", "hurt/comfort"]
+}
+
+test "a long tag isn't copied for each thing that a name in it might mean" {
+  set_time_limit(120s)
+  var rules = List<Rule>()
+  for at in 0..1000 {
+    rules.extend([:tag("World {at}"), :tag("Sam {at}"), :meaning("Sam", "World {at}", "Sam {at}")])
+  }
+
+  vocabulary = Vocabulary.compile(rules)
+  wording = "Sam/" + "x".repeat(200_000)
+  limits = tasks.Limits { memory: 32 << 20 }
+  expect tasks.isolated(limits: limits, () => resolve(vocabulary, [wording]).possible.size) == 1000
 }
