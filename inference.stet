@@ -11,6 +11,7 @@ import ./names { is_in_story, is_name_in, means, pairs, stands_for }
 import ./vocabulary { Meaning, Vocabulary }
 import ./wording { key_of }
 
+// Only the certain tags are explained to anyone, so the others' chains lack their beginnings.
 pub data Findings {
   // All that would follow if every meaning that fits one of the story's worlds were taken.
   suggested: Chains,
@@ -36,18 +37,22 @@ pub fn infer(vocabulary: Vocabulary, story: Story) -> Findings {
 fn deduce(vocabulary: Vocabulary, story: Story, reading: Reading) -> Chains {
   proved require story.is_from(vocabulary)
   claim is_least(vocabulary, story.tags, reading, Chains(), result)
-  claim are_earned(vocabulary, story.tags, reading, result)
+  claim if reading is :settled(_) { are_earned(vocabulary, story.tags, reading, result) }
 
   var found = Chains()
   loop {
-    invariant is_closed(vocabulary, found) and are_earned(vocabulary, story.tags, reading, found)
+    invariant is_closed(vocabulary, found)
+    invariant if reading is :settled(_) { are_earned(vocabulary, story.tags, reading, found) }
     invariant is_unavoidable(vocabulary, story.tags, reading, Chains(), found)
 
     starts = starts_in(vocabulary, story, reading, found)
     if starts.all(start => found.has(start.tag)) { return found }
     spec before = found
     follow(vocabulary, starts, edit found)
-    proof all_stay_earned(vocabulary, story.tags, reading, starts, before, found)
+    prove if reading is :settled(_) { are_earned(vocabulary, story.tags, reading, found) } by {
+      all_stay_earned(vocabulary, story.tags, reading, starts, before, found)
+    }
+
     prove every other: Chains {
       if is_complete(vocabulary, story.tags, reading, other) { is_within(found, other) }
     } by {
@@ -96,8 +101,10 @@ fn starts_in(
     }
   }
 
-  claim every start in result {
-    is_earned(vocabulary, story.tags, reading, found, start.tag, start.chain)
+  claim if reading is :settled(_) {
+    every start in result {
+      is_earned(vocabulary, story.tags, reading, found, start.tag, start.chain)
+    }
   }
 
   starts = story.mentions.flat_map(mention => earned_starts(vocabulary, mention, reading, found))
@@ -125,10 +132,27 @@ fn earned_starts(
       == stands_for(vocabulary, reading, found, mention.name.text, tag)
   }
 
-  claim every start in result {
-    is_sound(vocabulary, reading, found, start.tag, start.chain)
-      and start.chain[0].from == mention.wording
+  claim if reading is :settled(_) {
+    every start in result {
+      is_sound(vocabulary, reading, found, start.tag, start.chain)
+        and start.chain[0].from == mention.wording
+    }
   }
 
-  mention.starts(vocabulary, reading, found)
+  // Each chain has a copy of the author's tag, so one is only made if the answer could use it.
+  var starts = mention.starts(vocabulary, reading, found)
+  if reading is not :settled(_) {
+    return starts.map(start => Implied { tag: start.tag, chain: [] })
+  }
+
+  starts.dedup_by(start => start.tag)
+  prove every start in starts {
+    every step: Step {
+      if step.from == mention.name.text and step.link == start.link and step.to == start.tag {
+        is_backed(vocabulary, reading, found, step)
+      }
+    }
+  }
+
+  starts.map(start => mention.explain(start))
 }

@@ -151,13 +151,16 @@ fn Name.split_by(self, vocabulary: Vocabulary, bond: Bond) -> Joined? {
   Joined { bond, names: texts.map(text => look_up(vocabulary, text)) }
 }
 
-// Returns the standard tags that the mention stands for.
+// A standard tag that a mention stands for, and why. It doesn't quote the author, since a long tag
+// can have thousands of these.
+pub data Start { link: Link, tag: Text }
+
 pub fn Mention.starts(
   self,
   vocabulary: Vocabulary,
   reading: Reading,
   found: Chains,
-) -> List<Implied> {
+) -> List<Start> {
   proved require @is_from(vocabulary)
   claim every tag: Text {
     (any start in result { start.tag == tag })
@@ -165,11 +168,11 @@ pub fn Mention.starts(
   }
 
   match @name.sense {
-    :standard(tag) => [@start(:spelling, tag)]
-    :synonym(tag) => [@start(:synonym, tag)]
-    :ambiguous(meanings) =>
-      reading.choose(found, meanings).map(each => @start(:meaning(each.world), each.tag))
-    :unknown => @pairings(vocabulary, reading, found).map(tag => @start(:pairing, tag))
+    :standard(tag) => [Start { link: :spelling, tag }]
+    :synonym(tag) => [Start { link: :synonym, tag }]
+    :ambiguous(meanings) => reading.choose(found, meanings)
+      .map(each => Start { link: :meaning(each.world), tag: each.tag })
+    :unknown => @pairings(vocabulary, reading, found).map(tag => Start { link: :pairing, tag })
   }
 }
 
@@ -262,7 +265,9 @@ fn Name.tags(self, reading: Reading, found: Chains) -> Set<Text> {
   }
 }
 
-fn Mention.start(self, link: Link, tag: Str) -> Implied {
+// Returns the start with its chain, which begins with the whole tag.
+pub fn Mention.explain(self, start: Start) -> Implied {
+  Start { link, tag } = start
   step = Step { from: @name.text, link, to: tag }
   if @name.text == @wording { return Implied { tag, chain: [step] } }
   Implied { tag, chain: [Step { from: @wording, link: :part, to: @name.text }, step] }
