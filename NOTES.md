@@ -45,6 +45,7 @@
   "Comfort/Hurt".
 - An unknown or ambiguous name is listed once for each tag that it's in.
 - A chain is one of the shortest from the names that were resolved by the time its tag was found.
+  Picking a name out of a joined tag doesn't count as a step.
 - The rules are refused if a name is blank or has two senses, a tag has two spellings, a rule refers
   to something that isn't a standard tag (even a synonym), a pairing has under two members, two
   pairings have the same members and sign, one has two lists of members, or tags imply each other.

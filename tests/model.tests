@@ -207,6 +207,34 @@ test "answers agree with the model, and every step of a chain is a rule" {
   }
 }
 
+// Returns the tags that these lead to by at most `steps` rules.
+fn Case.reached(self, tags: Set<Text>, steps: Int) -> Set<Text> {
+  if steps < 0 { return Set<Text>() }
+  before = @reached(tags, steps - 1)
+  var reached = copy tags
+  for rule in @rules {
+    if rule is :broader(tag, broader) and before.has(tag) { reached.add(broader) }
+    if rule is :pairing(tag, _, members) and before.has(tag) { reached.extend(members) }
+  }
+
+  reached
+}
+
+test "no chain could be shorter, from where it starts or from a name that needs no world" {
+  set_time_limit(120s)
+  for seed in 0..case_count {
+    case = draw_case(seed)
+    sure = case.story.flat_map(tag => tag.names()
+      .flat_map(name => { case.senses(name, Set<Text>()).keys() }))
+
+    for implied in resolve(Vocabulary.compile(case.rules), case.wordings()).implied {
+      steps = implied.chain.count(step => step.link is :broader | :member)
+      start = implied.chain[implied.chain.size - steps - 1].to
+      expect not case.reached(Set.of(sure + [start]), steps - 1).has(implied.tag)
+    }
+  }
+}
+
 test "exactly the names that aren't settled are reported, with the meanings that are left" {
   set_time_limit(120s)
   for seed in 0..case_count {
