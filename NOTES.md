@@ -6,6 +6,26 @@
   only possible, so the site can choose otherwise.
 - **Is the other half of a pairing one of "the story's other tags"?** We say yes: each name in a
   pairing counts as a tag, so "Robin/Nancy Wheeler" tells us which Robin it is.
+- **Should a known name with a sign also count as its parts?** We say no, since "Hurt/Comfort" isn't
+  a couple. But if volunteers declare "Steve/OC" as a plain tag, it and "Steve/OC/Robin" get past an
+  exclusion of Steve until they add a rule, while "OC/Steve" doesn't. A plain tag "A/B" likewise
+  isn't the pairing of A and B. The parts could be `possible`, which would hide more stories.
+- **Should a known name match its parts in another order?** Today that depends on the alphabet.
+  Excluding "Dom/sub" hides "sub/Dom", but excluding its synonym or a broader tag doesn't, and
+  excluding "Hurt/Comfort" doesn't hide "Comfort/Hurt". Any order could count, or none.
+- **Is a pairing's name found in a longer tag with the same sign?** We say no, since "A/B/C" isn't
+  "A/B". But if "H/D" is a synonym of a pairing, and "H" and "D" are unknown, then "H/D/Angst" and
+  "H/D/" get past exclusions of the pairing and its members. It could be `possible` there.
+- **Should a name that fits none of the story's worlds keep another one open?** We say no. So in
+  "Batman", "Robin", "Steve", Robin is Dick Grayson, and excluding Robin Buckley doesn't hide the
+  story, though Steve might be from her world. With yes, far fewer names would be resolved.
+- **How far should excluding an undeclared pairing reach?** "Dick Grayson/OC" doesn't hide "Robin/OC"
+  even in a Batman story, and "A/B & C" doesn't hide "B/A & C". Stories could be filed under those
+  forms too.
+- **Should more punctuation be ignored?** Curly double quotes, which phones type, differ from
+  straight ones. Nothing is found inside parentheses, as in "Angst (MCD)", and two faces can make a
+  pair of them, as in "sad :(/MCD/happy :)". Each of these needs a synonym today.
+- **Should the library limit a story's tags?** We leave that to the site. README.md has the costs.
 
 ## Rules that must always hold
 1. If I exclude a tag, I never get a story that has it, a synonym of it, or anything that implies it.
@@ -40,12 +60,12 @@
 - Excluding a pairing doesn't exclude its members.
 - Excluding a tag that no rule mentions hides the stories that have that wording, as a tag or a part
   of one. For an undeclared pairing that's in any order and by any synonyms, but an ambiguous member
-  only matches the same name. A known name isn't split, so it only matches another order of its
-  parts if its own are alphabetical: "Dom/sub" matches "sub/Dom", but "Hurt/Comfort" not
-  "Comfort/Hurt".
+  only matches the same name, and a couple in a list only the same order. A known name isn't split,
+  so it only matches another order of its parts if its own are alphabetical.
 - An unknown or ambiguous name is listed once for each tag that it's in.
 - A chain is one of the shortest from the names that were resolved by the time its tag was found.
   Picking a name out of a joined tag doesn't count as a step.
 - The rules are refused if a name is blank or has two senses, a tag has two spellings, a rule refers
   to something that isn't a standard tag (even a synonym), a pairing has under two members, two
   pairings have the same members and sign, one has two lists of members, or tags imply each other.
+  A tag may imply itself. A rule with several problems is listed with just the first.

@@ -61,17 +61,20 @@ their chains, the `ambiguous` and `unknown` names, the tags that are only `possi
 - **The library sets no limits,** so limit a tag's length on your site. An answer quotes the whole
   tag for each name in it, so its size can grow with the square of that length.
 - A million rules compile in about 2 seconds. A story of 20 tags then takes about a millisecond, even
-  with names that have 1,000 meanings each.
+  with names that have 1,000 meanings each, if it's in one of their worlds. If it's in none, a couple
+  of two such names takes 10 to 50 ms, and 500 of those couples take 4 seconds. So limit the number
+  of tags too.
 
 ## What's proved
 These hold for all rules and stories, whenever the calls return. A story's *names* are its tags and
-the parts that they're split into, such as MCD in "OC/MCD".
+the parts that they're split into, such as MCD in "OC/MCD". A *typed pairing* is a name that's split
+into two or more. A name that a rule defines is never split, so it means only what the rules say.
 
 **Exclusions**
 - If the volunteers' rules lead from one of a story's names to the tag that a reader excludes,
   through synonyms, broader tags and pairings' members, the story shares a term with that exclusion.
-- So it does if the path starts at a meaning of an ambiguous name that isn't ruled out, or at a
-  standard pairing that's typed in any order and by any of its members' names. A meaning is only
+- So it does if the path starts at a meaning of an ambiguous name that isn't ruled out, or at the
+  standard form of a typed pairing, in any order and by any of its members' names. A meaning is only
   ruled out if the story is in another meaning's world, and not in this one's. The reader can type
   an ambiguous name or a pairing too.
 - Excluding some words hides a story that has them as a name, even if no rule mentions them.
@@ -105,8 +108,10 @@ by_the_rules.stet. None of them relies on a check at run time.
   such as "Y/N", is kept whole in a longer tag.
 - That the calls return, and don't panic.
 - The list of unknown names, the order of each list, and that nothing is listed twice.
-- That a chain is a shortest one, and that the world it names didn't itself come from that name.
+- That a chain is a shortest one in the sense of NOTES.md, and that the world it names didn't itself
+  come from that name.
 - That good rules compile, bad ones are refused, and their order is ignored.
+- That a long tag isn't copied for each meaning of a name in it.
 - The Rust caller. The times above were only measured.
 
 tests/model.tests compares thousands of small archives with a slow model, and tests/refusals.tests

@@ -40,8 +40,8 @@ pub type Vocabulary {
   pub readonly compounds: Compounds = Compounds.among([]),
 }
 
-// Compiles the rules, or fails with all of their problems. Leaving a bad rule out could show
-// readers what they had excluded, so it's all or nothing.
+// Compiles the rules, or fails with a problem for each bad rule and each cycle. Leaving a bad rule
+// out could show readers what they had excluded, so it's all or nothing.
 export fn Vocabulary.compile(rules: [Rule]) -> Vocabulary fails BadRules {
   // No rule is dropped.
   claim if succeeds {
