@@ -29,6 +29,8 @@ pub fn can_choose(places: [Set<Text>], members: [Text]) -> Bool {
 
   for at, member in members {
     invariant is_choice(places, choice) and every each in choice { members.has(each) }
+
+    // Making room for one member never puts out an earlier one.
     invariant every done in members[..at] { choice.has(done) }
 
     if choice.has(member) { continue }

@@ -41,9 +41,10 @@ fn deduce(vocabulary: Vocabulary, story: Story, reading: Reading) -> Chains {
 
   var found = Chains()
   loop {
-    invariant is_closed(vocabulary, found)
-    invariant if reading is :settled(_) { are_earned(vocabulary, story.tags, reading, found) }
     invariant is_unavoidable(vocabulary, story.tags, reading, Chains(), found)
+
+    // A certain tag's chain stays sound as more is found.
+    invariant if reading is :settled(_) { are_earned(vocabulary, story.tags, reading, found) }
 
     starts = starts_in(vocabulary, story, reading, found)
     if starts.all(start => found.has(start.tag)) { return found }

@@ -100,7 +100,6 @@ fn Pairings.look_up(self, bond: Bond, places: [Set<Text>]) -> List<Text> {
   claim every tag: Text { result.has(tag) == @can_be(tag, bond, places) }
 
   people = places.map(place => copy place.key_at(0))
-  prove is_choice(places, people)
 
   // There's no other choice, so one lookup is enough.
   prove every choice: List<Text> {

@@ -55,7 +55,6 @@ pub proof fn exclusion_is_dependable(
   // The term that the two have in common is the path's last tag.
   last = path[path.size - 1]
   if exclude(vocabulary, excluded) returns exclusion {
-    unfold stands_for(vocabulary, :all, Chains(), excluded, last)
     prove if can_mean(vocabulary, excluded, last) { exclusion.terms.has(last) }
   }
 

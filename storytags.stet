@@ -79,8 +79,6 @@ export fn exclude(vocabulary: Vocabulary, wording: Str) -> Exclusion {
   tags = in_order(mention.starts(vocabulary, :all, Chains()).map(start => start.tag))
   prove every tag: Text {
     if means(vocabulary, :all, Chains(), wording, tag) { tags.has(tag) }
-  } by {
-    unfold stands_for(vocabulary, :all, Chains(), wording, tag)
   }
 
   Exclusion { terms: in_order(tags + mention.wording_terms()), tags }
