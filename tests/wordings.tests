@@ -1,0 +1,51 @@
+// The owner's cases of wordings that mustn't get past an exclusion.
+
+import ../rules { Rule }
+import ../storytags { Unknown, resolve }
+import ../vocabulary { Vocabulary }
+
+fn archive(more: [Rule] = []) -> Vocabulary {
+  tags: List<Text> = [
+    "Angst", "Self-Harm", "Hawai'i", "Sexual Violence", "Rape/Non-Con", "Marvel", "Stranger Things",
+    "Harry Potter", "Draco Malfoy", "Ron Weasley", "Bucky Barnes", "Steve Rogers",
+    "Steve Harrington", "Eddie Munson", "OC", "Drarry", "Trio", "Steve Rogers/OC",
+  ]
+
+  rules: List<Rule> = [
+    :synonym("Harry", "Harry Potter"),
+    :synonym("Draco", "Draco Malfoy"),
+    :synonym("Ron", "Ron Weasley"),
+    :synonym("Bucky", "Bucky Barnes"),
+    :synonym(`James "Bucky" Barnes`, "Bucky Barnes"),
+    :synonym("Noncon", "Rape/Non-Con"),
+    :synonym("H/D", "Drarry"),
+    :synonym("Harry/Draco", "Drarry"),
+    :broader("Rape/Non-Con", "Sexual Violence"),
+    :broader("Eddie Munson", "Stranger Things"),
+    :pairing("Drarry", :romantic, ["Harry Potter", "Draco Malfoy"]),
+    :pairing("Trio", :romantic, ["Steve Rogers", "OC", "Bucky Barnes"]),
+    :meaning("Steve", "Marvel", "Steve Rogers"),
+    :meaning("Steve", "Stranger Things", "Steve Harrington"),
+  ]
+
+  Vocabulary.compile(tags.map(tag => Rule.tag(tag)) + rules + more)
+}
+
+fn implied(tags: [Text]) -> List<Text> { resolve(archive(), tags).implied.map(each => each.tag) }
+
+fn unknown(tags: [Text]) -> List<Text> { resolve(archive(), tags).unknown.map(each => each.name) }
+
+test "a part with nothing visible in it is no member of a pairing" {
+  expect implied(["Draco/Harry/\u{200b}"]) == ["Draco Malfoy", "Drarry", "Harry Potter"]
+  expect unknown(["Draco/Harry/\u{200b}"]) == []
+}
+
+test "both curly apostrophes are straight ones" {
+  expect implied([each("Hawai\u{2018}i", "Hawai\u{2019}i")]) == ["Hawai'i"]
+}
+
+test "a part is quoted without the spaces around it, of any kind" {
+  wording = each("Harry/\u{3000}somebody", "somebody\u{a0}/Harry")
+  expect implied([wording]) == ["Harry Potter"]
+  expect resolve(archive(), [wording]).unknown == [Unknown { wording, name: "somebody" }]
+}
