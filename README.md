@@ -58,6 +58,8 @@ their chains, the `ambiguous` and `unknown` names, the tags that are only `possi
 
 - **When the rules change, resolve every story again** before you use the new vocabulary for
   exclusions, as `Archive::set_vocabulary` does in the demo.
+- **Volunteers: a plain tag such as "Steve/OC" needs a rule to Steve.** A known name doesn't count as
+  its parts, so without a `Broader` or `Pairing` rule that tag gets past an exclusion of Steve.
 - **The library sets no limits,** so limit a tag's length on your site. An answer quotes the whole
   tag for each name in it, so its size can grow with the square of that length.
 - A million rules compile in about 2 seconds. A story of 20 tags then takes about a millisecond, even
