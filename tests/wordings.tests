@@ -49,3 +49,11 @@ test "a part is quoted without the spaces around it, of any kind" {
   expect implied([wording]) == ["Harry Potter"]
   expect resolve(archive(), [wording]).unknown == [Unknown { wording, name: "somebody" }]
 }
+
+test "a phone's quotes and dashes are the plain ones" {
+  bucky = "James \u{201c}Bucky\u{201d} Barnes"
+  harm = each("Self\u{2013}Harm", "Self\u{2011}Harm")
+  expect implied([bucky, harm]) == ["Bucky Barnes", "Self-Harm"]
+  expect resolve(archive(), [bucky, harm]).implied.map(each => each.chain[0].from) == [bucky, harm]
+  expect unknown(["Self Harm"]) == ["Self Harm"]
+}
