@@ -39,6 +39,22 @@ test "no character that Unicode classes as a control, a format or a space tells 
   }
 }
 
+test "just the quotes and dashes are read as plain ones, in each of their Unicode forms" {
+  set_time_limit(120s)
+  kinds: List<(Text, Text)> = [
+    ("'", "'\u{2018}\u{2019}"),
+    (`"`, "\"\u{201c}\u{201d}\u{201e}\u{201f}"),
+    ("-", "-\u{2010}\u{2011}\u{2012}\u{2013}\u{2014}\u{2015}\u{2212}"),
+  ]
+
+  for code in u32(0)..0x20000 {
+    c = Char.of(code) else continue
+    key = key_of("a{c}b")
+    usual_form = unicode.nfkc("{c}")
+    for (plain, forms) in kinds { expect (key == "a{plain}b") == forms.contains(usual_form) }
+  }
+}
+
 fn split(wording: Str, bond: Bond, keys: [Text] = []) -> List<Text> {
   split_at(wording, bond, Compounds.among(keys)).map(part => copy part)
 }
