@@ -15,7 +15,8 @@ None.
 
 ## Other rules
 - Two wordings are the same name if they differ only in case, spacing, invisible characters, curly
-  apostrophes or Unicode form, such as full-width letters. Accents and other punctuation count.
+  apostrophes or quotes, the kind of dash, or Unicode form, such as full-width letters. Accents and
+  other punctuation count, and a hyphen differs from a space.
 - A name is never found inside a sentence or by a near spelling. "tw: death" is unknown until a
   volunteer makes it a synonym.
 - Nothing is found inside parentheses, as in "Angst (MCD)". Two faces can make a pair of them, as in

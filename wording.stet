@@ -8,15 +8,14 @@ import ./rules { Bond }
 pub fn key_of(wording: Str) -> Text {
   var visible = ""
   for c in wording.chars {
-    if is_invisible(c) { continue }
-    visible.push_char(match c {
-      '\u{2018}' | '\u{2019}' => '\''
-      '\u{2800}' => ' '  // It's a Braille cell with no dots.
-      else => c
-    })
+    if not is_invisible(c) { visible.push_char(c) }
   }
 
-  folded = unicode.name_key(unicode.nfkc(visible))
+  // This comes after NFKC, which turns the other forms of a dash into the ones that are listed.
+  var plain = ""
+  for c in unicode.nfkc(visible).chars { plain.push_char(plain_form(c)) }
+
+  folded = unicode.name_key(plain)
   var key = ""
   for word in unicode.words(folded) {
     is_joined =
@@ -26,6 +25,14 @@ pub fn key_of(wording: Str) -> Text {
   }
 
   key
+}
+
+table plain_form(c: Char) -> Char {
+  '\u{2018}' or '\u{2019}'              => '\''
+  '\u{201c}'..='\u{201f}'               => '"'
+  '\u{2010}'..='\u{2015}' or '\u{2212}' => '-'
+  '\u{2800}'                            => ' '  // It's a Braille cell with no dots.
+  else                                  => c
 }
 
 // Unicode's list of ignorable characters leaves out the controls, including those that lay out
