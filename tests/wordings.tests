@@ -1,7 +1,7 @@
 // The owner's cases of wordings that mustn't get past an exclusion.
 
 import ../rules { Rule }
-import ../storytags { Unknown, resolve }
+import ../storytags { Unknown, exclude, resolve }
 import ../vocabulary { Vocabulary }
 
 fn archive(more: [Rule] = []) -> Vocabulary {
@@ -35,6 +35,11 @@ fn implied(tags: [Text]) -> List<Text> { resolve(archive(), tags).implied.map(ea
 
 fn unknown(tags: [Text]) -> List<Text> { resolve(archive(), tags).unknown.map(each => each.name) }
 
+fn is_hidden(excluded: Str, tags: [Text]) -> Bool {
+  filed_under = resolve(archive(), tags).terms
+  exclude(archive(), excluded).terms.any(term => filed_under.has(term))
+}
+
 test "a part with nothing visible in it is no member of a pairing" {
   expect implied(["Draco/Harry/\u{200b}"]) == ["Draco Malfoy", "Drarry", "Harry Potter"]
   expect unknown(["Draco/Harry/\u{200b}"]) == []
@@ -57,3 +62,20 @@ test "a phone's quotes and dashes are the plain ones" {
   expect resolve(archive(), [bucky, harm]).implied.map(each => each.chain[0].from) == [bucky, harm]
   expect unknown(["Self Harm"]) == ["Self Harm"]
 }
+
+test "a resolved name in an undeclared pairing matches as its meaning, and as itself" {
+  exclusions: List<Text> = [
+    "Steve Harrington/Eddie Munson",
+    "Eddie Munson/Steve Harrington",
+    "Eddie Munson/Steve",
+    "Steve Rogers/Eddie Munson",
+    "Steve Harrington & Eddie Munson",
+  ]
+
+  expect exclusions.filter(each => is_hidden(each, ["Steve/Eddie Munson"])) == exclusions[..3]
+  expect exclusions.filter(each => is_hidden(each, ["Steve/Eddie Munson", "Marvel"]))
+    == ["Eddie Munson/Steve"]
+}
+
+// An ambiguous name that the reader types matches only the same name.
+expect not is_hidden("Steve/Eddie Munson", ["Steve Harrington/Eddie Munson"])
