@@ -292,6 +292,17 @@ test "a story is hidden exactly when it might have a tag that the reader means" 
   }
 }
 
+// Returns each way to write the joined names, with each as itself or as one of its senses.
+fn Join.forms(self, senses: fn(Str) -> Set<Text>) -> List<Join> {
+  var forms = Set.of([List<Text>()])
+  for name in @names {
+    ways = senses(name).keys() + [name]
+    forms = Set.of(forms.keys().flat_map(form => ways.map(way => (form + [way]).sorted())))
+  }
+
+  forms.map(form => Join { ..self, names: form })
+}
+
 // Puts the names in order, and spells out those that have one sense in any world.
 fn Case.spelled_out(self, join: Join) -> Join {
   spelled = join.names.map(name => @senses(name, Set<Text>()).keys().first() else name)
@@ -304,16 +315,52 @@ test "a typed pairing hides exactly the stories that might have it, or that join
     case = draw_case(seed)
     vocabulary = Vocabulary.compile(case.rules)
     filed_under = resolve(vocabulary, case.wordings()).terms
-    (_, possible) = case.model()
+    suggested = case.closure((name, found) => case.senses(name, found))
+    (certain, possible) = case.model()
     typed = case.story.flat_map(tag => tag.joins())
+
+    // A name that's resolved is also the same name as its meaning.
+    same = typed
+      .flat_map(join => join.forms(name => {
+        if case.senses(name, suggested).size == 1 {
+          case.senses(name, certain)
+        } else {
+          Set<Text>()
+        }
+      }))
+      .map(join => case.spelled_out(join))
+
     reversed = typed.map(join => Join { ..join, names: join.names.reversed() })
-    for join in pairings + reversed + draw_case(seed + 1).story.flat_map(tag => tag.joins()) {
+    reworded = typed.flat_map(join => join.forms(name => case.senses(name, none)))
+    unrelated = draw_case(seed + 1).story.flat_map(tag => tag.joins())
+    for join in pairings + reversed + reworded + unrelated {
       meant = case.pairings_of(join, name => case.senses(name, none))
       exclusion = exclude(vocabulary, join.wording())
       expect exclusion.tags == meant
       expect exclusion.terms.any(term => filed_under.has(term))
-        == (meant.any(tag => possible.has(tag))
-          or typed.any(other => case.spelled_out(other) == case.spelled_out(join)))
+        == (meant.any(tag => possible.has(tag)) or same.has(case.spelled_out(join)))
+    }
+  }
+}
+
+test "however many of a pairing's names are resolved, any mix of them and their meanings hides it" {
+  set_time_limit(120s)
+  var rng = random.new(1), rules: List<Rule> = [:tag("World")]
+  for at in 0..40 {
+    rules.extend([:tag("Full {at}"), :meaning("Short {at}", "World", "Full {at}")])
+  }
+
+  vocabulary = Vocabulary.compile(rules)
+  for size in 2..=40 {
+    typed = Join { bond: Bond.all[rng.below(2)], names: List.filled_by(size, at => "Short {at}") }
+    filed_under = resolve(vocabulary, [typed.wording(), "World"]).terms
+    for full_count in 0..=size {
+      var is_full = List.filled_by(size, at => at < full_count)
+      rng.shuffle(edit is_full)
+      var mix = List.filled_by(size, at => if is_full[at] { "Full {at}" } else { "Short {at}" })
+      rng.shuffle(edit mix)
+      exclusion = exclude(vocabulary, Join { ..typed, names: mix }.wording())
+      expect exclusion.terms.any(term => filed_under.has(term))
     }
   }
 }
