@@ -1,7 +1,10 @@
 # Notes
 
 ## Open questions about the spec
-None.
+- **May a pairing with more than eight resolved names be hidden too often?** Each such name doubles
+  the wordings that match, so 40 in one short tag would need a trillion terms. Beyond eight, we keep
+  rule 1 and hide more. A reader who types both ambiguous and unambiguous names then hides the story
+  if just the sign and the number of names are the same. All other wordings still match exactly.
 
 ## Rules that must always hold
 1. If I exclude a tag, I never get a story that has it, a synonym of it, or anything that implies it,
@@ -44,9 +47,11 @@ None.
   "Robin/Robin", can mean two people.
 - Excluding a pairing doesn't exclude its members.
 - Excluding a tag that no rule mentions hides the stories that have that wording, as a tag or a part
-  of one. For an undeclared pairing that's in any order and by any synonyms, but an ambiguous member
-  only matches the same name, and a couple in a list only the same order. A known name isn't split,
-  so it only matches another order of its parts if its own are alphabetical.
+  of one. For an undeclared pairing that's in any order and by any synonyms. A known name isn't
+  split, so it only matches another order of its parts if its own are alphabetical.
+- In an undeclared pairing, each resolved name matches as its meaning and as itself. One that's still
+  ambiguous, or that the reader types, matches only the same name.
+- A couple in an undeclared list matches only by the same names in the same order.
 - An unknown or ambiguous name is listed once for each tag that it's in.
 - A chain is one of the shortest from the names that were resolved by the time its tag was found.
   Picking a name out of a joined tag doesn't count as a step.

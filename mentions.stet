@@ -8,7 +8,7 @@ import ./names {
 }
 import ./rules { Bond }
 import ./vocabulary { Link, Meaning, Sense, Vocabulary }
-import ./wording { joined_key, key_of, split_at }
+import ./wording { crowd_key, joined_key, key_of, mixed_keys, most_mixed, split_at }
 
 // Some of the author's words, exactly as they were typed.
 pub data Name { text: Text, key: Text, sense: Sense }
@@ -247,6 +247,28 @@ fn Joined.term(self) -> Text {
 
 fn Name.standard_key(self) -> Text {
   if @sense is :standard(tag) | :synonym(tag) { key_of(tag) } else { @key }
+}
+
+// Returns the further terms that a story's joined names get from those that are resolved.
+pub fn Mention.resolved_terms(self, settled: Reading, certain: Chains) -> List<Text> {
+  joined = @joined else return []
+  if joined.names.size < 2 { return [] }
+  typed = joined.names.map(name => name.standard_key())
+  meant = joined.names.map(name => name.meant_key(settled, certain))
+  mixed_keys(joined.bond, typed, meant)
+}
+
+fn Name.meant_key(self, settled: Reading, certain: Chains) -> Text {
+  if @tags(settled, certain).keys().first() is some(tag) { key_of(tag) } else { @key }
+}
+
+// Returns the further term that a reader needs if their names could be a mix that a story has too
+// many of to be filed under.
+pub fn Mention.crowd_terms(self) -> List<Text> {
+  Joined { bond, names } = @joined else return []
+  is_mix = names.any(name => name.sense is :ambiguous(_))
+    and names.any(name => name.sense is :standard(_) | :synonym(_))
+  if is_mix and names.size > most_mixed { [crowd_key(bond, names.size)] } else { [] }
 }
 
 fn Name.tags(self, reading: Reading, found: Chains) -> Set<Text> {

@@ -81,7 +81,7 @@ export fn exclude(vocabulary: Vocabulary, wording: Str) -> Exclusion {
     if means(vocabulary, :all, Chains(), wording, tag) { tags.has(tag) }
   }
 
-  Exclusion { terms: in_order(tags + mention.wording_terms()), tags }
+  Exclusion { terms: in_order(tags + mention.wording_terms() + mention.crowd_terms()), tags }
 }
 
 fn resolve_in_order(vocabulary: Vocabulary, tags: [Text]) -> Resolution {
@@ -117,7 +117,7 @@ fn report(vocabulary: Vocabulary, story: Story, findings: Findings) -> Resolutio
     possible: only_possible(findings.certain, findings.possible),
     ambiguous: ambiguous_names(vocabulary, story, findings),
     unknown: unknown_names(vocabulary, story.mentions),
-    terms: terms_of(story.mentions, findings.possible),
+    terms: terms_of(story.mentions, findings),
   }
 }
 
@@ -129,18 +129,21 @@ fn only_possible(certain: Chains, possible: Chains) -> List<Text> {
   possible.keys().filter(tag => not certain.has(tag)).sorted()
 }
 
-fn terms_of(mentions: [Mention], possible: Chains) -> List<Text> {
+fn terms_of(mentions: [Mention], findings: Findings) -> List<Text> {
   claim every vocabulary: Vocabulary {
     if every mention in mentions { mention.is_from(vocabulary) } {
       every term: Text {
         result.has(term)
-          == (possible.has(term)
+          == (findings.possible.has(term)
             or any mention in mentions { is_wording_term(vocabulary, mention.name.text, term) })
       }
     }
   }
 
-  in_order(possible.keys() + mentions.flat_map(mention => mention.wording_terms()))
+  Findings { suggested, certain, possible } = findings
+  typed = mentions.flat_map(mention => mention.wording_terms())
+  resolved = mentions.flat_map(mention => mention.resolved_terms(:settled(suggested), certain))
+  in_order(possible.keys() + typed + resolved)
 }
 
 fn ambiguous_names(vocabulary: Vocabulary, story: Story, findings: Findings) -> List<Ambiguous> {

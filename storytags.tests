@@ -274,6 +274,19 @@ test "a tag that no rule mentions is excluded by its wording" {
   expect exclude(archive(), "MCD/") == Exclusion { tags: [], terms: ["mcd/"] }
 }
 
+test "beyond eight resolved names, a reader's mix matches by just the sign and the number of names" {
+  size = each(8, 9)
+  story: List<Text> = ["Batman", List.filled(size, "Robin").join("/")]
+  others = "/Nancy Wheeler".repeat(size - 1)
+  expect is_hidden("Robin{others}", story) == (size == 9)
+  expect not is_hidden("Robin{others}/Starfire", story)
+  expect not is_hidden("Robin{others}".replace("/", "&"), story)
+
+  // These aren't mixes, so they're still matched exactly.
+  expect not is_hidden("Dick Grayson{others}", story)
+  expect not is_hidden("Robin" + "/Steve".repeat(size - 1), story)
+}
+
 test "a story that was filed before its tag was declared is still hidden by that wording" {
   filed_under = resolve(Vocabulary.compile([]), ["mcd"]).terms
   expect exclude(archive(), "MCD").terms.any(term => filed_under.has(term))
