@@ -33,6 +33,8 @@ fn archive(more: [Rule] = []) -> Vocabulary {
 
 fn implied(tags: [Text]) -> List<Text> { resolve(archive(), tags).implied.map(each => each.tag) }
 
+fn possible(tags: [Text]) -> List<Text> { resolve(archive(), tags).possible }
+
 fn unknown(tags: [Text]) -> List<Text> { resolve(archive(), tags).unknown.map(each => each.name) }
 
 fn is_hidden(excluded: Str, tags: [Text]) -> Bool {
@@ -79,3 +81,19 @@ test "a resolved name in an undeclared pairing matches as its meaning, and as it
 
 // An ambiguous name that the reader types matches only the same name.
 expect not is_hidden("Steve/Eddie Munson", ["Steve Harrington/Eddie Munson"])
+
+test "a known name's parts in another order might mean that name" {
+  expect implied(["Non-Con/Rape"]) == []
+  expect possible(["Non-Con/Rape"]) == ["Rape/Non-Con", "Sexual Violence"]
+  expect unknown(["Non-Con/Rape"]) == ["Non-Con", "Rape"]
+  excluded = each("Rape/Non-Con", "Noncon", "Sexual Violence")
+  expect is_hidden(excluded, ["Non-Con/Rape"]) and is_hidden(excluded, ["Non-Con/Rape & Angst"])
+  expect not is_hidden(excluded, ["Non-Con & Rape"])
+}
+
+expect is_hidden(each("Drarry", "Harry"), ["D/H"])
+
+test "a reader who types another order excludes the known name" {
+  expect exclude(archive(), "Non-Con/Rape").tags == ["Rape/Non-Con"]
+  expect is_hidden("Non-Con/Rape", ["Noncon"])
+}
