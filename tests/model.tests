@@ -15,11 +15,11 @@ const castable: List<Text> = plain[..3] + ambiguous + ["s"]
 
 // A story's tag is kept as its names, so that the model needn't parse it. The names in a group are
 // joined with "/", and the groups with "&".
-data Tag { groups: List<List<Text>> }
-data Join { bond: Bond, names: List<Text> }
-data Case { rules: List<Rule>, story: List<Tag> }
+pub data Tag { groups: List<List<Text>> }
+pub data Join { bond: Bond, names: List<Text> }
+pub data Case { rules: List<Rule>, story: List<Tag> }
 
-fn Join.wording(self) -> Text {
+pub fn Join.wording(self) -> Text {
   @names.join(if @bond is :romantic { "/" } else { " & " })
 }
 
@@ -43,9 +43,9 @@ fn Tag.with_name(self, replaced: Str, replacement: Text) -> Tag {
   }
 }
 
-fn Case.wordings(self) -> List<Text> { @story.map(tag => tag.wording()) }
+pub fn Case.wordings(self) -> List<Text> { @story.map(tag => tag.wording()) }
 
-fn pick(edit rng: random.Rng, texts: [Text]) -> Text { texts[rng.below(texts.size)] }
+pub fn pick(edit rng: random.Rng, texts: [Text]) -> Text { texts[rng.below(texts.size)] }
 
 const pairings: List<Join> = [
   Join { bond: :romantic, names: ["A", "B"] },
@@ -70,7 +70,7 @@ fn draw_tag(edit rng: random.Rng) -> Tag {
   Tag { groups }
 }
 
-fn draw_case(seed: Int) -> Case {
+pub fn draw_case(seed: Int) -> Case {
   var rng = random.new(u64(seed))
   var rules = plain.map(tag => Rule.tag(tag))
 
@@ -106,7 +106,7 @@ fn draw_case(seed: Int) -> Case {
 // The model. It applies every rule again and again, until nothing changes.
 
 // Returns the tags that `name` can stand for in `worlds`, or in any world if that's none.
-fn Case.senses(self, name: Str, worlds: Set<Text>?) -> Set<Text> {
+pub fn Case.senses(self, name: Str, worlds: Set<Text>?) -> Set<Text> {
   var tags = Set<Text>()
   for rule in @rules {
     if rule is :tag(tag) and tag == name { tags.add(tag) }
@@ -120,7 +120,7 @@ fn Case.senses(self, name: Str, worlds: Set<Text>?) -> Set<Text> {
 }
 
 // Returns the pairings that the joined names make, by trying every choice of their senses.
-fn Case.pairings_of(self, join: Join, senses: fn(Str) -> Set<Text>) -> List<Text> {
+pub fn Case.pairings_of(self, join: Join, senses: fn(Str) -> Set<Text>) -> List<Text> {
   var choices: List<List<Text>> = [[]]
   for name in join.names {
     tags = senses(name)
@@ -155,7 +155,7 @@ fn Case.closure(self, senses: fn(Str, Set<Text>) -> Set<Text>) -> Set<Text> {
 }
 
 // Returns the tags that the story certainly has, and all that it might have.
-fn Case.model(self) -> (Set<Text>, Set<Text>) {
+pub fn Case.model(self) -> (Set<Text>, Set<Text>) {
   suggested = @closure((name, found) => @senses(name, found))
   certain = @closure((name, found) => {
     if @senses(name, suggested).size == 1 { @senses(name, found) } else { Set<Text>() }
@@ -208,7 +208,7 @@ test "answers agree with the model, and every step of a chain is a rule" {
 }
 
 // Returns the tags that these lead to by at most `steps` rules.
-fn Case.reached(self, tags: Set<Text>, steps: Int) -> Set<Text> {
+pub fn Case.reached(self, tags: Set<Text>, steps: Int) -> Set<Text> {
   if steps < 0 { return Set<Text>() }
   before = @reached(tags, steps - 1)
   var reached = copy tags
