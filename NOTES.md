@@ -45,10 +45,16 @@
 - Each name in a typed pairing stands for one member, so with an ambiguous name a pairing is only
   possible if some choice of meanings gives all of its members. A name that's typed twice, as in
   "Robin/Robin", can mean two people.
+- A tag or part that no rule mentions, with just a known name's parts and sign in another order,
+  might mean that name. The parts are compared as wordings, without synonyms.
+- What a wording might mean is `possible`, with all that it implies, unless it's implied anyway. It
+  takes every meaning of an ambiguous name, whatever the story's worlds. It never settles or holds up
+  a name, and the `ambiguous` and `unknown` lists take no notice of it.
+- A reader who types another order of a known name excludes what it might mean too.
 - Excluding a pairing doesn't exclude its members.
 - Excluding a tag that no rule mentions hides the stories that have that wording, as a tag or a part
-  of one. For an undeclared pairing that's in any order and by any synonyms. A known name isn't
-  split, so it only matches another order of its parts if its own are alphabetical.
+  of one. For an undeclared pairing that's in any order and by any synonyms. A known name whose
+  parts are standard tags in alphabetical order matches in that way too.
 - In an undeclared pairing, each resolved name matches as its meaning and as itself. One that's still
   ambiguous, or that the reader types, matches only the same name.
 - A couple in an undeclared list matches only by the same names in the same order.

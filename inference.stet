@@ -5,6 +5,7 @@ part entailed, proofs/inference
 import ./chains {
   Chains, Implied, Step, follow, grew_from, is_closed, is_edge, is_within, only_grew_from,
 }
+import ./guesses { guesses_for }
 import ./meanings { Reading }
 import ./mentions { Mention, Story }
 import ./names { is_in_story, is_name_in, means, pairs, stands_for }
@@ -17,7 +18,7 @@ pub data Findings {
   suggested: Chains,
   // The tags that the story has for certain.
   certain: Chains,
-  // The certain tags, and all that follows from any meaning that isn't ruled out.
+  // The certain tags, and all that follows from a guess or from any meaning that isn't ruled out.
   possible: Chains,
 }
 
@@ -74,7 +75,9 @@ fn possible_tags(
 
   reading = Reading.remaining(certain, suggested)
   var found = copy certain
-  starts = starts_in(vocabulary, story, reading, certain)
+  guesses = story.mentions.flat_map(mention => guesses_for(vocabulary, mention))
+  starts =
+    starts_in(vocabulary, story, reading, certain) + guesses.map(tag => Implied { tag, chain: [] })
   follow(vocabulary, starts, edit found)
   proof gives_more(vocabulary, story.tags, reading, found, reading, certain)
   prove every other: Chains {

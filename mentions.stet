@@ -287,6 +287,11 @@ fn Name.tags(self, reading: Reading, found: Chains) -> Set<Text> {
   }
 }
 
+// Returns the standard tags that a name can mean in any world.
+pub fn meanings_of(vocabulary: Vocabulary, name: Str) -> Set<Text> {
+  look_up(vocabulary, name).tags(:all, Chains())
+}
+
 // Returns the start with its chain, which begins with the whole tag.
 pub fn Mention.explain(self, start: Start) -> Implied {
   Start { link, tag } = start

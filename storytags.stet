@@ -3,6 +3,7 @@
 part promises, proofs/storytags
 
 import ./chains { Chains, Implied, Step, is_closed, is_within, listed }
+import ./guesses { guesses_for }
 import ./inference {
   Findings, gives, infer, is_complete, is_earned, is_found, is_sound, pairs_more, stays_sound,
 }
@@ -25,7 +26,7 @@ pub data Unknown { wording: Text, name: Text }
 pub data Resolution {
   // The standard tags that the story certainly has, sorted.
   implied: List<Implied>,
-  // The further ones that it might have, depending on what its ambiguous names mean, sorted.
+  // The further ones that it might have, by an ambiguous name or a guess at a wording, sorted.
   possible: List<Text>,
   ambiguous: List<Ambiguous>,
   unknown: List<Unknown>,
@@ -76,7 +77,8 @@ export fn exclude(vocabulary: Vocabulary, wording: Str) -> Exclusion {
   }
 
   mention = mention_of(vocabulary, wording)
-  tags = in_order(mention.starts(vocabulary, :all, Chains()).map(start => start.tag))
+  meant = mention.starts(vocabulary, :all, Chains()).map(start => start.tag)
+  tags = in_order(meant + guesses_for(vocabulary, mention))
   prove every tag: Text {
     if means(vocabulary, :all, Chains(), wording, tag) { tags.has(tag) }
   }

@@ -301,11 +301,12 @@ test "a control character or a blank Braille cell doesn't get a tag past an excl
   expect is_hidden("Death", [each("MCD\u{0}", "M\u{7f}CD", "Major\u{2800}Character Death\u{2800}")])
 }
 
-test "a known name only matches another order of its parts if its own are alphabetical" {
+test "a known name matches another order of its parts, whether or not its own are alphabetical" {
   vocabulary = Vocabulary.compile([:tag("Dom/sub"), :tag("Hurt/Comfort")])
-  expect resolve(vocabulary, ["sub/Dom"]).terms == ["dom", "dom/sub", "sub", "sub/dom"]
+  expect resolve(vocabulary, ["sub/Dom"]).terms == ["Dom/sub", "dom", "dom/sub", "sub", "sub/dom"]
   expect exclude(vocabulary, "Dom/sub").terms == ["Dom/sub", "dom/sub"]
-  expect resolve(vocabulary, ["Comfort/Hurt"]).terms == ["comfort", "comfort/hurt", "hurt"]
+  expect resolve(vocabulary, ["Comfort/Hurt"]).terms
+    == ["Hurt/Comfort", "comfort", "comfort/hurt", "hurt"]
   expect exclude(vocabulary, "Hurt/Comfort").terms == ["Hurt/Comfort", "hurt/comfort"]
 }
 

@@ -5,7 +5,7 @@ part recorded, given
 import graph
 import ./pairings { Pairings }
 import ./rules { BadRules, Bond, Problem, Rule }
-import ./wording { Compounds, key_of }
+import ./wording { Compounds, Orders, key_of }
 
 pub data Meaning { tag: Text, world: Text }
 
@@ -38,6 +38,7 @@ pub type Vocabulary {
   edges: Map<Text, List<Edge>> = Map(),  // By the tag that they leave.
   pub readonly pairings: Pairings = Pairings.new(),
   pub readonly compounds: Compounds = Compounds.among([]),
+  pub readonly orders: Orders = Orders.among([]),
 }
 
 // Compiles the rules, or fails with a problem for each bad rule and each cycle. Leaving a bad rule
@@ -88,6 +89,7 @@ export fn Vocabulary.compile(rules: [Rule]) -> Vocabulary fails BadRules {
   spec unsorted = vocabulary
   vocabulary.sort()
   vocabulary.compounds = vocabulary.find_compounds()
+  vocabulary.orders = Orders.among(vocabulary.senses.keys())
   proof all_stay_recorded(unsorted, vocabulary, rules)
   vocabulary
 }

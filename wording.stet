@@ -44,8 +44,10 @@ fn is_invisible(c: Char) -> Bool {
 }
 
 // Returns a key for some joined names that's the same in any order.
-pub fn joined_key(bond: Bond, keys: [Text]) -> Text {
-  keys.sorted().join(if bond is :romantic { "/" } else { "&" })
+pub fn joined_key(bond: Bond, keys: [Text]) -> Text { keys.sorted().join(sign_of(bond)) }
+
+fn sign_of(bond: Bond) -> Str {
+  if bond is :romantic { "/" } else { "&" }
 }
 
 // Each resolved name doubles a pairing's mixes, so 40 in one short tag would fill any index.
@@ -97,23 +99,61 @@ pub fn Compounds.among(keys: [Text]) -> Compounds {
   compounds
 }
 
+// The keys of names that have a sign in them, by their parts.
+pub type Orders { keys: Map<Parts, List<Text>> = Map() }
+
+// `keys` is sorted. Even a compound is cut up here, so that its own parts can be in any order.
+data Parts { bond: Bond, keys: List<Text> }
+
+fn Parts.of(key: Str, bond: Bond) -> Parts {
+  parts = joined_between(pieces_of(key), bond).filter(part => part.start < part.end)
+  Parts { bond, keys: parts.map(part => copy key[part.start..part.end]).sorted() }
+}
+
+// Keeps those of the keys that have two or more parts.
+pub fn Orders.among(keys: [Text]) -> Orders {
+  var orders = Orders {}
+  for key in keys {
+    for bond in Bond.all {
+      if not key.contains(sign_of(bond)) { continue }
+      parts = Parts.of(key, bond)
+      if parts.keys.size >= 2 { orders.keys.get_or_insert(parts, []).push(key) }
+    }
+  }
+
+  orders
+}
+
+// Returns the keys that have just this key's parts, in another order. "Y/N/" isn't another order of
+// "Y/N", and a guess at it would bring back the meanings that the story had ruled out.
+pub fn Orders.others_of(self, key: Str, bond: Bond) -> List<Text> {
+  alike = @keys.get(Parts.of(key, bond)) else return []
+  alike.filter(other => not key.contains(other))
+}
+
 // A stretch of a wording, and the sign that follows it. Only the last one has none.
 data Piece { start: Int, end: Int, sign: Bond? }
 
 // Splits a wording where it has the bond's sign, and leaves out blank parts. A sign in parentheses
 // or in a compound belongs to a name, as in "Saber (Fate/Zero)". With no other, there are no parts.
 pub fn split_at(wording: Str, bond: Bond, compounds: Compounds) -> List<Str> {
-  names = names_in(wording, compounds)
-  var parts = List<Str>(), start = 0
-  for at, name in names {
-    if name.sign != bond { continue }
-    parts.push(wording[start..name.end])
-    start = names[at + 1].start
+  joined_between(names_in(wording, compounds), bond)
+    .map(part => unicode.trim(wording[part.start..part.end]))
+    .filter(part => not key_of(part).is_empty())
+}
+
+// Puts together the pieces from each of the bond's signs to the next, or returns none of them if
+// there's no such sign.
+fn joined_between(pieces: [Piece], bond: Bond) -> List<Piece> {
+  var parts = List<Piece>(), first = 0
+  for at, piece in pieces {
+    if piece.sign == bond or (piece.sign is none and not parts.is_empty()) {
+      parts.push(Piece { ..piece, start: pieces[first].start })
+      first = at + 1
+    }
   }
 
-  if parts.is_empty() { return [] }
-  parts.push(wording[start..])
-  parts.map(part => unicode.trim(part)).filter(part => not key_of(part).is_empty())
+  parts
 }
 
 // Returns the pieces, with those of each compound put back together. Two compounds can share a

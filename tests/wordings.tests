@@ -97,3 +97,11 @@ test "a reader who types another order excludes the known name" {
   expect exclude(archive(), "Non-Con/Rape").tags == ["Rape/Non-Con"]
   expect is_hidden("Non-Con/Rape", ["Noncon"])
 }
+
+test "a part can have a sign of its own, and is compared by its wording" {
+  vocabulary = archive([:tag("D & D"), :tag("D & D/Ron"), :tag("H/D & Angst"), :tag("A (B/C)/E")])
+  expect exclude(vocabulary, each("Ron/d&d", "ron \u{ff0f} D & D")).tags == ["D & D/Ron"]
+  expect exclude(vocabulary, "Angst & H/D").tags == ["H/D & Angst"]
+  expect exclude(vocabulary, "E/A (B/C)").tags == ["A (B/C)/E"]
+  expect exclude(vocabulary, each("Ron Weasley/D & D", "Angst & D/H", "C)/A (B/E")).tags == []
+}
