@@ -105,3 +105,17 @@ test "a part can have a sign of its own, and is compared by its wording" {
   expect exclude(vocabulary, "E/A (B/C)").tags == ["A (B/C)/E"]
   expect exclude(vocabulary, each("Ron Weasley/D & D", "Angst & D/H", "C)/A (B/E")).tags == []
 }
+
+test "a pairing's short name in a longer tag might mean that pairing" {
+  expect implied(["H/D/Angst"]) == ["Angst"]
+  expect possible(["H/D/Angst"]) == ["Draco Malfoy", "Drarry", "Harry Potter"]
+  expect unknown(["H/D/Angst"]) == ["D", "H"]
+  expect is_hidden(each("Drarry", "Harry"), [each("H/D/Angst", "H/D/")])
+  expect not is_hidden("H/D/Angst", ["Drarry"])
+}
+
+test "a pairing's name that spells out its members is just those people in a longer tag" {
+  expect implied(["Harry/Draco/Ron"]) == ["Draco Malfoy", "Harry Potter", "Ron Weasley"]
+  expect possible(["Harry/Draco/Ron"]) == []
+  expect not is_hidden("Drarry", ["Harry/Draco/Ron"])
+}
