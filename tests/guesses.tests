@@ -106,9 +106,25 @@ fn Trial.by_another_order(self) -> List<Text> {
     .flat_map(name => @senses(name.wording()).keys())
 }
 
+// A run that's inside a name that was kept whole is one of that name's parts, so it doesn't count.
+fn Trial.by_a_short_name(self) -> List<Text> {
+  if @known.has(@typed) { return [] }
+  kept = @kept_whole(@typed)
+  runs_of(@typed).filter(run => not kept.any(name => run.is_in(name))).flat_map(run => {
+    name = part_of(@typed, run)
+    spelled_out = Bond.all.flat_map(bond => {
+      @case.pairings_of(Join { ..@cut(name), bond }, part => @senses(part))
+    })
+
+    @senses(name.wording())
+      .keys()
+      .filter(tag => @members_of(tag) is not none and not spelled_out.has(tag))
+  })
+}
+
 fn Trial.reader_guesses(self) -> List<Text> { @by_another_order() }
 
-fn Trial.story_guesses(self) -> List<Text> { @reader_guesses() }
+fn Trial.story_guesses(self) -> List<Text> { @reader_guesses() + @by_a_short_name() }
 
 const trial_count = 6000
 
@@ -153,4 +169,5 @@ test "each kind of guess is drawn often" {
   set_time_limit(120s)
   trials = List.filled_by(trial_count, seed => draw_trial(seed))
   expect trials.count(trial => not trial.by_another_order().is_empty()) > 100
+  expect trials.count(trial => not trial.by_a_short_name().is_empty()) > 100
 }
