@@ -47,6 +47,8 @@
   "Robin/Robin", can mean two people.
 - A tag or part that no rule mentions, with just a known name's parts and sign in another order,
   might mean that name. The parts are compared as wordings, without synonyms.
+- A pairing's name that a longer tag cuts up, as in "H/D/Angst" or "H & R/Angst", might mean that
+  pairing, unless its parts can mean the pairing's members.
 - What a wording might mean is `possible`, with all that it implies, unless it's implied anyway. It
   takes every meaning of an ambiguous name, whatever the story's worlds. It never settles or holds up
   a name, and the `ambiguous` and `unknown` lists take no notice of it.

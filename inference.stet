@@ -5,7 +5,7 @@ part entailed, proofs/inference
 import ./chains {
   Chains, Implied, Step, follow, grew_from, is_closed, is_edge, is_within, only_grew_from,
 }
-import ./guesses { guesses_for }
+import ./guesses { guesses_in }
 import ./meanings { Reading }
 import ./mentions { Mention, Story }
 import ./names { is_in_story, is_name_in, means, pairs, stands_for }
@@ -75,7 +75,7 @@ fn possible_tags(
 
   reading = Reading.remaining(certain, suggested)
   var found = copy certain
-  guesses = story.mentions.flat_map(mention => guesses_for(vocabulary, mention))
+  guesses = story.mentions.flat_map(mention => guesses_in(vocabulary, mention))
   starts =
     starts_in(vocabulary, story, reading, certain) + guesses.map(tag => Implied { tag, chain: [] })
   follow(vocabulary, starts, edit found)

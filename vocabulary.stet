@@ -5,7 +5,7 @@ part recorded, given
 import graph
 import ./pairings { Pairings }
 import ./rules { BadRules, Bond, Problem, Rule }
-import ./wording { Compounds, Orders, key_of }
+import ./wording { Compounds, Orders, has_sign, key_of }
 
 pub data Meaning { tag: Text, world: Text }
 
@@ -37,7 +37,9 @@ pub type Vocabulary {
   senses: Map<Text, Sense> = Map(),      // By each name's key.
   edges: Map<Text, List<Edge>> = Map(),  // By the tag that they leave.
   pub readonly pairings: Pairings = Pairings.new(),
+  // The names that a longer tag keeps whole, and the pairings' names, which it doesn't.
   pub readonly compounds: Compounds = Compounds.among([]),
+  pub readonly pairing_names: Compounds = Compounds.among([]),
   pub readonly orders: Orders = Orders.among([]),
 }
 
@@ -88,8 +90,7 @@ export fn Vocabulary.compile(rules: [Rule]) -> Vocabulary fails BadRules {
 
   spec unsorted = vocabulary
   vocabulary.sort()
-  vocabulary.compounds = vocabulary.find_compounds()
-  vocabulary.orders = Orders.among(vocabulary.senses.keys())
+  vocabulary.index_names_with_signs()
   proof all_stay_recorded(unsorted, vocabulary, rules)
   vocabulary
 }
@@ -261,13 +262,12 @@ fn Sense.sort(edit self) {
   }
 }
 
-// A pairing's own name is left out, since "A/B/C" is three people and not the couple A/B with C.
-fn Vocabulary.find_compounds(self) -> Compounds {
-  Compounds.among(@senses.filter_map((key, sense) => if @can_be_pairing(sense) {
-    none
-  } else {
-    key
-  }))
+// Pairings' names are set apart, since "A/B/C" is three people and not the couple A/B with C.
+fn Vocabulary.index_names_with_signs(edit self) {
+  keys: List<Text> = @senses.filter_map((key, _) => if has_sign(key) { key } else { none })
+  @compounds = Compounds.among(keys.filter(key => not @can_be_pairing(@sense_of(key))))
+  @pairing_names = Compounds.among(keys.filter(key => @can_be_pairing(@sense_of(key))))
+  @orders = Orders.among(keys)
 }
 
 fn Vocabulary.can_be_pairing(self, sense: Sense) -> Bool {

@@ -44,10 +44,8 @@ fn is_invisible(c: Char) -> Bool {
 }
 
 // Returns a key for some joined names that's the same in any order.
-pub fn joined_key(bond: Bond, keys: [Text]) -> Text { keys.sorted().join(sign_of(bond)) }
-
-fn sign_of(bond: Bond) -> Str {
-  if bond is :romantic { "/" } else { "&" }
+pub fn joined_key(bond: Bond, keys: [Text]) -> Text {
+  keys.sorted().join(if bond is :romantic { "/" } else { "&" })
 }
 
 // Each resolved name doubles a pairing's mixes, so 40 in one short tag would fill any index.
@@ -80,7 +78,9 @@ pub fn mixed_keys(bond: Bond, typed: [Text], meant: [Text]) -> List<Text> {
 // Returns a key for any `size` names that are joined. Its capital keeps it from being a wording's.
 pub fn crowd_key(bond: Bond, size: Int) -> Text { "Any {size} {bond.name} names" }
 
-// The keys of names that have a sign in them and mustn't be cut there, such as "Y/N".
+pub fn has_sign(key: Str) -> Bool { key.has('/') or key.has('&') }
+
+// The keys of names that have a sign in them, such as "Y/N", for finding in a longer wording.
 pub type Compounds {
   keys: Set<Text> = Set(),
   beginnings: Set<Text> = Set(),  // Each key as far as each of its signs.
@@ -115,7 +115,6 @@ pub fn Orders.among(keys: [Text]) -> Orders {
   var orders = Orders {}
   for key in keys {
     for bond in Bond.all {
-      if not key.contains(sign_of(bond)) { continue }
       parts = Parts.of(key, bond)
       if parts.keys.size >= 2 { orders.keys.get_or_insert(parts, []).push(key) }
     }
@@ -142,6 +141,24 @@ pub fn split_at(wording: Str, bond: Bond, compounds: Compounds) -> List<Str> {
     .filter(part => not key_of(part).is_empty())
 }
 
+// Returns the keys among `wanted` that a wording has, but that `split_at` leaves in no one part.
+pub fn names_cut(wording: Str, bond: Bond, compounds: Compounds, wanted: Compounds) -> List<Text> {
+  pieces = pieces_of(wording)
+  parts = joined_between(names_in(wording, compounds), bond)
+  var keys = Set<Text>()
+  for at in 0..pieces.size {
+    for name in compounds_from(wording, pieces[at..], wanted) {
+      // Of the parts that start in time, the last one reaches furthest.
+      earlier = parts[..parts.partition_point(part => part.start <= name.start)]
+      if earlier.last() is some(part) and part.end < name.end {
+        keys.add(key_of(wording[name.start..name.end]))
+      }
+    }
+  }
+
+  keys.keys()
+}
+
 // Puts together the pieces from each of the bond's signs to the next, or returns none of them if
 // there's no such sign.
 fn joined_between(pieces: [Piece], bond: Bond) -> List<Piece> {
@@ -162,7 +179,7 @@ fn names_in(wording: Str, compounds: Compounds) -> List<Piece> {
   pieces = pieces_of(wording)
   var names = List<Piece>()
   for at in 0..pieces.size {
-    name = longest_name(wording, pieces[at..], compounds)
+    name = compounds_from(wording, pieces[at..], compounds).last() else pieces[at]
     if names.last() is some(last) and name.end <= last.end { continue }
     names.push(name)
   }
@@ -170,16 +187,17 @@ fn names_in(wording: Str, compounds: Compounds) -> List<Piece> {
   names
 }
 
-// Returns the longest compound that the pieces begin with, or else the first piece.
-fn longest_name(wording: Str, pieces: [Piece], compounds: Compounds) -> Piece {
-  var name = pieces[0]
+// Returns the compounds that the pieces begin with, shortest first.
+fn compounds_from(wording: Str, pieces: [Piece], compounds: Compounds) -> List<Piece> {
+  var found = List<Piece>()
+  start = pieces[0].start
   for at in 1..pieces.size {
-    if not compounds.beginnings.has(key_of(wording[name.start..pieces[at - 1].end])) { break }
-    longer = Piece { ..pieces[at], start: name.start }
-    if compounds.keys.has(key_of(wording[longer.start..longer.end])) { name = longer }
+    if not compounds.beginnings.has(key_of(wording[start..pieces[at - 1].end])) { break }
+    name = Piece { ..pieces[at], start }
+    if compounds.keys.has(key_of(wording[start..name.end])) { found.push(name) }
   }
 
-  name
+  found
 }
 
 // Cuts at each sign that's outside parentheses. A cut is only undone when its parenthesis closes,

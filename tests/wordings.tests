@@ -119,3 +119,17 @@ test "a pairing's name that spells out its members is just those people in a lon
   expect possible(["Harry/Draco/Ron"]) == []
   expect not is_hidden("Drarry", ["Harry/Draco/Ron"])
 }
+
+test "a short name is found beside the other sign, but not in parentheses or a known name" {
+  vocabulary = archive([
+    :tag("Friends"),
+    :pairing("Friends", :platonic, ["Harry Potter", "Ron Weasley"]),
+    :synonym("H&R", "Friends"),
+    :tag("H/D/Fest"),
+  ])
+
+  expect resolve(vocabulary, [each("H & R/Angst", "Angst/h&r", "H&R&")]).possible.has("Friends")
+  expect resolve(vocabulary, ["OC & Angst/H \u{ff0f} D"]).possible.has("Drarry")
+  wording = each("H/D/Fest", "H/D/Fest/Angst", "Angst & H/D/Fest", "Angst (H/D/OC)/OC", "H & D/OC")
+  expect resolve(vocabulary, [wording]).possible == []
+}
