@@ -133,3 +133,11 @@ test "a short name is found beside the other sign, but not in parentheses or a k
   wording = each("H/D/Fest", "H/D/Fest/Angst", "Angst & H/D/Fest", "Angst (H/D/OC)/OC", "H & D/OC")
   expect resolve(vocabulary, [wording]).possible == []
 }
+
+test "a tag with a known name kept whole might mean the pairing that it gives when it's all cut" {
+  expect implied(["Steve Rogers/OC/Bucky"]) == ["Bucky Barnes", "Steve Rogers/OC"]
+  expect possible(["Steve Rogers/OC/Bucky"]) == ["OC", "Steve Rogers", "Trio"]
+  expect is_hidden("Trio", [each("Steve Rogers/OC/Bucky", "Steve Rogers/OC/Bucky & Angst")])
+  expect is_hidden("Steve Rogers/OC/Bucky", ["Trio"])
+  expect possible(["Steve Rogers/OC"]) == []
+}
