@@ -122,7 +122,12 @@ fn Trial.by_a_short_name(self) -> List<Text> {
   })
 }
 
-fn Trial.reader_guesses(self) -> List<Text> { @by_another_order() }
+fn Trial.by_an_overlap(self) -> List<Text> {
+  if @known.has(@typed) or @kept_whole(@typed).all(run => run.to == run.from + 1) { return [] }
+  @case.pairings_of(@cut_everywhere(), name => @senses(name))
+}
+
+fn Trial.reader_guesses(self) -> List<Text> { @by_another_order() + @by_an_overlap() }
 
 fn Trial.story_guesses(self) -> List<Text> { @reader_guesses() + @by_a_short_name() }
 
@@ -170,4 +175,5 @@ test "each kind of guess is drawn often" {
   trials = List.filled_by(trial_count, seed => draw_trial(seed))
   expect trials.count(trial => not trial.by_another_order().is_empty()) > 100
   expect trials.count(trial => not trial.by_a_short_name().is_empty()) > 100
+  expect trials.count(trial => not trial.by_an_overlap().is_empty()) > 100
 }
