@@ -49,10 +49,13 @@
   might mean that name. The parts are compared as wordings, without synonyms.
 - A pairing's name that a longer tag cuts up, as in "H/D/Angst" or "H & R/Angst", might mean that
   pairing, unless its parts can mean the pairing's members.
+- Where a known name is kept whole in a longer tag or part, that's also tried cut at every such sign,
+  and might mean any declared pairing that this gives.
 - What a wording might mean is `possible`, with all that it implies, unless it's implied anyway. It
   takes every meaning of an ambiguous name, whatever the story's worlds. It never settles or holds up
   a name, and the `ambiguous` and `unknown` lists take no notice of it.
-- A reader who types another order of a known name excludes what it might mean too.
+- A reader excludes what their whole wording might mean too, by another order or by being cut at
+  every sign, but not a pairing whose name is only inside it.
 - Excluding a pairing doesn't exclude its members.
 - Excluding a tag that no rule mentions hides the stories that have that wording, as a tag or a part
   of one. For an undeclared pairing that's in any order and by any synonyms. A known name whose

@@ -5,7 +5,7 @@
 import ./mentions { Mention, meanings_of }
 import ./rules { Bond }
 import ./vocabulary { Vocabulary }
-import ./wording { names_cut, split_at }
+import ./wording { keeps_a_sign, names_cut, no_compounds, split_at }
 
 // Returns the standard tags that a story might have for one of its mentions.
 pub fn guesses_in(vocabulary: Vocabulary, mention: Mention) -> List<Text> {
@@ -18,8 +18,16 @@ pub fn guesses_in(vocabulary: Vocabulary, mention: Mention) -> List<Text> {
 // excludes by it.
 pub fn guesses_for(vocabulary: Vocabulary, mention: Mention) -> List<Text> {
   joined = mention.joined else return []
-  vocabulary.orders.others_of(mention.name.key, joined.bond)
-    .flat_map(name => meanings_of(vocabulary, name).keys())
+  reordered = vocabulary.orders.others_of(mention.name.key, joined.bond)
+  reordered.flat_map(name => meanings_of(vocabulary, name).keys())
+    + Bond.all.flat_map(bond => pairings_overlapped(vocabulary, mention.name.text, bond))
+}
+
+// If a known name with the bond's sign is kept whole in the text, returns the pairings that the
+// text gives when that name is cut too.
+fn pairings_overlapped(vocabulary: Vocabulary, text: Str, bond: Bond) -> List<Text> {
+  if not keeps_a_sign(text, bond, vocabulary.compounds) { return [] }
+  pairings_of(vocabulary, bond, split_at(text, bond, no_compounds))
 }
 
 // Returns the pairings that a name can mean, and whose members its parts can't. So cutting "H/D"

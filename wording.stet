@@ -86,6 +86,8 @@ pub type Compounds {
   beginnings: Set<Text> = Set(),  // Each key as far as each of its signs.
 }
 
+pub const no_compounds = Compounds {}
+
 // Keeps those of the keys that have a sign.
 pub fn Compounds.among(keys: [Text]) -> Compounds {
   var compounds = Compounds {}
@@ -139,6 +141,12 @@ pub fn split_at(wording: Str, bond: Bond, compounds: Compounds) -> List<Str> {
   joined_between(names_in(wording, compounds), bond)
     .map(part => unicode.trim(wording[part.start..part.end]))
     .filter(part => not key_of(part).is_empty())
+}
+
+// Returns whether `split_at` leaves one of the bond's signs uncut because it's in a compound.
+pub fn keeps_a_sign(wording: Str, bond: Bond, compounds: Compounds) -> Bool {
+  cut = joined_between(pieces_of(wording), bond)
+  not cut.is_empty() and cut != joined_between(names_in(wording, compounds), bond)
 }
 
 // Returns the keys among `wanted` that a wording has, but that `split_at` leaves in no one part.
