@@ -5,7 +5,7 @@ part of inference
 pub spec fn Findings.follow_from(self, vocabulary: Vocabulary, tags: [Text]) -> Bool {
   is_least(vocabulary, tags, :fitting, Chains(), @suggested)
     and is_least(vocabulary, tags, :settled(@suggested), Chains(), @certain)
-    and is_least(vocabulary, tags, :remaining(@certain, @suggested), @certain, @possible)
+    and is_all_possible(vocabulary, tags, @certain, @suggested, @possible)
     and is_within(@certain, @suggested)
     and are_earned(vocabulary, tags, :settled(@suggested), @certain)
 }
@@ -22,6 +22,39 @@ pub spec fn is_least(
   is_complete(vocabulary, tags, reading, found)
     and is_within(given, found)
     and is_unavoidable(vocabulary, tags, reading, given, found)
+}
+
+// `found` is the smallest set that leaves nothing out. It's the only one that the guesses are in.
+pub spec fn is_all_possible(
+  vocabulary: Vocabulary,
+  tags: [Text],
+  certain: Chains,
+  suggested: Chains,
+  found: Chains,
+) -> Bool {
+  leaves_nothing_out(vocabulary, tags, certain, suggested, found) and every other: Chains {
+    if leaves_nothing_out(vocabulary, tags, certain, suggested, other) { is_within(found, other) }
+  }
+}
+
+pub spec fn leaves_nothing_out(
+  vocabulary: Vocabulary,
+  tags: [Text],
+  certain: Chains,
+  suggested: Chains,
+  found: Chains,
+) -> Bool {
+  is_complete(vocabulary, tags, :remaining(certain, suggested), found)
+    and is_within(certain, found)
+    and every tag: Text {
+      if is_guessed(vocabulary, tags, tag) { found.has(tag) }
+    }
+}
+
+pub spec fn is_guessed(vocabulary: Vocabulary, tags: [Text], tag: Str) -> Bool {
+  any text: Text {
+    is_in_story(vocabulary, tags, text) and might_hold(vocabulary, text, tag)
+  }
 }
 
 // Nothing more follows, from the story's names or from a tag that's found.

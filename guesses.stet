@@ -2,13 +2,22 @@
 //
 // A guess takes every meaning of an ambiguous name, so it's the same in any story.
 
+part guessed
+
+import ./chains { Chains }
 import ./mentions { Mention, meanings_of }
+import ./names { bond_of, means }
 import ./rules { Bond }
 import ./vocabulary { Vocabulary }
-import ./wording { keeps_a_sign, names_cut, no_compounds, split_at }
+import ./wording { keeps_a_sign, key_of, names_cut, no_compounds, split_at }
 
 // Returns the standard tags that a story might have for one of its mentions.
 pub fn guesses_in(vocabulary: Vocabulary, mention: Mention) -> List<Text> {
+  proved require mention.is_from(vocabulary)
+  claim every tag: Text {
+    result.has(tag) == might_hold(vocabulary, mention.name.text, tag)
+  }
+
   joined = mention.joined else return []
   names = names_cut(mention.name.text, joined.bond, vocabulary.compounds, vocabulary.pairing_names)
   guesses_for(vocabulary, mention) + names.flat_map(name => pairings_lost(vocabulary, name))
@@ -17,15 +26,29 @@ pub fn guesses_in(vocabulary: Vocabulary, mention: Mention) -> List<Text> {
 // Returns the standard tags that a mention might mean as a whole, which is all that a reader
 // excludes by it.
 pub fn guesses_for(vocabulary: Vocabulary, mention: Mention) -> List<Text> {
+  proved require mention.is_from(vocabulary)
+  claim every tag: Text {
+    result.has(tag) == might_be(vocabulary, mention.name.text, tag)
+  }
+
   joined = mention.joined else return []
-  reordered = vocabulary.orders.others_of(mention.name.key, joined.bond)
-  reordered.flat_map(name => meanings_of(vocabulary, name).keys())
+  tags_reordered(vocabulary, mention.name.key, joined.bond)
     + Bond.all.flat_map(bond => pairings_overlapped(vocabulary, mention.name.text, bond))
+}
+
+fn tags_reordered(vocabulary: Vocabulary, key: Str, bond: Bond) -> List<Text> {
+  claim every tag: Text { result.has(tag) == is_reordered(vocabulary, key, bond, tag) }
+
+  vocabulary.orders.others_of(key, bond).flat_map(name => meanings_of(vocabulary, name))
 }
 
 // If a known name with the bond's sign is kept whole in the text, returns the pairings that the
 // text gives when that name is cut too.
 fn pairings_overlapped(vocabulary: Vocabulary, text: Str, bond: Bond) -> List<Text> {
+  claim every tag: Text {
+    result.has(tag) == is_overlapped(vocabulary, text, bond, tag)
+  }
+
   if not keeps_a_sign(text, bond, vocabulary.compounds) { return [] }
   pairings_of(vocabulary, bond, split_at(text, bond, no_compounds))
 }
@@ -33,17 +56,23 @@ fn pairings_overlapped(vocabulary: Vocabulary, text: Str, bond: Bond) -> List<Te
 // Returns the pairings that a name can mean, and whose members its parts can't. So cutting "H/D"
 // loses one, and cutting "Harry/Draco" doesn't.
 fn pairings_lost(vocabulary: Vocabulary, name: Str) -> List<Text> {
-  spelled_out = Bond.all.flat_map(sign => {
-    parts = split_at(name, sign, vocabulary.compounds)
-    Bond.all.flat_map(bond => pairings_of(vocabulary, bond, parts))
-  })
+  claim every tag: Text { result.has(tag) == is_short_name(vocabulary, name, tag) }
 
+  spelled_out = Bond.all.flat_map(sign => pairings_spelled_out(vocabulary, name, sign))
   meanings_of(vocabulary, name)
-    .keys()
     .filter(tag => vocabulary.pairings.has(tag) and not spelled_out.has(tag))
 }
 
+fn pairings_spelled_out(vocabulary: Vocabulary, name: Str, sign: Bond) -> List<Text> {
+  claim every tag: Text { result.has(tag) == spells_out(vocabulary, name, sign, tag) }
+
+  parts = split_at(name, sign, vocabulary.compounds)
+  Bond.all.flat_map(bond => pairings_of(vocabulary, bond, parts))
+}
+
 fn pairings_of(vocabulary: Vocabulary, bond: Bond, names: [Str]) -> List<Text> {
+  claim every tag: Text { result.has(tag) == can_pair(vocabulary, bond, names, tag) }
+
   if names.size < 2 { return [] }
-  vocabulary.pairings.matching(bond, names.map(name => meanings_of(vocabulary, name)))
+  vocabulary.pairings.matching(bond, names.map(name => Set.of(meanings_of(vocabulary, name))))
 }

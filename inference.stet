@@ -5,7 +5,7 @@ part entailed, proofs/inference
 import ./chains {
   Chains, Implied, Step, follow, grew_from, is_closed, is_edge, is_within, only_grew_from,
 }
-import ./guesses { guesses_in }
+import ./guesses { guesses_in, might_hold }
 import ./meanings { Reading }
 import ./mentions { Mention, Story }
 import ./names { is_in_story, is_name_in, means, pairs, stands_for }
@@ -71,17 +71,15 @@ fn possible_tags(
   suggested: Chains,
 ) -> Chains {
   proved require story.is_from(vocabulary) and is_closed(vocabulary, certain)
-  claim is_least(vocabulary, story.tags, :remaining(certain, suggested), certain, result)
+  claim is_all_possible(vocabulary, story.tags, certain, suggested, result)
 
   reading = Reading.remaining(certain, suggested)
   var found = copy certain
-  guesses = story.mentions.flat_map(mention => guesses_in(vocabulary, mention))
-  starts =
-    starts_in(vocabulary, story, reading, certain) + guesses.map(tag => Implied { tag, chain: [] })
+  starts = starts_in(vocabulary, story, reading, certain) + guessed_starts(vocabulary, story)
   follow(vocabulary, starts, edit found)
   proof gives_more(vocabulary, story.tags, reading, found, reading, certain)
   prove every other: Chains {
-    if is_complete(vocabulary, story.tags, reading, other) and is_within(certain, other) {
+    if leaves_nothing_out(vocabulary, story.tags, certain, suggested, other) {
       is_within(found, other)
     }
   } by {
@@ -89,6 +87,27 @@ fn possible_tags(
   }
 
   found
+}
+
+fn guessed_starts(vocabulary: Vocabulary, story: Story) -> List<Implied> {
+  proved require story.is_from(vocabulary)
+  claim every tag: Text {
+    (any start in result { start.tag == tag }) == is_guessed(vocabulary, story.tags, tag)
+  }
+
+  guesses = story.mentions.flat_map(mention => guesses_in(vocabulary, mention))
+  prove every tag in guesses {
+    any mention in story.mentions { might_hold(vocabulary, mention.name.text, tag) }
+  }
+
+  prove every mention in story.mentions {
+    every tag: Text {
+      if might_hold(vocabulary, mention.name.text, tag) { guesses.has(tag) }
+    }
+  }
+
+  prove every tag: Text { guesses.has(tag) == is_guessed(vocabulary, story.tags, tag) }
+  guesses.map(tag => Implied { tag, chain: [] })
 }
 
 fn starts_in(

@@ -288,8 +288,12 @@ fn Name.tags(self, reading: Reading, found: Chains) -> Set<Text> {
 }
 
 // Returns the standard tags that a name can mean in any world.
-pub fn meanings_of(vocabulary: Vocabulary, name: Str) -> Set<Text> {
-  look_up(vocabulary, name).tags(:all, Chains())
+pub fn meanings_of(vocabulary: Vocabulary, name: Str) -> List<Text> {
+  claim every tag: Text {
+    result.has(tag) == means(vocabulary, :all, Chains(), name, tag)
+  }
+
+  look_up(vocabulary, name).tags(:all, Chains()).keys()
 }
 
 // Returns the start with its chain, which begins with the whole tag.

@@ -116,6 +116,17 @@ pub spec fn Resolution.might_mean(self, vocabulary: Vocabulary, name: Str, tag: 
   }
 }
 
+// The story might have each tag that one of its wordings might mean.
+pub spec fn Resolution.covers_guesses(self, vocabulary: Vocabulary, tags: [Text]) -> Bool {
+  every text: Text {
+    every tag: Text {
+      if is_in_story(vocabulary, tags, text) and might_hold(vocabulary, text, tag) {
+        @might_have(tag)
+      }
+    }
+  }
+}
+
 // The story has whatever its tags imply, and is filed under all that it might have.
 pub spec fn Resolution.is_closed(self, vocabulary: Vocabulary) -> Bool {
   every tag: Text {

@@ -3,6 +3,7 @@
 part by_the_rules, proofs/proved
 
 import ./chains { Chains, Step, is_within }
+import ./guesses { might_be, might_hold }
 import ./inference { Findings, gives, is_backed, is_complete, is_earned, is_found, stays_complete }
 import ./lists { in_order }
 import ./meanings { Reading }
@@ -27,9 +28,10 @@ pub proof fn order_never_matters(vocabulary: Vocabulary, first: [Text], second: 
   same_members_sorted(in_order(first), in_order(second), (a, b) => a < b)
 }
 
-// A reader excludes a tag by any of its names or as a typed pairing, and `path` leads to that tag
-// in any number of steps or none. A story is hidden if the author typed the path's start in one of
-// those ways, even inside a longer tag, or if the story has or might have it for any other reason.
+// A reader excludes a tag by any of its names, as a typed pairing or by a wording that might mean
+// it, and `path` leads to that tag in any number of steps or none. A story is hidden if the author
+// typed the path's start in one of those ways, even inside a longer tag, or if the story has or
+// might have it for any other reason.
 pub proof fn exclusion_is_dependable(
   vocabulary: Vocabulary,
   excluded: Text,
@@ -45,7 +47,8 @@ pub proof fn exclusion_is_dependable(
             or any typed: Text {
               is_in_story(vocabulary, tags, typed)
                 and (story.might_mean(vocabulary, typed, path[0])
-                  or story.might_pair(vocabulary, typed, path[0]))
+                  or story.might_pair(vocabulary, typed, path[0])
+                  or might_hold(vocabulary, typed, path[0]))
             }) {
         hides(exclusion, story)
       }
@@ -170,6 +173,7 @@ spec fn is_name_of(vocabulary: Vocabulary, name: Str, tag: Str) -> Bool {
 spec fn can_mean(vocabulary: Vocabulary, name: Str, tag: Str) -> Bool {
   is_name_of(vocabulary, name, tag)
     or pairs(vocabulary, :all, Chains(), name, tag)
+    or might_be(vocabulary, name, tag)
     or (vocabulary.sense_of(key_of(name)) is :ambiguous(meanings)
       and any meaning in meanings { meaning.tag == tag })
 }

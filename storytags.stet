@@ -3,9 +3,10 @@
 part promises, proofs/storytags
 
 import ./chains { Chains, Implied, Step, is_closed, is_within, listed }
-import ./guesses { guesses_for }
+import ./guesses { guesses_for, might_be, might_hold }
 import ./inference {
-  Findings, gives, infer, is_complete, is_earned, is_found, is_sound, pairs_more, stays_sound,
+  Findings, gives, infer, is_complete, is_earned, is_found, is_guessed, is_sound, pairs_more,
+  stays_sound,
 }
 import ./lists { in_order }
 import ./meanings { Reading }
@@ -48,6 +49,7 @@ export fn resolve(vocabulary: Vocabulary, tags: [Text]) -> Resolution {
   claim result.is_exact(vocabulary, tags)
   claim result.covers(vocabulary, tags) and result.is_closed(vocabulary)
   claim result.is_justified(vocabulary) and result.quotes(tags)
+  claim result.covers_guesses(vocabulary, tags)
   claim result.covers_pairings(vocabulary, tags) and result.is_filed_exactly(vocabulary, tags)
 
   // This is what `order_never_matters` rests on.
@@ -69,7 +71,9 @@ export fn exclude(vocabulary: Vocabulary, wording: Str) -> Exclusion {
   }
 
   claim every tag: Text {
-    result.tags.has(tag) == stands_for(vocabulary, :all, Chains(), wording, tag)
+    result.tags.has(tag)
+      == (stands_for(vocabulary, :all, Chains(), wording, tag)
+        or might_be(vocabulary, wording, tag))
   }
 
   claim every term: Text {

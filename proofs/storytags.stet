@@ -11,6 +11,7 @@ proof fn keeps_promises(
   require resolution.is_exact(vocabulary, sorted), are_same(sorted, tags)
   claim resolution.is_exact(vocabulary, tags)
     and resolution.covers(vocabulary, tags)
+    and resolution.covers_guesses(vocabulary, tags)
     and resolution.is_closed(vocabulary)
     and resolution.is_justified(vocabulary)
 
@@ -24,6 +25,7 @@ proof fn keeps_promises(
     if findings.follow_from(vocabulary, sorted) and resolution.lists(findings) {
       findings.follow_from(vocabulary, tags)
         and resolution.covers(vocabulary, tags)
+        and resolution.covers_guesses(vocabulary, tags)
         and resolution.is_closed(vocabulary)
         and resolution.is_justified(vocabulary)
     }
@@ -51,6 +53,9 @@ proof fn follow_in_any_order(
   complete_in_any_order(vocabulary, first, second, :fitting)
   complete_in_any_order(vocabulary, first, second, :settled(findings.suggested))
   complete_in_any_order(vocabulary, first, second, :remaining(findings.certain, findings.suggested))
+  prove every tag: Text {
+    is_guessed(vocabulary, first, tag) == is_guessed(vocabulary, second, tag)
+  }
 }
 
 proof fn complete_in_any_order(
@@ -73,7 +78,7 @@ proof fn covering(
   findings: Findings,
 ) {
   require findings.follow_from(vocabulary, tags), resolution.lists(findings)
-  claim resolution.covers(vocabulary, tags)
+  claim resolution.covers(vocabulary, tags) and resolution.covers_guesses(vocabulary, tags)
 
   prove every name: Text {
     if is_in_story(vocabulary, tags, name) {

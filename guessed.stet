@@ -1,0 +1,60 @@
+// What a wording might mean, for the claims. It shares only wording.stet with the code that
+// guesses.
+
+part of guesses
+
+// A story that has `text` as a name might have `tag` for it.
+pub spec fn might_hold(vocabulary: Vocabulary, text: Str, tag: Str) -> Bool {
+  opaque
+  bond = bond_of(vocabulary, text) else return false
+  might_be(vocabulary, text, tag)
+    or any name in names_cut(text, bond, vocabulary.compounds, vocabulary.pairing_names) {
+      is_short_name(vocabulary, name, tag)
+    }
+}
+
+// `text` is another order of a name for `tag`, or gives that pairing if a known name in it is cut.
+pub spec fn might_be(vocabulary: Vocabulary, text: Str, tag: Str) -> Bool {
+  opaque
+  bond = bond_of(vocabulary, text) else return false
+  is_reordered(vocabulary, key_of(text), bond, tag)
+    or any sign in Bond.all { is_overlapped(vocabulary, text, sign, tag) }
+}
+
+spec fn is_reordered(vocabulary: Vocabulary, key: Str, bond: Bond, tag: Str) -> Bool {
+  opaque
+  any name in vocabulary.orders.others_of(key, bond) {
+    means(vocabulary, :all, Chains(), name, tag)
+  }
+}
+
+spec fn is_overlapped(vocabulary: Vocabulary, text: Str, sign: Bond, tag: Str) -> Bool {
+  opaque
+  keeps_a_sign(text, sign, vocabulary.compounds)
+    and can_pair(vocabulary, sign, split_at(text, sign, no_compounds), tag)
+}
+
+// `name` can mean the pairing `tag`, and its parts can't mean the members.
+spec fn is_short_name(vocabulary: Vocabulary, name: Str, tag: Str) -> Bool {
+  opaque
+  means(vocabulary, :all, Chains(), name, tag)
+    and vocabulary.pairings.has(tag)
+    and not any sign in Bond.all { spells_out(vocabulary, name, sign, tag) }
+}
+
+spec fn spells_out(vocabulary: Vocabulary, name: Str, sign: Bond, tag: Str) -> Bool {
+  opaque
+  any bond in Bond.all {
+    can_pair(vocabulary, bond, split_at(name, sign, vocabulary.compounds), tag)
+  }
+}
+
+// Some choice of the names' meanings, in any world, gives the members of `tag` and nobody else.
+spec fn can_pair(vocabulary: Vocabulary, bond: Bond, names: [Str], tag: Str) -> Bool {
+  opaque
+  names.size >= 2 and any people: List<Text> {
+    people.size == names.size
+      and (every at in 0..names.size { means(vocabulary, :all, Chains(), names[at], people[at]) })
+      and vocabulary.pairings.declares(tag, bond, people)
+  }
+}
