@@ -1,10 +1,10 @@
 // Finds the names and pairings in a story's tags, and looks each one up.
 
-import ./chains { Chains, Implied, Step }
+import ./chains { Chains, Implied, Step, is_within }
 import ./meanings { Reading }
 import ./names {
-  bond_of, is_joined_term, is_name_in, is_part_of, is_standard_key, is_wording_term, means, pairs,
-  stands_for,
+  are_keys_of, bond_of, is_crowd_term, is_joined_term, is_meant_key, is_name_in, is_part_of,
+  is_resolved_term, is_standard_key, is_wording_term, means, pairs, stands_for,
 }
 import ./rules { Bond }
 import ./vocabulary { Link, Meaning, Sense, Vocabulary }
@@ -250,21 +250,66 @@ fn Name.standard_key(self) -> Text {
 }
 
 // Returns the further terms that a story's joined names get from those that are resolved.
-pub fn Mention.resolved_terms(self, settled: Reading, certain: Chains) -> List<Text> {
+pub fn Mention.resolved_terms(self, certain: Chains, suggested: Chains) -> List<Text> {
+  claim every vocabulary: Vocabulary {
+    if @is_from(vocabulary) and is_within(certain, suggested) {
+      every term: Text {
+        result.has(term)
+          == is_resolved_term(vocabulary, :settled(suggested), certain, @name.text, term)
+      }
+    }
+  }
+
   joined = @joined else return []
   if joined.names.size < 2 { return [] }
-  typed = joined.names.map(name => name.standard_key())
-  meant = joined.names.map(name => name.meant_key(settled, certain))
+  (typed, meant) = joined.keys(certain, suggested)
   mixed_keys(joined.bond, typed, meant)
 }
 
-fn Name.meant_key(self, settled: Reading, certain: Chains) -> Text {
-  if @tags(settled, certain).keys().first() is some(tag) { key_of(tag) } else { @key }
+// Returns the keys of the names as they're typed, and as they're meant.
+fn Joined.keys(self, certain: Chains, suggested: Chains) -> (List<Text>, List<Text>) {
+  claim every vocabulary: Vocabulary {
+    every text: Text {
+      if is_split_of(vocabulary, text, self) and is_within(certain, suggested) {
+        names = split_at(text, @bond, vocabulary.compounds)
+        are_keys_of(vocabulary, :settled(suggested), certain, names, result.0, result.1)
+          and every typed: List<Text> {
+            every meant: List<Text> {
+              if are_keys_of(vocabulary, :settled(suggested), certain, names, typed, meant) {
+                typed == result.0 and meant == result.1
+              }
+            }
+          }
+      }
+    }
+  }
+
+  (@names.map(name => name.standard_key()), @names.map(name => name.meant_key(certain, suggested)))
+}
+
+fn Name.meant_key(self, certain: Chains, suggested: Chains) -> Text {
+  claim every vocabulary: Vocabulary {
+    if @is_from(vocabulary) and is_within(certain, suggested) {
+      every key: Text {
+        (key == result) == is_meant_key(vocabulary, :settled(suggested), certain, @text, key)
+      }
+    }
+  }
+
+  if @tags(:settled(suggested), certain).keys().first() is some(tag) { key_of(tag) } else { @key }
 }
 
 // Returns the further term that a reader needs if their names could be a mix that a story has too
 // many of to be filed under.
 pub fn Mention.crowd_terms(self) -> List<Text> {
+  claim every vocabulary: Vocabulary {
+    if @is_from(vocabulary) {
+      every term: Text {
+        result.has(term) == is_crowd_term(vocabulary, @name.text, term)
+      }
+    }
+  }
+
   Joined { bond, names } = @joined else return []
   is_mix = names.any(name => name.sense is :ambiguous(_))
     and names.any(name => name.sense is :standard(_) | :synonym(_))

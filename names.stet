@@ -5,7 +5,7 @@ import ./chains { Chains }
 import ./meanings { Reading }
 import ./rules { Bond }
 import ./vocabulary { Vocabulary }
-import ./wording { joined_key, key_of, split_at }
+import ./wording { crowd_key, joined_key, key_of, mixed_keys, most_mixed, split_at }
 
 // A known name is never split, and any other is split at "&" before "/".
 pub spec fn bond_of(vocabulary: Vocabulary, text: Str) -> Bond? {
@@ -107,4 +107,67 @@ pub spec fn is_standard_key(vocabulary: Vocabulary, name: Str, key: Str) -> Bool
     } else {
       key_of(name)
     }
+}
+
+// `term` is a key of the names that `text` joins, with some that are resolved as their meanings.
+pub spec fn is_resolved_term(
+  vocabulary: Vocabulary,
+  settled: Reading,
+  certain: Chains,
+  text: Str,
+  term: Str,
+) -> Bool {
+  opaque
+  bond = bond_of(vocabulary, text) else return false
+  names = split_at(text, bond, vocabulary.compounds)
+  names.size >= 2 and any typed: List<Text> {
+    any meant: List<Text> {
+      are_keys_of(vocabulary, settled, certain, names, typed, meant)
+        and mixed_keys(bond, typed, meant).has(term)
+    }
+  }
+}
+
+pub spec fn are_keys_of(
+  vocabulary: Vocabulary,
+  settled: Reading,
+  certain: Chains,
+  names: [Str],
+  typed: [Text],
+  meant: [Text],
+) -> Bool {
+  opaque
+  typed.size == names.size and meant.size == names.size and every at in 0..names.size {
+    is_standard_key(vocabulary, names[at], typed[at])
+      and is_meant_key(vocabulary, settled, certain, names[at], meant[at])
+  }
+}
+
+// A name has the key of what it means, or its own if it means nothing for certain.
+pub spec fn is_meant_key(
+  vocabulary: Vocabulary,
+  settled: Reading,
+  certain: Chains,
+  name: Str,
+  key: Str,
+) -> Bool {
+  opaque
+  (any tag: Text {
+    means(vocabulary, settled, certain, name, tag) and key == key_of(tag)
+  })
+    or (key == key_of(name)
+      and every tag: Text { not means(vocabulary, settled, certain, name, tag) })
+}
+
+// `text` joins more names than are ever mixed, of both kinds, and `term` is the key of any so many.
+pub spec fn is_crowd_term(vocabulary: Vocabulary, text: Str, term: Str) -> Bool {
+  opaque
+  bond = bond_of(vocabulary, text) else return false
+  names = split_at(text, bond, vocabulary.compounds)
+  names.size > most_mixed
+    and (any name in names { vocabulary.sense_of(key_of(name)) is :ambiguous(_) })
+    and (any name in names {
+      vocabulary.sense_of(key_of(name)) is :standard(_) | :synonym(_)
+    })
+    and term == crowd_key(bond, names.size)
 }

@@ -14,6 +14,7 @@ pub spec fn Resolution.is_exact(self, vocabulary: Vocabulary, tags: [Text]) -> B
     findings.follow_from(vocabulary, tags)
       and @lists(findings)
       and lists_open_names(@ambiguous, vocabulary, tags, findings)
+      and @is_filed_exactly(vocabulary, tags, findings)
   }
 }
 
@@ -59,6 +60,26 @@ pub spec fn is_unsettled(sense: Sense, findings: Findings) -> Bool {
   sense is :ambiguous(meanings) and every meaning in meanings {
     not Reading.settled(findings.suggested).counts(findings.certain, meanings, meaning)
   }
+}
+
+// The story is filed under the tags that it might have, the terms of its names, and nothing else.
+pub spec fn Resolution.is_filed_exactly(
+  self,
+  vocabulary: Vocabulary,
+  tags: [Text],
+  findings: Findings,
+) -> Bool {
+  every term: Text {
+    @terms.has(term)
+      == (@might_have(term) or any name: Text {
+        is_in_story(vocabulary, tags, name) and is_term_of(vocabulary, findings, name, term)
+      })
+  }
+}
+
+spec fn is_term_of(vocabulary: Vocabulary, findings: Findings, name: Str, term: Str) -> Bool {
+  is_wording_term(vocabulary, name, term)
+    or is_resolved_term(vocabulary, :settled(findings.suggested), findings.certain, name, term)
 }
 
 // The rest say what writers and readers rely on, in terms of the answer alone.
@@ -135,16 +156,6 @@ pub spec fn Resolution.is_closed(self, vocabulary: Vocabulary) -> Bool {
         if @has(tag) { @has(edge.to) } else { @might_have(edge.to) }
       }
     }
-  }
-}
-
-// The story is filed under the tags that it might have, the words of its names, and nothing else.
-pub spec fn Resolution.is_filed_exactly(self, vocabulary: Vocabulary, tags: [Text]) -> Bool {
-  every term: Text {
-    @terms.has(term)
-      == (@might_have(term) or any name: Text {
-        is_in_story(vocabulary, tags, name) and is_wording_term(vocabulary, name, term)
-      })
   }
 }
 

@@ -11,7 +11,10 @@ import ./inference {
 import ./lists { in_order }
 import ./meanings { Reading }
 import ./mentions { Mention, Story, mention_of }
-import ./names { bond_of, is_in_story, is_name_in, is_wording_term, means, pairs, stands_for }
+import ./names {
+  bond_of, is_crowd_term, is_in_story, is_name_in, is_resolved_term, is_wording_term, means, pairs,
+  stands_for,
+}
 import ./vocabulary { Sense, Vocabulary }
 import ./wording { key_of, split_at }
 
@@ -49,8 +52,7 @@ export fn resolve(vocabulary: Vocabulary, tags: [Text]) -> Resolution {
   claim result.is_exact(vocabulary, tags)
   claim result.covers(vocabulary, tags) and result.is_closed(vocabulary)
   claim result.is_justified(vocabulary) and result.quotes(tags)
-  claim result.covers_guesses(vocabulary, tags)
-  claim result.covers_pairings(vocabulary, tags) and result.is_filed_exactly(vocabulary, tags)
+  claim result.covers_pairings(vocabulary, tags) and result.covers_guesses(vocabulary, tags)
 
   // This is what `order_never_matters` rests on.
   claim result == resolve_in_order(vocabulary, in_order(tags))
@@ -77,7 +79,10 @@ export fn exclude(vocabulary: Vocabulary, wording: Str) -> Exclusion {
   }
 
   claim every term: Text {
-    result.terms.has(term) == (result.tags.has(term) or is_wording_term(vocabulary, wording, term))
+    result.terms.has(term)
+      == (result.tags.has(term)
+        or is_wording_term(vocabulary, wording, term)
+        or is_crowd_term(vocabulary, wording, term))
   }
 
   mention = mention_of(vocabulary, wording)
@@ -91,8 +96,7 @@ export fn exclude(vocabulary: Vocabulary, wording: Str) -> Exclusion {
 }
 
 fn resolve_in_order(vocabulary: Vocabulary, tags: [Text]) -> Resolution {
-  claim result.is_exact(vocabulary, tags)
-  claim result.quotes(tags) and result.is_filed_exactly(vocabulary, tags)
+  claim result.is_exact(vocabulary, tags) and result.quotes(tags)
 
   story = Story.read(vocabulary, tags)
   findings = infer(vocabulary, story)
@@ -103,6 +107,7 @@ fn resolve_in_order(vocabulary: Vocabulary, tags: [Text]) -> Resolution {
   prove findings.follow_from(vocabulary, tags)
     and resolution.lists(findings)
     and lists_open_names(resolution.ambiguous, vocabulary, tags, findings)
+    and resolution.is_filed_exactly(vocabulary, tags, findings)
   resolution
 }
 
@@ -110,8 +115,9 @@ fn report(vocabulary: Vocabulary, story: Story, findings: Findings) -> Resolutio
   proved require story.is_from(vocabulary)
   claim result.lists(findings)
     and lists_open_names(result.ambiguous, vocabulary, story.tags, findings)
-  claim if is_within(findings.certain, findings.possible) {
-    result.is_filed_exactly(vocabulary, story.tags)
+  claim if is_within(findings.certain, findings.possible)
+      and is_within(findings.certain, findings.suggested) {
+    result.is_filed_exactly(vocabulary, story.tags, findings)
   }
 
   claim if every _, chain in findings.certain { chain.size > 0 and story.tags.has(chain[0].from) } {
@@ -136,19 +142,50 @@ fn only_possible(certain: Chains, possible: Chains) -> List<Text> {
 }
 
 fn terms_of(mentions: [Mention], findings: Findings) -> List<Text> {
+  claim every tag, _ in findings.possible { result.has(tag) }
   claim every vocabulary: Vocabulary {
-    if every mention in mentions { mention.is_from(vocabulary) } {
+    if (every mention in mentions { mention.is_from(vocabulary) })
+        and is_within(findings.certain, findings.suggested) {
       every term: Text {
         result.has(term)
-          == (findings.possible.has(term)
-            or any mention in mentions { is_wording_term(vocabulary, mention.name.text, term) })
+          == (findings.possible.has(term) or any mention in mentions {
+            is_term_of(vocabulary, findings, mention.name.text, term)
+          })
       }
     }
   }
 
   Findings { suggested, certain, possible } = findings
   typed = mentions.flat_map(mention => mention.wording_terms())
-  resolved = mentions.flat_map(mention => mention.resolved_terms(:settled(suggested), certain))
+  resolved = mentions.flat_map(mention => mention.resolved_terms(certain, suggested))
+  prove every vocabulary: Vocabulary {
+    every mention in mentions {
+      every term: Text {
+        if mention.is_from(vocabulary) and is_wording_term(vocabulary, mention.name.text, term) {
+          typed.has(term)
+        }
+      }
+    }
+  }
+
+  prove every vocabulary: Vocabulary {
+    every mention in mentions {
+      every term: Text {
+        if mention.is_from(vocabulary)
+            and is_within(certain, suggested)
+            and is_resolved_term(
+              vocabulary,
+              :settled(suggested),
+              certain,
+              mention.name.text,
+              term,
+            ) {
+          resolved.has(term)
+        }
+      }
+    }
+  }
+
   in_order(possible.keys() + typed + resolved)
 }
 

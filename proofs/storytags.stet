@@ -22,6 +22,12 @@ proof fn keeps_promises(
   }
 
   prove every findings: Findings {
+    if resolution.is_filed_exactly(vocabulary, sorted, findings) {
+      resolution.is_filed_exactly(vocabulary, tags, findings)
+    }
+  }
+
+  prove every findings: Findings {
     if findings.follow_from(vocabulary, sorted) and resolution.lists(findings) {
       findings.follow_from(vocabulary, tags)
         and resolution.covers(vocabulary, tags)
