@@ -1,7 +1,7 @@
 //! A large archive, and stories that are built to be slow. Run with --nocapture to see the times.
 
 use std::time::Instant;
-use stet_storytags::{resolve, Bond, Rule, Vocabulary};
+use stet_storytags::{exclude, resolve, Bond, Rule, Vocabulary};
 
 fn timed<T>(what: &str, job: impl FnOnce() -> T) -> T {
     let start = Instant::now();
@@ -113,4 +113,34 @@ fn long_chains() {
     let dominoes =
         timed("1,000 names that settle in turn", || resolve(&vocabulary, &tags).unwrap());
     assert_eq!((dominoes.implied.len(), dominoes.ambiguous.len()), (1001, 0));
+}
+
+#[test]
+fn wordings_that_might_mean_more() {
+    let mut rules = large_rules();
+    let couple = |w| format!("{}/{}", character(w, 0), character(w, 1));
+    rules.extend((0..WORLDS).map(|w| Rule::Synonym { name: format!("A{w}/B{w}"), tag: couple(w) }));
+    let vocabulary = Vocabulary::compile(&rules).unwrap();
+
+    let names: Vec<String> = (0..WORLDS).map(|w| format!("A{w}/B{w}")).collect();
+    let fleet = timed("1,000 short names of pairings in a tag", || {
+        resolve(&vocabulary, &[names.join("/")]).unwrap()
+    });
+    assert_eq!((fleet.implied.len(), fleet.possible.len()), (0, 4 * WORLDS));
+
+    let reversed: Vec<String> = (0..WORLDS).map(|w| format!("B{w}/A{w}")).collect();
+    let mirror = timed("1,000 names in another order", || resolve(&vocabulary, &reversed).unwrap());
+    assert_eq!(mirror.possible, fleet.possible);
+
+    for size in [8, 9, 1000] {
+        let mut names: Vec<String> = (0..size).map(|n| format!("Name {}", n % 10)).collect();
+        let story = timed(&format!("{size} resolved names in a tag"), || {
+            resolve(&vocabulary, &[names.join("/"), world(7)]).unwrap()
+        });
+        assert!(story.terms.len() < 300);
+
+        names[3] = character(7, 3);
+        let exclusion = exclude(&vocabulary, &names.join("/")).unwrap();
+        assert!(exclusion.terms.iter().any(|term| story.terms.contains(term)));
+    }
 }
