@@ -7,8 +7,8 @@
   if just the sign and the number of names are the same. All other wordings still match exactly.
 
 ## Rules that must always hold
-1. If I exclude a tag, I never get a story that has it, a synonym of it, or anything that implies it,
-   nor one that might mean it by these rules.
+1. If I exclude a tag, I never get a story that has it, a synonym of it, or anything that implies
+   it, nor one that might mean it by these rules.
 2. My story is never given a tag that my tags don't imply, even one that they might mean, and I can
    see the chain behind each one.
 3. Nobody guesses who I meant. An ambiguous name is resolved only when my other tags leave one
@@ -35,9 +35,9 @@
 - A tag that no rule mentions is split at "&" and then at "/", except inside parentheses. Each part
   counts as a tag, even if the others are unknown or blank, as in "MCD/". A parenthesis that's never
   closed hides nothing.
-- A known name, such as "Y/N", isn't split, even in a longer tag such as "Steve/Y/N". If two overlap,
-  both count, unless one is wholly inside the other. Only a pairing's own name is split in a longer
-  tag, so that "A/B/C" is three people.
+- A known name, such as "Y/N", isn't split, even in a longer tag such as "Steve/Y/N". If two
+  overlap, both count, unless one is wholly inside the other. Only a pairing's own name is split in
+  a longer tag, so that "A/B/C" is three people.
 - A known name doesn't count as its parts, since volunteers can add an implication but can't take
   one away.
 - A typed pairing needs the same members and the same sign as the standard one. "A/B/C" and "A & B"
@@ -49,19 +49,19 @@
   might mean that name. The parts are compared as wordings, without synonyms.
 - A pairing's name that a longer tag cuts up, as in "H/D/Angst" or "H & R/Angst", might mean that
   pairing, unless its parts can mean the pairing's members.
-- Where a known name is kept whole in a longer tag or part, that's also tried cut at every such sign,
-  and might mean any declared pairing that this gives.
+- Where a known name is kept whole in a longer tag or part, that's also tried cut at every such
+  sign, and might mean any declared pairing that this gives.
 - What a wording might mean is `possible`, with all that it implies, unless it's implied anyway. It
-  takes every meaning of an ambiguous name, whatever the story's worlds. It never settles or holds up
-  a name, and the `ambiguous` and `unknown` lists take no notice of it.
+  takes every meaning of an ambiguous name, whatever the story's worlds. It never settles or holds
+  up a name, and the `ambiguous` and `unknown` lists take no notice of it.
 - A reader excludes what their whole wording might mean too, by another order or by being cut at
   every sign, but not a pairing whose name is only inside it.
 - Excluding a pairing doesn't exclude its members.
 - Excluding a tag that no rule mentions hides the stories that have that wording, as a tag or a part
   of one. For an undeclared pairing that's in any order and by any synonyms. A known name whose
   parts are standard tags in alphabetical order matches in that way too.
-- In an undeclared pairing, each resolved name matches as its meaning and as itself. One that's still
-  ambiguous, or that the reader types, matches only the same name.
+- In an undeclared pairing, each resolved name matches as its meaning and as itself. One that's
+  still ambiguous, or that the reader types, matches only the same name.
 - A couple in an undeclared list matches only by the same names in the same order.
 - An unknown or ambiguous name is listed once for each tag that it's in.
 - A chain is one of the shortest from the names that were resolved by the time its tag was found.

@@ -1,7 +1,8 @@
 # Story Tag Synonyms
 A library for a fan fiction site in Rust. It compiles volunteers' synonyms, broader tags, pairings
-and names that depend on the fictional world. Then it says which standard tags a story's freely typed
-tags imply, by what chain, and what's still ambiguous. The site keeps the stories and the index.
+and names that depend on the fictional world. Then it says which standard tags a story's freely
+typed tags imply, by what chain, and what's still ambiguous. The site keeps the stories and the
+index.
 
 ## Try it
 Build the crate, and run the demo in hosts/rust, which is a tiny site with four stories.
@@ -58,14 +59,38 @@ their chains, the `ambiguous` and `unknown` names, the tags that are only `possi
 
 - **When the rules change, resolve every story again** before you use the new vocabulary for
   exclusions, as `Archive::set_vocabulary` does in the demo.
-- **Volunteers: a plain tag such as "Steve/OC" needs a rule to Steve.** A known name doesn't count as
-  its parts, so without a `Broader` or `Pairing` rule that tag gets past an exclusion of Steve.
+- **Volunteers: a plain tag such as "Steve/OC" needs a rule to Steve.** A known name doesn't count
+  as its parts, so without a `Broader` or `Pairing` rule that tag gets past an exclusion of Steve.
 - **The library sets no limits,** so limit a tag's length on your site. An answer quotes the whole
-  tag for each name in it, so its size can grow with the square of that length.
-- A million rules compile in about 2 seconds. A story of 20 tags then takes about a millisecond, even
-  with names that have 1,000 meanings each, if it's in one of their worlds. If it's in none, a couple
-  of two such names takes 10 to 50 ms, and 500 of those couples take 4 seconds. So limit the number
-  of tags too.
+  tag for each name in it, so its size can grow with the square of that length. A pairing with eight
+  resolved names has 256 terms, each as long as the pairing.
+- A million rules compile in about 2 seconds. A story of 20 tags then takes about a millisecond,
+  even with names that have 1,000 meanings each, if it's in one of their worlds. If it's in none, a
+  couple of two such names takes 10 to 50 ms, and 500 of those couples take 4 seconds. So limit the
+  number of tags too.
+
+## How far an exclusion reaches
+A story is also hidden for these wordings. The last three are *guesses*: what they might mean is
+`possible`, and is never implied for that reason.
+
+- **An undeclared pairing with resolved names.** In Stranger Things, "Steve/Eddie" is hidden by
+  excluding "Steve Harrington/Eddie". A name that's still ambiguous, or that the reader types,
+  matches only the same name. As one item of a list, a couple matches only by its own wording, so
+  excluding "Steve Harrington/Eddie & Robin" shows "Steve/Eddie & Robin". With more than eight
+  resolved names, a story can be hidden too often, as NOTES.md explains.
+- **Another order.** "Non-Con/Rape" might mean Rape/Non-Con. The tag, or a part of it, needs just
+  the same parts and sign. So it isn't found with a synonym for a part, in "Non-Con & Rape", or in
+  "Non-Con/Rape/Angst".
+- **A pairing's short name.** "H/D/Angst" might mean the pairing whose synonym is "H/D". It isn't
+  found in another order, as in "D/H/Angst", inside parentheses or a known name, or if its parts can
+  mean the members, as in "Harry/Draco/Ron". If the name is ambiguous, only its pairings count. A
+  reader who excludes "H/D/Angst" doesn't exclude the pairing.
+- **An overlap.** With a plain tag "Steve/OC", "Steve/OC/Bucky" might mean a declared trio. It's cut
+  at every "/" or at every "&", so a second known name with that sign, such as "Y/N", is cut too and
+  the pairing is missed. If it gives no declared pairing, excluding Steve still shows the story.
+
+A reader's wording is only guessed at as a whole, so "Non-Con/Rape & Angst" doesn't exclude
+Rape/Non-Con.
 
 ## What's proved
 These hold for all rules and stories, whenever the calls return. A story's *names* are its tags and
@@ -79,18 +104,23 @@ into two or more. A name that a rule defines is never split, so it means only wh
   standard form of a typed pairing, in any order and by any of its members' names. A meaning is only
   ruled out if the story is in another meaning's world, and not in this one's. The reader can type
   an ambiguous name or a pairing too.
+- So it does if the path starts at a guess at one of the story's names, or ends at a guess at the
+  reader's wording. Finding the known names that a guess rests on is only tested.
 - Excluding some words hides a story that has them as a name, even if no rule mentions them.
 - There are no other terms to hide a story by. A story's are just the tags that it has or might
-  have, and the words of its names. An exclusion's are just the tags that the reader could mean, and
-  the reader's words.
+  have, and the words of its names, with a resolved name in a pairing also as its meaning. An
+  exclusion's are just the tags that the reader could mean, and the reader's words. A pairing of
+  more than eight names can also have a term that stands for any pairing of that size and sign.
+  Turning a pairing's names and meanings into its terms is only tested.
 
 **Answers**
 - The `implied` and `possible` tags are exactly those that follow by the rules in NOTES.md, and the
-  `ambiguous` names and their meanings are exactly those that are left.
+  `ambiguous` names and their meanings are exactly those that are left. A guess adds only to the
+  `possible` tags.
 - When a name is resolved, the story with that name struck out is still in the meaning's world, and
   in no world where the name means something else.
-- A typed pairing gives a standard one exactly when the sign is the same, and some choice of its
-  names' meanings that count gives all of the members and nobody else.
+- Guesses aside, a typed pairing gives a standard one exactly when the sign is the same, and some
+  choice of its names' meanings that count gives all of the members and nobody else.
 - Each implied tag has an unbroken chain that begins with one of the author's tags. Each step is a
   volunteer's rule, or picks a name out of a joined tag.
 - Where an answer quotes a whole tag, it's the author's, byte for byte.
@@ -107,7 +137,10 @@ by_the_rules.stet. None of them relies on a check at run time.
 - The functions in wording.stet, which the claims share with the code. They decide which wordings
   are the same name, where a tag is cut into parts, and which undeclared pairings are the same. So
   it's only tested that a part is quoted as it was typed, and that a known name with a sign in it,
-  such as "Y/N", is kept whole in a longer tag.
+  such as "Y/N", is kept whole in a longer tag. They also find a known name in another order or cut
+  up by a longer tag, and list the mixes of resolved names and their meanings. So it's only tested
+  that each such mix hides the story.
+- That compiling indexes each known name with a sign for those functions, and which are pairings.
 - That the calls return, and don't panic.
 - The list of unknown names, the order of each list, and that nothing is listed twice.
 - That a chain is a shortest one in the sense of NOTES.md, and that the world it names didn't itself
@@ -116,5 +149,6 @@ by_the_rules.stet. None of them relies on a check at run time.
 - That a long tag isn't copied for each meaning of a name in it.
 - The Rust caller. The times above were only measured.
 
-tests/model.tests compares thousands of small archives with a slow model, and tests/refusals.tests
-does that for bad rules. test/hosts.sh runs the Rust tests, which include the large inputs.
+tests/model.tests compares thousands of small archives with a slow model. tests/guesses.tests does
+that for guesses, and tests/refusals.tests for bad rules. test/hosts.sh runs the Rust tests, which
+include the large inputs.

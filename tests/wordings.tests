@@ -141,3 +141,13 @@ test "a tag with a known name kept whole might mean the pairing that it gives wh
   expect is_hidden("Steve Rogers/OC/Bucky", ["Trio"])
   expect possible(["Steve Rogers/OC"]) == []
 }
+
+test "the limits that README.md gives" {
+  expect not is_hidden("Steve Harrington/Eddie Munson & Ron", ["Steve/Eddie Munson & Ron"])
+  expect is_hidden("Steve Harrington/Eddie Munson", ["Steve/Eddie Munson & Ron"])
+  expect possible([each("Non-Con/Rape/Angst", "D/H/Angst", "Steve Rogers/OC/Ron")]) == []
+  expect exclude(archive(), "Non-Con/Rape & Angst").tags == []
+
+  vocabulary = archive([:synonym("B/B", "Bucky Barnes")])
+  expect resolve(vocabulary, ["Steve Rogers/OC/B/B"]).possible == []
+}
