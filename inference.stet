@@ -42,6 +42,7 @@ fn deduce(vocabulary: Vocabulary, story: Story, reading: Reading) -> Chains {
 
   var found = Chains()
   loop {
+    // Nothing is found that a complete answer could do without.
     invariant is_unavoidable(vocabulary, story.tags, reading, Chains(), found)
 
     // A certain tag's chain stays sound as more is found.
