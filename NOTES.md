@@ -1,27 +1,28 @@
 # Notes
 
 ## Open questions about the spec
-- **May a pairing with more than eight resolved names be hidden too often?** Each such name doubles
-  the wordings that match, so 40 in one short tag would need a trillion terms. Beyond eight, we keep
-  rule 1 and hide more. A reader who types both ambiguous and unambiguous names then hides the story
-  if just the sign and the number of names are the same. All other wordings still match exactly.
+None.
 
 ## Rules that must always hold
 1. If I exclude a tag, I never get a story that has it, a synonym of it, or anything that implies
-   it, nor one that might mean it by these rules.
+   it, nor one that might mean it by these rules. That includes a story that has or mentions it
+   under any qualifiers, unless it's denied each time.
 2. My story is never given a tag that my tags don't imply, even one that they might mean, and I can
    see the chain behind each one.
 3. Nobody guesses who I meant. An ambiguous name is resolved only when my other tags leave one
    meaning.
 4. My wording is never changed.
 5. The order of my tags never matters.
+6. Adding a tag that just denies a name never changes what my other tags give, or who they hide my
+   story from.
+7. My story is never given, as implied, a tag that it only mentions or denies.
 
 ## Other rules
 - Two wordings are the same name if they differ only in case, spacing, invisible characters, curly
   apostrophes or quotes, the kind of dash, or Unicode form, such as full-width letters. Accents and
   other punctuation count, and a hyphen differs from a space.
 - A name is never found inside a sentence or by a near spelling. "tw: death" is unknown until a
-  volunteer makes it a synonym.
+  volunteer makes it a synonym, or declares the qualifier "tw:".
 - Nothing is found inside parentheses, as in "Angst (MCD)". Two faces can make a pair of them, as in
   "sad :(/MCD/happy :)".
 - A world is any standard tag, and counts whether it's typed, implied, or brought in by another name
@@ -62,12 +63,38 @@
   parts are standard tags in alphabetical order matches in that way too.
 - In an undeclared pairing, each resolved name matches as its meaning and as itself. One that's
   still ambiguous, or that the reader types, matches only the same name.
+- Beyond eight resolved names in a pairing, a reader who types both ambiguous and unambiguous names
+  hides the story if just the sign and the number of names are the same.
 - A couple in an undeclared list matches only by the same names in the same order.
 - An unknown or ambiguous name is listed once for each tag that it's in.
 - A chain is one of the shortest from the names that were resolved by the time its tag was found.
-  Picking a name out of a joined tag doesn't count as a step.
+  Picking a name out of a joined tag, or out of its qualifiers, doesn't count as a step.
 - The rules are refused if a name is blank or has two senses, a tag has two spellings, a rule refers
   to something that isn't a standard tag (even a synonym), a pairing has under two members, two
   pairings have the same members and sign, one has two lists of members, or tags imply each other.
+  They're also refused if a qualifier is blank, or one wording has two kinds on one side.
   A tag may imply itself. A rule with several problems is listed with just the first.
 - Limits on a story's tags are left to the site.
+
+## Rules for qualifiers
+- A label or a variant leaves its name to count as it would alone.
+- A mention puts its name's tags, and all that they imply, in `mentioned`, and hides the story as
+  the name would. It never settles or holds up an ambiguous name. One that's itself mentioned is
+  resolved or listed as usual.
+- A denial makes its name give nothing and hide nothing. With any further qualifier except a label,
+  the name is only a guess.
+- A standard tag is listed once: as implied, else as possible, else as mentioned.
+- A tag or part may have any number of qualifiers. They're compared as wordings are, must leave a
+  name, and never meet it or each other between two letters or digits.
+- A known name is never cut. If two overlap, both count, unless one is inside the other. If no known
+  name can be left, all the qualifiers that fit are removed, longest first.
+- A sign inside a qualifier doesn't split the tag. A known name with qualifiers is kept whole
+  wherever it would be without them.
+- An unknown name is listed without its qualifiers, even if it's denied.
+- A chain takes one step from the qualified wording to the bare name, both as typed.
+- A mention or a denial covers its own name. At the very start or end of a typed pairing, declared
+  or not, it covers that pairing too. If the names can mean a declared one, it covers them all.
+- The tag's other names beyond it are only guesses, unless they have a mention or denial of their
+  own. Any other pairing with a mentioned, denied or guessed name is only a guess.
+- A reader's labels are ignored. With any other qualifier they exclude no standard tag, and their
+  wording matches as an unknown one does, labels aside.
