@@ -7,6 +7,11 @@ pub spec fn Vocabulary.is_from(self, rules: [Rule]) -> Bool {
     and (every from, edges in @edges {
       every edge in edges { gives_edge(rules, from, edge.link, edge.to) }
     })
+    and (every side: Side {
+      every key: Text {
+        if @qualifiers.kind_of(side, key) is some(kind) { gives_qualifier(rules, side, key, kind) }
+      }
+    })
     and every tag: Text {
       every bond: Bond {
         every people: List<Text> {
@@ -50,6 +55,15 @@ pub spec fn gives_meaning(rules: [Rule], key: Str, meaning: Meaning) -> Bool {
       and key_of(name) == key
       and spells(rules, world, meaning.world)
       and spells(rules, meant, meaning.tag)
+  }
+}
+
+pub spec fn gives_qualifier(rules: [Rule], side: Side, key: Str, kind: Kind) -> Bool {
+  any rule in rules {
+    rule is :qualifier(wording, its_side, its_kind)
+      and key_of(wording) == key
+      and its_side == side
+      and its_kind == kind
   }
 }
 

@@ -17,6 +17,7 @@ pub spec fn Vocabulary.records(self, rule: Rule) -> Bool {
       and any people: List<Text> {
         @are_spelled(members, people) and @pairings.declares(meant, bond, people)
       }
+    :qualifier(wording, side, kind) => @qualifiers.kind_of(side, key_of(wording)) == kind
   }
 }
 
@@ -48,6 +49,13 @@ spec fn Vocabulary.keeps(self, before: Vocabulary) -> Bool {
       every edge in edges { @has_edge(from, edge.to) }
     })
     and @pairings.has_all_of(before.pairings)
+    and every side: Side {
+      every key: Text {
+        if before.qualifiers.kind_of(side, key) is some(kind) {
+          @qualifiers.kind_of(side, key) == kind
+        }
+      }
+    }
 }
 
 spec fn is_kept(before: Sense, after: Sense) -> Bool {

@@ -3,6 +3,20 @@
 // Writers join a romantic pairing's names with "/", and a platonic one's with "&".
 pub type Bond = romantic | platonic
 
+// Which side of a name a qualifier goes on.
+pub type Side = before | after
+
+// What a qualifier says about its name.
+pub type Kind =
+  // Nothing, as with "tw:". A reader's labels are ignored.
+  | label
+  // The story has some form of it, as with "Dark!".
+  | variant
+  // The story only touches on it, as with "Implied/Referenced".
+  | mention
+  // The story doesn't have it, as with "No".
+  | denial
+
 // One decision by a volunteer. Rules can come in any order, and can be repeated.
 pub type Rule =
   // Declares a standard tag, in the spelling that answers will use.
@@ -16,6 +30,8 @@ pub type Rule =
   // `name` is ambiguous, and can mean the standard tag `tag` in a story that has the standard tag
   // `world`. Write one of these for each of its meanings.
   | meaning(name: Text, world: Text, tag: Text)
+  // Writers put `wording` before or after any name.
+  | qualifier(wording: Text, side: Side, kind: Kind)
 
 // A mistake in the rules. `rule` is a position in the list that was compiled, counting from 0.
 pub type Problem =
@@ -23,8 +39,8 @@ pub type Problem =
   | blank(rule: Size)
   // The rule needs a standard tag, and no rule declares `name` as one.
   | not_standard(rule: Size, name: Text)
-  // Another rule gives `name` a different spelling, sense or members, or gives its members to
-  // another pairing.
+  // Another rule gives `name` a different spelling, sense, members or kind, or gives its members
+  // to another pairing.
   | clash(rule: Size, name: Text)
   // The pairing lists fewer than two members.
   | too_few_members(rule: Size)

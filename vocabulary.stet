@@ -4,7 +4,8 @@ part recorded, given
 
 import graph
 import ./pairings { Pairings }
-import ./rules { BadRules, Bond, Problem, Rule }
+import ./qualifiers { Qualifiers }
+import ./rules { BadRules, Bond, Kind, Problem, Rule, Side }
 import ./wording { Compounds, Orders, has_sign, key_of }
 
 pub data Meaning { tag: Text, world: Text }
@@ -37,6 +38,7 @@ pub type Vocabulary {
   senses: Map<Text, Sense> = Map(),      // By each name's key.
   edges: Map<Text, List<Edge>> = Map(),  // By the tag that they leave.
   pub readonly pairings: Pairings = Pairings.new(),
+  pub readonly qualifiers: Qualifiers = Qualifiers.new(),
   // The names that a longer tag keeps whole, and the pairings' names, which it doesn't.
   pub readonly compounds: Compounds = Compounds.among([]),
   pub readonly pairing_names: Compounds = Compounds.among([]),
@@ -131,6 +133,7 @@ fn Vocabulary.relate(edit self, at: Size, rule: Rule) fails Problem {
       @add_edge(@standard_tag(at, tag), :broader, @standard_tag(at, broader))
     :pairing(tag, bond, members) =>
       @add_pairing(at, @standard_tag(at, tag), bond, @standard_tags(at, members))
+    :qualifier(wording, side, kind) => @add_qualifier(at, wording, side, kind)
   }
 }
 
@@ -192,6 +195,25 @@ fn Vocabulary.add_pairing(edit self, at: Size, tag: Text, bond: Bond, members: [
   }
 
   for member in members { @add_edge(tag, :member, member) }
+}
+
+fn Vocabulary.add_qualifier(edit self, at: Size, wording: Str, side: Side, kind: Kind)
+    fails Problem {
+  claim if succeeds {
+    @keeps(old self) and @qualifiers.kind_of(side, key_of(wording)) == kind
+  }
+
+  claim every rules: List<Rule> {
+    if succeeds
+        and (old self).is_from(rules)
+        and gives_qualifier(rules, side, key_of(wording), kind) {
+      @is_from(rules)
+    }
+  }
+
+  key = key_of(wording)
+  if key.is_empty() { fail :blank(at) }
+  if not @qualifiers.add(side, key, kind) { fail :clash(at, wording) }
 }
 
 fn Vocabulary.add_edge(edit self, from: Text, link: Link, to: Text) {

@@ -101,3 +101,12 @@ test "a pairing has one list of members, and they have one pairing of each kind"
   expect problems_of(rules + [:pairing("Other", :romantic, ["A", "Z"])]) == [:not_standard(6, "Z")]
   expect problems_of(rules + [:broader("A", "AB")]) == [:cycle(["A", "AB"])]
 }
+
+test "a qualifier isn't blank, and has one kind on each side" {
+  no = Rule.qualifier("No", :before, :denial)
+  expect problems_of([no, :qualifier("NO", :before, :label)]) == [:clash(1, "NO")]
+  expect problems_of([no, :qualifier(" ", :before, :label)]) == [:blank(1)]
+  expect problems_of([no, :qualifier("NO", :before, :denial)]) == []
+  expect problems_of([no, :qualifier("NO", :after, :label)]) == []
+  expect problems_of([no, :tag("No")]) == []
+}

@@ -442,6 +442,7 @@ fn Case.with_signs(self, seed: Int) -> Case {
     :pairing(tag, bond, members) => :pairing(tag, bond, members.map(each => with_signs(each, seed)))
     :meaning(name, world, tag) =>
       :meaning(with_signs(name, seed), with_signs(world, seed), with_signs(tag, seed))
+    :qualifier(_, _, _) => rule
   })
 
   story = @story.map(tag => Tag {

@@ -1,7 +1,7 @@
 // Checks which rules compile, against the list of refusals in NOTES.md.
 
 import random
-import ../rules { Bond, Rule }
+import ../rules { Bond, Kind, Rule, Side }
 import ../vocabulary { Vocabulary }
 
 const declared: List<Text> = ["A", "B", "C", "D"]
@@ -46,7 +46,7 @@ fn definition(rule: Rule) -> (Text, Text)? {
 
 fn references(rule: Rule) -> List<Text> {
   match rule {
-    :tag(_) => []
+    :tag(_) | :qualifier(_, _, _) => []
     :synonym(_, tag) => [key(tag)]
     :meaning(_, first, second) | :broader(first, second) => [key(first), key(second)]
     :pairing(tag, _, members) => [key(tag)] + members.map(member => key(member))
@@ -55,12 +55,17 @@ fn references(rule: Rule) -> List<Text> {
 
 fn is_wrong_alone(rules: [Rule], rule: Rule) -> Bool {
   (definition(rule) is some((name, _)) and name == "")
+    or (rule is :qualifier(wording, _, _) and key(wording) == "")
     or (rule is :pairing(_, _, members) and members.size < 2)
     or references(rule).any(name => not rules.any(other => other is :tag(tag) and key(tag) == name))
 }
 
 fn disagree(first: Rule, second: Rule) -> Bool {
   if first is :tag(one) and second is :tag(other) { return key(one) == key(other) and one != other }
+  if first is :qualifier(one, side, kind) and second is :qualifier(other, other_side, other_kind) {
+    return key(one) == key(other) and side == other_side and kind != other_kind
+  }
+
   if first is :pairing(tag, bond, _) and second is :pairing(other_tag, other_bond, _) {
     has_same_members = Set.of(references(first)[1..]) == Set.of(references(second)[1..])
     return (key(tag) == key(other_tag)) != (bond == other_bond and has_same_members)
@@ -100,6 +105,11 @@ test "rules compile exactly when nothing is wrong with them, in any order" {
   for seed in u64(0)..10_000 {
     var rng = random.new(seed), rules = declared.map(tag => Rule.tag(tag))
     for _ in 0..=rng.below(5) { rules.push(draw_rule(edit rng)) }
+
+    for _ in 0..rng.below(3) {
+      wording = draw_name(edit rng, others[..4])
+      rules.push(:qualifier(wording, Side.all[rng.below(2)], Kind.all[rng.below(4)]))
+    }
 
     rng.shuffle(edit rules)
     is_bad = has_cycle(rules)
