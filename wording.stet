@@ -6,6 +6,27 @@ import ./rules { Bond }
 // Returns the form in which wordings are compared. It ignores what a reader can't see or wouldn't
 // count as a difference, since such a wording would otherwise slip past an exclusion.
 pub fn key_of(wording: Str) -> Text {
+  folded = unicode.name_key(plain_text(wording))
+  var key = ""
+  for word in unicode.words(folded) {
+    if not needs_no_space(key, word) { key.push(' ') }
+    key.add(word)
+  }
+
+  key
+}
+
+// A key has no space at its start, or beside a sign.
+pub fn needs_no_space(key: Str, word: Str) -> Bool {
+  key.is_empty()
+    or key.ends_with("/")
+    or key.ends_with("&")
+    or word.starts_with("/")
+    or word.starts_with("&")
+}
+
+// Returns the characters that can be seen, each in its usual form.
+pub fn plain_text(wording: Str) -> Text {
   var visible = ""
   for c in wording.chars {
     if not is_invisible(c) { visible.push_char(c) }
@@ -15,16 +36,7 @@ pub fn key_of(wording: Str) -> Text {
   var plain = ""
   for c in unicode.nfkc(visible).chars { plain.push_char(plain_form(c)) }
 
-  folded = unicode.name_key(plain)
-  var key = ""
-  for word in unicode.words(folded) {
-    is_joined =
-      key.ends_with("/") or key.ends_with("&") or word.starts_with("/") or word.starts_with("&")
-    if not key.is_empty() and not is_joined { key.push(' ') }
-    key.add(word)
-  }
-
-  key
+  plain
 }
 
 table plain_form(c: Char) -> Char {
@@ -206,6 +218,11 @@ fn compounds_from(wording: Str, pieces: [Piece], compounds: Compounds) -> List<P
   }
 
   found
+}
+
+// Returns each sign that's outside parentheses, with its position.
+pub fn signs_in(wording: Str) -> List<(Int, Bond)> {
+  pieces_of(wording).filter_map(piece => (piece.end, try piece.sign))
 }
 
 // Cuts at each sign that's outside parentheses. A cut is only undone when its parenthesis closes,
