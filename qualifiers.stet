@@ -38,3 +38,43 @@ pub fn Qualifiers.add(edit self, side: Side, key: Str, kind: Kind) -> Bool {
   edit kinds = if side is :before { @before } else { @after }
   kinds.get_or_insert(key, kind) == kind
 }
+
+// What some qualifiers come to together. A denial with more than labels leaves its name in `doubt`.
+pub type Effect = label | variant | mention | denial | doubt
+
+pub table effect_of(kind: Kind) -> Effect {
+  :label   => :label
+  :variant => :variant
+  :mention => :mention
+  :denial  => :denial
+}
+
+pub table combined(first: Effect, second: Effect) -> Effect {
+  :label               | _                    => second
+  _                    | :label               => first
+  :variant             | :variant             => :variant
+  :variant or :mention | :variant or :mention => :mention
+  _                    | _                    => :doubt
+}
+
+// The qualifiers' order makes no difference.
+claim every first: Effect {
+  every second: Effect {
+    combined(first, second) == combined(second, first) and every third: Effect {
+      combined(combined(first, second), third) == combined(first, combined(second, third))
+    }
+  }
+}
+
+// No further qualifier undoes a mention or a denial, and only a label leaves a name denied.
+claim every first: Effect {
+  every second: Effect {
+    combined(first, second).reaches() == (first.reaches() or second.reaches())
+      and if combined(first, second) is :denial {
+        (first, second) is (:denial, :label) | (:label, :denial)
+      }
+  }
+}
+
+// Returns whether there's a mention or a denial, which may be about more than its own name.
+pub fn Effect.reaches(self) -> Bool { self is :mention | :denial | :doubt }

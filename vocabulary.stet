@@ -43,6 +43,7 @@ pub type Vocabulary {
   pub readonly compounds: Compounds = Compounds.among([]),
   pub readonly pairing_names: Compounds = Compounds.among([]),
   pub readonly orders: Orders = Orders.among([]),
+  pub readonly longest_key: Size = 0,
 }
 
 // Compiles the rules, or fails with a problem for each bad rule and each cycle. Leaving a bad rule
@@ -93,6 +94,7 @@ export fn Vocabulary.compile(rules: [Rule]) -> Vocabulary fails BadRules {
   spec unsorted = vocabulary
   vocabulary.sort()
   vocabulary.index_names_with_signs()
+  vocabulary.longest_key = vocabulary.senses.map((key, _) => key.size).max() else 0
   proof all_stay_recorded(unsorted, vocabulary, rules)
   vocabulary
 }
@@ -292,7 +294,7 @@ fn Vocabulary.index_names_with_signs(edit self) {
   @orders = Orders.among(keys)
 }
 
-fn Vocabulary.can_be_pairing(self, sense: Sense) -> Bool {
+pub fn Vocabulary.can_be_pairing(self, sense: Sense) -> Bool {
   match sense {
     :standard(tag) | :synonym(tag) => @pairings.has(tag)
     :ambiguous(meanings) => meanings.any(meaning => @pairings.has(meaning.tag))

@@ -1,0 +1,195 @@
+// Finds the qualifiers in a tag, and the names that they can leave.
+//
+// A position here is a count of atoms. Qualifiers are followed inward from each end of the tag and
+// from each sign, once for the whole tag, so that thousands in a row cost little.
+
+import ./atoms { Atoms }
+import ./qualifiers { Effect, Qualifiers, combined, effect_of }
+import ./rules { Bond, Kind, Side }
+import ./vocabulary { Vocabulary }
+import ./wording { signs_in }
+
+pub data Span { start: Int, end: Int }
+
+pub fn Span.has(self, other: Span) -> Bool { @start <= other.start and other.end <= @end }
+
+pub fn Span.is_empty(self) -> Bool { @start == @end }
+
+// A name, its `extent` with its qualifiers, and what those on each side come to.
+pub data Found { name: Span, extent: Span, before: Effect = :label, after: Effect = :label }
+
+// The qualifiers that lead to a position from `origin`. The last is of `kind`, from `previous`.
+data Path { origin: Int, previous: Int, kind: Kind = :label, effect: Effect = :label }
+
+pub type Scan {
+  wording: Text,
+  atoms: Atoms,
+  starts: List<Path?> = [],  // For each position where a name can start.
+  ends: List<Path?> = [],
+}
+
+// Returns none if no qualifier fits anywhere.
+pub fn Scan.of(vocabulary: Vocabulary, wording: Str) -> Scan? {
+  var scan = Scan { wording, atoms: Atoms.of(wording) }
+  scan.uncover_signs(vocabulary.qualifiers)
+  scan.follow(vocabulary.qualifiers, _ => true)
+  if not has_a_qualifier(scan.starts) and not has_a_qualifier(scan.ends) { return none }
+
+  // A qualifier can't take a sign by cutting a known name, as "w/" would in "B/W/Angst".
+  kept = Set.of(
+    scan.known_names(vocabulary)
+      .filter(found => not scan.is_cut_in_a_longer_tag(vocabulary, found.name))
+      .flat_map(found => scan.signs_in(found.name))
+  )
+  scan.follow(vocabulary.qualifiers, sign => not kept.has(sign))
+  scan.forget_signs_in_qualifiers()
+  scan.follow(vocabulary.qualifiers, _ => false)
+  scan
+}
+
+fn has_a_qualifier(paths: [Path?]) -> Bool {
+  any at in 0..paths.size { paths[at] is some(path) and path.origin != at }
+}
+
+// A qualifier's own parenthesis hides no sign in its name, as it would in "(Harry/Draco)".
+fn Scan.uncover_signs(edit self, qualifiers: Qualifiers) {
+  for piece in @pieces() {
+    name = @stripped(qualifiers, piece)
+    if name == piece { continue }
+    start = @atoms.all[name.start].start
+    for (offset, bond) in signs_in(@text_of(name)) {
+      at = @atoms.all.partition_point(atom => atom.start < start + offset)
+      @atoms.all[at].sign = bond
+    }
+  }
+}
+
+// `can_take_signs` says whether the qualifiers that begin beside a sign may have others in them.
+fn Scan.follow(edit self, qualifiers: Qualifiers, can_take_signs: fn(Int) -> Bool) {
+  pieces = @pieces()
+  starts = pieces.reversed().map(piece => piece.start)
+  @starts = @paths_from(starts, qualifiers, :before, origin => can_take_signs(origin - 1))
+  @ends = @paths_from(pieces.map(piece => piece.end), qualifiers, :after, can_take_signs)
+}
+
+// The search is depth first from the last origin, so a position keeps the path that starts furthest
+// out, and that takes the longest qualifier at each step.
+fn Scan.paths_from(
+  self,
+  origins: [Int],
+  qualifiers: Qualifiers,
+  side: Side,
+  can_take_signs: fn(Int) -> Bool,
+) -> List<Path?> {
+  var paths: List<Path?> = List.filled(@atoms.all.size + 1, none)
+  var waiting = origins.map(at => (at, Path { origin: at, previous: at }))
+  while waiting.pop() is some((at, path)) {
+    if paths[at] is not none { continue }
+    paths[at] = path
+    for (span, kind) in @qualifiers_at(qualifiers, side, at) {
+      if not can_take_signs(path.origin) and not @signs_in(span).is_empty() { break }
+      next = if side is :before { span.end } else { span.start }
+      effect = combined(path.effect, effect_of(kind))
+      waiting.push((next, Path { ..path, previous: at, kind, effect }))
+    }
+  }
+
+  paths
+}
+
+// Returns each qualifier whose outer end is `at`, shortest first.
+fn Scan.qualifiers_at(self, qualifiers: Qualifiers, side: Side, at: Int) -> List<(Span, Kind)> {
+  var found = List<(Span, Kind)>(), span = Span { start: at, end: at }
+  loop {
+    if side is :before { span.end += 1 } else { span.start -= 1 }
+    if not @whole().has(span) or @key_of(span).size > qualifiers.longest { return found }
+    if qualifiers.kind_of(side, @key_of(span)) is some(kind) { found.push((span, kind)) }
+  }
+}
+
+// A wording that leaves no name isn't a qualifier, so its signs still split the tag.
+fn Scan.forget_signs_in_qualifiers(edit self) {
+  pieces = @pieces()
+  var reach = @atoms.all.size
+  for piece in reverse pieces {
+    for path in @starts[piece.start..piece.end] { reach = min(reach, path?.origin else reach) }
+    if reach < piece.start { @atoms.all[piece.start - 1].sign = none }
+  }
+
+  reach = 0
+  for piece in pieces {
+    for path in @ends[piece.start + 1..piece.end + 1] {
+      reach = max(reach, path?.origin else reach)
+    }
+
+    if reach > piece.end { @atoms.all[piece.end].sign = none }
+  }
+}
+
+pub fn Scan.whole(self) -> Span { Span { start: 0, end: @atoms.all.size } }
+
+pub fn Scan.key_of(self, span: Span) -> Str { @atoms.key_between(span.start, span.end) }
+
+// Returns a span as it was typed.
+pub fn Scan.text_of(self, span: Span) -> Str {
+  @wording[@atoms.all[span.start].start..@atoms.all[span.end - 1].end]
+}
+
+pub fn Scan.sign_at(self, at: Int) -> Bond? { @atoms.all[at].sign }
+
+fn Scan.signs_in(self, span: Span) -> List<Int> {
+  List
+    .filled_by(span.end - span.start, at => span.start + at)
+    .filter(at => @sign_at(at) is not none)
+}
+
+// Returns the stretches between the signs, even the blank ones.
+pub fn Scan.pieces(self) -> List<Span> {
+  var pieces = List<Span>(), start = 0
+  for end in @signs_in(@whole()) + [@atoms.all.size] {
+    pieces.push(Span { start, end })
+    start = end + 1
+  }
+
+  pieces
+}
+
+// Returns each known name that the qualifiers can leave, sorted by its start and then its end.
+pub fn Scan.known_names(self, vocabulary: Vocabulary) -> List<Found> {
+  ends = List.filled_by(@ends.size, at => at).filter(at => @ends[at] is not none)
+  var names = List<Found>()
+  for start in 0..@atoms.all.size {
+    if @starts[start] is none { continue }
+    for end in ends[ends.partition_point(end => end <= start)..] {
+      key = @atoms.key_between(start, end)
+      if key.size > vocabulary.longest_key { break }
+      if vocabulary.sense_of(key) is not :unknown { names.push(@found_at(Span { start, end })) }
+    }
+  }
+
+  names
+}
+
+// Returns whether a known name is a pairing's, and has a sign in it.
+pub fn Scan.is_cut_in_a_longer_tag(self, vocabulary: Vocabulary, name: Span) -> Bool {
+  not @signs_in(name).is_empty() and vocabulary.can_be_pairing(vocabulary.sense_of(@key_of(name)))
+}
+
+// Returns what's left of a piece once all the qualifiers that fit are removed, longest first.
+pub fn Scan.stripped(self, qualifiers: Qualifiers, piece: Span) -> Span {
+  var name = piece
+  loop {
+    fits = (
+      @qualifiers_at(qualifiers, :before, name.start) + @qualifiers_at(qualifiers, :after, name.end)
+    ).filter(((span, _)) => name.has(span) and span != name)
+    (longest, _) = fits.min_by(((span, _)) => -@key_of(span).char_count()) else return name
+    if longest.start == name.start { name.start = longest.end } else { name.end = longest.start }
+  }
+}
+
+pub fn Scan.found_at(self, name: Span) -> Found {
+  before = @starts[name.start] else panic("only qualifiers come before a name")
+  after = @ends[name.end] else panic("only qualifiers come after a name")
+  extent = Span { start: before.origin, end: after.origin }
+  Found { name, extent, before: before.effect, after: after.effect }
+}
