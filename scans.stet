@@ -3,7 +3,7 @@
 // A position here is a count of atoms. Qualifiers are followed inward from each end of the tag and
 // from each sign, once for the whole tag, so that thousands in a row cost little.
 
-import ./atoms { Atoms }
+import ./atoms { Atoms, is_in_a_word }
 import ./qualifiers { Effect, Qualifiers, combined, effect_of }
 import ./rules { Bond, Kind, Side }
 import ./vocabulary { Vocabulary }
@@ -17,6 +17,8 @@ pub fn Span.is_empty(self) -> Bool { @start == @end }
 
 // A name, its `extent` with its qualifiers, and what those on each side come to.
 pub data Found { name: Span, extent: Span, before: Effect = :label, after: Effect = :label }
+
+pub data Qualifier { span: Span, side: Side, kind: Kind }
 
 // The qualifiers that lead to a position from `origin`. The last is of `kind`, from `previous`.
 data Path { origin: Int, previous: Int, kind: Kind = :label, effect: Effect = :label }
@@ -128,7 +130,9 @@ fn Scan.forget_signs_in_qualifiers(edit self) {
 
 pub fn Scan.whole(self) -> Span { Span { start: 0, end: @atoms.all.size } }
 
-pub fn Scan.key_of(self, span: Span) -> Str { @atoms.key_between(span.start, span.end) }
+pub fn Scan.key_of(self, span: Span) -> Str {
+  if span.is_empty() { "" } else { @atoms.key_between(span.start, span.end) }
+}
 
 // Returns a span as it was typed.
 pub fn Scan.text_of(self, span: Span) -> Str {
@@ -192,4 +196,54 @@ pub fn Scan.found_at(self, name: Span) -> Found {
   after = @ends[name.end] else panic("only qualifiers come after a name")
   extent = Span { start: before.origin, end: after.origin }
   Found { name, extent, before: before.effect, after: after.effect }
+}
+
+pub fn Scan.qualifiers_of(self, name: Span) -> List<Qualifier> {
+  var found = List<Qualifier>(), at = name.start
+  while @starts[at] is some(path) and path.origin != at {
+    span = Span { start: path.previous, end: at }
+    found.push(Qualifier { span, side: :before, kind: path.kind })
+    at = path.previous
+  }
+
+  at = name.end
+  while @ends[at] is some(path) and path.origin != at {
+    span = Span { start: at, end: path.previous }
+    found.push(Qualifier { span, side: :after, kind: path.kind })
+    at = path.previous
+  }
+
+  found
+}
+
+// Returns a span as it was typed, without some qualifiers or the spaces between each and its name.
+// `omitted` is sorted by where they start.
+pub fn Scan.text_without(self, span: Span, omitted: [Qualifier]) -> Text {
+  atoms = @atoms.all
+  var text = "", at = atoms[span.start].start
+  for each in omitted[omitted.partition_point(other => other.span.start < span.start)..] {
+    Span { start, end } = each.span
+    if start >= span.end { break }
+    (from, to) = match each.side {
+      :before => (atoms[start].start, atoms[end].start)
+      :after => (atoms[start - 1].end, atoms[end - 1].end)
+    }
+
+    if at < from { add_apart(edit text, @wording[at..from]) }
+    at = max(at, to)
+  }
+
+  last = atoms[span.end - 1]
+  if at < last.end { add_apart(edit text, @wording[at..last.end]) }
+  text
+}
+
+// Two words that only a qualifier kept apart get a space.
+fn add_apart(edit text: Text, more: Str) {
+  would_meet = text.last_bytes(4).char_list().last() is some(last)
+    and is_in_a_word(last)
+    and more.first_bytes(4).char_list().first() is some(first)
+    and is_in_a_word(first)
+  if would_meet { text.push(' ') }
+  text.add(more)
 }
