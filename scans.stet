@@ -16,7 +16,9 @@ pub fn Span.has(self, other: Span) -> Bool { @start <= other.start and other.end
 pub fn Span.is_empty(self) -> Bool { @start == @end }
 
 // A name, its `extent` with its qualifiers, and what those on each side come to.
-pub data Found { name: Span, extent: Span, before: Effect = :label, after: Effect = :label }
+pub data Found { name: Span, extent: Span, before: Effect, after: Effect }
+
+pub fn Found.effect(self) -> Effect { combined(@before, @after) }
 
 pub data Qualifier { span: Span, side: Side, kind: Kind }
 
