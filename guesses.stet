@@ -5,35 +5,35 @@
 part guessed
 
 import ./chains { Chains }
-import ./mentions { Mention, meanings_of }
+import ./phrases { Phrase, meanings_of }
 import ./names { bond_of, means }
 import ./rules { Bond }
 import ./vocabulary { Vocabulary }
 import ./wording { keeps_a_sign, key_of, names_cut, no_compounds, split_at }
 
-// Returns the standard tags that a story might have for one of its mentions.
-pub fn guesses_in(vocabulary: Vocabulary, mention: Mention) -> List<Text> {
-  proved require mention.is_from(vocabulary)
+// Returns the standard tags that a story might have for one of its phrases.
+pub fn guesses_in(vocabulary: Vocabulary, phrase: Phrase) -> List<Text> {
+  proved require phrase.is_from(vocabulary)
   claim every tag: Text {
-    result.has(tag) == might_hold(vocabulary, mention.name.text, tag)
+    result.has(tag) == might_hold(vocabulary, phrase.name.text, tag)
   }
 
-  joined = mention.joined else return []
-  names = names_cut(mention.name.text, joined.bond, vocabulary.compounds, vocabulary.pairing_names)
-  guesses_for(vocabulary, mention) + names.flat_map(name => pairings_lost(vocabulary, name))
+  joined = phrase.joined else return []
+  names = names_cut(phrase.name.text, joined.bond, vocabulary.compounds, vocabulary.pairing_names)
+  guesses_for(vocabulary, phrase) + names.flat_map(name => pairings_lost(vocabulary, name))
 }
 
-// Returns the standard tags that a mention might mean as a whole, which is all that a reader
+// Returns the standard tags that a phrase might mean as a whole, which is all that a reader
 // excludes by it.
-pub fn guesses_for(vocabulary: Vocabulary, mention: Mention) -> List<Text> {
-  proved require mention.is_from(vocabulary)
+pub fn guesses_for(vocabulary: Vocabulary, phrase: Phrase) -> List<Text> {
+  proved require phrase.is_from(vocabulary)
   claim every tag: Text {
-    result.has(tag) == might_be(vocabulary, mention.name.text, tag)
+    result.has(tag) == might_be(vocabulary, phrase.name.text, tag)
   }
 
-  joined = mention.joined else return []
-  tags_reordered(vocabulary, mention.name.key, joined.bond)
-    + Bond.all.flat_map(bond => pairings_overlapped(vocabulary, mention.name.text, bond))
+  joined = phrase.joined else return []
+  tags_reordered(vocabulary, phrase.name.key, joined.bond)
+    + Bond.all.flat_map(bond => pairings_overlapped(vocabulary, phrase.name.text, bond))
 }
 
 fn tags_reordered(vocabulary: Vocabulary, key: Str, bond: Bond) -> List<Text> {

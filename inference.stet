@@ -7,7 +7,7 @@ import ./chains {
 }
 import ./guesses { guesses_in, might_hold }
 import ./meanings { Reading }
-import ./mentions { Mention, Story }
+import ./phrases { Phrase, Story }
 import ./names { is_in_story, is_name_in, means, pairs, stands_for }
 import ./vocabulary { Meaning, Vocabulary }
 import ./wording { key_of }
@@ -96,14 +96,14 @@ fn guessed_starts(vocabulary: Vocabulary, story: Story) -> List<Implied> {
     (any start in result { start.tag == tag }) == is_guessed(vocabulary, story.tags, tag)
   }
 
-  guesses = story.mentions.flat_map(mention => guesses_in(vocabulary, mention))
+  guesses = story.phrases.flat_map(phrase => guesses_in(vocabulary, phrase))
   prove every tag in guesses {
-    any mention in story.mentions { might_hold(vocabulary, mention.name.text, tag) }
+    any phrase in story.phrases { might_hold(vocabulary, phrase.name.text, tag) }
   }
 
-  prove every mention in story.mentions {
+  prove every phrase in story.phrases {
     every tag: Text {
-      if might_hold(vocabulary, mention.name.text, tag) { guesses.has(tag) }
+      if might_hold(vocabulary, phrase.name.text, tag) { guesses.has(tag) }
     }
   }
 
@@ -131,10 +131,10 @@ fn starts_in(
     }
   }
 
-  starts = story.mentions.flat_map(mention => earned_starts(vocabulary, mention, reading, found))
-  prove every mention in story.mentions {
+  starts = story.phrases.flat_map(phrase => earned_starts(vocabulary, phrase, reading, found))
+  prove every phrase in story.phrases {
     every tag: Text {
-      if stands_for(vocabulary, reading, found, mention.name.text, tag) {
+      if stands_for(vocabulary, reading, found, phrase.name.text, tag) {
         any start in starts { start.tag == tag }
       }
     }
@@ -145,26 +145,26 @@ fn starts_in(
 
 fn earned_starts(
   vocabulary: Vocabulary,
-  mention: Mention,
+  phrase: Phrase,
   reading: Reading,
   found: Chains,
 ) -> List<Implied> {
-  proved require mention.is_from(vocabulary)
-    and is_name_in(vocabulary, mention.wording, mention.name.text)
+  proved require phrase.is_from(vocabulary)
+    and is_name_in(vocabulary, phrase.wording, phrase.name.text)
   claim every tag: Text {
     (any start in result { start.tag == tag })
-      == stands_for(vocabulary, reading, found, mention.name.text, tag)
+      == stands_for(vocabulary, reading, found, phrase.name.text, tag)
   }
 
   claim if reading is :settled(_) {
     every start in result {
       is_sound(vocabulary, reading, found, start.tag, start.chain)
-        and start.chain[0].from == mention.wording
+        and start.chain[0].from == phrase.wording
     }
   }
 
   // Each chain has a copy of the author's tag, so one is only made if the answer could use it.
-  var starts = mention.starts(vocabulary, reading, found)
+  var starts = phrase.starts(vocabulary, reading, found)
   if reading is not :settled(_) {
     return starts.map(start => Implied { tag: start.tag, chain: [] })
   }
@@ -172,11 +172,11 @@ fn earned_starts(
   starts.dedup_by(start => start.tag)
   prove every start in starts {
     every step: Step {
-      if step.from == mention.name.text and step.link == start.link and step.to == start.tag {
+      if step.from == phrase.name.text and step.link == start.link and step.to == start.tag {
         is_backed(vocabulary, reading, found, step)
       }
     }
   }
 
-  starts.map(start => mention.explain(start))
+  starts.map(start => phrase.explain(start))
 }

@@ -10,7 +10,7 @@ import ./inference {
 }
 import ./lists { in_order }
 import ./meanings { Reading }
-import ./mentions { Mention, Story, mention_of }
+import ./phrases { Phrase, Story, phrase_of }
 import ./names {
   bond_of, is_crowd_term, is_in_story, is_name_in, is_resolved_term, is_wording_term, means, pairs,
   stands_for,
@@ -85,14 +85,14 @@ export fn exclude(vocabulary: Vocabulary, wording: Str) -> Exclusion {
         or is_crowd_term(vocabulary, wording, term))
   }
 
-  mention = mention_of(vocabulary, wording)
-  meant = mention.starts(vocabulary, :all, Chains()).map(start => start.tag)
-  tags = in_order(meant + guesses_for(vocabulary, mention))
+  phrase = phrase_of(vocabulary, wording)
+  meant = phrase.starts(vocabulary, :all, Chains()).map(start => start.tag)
+  tags = in_order(meant + guesses_for(vocabulary, phrase))
   prove every tag: Text {
     if means(vocabulary, :all, Chains(), wording, tag) { tags.has(tag) }
   }
 
-  Exclusion { terms: in_order(tags + mention.wording_terms() + mention.crowd_terms()), tags }
+  Exclusion { terms: in_order(tags + phrase.wording_terms() + phrase.crowd_terms()), tags }
 }
 
 fn resolve_in_order(vocabulary: Vocabulary, tags: [Text]) -> Resolution {
@@ -128,8 +128,8 @@ fn report(vocabulary: Vocabulary, story: Story, findings: Findings) -> Resolutio
     implied: listed(findings.certain),
     possible: only_possible(findings.certain, findings.possible),
     ambiguous: ambiguous_names(vocabulary, story, findings),
-    unknown: unknown_names(vocabulary, story.mentions),
-    terms: terms_of(story.mentions, findings),
+    unknown: unknown_names(vocabulary, story.phrases),
+    terms: terms_of(story.phrases, findings),
   }
 }
 
@@ -141,27 +141,26 @@ fn only_possible(certain: Chains, possible: Chains) -> List<Text> {
   possible.keys().filter(tag => not certain.has(tag)).sorted()
 }
 
-fn terms_of(mentions: [Mention], findings: Findings) -> List<Text> {
+fn terms_of(phrases: [Phrase], findings: Findings) -> List<Text> {
   claim every tag, _ in findings.possible { result.has(tag) }
   claim every vocabulary: Vocabulary {
-    if (every mention in mentions { mention.is_from(vocabulary) })
+    if (every phrase in phrases { phrase.is_from(vocabulary) })
         and is_within(findings.certain, findings.suggested) {
       every term: Text {
         result.has(term)
-          == (findings.possible.has(term) or any mention in mentions {
-            is_term_of(vocabulary, findings, mention.name.text, term)
-          })
+          == (findings.possible.has(term)
+            or any phrase in phrases { is_term_of(vocabulary, findings, phrase.name.text, term) })
       }
     }
   }
 
   Findings { suggested, certain, possible } = findings
-  typed = mentions.flat_map(mention => mention.wording_terms())
-  resolved = mentions.flat_map(mention => mention.resolved_terms(certain, suggested))
+  typed = phrases.flat_map(phrase => phrase.wording_terms())
+  resolved = phrases.flat_map(phrase => phrase.resolved_terms(certain, suggested))
   prove every vocabulary: Vocabulary {
-    every mention in mentions {
+    every phrase in phrases {
       every term: Text {
-        if mention.is_from(vocabulary) and is_wording_term(vocabulary, mention.name.text, term) {
+        if phrase.is_from(vocabulary) and is_wording_term(vocabulary, phrase.name.text, term) {
           typed.has(term)
         }
       }
@@ -169,17 +168,11 @@ fn terms_of(mentions: [Mention], findings: Findings) -> List<Text> {
   }
 
   prove every vocabulary: Vocabulary {
-    every mention in mentions {
+    every phrase in phrases {
       every term: Text {
-        if mention.is_from(vocabulary)
+        if phrase.is_from(vocabulary)
             and is_within(certain, suggested)
-            and is_resolved_term(
-              vocabulary,
-              :settled(suggested),
-              certain,
-              mention.name.text,
-              term,
-            ) {
+            and is_resolved_term(vocabulary, :settled(suggested), certain, phrase.name.text, term) {
           resolved.has(term)
         }
       }
@@ -194,48 +187,48 @@ fn ambiguous_names(vocabulary: Vocabulary, story: Story, findings: Findings) -> 
   claim every each in result { story.tags.has(each.wording) }
   claim lists_open_names(result, vocabulary, story.tags, findings)
 
-  open = story.mentions.filter_map(mention => as_ambiguous(mention, findings))
+  open = story.phrases.filter_map(phrase => as_ambiguous(phrase, findings))
   prove every each in open { each.is_open(vocabulary, findings) }
   open
 }
 
-fn as_ambiguous(mention: Mention, findings: Findings) -> Ambiguous? {
-  claim (result is not none) == is_unsettled(mention.name.sense, findings)
+fn as_ambiguous(phrase: Phrase, findings: Findings) -> Ambiguous? {
+  claim (result is not none) == is_unsettled(phrase.name.sense, findings)
   claim if result is some(each) {
-    each.wording == mention.wording and each.name == mention.name.text
+    each.wording == phrase.wording and each.name == phrase.name.text
   }
 
   claim every vocabulary: Vocabulary {
-    if result is some(each) and mention.name.is_from(vocabulary) {
+    if result is some(each) and phrase.name.is_from(vocabulary) {
       each.is_open(vocabulary, findings)
     }
   }
 
   Findings { suggested, certain, .. } = findings
-  :ambiguous(all) = mention.name.sense else return none
+  :ambiguous(all) = phrase.name.sense else return none
   if not Reading.settled(suggested).choose(certain, all).is_empty() { return none }
   remaining = Reading.remaining(certain, suggested).choose(certain, all)
   meanings = in_order(remaining.map(meaning => meaning.tag))
-  Ambiguous { wording: mention.wording, name: mention.name.text, meanings }
+  Ambiguous { wording: phrase.wording, name: phrase.name.text, meanings }
 }
 
-fn unknown_names(vocabulary: Vocabulary, mentions: [Mention]) -> List<Unknown> {
-  proved require every mention in mentions { mention.is_from(vocabulary) }
+fn unknown_names(vocabulary: Vocabulary, phrases: [Phrase]) -> List<Unknown> {
+  proved require every phrase in phrases { phrase.is_from(vocabulary) }
   claim every each in result {
-    any mention in mentions { mention.wording == each.wording }
+    any phrase in phrases { phrase.wording == each.wording }
   }
 
-  mentions
-    .filter(mention => is_unknown(vocabulary, mention))
-    .map(mention => Unknown { wording: mention.wording, name: mention.name.text })
+  phrases
+    .filter(phrase => is_unknown(vocabulary, phrase))
+    .map(phrase => Unknown { wording: phrase.wording, name: phrase.name.text })
 }
 
-fn is_unknown(vocabulary: Vocabulary, mention: Mention) -> Bool {
-  proved require mention.is_from(vocabulary)
+fn is_unknown(vocabulary: Vocabulary, phrase: Phrase) -> Bool {
+  proved require phrase.is_from(vocabulary)
 
-  joined = mention.joined else return mention.name.sense is :unknown
+  joined = phrase.joined else return phrase.name.sense is :unknown
 
   // If one of its names is unknown, that's what is reported.
   joined.names.all(name => name.sense is not :unknown)
-    and mention.starts(vocabulary, :all, Chains()).is_empty()
+    and phrase.starts(vocabulary, :all, Chains()).is_empty()
 }

@@ -21,9 +21,9 @@ pub spec fn Name.is_from(self, vocabulary: Vocabulary) -> Bool {
 pub data Joined { bond: Bond, names: List<Name> }
 
 // One of the story's tags, or a part of one. `wording` is the whole tag.
-pub data Mention { wording: Text, name: Name, joined: Joined? }
+pub data Phrase { wording: Text, name: Name, joined: Joined? }
 
-pub spec fn Mention.is_from(self, vocabulary: Vocabulary) -> Bool {
+pub spec fn Phrase.is_from(self, vocabulary: Vocabulary) -> Bool {
   @name.is_from(vocabulary) and is_split_of(vocabulary, @name.text, @joined)
 }
 
@@ -44,19 +44,19 @@ spec fn are_parts_of(vocabulary: Vocabulary, text: Str, names: [Name]) -> Bool {
 }
 
 // A story's tags, and the names in them.
-pub data Story { tags: List<Text>, mentions: List<Mention> }
+pub data Story { tags: List<Text>, phrases: List<Phrase> }
 
-// There's a mention for each name in each of the tags, and for nothing else.
+// There's a phrase for each name in each of the tags, and for nothing else.
 pub spec fn Story.is_from(self, vocabulary: Vocabulary) -> Bool {
-  (every mention in @mentions {
-    mention.is_from(vocabulary)
-      and @tags.has(mention.wording)
-      and is_name_in(vocabulary, mention.wording, mention.name.text)
+  (every phrase in @phrases {
+    phrase.is_from(vocabulary)
+      and @tags.has(phrase.wording)
+      and is_name_in(vocabulary, phrase.wording, phrase.name.text)
   })
     and every wording in @tags {
       every name: Text {
         if is_name_in(vocabulary, wording, name) {
-          any mention in @mentions { mention.wording == wording and mention.name.text == name }
+          any phrase in @phrases { phrase.wording == wording and phrase.name.text == name }
         }
       }
     }
@@ -65,25 +65,25 @@ pub spec fn Story.is_from(self, vocabulary: Vocabulary) -> Bool {
 pub fn Story.read(vocabulary: Vocabulary, take tags: List<Text>) -> Story {
   claim result.tags == tags and result.is_from(vocabulary)
 
-  Story { mentions: tags.flat_map(wording => mentions_in(vocabulary, wording)), tags }
+  Story { phrases: tags.flat_map(wording => phrases_in(vocabulary, wording)), tags }
 }
 
 // Returns the whole tag, and then each of its parts once. A tag is split at "&" before "/", so that
 // "A/B & C/D" is two couples.
-fn mentions_in(vocabulary: Vocabulary, wording: Str) -> List<Mention> {
-  claim every mention in result { mention.wording == wording and mention.is_from(vocabulary) }
+fn phrases_in(vocabulary: Vocabulary, wording: Str) -> List<Phrase> {
+  claim every phrase in result { phrase.wording == wording and phrase.is_from(vocabulary) }
   claim every name: Text {
-    is_name_in(vocabulary, wording, name) == any mention in result { mention.name.text == name }
+    is_name_in(vocabulary, wording, name) == any phrase in result { phrase.name.text == name }
   }
 
-  whole = mention_of(vocabulary, wording)
+  whole = phrase_of(vocabulary, wording)
 
-  // Repeats are dropped first, since each mention has a copy of the whole tag.
+  // Repeats are dropped first, since each phrase has a copy of the whole tag.
   names = once_each(names_inside(vocabulary, whole))
-  [whole] + names.map(name => Mention { wording, name, joined: name.split(vocabulary) })
+  [whole] + names.map(name => Phrase { wording, name, joined: name.split(vocabulary) })
 }
 
-fn names_inside(vocabulary: Vocabulary, whole: Mention) -> List<Name> {
+fn names_inside(vocabulary: Vocabulary, whole: Phrase) -> List<Name> {
   proved require whole.is_from(vocabulary)
   claim every name in result { name.is_from(vocabulary) }
   claim every text: Text {
@@ -122,12 +122,12 @@ fn once_each(names: [Name]) -> List<Name> {
   sorted
 }
 
-pub fn mention_of(vocabulary: Vocabulary, wording: Str) -> Mention {
+pub fn phrase_of(vocabulary: Vocabulary, wording: Str) -> Phrase {
   claim result.wording == wording and result.name.text == wording
   claim result.is_from(vocabulary)
 
   name = look_up(vocabulary, wording)
-  Mention { wording, joined: name.split(vocabulary), name }
+  Phrase { wording, joined: name.split(vocabulary), name }
 }
 
 fn look_up(vocabulary: Vocabulary, text: Str) -> Name {
@@ -151,16 +151,11 @@ fn Name.split_by(self, vocabulary: Vocabulary, bond: Bond) -> Joined? {
   Joined { bond, names: texts.map(text => look_up(vocabulary, text)) }
 }
 
-// A standard tag that a mention stands for, and why. It doesn't quote the author, since a long tag
+// A standard tag that a phrase stands for, and why. It doesn't quote the author, since a long tag
 // can have thousands of these.
 pub data Start { link: Link, tag: Text }
 
-pub fn Mention.starts(
-  self,
-  vocabulary: Vocabulary,
-  reading: Reading,
-  found: Chains,
-) -> List<Start> {
+pub fn Phrase.starts(self, vocabulary: Vocabulary, reading: Reading, found: Chains) -> List<Start> {
   proved require @is_from(vocabulary)
   claim every tag: Text {
     (any start in result { start.tag == tag })
@@ -176,7 +171,7 @@ pub fn Mention.starts(
   }
 }
 
-fn Mention.pairings(self, vocabulary: Vocabulary, reading: Reading, found: Chains) -> List<Text> {
+fn Phrase.pairings(self, vocabulary: Vocabulary, reading: Reading, found: Chains) -> List<Text> {
   proved require @is_from(vocabulary)
   claim every tag: Text {
     result.has(tag) == pairs(vocabulary, reading, found, @name.text, tag)
@@ -207,7 +202,7 @@ fn Mention.pairings(self, vocabulary: Vocabulary, reading: Reading, found: Chain
 
 // Returns search terms for the words themselves, so that even a tag that no volunteer has seen can
 // be excluded. Joined names also get one that's the same in any order, and for any synonyms.
-pub fn Mention.wording_terms(self) -> List<Text> {
+pub fn Phrase.wording_terms(self) -> List<Text> {
   claim every vocabulary: Vocabulary {
     if @is_from(vocabulary) {
       every term: Text {
@@ -250,7 +245,7 @@ fn Name.standard_key(self) -> Text {
 }
 
 // Returns the further terms that a story's joined names get from those that are resolved.
-pub fn Mention.resolved_terms(self, certain: Chains, suggested: Chains) -> List<Text> {
+pub fn Phrase.resolved_terms(self, certain: Chains, suggested: Chains) -> List<Text> {
   claim every vocabulary: Vocabulary {
     if @is_from(vocabulary) and is_within(certain, suggested) {
       every term: Text {
@@ -301,7 +296,7 @@ fn Name.meant_key(self, certain: Chains, suggested: Chains) -> Text {
 
 // Returns the further term that a reader needs if their names could be a mix that a story has too
 // many of to be filed under.
-pub fn Mention.crowd_terms(self) -> List<Text> {
+pub fn Phrase.crowd_terms(self) -> List<Text> {
   claim every vocabulary: Vocabulary {
     if @is_from(vocabulary) {
       every term: Text {
@@ -342,7 +337,7 @@ pub fn meanings_of(vocabulary: Vocabulary, name: Str) -> List<Text> {
 }
 
 // Returns the start with its chain, which begins with the whole tag.
-pub fn Mention.explain(self, start: Start) -> Implied {
+pub fn Phrase.explain(self, start: Start) -> Implied {
   Start { link, tag } = start
   step = Step { from: @name.text, link, to: tag }
   if @name.text == @wording { return Implied { tag, chain: [step] } }
