@@ -70,7 +70,8 @@ fn pairings_spelled_out(vocabulary: Vocabulary, name: Str, sign: Bond) -> List<T
   Bond.all.flat_map(bond => pairings_of(vocabulary, bond, parts))
 }
 
-fn pairings_of(vocabulary: Vocabulary, bond: Bond, names: [Str]) -> List<Text> {
+// Returns the pairings that some joined names can mean in any world.
+pub fn pairings_of(vocabulary: Vocabulary, bond: Bond, names: [Str]) -> List<Text> {
   claim every tag: Text { result.has(tag) == can_pair(vocabulary, bond, names, tag) }
 
   if names.size < 2 { return [] }

@@ -6,8 +6,15 @@ import ./vocabulary { Vocabulary }
 // One way to read a tag. The lists are in the order that they were typed.
 pub data Outline { names: List<Found>, groups: List<Group>, qualifiers: List<Qualifier> }
 
+pub fn Outline.members(self) -> List<Found> { @groups.flat_map(group => group.members) }
+
 // The stretch from one "&" to the next, and the names that "/" joins in it.
 pub data Group { span: Span, members: List<Found> }
+
+// Returns none if a sign splits the group.
+pub fn Group.sole_name(self) -> Span? {
+  if @members is [found] and found.extent == @span { found.name } else { none }
+}
 
 // Two known names that overlap, as in "Young Harry Jr.", each take their turn in a pairing. That
 // doubles the outlines, so beyond this many they're both members, as if they'd been joined.

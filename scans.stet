@@ -26,7 +26,7 @@ pub data Qualifier { span: Span, side: Side, kind: Kind }
 data Path { origin: Int, previous: Int, kind: Kind = :label, effect: Effect = :label }
 
 pub type Scan {
-  wording: Text,
+  pub readonly wording: Text,
   atoms: Atoms,
   starts: List<Path?> = [],  // For each position where a name can start.
   ends: List<Path?> = [],

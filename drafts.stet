@@ -1,0 +1,154 @@
+// Lists what a tag with qualifiers says: each name and typed pairing in it, with its stance.
+
+import ./guesses { pairings_of }
+import ./outlines { Group, Outline, outlines_of }
+import ./phrases { meanings_of }
+import ./qualifiers { combined }
+import ./reach { Pairing, Stance, stances_of }
+import ./rules { Bond }
+import ./scans { Found, Scan, Span }
+import ./vocabulary { Vocabulary }
+import ./wording { key_of, no_compounds, split_at }
+
+// A phrase that hasn't been looked up. Unless it's literal, its texts have no qualifiers.
+pub data Draft { text: Text, stance: Stance, split: Split? = none, quote: Quote? = none }
+
+pub data Split { bond: Bond, names: List<Text> }
+
+// Some words as they were typed, with the qualifiers at their two ends and without them.
+pub data Quote { outer: Text, inner: Text }
+
+// Returns each draft once, sorted by its text, or none of them if the tag has no qualifiers.
+pub fn drafts_in(vocabulary: Vocabulary, wording: Str) -> List<Draft> {
+  claim if vocabulary.qualifiers.is_empty() { result.is_empty() }
+
+  if cannot_be_qualified(vocabulary, wording) { return [] }
+  scan = Scan.of(vocabulary, wording) else return []
+  drafts = outlines_of(vocabulary, scan).flat_map(outline => drafts_of(vocabulary, scan, outline))
+  Set.of(drafts).keys().sorted_by(draft => draft.text[..])
+}
+
+fn cannot_be_qualified(vocabulary: Vocabulary, wording: Str) -> Bool {
+  vocabulary.qualifiers.is_empty() or is_known(vocabulary, wording)
+}
+
+fn is_known(vocabulary: Vocabulary, text: Str) -> Bool {
+  vocabulary.sense_of(key_of(text)) is not :unknown
+}
+
+fn drafts_of(vocabulary: Vocabulary, scan: Scan, outline: Outline) -> List<Draft> {
+  joins = joins_in(scan, outline)
+  declared = joins.filter(join => {
+    join.pairing.ends.reaches() and not join.split.pairings(vocabulary).is_empty()
+  })
+
+  stances = stances_of(outline.names, declared.map(join => join.pairing))
+  names = List.filled_by(stances.size, at => {
+    Found { name, extent, .. } = outline.names[at]
+    Draft { text: scan.text_of(name), stance: stances[at], quote: quote_of(scan, extent, name) }
+  })
+
+  pairings = joins.map(join => Draft {
+    text: scan.text_without(join.span, outline.qualifiers),
+    stance: join.pairing.stance(outline.names, stances),
+    split: join.split,
+    quote: quote_of(scan, join.span, join.inner),
+  })
+
+  // A group such as "/" has no names, so it's an unknown one itself.
+  strays = outline.groups
+    .filter(group => group.members.is_empty() and not group.span.is_empty())
+    .map(group => Draft { text: scan.text_of(group.span), stance: :guessed })
+  names
+    + pairings
+    + strays
+    + names_interrupted(vocabulary, scan, outline)
+    + outline.groups.flat_map(group => pairings_swallowed(vocabulary, scan, outline, group))
+}
+
+fn quote_of(scan: Scan, outer: Span, inner: Span) -> Quote {
+  typed: Text = if outer == scan.whole() { scan.wording } else { scan.text_of(outer) }
+  Quote { outer: typed, inner: if inner == outer { typed } else { scan.text_of(inner) } }
+}
+
+fn Split.pairings(self, vocabulary: Vocabulary) -> List<Text> {
+  pairings_of(vocabulary, @bond, @names.map(name => name[..]))
+}
+
+// A typed pairing. `inner` is its span without the qualifiers at its very start and end.
+data Join { span: Span, inner: Span, split: Split, pairing: Pairing }
+
+// Returns the couples, and then the list that "&" makes of the groups.
+fn joins_in(scan: Scan, outline: Outline) -> List<Join> {
+  couples = outline.groups
+    .filter(group => not group.members.is_empty() and group.sole_name() is none)
+    .map(group => {
+      names = group.members.map(found => copy scan.text_of(found.name))
+      join_of(outline, group, Split { bond: :romantic, names })
+    })
+
+  if outline.groups.size == 1 { return couples }
+  names = outline.groups
+    .filter(group => not group.span.is_empty())
+    .map(group => scan.text_without(group.sole_name() else group.span, outline.qualifiers))
+  couples + [
+    join_of(
+      outline,
+      Group { span: scan.whole(), members: outline.members() },
+      Split { bond: :platonic, names },
+    ),
+  ]
+}
+
+fn join_of(outline: Outline, group: Group, take split: Split) -> Join {
+  Group { span, members } = group
+  (first, last) = (members[0], members[members.size - 1])
+  inner = Span {
+    start: if first.extent.start == span.start { first.name.start } else { span.start },
+    end: if last.extent.end == span.end { last.name.end } else { span.end },
+  }
+
+  names = Span {
+    start: outline.names.partition_point(found => found.extent.start < span.start),
+    end: outline.names.partition_point(found => found.extent.end <= span.end),
+  }
+
+  Join { span, inner, split, pairing: Pairing { names, ends: combined(first.before, last.after) } }
+}
+
+// Returns a guess at each known name that has a qualifier in its middle, as in "Y/#N".
+fn names_interrupted(vocabulary: Vocabulary, scan: Scan, outline: Outline) -> List<Draft> {
+  members = outline.members()
+  var guesses = List<Draft>()
+  for at, first in members {
+    var text = copy scan.text_of(first.name)
+    for last in members[at + 1..] {
+      if not vocabulary.compounds.can_begin_with(key_of(text)) { break }
+      text =
+        scan.text_without(Span { start: first.name.start, end: last.name.end }, outline.qualifiers)
+      if is_known(vocabulary, text) and combined(first.before, last.after) is not :denial {
+        guesses.push(Draft { text, stance: :guessed })
+      }
+    }
+  }
+
+  guesses
+}
+
+// If "Dark!Harry" and "Harry/Draco" are both known, "Dark!Harry/Draco" isn't split. Returns a guess
+// at any other declared pairing that such a group gives when it's cut at every sign.
+fn pairings_swallowed(
+  vocabulary: Vocabulary,
+  scan: Scan,
+  outline: Outline,
+  group: Group,
+) -> List<Draft> {
+  name = scan.text_of(group.sole_name() else return [])
+  text = scan.text_without(group.span, outline.qualifiers)
+  if text == name { return [] }
+  meant = meanings_of(vocabulary, name)
+  Bond.all
+    .map(bond => Split { bond, names: split_at(text, bond, no_compounds).map(part => copy part) })
+    .filter(split => split.pairings(vocabulary).any(tag => not meant.has(tag)))
+    .map(split => Draft { text, stance: :guessed, split })
+}
