@@ -7,18 +7,12 @@ pub proof fn chains_follow_the_rules(rules: [Rule], tags: [Text]) {
   claim if Vocabulary.compile(rules) returns vocabulary {
     if resolve(vocabulary, tags) returns story {
       every each in story.implied {
-        every step in each.chain { is_by_rule(rules, vocabulary, step) }
+        every step in each.chain { is_by_rule(rules, vocabulary, each.chain[0].from, step) }
       }
     }
   }
 
-  if Vocabulary.compile(rules) returns vocabulary {
-    prove every step: Step {
-      if is_backed(vocabulary, :all, Chains(), step) { is_by_rule(rules, vocabulary, step) }
-    } by {
-      backed_by_rule(rules, vocabulary, step)
-    }
-  }
+  if Vocabulary.compile(rules) returns vocabulary { backed_by_rules(rules, vocabulary) }
 }
 
 // If the volunteers' rules lead from a name in the story to the one that a reader excludes, by
@@ -27,7 +21,7 @@ pub proof fn exclusion_follows_the_rules(
   rules: [Rule],
   excluded: Text,
   tags: [Text],
-  typed: Text,
+  typed: Phrase,
   path: [Text],
 ) {
   require path.size > 0
@@ -35,7 +29,8 @@ pub proof fn exclusion_follows_the_rules(
     if resolve(vocabulary, tags) returns story {
       if exclude(vocabulary, excluded) returns exclusion {
         if is_in_story(vocabulary, tags, typed)
-            and gives_name(rules, key_of(typed), path[0])
+            and typed.joined is none
+            and gives_name(rules, key_of(typed.name.text), path[0])
             and gives_path(rules, path)
             and gives_name(rules, key_of(excluded), path[path.size - 1]) {
           hides(exclusion, story)
@@ -52,7 +47,7 @@ pub proof fn exclusion_follows_the_rules(
   }
 }
 
-spec fn is_by_rule(rules: [Rule], vocabulary: Vocabulary, step: Step) -> Bool {
+spec fn is_by_rule(rules: [Rule], vocabulary: Vocabulary, wording: Str, step: Step) -> Bool {
   match step.link {
     :spelling => gives_tag(rules, key_of(step.from), step.to)
     :synonym => gives_synonym(rules, key_of(step.from), step.to)
@@ -62,24 +57,23 @@ spec fn is_by_rule(rules: [Rule], vocabulary: Vocabulary, step: Step) -> Bool {
         and gives_meaning(rules, key_of(step.from), meaning)
     }
     :broader | :member => gives_edge(rules, step.from, step.link, step.to)
-    :part => is_name_in(vocabulary, step.from, step.to)
-    :pairing => bond_of(vocabulary, step.from) is some(bond) and any people: List<Text> {
-      gives_pairing(rules, step.to, bond, people)
-        and gives_names(rules, vocabulary, step.from, bond, people)
+    :part => picks_out(vocabulary, wording, step)
+    :pairing => any phrase: Phrase {
+      is_phrase_in(vocabulary, wording, phrase)
+        and phrase.name.text == step.from
+        and pairs_by_rule(rules, phrase, step.to)
     }
   }
 }
 
-// Each of the names that `text` joins can mean the person in the same position.
-spec fn gives_names(
-  rules: [Rule],
-  vocabulary: Vocabulary,
-  text: Str,
-  bond: Bond,
-  people: [Text],
-) -> Bool {
-  names = split_at(text, bond, vocabulary.compounds)
-  names.size == people.size and every at in 0..names.size { can_name(rules, names[at], people[at]) }
+// Each of the names that the phrase joins can mean one of the members of `tag`.
+spec fn pairs_by_rule(rules: [Rule], phrase: Phrase, tag: Str) -> Bool {
+  Joined { bond, names } = phrase.joined else return false
+  any people: List<Text> {
+    gives_pairing(rules, tag, bond, people)
+      and names.size == people.size
+      and every at in 0..names.size { can_name(rules, names[at].text, people[at]) }
+  }
 }
 
 spec fn can_name(rules: [Rule], name: Str, tag: Str) -> Bool {

@@ -52,8 +52,8 @@ pub spec fn leaves_nothing_out(
 }
 
 pub spec fn is_guessed(vocabulary: Vocabulary, tags: [Text], tag: Str) -> Bool {
-  any text: Text {
-    is_in_story(vocabulary, tags, text) and might_hold(vocabulary, text, tag)
+  any phrase: Phrase {
+    is_in_story(vocabulary, tags, phrase) and might_hold(vocabulary, phrase, tag)
   }
 }
 
@@ -91,8 +91,8 @@ pub spec fn gives(
   found: Chains,
   tag: Str,
 ) -> Bool {
-  any text: Text {
-    is_in_story(vocabulary, tags, text) and stands_for(vocabulary, reading, found, text, tag)
+  any phrase: Phrase {
+    is_in_story(vocabulary, tags, phrase) and stands_for(vocabulary, reading, found, phrase, tag)
   }
 }
 
@@ -128,10 +128,16 @@ pub spec fn is_sound(
   chain.size > 0
     and chain[chain.size - 1].to == tag
     and (every at in 1..chain.size { chain[at].from == chain[at - 1].to })
-    and every step in chain { is_backed(vocabulary, reading, found, step) }
+    and every step in chain { is_backed(vocabulary, reading, found, chain[0].from, step) }
 }
 
-pub spec fn is_backed(vocabulary: Vocabulary, reading: Reading, found: Chains, step: Step) -> Bool {
+pub spec fn is_backed(
+  vocabulary: Vocabulary,
+  reading: Reading,
+  found: Chains,
+  wording: Str,
+  step: Step,
+) -> Bool {
   match step.link {
     :spelling => vocabulary.sense_of(key_of(step.from)) is :standard(tag) and tag == step.to
     :synonym => vocabulary.sense_of(key_of(step.from)) is :synonym(tag) and tag == step.to
@@ -142,7 +148,21 @@ pub spec fn is_backed(vocabulary: Vocabulary, reading: Reading, found: Chains, s
           and reading.counts(found, meanings, meaning)
       }
     :broader | :member => is_edge(vocabulary, step)
-    :part => is_name_in(vocabulary, step.from, step.to)
-    :pairing => pairs(vocabulary, reading, found, step.from, step.to)
+    :part => picks_out(vocabulary, wording, step)
+    :pairing => any phrase: Phrase {
+      is_phrase_in(vocabulary, wording, phrase)
+        and phrase.name.text == step.from
+        and pairs(vocabulary, reading, found, phrase, step.to)
+    }
+  }
+}
+
+// The step leads from some of the author's words to fewer of them.
+pub spec fn picks_out(vocabulary: Vocabulary, wording: Str, step: Step) -> Bool {
+  opaque
+  any phrase: Phrase {
+    is_phrase_in(vocabulary, wording, phrase)
+      and step.from == wording
+      and step.to == phrase.name.text
   }
 }

@@ -3,22 +3,29 @@
 
 part of guesses
 
-// A story that has `text` as a name might have `tag` for it.
-pub spec fn might_hold(vocabulary: Vocabulary, text: Str, tag: Str) -> Bool {
+// A story that has the phrase might have `tag` for it.
+pub spec fn might_hold(vocabulary: Vocabulary, phrase: Phrase, tag: Str) -> Bool {
   opaque
-  bond = bond_of(vocabulary, text) else return false
-  might_be(vocabulary, text, tag)
-    or any name in names_cut(text, bond, vocabulary.compounds, vocabulary.pairing_names) {
-      is_short_name(vocabulary, name, tag)
-    }
+  might_be(vocabulary, phrase, tag) or might_contain(vocabulary, phrase, tag)
 }
 
-// `text` is another order of a name for `tag`, or gives that pairing if a known name in it is cut.
-pub spec fn might_be(vocabulary: Vocabulary, text: Str, tag: Str) -> Bool {
+// The phrase is another order of a name for `tag`, or gives that pairing if a known name in it is
+// cut.
+pub spec fn might_be(vocabulary: Vocabulary, phrase: Phrase, tag: Str) -> Bool {
   opaque
-  bond = bond_of(vocabulary, text) else return false
+  Joined { bond, .. } = phrase.joined else return false
+  text = phrase.name.text
   is_reordered(vocabulary, key_of(text), bond, tag)
     or any sign in Bond.all { is_overlapped(vocabulary, text, sign, tag) }
+}
+
+// Splitting the phrase cuts up a short name for the pairing `tag`.
+spec fn might_contain(vocabulary: Vocabulary, phrase: Phrase, tag: Str) -> Bool {
+  opaque
+  Joined { bond, .. } = phrase.joined else return false
+  any name in names_cut(phrase.name.text, bond, vocabulary.compounds, vocabulary.pairing_names) {
+    is_short_name(vocabulary, name, tag)
+  }
 }
 
 spec fn is_reordered(vocabulary: Vocabulary, key: Str, bond: Bond, tag: Str) -> Bool {

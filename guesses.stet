@@ -5,8 +5,8 @@
 part guessed
 
 import ./chains { Chains }
-import ./phrases { Phrase, meanings_of }
-import ./names { bond_of, means }
+import ./phrases { Joined, Phrase, meanings_of }
+import ./names { means }
 import ./rules { Bond }
 import ./vocabulary { Vocabulary }
 import ./wording { keeps_a_sign, key_of, names_cut, no_compounds, split_at }
@@ -14,22 +14,24 @@ import ./wording { keeps_a_sign, key_of, names_cut, no_compounds, split_at }
 // Returns the standard tags that a story might have for one of its phrases.
 pub fn guesses_in(vocabulary: Vocabulary, phrase: Phrase) -> List<Text> {
   proved require phrase.is_from(vocabulary)
-  claim every tag: Text {
-    result.has(tag) == might_hold(vocabulary, phrase.name.text, tag)
-  }
+  claim every tag: Text { result.has(tag) == might_hold(vocabulary, phrase, tag) }
+
+  guesses_for(vocabulary, phrase) + guesses_inside(vocabulary, phrase)
+}
+
+fn guesses_inside(vocabulary: Vocabulary, phrase: Phrase) -> List<Text> {
+  claim every tag: Text { result.has(tag) == might_contain(vocabulary, phrase, tag) }
 
   joined = phrase.joined else return []
   names = names_cut(phrase.name.text, joined.bond, vocabulary.compounds, vocabulary.pairing_names)
-  guesses_for(vocabulary, phrase) + names.flat_map(name => pairings_lost(vocabulary, name))
+  names.flat_map(name => pairings_lost(vocabulary, name))
 }
 
 // Returns the standard tags that a phrase might mean as a whole, which is all that a reader
 // excludes by it.
 pub fn guesses_for(vocabulary: Vocabulary, phrase: Phrase) -> List<Text> {
   proved require phrase.is_from(vocabulary)
-  claim every tag: Text {
-    result.has(tag) == might_be(vocabulary, phrase.name.text, tag)
-  }
+  claim every tag: Text { result.has(tag) == might_be(vocabulary, phrase, tag) }
 
   joined = phrase.joined else return []
   tags_reordered(vocabulary, phrase.name.key, joined.bond)

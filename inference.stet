@@ -8,7 +8,7 @@ import ./chains {
 import ./guesses { guesses_in, might_hold }
 import ./meanings { Reading }
 import ./phrases { Phrase, Story }
-import ./names { is_in_story, is_name_in, means, pairs, stands_for }
+import ./names { is_in_story, is_phrase_in, means, pairs, stands_for }
 import ./vocabulary { Meaning, Vocabulary }
 import ./wording { key_of }
 
@@ -98,12 +98,12 @@ fn guessed_starts(vocabulary: Vocabulary, story: Story) -> List<Implied> {
 
   guesses = story.phrases.flat_map(phrase => guesses_in(vocabulary, phrase))
   prove every tag in guesses {
-    any phrase in story.phrases { might_hold(vocabulary, phrase.name.text, tag) }
+    any phrase in story.phrases { might_hold(vocabulary, phrase, tag) }
   }
 
   prove every phrase in story.phrases {
     every tag: Text {
-      if might_hold(vocabulary, phrase.name.text, tag) { guesses.has(tag) }
+      if might_hold(vocabulary, phrase, tag) { guesses.has(tag) }
     }
   }
 
@@ -134,7 +134,7 @@ fn starts_in(
   starts = story.phrases.flat_map(phrase => earned_starts(vocabulary, phrase, reading, found))
   prove every phrase in story.phrases {
     every tag: Text {
-      if stands_for(vocabulary, reading, found, phrase.name.text, tag) {
+      if stands_for(vocabulary, reading, found, phrase, tag) {
         any start in starts { start.tag == tag }
       }
     }
@@ -149,11 +149,10 @@ fn earned_starts(
   reading: Reading,
   found: Chains,
 ) -> List<Implied> {
-  proved require phrase.is_from(vocabulary)
-    and is_name_in(vocabulary, phrase.wording, phrase.name.text)
+  proved require phrase.is_from(vocabulary) and is_phrase_in(vocabulary, phrase.wording, phrase)
   claim every tag: Text {
     (any start in result { start.tag == tag })
-      == stands_for(vocabulary, reading, found, phrase.name.text, tag)
+      == stands_for(vocabulary, reading, found, phrase, tag)
   }
 
   claim if reading is :settled(_) {
@@ -173,7 +172,7 @@ fn earned_starts(
   prove every start in starts {
     every step: Step {
       if step.from == phrase.name.text and step.link == start.link and step.to == start.tag {
-        is_backed(vocabulary, reading, found, step)
+        is_backed(vocabulary, reading, found, phrase.wording, step)
       }
     }
   }

@@ -1,8 +1,9 @@
 // Says which names a tag holds and what they stand for, for the claims. It's in terms of the
-// author's text, and shares only wording.stet with the code that reads it.
+// author's text, and takes no notice of what the code has looked up.
 
 import ./chains { Chains }
 import ./meanings { Reading }
+import ./phrases { Joined, Name, Phrase, phrases_in }
 import ./rules { Bond }
 import ./vocabulary { Vocabulary }
 import ./wording { crowd_key, joined_key, key_of, mixed_keys, most_mixed, split_at }
@@ -33,8 +34,14 @@ pub spec fn is_name_in(vocabulary: Vocabulary, wording: Str, name: Str) -> Bool 
   }
 }
 
-pub spec fn is_in_story(vocabulary: Vocabulary, tags: [Text], name: Str) -> Bool {
-  any wording in tags { is_name_in(vocabulary, wording, name) }
+// The claims on `phrases_in` say which phrases those are.
+pub spec fn is_phrase_in(vocabulary: Vocabulary, wording: Str, phrase: Phrase) -> Bool {
+  opaque
+  phrases_in(vocabulary, wording) returns _ and phrases_in(vocabulary, wording).has(phrase)
+}
+
+pub spec fn is_in_story(vocabulary: Vocabulary, tags: [Text], phrase: Phrase) -> Bool {
+  tags.has(phrase.wording) and is_phrase_in(vocabulary, phrase.wording, phrase)
 }
 
 // `name` is a spelling or a synonym of `tag`, or has it as a meaning that counts.
@@ -54,20 +61,21 @@ pub spec fn means(
   }
 }
 
-// `text` joins names that mean the members of the pairing `tag`, and nobody else.
+// `phrase` joins names that mean the members of the pairing `tag`, and nobody else.
 pub spec fn pairs(
   vocabulary: Vocabulary,
   reading: Reading,
   found: Chains,
-  text: Str,
+  phrase: Phrase,
   tag: Str,
 ) -> Bool {
   opaque
-  bond = bond_of(vocabulary, text) else return false
-  names = split_at(text, bond, vocabulary.compounds)
+  Joined { bond, names } = phrase.joined else return false
   names.size >= 2 and any people: List<Text> {
     people.size == names.size
-      and (every at in 0..names.size { means(vocabulary, reading, found, names[at], people[at]) })
+      and (every at in 0..names.size {
+        means(vocabulary, reading, found, names[at].text, people[at])
+      })
       and vocabulary.pairings.declares(tag, bond, people)
   }
 }
@@ -76,25 +84,29 @@ pub spec fn stands_for(
   vocabulary: Vocabulary,
   reading: Reading,
   found: Chains,
-  text: Str,
+  phrase: Phrase,
   tag: Str,
 ) -> Bool {
   opaque
-  means(vocabulary, reading, found, text, tag) or pairs(vocabulary, reading, found, text, tag)
+  if phrase.joined is none {
+    means(vocabulary, reading, found, phrase.name.text, tag)
+  } else {
+    pairs(vocabulary, reading, found, phrase, tag)
+  }
 }
 
-// `term` is the key of `text`, or of the names that it joins. A blank text has no terms.
-pub spec fn is_wording_term(vocabulary: Vocabulary, text: Str, term: Str) -> Bool {
+// `term` is the key of `phrase`, or of the names that it joins. A blank text has no terms.
+pub spec fn is_wording_term(vocabulary: Vocabulary, phrase: Phrase, term: Str) -> Bool {
   opaque
-  key_of(text) != "" and (term == key_of(text) or is_joined_term(vocabulary, text, term))
+  key_of(phrase.name.text) != ""
+    and (term == key_of(phrase.name.text) or is_joined_term(vocabulary, phrase.joined, term))
 }
 
-pub spec fn is_joined_term(vocabulary: Vocabulary, text: Str, term: Str) -> Bool {
-  bond = bond_of(vocabulary, text) else return false
-  names = split_at(text, bond, vocabulary.compounds)
+pub spec fn is_joined_term(vocabulary: Vocabulary, joined: Joined?, term: Str) -> Bool {
+  Joined { bond, names } = joined else return false
   names.size >= 2 and any keys: List<Text> {
     keys.size == names.size
-      and (every at in 0..names.size { is_standard_key(vocabulary, names[at], keys[at]) })
+      and (every at in 0..names.size { is_standard_key(vocabulary, names[at].text, keys[at]) })
       and term == joined_key(bond, keys)
   }
 }
@@ -109,17 +121,16 @@ pub spec fn is_standard_key(vocabulary: Vocabulary, name: Str, key: Str) -> Bool
     }
 }
 
-// `term` is a key of the names that `text` joins, with some that are resolved as their meanings.
+// `term` is a key of the names that `phrase` joins, with some that are resolved as their meanings.
 pub spec fn is_resolved_term(
   vocabulary: Vocabulary,
   settled: Reading,
   certain: Chains,
-  text: Str,
+  phrase: Phrase,
   term: Str,
 ) -> Bool {
   opaque
-  bond = bond_of(vocabulary, text) else return false
-  names = split_at(text, bond, vocabulary.compounds)
+  Joined { bond, names } = phrase.joined else return false
   names.size >= 2 and any typed: List<Text> {
     any meant: List<Text> {
       are_keys_of(vocabulary, settled, certain, names, typed, meant)
@@ -132,14 +143,14 @@ pub spec fn are_keys_of(
   vocabulary: Vocabulary,
   settled: Reading,
   certain: Chains,
-  names: [Str],
+  names: [Name],
   typed: [Text],
   meant: [Text],
 ) -> Bool {
   opaque
   typed.size == names.size and meant.size == names.size and every at in 0..names.size {
-    is_standard_key(vocabulary, names[at], typed[at])
-      and is_meant_key(vocabulary, settled, certain, names[at], meant[at])
+    is_standard_key(vocabulary, names[at].text, typed[at])
+      and is_meant_key(vocabulary, settled, certain, names[at].text, meant[at])
   }
 }
 
@@ -159,15 +170,15 @@ pub spec fn is_meant_key(
       and every tag: Text { not means(vocabulary, settled, certain, name, tag) })
 }
 
-// `text` joins more names than are ever mixed, of both kinds, and `term` is the key of any so many.
-pub spec fn is_crowd_term(vocabulary: Vocabulary, text: Str, term: Str) -> Bool {
+// `phrase` joins more names than are ever mixed, of both kinds, and `term` is the key of any so
+// many.
+pub spec fn is_crowd_term(vocabulary: Vocabulary, phrase: Phrase, term: Str) -> Bool {
   opaque
-  bond = bond_of(vocabulary, text) else return false
-  names = split_at(text, bond, vocabulary.compounds)
+  Joined { bond, names } = phrase.joined else return false
   names.size > most_mixed
-    and (any name in names { vocabulary.sense_of(key_of(name)) is :ambiguous(_) })
+    and (any name in names { vocabulary.sense_of(key_of(name.text)) is :ambiguous(_) })
     and (any name in names {
-      vocabulary.sense_of(key_of(name)) is :standard(_) | :synonym(_)
+      vocabulary.sense_of(key_of(name.text)) is :standard(_) | :synonym(_)
     })
     and term == crowd_key(bond, names.size)
 }

@@ -4,7 +4,7 @@ import ./chains { Chains, Implied, Step, is_within }
 import ./meanings { Reading }
 import ./names {
   are_keys_of, bond_of, is_crowd_term, is_joined_term, is_meant_key, is_name_in, is_part_of,
-  is_resolved_term, is_standard_key, is_wording_term, means, pairs, stands_for,
+  is_in_story, is_resolved_term, is_standard_key, is_wording_term, means, pairs, stands_for,
 }
 import ./rules { Bond }
 import ./vocabulary { Link, Meaning, Sense, Vocabulary }
@@ -20,11 +20,22 @@ pub spec fn Name.is_from(self, vocabulary: Vocabulary) -> Bool {
 // Names that the author joined with "/" or "&". There's only one in "MCD/".
 pub data Joined { bond: Bond, names: List<Name> }
 
+pub spec fn Joined.is_from(self, vocabulary: Vocabulary) -> Bool {
+  every name in @names { name.is_from(vocabulary) }
+}
+
 // One of the story's tags, or a part of one. `wording` is the whole tag.
 pub data Phrase { wording: Text, name: Name, joined: Joined? }
 
+pub fn Phrase.can_be_resolved(self) -> Bool { @joined is none }
+
 pub spec fn Phrase.is_from(self, vocabulary: Vocabulary) -> Bool {
-  @name.is_from(vocabulary) and is_split_of(vocabulary, @name.text, @joined)
+  @name.is_from(vocabulary) and if @joined is some(joined) { joined.is_from(vocabulary) }
+}
+
+// It's read just as it's written.
+pub spec fn Phrase.is_plain(self, vocabulary: Vocabulary) -> Bool {
+  is_split_of(vocabulary, @name.text, @joined)
 }
 
 spec fn is_split_of(vocabulary: Vocabulary, text: Str, split: Joined?) -> Bool {
@@ -46,19 +57,13 @@ spec fn are_parts_of(vocabulary: Vocabulary, text: Str, names: [Name]) -> Bool {
 // A story's tags, and the names in them.
 pub data Story { tags: List<Text>, phrases: List<Phrase> }
 
-// There's a phrase for each name in each of the tags, and for nothing else.
+// It has the phrases of each of the tags, and no others.
 pub spec fn Story.is_from(self, vocabulary: Vocabulary) -> Bool {
   (every phrase in @phrases {
-    phrase.is_from(vocabulary)
-      and @tags.has(phrase.wording)
-      and is_name_in(vocabulary, phrase.wording, phrase.name.text)
+    phrase.is_from(vocabulary) and is_in_story(vocabulary, @tags, phrase)
   })
-    and every wording in @tags {
-      every name: Text {
-        if is_name_in(vocabulary, wording, name) {
-          any phrase in @phrases { phrase.wording == wording and phrase.name.text == name }
-        }
-      }
+    and every phrase: Phrase {
+      if is_in_story(vocabulary, @tags, phrase) { @phrases.has(phrase) }
     }
 }
 
@@ -70,8 +75,9 @@ pub fn Story.read(vocabulary: Vocabulary, take tags: List<Text>) -> Story {
 
 // Returns the whole tag, and then each of its parts once. A tag is split at "&" before "/", so that
 // "A/B & C/D" is two couples.
-fn phrases_in(vocabulary: Vocabulary, wording: Str) -> List<Phrase> {
+pub fn phrases_in(vocabulary: Vocabulary, wording: Str) -> List<Phrase> {
   claim every phrase in result { phrase.wording == wording and phrase.is_from(vocabulary) }
+  claim every phrase in result { phrase.is_plain(vocabulary) }
   claim every name: Text {
     is_name_in(vocabulary, wording, name) == any phrase in result { phrase.name.text == name }
   }
@@ -84,7 +90,7 @@ fn phrases_in(vocabulary: Vocabulary, wording: Str) -> List<Phrase> {
 }
 
 fn names_inside(vocabulary: Vocabulary, whole: Phrase) -> List<Name> {
-  proved require whole.is_from(vocabulary)
+  proved require whole.is_plain(vocabulary)
   claim every name in result { name.is_from(vocabulary) }
   claim every text: Text {
     is_name_in(vocabulary, whole.name.text, text)
@@ -124,7 +130,7 @@ fn once_each(names: [Name]) -> List<Name> {
 
 pub fn phrase_of(vocabulary: Vocabulary, wording: Str) -> Phrase {
   claim result.wording == wording and result.name.text == wording
-  claim result.is_from(vocabulary)
+  claim result.is_from(vocabulary) and result.is_plain(vocabulary)
 
   name = look_up(vocabulary, wording)
   Phrase { wording, joined: name.split(vocabulary), name }
@@ -158,8 +164,11 @@ pub data Start { link: Link, tag: Text }
 pub fn Phrase.starts(self, vocabulary: Vocabulary, reading: Reading, found: Chains) -> List<Start> {
   proved require @is_from(vocabulary)
   claim every tag: Text {
-    (any start in result { start.tag == tag })
-      == stands_for(vocabulary, reading, found, @name.text, tag)
+    (any start in result { start.tag == tag }) == stands_for(vocabulary, reading, found, self, tag)
+  }
+
+  if @joined is not none {
+    return @pairings(vocabulary, reading, found).map(tag => Start { link: :pairing, tag })
   }
 
   match @name.sense {
@@ -167,22 +176,22 @@ pub fn Phrase.starts(self, vocabulary: Vocabulary, reading: Reading, found: Chai
     :synonym(tag) => [Start { link: :synonym, tag }]
     :ambiguous(meanings) => reading.choose(found, meanings)
       .map(each => Start { link: :meaning(each.world), tag: each.tag })
-    :unknown => @pairings(vocabulary, reading, found).map(tag => Start { link: :pairing, tag })
+    :unknown => []
   }
 }
 
 fn Phrase.pairings(self, vocabulary: Vocabulary, reading: Reading, found: Chains) -> List<Text> {
   proved require @is_from(vocabulary)
   claim every tag: Text {
-    result.has(tag) == pairs(vocabulary, reading, found, @name.text, tag)
+    result.has(tag) == pairs(vocabulary, reading, found, self, tag)
   }
 
   prove every tag: Text {
-    if pairs(vocabulary, reading, found, @name.text, tag) {
+    if pairs(vocabulary, reading, found, self, tag) {
       @joined is some(joined) and joined.names.size >= 2
     }
   } by {
-    unfold pairs(vocabulary, reading, found, @name.text, tag)
+    unfold pairs(vocabulary, reading, found, self, tag)
   }
 
   joined = @joined else return []
@@ -190,10 +199,9 @@ fn Phrase.pairings(self, vocabulary: Vocabulary, reading: Reading, found: Chains
   // "A/" isn't the pairing "A/A".
   if joined.names.size < 2 { return [] }
   places = joined.names.map(name => name.tags(reading, found))
-  spec names = split_at(@name.text, joined.bond, vocabulary.compounds)
   prove every at in 0..places.size {
     every tag: Text {
-      places[at].has(tag) == means(vocabulary, reading, found, names[at], tag)
+      places[at].has(tag) == means(vocabulary, reading, found, joined.names[at].text, tag)
     }
   }
 
@@ -205,9 +213,7 @@ fn Phrase.pairings(self, vocabulary: Vocabulary, reading: Reading, found: Chains
 pub fn Phrase.wording_terms(self) -> List<Text> {
   claim every vocabulary: Vocabulary {
     if @is_from(vocabulary) {
-      every term: Text {
-        result.has(term) == is_wording_term(vocabulary, @name.text, term)
-      }
+      every term: Text { result.has(term) == is_wording_term(vocabulary, self, term) }
     }
   }
 
@@ -219,10 +225,8 @@ pub fn Phrase.wording_terms(self) -> List<Text> {
 
 fn Joined.term(self) -> Text {
   claim every vocabulary: Vocabulary {
-    every text: Text {
-      if @names.size >= 2 and is_split_of(vocabulary, text, self) {
-        every term: Text { (term == result) == is_joined_term(vocabulary, text, term) }
-      }
+    if @names.size >= 2 and @is_from(vocabulary) {
+      every term: Text { (term == result) == is_joined_term(vocabulary, self, term) }
     }
   }
 
@@ -249,8 +253,7 @@ pub fn Phrase.resolved_terms(self, certain: Chains, suggested: Chains) -> List<T
   claim every vocabulary: Vocabulary {
     if @is_from(vocabulary) and is_within(certain, suggested) {
       every term: Text {
-        result.has(term)
-          == is_resolved_term(vocabulary, :settled(suggested), certain, @name.text, term)
+        result.has(term) == is_resolved_term(vocabulary, :settled(suggested), certain, self, term)
       }
     }
   }
@@ -264,18 +267,15 @@ pub fn Phrase.resolved_terms(self, certain: Chains, suggested: Chains) -> List<T
 // Returns the keys of the names as they're typed, and as they're meant.
 fn Joined.keys(self, certain: Chains, suggested: Chains) -> (List<Text>, List<Text>) {
   claim every vocabulary: Vocabulary {
-    every text: Text {
-      if is_split_of(vocabulary, text, self) and is_within(certain, suggested) {
-        names = split_at(text, @bond, vocabulary.compounds)
-        are_keys_of(vocabulary, :settled(suggested), certain, names, result.0, result.1)
-          and every typed: List<Text> {
-            every meant: List<Text> {
-              if are_keys_of(vocabulary, :settled(suggested), certain, names, typed, meant) {
-                typed == result.0 and meant == result.1
-              }
+    if @is_from(vocabulary) and is_within(certain, suggested) {
+      are_keys_of(vocabulary, :settled(suggested), certain, @names, result.0, result.1)
+        and every typed: List<Text> {
+          every meant: List<Text> {
+            if are_keys_of(vocabulary, :settled(suggested), certain, @names, typed, meant) {
+              typed == result.0 and meant == result.1
             }
           }
-      }
+        }
     }
   }
 
@@ -299,9 +299,7 @@ fn Name.meant_key(self, certain: Chains, suggested: Chains) -> Text {
 pub fn Phrase.crowd_terms(self) -> List<Text> {
   claim every vocabulary: Vocabulary {
     if @is_from(vocabulary) {
-      every term: Text {
-        result.has(term) == is_crowd_term(vocabulary, @name.text, term)
-      }
+      every term: Text { result.has(term) == is_crowd_term(vocabulary, self, term) }
     }
   }
 

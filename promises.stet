@@ -35,18 +35,21 @@ pub spec fn lists_open_names(
   findings: Findings,
 ) -> Bool {
   (every each in ambiguous {
-    tags.has(each.wording)
-      and is_name_in(vocabulary, each.wording, each.name)
-      and each.is_open(vocabulary, findings)
+    each.is_open(vocabulary, findings) and any phrase: Phrase {
+      is_in_story(vocabulary, tags, phrase) and phrase.can_be_resolved() and each.quotes(phrase)
+    }
   })
-    and every wording in tags {
-      every name: Text {
-        if is_name_in(vocabulary, wording, name)
-            and is_unsettled(vocabulary.sense_of(key_of(name)), findings) {
-          any each in ambiguous { each.wording == wording and each.name == name }
-        }
+    and every phrase: Phrase {
+      if is_in_story(vocabulary, tags, phrase)
+          and phrase.can_be_resolved()
+          and is_unsettled(vocabulary.sense_of(key_of(phrase.name.text)), findings) {
+        any each in ambiguous { each.quotes(phrase) }
       }
     }
+}
+
+pub spec fn Ambiguous.quotes(self, phrase: Phrase) -> Bool {
+  @wording == phrase.wording and @name == phrase.name.text
 }
 
 pub spec fn Ambiguous.is_open(self, vocabulary: Vocabulary, findings: Findings) -> Bool {
@@ -71,23 +74,25 @@ pub spec fn Resolution.is_filed_exactly(
 ) -> Bool {
   every term: Text {
     @terms.has(term)
-      == (@might_have(term) or any name: Text {
-        is_in_story(vocabulary, tags, name) and is_term_of(vocabulary, findings, name, term)
+      == (@might_have(term) or any phrase: Phrase {
+        is_in_story(vocabulary, tags, phrase) and is_term_of(vocabulary, findings, phrase, term)
       })
   }
 }
 
-spec fn is_term_of(vocabulary: Vocabulary, findings: Findings, name: Str, term: Str) -> Bool {
-  is_wording_term(vocabulary, name, term)
-    or is_resolved_term(vocabulary, :settled(findings.suggested), findings.certain, name, term)
+spec fn is_term_of(vocabulary: Vocabulary, findings: Findings, phrase: Phrase, term: Str) -> Bool {
+  is_wording_term(vocabulary, phrase, term)
+    or is_resolved_term(vocabulary, :settled(findings.suggested), findings.certain, phrase, term)
 }
 
 // The rest say what writers and readers rely on, in terms of the answer alone.
 
 // Each name in the story that the vocabulary knows is accounted for, even one inside "OC/MCD".
 pub spec fn Resolution.covers(self, vocabulary: Vocabulary, tags: [Text]) -> Bool {
-  every name: Text {
-    if is_in_story(vocabulary, tags, name) { @accounts_for(vocabulary.sense_of(key_of(name))) }
+  every phrase: Phrase {
+    if is_in_story(vocabulary, tags, phrase) and phrase.joined is none {
+      @accounts_for(vocabulary.sense_of(key_of(phrase.name.text)))
+    }
   }
 }
 
@@ -105,22 +110,21 @@ spec fn Resolution.accounts_for(self, sense: Sense) -> Bool {
 
 // The story might have each pairing that it names, in any order and by any of its members' names.
 pub spec fn Resolution.covers_pairings(self, vocabulary: Vocabulary, tags: [Text]) -> Bool {
-  every text: Text {
+  every phrase: Phrase {
     every tag: Text {
-      if is_in_story(vocabulary, tags, text) and @might_pair(vocabulary, text, tag) {
+      if is_in_story(vocabulary, tags, phrase) and @might_pair(vocabulary, phrase, tag) {
         @might_have(tag)
       }
     }
   }
 }
 
-pub spec fn Resolution.might_pair(self, vocabulary: Vocabulary, text: Str, tag: Str) -> Bool {
+pub spec fn Resolution.might_pair(self, vocabulary: Vocabulary, phrase: Phrase, tag: Str) -> Bool {
   opaque
-  bond = bond_of(vocabulary, text) else return false
-  names = split_at(text, bond, vocabulary.compounds)
+  Joined { bond, names } = phrase.joined else return false
   names.size >= 2 and any people: List<Text> {
     people.size == names.size
-      and (every at in 0..names.size { @might_mean(vocabulary, names[at], people[at]) })
+      and (every at in 0..names.size { @might_mean(vocabulary, names[at].text, people[at]) })
       and vocabulary.pairings.declares(tag, bond, people)
   }
 }
@@ -139,9 +143,9 @@ pub spec fn Resolution.might_mean(self, vocabulary: Vocabulary, name: Str, tag: 
 
 // The story might have each tag that one of its wordings might mean.
 pub spec fn Resolution.covers_guesses(self, vocabulary: Vocabulary, tags: [Text]) -> Bool {
-  every text: Text {
+  every phrase: Phrase {
     every tag: Text {
-      if is_in_story(vocabulary, tags, text) and might_hold(vocabulary, text, tag) {
+      if is_in_story(vocabulary, tags, phrase) and might_hold(vocabulary, phrase, tag) {
         @might_have(tag)
       }
     }

@@ -4,18 +4,19 @@ part by_the_rules, proofs/proved
 
 import ./chains { Chains, Step, is_within }
 import ./guesses { might_be, might_hold }
-import ./inference { Findings, gives, is_backed, is_complete, is_earned, is_found, stays_complete }
+import ./inference {
+  Findings, gives, is_backed, is_complete, is_earned, is_found, picks_out, stays_complete,
+}
 import ./lists { in_order }
 import ./meanings { Reading }
-import ./names {
-  bond_of, is_in_story, is_name_in, is_part_of, is_wording_term, means, pairs, stands_for,
-}
-import ./rules { Bond, Rule }
+import ./names { is_in_story, is_phrase_in, is_wording_term, means, pairs, stands_for }
+import ./phrases { Joined, Phrase, phrase_of, phrases_in }
+import ./rules { Rule }
 import ./storytags { Exclusion, Resolution, exclude, is_unsettled, lists_open_names, resolve }
 import ./vocabulary {
   Meaning, Vocabulary, gives_edge, gives_meaning, gives_pairing, gives_synonym, gives_tag,
 }
-import ./wording { key_of, split_at }
+import ./wording { key_of }
 
 // Two stories with the same tags get the same answer, whatever their order and repeats.
 pub proof fn order_never_matters(vocabulary: Vocabulary, first: [Text], second: [Text]) {
@@ -44,9 +45,10 @@ pub proof fn exclusion_is_dependable(
       if can_mean(vocabulary, excluded, path[path.size - 1])
           and (story.might_have(path[0])
             or (any typed in tags { is_name_of(vocabulary, typed, path[0]) })
-            or any typed: Text {
+            or any typed: Phrase {
               is_in_story(vocabulary, tags, typed)
-                and (story.might_mean(vocabulary, typed, path[0])
+                and ((typed.joined is none
+                    and story.might_mean(vocabulary, typed.name.text, path[0]))
                   or story.might_pair(vocabulary, typed, path[0])
                   or might_hold(vocabulary, typed, path[0]))
             }) {
@@ -63,7 +65,6 @@ pub proof fn exclusion_is_dependable(
 
   // However the path's start was typed, the story might have it, and so all the rest.
   if resolve(vocabulary, tags) returns story {
-    prove every typed in tags { is_in_story(vocabulary, tags, typed) }
     follows_the_path(vocabulary, story, path, path.size - 1)
   }
 }
@@ -73,21 +74,21 @@ pub proof fn wording_is_excluded(
   vocabulary: Vocabulary,
   excluded: Text,
   tags: [Text],
-  typed: Text,
+  typed: Phrase,
 ) {
   claim if resolve(vocabulary, tags) returns story {
     if exclude(vocabulary, excluded) returns exclusion {
       if is_in_story(vocabulary, tags, typed)
-          and key_of(typed) == key_of(excluded)
-          and key_of(typed) != "" {
+          and key_of(typed.name.text) == key_of(excluded)
+          and key_of(typed.name.text) != "" {
         hides(exclusion, story)
       }
     }
   }
 
-  prove if key_of(typed) == key_of(excluded) and key_of(typed) != "" {
-    is_wording_term(vocabulary, typed, key_of(typed))
-      and is_wording_term(vocabulary, excluded, key_of(typed))
+  prove if key_of(typed.name.text) == key_of(excluded) and key_of(typed.name.text) != "" {
+    is_wording_term(vocabulary, typed, key_of(typed.name.text))
+      and is_wording_term(vocabulary, phrase_of(vocabulary, excluded), key_of(typed.name.text))
   }
 }
 
@@ -122,7 +123,9 @@ pub proof fn other_tags_leave_one_meaning(
 
 // The story has the name, and either it isn't reported as ambiguous or a chain gives it a meaning.
 spec fn is_resolved(vocabulary: Vocabulary, tags: [Text], story: Resolution, name: Str) -> Bool {
-  is_in_story(vocabulary, tags, name)
+  (any phrase: Phrase {
+    is_in_story(vocabulary, tags, phrase) and phrase.joined is none and phrase.name.text == name
+  })
     and ((every each in story.ambiguous { each.name != name }) or any each in story.implied {
       any step in each.chain { step.from == name and step.link is :meaning(_) }
     })
@@ -131,19 +134,34 @@ spec fn is_resolved(vocabulary: Vocabulary, tags: [Text], story: Resolution, nam
 // `others` has no new names, and lacks only spellings of `name` and what they're joined into. So
 // for "Robin/Nancy" and "Batman" without Robin, it could be "Nancy" and "Batman".
 spec fn is_struck_out(vocabulary: Vocabulary, tags: [Text], name: Str, others: [Text]) -> Bool {
-  (every text: Text {
-    if is_in_story(vocabulary, others, text) { is_in_story(vocabulary, tags, text) }
-  })
-    and every text: Text {
-      if is_in_story(vocabulary, tags, text) {
-        is_in_story(vocabulary, others, text) or involves(vocabulary, text, name)
-      }
+  says_no_more(vocabulary, others, tags) and every phrase: Phrase {
+    if is_in_story(vocabulary, tags, phrase) {
+      says(vocabulary, others, phrase) or involves(vocabulary, phrase, name)
     }
+  }
 }
 
-spec fn involves(vocabulary: Vocabulary, text: Str, name: Str) -> Bool {
-  any inner: Text {
-    is_name_in(vocabulary, text, inner) and key_of(inner) == key_of(name)
+spec fn says_no_more(vocabulary: Vocabulary, fewer: [Text], more: [Text]) -> Bool {
+  every phrase: Phrase {
+    if is_in_story(vocabulary, fewer, phrase) { says(vocabulary, more, phrase) }
+  }
+}
+
+// The story has the phrase's words, though perhaps in another tag.
+spec fn says(vocabulary: Vocabulary, tags: [Text], phrase: Phrase) -> Bool {
+  opaque
+  any other: Phrase {
+    is_in_story(vocabulary, tags, other)
+      and other.name.text == phrase.name.text
+      and other.joined == phrase.joined
+  }
+}
+
+// The phrase is a spelling of `name`, or joins that or an unknown name, as a couple in a list is.
+spec fn involves(vocabulary: Vocabulary, phrase: Phrase, name: Str) -> Bool {
+  joined = phrase.joined else return key_of(phrase.name.text) == key_of(name)
+  any inner in joined.names {
+    key_of(inner.text) == key_of(name) or vocabulary.sense_of(key_of(inner.text)) is :unknown
   }
 }
 
@@ -172,8 +190,8 @@ spec fn is_name_of(vocabulary: Vocabulary, name: Str, tag: Str) -> Bool {
 
 spec fn can_mean(vocabulary: Vocabulary, name: Str, tag: Str) -> Bool {
   is_name_of(vocabulary, name, tag)
-    or pairs(vocabulary, :all, Chains(), name, tag)
-    or might_be(vocabulary, name, tag)
+    or pairs(vocabulary, :all, Chains(), phrase_of(vocabulary, name), tag)
+    or might_be(vocabulary, phrase_of(vocabulary, name), tag)
     or (vocabulary.sense_of(key_of(name)) is :ambiguous(meanings)
       and any meaning in meanings { meaning.tag == tag })
 }

@@ -10,13 +10,12 @@ import ./inference {
 }
 import ./lists { in_order }
 import ./meanings { Reading }
-import ./phrases { Phrase, Story, phrase_of }
+import ./phrases { Joined, Phrase, Story, phrase_of }
 import ./names {
-  bond_of, is_crowd_term, is_in_story, is_name_in, is_resolved_term, is_wording_term, means, pairs,
-  stands_for,
+  is_crowd_term, is_in_story, is_resolved_term, is_wording_term, means, pairs, stands_for,
 }
 import ./vocabulary { Sense, Vocabulary }
-import ./wording { key_of, split_at }
+import ./wording { key_of }
 
 // A name that the story's other tags don't settle, and the standard tags that it could mean.
 // `wording` is the whole tag that it's in, as the author typed it.
@@ -74,15 +73,15 @@ export fn exclude(vocabulary: Vocabulary, wording: Str) -> Exclusion {
 
   claim every tag: Text {
     result.tags.has(tag)
-      == (stands_for(vocabulary, :all, Chains(), wording, tag)
-        or might_be(vocabulary, wording, tag))
+      == (stands_for(vocabulary, :all, Chains(), phrase_of(vocabulary, wording), tag)
+        or might_be(vocabulary, phrase_of(vocabulary, wording), tag))
   }
 
   claim every term: Text {
     result.terms.has(term)
       == (result.tags.has(term)
-        or is_wording_term(vocabulary, wording, term)
-        or is_crowd_term(vocabulary, wording, term))
+        or is_wording_term(vocabulary, phrase_of(vocabulary, wording), term)
+        or is_crowd_term(vocabulary, phrase_of(vocabulary, wording), term))
   }
 
   phrase = phrase_of(vocabulary, wording)
@@ -149,7 +148,7 @@ fn terms_of(phrases: [Phrase], findings: Findings) -> List<Text> {
       every term: Text {
         result.has(term)
           == (findings.possible.has(term)
-            or any phrase in phrases { is_term_of(vocabulary, findings, phrase.name.text, term) })
+            or any phrase in phrases { is_term_of(vocabulary, findings, phrase, term) })
       }
     }
   }
@@ -160,7 +159,7 @@ fn terms_of(phrases: [Phrase], findings: Findings) -> List<Text> {
   prove every vocabulary: Vocabulary {
     every phrase in phrases {
       every term: Text {
-        if phrase.is_from(vocabulary) and is_wording_term(vocabulary, phrase.name.text, term) {
+        if phrase.is_from(vocabulary) and is_wording_term(vocabulary, phrase, term) {
           typed.has(term)
         }
       }
@@ -172,7 +171,7 @@ fn terms_of(phrases: [Phrase], findings: Findings) -> List<Text> {
       every term: Text {
         if phrase.is_from(vocabulary)
             and is_within(certain, suggested)
-            and is_resolved_term(vocabulary, :settled(suggested), certain, phrase.name.text, term) {
+            and is_resolved_term(vocabulary, :settled(suggested), certain, phrase, term) {
           resolved.has(term)
         }
       }
@@ -193,7 +192,8 @@ fn ambiguous_names(vocabulary: Vocabulary, story: Story, findings: Findings) -> 
 }
 
 fn as_ambiguous(phrase: Phrase, findings: Findings) -> Ambiguous? {
-  claim (result is not none) == is_unsettled(phrase.name.sense, findings)
+  claim (result is not none)
+    == (phrase.can_be_resolved() and is_unsettled(phrase.name.sense, findings))
   claim if result is some(each) {
     each.wording == phrase.wording and each.name == phrase.name.text
   }
@@ -204,6 +204,7 @@ fn as_ambiguous(phrase: Phrase, findings: Findings) -> Ambiguous? {
     }
   }
 
+  if not phrase.can_be_resolved() { return none }
   Findings { suggested, certain, .. } = findings
   :ambiguous(all) = phrase.name.sense else return none
   if not Reading.settled(suggested).choose(certain, all).is_empty() { return none }

@@ -34,9 +34,11 @@ pub proof fn pairs_more(
   after: Chains,
 ) {
   require counts_no_more(first, before, second, after)
-  claim every text: Text {
+  claim every phrase: Phrase {
     every tag: Text {
-      if pairs(vocabulary, first, before, text, tag) { pairs(vocabulary, second, after, text, tag) }
+      if pairs(vocabulary, first, before, phrase, tag) {
+        pairs(vocabulary, second, after, phrase, tag)
+      }
     }
   }
 
@@ -65,14 +67,14 @@ pub proof fn is_found(
   tags: [Text],
   reading: Reading,
   found: Chains,
-  text: Text,
+  phrase: Phrase,
 ) {
-  require is_complete(vocabulary, tags, reading, found), is_in_story(vocabulary, tags, text)
+  require is_complete(vocabulary, tags, reading, found), is_in_story(vocabulary, tags, phrase)
   claim every tag: Text {
-    if pairs(vocabulary, reading, found, text, tag) { found.has(tag) }
+    if pairs(vocabulary, reading, found, phrase, tag) { found.has(tag) }
   }
 
-  claim match vocabulary.sense_of(key_of(text)) {
+  claim phrase.joined is not none or match vocabulary.sense_of(key_of(phrase.name.text)) {
     :standard(tag) | :synonym(tag) => found.has(tag)
     :ambiguous(meanings) => every meaning in meanings {
       if reading.counts(found, meanings, meaning) { found.has(meaning.tag) }

@@ -68,9 +68,22 @@ proof fn resolved_is_settled(
     reading.counts(whole.certain, meanings, meaning) and whole.certain.has(meaning.tag)
   }
 
-  is_found(vocabulary, tags, reading, whole.certain, name)
+  prove every phrase: Phrase {
+    if is_in_story(vocabulary, tags, phrase)
+        and phrase.joined is none
+        and phrase.name.text == name {
+      every meaning in meanings {
+        if reading.counts(whole.certain, meanings, meaning) { whole.certain.has(meaning.tag) }
+      }
+    }
+  } by {
+    is_found(vocabulary, tags, reading, whole.certain, phrase)
+  }
+
   prove every _, chain in whole.certain {
-    every step in chain { is_backed(vocabulary, reading, whole.certain, step) }
+    every step in chain {
+      is_backed(vocabulary, reading, whole.certain, chain[0].from, step)
+    }
   }
 
   prove every each in story.implied {
@@ -102,13 +115,27 @@ proof fn suggests_less(
   without: Findings,
 ) {
   require whole.follow_from(vocabulary, tags), without.follow_from(vocabulary, others)
-  require every text: Text {
-    if is_in_story(vocabulary, others, text) { is_in_story(vocabulary, tags, text) }
-  }
-
+  require says_no_more(vocabulary, others, tags)
   claim is_within(without.suggested, whole.suggested)
 
+  what_is_said_is_found(vocabulary, tags, :fitting, whole.suggested)
   prove is_complete(vocabulary, others, :fitting, whole.suggested)
+}
+
+proof fn what_is_said_is_found(
+  vocabulary: Vocabulary,
+  tags: [Text],
+  reading: Reading,
+  found: Chains,
+) {
+  require is_complete(vocabulary, tags, reading, found)
+  claim every phrase: Phrase {
+    every tag: Text {
+      if says(vocabulary, tags, phrase) and stands_for(vocabulary, reading, found, phrase, tag) {
+        found.has(tag)
+      }
+    }
+  }
 }
 
 // If the other tags gave none of the name's worlds, the name would add nothing to what they give.
@@ -130,16 +157,17 @@ proof fn keeps_a_world(
   if every meaning in meanings { not without.certain.has(meaning.world) } {
     reading = Reading.settled(whole.suggested)
     stays_complete(vocabulary, others, :settled(without.suggested), reading, without.certain)
-    prove every text: Text {
-      if involves(vocabulary, text, name) {
+    prove every phrase: Phrase {
+      if involves(vocabulary, phrase, name) {
         every tag: Text {
-          not stands_for(vocabulary, reading, without.certain, text, tag)
+          not stands_for(vocabulary, reading, without.certain, phrase, tag)
         }
       }
     } by {
-      stands_for_nothing(vocabulary, reading, without.certain, name, meanings, text)
+      stands_for_nothing(vocabulary, reading, without.certain, name, meanings, phrase)
     }
 
+    what_is_said_is_found(vocabulary, others, reading, without.certain)
     prove is_complete(vocabulary, tags, reading, without.certain)
   }
 }
@@ -150,46 +178,43 @@ proof fn stands_for_nothing(
   found: Chains,
   name: Text,
   meanings: [Meaning],
-  text: Text,
+  phrase: Phrase,
 ) {
-  require has_meanings(vocabulary, name, meanings), involves(vocabulary, text, name)
+  require has_meanings(vocabulary, name, meanings), involves(vocabulary, phrase, name)
   require every meaning in meanings { not reading.counts(found, meanings, meaning) }
-  claim every tag: Text { not stands_for(vocabulary, reading, found, text, tag) }
+  claim every tag: Text { not stands_for(vocabulary, reading, found, phrase, tag) }
 
   prove every inner: Text {
     if key_of(inner) == key_of(name) { means_nothing(vocabulary, reading, found, inner) }
   }
 
-  prove every whole: Text {
-    every part: Text {
-      if is_part_of(vocabulary, whole, part) { means_nothing(vocabulary, reading, found, whole) }
-    }
-  }
-
-  prove means_nothing(vocabulary, reading, found, text)
-  prove bond_of(vocabulary, text) is none or any part: Text {
-    is_part_of(vocabulary, text, part) and means_nothing(vocabulary, reading, found, part)
-  }
-
-  prove every tag: Text { not pairs(vocabulary, reading, found, text, tag) }
+  prove every tag: Text { not pairs(vocabulary, reading, found, phrase, tag) }
 }
 
 spec fn means_nothing(vocabulary: Vocabulary, reading: Reading, found: Chains, name: Str) -> Bool {
   every tag: Text { not means(vocabulary, reading, found, name, tag) }
 }
 
-proof fn backed_by_rule(rules: [Rule], vocabulary: Vocabulary, step: Step) {
-  require vocabulary.is_from(rules), is_backed(vocabulary, :all, Chains(), step)
-  claim is_by_rule(rules, vocabulary, step)
-
-  if step.link is :pairing {
-    prove every name: Text {
-      every tag: Text {
-        if means(vocabulary, :all, Chains(), name, tag) { can_name(rules, name, tag) }
+proof fn backed_by_rules(rules: [Rule], vocabulary: Vocabulary) {
+  require vocabulary.is_from(rules)
+  claim every wording: Text {
+    every step: Step {
+      if is_backed(vocabulary, :all, Chains(), wording, step) {
+        is_by_rule(rules, vocabulary, wording, step)
       }
     }
+  }
 
-    unfold pairs(vocabulary, :all, Chains(), step.from, step.to)
+  prove every name: Text {
+    every tag: Text {
+      if means(vocabulary, :all, Chains(), name, tag) { can_name(rules, name, tag) }
+    }
+  }
+
+  prove every phrase: Phrase {
+    every tag: Text {
+      if pairs(vocabulary, :all, Chains(), phrase, tag) { pairs_by_rule(rules, phrase, tag) }
+    }
   }
 }
 

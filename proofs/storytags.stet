@@ -86,18 +86,18 @@ proof fn covering(
   require findings.follow_from(vocabulary, tags), resolution.lists(findings)
   claim resolution.covers(vocabulary, tags) and resolution.covers_guesses(vocabulary, tags)
 
-  prove every name: Text {
-    if is_in_story(vocabulary, tags, name) {
-      resolution.accounts_for(vocabulary.sense_of(key_of(name)))
+  prove every phrase: Phrase {
+    if is_in_story(vocabulary, tags, phrase) and phrase.joined is none {
+      resolution.accounts_for(vocabulary.sense_of(key_of(phrase.name.text)))
     }
   } by {
-    is_found(vocabulary, tags, :settled(findings.suggested), findings.certain, name)
+    is_found(vocabulary, tags, :settled(findings.suggested), findings.certain, phrase)
     is_found(
       vocabulary,
       tags,
       :remaining(findings.certain, findings.suggested),
       findings.possible,
-      name,
+      phrase,
     )
   }
 }
@@ -111,14 +111,14 @@ proof fn covering_pairings(resolution: Resolution, vocabulary: Vocabulary, tags:
       resolution.covers_pairings(vocabulary, tags)
     }
   } by {
-    prove every text: Text {
-      if is_in_story(vocabulary, tags, text) {
+    prove every phrase: Phrase {
+      if is_in_story(vocabulary, tags, phrase) {
         every tag: Text {
-          if resolution.might_pair(vocabulary, text, tag) { resolution.might_have(tag) }
+          if resolution.might_pair(vocabulary, phrase, tag) { resolution.might_have(tag) }
         }
       }
     } by {
-      pairing_remains(resolution, vocabulary, findings, text)
+      pairing_remains(resolution, vocabulary, findings, phrase)
     }
   }
 }
@@ -127,14 +127,14 @@ proof fn pairing_remains(
   resolution: Resolution,
   vocabulary: Vocabulary,
   findings: Findings,
-  text: Text,
+  phrase: Phrase,
 ) {
   require resolution.lists(findings), is_within(findings.certain, findings.suggested)
 
   spec reading = Reading.remaining(findings.certain, findings.suggested)
   claim every tag: Text {
-    if resolution.might_pair(vocabulary, text, tag) {
-      pairs(vocabulary, reading, findings.possible, text, tag)
+    if resolution.might_pair(vocabulary, phrase, tag) {
+      pairs(vocabulary, reading, findings.possible, phrase, tag)
     }
   }
 
