@@ -29,6 +29,7 @@ pub proof fn exclusion_follows_the_rules(
     if resolve(vocabulary, tags) returns story {
       if exclude(vocabulary, excluded) returns exclusion {
         if is_in_story(vocabulary, tags, typed)
+            and typed.stance is :stated | :mentioned | :guessed
             and typed.joined is none
             and gives_name(rules, key_of(typed.name.text), path[0])
             and gives_path(rules, path)
@@ -57,10 +58,10 @@ spec fn is_by_rule(rules: [Rule], vocabulary: Vocabulary, wording: Str, step: St
         and gives_meaning(rules, key_of(step.from), meaning)
     }
     :broader | :member => gives_edge(rules, step.from, step.link, step.to)
-    :part => picks_out(vocabulary, wording, step)
+    :part | :qualifier => picks_out(vocabulary, wording, step)
     :pairing => any phrase: Phrase {
       is_phrase_in(vocabulary, wording, phrase)
-        and phrase.name.text == step.from
+        and phrase.bare() == step.from
         and pairs_by_rule(rules, phrase, step.to)
     }
   }

@@ -83,7 +83,7 @@ pub spec fn is_unavoidable(
   }
 }
 
-// One of the story's names or typed pairings stands for `tag`.
+// A name or a typed pairing that the story states stands for `tag`.
 pub spec fn gives(
   vocabulary: Vocabulary,
   tags: [Text],
@@ -92,7 +92,9 @@ pub spec fn gives(
   tag: Str,
 ) -> Bool {
   any phrase: Phrase {
-    is_in_story(vocabulary, tags, phrase) and stands_for(vocabulary, reading, found, phrase, tag)
+    is_in_story(vocabulary, tags, phrase)
+      and phrase.stance is :stated
+      and stands_for(vocabulary, reading, found, phrase, tag)
   }
 }
 
@@ -148,10 +150,10 @@ pub spec fn is_backed(
           and reading.counts(found, meanings, meaning)
       }
     :broader | :member => is_edge(vocabulary, step)
-    :part => picks_out(vocabulary, wording, step)
+    :part | :qualifier => picks_out(vocabulary, wording, step)
     :pairing => any phrase: Phrase {
       is_phrase_in(vocabulary, wording, phrase)
-        and phrase.name.text == step.from
+        and phrase.bare() == step.from
         and pairs(vocabulary, reading, found, phrase, step.to)
     }
   }
@@ -162,7 +164,10 @@ pub spec fn picks_out(vocabulary: Vocabulary, wording: Str, step: Step) -> Bool 
   opaque
   any phrase: Phrase {
     is_phrase_in(vocabulary, wording, phrase)
-      and step.from == wording
-      and step.to == phrase.name.text
+      and if step.link is :part {
+        step.from == wording and step.to == phrase.qualified()
+      } else {
+        step.from == phrase.qualified() and step.to == phrase.bare()
+      }
   }
 }

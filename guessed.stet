@@ -6,16 +6,25 @@ part of guesses
 // A story that has the phrase might have `tag` for it.
 pub spec fn might_hold(vocabulary: Vocabulary, phrase: Phrase, tag: Str) -> Bool {
   opaque
-  might_be(vocabulary, phrase, tag) or might_contain(vocabulary, phrase, tag)
+  match phrase.stance {
+    :stated | :mentioned =>
+      might_be(vocabulary, phrase, tag) or might_contain(vocabulary, phrase, tag)
+    :guessed => stands_for(vocabulary, :all, Chains(), phrase, tag)
+      or might_be(vocabulary, phrase, tag)
+      or might_contain(vocabulary, phrase, tag)
+    :denied_as_a_whole => might_contain(vocabulary, phrase, tag)
+    :denied | :literal => false
+  }
 }
 
-// The phrase is another order of a name for `tag`, or gives that pairing if a known name in it is
-// cut.
+// The phrase is another order of a name for `tag`, or is one but for qualifiers in its middle, or
+// gives that pairing if a known name in it is cut.
 pub spec fn might_be(vocabulary: Vocabulary, phrase: Phrase, tag: Str) -> Bool {
   opaque
   Joined { bond, .. } = phrase.joined else return false
   text = phrase.name.text
   is_reordered(vocabulary, key_of(text), bond, tag)
+    or means(vocabulary, :all, Chains(), text, tag)
     or any sign in Bond.all { is_overlapped(vocabulary, text, sign, tag) }
 }
 
@@ -23,6 +32,7 @@ pub spec fn might_be(vocabulary: Vocabulary, phrase: Phrase, tag: Str) -> Bool {
 spec fn might_contain(vocabulary: Vocabulary, phrase: Phrase, tag: Str) -> Bool {
   opaque
   Joined { bond, .. } = phrase.joined else return false
+  if vocabulary.sense_of(key_of(phrase.name.text)) is not :unknown { return false }
   any name in names_cut(phrase.name.text, bond, vocabulary.compounds, vocabulary.pairing_names) {
     is_short_name(vocabulary, name, tag)
   }

@@ -6,7 +6,7 @@ part guessed
 
 import ./chains { Chains }
 import ./phrases { Joined, Phrase, meanings_of }
-import ./names { means }
+import ./names { means, stands_for }
 import ./rules { Bond }
 import ./vocabulary { Vocabulary }
 import ./wording { keeps_a_sign, key_of, names_cut, no_compounds, split_at }
@@ -16,25 +16,45 @@ pub fn guesses_in(vocabulary: Vocabulary, phrase: Phrase) -> List<Text> {
   proved require phrase.is_from(vocabulary)
   claim every tag: Text { result.has(tag) == might_hold(vocabulary, phrase, tag) }
 
-  guesses_for(vocabulary, phrase) + guesses_inside(vocabulary, phrase)
+  match phrase.stance {
+    :stated | :mentioned => guesses_for(vocabulary, phrase) + guesses_inside(vocabulary, phrase)
+    :guessed => tags_meant_by(vocabulary, phrase) + guesses_inside(vocabulary, phrase)
+    // "No Angst/H/D" may not deny H/D.
+    :denied_as_a_whole => guesses_inside(vocabulary, phrase)
+    :denied | :literal => []
+  }
+}
+
+// Returns the standard tags that a phrase can mean in any world, or might mean as a whole. That's
+// all that a reader excludes by it.
+pub fn tags_meant_by(vocabulary: Vocabulary, phrase: Phrase) -> List<Text> {
+  proved require phrase.is_from(vocabulary)
+  claim every tag: Text {
+    result.has(tag)
+      == (stands_for(vocabulary, :all, Chains(), phrase, tag) or might_be(vocabulary, phrase, tag))
+  }
+
+  phrase.starts(vocabulary, :all, Chains()).map(start => start.tag)
+    + guesses_for(vocabulary, phrase)
 }
 
 fn guesses_inside(vocabulary: Vocabulary, phrase: Phrase) -> List<Text> {
+  proved require phrase.is_from(vocabulary)
   claim every tag: Text { result.has(tag) == might_contain(vocabulary, phrase, tag) }
 
   joined = phrase.joined else return []
+  if phrase.name.sense is not :unknown { return [] }
   names = names_cut(phrase.name.text, joined.bond, vocabulary.compounds, vocabulary.pairing_names)
   names.flat_map(name => pairings_lost(vocabulary, name))
 }
 
-// Returns the standard tags that a phrase might mean as a whole, which is all that a reader
-// excludes by it.
-pub fn guesses_for(vocabulary: Vocabulary, phrase: Phrase) -> List<Text> {
+fn guesses_for(vocabulary: Vocabulary, phrase: Phrase) -> List<Text> {
   proved require phrase.is_from(vocabulary)
   claim every tag: Text { result.has(tag) == might_be(vocabulary, phrase, tag) }
 
   joined = phrase.joined else return []
   tags_reordered(vocabulary, phrase.name.key, joined.bond)
+    + phrase.name.tags(:all, Chains()).keys()
     + Bond.all.flat_map(bond => pairings_overlapped(vocabulary, phrase.name.text, bond))
 }
 

@@ -131,10 +131,17 @@ fn starts_in(
     }
   }
 
-  starts = story.phrases.flat_map(phrase => earned_starts(vocabulary, phrase, reading, found))
+  starts = story.phrases.flat_map(phrase => {
+    if phrase.stance is :stated {
+      earned_starts(vocabulary, phrase, reading, found)
+    } else {
+      List<Implied>()
+    }
+  })
+
   prove every phrase in story.phrases {
     every tag: Text {
-      if stands_for(vocabulary, reading, found, phrase, tag) {
+      if phrase.stance is :stated and stands_for(vocabulary, reading, found, phrase, tag) {
         any start in starts { start.tag == tag }
       }
     }

@@ -1,16 +1,18 @@
 // Finds the names and pairings in a story's tags, and looks each one up.
 
 import ./chains { Chains, Implied, Step, is_within }
+import ./drafts { Draft, Quote, drafts_in }
 import ./meanings { Reading }
 import ./names {
   are_keys_of, bond_of, is_crowd_term, is_joined_term, is_meant_key, is_name_in, is_part_of,
   is_in_story, is_resolved_term, is_standard_key, is_wording_term, means, pairs, stands_for,
 }
+import ./reach { Stance }
 import ./rules { Bond }
 import ./vocabulary { Link, Meaning, Sense, Vocabulary }
 import ./wording { crowd_key, joined_key, key_of, mixed_keys, most_mixed, split_at }
 
-// Some of the author's words, exactly as they were typed.
+// Some of the author's words as they were typed, but for any qualifiers.
 pub data Name { text: Text, key: Text, sense: Sense }
 
 pub spec fn Name.is_from(self, vocabulary: Vocabulary) -> Bool {
@@ -25,9 +27,24 @@ pub spec fn Joined.is_from(self, vocabulary: Vocabulary) -> Bool {
 }
 
 // One of the story's tags, or a part of one. `wording` is the whole tag.
-pub data Phrase { wording: Text, name: Name, joined: Joined? }
+pub data Phrase {
+  wording: Text,
+  name: Name,
+  joined: Joined?,
+  stance: Stance = :stated,
+  quote: Quote? = none,  // A tag with no qualifiers needs none.
+}
 
-pub fn Phrase.can_be_resolved(self) -> Bool { @joined is none }
+pub fn Phrase.qualified(self) -> Str {
+  if @quote is some(quote) { quote.outer } else { @name.text }
+}
+
+pub fn Phrase.bare(self) -> Str {
+  if @joined is not none and @quote is some(quote) { quote.inner } else { @name.text }
+}
+
+// A guess takes every meaning of an ambiguous name, and a denial takes none.
+pub fn Phrase.can_be_resolved(self) -> Bool { @joined is none and @stance is :stated | :mentioned }
 
 pub spec fn Phrase.is_from(self, vocabulary: Vocabulary) -> Bool {
   @name.is_from(vocabulary) and if @joined is some(joined) { joined.is_from(vocabulary) }
@@ -35,7 +52,21 @@ pub spec fn Phrase.is_from(self, vocabulary: Vocabulary) -> Bool {
 
 // It's read just as it's written.
 pub spec fn Phrase.is_plain(self, vocabulary: Vocabulary) -> Bool {
-  is_split_of(vocabulary, @name.text, @joined)
+  @stance is :stated and @quote is none and is_split_of(vocabulary, @name.text, @joined)
+}
+
+pub spec fn Phrase.is_as_drafted(self, draft: Draft) -> Bool {
+  @name.text == draft.text
+    and @stance == draft.stance
+    and @quote == draft.quote
+    and if draft.split is some(split) {
+      @joined is some(joined)
+        and joined.bond == split.bond
+        and joined.names.size == split.names.size
+        and every at, name in joined.names { name.text == split.names[at] }
+    } else {
+      @joined is none
+    }
 }
 
 spec fn is_split_of(vocabulary: Vocabulary, text: Str, split: Joined?) -> Bool {
@@ -73,9 +104,46 @@ pub fn Story.read(vocabulary: Vocabulary, take tags: List<Text>) -> Story {
   Story { phrases: tags.flat_map(wording => phrases_in(vocabulary, wording)), tags }
 }
 
+pub fn phrases_in(vocabulary: Vocabulary, wording: Str) -> List<Phrase> {
+  claim every phrase in result { phrase.wording == wording and phrase.is_from(vocabulary) }
+  claim are_phrases_of(vocabulary, wording, drafts_in(vocabulary, wording), result)
+
+  drafts = drafts_in(vocabulary, wording)
+  if drafts.is_empty() { return plain_phrases_in(vocabulary, wording) }
+  drafts.map(draft => phrase_from(vocabulary, wording, draft))
+}
+
+// A tag with no qualifiers has a plain phrase for each name in it, and no others.
+pub spec fn are_phrases_of(
+  vocabulary: Vocabulary,
+  wording: Str,
+  drafts: [Draft],
+  phrases: [Phrase],
+) -> Bool {
+  if drafts.is_empty() {
+    (every phrase in phrases { phrase.is_plain(vocabulary) }) and every name: Text {
+      is_name_in(vocabulary, wording, name) == any phrase in phrases { phrase.name.text == name }
+    }
+  } else {
+    phrases.size == drafts.size and every at, phrase in phrases { phrase.is_as_drafted(drafts[at]) }
+  }
+}
+
+fn phrase_from(vocabulary: Vocabulary, wording: Str, draft: Draft) -> Phrase {
+  claim result.wording == wording and result.is_from(vocabulary) and result.is_as_drafted(draft)
+
+  Draft { text, stance, split, quote } = draft
+  joined = split.map(each => Joined {
+    bond: each.bond,
+    names: each.names.map(name => look_up(vocabulary, name)),
+  })
+
+  Phrase { wording, name: look_up(vocabulary, text), joined, stance, quote }
+}
+
 // Returns the whole tag, and then each of its parts once. A tag is split at "&" before "/", so that
 // "A/B & C/D" is two couples.
-pub fn phrases_in(vocabulary: Vocabulary, wording: Str) -> List<Phrase> {
+fn plain_phrases_in(vocabulary: Vocabulary, wording: Str) -> List<Phrase> {
   claim every phrase in result { phrase.wording == wording and phrase.is_from(vocabulary) }
   claim every phrase in result { phrase.is_plain(vocabulary) }
   claim every name: Text {
@@ -309,7 +377,7 @@ pub fn Phrase.crowd_terms(self) -> List<Text> {
   if is_mix and names.size > most_mixed { [crowd_key(bond, names.size)] } else { [] }
 }
 
-fn Name.tags(self, reading: Reading, found: Chains) -> Set<Text> {
+pub fn Name.tags(self, reading: Reading, found: Chains) -> Set<Text> {
   claim every vocabulary: Vocabulary {
     if @is_from(vocabulary) {
       every tag: Text {
@@ -337,7 +405,15 @@ pub fn meanings_of(vocabulary: Vocabulary, name: Str) -> List<Text> {
 // Returns the start with its chain, which begins with the whole tag.
 pub fn Phrase.explain(self, start: Start) -> Implied {
   Start { link, tag } = start
-  step = Step { from: @name.text, link, to: tag }
-  if @name.text == @wording { return Implied { tag, chain: [step] } }
-  Implied { tag, chain: [Step { from: @wording, link: :part, to: @name.text }, step] }
+  var chain = List<Step>()
+  if @wording != @qualified() {
+    chain.push(Step { from: @wording, link: :part, to: @qualified() })
+  }
+
+  if @qualified() != @bare() {
+    chain.push(Step { from: @qualified(), link: :qualifier, to: @bare() })
+  }
+
+  chain.push(Step { from: @bare(), link, to: tag })
+  Implied { tag, chain }
 }

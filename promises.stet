@@ -81,16 +81,19 @@ pub spec fn Resolution.is_filed_exactly(
 }
 
 spec fn is_term_of(vocabulary: Vocabulary, findings: Findings, phrase: Phrase, term: Str) -> Bool {
+  if phrase.stance.is_denied() { return false }
   is_wording_term(vocabulary, phrase, term)
     or is_resolved_term(vocabulary, :settled(findings.suggested), findings.certain, phrase, term)
 }
 
 // The rest say what writers and readers rely on, in terms of the answer alone.
 
-// Each name in the story that the vocabulary knows is accounted for, even one inside "OC/MCD".
+// Each known name that the story states is accounted for, even one inside "OC/MCD".
 pub spec fn Resolution.covers(self, vocabulary: Vocabulary, tags: [Text]) -> Bool {
   every phrase: Phrase {
-    if is_in_story(vocabulary, tags, phrase) and phrase.joined is none {
+    if is_in_story(vocabulary, tags, phrase)
+        and phrase.stance is :stated
+        and phrase.joined is none {
       @accounts_for(vocabulary.sense_of(key_of(phrase.name.text)))
     }
   }
@@ -112,7 +115,9 @@ spec fn Resolution.accounts_for(self, sense: Sense) -> Bool {
 pub spec fn Resolution.covers_pairings(self, vocabulary: Vocabulary, tags: [Text]) -> Bool {
   every phrase: Phrase {
     every tag: Text {
-      if is_in_story(vocabulary, tags, phrase) and @might_pair(vocabulary, phrase, tag) {
+      if is_in_story(vocabulary, tags, phrase)
+          and phrase.stance is :stated
+          and @might_pair(vocabulary, phrase, tag) {
         @might_have(tag)
       }
     }

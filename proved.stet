@@ -47,6 +47,7 @@ pub proof fn exclusion_is_dependable(
             or (any typed in tags { is_name_of(vocabulary, typed, path[0]) })
             or any typed: Phrase {
               is_in_story(vocabulary, tags, typed)
+                and typed.stance is :stated | :mentioned | :guessed
                 and ((typed.joined is none
                     and story.might_mean(vocabulary, typed.name.text, path[0]))
                   or story.might_pair(vocabulary, typed, path[0])
@@ -79,6 +80,7 @@ pub proof fn wording_is_excluded(
   claim if resolve(vocabulary, tags) returns story {
     if exclude(vocabulary, excluded) returns exclusion {
       if is_in_story(vocabulary, tags, typed)
+          and not typed.stance.is_denied()
           and key_of(typed.name.text) == key_of(excluded)
           and key_of(typed.name.text) != "" {
         hides(exclusion, story)
@@ -121,10 +123,14 @@ pub proof fn other_tags_leave_one_meaning(
   }
 }
 
-// The story has the name, and either it isn't reported as ambiguous or a chain gives it a meaning.
+// The story states the name, and either it isn't reported as ambiguous or a chain gives it a
+// meaning.
 spec fn is_resolved(vocabulary: Vocabulary, tags: [Text], story: Resolution, name: Str) -> Bool {
   (any phrase: Phrase {
-    is_in_story(vocabulary, tags, phrase) and phrase.joined is none and phrase.name.text == name
+    is_in_story(vocabulary, tags, phrase)
+      and phrase.stance is :stated
+      and phrase.joined is none
+      and phrase.name.text == name
   })
     and ((every each in story.ambiguous { each.name != name }) or any each in story.implied {
       any step in each.chain { step.from == name and step.link is :meaning(_) }
@@ -135,7 +141,7 @@ spec fn is_resolved(vocabulary: Vocabulary, tags: [Text], story: Resolution, nam
 // for "Robin/Nancy" and "Batman" without Robin, it could be "Nancy" and "Batman".
 spec fn is_struck_out(vocabulary: Vocabulary, tags: [Text], name: Str, others: [Text]) -> Bool {
   says_no_more(vocabulary, others, tags) and every phrase: Phrase {
-    if is_in_story(vocabulary, tags, phrase) {
+    if is_in_story(vocabulary, tags, phrase) and phrase.stance is :stated {
       says(vocabulary, others, phrase) or involves(vocabulary, phrase, name)
     }
   }
@@ -143,15 +149,18 @@ spec fn is_struck_out(vocabulary: Vocabulary, tags: [Text], name: Str, others: [
 
 spec fn says_no_more(vocabulary: Vocabulary, fewer: [Text], more: [Text]) -> Bool {
   every phrase: Phrase {
-    if is_in_story(vocabulary, fewer, phrase) { says(vocabulary, more, phrase) }
+    if is_in_story(vocabulary, fewer, phrase) and phrase.stance is :stated {
+      says(vocabulary, more, phrase)
+    }
   }
 }
 
-// The story has the phrase's words, though perhaps in another tag.
+// The story states the phrase's words, though perhaps in another tag.
 spec fn says(vocabulary: Vocabulary, tags: [Text], phrase: Phrase) -> Bool {
   opaque
   any other: Phrase {
     is_in_story(vocabulary, tags, other)
+      and other.stance is :stated
       and other.name.text == phrase.name.text
       and other.joined == phrase.joined
   }

@@ -14,6 +14,8 @@ pub type Stance =
   // Just some words with their qualifiers, for a reader who excludes those words.
   | literal
 
+pub fn Stance.is_denied(self) -> Bool { self is :denied | :denied_as_a_whole }
+
 table stance_for(effect: Effect) -> Stance {
   :label or :variant => :stated
   :mention           => :mentioned

@@ -3,12 +3,12 @@
 part promises, proofs/storytags
 
 import ./chains { Chains, Implied, Step, is_closed, is_within, listed }
-import ./guesses { guesses_for, might_be, might_hold }
+import ./guesses { might_be, might_hold, tags_meant_by }
 import ./inference {
   Findings, gives, infer, is_complete, is_earned, is_found, is_guessed, is_sound, pairs_more,
   stays_sound,
 }
-import ./lists { in_order }
+import ./lists { in_order, without_repeats }
 import ./meanings { Reading }
 import ./phrases { Joined, Phrase, Story, phrase_of }
 import ./names {
@@ -22,7 +22,7 @@ import ./wording { key_of }
 pub data Ambiguous { wording: Text, name: Text, meanings: List<Text> }
 
 // A name that no rule mentions, or a pairing of known names that nobody has declared. `wording` is
-// the whole tag that it's in, as the author typed it.
+// the whole tag that it's in, as the author typed it, and `name` has no qualifiers.
 pub data Unknown { wording: Text, name: Text }
 
 // What a story's tags come to.
@@ -85,8 +85,7 @@ export fn exclude(vocabulary: Vocabulary, wording: Str) -> Exclusion {
   }
 
   phrase = phrase_of(vocabulary, wording)
-  meant = phrase.starts(vocabulary, :all, Chains()).map(start => start.tag)
-  tags = in_order(meant + guesses_for(vocabulary, phrase))
+  tags = in_order(tags_meant_by(vocabulary, phrase))
   prove every tag: Text {
     if means(vocabulary, :all, Chains(), wording, tag) { tags.has(tag) }
   }
@@ -153,32 +152,20 @@ fn terms_of(phrases: [Phrase], findings: Findings) -> List<Text> {
     }
   }
 
-  Findings { suggested, certain, possible } = findings
-  typed = phrases.flat_map(phrase => phrase.wording_terms())
-  resolved = phrases.flat_map(phrase => phrase.resolved_terms(certain, suggested))
-  prove every vocabulary: Vocabulary {
-    every phrase in phrases {
+  in_order(findings.possible.keys() + phrases.flat_map(phrase => terms_for(phrase, findings)))
+}
+
+fn terms_for(phrase: Phrase, findings: Findings) -> List<Text> {
+  claim every vocabulary: Vocabulary {
+    if phrase.is_from(vocabulary) and is_within(findings.certain, findings.suggested) {
       every term: Text {
-        if phrase.is_from(vocabulary) and is_wording_term(vocabulary, phrase, term) {
-          typed.has(term)
-        }
+        result.has(term) == is_term_of(vocabulary, findings, phrase, term)
       }
     }
   }
 
-  prove every vocabulary: Vocabulary {
-    every phrase in phrases {
-      every term: Text {
-        if phrase.is_from(vocabulary)
-            and is_within(certain, suggested)
-            and is_resolved_term(vocabulary, :settled(suggested), certain, phrase, term) {
-          resolved.has(term)
-        }
-      }
-    }
-  }
-
-  in_order(possible.keys() + typed + resolved)
+  if phrase.stance.is_denied() { return [] }
+  phrase.wording_terms() + phrase.resolved_terms(findings.certain, findings.suggested)
 }
 
 fn ambiguous_names(vocabulary: Vocabulary, story: Story, findings: Findings) -> List<Ambiguous> {
@@ -188,7 +175,7 @@ fn ambiguous_names(vocabulary: Vocabulary, story: Story, findings: Findings) -> 
 
   open = story.phrases.filter_map(phrase => as_ambiguous(phrase, findings))
   prove every each in open { each.is_open(vocabulary, findings) }
-  open
+  without_repeats(open)
 }
 
 fn as_ambiguous(phrase: Phrase, findings: Findings) -> Ambiguous? {
@@ -219,15 +206,18 @@ fn unknown_names(vocabulary: Vocabulary, phrases: [Phrase]) -> List<Unknown> {
     any phrase in phrases { phrase.wording == each.wording }
   }
 
-  phrases
-    .filter(phrase => is_unknown(vocabulary, phrase))
-    .map(phrase => Unknown { wording: phrase.wording, name: phrase.name.text })
+  unknown = phrases.filter(phrase => is_unknown(vocabulary, phrase))
+  without_repeats(unknown.map(phrase => Unknown {
+    wording: phrase.wording,
+    name: phrase.name.text,
+  }))
 }
 
 fn is_unknown(vocabulary: Vocabulary, phrase: Phrase) -> Bool {
   proved require phrase.is_from(vocabulary)
 
-  joined = phrase.joined else return phrase.name.sense is :unknown
+  if phrase.name.sense is not :unknown { return false }
+  joined = phrase.joined else return true
 
   // If one of its names is unknown, that's what is reported.
   joined.names.all(name => name.sense is not :unknown)

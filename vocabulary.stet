@@ -21,9 +21,11 @@ pub type Link =
   | synonym
   // It's what an ambiguous name means in this world, which the story is in.
   | meaning(world: Text)
-  // It's one of the names that the author joined with "/" or "&". This is the only step that leads
-  // to the author's words and not to a standard tag.
+  // It's one of the names that the author joined with "/" or "&". This step and the next are the
+  // only ones that lead to the author's words and not to a standard tag.
   | part
+  // It's what's left without the qualifiers around it.
+  | qualifier
   // It's the standard pairing of the names that the author joined.
   | pairing
   | broader

@@ -70,6 +70,7 @@ pub proof fn is_found(
   phrase: Phrase,
 ) {
   require is_complete(vocabulary, tags, reading, found), is_in_story(vocabulary, tags, phrase)
+  require phrase.stance is :stated
   claim every tag: Text {
     if pairs(vocabulary, reading, found, phrase, tag) { found.has(tag) }
   }

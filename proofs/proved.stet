@@ -70,6 +70,7 @@ proof fn resolved_is_settled(
 
   prove every phrase: Phrase {
     if is_in_story(vocabulary, tags, phrase)
+        and phrase.stance is :stated
         and phrase.joined is none
         and phrase.name.text == name {
       every meaning in meanings {

@@ -87,7 +87,9 @@ proof fn covering(
   claim resolution.covers(vocabulary, tags) and resolution.covers_guesses(vocabulary, tags)
 
   prove every phrase: Phrase {
-    if is_in_story(vocabulary, tags, phrase) and phrase.joined is none {
+    if is_in_story(vocabulary, tags, phrase)
+        and phrase.stance is :stated
+        and phrase.joined is none {
       resolution.accounts_for(vocabulary.sense_of(key_of(phrase.name.text)))
     }
   } by {
@@ -112,7 +114,7 @@ proof fn covering_pairings(resolution: Resolution, vocabulary: Vocabulary, tags:
     }
   } by {
     prove every phrase: Phrase {
-      if is_in_story(vocabulary, tags, phrase) {
+      if is_in_story(vocabulary, tags, phrase) and phrase.stance is :stated {
         every tag: Text {
           if resolution.might_pair(vocabulary, phrase, tag) { resolution.might_have(tag) }
         }

@@ -177,6 +177,7 @@ fn Case.allows(self, step: Step, certain: Set<Text>) -> Bool {
       tag.wording() == step.from
         and (tag.names().has(step.to) or tag.joins().any(join => join.wording() == step.to))
     })
+    :qualifier => false
     :pairing => @story.flat_map(tag => tag.joins()).any(join => {
       join.wording() == step.from
         and @pairings_of(join, name => @senses(name, certain)).has(step.to)

@@ -42,6 +42,7 @@ fn verb(link: &Link) -> String {
         Link::Synonym => "means".into(),
         Link::Meaning { world } => format!("in {world} means"),
         Link::Part => "names".into(),
+        Link::Qualifier => "qualifies".into(),
         Link::Pairing => "is the pairing".into(),
         Link::Broader => "implies".into(),
         Link::Member => "features".into(),

@@ -1,0 +1,171 @@
+// The owner's cases of qualifiers, and others on the same rules.
+
+import ../chains { Step }
+import ../rules { BadRules, Rule }
+import ../storytags { Unknown, exclude, resolve }
+import ../vocabulary { Vocabulary }
+
+fn archive(more: [Rule] = []) -> Vocabulary {
+  tags: List<Text> = [
+    "Death",
+    "Major Character Death",
+    "Suicide",
+    "Violence",
+    "Angst",
+    "Rape/Non-Con",
+    "Hurt/Comfort",
+    "Powers",
+    "No Powers",
+    "Batman",
+    "Stranger Things",
+    "Dick Grayson",
+    "Robin Buckley",
+    "Harry Potter",
+    "Draco Malfoy",
+    "Ron Weasley",
+    "Drarry",
+  ]
+
+  rules: List<Rule> = [
+    :synonym("MCD", "Major Character Death"),
+    :synonym("Non-Con", "Rape/Non-Con"),
+    :synonym("Harry", "Harry Potter"),
+    :synonym("Draco", "Draco Malfoy"),
+    :synonym("Ron", "Ron Weasley"),
+    :broader("Major Character Death", "Death"),
+    :broader("Suicide", "Death"),
+    :pairing("Drarry", :romantic, ["Harry Potter", "Draco Malfoy"]),
+    :meaning("Robin", "Batman", "Dick Grayson"),
+    :meaning("Robin", "Stranger Things", "Robin Buckley"),
+    :qualifier("tw:", :before, :label),
+    :qualifier("#", :before, :label),
+    :qualifier("Dark!", :before, :variant),
+    :qualifier("past", :before, :variant),
+    :qualifier("Graphic", :before, :variant),
+    :qualifier("Implied/Referenced", :before, :mention),
+    :qualifier("No", :before, :denial),
+    :qualifier("(mentioned)", :after, :mention),
+    :qualifier("-free", :after, :denial),
+  ]
+
+  Vocabulary.compile(tags.map(tag => Rule.tag(tag)) + rules + more)
+}
+
+data Answer { implied: List<Text> = [], possible: List<Text> = [] }
+
+fn answer(tags: [Text], more: [Rule] = []) -> Answer {
+  resolution = resolve(archive(more), tags)
+  Answer { implied: resolution.implied.map(each => each.tag), possible: resolution.possible }
+}
+
+fn unknown(tags: [Text]) -> List<Text> { resolve(archive(), tags).unknown.map(each => each.name) }
+
+fn ambiguous(tags: [Text]) -> List<(Text, List<Text>)> {
+  resolve(archive(), tags).ambiguous.map(each => (each.name, each.meanings))
+}
+
+fn is_hidden(excluded: Str, tags: [Text], more: [Rule] = []) -> Bool {
+  filed_under = resolve(archive(more), tags).terms
+  exclude(archive(more), excluded).terms.any(term => filed_under.has(term))
+}
+
+const deaths: List<Text> = ["Death", "Major Character Death"]
+const drarry: List<Text> = ["Draco Malfoy", "Drarry", "Harry Potter"]
+const robins: List<Text> = ["Dick Grayson", "Robin Buckley"]
+
+test "a label or a variant leaves a name to count as it would alone" {
+  expect answer([each("TW:mcd", "#tw: past MCD", "#".repeat(10_000) + "MCD")])
+    == Answer { implied: deaths }
+  expect unknown(["tw: spiders"]) == ["spiders"] and is_hidden("spiders", ["tw: spiders"])
+  expect answer(["Robin", "#Batman"]) == Answer { implied: ["Batman", "Dick Grayson"] }
+  expect answer([each("past Harry/Draco", "Draco/Dark!Harry")]) == Answer { implied: drarry }
+  expect answer(["#Comfort/Hurt"]) == Answer { possible: ["Hurt/Comfort"] }
+}
+
+test "a qualifier has to be on its own side, stand apart and leave a name" {
+  wording = each("pastMCD", "MCD past", "tw:")
+  expect answer([wording]) == Answer {} and unknown([wording]) == [wording]
+}
+
+test "a chain takes one step to the bare name, which doesn't count toward the shortest" {
+  expect resolve(archive(), ["TW:mcd"]).implied[0].chain == [
+    Step { from: "TW:mcd", link: :qualifier, to: "mcd" },
+    Step { from: "mcd", link: :synonym, to: "Major Character Death" },
+    Step { from: "Major Character Death", link: :broader, to: "Death" },
+  ]
+
+  expect resolve(archive(), ["MCD", "OC / # past death "]).implied[0].chain == [
+    Step { from: "OC / # past death ", link: :part, to: "# past death" },
+    Step { from: "# past death", link: :qualifier, to: "death" },
+    Step { from: "death", link: :spelling, to: "Death" },
+  ]
+
+  expect resolve(archive(), [" past Draco/Dark!Harry"]).implied[1].chain == [
+    Step { from: " past Draco/Dark!Harry", link: :qualifier, to: "Draco/Dark!Harry" },
+    Step { from: "Draco/Dark!Harry", link: :pairing, to: "Drarry" },
+  ]
+}
+
+test "a denied name gives nothing and hides nothing" {
+  wording = each("No MCD", "#no mcd", "MCD-free", "No Rape/Non-Con")
+  expect answer([wording]) == Answer {}
+  expect not is_hidden(each("Death", "MCD", "Non-Con"), [wording])
+}
+
+expect answer(["No MCD", "Suicide"]) == Answer { implied: ["Death", "Suicide"] }
+expect answer([each("No Graphic Violence", "No No Violence")]) == Answer { possible: ["Violence"] }
+expect answer(["#No Powers"]) == Answer { implied: ["No Powers"] }
+expect unknown(["No spiders"]) == ["spiders"] and not is_hidden("spiders", ["No spiders"])
+expect ambiguous(["Robin", "No Batman"]) == [("Robin", robins)]
+
+test "a denial covers a declared pairing, and leaves other names beyond it in doubt" {
+  expect answer(["No Harry/Draco"]) == Answer {}
+  expect not is_hidden(each("Draco", "Harry/Draco"), ["No Harry/Draco"])
+  expect answer(["Angst & No MCD"]) == Answer { implied: ["Angst"] }
+  expect answer(["No Angst & MCD"]) == Answer { possible: deaths }
+  expect answer(["No Angst & No MCD"]) == Answer {}
+  expect answer(["No Harry/Ron"]) == Answer { possible: ["Ron Weasley"] }
+  expect is_hidden("Ron/Harry", ["past Harry/Ron"]) and not is_hidden("Ron/Harry", ["No Harry/Ron"])
+}
+
+test "a name is listed once for its tag, without its qualifiers" {
+  wording = "No spiders & Harry/Dark!Ron & #spiders"
+  expect resolve(archive(), [wording]).unknown
+    == [Unknown { wording, name: "Harry/Ron" }, Unknown { wording, name: "spiders" }]
+  expect ambiguous(["Dark!Robin/#Robin"]) == [("Robin", robins)]
+}
+
+test "a guessed name takes every meaning, and neither it nor a denied one is listed as ambiguous" {
+  expect answer(["Batman", "No Dark!Robin"]) == Answer { implied: ["Batman"], possible: robins }
+  expect ambiguous([each("No Robin", "No Dark!Robin")]) == []
+}
+
+test "a pairing's short name is found under qualifiers, unless it's denied" {
+  short: List<Rule> = [:synonym("H/D", "Drarry")]
+  expect answer([each("past H/D", "OC & #H/D")], short) == Answer { implied: drarry }
+  expect answer([each("OC/past H/D", "H/Dark!D", "No Angst/H/D")], short)
+    == Answer { possible: drarry }
+  expect answer([each("No H/D", "No D/H", "No H/#D")], short) == Answer {}
+}
+
+test "two known names that overlap both count, even in a pairing" {
+  more: List<Rule> = [
+    :tag("Dark!Harry"),
+    :synonym("Harry Jr.", "Harry Potter"),
+    :qualifier("Jr.", :after, :variant),
+  ]
+  expect answer(["Dark!Harry Jr./Draco"], more) == Answer { implied: ["Dark!Harry"] + drarry }
+}
+
+test "a qualifier needs a wording and one kind on its side, and may be a tag too" {
+  expect archive([
+    each(Rule.qualifier("NO", :before, :label), Rule.qualifier(" ", :after, :label)),
+  ]) fails BadRules { .. }
+  more: List<Rule> = [
+    :qualifier("NO", :before, :denial),
+    :qualifier("NO", :after, :label),
+    :tag("Past"),
+  ]
+  expect answer(["past"], more) == Answer { implied: ["Past"] }
+  expect answer(["past MCD"], more) == Answer { implied: deaths }
+}
