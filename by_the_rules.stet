@@ -6,7 +6,7 @@ part of proved
 pub proof fn chains_follow_the_rules(rules: [Rule], tags: [Text]) {
   claim if Vocabulary.compile(rules) returns vocabulary {
     if resolve(vocabulary, tags) returns story {
-      every each in story.implied {
+      every each in story.implied + story.mentioned {
         every step in each.chain { is_by_rule(rules, vocabulary, each.chain[0].from, step) }
       }
     }

@@ -8,6 +8,7 @@ pub spec fn Findings.follow_from(self, vocabulary: Vocabulary, tags: [Text]) -> 
     and is_all_possible(vocabulary, tags, @certain, @suggested, @possible)
     and is_within(@certain, @suggested)
     and are_earned(vocabulary, tags, :settled(@suggested), @certain)
+    and is_all_mentioned(vocabulary, tags, @certain, @suggested, @mentioned)
 }
 
 // `found` is the smallest complete set that has `given`. Tags that only follow from each other,
@@ -47,13 +48,64 @@ pub spec fn leaves_nothing_out(
   is_complete(vocabulary, tags, :remaining(certain, suggested), found)
     and is_within(certain, found)
     and every tag: Text {
-      if is_guessed(vocabulary, tags, tag) { found.has(tag) }
+      if is_guessed(vocabulary, tags, certain, suggested, tag) { found.has(tag) }
     }
 }
 
-pub spec fn is_guessed(vocabulary: Vocabulary, tags: [Text], tag: Str) -> Bool {
+pub spec fn is_guessed(
+  vocabulary: Vocabulary,
+  tags: [Text],
+  certain: Chains,
+  suggested: Chains,
+  tag: Str,
+) -> Bool {
   any phrase: Phrase {
-    is_in_story(vocabulary, tags, phrase) and might_hold(vocabulary, phrase, tag)
+    is_in_story(vocabulary, tags, phrase)
+      and leaves_open(vocabulary, certain, suggested, phrase, tag)
+  }
+}
+
+// What a mention might mean is possible, unless it certainly means it.
+pub spec fn leaves_open(
+  vocabulary: Vocabulary,
+  certain: Chains,
+  suggested: Chains,
+  phrase: Phrase,
+  tag: Str,
+) -> Bool {
+  opaque
+  if phrase.stance is not :mentioned { return might_hold(vocabulary, phrase, tag) }
+  (might_hold(vocabulary, phrase, tag)
+      or stands_for(vocabulary, :remaining(certain, suggested), certain, phrase, tag))
+    and not stands_for(vocabulary, :settled(suggested), certain, phrase, tag)
+}
+
+// `found` is the smallest set that has all that's mentioned, and its chains are sound.
+pub spec fn is_all_mentioned(
+  vocabulary: Vocabulary,
+  tags: [Text],
+  certain: Chains,
+  suggested: Chains,
+  found: Chains,
+) -> Bool {
+  has_each_mention(vocabulary, tags, certain, suggested, found)
+    and (every other: Chains {
+      if has_each_mention(vocabulary, tags, certain, suggested, other) { is_within(found, other) }
+    })
+    and every tag, chain in found {
+      is_earned(vocabulary, tags, :settled(suggested), certain, tag, chain)
+    }
+}
+
+pub spec fn has_each_mention(
+  vocabulary: Vocabulary,
+  tags: [Text],
+  certain: Chains,
+  suggested: Chains,
+  found: Chains,
+) -> Bool {
+  is_closed(vocabulary, found) and every tag: Text {
+    if gives(vocabulary, tags, :mentioned, :settled(suggested), certain, tag) { found.has(tag) }
   }
 }
 
@@ -65,7 +117,7 @@ pub spec fn is_complete(
   found: Chains,
 ) -> Bool {
   is_closed(vocabulary, found) and every tag: Text {
-    if gives(vocabulary, tags, reading, found, tag) { found.has(tag) }
+    if gives(vocabulary, tags, :stated, reading, found, tag) { found.has(tag) }
   }
 }
 
@@ -83,17 +135,18 @@ pub spec fn is_unavoidable(
   }
 }
 
-// A name or a typed pairing that the story states stands for `tag`.
+// A name or a typed pairing with this stance stands for `tag`.
 pub spec fn gives(
   vocabulary: Vocabulary,
   tags: [Text],
+  stance: Stance,
   reading: Reading,
   found: Chains,
   tag: Str,
 ) -> Bool {
   any phrase: Phrase {
     is_in_story(vocabulary, tags, phrase)
-      and phrase.stance is :stated
+      and phrase.stance == stance
       and stands_for(vocabulary, reading, found, phrase, tag)
   }
 }

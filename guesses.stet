@@ -34,8 +34,7 @@ pub fn tags_meant_by(vocabulary: Vocabulary, phrase: Phrase) -> List<Text> {
       == (stands_for(vocabulary, :all, Chains(), phrase, tag) or might_be(vocabulary, phrase, tag))
   }
 
-  phrase.starts(vocabulary, :all, Chains()).map(start => start.tag)
-    + guesses_for(vocabulary, phrase)
+  phrase.tags(vocabulary, :all, Chains()) + guesses_for(vocabulary, phrase)
 }
 
 fn guesses_inside(vocabulary: Vocabulary, phrase: Phrase) -> List<Text> {

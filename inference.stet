@@ -9,10 +9,11 @@ import ./guesses { guesses_in, might_hold }
 import ./meanings { Reading }
 import ./phrases { Phrase, Story }
 import ./names { is_in_story, is_phrase_in, means, pairs, stands_for }
+import ./reach { Stance }
 import ./vocabulary { Meaning, Vocabulary }
 import ./wording { key_of }
 
-// Only the certain tags are explained to anyone, so the others' chains lack their beginnings.
+// Only certain and mentioned tags are explained, so the others' chains lack their beginnings.
 pub data Findings {
   // All that would follow if every meaning that fits one of the story's worlds were taken.
   suggested: Chains,
@@ -20,6 +21,8 @@ pub data Findings {
   certain: Chains,
   // The certain tags, and all that follows from a guess or from any meaning that isn't ruled out.
   possible: Chains,
+  // All that follows from the names that are mentioned. They're no world for any name.
+  mentioned: Chains,
 }
 
 pub fn infer(vocabulary: Vocabulary, story: Story) -> Findings {
@@ -30,7 +33,8 @@ pub fn infer(vocabulary: Vocabulary, story: Story) -> Findings {
   certain = deduce(vocabulary, story, :settled(suggested))
   proof stays_complete(vocabulary, story.tags, :fitting, :settled(suggested), suggested)
   possible = possible_tags(vocabulary, story, certain, suggested)
-  Findings { suggested, certain, possible }
+  mentioned = mentioned_tags(vocabulary, story, certain, suggested)
+  Findings { suggested, certain, possible, mentioned }
 }
 
 // Each round asks about every name before it adds any tag, so no name gains by coming first, and no
@@ -48,7 +52,7 @@ fn deduce(vocabulary: Vocabulary, story: Story, reading: Reading) -> Chains {
     // A certain tag's chain stays sound as more is found.
     invariant if reading is :settled(_) { are_earned(vocabulary, story.tags, reading, found) }
 
-    starts = starts_in(vocabulary, story, reading, found)
+    starts = starts_in(vocabulary, story, :stated, reading, found)
     if starts.all(start => found.has(start.tag)) { return found }
     spec before = found
     follow(vocabulary, starts, edit found)
@@ -76,7 +80,8 @@ fn possible_tags(
 
   reading = Reading.remaining(certain, suggested)
   var found = copy certain
-  starts = starts_in(vocabulary, story, reading, certain) + guessed_starts(vocabulary, story)
+  starts = starts_in(vocabulary, story, :stated, reading, certain)
+    + guessed_starts(vocabulary, story, certain, suggested)
   follow(vocabulary, starts, edit found)
   proof gives_more(vocabulary, story.tags, reading, found, reading, certain)
   prove every other: Chains {
@@ -90,37 +95,89 @@ fn possible_tags(
   found
 }
 
-fn guessed_starts(vocabulary: Vocabulary, story: Story) -> List<Implied> {
+fn guessed_starts(
+  vocabulary: Vocabulary,
+  story: Story,
+  certain: Chains,
+  suggested: Chains,
+) -> List<Implied> {
   proved require story.is_from(vocabulary)
   claim every tag: Text {
-    (any start in result { start.tag == tag }) == is_guessed(vocabulary, story.tags, tag)
+    (any start in result { start.tag == tag })
+      == is_guessed(vocabulary, story.tags, certain, suggested, tag)
   }
 
-  guesses = story.phrases.flat_map(phrase => guesses_in(vocabulary, phrase))
+  guesses = story.phrases.flat_map(phrase => left_open(vocabulary, phrase, certain, suggested))
   prove every tag in guesses {
-    any phrase in story.phrases { might_hold(vocabulary, phrase, tag) }
+    any phrase in story.phrases { leaves_open(vocabulary, certain, suggested, phrase, tag) }
   }
 
   prove every phrase in story.phrases {
     every tag: Text {
-      if might_hold(vocabulary, phrase, tag) { guesses.has(tag) }
+      if leaves_open(vocabulary, certain, suggested, phrase, tag) { guesses.has(tag) }
     }
   }
 
-  prove every tag: Text { guesses.has(tag) == is_guessed(vocabulary, story.tags, tag) }
+  prove every tag: Text {
+    guesses.has(tag) == is_guessed(vocabulary, story.tags, certain, suggested, tag)
+  }
+
   guesses.map(tag => Implied { tag, chain: [] })
+}
+
+fn left_open(
+  vocabulary: Vocabulary,
+  phrase: Phrase,
+  certain: Chains,
+  suggested: Chains,
+) -> List<Text> {
+  proved require phrase.is_from(vocabulary)
+  claim every tag: Text {
+    result.has(tag) == leaves_open(vocabulary, certain, suggested, phrase, tag)
+  }
+
+  guesses = guesses_in(vocabulary, phrase)
+  if phrase.stance is not :mentioned { return guesses }
+  settled = phrase.tags(vocabulary, :settled(suggested), certain)
+  remaining = phrase.tags(vocabulary, :remaining(certain, suggested), certain)
+  (guesses + remaining).filter(tag => not settled.has(tag))
+}
+
+fn mentioned_tags(
+  vocabulary: Vocabulary,
+  story: Story,
+  certain: Chains,
+  suggested: Chains,
+) -> Chains {
+  proved require story.is_from(vocabulary)
+  claim is_all_mentioned(vocabulary, story.tags, certain, suggested, result)
+
+  starts = starts_in(vocabulary, story, :mentioned, :settled(suggested), certain)
+  var found = Chains()
+  follow(vocabulary, starts, edit found)
+  prove every tag, chain in found {
+    is_earned(vocabulary, story.tags, :settled(suggested), certain, tag, chain)
+  } by {
+    stays_earned(vocabulary, story.tags, :settled(suggested), starts, certain, certain, tag, chain)
+  }
+
+  found
 }
 
 fn starts_in(
   vocabulary: Vocabulary,
   story: Story,
+  stance: Stance,
   reading: Reading,
   found: Chains,
 ) -> List<Implied> {
   proved require story.is_from(vocabulary)
-  claim every start in result { gives(vocabulary, story.tags, reading, found, start.tag) }
+  claim every start in result {
+    gives(vocabulary, story.tags, stance, reading, found, start.tag)
+  }
+
   claim every tag: Text {
-    if gives(vocabulary, story.tags, reading, found, tag) {
+    if gives(vocabulary, story.tags, stance, reading, found, tag) {
       any start in result { start.tag == tag }
     }
   }
@@ -132,7 +189,7 @@ fn starts_in(
   }
 
   starts = story.phrases.flat_map(phrase => {
-    if phrase.stance is :stated {
+    if phrase.stance == stance {
       earned_starts(vocabulary, phrase, reading, found)
     } else {
       List<Implied>()
@@ -141,7 +198,7 @@ fn starts_in(
 
   prove every phrase in story.phrases {
     every tag: Text {
-      if phrase.stance is :stated and stands_for(vocabulary, reading, found, phrase, tag) {
+      if phrase.stance == stance and stands_for(vocabulary, reading, found, phrase, tag) {
         any start in starts { start.tag == tag }
       }
     }

@@ -248,6 +248,15 @@ pub fn Phrase.starts(self, vocabulary: Vocabulary, reading: Reading, found: Chai
   }
 }
 
+pub fn Phrase.tags(self, vocabulary: Vocabulary, reading: Reading, found: Chains) -> List<Text> {
+  proved require @is_from(vocabulary)
+  claim every tag: Text {
+    result.has(tag) == stands_for(vocabulary, reading, found, self, tag)
+  }
+
+  @starts(vocabulary, reading, found).map(start => start.tag)
+}
+
 fn Phrase.pairings(self, vocabulary: Vocabulary, reading: Reading, found: Chains) -> List<Text> {
   proved require @is_from(vocabulary)
   claim every tag: Text {

@@ -8,6 +8,13 @@ pub spec fn Resolution.has(self, tag: Str) -> Bool {
 
 pub spec fn Resolution.might_have(self, tag: Str) -> Bool { @has(tag) or @possible.has(tag) }
 
+pub spec fn Resolution.mentions(self, tag: Str) -> Bool {
+  any each in @mentioned { each.tag == tag }
+}
+
+// The tag is in one of the three lists.
+pub spec fn Resolution.touches(self, tag: Str) -> Bool { @might_have(tag) or @mentions(tag) }
+
 // The answer has all that follows from the story's tags, and nothing else.
 pub spec fn Resolution.is_exact(self, vocabulary: Vocabulary, tags: [Text]) -> Bool {
   any findings: Findings {
@@ -23,7 +30,12 @@ pub spec fn Resolution.lists(self, findings: Findings) -> Bool {
     and (every tag: Text {
       @possible.has(tag) == (findings.possible.has(tag) and not @has(tag))
     })
+    and (every tag: Text {
+      @mentions(tag) == (findings.mentioned.has(tag) and not findings.possible.has(tag))
+    })
     and (every tag, _ in findings.possible { @terms.has(tag) })
+    and (every tag, _ in findings.mentioned { @terms.has(tag) })
+    and (every each in @mentioned { findings.mentioned.get(each.tag) == each.chain })
     and every each in @implied { findings.certain.get(each.tag) == each.chain }
 }
 
@@ -65,7 +77,7 @@ pub spec fn is_unsettled(sense: Sense, findings: Findings) -> Bool {
   }
 }
 
-// The story is filed under the tags that it might have, the terms of its names, and nothing else.
+// The story is filed under the tags that it touches, the terms of its names, and nothing else.
 pub spec fn Resolution.is_filed_exactly(
   self,
   vocabulary: Vocabulary,
@@ -74,7 +86,7 @@ pub spec fn Resolution.is_filed_exactly(
 ) -> Bool {
   every term: Text {
     @terms.has(term)
-      == (@might_have(term) or any phrase: Phrase {
+      == (@touches(term) or any phrase: Phrase {
         is_in_story(vocabulary, tags, phrase) and is_term_of(vocabulary, findings, phrase, term)
       })
   }
@@ -157,23 +169,32 @@ pub spec fn Resolution.covers_guesses(self, vocabulary: Vocabulary, tags: [Text]
   }
 }
 
-// The story has whatever its tags imply, and is filed under all that it might have.
+// The story has whatever its tags imply, and is filed under all that it touches.
 pub spec fn Resolution.is_closed(self, vocabulary: Vocabulary) -> Bool {
   every tag: Text {
-    if @might_have(tag) {
+    if @touches(tag) {
       @terms.has(tag) and every edge in vocabulary.edges_from(tag) {
-        if @has(tag) { @has(edge.to) } else { @might_have(edge.to) }
+        if @has(tag) {
+          @has(edge.to)
+        } else if @might_have(tag) {
+          @might_have(edge.to)
+        } else {
+          @touches(edge.to)
+        }
       }
     }
   }
 }
 
-// Every implied tag has a sound chain, in which no name is guessed at.
+// Every implied or mentioned tag has a sound chain, in which no name is guessed at.
 pub spec fn Resolution.is_justified(self, vocabulary: Vocabulary) -> Bool {
-  every each in @implied {
-    is_sound(vocabulary, :all, Chains(), each.tag, each.chain)
-      and every step in each.chain { @leaves_one_meaning(vocabulary, step) }
-  }
+  (every each in @implied { @justifies(vocabulary, each) })
+    and every each in @mentioned { @justifies(vocabulary, each) }
+}
+
+spec fn Resolution.justifies(self, vocabulary: Vocabulary, each: Implied) -> Bool {
+  is_sound(vocabulary, :all, Chains(), each.tag, each.chain)
+    and every step in each.chain { @leaves_one_meaning(vocabulary, step) }
 }
 
 // If the step resolves a name, the story is in that meaning's world, and in no rival's.
@@ -188,6 +209,11 @@ spec fn Resolution.leaves_one_meaning(self, vocabulary: Vocabulary, step: Step) 
 // Wherever the answer quotes a whole tag, it's one of the author's, byte for byte.
 pub spec fn Resolution.quotes(self, tags: [Text]) -> Bool {
   (every each in @implied { each.chain.size > 0 and tags.has(each.chain[0].from) })
+    and (every each in @mentioned { each.chain.size > 0 and tags.has(each.chain[0].from) })
     and (every each in @ambiguous { tags.has(each.wording) })
     and every each in @unknown { tags.has(each.wording) }
+}
+
+spec fn begin_with(chains: Chains, tags: [Text]) -> Bool {
+  every _, chain in chains { chain.size > 0 and tags.has(chain[0].from) }
 }

@@ -31,8 +31,8 @@ pub proof fn order_never_matters(vocabulary: Vocabulary, first: [Text], second: 
 
 // A reader excludes a tag by any of its names, as a typed pairing or by a wording that might mean
 // it, and `path` leads to that tag in any number of steps or none. A story is hidden if the author
-// typed the path's start in one of those ways, even inside a longer tag, or if the story has or
-// might have it for any other reason.
+// typed the path's start in one of those ways and didn't deny it, even inside a longer tag, or if
+// the story has, might have or mentions it for any other reason.
 pub proof fn exclusion_is_dependable(
   vocabulary: Vocabulary,
   excluded: Text,
@@ -43,7 +43,7 @@ pub proof fn exclusion_is_dependable(
   claim if resolve(vocabulary, tags) returns story {
     if exclude(vocabulary, excluded) returns exclusion {
       if can_mean(vocabulary, excluded, path[path.size - 1])
-          and (story.might_have(path[0])
+          and (story.touches(path[0])
             or (any typed in tags { is_name_of(vocabulary, typed, path[0]) })
             or any typed: Phrase {
               is_in_story(vocabulary, tags, typed)
@@ -64,7 +64,7 @@ pub proof fn exclusion_is_dependable(
     prove if can_mean(vocabulary, excluded, last) { exclusion.terms.has(last) }
   }
 
-  // However the path's start was typed, the story might have it, and so all the rest.
+  // However the path's start was typed, the story touches it, and so all the rest.
   if resolve(vocabulary, tags) returns story {
     follows_the_path(vocabulary, story, path, path.size - 1)
   }

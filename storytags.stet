@@ -5,8 +5,8 @@ part promises, proofs/storytags
 import ./chains { Chains, Implied, Step, is_closed, is_within, listed }
 import ./guesses { might_be, might_hold, tags_meant_by }
 import ./inference {
-  Findings, gives, infer, is_complete, is_earned, is_found, is_guessed, is_sound, pairs_more,
-  stays_sound,
+  Findings, gives, has_each_mention, infer, is_complete, is_earned, is_found, is_guessed, is_sound,
+  pairs_more, stays_sound,
 }
 import ./lists { in_order, without_repeats }
 import ./meanings { Reading }
@@ -31,6 +31,8 @@ pub data Resolution {
   implied: List<Implied>,
   // The further ones that it might have, by an ambiguous name or a guess at a wording, sorted.
   possible: List<Text>,
+  // The further ones that it only touches on, sorted.
+  mentioned: List<Implied>,
   ambiguous: List<Ambiguous>,
   unknown: List<Unknown>,
   // What the search index should file the story under. They aren't for showing.
@@ -98,7 +100,7 @@ fn resolve_in_order(vocabulary: Vocabulary, tags: [Text]) -> Resolution {
 
   story = Story.read(vocabulary, tags)
   findings = infer(vocabulary, story)
-  prove every _, chain in findings.certain { chain.size > 0 and story.tags.has(chain[0].from) }
+  prove begin_with(findings.certain, story.tags) and begin_with(findings.mentioned, story.tags)
   resolution = report(vocabulary, story, findings)
 
   // These are the findings that `is_exact` says there are.
@@ -118,13 +120,14 @@ fn report(vocabulary: Vocabulary, story: Story, findings: Findings) -> Resolutio
     result.is_filed_exactly(vocabulary, story.tags, findings)
   }
 
-  claim if every _, chain in findings.certain { chain.size > 0 and story.tags.has(chain[0].from) } {
+  claim if begin_with(findings.certain, story.tags) and begin_with(findings.mentioned, story.tags) {
     result.quotes(story.tags)
   }
 
   Resolution {
     implied: listed(findings.certain),
     possible: only_possible(findings.certain, findings.possible),
+    mentioned: only_mentioned(findings.possible, findings.mentioned),
     ambiguous: ambiguous_names(vocabulary, story, findings),
     unknown: unknown_names(vocabulary, story.phrases),
     terms: terms_of(story.phrases, findings),
@@ -139,20 +142,32 @@ fn only_possible(certain: Chains, possible: Chains) -> List<Text> {
   possible.keys().filter(tag => not certain.has(tag)).sorted()
 }
 
+fn only_mentioned(possible: Chains, mentioned: Chains) -> List<Implied> {
+  claim every each in result { mentioned.get(each.tag) == each.chain }
+  claim every tag: Text {
+    (any each in result { each.tag == tag }) == (mentioned.has(tag) and not possible.has(tag))
+  }
+
+  listed(mentioned).filter(each => not possible.has(each.tag))
+}
+
 fn terms_of(phrases: [Phrase], findings: Findings) -> List<Text> {
   claim every tag, _ in findings.possible { result.has(tag) }
+  claim every tag, _ in findings.mentioned { result.has(tag) }
   claim every vocabulary: Vocabulary {
     if (every phrase in phrases { phrase.is_from(vocabulary) })
         and is_within(findings.certain, findings.suggested) {
       every term: Text {
         result.has(term)
           == (findings.possible.has(term)
+            or findings.mentioned.has(term)
             or any phrase in phrases { is_term_of(vocabulary, findings, phrase, term) })
       }
     }
   }
 
-  in_order(findings.possible.keys() + phrases.flat_map(phrase => terms_for(phrase, findings)))
+  tags = findings.possible.keys() + findings.mentioned.keys()
+  in_order(tags + phrases.flat_map(phrase => terms_for(phrase, findings)))
 }
 
 fn terms_for(phrase: Phrase, findings: Findings) -> List<Text> {

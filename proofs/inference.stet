@@ -55,7 +55,9 @@ pub proof fn gives_more(
 ) {
   require counts_no_more(first, before, second, after)
   claim every tag: Text {
-    if gives(vocabulary, tags, first, before, tag) { gives(vocabulary, tags, second, after, tag) }
+    if gives(vocabulary, tags, :stated, first, before, tag) {
+      gives(vocabulary, tags, :stated, second, after, tag)
+    }
   }
 
   means_more(vocabulary, first, before, second, after)

@@ -4,8 +4,8 @@ part of proved
 
 proof fn follows_the_path(vocabulary: Vocabulary, story: Resolution, path: [Text], at: Int) {
   require 0 <= at < path.size and is_path(vocabulary, path)
-  claim if story.is_closed(vocabulary) and story.might_have(path[0]) {
-    story.might_have(path[at]) and story.terms.has(path[at])
+  claim if story.is_closed(vocabulary) and story.touches(path[0]) {
+    story.touches(path[at]) and story.terms.has(path[at])
   }
 
   if at > 0 { follows_the_path(vocabulary, story, path, at - 1) }

@@ -56,11 +56,18 @@ proof fn follow_in_any_order(
   require findings.follow_from(vocabulary, first), are_same(first, second)
   claim findings.follow_from(vocabulary, second)
 
+  Findings { certain, suggested, .. } = findings
   complete_in_any_order(vocabulary, first, second, :fitting)
-  complete_in_any_order(vocabulary, first, second, :settled(findings.suggested))
-  complete_in_any_order(vocabulary, first, second, :remaining(findings.certain, findings.suggested))
+  complete_in_any_order(vocabulary, first, second, :settled(suggested))
+  complete_in_any_order(vocabulary, first, second, :remaining(certain, suggested))
   prove every tag: Text {
-    is_guessed(vocabulary, first, tag) == is_guessed(vocabulary, second, tag)
+    is_guessed(vocabulary, first, certain, suggested, tag)
+      == is_guessed(vocabulary, second, certain, suggested, tag)
+  }
+
+  prove every found: Chains {
+    has_each_mention(vocabulary, first, certain, suggested, found)
+      == has_each_mention(vocabulary, second, certain, suggested, found)
   }
 }
 
@@ -163,26 +170,41 @@ proof fn justifying(
   require findings.follow_from(vocabulary, tags), resolution.lists(findings)
   claim resolution.is_justified(vocabulary)
 
-  prove every each in resolution.implied {
-    is_sound(vocabulary, :all, Chains(), each.tag, each.chain)
-      and every step in each.chain { resolution.leaves_one_meaning(vocabulary, step) }
-  } by {
-    prove is_earned(
-      vocabulary,
-      tags,
-      :settled(findings.suggested),
-      findings.certain,
-      each.tag,
-      each.chain,
-    )
-    stays_sound(
-      vocabulary,
-      :settled(findings.suggested),
-      findings.certain,
-      :all,
-      Chains(),
-      each.tag,
-      each.chain,
-    )
+  prove every each in resolution.implied { resolution.justifies(vocabulary, each) } by {
+    earned_is_justified(resolution, vocabulary, tags, findings, each)
   }
+
+  prove every each in resolution.mentioned { resolution.justifies(vocabulary, each) } by {
+    earned_is_justified(resolution, vocabulary, tags, findings, each)
+  }
+}
+
+proof fn earned_is_justified(
+  resolution: Resolution,
+  vocabulary: Vocabulary,
+  tags: [Text],
+  findings: Findings,
+  each: Implied,
+) {
+  require every tag: Text { resolution.has(tag) == findings.certain.has(tag) }
+  require is_within(findings.certain, findings.suggested)
+  require is_earned(
+    vocabulary,
+    tags,
+    :settled(findings.suggested),
+    findings.certain,
+    each.tag,
+    each.chain,
+  )
+  claim resolution.justifies(vocabulary, each)
+
+  stays_sound(
+    vocabulary,
+    :settled(findings.suggested),
+    findings.certain,
+    :all,
+    Chains(),
+    each.tag,
+    each.chain,
+  )
 }

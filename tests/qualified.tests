@@ -51,11 +51,15 @@ fn archive(more: [Rule] = []) -> Vocabulary {
   Vocabulary.compile(tags.map(tag => Rule.tag(tag)) + rules + more)
 }
 
-data Answer { implied: List<Text> = [], possible: List<Text> = [] }
+data Answer { implied: List<Text> = [], possible: List<Text> = [], mentioned: List<Text> = [] }
 
 fn answer(tags: [Text], more: [Rule] = []) -> Answer {
   resolution = resolve(archive(more), tags)
-  Answer { implied: resolution.implied.map(each => each.tag), possible: resolution.possible }
+  Answer {
+    implied: resolution.implied.map(each => each.tag),
+    possible: resolution.possible,
+    mentioned: resolution.mentioned.map(each => each.tag),
+  }
 }
 
 fn unknown(tags: [Text]) -> List<Text> { resolve(archive(), tags).unknown.map(each => each.name) }
@@ -126,6 +130,49 @@ test "a denial covers a declared pairing, and leaves other names beyond it in do
   expect answer(["No Angst & No MCD"]) == Answer {}
   expect answer(["No Harry/Ron"]) == Answer { possible: ["Ron Weasley"] }
   expect is_hidden("Ron/Harry", ["past Harry/Ron"]) and not is_hidden("Ron/Harry", ["No Harry/Ron"])
+}
+
+test "a mentioned name hides its story, and its tags are listed unless they're implied" {
+  wording = "Implied/Referenced Suicide"
+  expect answer([wording]) == Answer { mentioned: ["Death", "Suicide"] }
+    and unknown([wording]) == []
+  expect is_hidden("Death", [wording])
+  expect answer([wording, "MCD"]) == Answer { implied: deaths, mentioned: ["Suicide"] }
+  expect answer(["Angst/Implied/Referenced Rape/Non-Con"])
+    == Answer { implied: ["Angst"], mentioned: ["Rape/Non-Con"] }
+  expect resolve(archive(), [wording]).mentioned[0].chain == [
+    Step { from: wording, link: :qualifier, to: "Suicide" },
+    Step { from: "Suicide", link: :spelling, to: "Suicide" },
+    Step { from: "Suicide", link: :broader, to: "Death" },
+  ]
+}
+
+test "a mention neither settles nor holds up a name" {
+  expect ambiguous(["Robin", "Batman (mentioned)"]) == [("Robin", robins)]
+  expect answer(["Robin", "Stranger Things", "Batman (mentioned)"])
+    == Answer { implied: ["Robin Buckley", "Stranger Things"], mentioned: ["Batman"] }
+}
+
+test "a mentioned name is resolved or listed as usual" {
+  expect answer(["Robin (mentioned)", "Batman"])
+    == Answer { implied: ["Batman"], mentioned: ["Dick Grayson"] }
+  expect answer(["Robin (mentioned)"]) == Answer { possible: robins }
+  expect ambiguous(["Robin (mentioned)"]) == [("Robin", robins)]
+}
+
+test "a mention covers a pairing only from its very start or end" {
+  expect answer(["Harry/Draco (mentioned)"]) == Answer { mentioned: drarry }
+  expect answer(["Harry (mentioned)/Draco"])
+    == Answer { implied: ["Draco Malfoy"], possible: ["Drarry", "Harry Potter"] }
+  expect answer(["MCD & Suicide (mentioned)"])
+    == Answer { possible: deaths, mentioned: ["Suicide"] }
+  expect is_hidden("Ron/Harry", ["Harry/Ron (mentioned)"])
+}
+
+test "a guess at a mention is possible, unless the mention certainly means it" {
+  expect answer(["Comfort/Hurt (mentioned)"]) == Answer { possible: ["Hurt/Comfort"] }
+  wording = each("Harry/Draco (mentioned)", "Draco/Harry (mentioned)", "Harry/#Draco (mentioned)")
+  expect answer([wording], [:synonym("Harry/Draco", "Drarry")]) == Answer { mentioned: drarry }
 }
 
 test "a name is listed once for its tag, without its qualifiers" {
