@@ -20,12 +20,35 @@ pub data Quote { outer: Text, inner: Text }
 
 // Returns each draft once, sorted by its text, or none of them if the tag has no qualifiers.
 pub fn drafts_in(vocabulary: Vocabulary, wording: Str) -> List<Draft> {
-  claim if vocabulary.qualifiers.is_empty() { result.is_empty() }
+  claim if vocabulary.qualifiers.is_empty() or is_known(vocabulary, wording) { result.is_empty() }
 
   if cannot_be_qualified(vocabulary, wording) { return [] }
   scan = Scan.of(vocabulary, wording) else return []
   drafts = outlines_of(vocabulary, scan).flat_map(outline => drafts_of(vocabulary, scan, outline))
   Set.of(drafts).keys().sorted_by(draft => draft.text[..])
+}
+
+// Returns what a reader asks to exclude, or none of it if their wording has no qualifiers.
+pub fn drafts_for_reader(vocabulary: Vocabulary, wording: Str) -> List<Draft> {
+  claim if vocabulary.qualifiers.is_empty() or is_known(vocabulary, wording) { result.is_empty() }
+
+  if cannot_be_qualified(vocabulary, wording) { return [] }
+  scan = Scan.of(vocabulary, wording) else return []
+  outlines_of(vocabulary, scan).flat_map(outline => request_of(vocabulary, scan, outline))
+}
+
+fn request_of(vocabulary: Vocabulary, scan: Scan, outline: Outline) -> List<Draft> {
+  labels = outline.labels()
+  text = scan.text_without(scan.whole(), labels)
+  if labels.size < outline.qualifiers.size and not is_known(vocabulary, text) {
+    return [Draft { text, stance: :literal }]
+  }
+
+  // A label is still in `text` if it's also part of a known name that overlaps this one.
+  names = outline.names
+    .filter(found => found.extent == scan.whole() and found.effect() is :label)
+    .map(found => Draft { text: scan.text_of(found.name), stance: :stated })
+  names + [Draft { text, stance: :stated }]
 }
 
 fn cannot_be_qualified(vocabulary: Vocabulary, wording: Str) -> Bool {
@@ -64,6 +87,25 @@ fn drafts_of(vocabulary: Vocabulary, scan: Scan, outline: Outline) -> List<Draft
     + strays
     + names_interrupted(vocabulary, scan, outline)
     + outline.groups.flat_map(group => pairings_swallowed(vocabulary, scan, outline, group))
+    + literal_drafts(scan, outline)
+}
+
+// Returns the tag, and each part that has more than labels, as a reader might exclude them.
+fn literal_drafts(scan: Scan, outline: Outline) -> List<Draft> {
+  groups = outline.groups.filter(group => group.members.any(found => found.effect() is not :label))
+  names = outline.names.filter(found => found.effect() is not :label)
+
+  // "Dark!Harry" is a part of "Dark!Harry/Draco", even if "Harry/Draco" is a known name.
+  others = outline.qualifiers.filter(each => each.kind is not :label)
+  pieces = scan.pieces().filter(piece => {
+    next = others.partition_point(each => each.span.start < piece.start)
+    others.get(next) is some(each) and piece.has(each.span)
+  })
+
+  labels = outline.labels()
+  spans = groups.map(group => group.span) + names.map(found => found.extent) + pieces
+  Set.of(spans + [scan.whole()])
+    .map(span => Draft { text: scan.text_without(span, labels), stance: :literal })
 }
 
 fn quote_of(scan: Scan, outer: Span, inner: Span) -> Quote {

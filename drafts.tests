@@ -15,7 +15,9 @@ fn sample() -> Vocabulary {
 }
 
 fn said(wording: Str) -> List<(Text, Stance)> {
-  drafts_in(sample(), wording).map(draft => (draft.text, draft.stance))
+  drafts_in(sample(), wording)
+    .filter(draft => draft.stance is not :literal)
+    .map(draft => (draft.text, draft.stance))
 }
 
 expect said(each("", "A", "A/OC", "Dark!A", "Dark!A/OC")) == []
@@ -34,12 +36,13 @@ test "a denial covers a declared couple, and leaves the rest of the list in doub
 }
 
 test "a pairing is quoted as it was typed, and named without any qualifiers" {
-  expect drafts_in(sample(), " #OC / Dark!B").last() == Draft {
-    text: "OC / B",
-    stance: :stated,
-    split: Split { bond: :romantic, names: ["OC", "B"] },
-    quote: Quote { outer: " #OC / Dark!B", inner: "OC / Dark!B" },
-  }
+  expect drafts_in(sample(), " #OC / Dark!B").first_where(draft => draft.split is not none)
+    == Draft {
+      text: "OC / B",
+      stance: :stated,
+      split: Split { bond: :romantic, names: ["OC", "B"] },
+      quote: Quote { outer: " #OC / Dark!B", inner: "OC / Dark!B" },
+    }
 }
 
 expect said(each("Y/#N", "B/Y/Dark!N", "No B/Y/#N")).has(("Y/N", :guessed))

@@ -8,6 +8,8 @@ pub data Outline { names: List<Found>, groups: List<Group>, qualifiers: List<Qua
 
 pub fn Outline.members(self) -> List<Found> { @groups.flat_map(group => group.members) }
 
+pub fn Outline.labels(self) -> List<Qualifier> { @qualifiers.filter(each => each.kind is :label) }
+
 // The stretch from one "&" to the next, and the names that "/" joins in it.
 pub data Group { span: Span, members: List<Found> }
 

@@ -1,7 +1,7 @@
 // Finds the names and pairings in a story's tags, and looks each one up.
 
 import ./chains { Chains, Implied, Step, is_within }
-import ./drafts { Draft, Quote, drafts_in }
+import ./drafts { Draft, Quote, drafts_for_reader, drafts_in }
 import ./meanings { Reading }
 import ./names {
   are_keys_of, bond_of, is_crowd_term, is_joined_term, is_meant_key, is_name_in, is_part_of,
@@ -65,7 +65,7 @@ pub spec fn Phrase.is_as_drafted(self, draft: Draft) -> Bool {
         and joined.names.size == split.names.size
         and every at, name in joined.names { name.text == split.names[at] }
     } else {
-      @joined is none
+      @joined is none or @stance is :literal
     }
 }
 
@@ -133,6 +133,10 @@ fn phrase_from(vocabulary: Vocabulary, wording: Str, draft: Draft) -> Phrase {
   claim result.wording == wording and result.is_from(vocabulary) and result.is_as_drafted(draft)
 
   Draft { text, stance, split, quote } = draft
+  if stance is :literal and split is none {
+    return Phrase { ..phrase_of(vocabulary, text), wording, stance, quote }
+  }
+
   joined = split.map(each => Joined {
     bond: each.bond,
     names: each.names.map(name => look_up(vocabulary, name)),
@@ -196,7 +200,19 @@ fn once_each(names: [Name]) -> List<Name> {
   sorted
 }
 
-pub fn phrase_of(vocabulary: Vocabulary, wording: Str) -> Phrase {
+// Returns the phrases that a reader excludes by a wording.
+pub fn phrases_excluded(vocabulary: Vocabulary, wording: Str) -> List<Phrase> {
+  claim every phrase in result { phrase.is_from(vocabulary) }
+  claim if drafts_for_reader(vocabulary, wording).is_empty() {
+    result is [phrase] and phrase.name.text == wording and phrase.is_plain(vocabulary)
+  }
+
+  drafts = drafts_for_reader(vocabulary, wording)
+  if drafts.is_empty() { return [phrase_of(vocabulary, wording)] }
+  drafts.map(draft => Phrase { ..phrase_of(vocabulary, draft.text), stance: draft.stance })
+}
+
+fn phrase_of(vocabulary: Vocabulary, wording: Str) -> Phrase {
   claim result.wording == wording and result.name.text == wording
   claim result.is_from(vocabulary) and result.is_plain(vocabulary)
 

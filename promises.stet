@@ -1,4 +1,4 @@
-// What the claims on `resolve` mean.
+// What the claims on `resolve` and `exclude` mean.
 
 part of storytags
 
@@ -96,6 +96,15 @@ spec fn is_term_of(vocabulary: Vocabulary, findings: Findings, phrase: Phrase, t
   if phrase.stance.is_denied() { return false }
   is_wording_term(vocabulary, phrase, term)
     or is_resolved_term(vocabulary, :settled(findings.suggested), findings.certain, phrase, term)
+}
+
+pub spec fn excludes_tag(vocabulary: Vocabulary, phrase: Phrase, tag: Str) -> Bool {
+  phrase.stance is :stated
+    and (stands_for(vocabulary, :all, Chains(), phrase, tag) or might_be(vocabulary, phrase, tag))
+}
+
+pub spec fn excludes_words(vocabulary: Vocabulary, phrase: Phrase, term: Str) -> Bool {
+  is_wording_term(vocabulary, phrase, term) or is_crowd_term(vocabulary, phrase, term)
 }
 
 // The rest say what writers and readers rely on, in terms of the answer alone.

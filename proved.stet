@@ -10,9 +10,11 @@ import ./inference {
 import ./lists { in_order }
 import ./meanings { Reading }
 import ./names { is_in_story, is_phrase_in, is_wording_term, means, pairs, stands_for }
-import ./phrases { Joined, Phrase, phrase_of, phrases_in }
+import ./phrases { Joined, Phrase, phrases_excluded, phrases_in }
 import ./rules { Rule }
-import ./storytags { Exclusion, Resolution, exclude, is_unsettled, lists_open_names, resolve }
+import ./storytags {
+  Exclusion, Resolution, exclude, excludes_tag, is_unsettled, lists_open_names, resolve,
+}
 import ./vocabulary {
   Meaning, Vocabulary, gives_edge, gives_meaning, gives_pairing, gives_synonym, gives_tag,
 }
@@ -81,16 +83,13 @@ pub proof fn wording_is_excluded(
     if exclude(vocabulary, excluded) returns exclusion {
       if is_in_story(vocabulary, tags, typed)
           and not typed.stance.is_denied()
-          and key_of(typed.name.text) == key_of(excluded)
+          and (any phrase in phrases_excluded(vocabulary, excluded) {
+            key_of(phrase.name.text) == key_of(typed.name.text)
+          })
           and key_of(typed.name.text) != "" {
         hides(exclusion, story)
       }
     }
-  }
-
-  prove if key_of(typed.name.text) == key_of(excluded) and key_of(typed.name.text) != "" {
-    is_wording_term(vocabulary, typed, key_of(typed.name.text))
-      and is_wording_term(vocabulary, phrase_of(vocabulary, excluded), key_of(typed.name.text))
   }
 }
 
@@ -199,8 +198,10 @@ spec fn is_name_of(vocabulary: Vocabulary, name: Str, tag: Str) -> Bool {
 
 spec fn can_mean(vocabulary: Vocabulary, name: Str, tag: Str) -> Bool {
   is_name_of(vocabulary, name, tag)
-    or pairs(vocabulary, :all, Chains(), phrase_of(vocabulary, name), tag)
-    or might_be(vocabulary, phrase_of(vocabulary, name), tag)
+    or (phrases_excluded(vocabulary, name) returns _
+      and any phrase in phrases_excluded(vocabulary, name) {
+        excludes_tag(vocabulary, phrase, tag)
+      })
     or (vocabulary.sense_of(key_of(name)) is :ambiguous(meanings)
       and any meaning in meanings { meaning.tag == tag })
 }

@@ -10,7 +10,7 @@ import ./inference {
 }
 import ./lists { in_order, without_repeats }
 import ./meanings { Reading }
-import ./phrases { Joined, Phrase, Story, phrase_of }
+import ./phrases { Joined, Phrase, Story, phrases_excluded }
 import ./names {
   is_crowd_term, is_in_story, is_resolved_term, is_wording_term, means, pairs, stands_for,
 }
@@ -65,7 +65,8 @@ export fn resolve(vocabulary: Vocabulary, tags: [Text]) -> Resolution {
 }
 
 // Works out what to hide from a reader who excludes a tag, however they write it. An ambiguous name
-// excludes all of its meanings.
+// excludes all of its meanings. Labels are ignored, and any other qualifier leaves only the
+// wording.
 export fn exclude(vocabulary: Vocabulary, wording: Str) -> Exclusion {
   claim match vocabulary.sense_of(key_of(wording)) {
     :standard(tag) | :synonym(tag) => result.terms.has(tag)
@@ -73,26 +74,40 @@ export fn exclude(vocabulary: Vocabulary, wording: Str) -> Exclusion {
     :unknown => true
   }
 
+  spec asked = phrases_excluded(vocabulary, wording)
   claim every tag: Text {
-    result.tags.has(tag)
-      == (stands_for(vocabulary, :all, Chains(), phrase_of(vocabulary, wording), tag)
-        or might_be(vocabulary, phrase_of(vocabulary, wording), tag))
+    result.tags.has(tag) == any phrase in asked { excludes_tag(vocabulary, phrase, tag) }
   }
 
   claim every term: Text {
     result.terms.has(term)
-      == (result.tags.has(term)
-        or is_wording_term(vocabulary, phrase_of(vocabulary, wording), term)
-        or is_crowd_term(vocabulary, phrase_of(vocabulary, wording), term))
+      == (result.tags.has(term) or any phrase in asked { excludes_words(vocabulary, phrase, term) })
   }
 
-  phrase = phrase_of(vocabulary, wording)
-  tags = in_order(tags_meant_by(vocabulary, phrase))
+  phrases = phrases_excluded(vocabulary, wording)
+  tags = in_order(phrases.flat_map(phrase => tags_excluded(vocabulary, phrase)))
   prove every tag: Text {
     if means(vocabulary, :all, Chains(), wording, tag) { tags.has(tag) }
   }
 
-  Exclusion { terms: in_order(tags + phrase.wording_terms() + phrase.crowd_terms()), tags }
+  Exclusion { terms: in_order(tags + phrases.flat_map(phrase => words_excluded(phrase))), tags }
+}
+
+fn tags_excluded(vocabulary: Vocabulary, phrase: Phrase) -> List<Text> {
+  proved require phrase.is_from(vocabulary)
+  claim every tag: Text { result.has(tag) == excludes_tag(vocabulary, phrase, tag) }
+
+  if phrase.stance is :stated { tags_meant_by(vocabulary, phrase) } else { [] }
+}
+
+fn words_excluded(phrase: Phrase) -> List<Text> {
+  claim every vocabulary: Vocabulary {
+    if phrase.is_from(vocabulary) {
+      every term: Text { result.has(term) == excludes_words(vocabulary, phrase, term) }
+    }
+  }
+
+  phrase.wording_terms() + phrase.crowd_terms()
 }
 
 fn resolve_in_order(vocabulary: Vocabulary, tags: [Text]) -> Resolution {
@@ -231,7 +246,7 @@ fn unknown_names(vocabulary: Vocabulary, phrases: [Phrase]) -> List<Unknown> {
 fn is_unknown(vocabulary: Vocabulary, phrase: Phrase) -> Bool {
   proved require phrase.is_from(vocabulary)
 
-  if phrase.name.sense is not :unknown { return false }
+  if phrase.stance is :literal or phrase.name.sense is not :unknown { return false }
   joined = phrase.joined else return true
 
   // If one of its names is unknown, that's what is reported.

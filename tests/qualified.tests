@@ -204,6 +204,30 @@ test "two known names that overlap both count, even in a pairing" {
   expect answer(["Dark!Harry Jr./Draco"], more) == Answer { implied: ["Dark!Harry"] + drarry }
 }
 
+test "a reader's labels are ignored" {
+  expect exclude(archive(), "tw: death").tags == ["Death"] and is_hidden("tw: death", ["MCD"])
+  expect exclude(archive(), "#Draco/#Harry") == exclude(archive(), "Draco/Harry")
+  expect exclude(archive(), each("#No Powers", "No #Powers")).tags == ["No Powers"]
+  expect exclude(archive([:synonym("tw: rape", "Violence")]), "tw: rape/non-con").tags
+    == ["Rape/Non-Con"]
+}
+
+test "with any other qualifier, a reader excludes only that wording" {
+  expect exclude(archive(), each("Dark!Harry", "No MCD", "Draco/Dark!Harry")).tags == []
+  expect is_hidden("Dark!Harry", [each("#Dark!Harry", "Dark!Harry/Draco")])
+  expect not is_hidden("Dark!Harry", ["Harry"])
+  expect is_hidden("No MCD", ["no mcd"]) and not is_hidden("No MCD", ["MCD"])
+}
+
+expect is_hidden("Implied/Referenced Rape/Non-Con", ["Angst/Implied/Referenced #Rape/Non-Con"])
+
+test "a qualified wording matches as a part, and in any order, even if its pairing has a name" {
+  excluded = each("Dark!Harry", "#Draco Malfoy/Dark!Harry")
+  story = each("Dark!Harry/Draco", "Angst & Dark!Harry/Draco")
+  expect is_hidden(excluded, [story], [:synonym("Harry/Draco", "Drarry")])
+  expect is_hidden("Dick Grayson/Dark!Harry", ["Dark!Harry/Robin", "Batman"])
+}
+
 test "a qualifier needs a wording and one kind on its side, and may be a tag too" {
   expect archive([
     each(Rule.qualifier("NO", :before, :label), Rule.qualifier(" ", :after, :label)),
