@@ -168,7 +168,8 @@ fn names_interrupted(vocabulary: Vocabulary, scan: Scan, outline: Outline) -> Li
       if not vocabulary.compounds.can_begin_with(key_of(text)) { break }
       text =
         scan.text_without(Span { start: first.name.start, end: last.name.end }, outline.qualifiers)
-      if is_known(vocabulary, text) and combined(first.before, last.after) is not :denial {
+      if vocabulary.compounds.has(key_of(text))
+          and combined(first.before, last.after) is not :denial {
         guesses.push(Draft { text, stance: :guessed })
       }
     }

@@ -1,7 +1,7 @@
 import ./rules { Rule }
 
 fn sample() -> Vocabulary {
-  tags: List<Text> = ["A", "B", "A/B", "Y/N", "Dark!A", "Dark Couple"]
+  tags: List<Text> = ["A", "B", "A/B", "Y/N", "A/N", "Dark!A", "Dark Couple"]
   rules: List<Rule> = [
     :pairing("A/B", :romantic, ["A", "B"]),
     :pairing("Dark Couple", :romantic, ["Dark!A", "B"]),
@@ -47,5 +47,8 @@ test "a pairing is quoted as it was typed, and named without any qualifiers" {
 
 expect said(each("Y/#N", "B/Y/Dark!N", "No B/Y/#N")).has(("Y/N", :guessed))
 expect not said("No Y/#N").has(("Y/N", :guessed))
+
+// A pairing's name isn't guessed at in that way, even if it begins as another known name does.
+expect not said("#A/B/OC").has(("A/B", :guessed))
 
 expect said("Dark!A/B") == [("A/B", :stated), ("Dark!A", :stated), ("Dark!A/B", :guessed)]

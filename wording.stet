@@ -113,6 +113,8 @@ pub fn Compounds.among(keys: [Text]) -> Compounds {
   compounds
 }
 
+pub fn Compounds.has(self, key: Str) -> Bool { @keys.has(key) }
+
 pub fn Compounds.can_begin_with(self, key: Str) -> Bool { @beginnings.has(key) }
 
 // The keys of names that have a sign in them, by their parts.

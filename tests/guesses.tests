@@ -170,6 +170,36 @@ test "a reader excludes just what their wording means or might mean" {
   }
 }
 
+test "a variant changes no guess, and a mention hides the story for all that the name would" {
+  set_time_limit(120s)
+  qualifiers: List<Rule> = [
+    :qualifier("Dark!", :before, :variant),
+    :qualifier("Implied/Referenced", :before, :mention),
+  ]
+  for seed in 0..trial_count {
+    trial = draw_trial(seed)
+
+    // A qualifier has to leave a name.
+    if trial.typed.names[0] == "" { continue }
+    vocabulary = Vocabulary.compile(trial.case.rules + qualifiers)
+    wording = trial.typed.wording()
+    alone = resolve(vocabulary, [wording])
+    varied = resolve(vocabulary, ["Dark!{wording}"])
+    expect varied.implied.map(each => each.tag) == alone.implied.map(each => each.tag)
+    expect varied.possible == alone.possible
+    mentioned = resolve(vocabulary, ["Implied/Referenced {wording}"])
+    expect mentioned.implied == []
+
+    // A mention settles no name, so its pairing isn't filed under a name's meaning.
+    needs_a_world = trial.as_tag().groups.any(names => {
+      names.any(name => trial.case.senses(name, Set<Text>()) != trial.senses(name))
+    })
+
+    tags = alone.implied.map(each => each.tag) + alone.possible
+    expect (if needs_a_world { tags } else { alone.terms }).all(term => mentioned.terms.has(term))
+  }
+}
+
 test "each kind of guess is drawn often" {
   set_time_limit(120s)
   trials = List.filled_by(trial_count, seed => draw_trial(seed))

@@ -430,12 +430,12 @@ test "any text at all is quoted as it was typed, and hidden by its own wording" 
 }
 
 // Respells the plain and the ambiguous names. Each new name has a piece that's a standard tag too.
-fn with_signs(name: Str, seed: Int) -> Text {
+pub fn with_signs(name: Str, seed: Int) -> Text {
   at = (plain + ambiguous).find(name) else return name
   ["{name}/Scrap", "{name} & Scrap", "{name} / Scrap&Co", "{name}/{name}/Scrap"][(seed + at) % 4]
 }
 
-fn Case.with_signs(self, seed: Int) -> Case {
+pub fn Case.with_signs(self, seed: Int) -> Case {
   rules = @rules.map(rule => match rule {
     :tag(tag) => Rule.tag(with_signs(tag, seed))
     :synonym(name, tag) => :synonym(name, with_signs(tag, seed))
