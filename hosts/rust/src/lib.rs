@@ -1,7 +1,7 @@
 //! The site's side of the job: it keeps the stories and the search index.
 
 use std::collections::{BTreeSet, HashMap};
-use stet_storytags::{exclude, resolve, stet::CallError, Bond, Rule, Vocabulary};
+use stet_storytags::{exclude, resolve, stet::CallError, Bond, Kind, Rule, Side, Vocabulary};
 
 pub struct Story {
     pub title: String,
@@ -75,6 +75,8 @@ pub fn sample_rules() -> Vec<Rule> {
         world: world.into(),
         tag: tag.into(),
     };
+    let qualifier =
+        |wording: &str, side, kind| Rule::Qualifier { wording: wording.into(), side, kind };
 
     let mut rules = Vec::from(tags.map(|tag| Rule::Tag(tag.into())));
     rules.extend([
@@ -91,6 +93,11 @@ pub fn sample_rules() -> Vec<Rule> {
             bond: Bond::Romantic,
             members: vec!["Nancy Wheeler".into(), "Robin Buckley".into()],
         },
+        qualifier("tw:", Side::Before, Kind::Label),
+        qualifier("Dark!", Side::Before, Kind::Variant),
+        qualifier("Implied/Referenced", Side::Before, Kind::Mention),
+        qualifier("(mentioned)", Side::After, Kind::Mention),
+        qualifier("No", Side::Before, Kind::Denial),
     ]);
     rules
 }

@@ -2,7 +2,7 @@
 
 use archive::{sample_rules, sample_stories, Archive};
 use std::{error::Error, process::ExitCode};
-use stet_storytags::{exclude, resolve, Link, Vocabulary};
+use stet_storytags::{exclude, resolve, Implied, Link, Vocabulary};
 
 fn main() -> Result<ExitCode, Box<dyn Error>> {
     let vocabulary = Vocabulary::compile(&sample_rules())?;
@@ -21,11 +21,10 @@ fn main() -> Result<ExitCode, Box<dyn Error>> {
 fn explain(vocabulary: &Vocabulary, tags: &[String]) -> Result<(), Box<dyn Error>> {
     let resolution = resolve(vocabulary, tags)?;
     for implied in &resolution.implied {
-        print!("{}: {:?}", implied.tag, implied.chain[0].from);
-        for (at, step) in implied.chain.iter().enumerate() {
-            print!("{} {} {}", if at == 0 { "" } else { " >" }, verb(&step.link), step.to);
-        }
-        println!();
+        println!("{}: {}", implied.tag, reason(implied));
+    }
+    for mentioned in &resolution.mentioned {
+        println!("mentions {}: {}", mentioned.tag, reason(mentioned));
     }
     for name in &resolution.ambiguous {
         println!("ambiguous: {:?} could be {}", name.name, name.meanings.join(" or "));
@@ -34,6 +33,11 @@ fn explain(vocabulary: &Vocabulary, tags: &[String]) -> Result<(), Box<dyn Error
         println!("unknown: {:?}", name.name);
     }
     Ok(())
+}
+
+fn reason(implied: &Implied) -> String {
+    let steps = implied.chain.iter().map(|step| format!("{} {}", verb(&step.link), step.to));
+    format!("{:?} {}", implied.chain[0].from, steps.collect::<Vec<_>>().join(" > "))
 }
 
 fn verb(link: &Link) -> String {

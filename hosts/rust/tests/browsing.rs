@@ -62,3 +62,16 @@ unknown: "i'm so sorry"
 "#
     );
 }
+
+#[test]
+fn the_demo_shows_what_is_mentioned() {
+    let args = ["explain", "tw: fluff", "Implied/Referenced MCD", "No Batman"];
+    let output = Command::new(env!("CARGO_BIN_EXE_archive")).args(args).output().unwrap();
+    assert_eq!(
+        String::from_utf8(output.stdout).unwrap(),
+        r#"Fluff: "tw: fluff" qualifies fluff > is Fluff
+mentions Death: "Implied/Referenced MCD" qualifies MCD > means Major Character Death > implies Death
+mentions Major Character Death: "Implied/Referenced MCD" qualifies MCD > means Major Character Death
+"#
+    );
+}

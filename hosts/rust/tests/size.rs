@@ -1,7 +1,7 @@
 //! A large archive, and stories that are built to be slow. Run with --nocapture to see the times.
 
 use std::time::Instant;
-use stet_storytags::{exclude, resolve, Bond, Rule, Vocabulary};
+use stet_storytags::{exclude, resolve, Bond, Kind, Rule, Side, Vocabulary};
 
 fn timed<T>(what: &str, job: impl FnOnce() -> T) -> T {
     let start = Instant::now();
@@ -142,5 +142,49 @@ fn wordings_that_might_mean_more() {
         names[3] = character(7, 3);
         let exclusion = exclude(&vocabulary, &names.join("/")).unwrap();
         assert!(exclusion.terms.iter().any(|term| story.terms.contains(term)));
+    }
+}
+
+#[test]
+fn many_qualifiers() {
+    let qualifier =
+        |wording: &str, side, kind| Rule::Qualifier { wording: wording.into(), side, kind };
+    let mut rules = large_rules();
+    rules.extend((0..1000).map(|n| qualifier(&format!("Form {n}!"), Side::Before, Kind::Variant)));
+    rules.extend([
+        qualifier("#", Side::Before, Kind::Label),
+        qualifier("#", Side::After, Kind::Label),
+        qualifier("Implied/Referenced", Side::Before, Kind::Mention),
+        qualifier("No", Side::Before, Kind::Denial),
+        Rule::Tag("###".into()),
+    ]);
+    let vocabulary = Vocabulary::compile(&rules).unwrap();
+
+    timed("2,000 stories of 20 qualified tags", || {
+        for w in (0..2000).map(|n| n % WORLDS) {
+            let mut tags = vec!["#Name 3".into(), format!("Implied/Referenced nick0 7 {w}")];
+            tags.extend((20..32).map(|c| format!("Form {c}!Nick1 {c} {w}")));
+            tags.extend((0..6).map(|n| format!("no beta we die like men {n}")));
+            let resolution = resolve(&vocabulary, &tags).unwrap();
+            assert_eq!((resolution.implied.len(), resolution.mentioned.len()), (14, 1));
+        }
+    });
+
+    let crowd: Vec<String> = (0..WORLDS).map(|w| format!("Form {w}!{}", character(w, 0))).collect();
+    let hashes = "#".repeat(100_000);
+    let mentions = "Implied/Referenced ".repeat(50_000);
+    for (what, tag, implied, mentioned) in [
+        ("100,000 labels on each side", format!("{hashes}World 0{hashes}"), 1, 0),
+        ("100,000 labels that are a name too", hashes, 1, 0),
+        ("50,000 mentions with a sign in each", mentions + "Y/N", 0, 1),
+        ("one denied couple 50,000 times", "No OC/No World 0 & ".repeat(50_000), 0, 0),
+        ("a labeled start of a name 100,000 times", "#Y/".repeat(100_000) + "N", 1, 0),
+        ("1,000 variants in a tag", crowd.join("/"), 2 * WORLDS, 0),
+        ("a label on 1 MB", format!("#{}", "so é (".repeat(150_000)), 0, 0),
+    ] {
+        let story = timed(what, || resolve(&vocabulary, std::slice::from_ref(&tag)).unwrap());
+        assert_eq!((story.implied.len(), story.mentioned.len()), (implied, mentioned), "{what}");
+        let exclusion = timed("  and excluding it", || exclude(&vocabulary, &tag).unwrap());
+        assert!(exclusion.terms.iter().any(|term| story.terms.contains(term)), "{what}");
     }
 }
