@@ -52,9 +52,18 @@ fn guesses_for(vocabulary: Vocabulary, phrase: Phrase) -> List<Text> {
   claim every tag: Text { result.has(tag) == might_be(vocabulary, phrase, tag) }
 
   joined = phrase.joined else return []
-  tags_reordered(vocabulary, phrase.name.key, joined.bond)
-    + phrase.name.tags(:all, Chains()).keys()
-    + Bond.all.flat_map(bond => pairings_overlapped(vocabulary, phrase.name.text, bond))
+  own = phrase.name.tags(:all, Chains()).keys()
+  overlapped = Bond.all.flat_map(bond => pairings_overlapped(vocabulary, phrase.name.text, bond))
+  prove every tag: Text {
+    own.has(tag) == means(vocabulary, :all, Chains(), phrase.name.text, tag)
+  }
+
+  prove every tag: Text {
+    overlapped.has(tag)
+      == any sign in Bond.all { is_overlapped(vocabulary, phrase.name.text, sign, tag) }
+  }
+
+  own + tags_reordered(vocabulary, phrase.name.key, joined.bond) + overlapped
 }
 
 fn tags_reordered(vocabulary: Vocabulary, key: Str, bond: Bond) -> List<Text> {

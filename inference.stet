@@ -235,9 +235,18 @@ fn earned_starts(
   starts.dedup_by(start => start.tag)
   prove every start in starts {
     every step: Step {
-      if step.from == phrase.name.text and step.link == start.link and step.to == start.tag {
+      if step.from == phrase.bare() and step.link == start.link and step.to == start.tag {
         is_backed(vocabulary, reading, found, phrase.wording, step)
       }
+    }
+  }
+
+  prove every step: Step {
+    if (step.link is :part and step.from == phrase.wording and step.to == phrase.qualified())
+        or (step.link is :qualifier
+          and step.from == phrase.qualified()
+          and step.to == phrase.bare()) {
+      picks_out(vocabulary, phrase.wording, step)
     }
   }
 

@@ -8,10 +8,3 @@ pub fn in_order(texts: [Text]) -> List<Text> {
   sorted.dedup()
   sorted
 }
-
-// Only drops an item that's equal to the one before it.
-pub fn without_repeats<T: Equal + Copy>(take items: List<T>) -> List<T> {
-  var kept = items
-  kept.dedup()
-  kept
-}

@@ -40,6 +40,11 @@ pub spec fn is_phrase_in(vocabulary: Vocabulary, wording: Str, phrase: Phrase) -
   phrases_in(vocabulary, wording) returns _ and phrases_in(vocabulary, wording).has(phrase)
 }
 
+// Without this, a tag could seem to have no phrases.
+pub spec fn are_read(vocabulary: Vocabulary, tags: [Text]) -> Bool {
+  every wording in tags { phrases_in(vocabulary, wording) returns _ }
+}
+
 pub spec fn is_in_story(vocabulary: Vocabulary, tags: [Text], phrase: Phrase) -> Bool {
   tags.has(phrase.wording) and is_phrase_in(vocabulary, phrase.wording, phrase)
 }

@@ -4,8 +4,9 @@ import ./chains { Chains, Implied, Step, is_within }
 import ./drafts { Draft, Quote, drafts_for_reader, drafts_in }
 import ./meanings { Reading }
 import ./names {
-  are_keys_of, bond_of, is_crowd_term, is_joined_term, is_meant_key, is_name_in, is_part_of,
-  is_in_story, is_resolved_term, is_standard_key, is_wording_term, means, pairs, stands_for,
+  are_keys_of, are_read, bond_of, is_crowd_term, is_joined_term, is_meant_key, is_name_in,
+  is_part_of, is_in_story, is_resolved_term, is_standard_key, is_wording_term, means, pairs,
+  stands_for,
 }
 import ./reach { Stance }
 import ./rules { Bond }
@@ -99,7 +100,7 @@ pub spec fn Story.is_from(self, vocabulary: Vocabulary) -> Bool {
 }
 
 pub fn Story.read(vocabulary: Vocabulary, take tags: List<Text>) -> Story {
-  claim result.tags == tags and result.is_from(vocabulary)
+  claim result.tags == tags and result.is_from(vocabulary) and are_read(vocabulary, tags)
 
   Story { phrases: tags.flat_map(wording => phrases_in(vocabulary, wording)), tags }
 }

@@ -92,7 +92,12 @@ pub spec fn Resolution.is_filed_exactly(
   }
 }
 
-spec fn is_term_of(vocabulary: Vocabulary, findings: Findings, phrase: Phrase, term: Str) -> Bool {
+pub spec fn is_term_of(
+  vocabulary: Vocabulary,
+  findings: Findings,
+  phrase: Phrase,
+  term: Str,
+) -> Bool {
   if phrase.stance.is_denied() { return false }
   is_wording_term(vocabulary, phrase, term)
     or is_resolved_term(vocabulary, :settled(findings.suggested), findings.certain, phrase, term)
@@ -167,14 +172,40 @@ pub spec fn Resolution.might_mean(self, vocabulary: Vocabulary, name: Str, tag: 
   }
 }
 
-// The story might have each tag that one of its wordings might mean.
+// The story might have each tag that one of its wordings might mean, unless it's a mention of it.
 pub spec fn Resolution.covers_guesses(self, vocabulary: Vocabulary, tags: [Text]) -> Bool {
   every phrase: Phrase {
     every tag: Text {
       if is_in_story(vocabulary, tags, phrase) and might_hold(vocabulary, phrase, tag) {
-        @might_have(tag)
+        @might_have(tag) or (phrase.stance is :mentioned and @mentions(tag))
       }
     }
+  }
+}
+
+// The story touches all that a mentioned or guessed name or pairing could mean.
+pub spec fn Resolution.covers_qualified(self, vocabulary: Vocabulary, tags: [Text]) -> Bool {
+  every phrase: Phrase {
+    every tag: Text {
+      if is_in_story(vocabulary, tags, phrase)
+          and phrase.stance is :mentioned | :guessed
+          and @might_stand_for(vocabulary, phrase, tag) {
+        @touches(tag)
+      }
+    }
+  }
+}
+
+pub spec fn Resolution.might_stand_for(
+  self,
+  vocabulary: Vocabulary,
+  phrase: Phrase,
+  tag: Str,
+) -> Bool {
+  if phrase.joined is none {
+    @might_mean(vocabulary, phrase.name.text, tag)
+  } else {
+    @might_pair(vocabulary, phrase, tag)
   }
 }
 

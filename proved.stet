@@ -1,19 +1,24 @@
 // Rules about more than one call.
 
-part by_the_rules, proofs/proved
+part by_the_rules, unstated, proofs/proved, proofs/unstated
 
 import ./chains { Chains, Step, is_within }
+import ./drafts { drafts_in }
 import ./guesses { might_be, might_hold }
 import ./inference {
-  Findings, gives, is_backed, is_complete, is_earned, is_found, picks_out, stays_complete,
+  Findings, gives, has_each_mention, is_backed, is_complete, is_earned, is_found,
+  leaves_nothing_out, leaves_open, means_more, picks_out, stands_for_more, stays_complete,
 }
 import ./lists { in_order }
 import ./meanings { Reading }
-import ./names { is_in_story, is_phrase_in, is_wording_term, means, pairs, stands_for }
+import ./names {
+  are_read, is_in_story, is_meant_key, is_name_in, is_phrase_in, is_wording_term, means, pairs,
+  stands_for,
+}
 import ./phrases { Joined, Phrase, phrases_excluded, phrases_in }
 import ./rules { Rule }
 import ./storytags {
-  Exclusion, Resolution, exclude, excludes_tag, is_unsettled, lists_open_names, resolve,
+  Exclusion, Resolution, exclude, excludes_tag, is_term_of, is_unsettled, lists_open_names, resolve,
 }
 import ./vocabulary {
   Meaning, Vocabulary, gives_edge, gives_meaning, gives_pairing, gives_synonym, gives_tag,
@@ -29,6 +34,26 @@ pub proof fn order_never_matters(vocabulary: Vocabulary, first: [Text], second: 
   }
 
   same_members_sorted(in_order(first), in_order(second), (a, b) => a < b)
+}
+
+// Where no qualifier is found, as when none is declared, a story states each name in the tag just
+// as it's written, and the tag says nothing else.
+pub proof fn plain_tags_state_their_names(vocabulary: Vocabulary, tags: [Text], wording: Text) {
+  require tags.has(wording)
+  claim if resolve(vocabulary, tags) returns _ {
+    if vocabulary.qualifiers.is_empty() or drafts_in(vocabulary, wording).is_empty() {
+      (every phrase: Phrase {
+        if is_phrase_in(vocabulary, wording, phrase) {
+          phrase.is_plain(vocabulary) and is_in_story(vocabulary, tags, phrase)
+        }
+      })
+        and every name: Text {
+          is_name_in(vocabulary, wording, name) == any phrase: Phrase {
+            is_phrase_in(vocabulary, wording, phrase) and phrase.name.text == name
+          }
+        }
+    }
+  }
 }
 
 // A reader excludes a tag by any of its names, as a typed pairing or by a wording that might mean
@@ -50,9 +75,7 @@ pub proof fn exclusion_is_dependable(
             or any typed: Phrase {
               is_in_story(vocabulary, tags, typed)
                 and typed.stance is :stated | :mentioned | :guessed
-                and ((typed.joined is none
-                    and story.might_mean(vocabulary, typed.name.text, path[0]))
-                  or story.might_pair(vocabulary, typed, path[0])
+                and (story.might_stand_for(vocabulary, typed, path[0])
                   or might_hold(vocabulary, typed, path[0]))
             }) {
         hides(exclusion, story)
@@ -68,6 +91,12 @@ pub proof fn exclusion_is_dependable(
 
   // However the path's start was typed, the story touches it, and so all the rest.
   if resolve(vocabulary, tags) returns story {
+    prove every typed in tags {
+      if is_name_of(vocabulary, typed, path[0]) { story.has(path[0]) }
+    } by {
+      known_tag_is_stated(vocabulary, tags, typed)
+    }
+
     follows_the_path(vocabulary, story, path, path.size - 1)
   }
 }
@@ -88,6 +117,19 @@ pub proof fn wording_is_excluded(
           })
           and key_of(typed.name.text) != "" {
         hides(exclusion, story)
+      }
+    }
+  }
+
+  // The term that the two have in common is the key.
+  if key_of(typed.name.text) returns key {
+    prove every phrase: Phrase {
+      if key_of(phrase.name.text) == key and key != "" { is_wording_term(vocabulary, phrase, key) }
+    }
+
+    if resolve(vocabulary, tags) returns story {
+      prove if is_in_story(vocabulary, tags, typed) and not typed.stance.is_denied() and key != "" {
+        story.terms.has(key)
       }
     }
   }

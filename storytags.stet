@@ -5,14 +5,14 @@ part promises, proofs/storytags
 import ./chains { Chains, Implied, Step, is_closed, is_within, listed }
 import ./guesses { might_be, might_hold, tags_meant_by }
 import ./inference {
-  Findings, gives, has_each_mention, infer, is_complete, is_earned, is_found, is_guessed, is_sound,
-  pairs_more, stays_sound,
+  Findings, gives, has_each_mention, leaves_open, infer, is_complete, is_earned, is_found,
+  is_guessed, is_sound, stands_for_more, stays_sound,
 }
-import ./lists { in_order, without_repeats }
+import ./lists { in_order }
 import ./meanings { Reading }
 import ./phrases { Joined, Phrase, Story, phrases_excluded }
 import ./names {
-  is_crowd_term, is_in_story, is_resolved_term, is_wording_term, means, pairs, stands_for,
+  are_read, is_crowd_term, is_in_story, is_resolved_term, is_wording_term, means, pairs, stands_for,
 }
 import ./vocabulary { Sense, Vocabulary }
 import ./wording { key_of }
@@ -50,10 +50,11 @@ pub data Exclusion {
 
 // Works out what a story's tags imply. Their order and any repeats make no difference.
 export fn resolve(vocabulary: Vocabulary, tags: [Text]) -> Resolution {
-  claim result.is_exact(vocabulary, tags)
+  claim result.is_exact(vocabulary, tags) and are_read(vocabulary, tags)
   claim result.covers(vocabulary, tags) and result.is_closed(vocabulary)
   claim result.is_justified(vocabulary) and result.quotes(tags)
   claim result.covers_pairings(vocabulary, tags) and result.covers_guesses(vocabulary, tags)
+  claim result.covers_qualified(vocabulary, tags)
 
   // This is what `order_never_matters` rests on.
   claim result == resolve_in_order(vocabulary, in_order(tags))
@@ -61,6 +62,7 @@ export fn resolve(vocabulary: Vocabulary, tags: [Text]) -> Resolution {
   resolution = resolve_in_order(vocabulary, in_order(tags))
   proof keeps_promises(resolution, vocabulary, in_order(tags), tags)
   proof covering_pairings(resolution, vocabulary, tags)
+  proof covering_qualified(resolution, vocabulary, tags)
   resolution
 }
 
@@ -85,33 +87,49 @@ export fn exclude(vocabulary: Vocabulary, wording: Str) -> Exclusion {
   }
 
   phrases = phrases_excluded(vocabulary, wording)
-  tags = in_order(phrases.flat_map(phrase => tags_excluded(vocabulary, phrase)))
-  prove every tag: Text {
-    if means(vocabulary, :all, Chains(), wording, tag) { tags.has(tag) }
+  tags = tags_excluded(vocabulary, phrases)
+  prove if vocabulary.sense_of(key_of(wording)) is not :unknown {
+    phrases is [phrase]
+      and phrase.joined is none
+      and phrase.stance is :stated
+      and phrase.name.text == wording
   }
 
-  Exclusion { terms: in_order(tags + phrases.flat_map(phrase => words_excluded(phrase))), tags }
-}
-
-fn tags_excluded(vocabulary: Vocabulary, phrase: Phrase) -> List<Text> {
-  proved require phrase.is_from(vocabulary)
-  claim every tag: Text { result.has(tag) == excludes_tag(vocabulary, phrase, tag) }
-
-  if phrase.stance is :stated { tags_meant_by(vocabulary, phrase) } else { [] }
-}
-
-fn words_excluded(phrase: Phrase) -> List<Text> {
-  claim every vocabulary: Vocabulary {
-    if phrase.is_from(vocabulary) {
-      every term: Text { result.has(term) == excludes_words(vocabulary, phrase, term) }
+  prove every tag: Text {
+    if means(vocabulary, :all, Chains(), wording, tag) {
+      excludes_tag(vocabulary, phrases[0], tag) and tags.has(tag)
     }
   }
 
-  phrase.wording_terms() + phrase.crowd_terms()
+  Exclusion { terms: in_order(tags + words_excluded(phrases)), tags }
+}
+
+fn tags_excluded(vocabulary: Vocabulary, phrases: [Phrase]) -> List<Text> {
+  proved require every phrase in phrases { phrase.is_from(vocabulary) }
+  claim every tag: Text {
+    result.has(tag) == any phrase in phrases { excludes_tag(vocabulary, phrase, tag) }
+  }
+
+  in_order(phrases.flat_map(phrase => {
+    if phrase.stance is :stated { tags_meant_by(vocabulary, phrase) } else { List<Text>() }
+  }))
+}
+
+fn words_excluded(phrases: [Phrase]) -> List<Text> {
+  claim every vocabulary: Vocabulary {
+    if every phrase in phrases { phrase.is_from(vocabulary) } {
+      every term: Text {
+        result.has(term) == any phrase in phrases { excludes_words(vocabulary, phrase, term) }
+      }
+    }
+  }
+
+  phrases.flat_map(phrase => phrase.wording_terms())
+    + phrases.flat_map(phrase => phrase.crowd_terms())
 }
 
 fn resolve_in_order(vocabulary: Vocabulary, tags: [Text]) -> Resolution {
-  claim result.is_exact(vocabulary, tags) and result.quotes(tags)
+  claim result.is_exact(vocabulary, tags) and result.quotes(tags) and are_read(vocabulary, tags)
 
   story = Story.read(vocabulary, tags)
   findings = infer(vocabulary, story)
@@ -203,9 +221,11 @@ fn ambiguous_names(vocabulary: Vocabulary, story: Story, findings: Findings) -> 
   claim every each in result { story.tags.has(each.wording) }
   claim lists_open_names(result, vocabulary, story.tags, findings)
 
-  open = story.phrases.filter_map(phrase => as_ambiguous(phrase, findings))
+  var open = story.phrases.filter_map(phrase => as_ambiguous(phrase, findings))
   prove every each in open { each.is_open(vocabulary, findings) }
-  without_repeats(open)
+  prove lists_open_names(open, vocabulary, story.tags, findings)
+  open.dedup()  // A tag's phrases are sorted, and it can have a name under several qualifiers.
+  open
 }
 
 fn as_ambiguous(phrase: Phrase, findings: Findings) -> Ambiguous? {
@@ -236,11 +256,11 @@ fn unknown_names(vocabulary: Vocabulary, phrases: [Phrase]) -> List<Unknown> {
     any phrase in phrases { phrase.wording == each.wording }
   }
 
-  unknown = phrases.filter(phrase => is_unknown(vocabulary, phrase))
-  without_repeats(unknown.map(phrase => Unknown {
-    wording: phrase.wording,
-    name: phrase.name.text,
-  }))
+  var unknown = phrases
+    .filter(phrase => is_unknown(vocabulary, phrase))
+    .map(phrase => Unknown { wording: phrase.wording, name: phrase.name.text })
+  unknown.dedup()
+  unknown
 }
 
 fn is_unknown(vocabulary: Vocabulary, phrase: Phrase) -> Bool {

@@ -45,6 +45,26 @@ pub proof fn pairs_more(
   means_more(vocabulary, first, before, second, after)
 }
 
+pub proof fn stands_for_more(
+  vocabulary: Vocabulary,
+  first: Reading,
+  before: Chains,
+  second: Reading,
+  after: Chains,
+) {
+  require counts_no_more(first, before, second, after)
+  claim every phrase: Phrase {
+    every tag: Text {
+      if stands_for(vocabulary, first, before, phrase, tag) {
+        stands_for(vocabulary, second, after, phrase, tag)
+      }
+    }
+  }
+
+  means_more(vocabulary, first, before, second, after)
+  pairs_more(vocabulary, first, before, second, after)
+}
+
 pub proof fn gives_more(
   vocabulary: Vocabulary,
   tags: [Text],
@@ -60,8 +80,7 @@ pub proof fn gives_more(
     }
   }
 
-  means_more(vocabulary, first, before, second, after)
-  pairs_more(vocabulary, first, before, second, after)
+  stands_for_more(vocabulary, first, before, second, after)
 }
 
 pub proof fn is_found(

@@ -11,6 +11,23 @@ proof fn follows_the_path(vocabulary: Vocabulary, story: Resolution, path: [Text
   if at > 0 { follows_the_path(vocabulary, story, path, at - 1) }
 }
 
+proof fn known_tag_is_stated(vocabulary: Vocabulary, tags: [Text], typed: Text) {
+  require are_read(vocabulary, tags), tags.has(typed)
+  require vocabulary.sense_of(key_of(typed)) is not :unknown
+  claim any phrase: Phrase {
+    is_in_story(vocabulary, tags, phrase)
+      and phrase.stance is :stated
+      and phrase.joined is none
+      and phrase.name.text == typed
+  }
+
+  prove phrases_in(vocabulary, typed) returns _
+  prove drafts_in(vocabulary, typed).is_empty() and is_name_in(vocabulary, typed, typed)
+  prove any phrase in phrases_in(vocabulary, typed) {
+    phrase.name.text == typed and phrase.is_plain(vocabulary)
+  }
+}
+
 proof fn exact_answers_leave_one(
   vocabulary: Vocabulary,
   tags: [Text],

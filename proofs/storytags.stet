@@ -127,7 +127,7 @@ proof fn covering_pairings(resolution: Resolution, vocabulary: Vocabulary, tags:
         }
       }
     } by {
-      pairing_remains(resolution, vocabulary, findings, phrase)
+      pairing_remains(resolution, vocabulary, findings, findings.possible, phrase)
     }
   }
 }
@@ -136,6 +136,7 @@ proof fn pairing_remains(
   resolution: Resolution,
   vocabulary: Vocabulary,
   findings: Findings,
+  found: Chains,
   phrase: Phrase,
 ) {
   require resolution.lists(findings), is_within(findings.certain, findings.suggested)
@@ -143,15 +144,68 @@ proof fn pairing_remains(
   spec reading = Reading.remaining(findings.certain, findings.suggested)
   claim every tag: Text {
     if resolution.might_pair(vocabulary, phrase, tag) {
-      pairs(vocabulary, reading, findings.possible, phrase, tag)
+      pairs(vocabulary, reading, found, phrase, tag)
     }
   }
 
   prove every name: Text {
     every tag: Text {
       if resolution.might_mean(vocabulary, name, tag) {
-        means(vocabulary, reading, findings.possible, name, tag)
+        means(vocabulary, reading, found, name, tag)
       }
+    }
+  }
+}
+
+proof fn covering_qualified(resolution: Resolution, vocabulary: Vocabulary, tags: [Text]) {
+  require resolution.is_exact(vocabulary, tags)
+  claim resolution.covers_qualified(vocabulary, tags)
+
+  prove every findings: Findings {
+    if findings.follow_from(vocabulary, tags) and resolution.lists(findings) {
+      resolution.covers_qualified(vocabulary, tags)
+    }
+  } by {
+    prove every phrase: Phrase {
+      if is_in_story(vocabulary, tags, phrase) and phrase.stance is :mentioned | :guessed {
+        every tag: Text {
+          if resolution.might_stand_for(vocabulary, phrase, tag) { resolution.touches(tag) }
+        }
+      }
+    } by {
+      is_touched(resolution, vocabulary, tags, findings, phrase)
+    }
+  }
+}
+
+proof fn is_touched(
+  resolution: Resolution,
+  vocabulary: Vocabulary,
+  tags: [Text],
+  findings: Findings,
+  phrase: Phrase,
+) {
+  require findings.follow_from(vocabulary, tags), resolution.lists(findings)
+  require is_in_story(vocabulary, tags, phrase), phrase.stance is :mentioned | :guessed
+  claim every tag: Text {
+    if resolution.might_stand_for(vocabulary, phrase, tag) { resolution.touches(tag) }
+  }
+
+  Findings { certain, suggested, .. } = findings
+  remaining = Reading.remaining(certain, suggested)
+  pairing_remains(resolution, vocabulary, findings, certain, phrase)
+  prove every tag: Text {
+    if resolution.might_stand_for(vocabulary, phrase, tag) {
+      stands_for(vocabulary, remaining, certain, phrase, tag)
+    }
+  }
+
+  stands_for_more(vocabulary, remaining, certain, :all, Chains())
+  prove every tag: Text {
+    if stands_for(vocabulary, remaining, certain, phrase, tag) {
+      leaves_open(vocabulary, certain, suggested, phrase, tag)
+        or (phrase.stance is :mentioned
+          and stands_for(vocabulary, :settled(suggested), certain, phrase, tag))
     }
   }
 }
