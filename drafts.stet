@@ -8,7 +8,7 @@ import ./reach { Pairing, Stance, stances_of }
 import ./rules { Bond }
 import ./scans { Found, Scan, Span }
 import ./vocabulary { Vocabulary }
-import ./wording { key_of, no_compounds, split_at }
+import ./wording { key_of, names_cut, no_compounds, split_at }
 
 // A phrase that hasn't been looked up. Unless it's literal, its texts have no qualifiers.
 pub data Draft { text: Text, stance: Stance, split: Split? = none, quote: Quote? = none }
@@ -38,7 +38,7 @@ pub fn drafts_for_reader(vocabulary: Vocabulary, wording: Str) -> List<Draft> {
 }
 
 fn request_of(vocabulary: Vocabulary, scan: Scan, outline: Outline) -> List<Draft> {
-  labels = outline.labels()
+  labels = outline.labels
   text = scan.text_without(scan.whole(), labels)
   if labels.size < outline.qualifiers.size and not is_known(vocabulary, text) {
     return [Draft { text, stance: :literal }]
@@ -87,6 +87,7 @@ fn drafts_of(vocabulary: Vocabulary, scan: Scan, outline: Outline) -> List<Draft
     + strays
     + names_interrupted(vocabulary, scan, outline)
     + outline.groups.flat_map(group => pairings_swallowed(vocabulary, scan, outline, group))
+    + joins.flat_map(join => names_with_qualifiers(vocabulary, scan, outline, join))
     + literal_drafts(scan, outline)
 }
 
@@ -102,7 +103,7 @@ fn literal_drafts(scan: Scan, outline: Outline) -> List<Draft> {
     others.get(next) is some(each) and piece.has(each.span)
   })
 
-  labels = outline.labels()
+  labels = outline.labels
   spans = groups.map(group => group.span) + names.map(found => found.extent) + pieces
   Set.of(spans + [scan.whole()])
     .map(span => Draft { text: scan.text_without(span, labels), stance: :literal })
@@ -176,6 +177,27 @@ fn names_interrupted(vocabulary: Vocabulary, scan: Scan, outline: Outline) -> Li
   }
 
   guesses
+}
+
+// A known name can have a qualifier's words in it, as "Hurt/No Comfort" does. Returns a guess at
+// each such name that a join has in another order or cuts up, which its bare text wouldn't show.
+fn names_with_qualifiers(
+  vocabulary: Vocabulary,
+  scan: Scan,
+  outline: Outline,
+  join: Join,
+) -> List<Draft> {
+  bare = key_of(scan.text_without(join.span, outline.qualifiers))
+  bond = join.split.bond
+  Set.of([key_of(scan.text_without(join.span, outline.labels)), copy scan.key_of(join.span)])
+    .keys()
+    .filter(key => key != bare)
+    .flat_map(
+      key => vocabulary.orders.others_of(key, bond)
+        + names_cut(key, bond, vocabulary.compounds, vocabulary.pairing_names)
+    )
+    .filter(name => not bare.contains(name))
+    .map(name => Draft { text: name, stance: :guessed })
 }
 
 // If "Dark!Harry" and "Harry/Draco" are both known, "Dark!Harry/Draco" isn't split. Returns a guess

@@ -4,11 +4,14 @@ import ./scans { Found, Qualifier, Scan, Span }
 import ./vocabulary { Vocabulary }
 
 // One way to read a tag. The lists are in the order that they were typed.
-pub data Outline { names: List<Found>, groups: List<Group>, qualifiers: List<Qualifier> }
+pub data Outline {
+  names: List<Found>,
+  groups: List<Group>,
+  qualifiers: List<Qualifier>,
+  labels: List<Qualifier>,
+}
 
 pub fn Outline.members(self) -> List<Found> { @groups.flat_map(group => group.members) }
-
-pub fn Outline.labels(self) -> List<Qualifier> { @qualifiers.filter(each => each.kind is :label) }
 
 // The stretch from one "&" to the next, and the names that "/" joins in it.
 pub data Group { span: Span, members: List<Found> }
@@ -54,7 +57,8 @@ fn outline_of(scan: Scan, with_blanks: [Found]) -> Outline {
     .flat_map(found => scan.qualifiers_of(found.name))
     .filter(qualifier => not cuts_any(qualifier.span, names))
     .sorted_by(qualifier => qualifier.span.start)
-  Outline { groups: groups_of(scan, with_blanks), names, qualifiers }
+  labels = qualifiers.filter(qualifier => qualifier.kind is :label)
+  Outline { groups: groups_of(scan, with_blanks), names, qualifiers, labels }
 }
 
 fn cuts_any(span: Span, names: [Found]) -> Bool {

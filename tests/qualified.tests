@@ -195,6 +195,13 @@ test "a pairing's short name is found under qualifiers, unless it's denied" {
   expect answer([each("No H/D", "No D/H", "No H/#D")], short) == Answer {}
 }
 
+test "a known name with a qualifier's words in it is still guessed at" {
+  more: List<Rule> = [:synonym("Hurt/No Comfort", "Angst"), :synonym("Dark!H/D", "Drarry")]
+  expect answer([each("No Comfort/Hurt", "#No Comfort/Hurt")], more)
+    == Answer { possible: ["Angst"] }
+  expect answer([each("Dark!H/D/OC", "D/Dark!H")], more) == Answer { possible: drarry }
+}
+
 test "two known names that overlap both count, even in a pairing" {
   more: List<Rule> = [
     :tag("Dark!Harry"),
