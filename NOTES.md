@@ -1,7 +1,12 @@
 # Notes
 
 ## Open questions about the spec
-None.
+- Does "No Harry/Dark!Draco" deny Drarry? The variant isn't at an end of the pairing, but the same
+  tag in the other order is only a guess. So it's a guess too, which hides the story.
+- Is "No Harry/No Draco" a double denial of Draco, whom the first "No" covers too? It's taken as one,
+  so it gives nothing, as "No Angst & No MCD" does.
+- Should excluding "Dark!Harry" hide "Dark!Harry (mentioned)" or "past Dark!Harry"? It doesn't, since
+  only labels are set aside when that wording is matched.
 
 ## Rules that must always hold
 1. If I exclude a tag, I never get a story that has it, a synonym of it, or anything that implies
@@ -79,22 +84,34 @@ None.
 ## Rules for qualifiers
 - A label or a variant leaves its name to count as it would alone.
 - A mention puts its name's tags, and all that they imply, in `mentioned`, and hides the story as
-  the name would. It never settles or holds up an ambiguous name. One that's itself mentioned is
-  resolved or listed as usual.
+  the name would. It never settles or holds up an ambiguous name, even its own. One that's itself
+  mentioned is resolved or listed as usual.
+- What a mention only might mean, as in "Comfort/Hurt (mentioned)", is `possible`.
 - A denial makes its name give nothing and hide nothing. With any further qualifier except a label,
   the name is only a guess.
+- A guessed name takes all of its meanings, and hides the story by its wording too. Neither it nor a
+  denied one is listed as ambiguous.
 - A standard tag is listed once: as implied, else as possible, else as mentioned.
 - A tag or part may have any number of qualifiers. They're compared as wordings are, must leave a
-  name, and never meet it or each other between two letters or digits.
+  name, and never meet it or each other between two letters or digits. One with a sign between it
+  and the name, as in "No/MCD", is a name itself.
 - A known name is never cut. If two overlap, both count, unless one is inside the other. If no known
   name can be left, all the qualifiers that fit are removed, longest first.
-- A sign inside a qualifier doesn't split the tag. A known name with qualifiers is kept whole
-  wherever it would be without them.
-- An unknown name is listed without its qualifiers, even if it's denied.
+- Two known names that overlap in one place of a pairing, as "Young Harry" and "Harry Jr." can, are
+  each tried in that place. Beyond eight such readings of a tag, both are members. One that lies
+  within the other's qualified wording, as "Dark!Y" does in "Dark!Y/N", counts but takes no place.
+- A known name with a qualifier in its middle, as in "Hurt/#Comfort", is only a guess, and its parts
+  count as names.
+- A sign inside a qualifier doesn't split the tag, unless the qualifier would cut a known name. A
+  known name with qualifiers is kept whole wherever it would be without them.
+- An unknown name is listed without its qualifiers, even if it's denied. So is an undeclared
+  pairing, so "Harry/Dark!Ron" is listed as "Harry/Ron".
 - A chain takes one step from the qualified wording to the bare name, both as typed.
 - A mention or a denial covers its own name. At the very start or end of a typed pairing, declared
   or not, it covers that pairing too. If the names can mean a declared one, it covers them all.
 - The tag's other names beyond it are only guesses, unless they have a mention or denial of their
-  own. Any other pairing with a mentioned, denied or guessed name is only a guess.
+  own, or their declared pairing has. Any other pairing with a mentioned, denied or guessed name is
+  only a guess.
+- A denied pairing is only a guess if one of its names has more than labels and one denial.
 - A reader's labels are ignored. With any other qualifier they exclude no standard tag, and their
   wording matches as an unknown one does, labels aside.

@@ -1,15 +1,15 @@
 # Story Tag Synonyms
-A library for a fan fiction site in Rust. It compiles volunteers' synonyms, broader tags, pairings
-and names that depend on the fictional world. Then it says which standard tags a story's freely
-typed tags imply, by what chain, and what's still ambiguous. The site keeps the stories and the
-index.
+A library for a fan fiction site in Rust. It compiles volunteers' synonyms, broader tags, pairings,
+qualifiers and names that depend on the fictional world. Then it says which standard tags a story's
+freely typed tags imply or mention, by what chain, and what's still ambiguous. The site keeps the
+stories and the index.
 
 ## Try it
 Build the crate, and run the demo in hosts/rust, which is a tiny site with four stories.
 ```sh
 stet build --lib rust storytags.stet -o dist/rust   # To ship it, write `release` for `build`.
 cd hosts/rust
-cargo run -q -- explain Batman robin mcd "i'm so sorry"
+cargo run -q -- explain Batman robin mcd "fluff (mentioned)" "i'm so sorry"
 cargo run -q -- without "Robin Buckley"
 ```
 ```
@@ -17,6 +17,7 @@ Batman: "Batman" is Batman
 Death: "mcd" means Major Character Death > implies Death
 Dick Grayson: "robin" in Batman means Dick Grayson
 Major Character Death: "mcd" means Major Character Death
+mentions Fluff: "fluff (mentioned)" qualifies fluff > is Fluff
 unknown: "i'm so sorry"
 The Last Patrol [batman, Robin, mcd, i'm so sorry]
 Night Off [Batman, Robin, Fluff]
@@ -52,10 +53,12 @@ fn main() -> Result<(), Box<dyn std::error::Error>> {
 | `Broader` | Major Character Death implies Death. |
 | `Pairing` | This tag pairs these characters and implies each. Writers can type it in any order and by any of their names, with "/" if it's romantic and "&" if it's platonic. |
 | `Meaning` | "Robin" means Dick Grayson in a story that has the tag Batman. |
+| `Qualifier` | Writers put "tw:" before any name, and it's a label. |
 
 `compile` refuses bad rules with a list of their problems. `resolve` returns the `implied` tags with
-their chains, the `ambiguous` and `unknown` names, the tags that are only `possible`, and the index
-`terms`. Threads can share a `Vocabulary`. NOTES.md has the finer rules.
+their chains, the tags that are only `possible`, those that are only `mentioned` with their chains,
+the `ambiguous` and `unknown` names, and the index `terms`. Threads can share a `Vocabulary`.
+NOTES.md has the finer rules.
 
 - **When the rules change, resolve every story again** before you use the new vocabulary for
   exclusions, as `Archive::set_vocabulary` does in the demo.
@@ -67,7 +70,44 @@ their chains, the `ambiguous` and `unknown` names, the tags that are only `possi
 - A million rules compile in about 2 seconds. A story of 20 tags then takes about a millisecond,
   even with names that have 1,000 meanings each, if it's in one of their worlds. If it's in none, a
   couple of two such names takes 10 to 50 ms, and 500 of those couples take 4 seconds. So limit the
-  number of tags too.
+  number of tags too. A tag with 100,000 qualifiers takes up to a second.
+
+## Choosing a qualifier's kind
+A qualifier is declared once, with its wording, its side and its kind, and then works for every name.
+```rust
+Rule::Qualifier { wording: "tw:".into(), side: Side::Before, kind: Kind::Label }
+```
+Think of a story that has it on the name X, and take the first row that's always true.
+
+| The story | Kind | Such as | X is | Excluding X |
+|-|-|-|-|-|
+| has X, and the qualifier adds nothing | `Label` | "tw:", "#" | implied | hides it |
+| has some form of X | `Variant` | "Dark!", "past", "Graphic" | implied | hides it |
+| has no X at all | `Denial` | "No", "-free" | in no list | shows it |
+| may only touch on X | `Mention` | "Implied/Referenced", "(mentioned)" | mentioned | hides it |
+
+- **A wrong denial shows readers what they excluded.** If in doubt, as with "Almost no", choose a
+  mention.
+- **Label or variant?** Ask what a reader who excludes the whole wording wants. Excluding "tw: death"
+  excludes Death, but excluding "Dark!Harry" doesn't exclude Harry.
+- **A known name is never cut.** If "No Powers" is a theme of its own, make it a tag or a synonym.
+  But a synonym such as "Implied/Referenced Suicide" goes on implying its tag until you remove it.
+
+Their limits:
+- A qualifier has to be on its own side of a name, and can't meet it or another between two letters
+  or digits. So "MCD past" and "pastMCD" are unknown, as is such a tag in a script with no spaces.
+- A denial with more than labels, as in "No Graphic Violence", only makes its name `possible`.
+- Nobody can tell how far a mention or a denial reaches among joined names. It covers its own name.
+  At the very start or end of a typed pairing it covers that too, and all of its names if they can
+  mean a declared one. So "No Harry/Draco" gives nothing.
+- Other names beyond it are only `possible`, unless they have a mention or a denial of their own. So
+  "No Angst & MCD" is hidden by excluding Death, and "No Angst & No MCD" isn't. Any other pairing
+  with such a name is only `possible` too, as in "Harry (mentioned)/Draco".
+- A mention settles no name. In "Steve/Eddie (mentioned)", Eddie doesn't tell us which Steve it is.
+- A qualifier in the middle of a known name, as in "Hurt/#Comfort", leaves that name only `possible`.
+- A reader who types more than labels excludes no standard tag, and just that wording. Excluding
+  "Dark!Harry" hides "#Dark!Harry" and "Dark!Harry/Draco", but shows "Dark!Harry Potter",
+  "past Dark!Harry" and "Dark!Harry (mentioned)". To do better, make "Dark!Harry" a tag.
 
 ## How far an exclusion reaches
 A story is also hidden for these wordings. The last three are *guesses*: what they might mean is
@@ -77,7 +117,7 @@ A story is also hidden for these wordings. The last three are *guesses*: what th
   excluding "Steve Harrington/Eddie". A name that's still ambiguous, or that the reader types,
   matches only the same name. As one item of a list, a couple matches only by its own wording, so
   excluding "Steve Harrington/Eddie & Robin" shows "Steve/Eddie & Robin". With more than eight
-  resolved names, a story can be hidden too often, as NOTES.md explains.
+  resolved names, a story can be hidden too often. That's by design, and NOTES.md has the rule.
 - **Another order.** "Non-Con/Rape" might mean Rape/Non-Con. The tag, or a part of it, needs just
   the same parts and sign. So it isn't found with a synonym for a part, in "Non-Con & Rape", or in
   "Non-Con/Rape/Angst".
@@ -97,8 +137,13 @@ These hold for all rules and stories, whenever the calls return. A story's *name
 the parts that they're split into, such as MCD in "OC/MCD". A *typed pairing* is a name that's split
 into two or more. A name that a rule defines is never split, so it means only what the rules say.
 
+Each name is *stated*, mentioned, guessed or denied. In a tag where no qualifier is found, as when
+none is declared, it's proved that the names are just those above, and all stated. In any other tag,
+**finding the names, and which of the four each is, is only tested.** What follows from there is
+proved.
+
 **Exclusions**
-- If the volunteers' rules lead from one of a story's names to the tag that a reader excludes,
+- If the volunteers' rules lead from a name that isn't denied to the tag that a reader excludes,
   through synonyms, broader tags and pairings' members, the story shares a term with that exclusion.
 - So it does if the path starts at a meaning of an ambiguous name that isn't ruled out, or at the
   standard form of a typed pairing, in any order and by any of its members' names. A meaning is only
@@ -106,32 +151,38 @@ into two or more. A name that a rule defines is never split, so it means only wh
   an ambiguous name or a pairing too.
 - So it does if the path starts at a guess at one of the story's names, or ends at a guess at the
   reader's wording. Finding the known names that a guess rests on is only tested.
-- Excluding some words hides a story that has them as a name, even if no rule mentions them.
-- There are no other terms to hide a story by. A story's are just the tags that it has or might
-  have, and the words of its names, with a resolved name in a pairing also as its meaning. An
-  exclusion's are just the tags that the reader could mean, and the reader's words. A pairing of
-  more than eight names can also have a term that stands for any pairing of that size and sign.
-  Turning a pairing's names and meanings into its terms is only tested.
+- Excluding some words hides a story that has them as a name and doesn't deny it, even if no rule
+  mentions them.
+- There are no other terms to hide a story by. A story's are just the tags that it has, might have
+  or mentions, the words of its names that aren't denied, and its wordings with their qualifiers,
+  with a resolved name in a pairing also as its meaning. An exclusion's are just the tags that the
+  reader could mean, and the reader's words. A pairing of more than eight names can also have a term
+  that stands for any pairing of that size and sign. Turning a pairing's names and meanings into its
+  terms is only tested.
 
 **Answers**
-- The `implied` and `possible` tags are exactly those that follow by the rules in NOTES.md, and the
-  `ambiguous` names and their meanings are exactly those that are left. A guess adds only to the
-  `possible` tags.
-- When a name is resolved, the story with that name struck out is still in the meaning's world, and
-  in no world where the name means something else.
+- The `implied`, `possible` and `mentioned` tags are exactly those that follow by the rules in
+  NOTES.md, and no tag is in two of those lists. The `ambiguous` names and their meanings are exactly
+  those that are left. A guess adds only to the `possible` tags.
+- Every implied tag follows from stated names alone, so none is there just for a mention or a denial.
+- Adding a tag whose names are all denied changes none of the three lists' tags, and no term but
+  those for that tag's own wording.
+- When a stated name is resolved, the story with that name struck out is still in the meaning's
+  world, and in no world where the name means something else. When a chain resolves a mentioned one,
+  the story's implied tags have the meaning's world, and no rival's.
 - Guesses aside, a typed pairing gives a standard one exactly when the sign is the same, and some
   choice of its names' meanings that count gives all of the members and nobody else.
-- Each implied tag has an unbroken chain that begins with one of the author's tags. Each step is a
-  volunteer's rule, or picks a name out of a joined tag.
+- Each implied or mentioned tag has an unbroken chain that begins with one of the author's tags.
+  Each step is a volunteer's rule, or picks a name out of a joined tag or out of its qualifiers.
 - Where an answer quotes a whole tag, it's the author's, byte for byte.
 - The order of a story's tags, and any repeats, make no difference to the answer.
 
 **Rules**
-- A vocabulary that compiles has every rule's tag, synonym, meaning, broader tag or pairing, and
-  none that no rule gives.
+- A vocabulary that compiles has every rule's tag, synonym, meaning, broader tag, pairing or
+  qualifier, and none that no rule gives.
 
-The claims are on `resolve`, `exclude` and `Vocabulary.compile`, and in proved.stet and
-by_the_rules.stet. None of them relies on a check at run time.
+The claims are on `resolve`, `exclude` and `Vocabulary.compile`, and in proved.stet,
+by_the_rules.stet and unstated.stet. None of them relies on a check at run time.
 
 ## What's only tested
 - The functions in wording.stet, which the claims share with the code. They decide which wordings
@@ -140,6 +191,9 @@ by_the_rules.stet. None of them relies on a check at run time.
   such as "Y/N", is kept whole in a longer tag. They also find a known name in another order or cut
   up by a longer tag, and list the mixes of resolved names and their meanings. So it's only tested
   that each such mix hides the story.
+- Reading a tag that has qualifiers, in drafts.stet and what it calls, which the claims take as
+  given. That's where the qualifiers are, which names they leave, how far a mention or a denial
+  reaches, and what's left of a reader's wording without its labels.
 - That compiling indexes each known name with a sign for those functions, and which are pairings.
 - That the calls return, and don't panic.
 - The list of unknown names, the order of each list, and that nothing is listed twice.
@@ -150,5 +204,6 @@ by_the_rules.stet. None of them relies on a check at run time.
 - The Rust caller. The times above were only measured.
 
 tests/model.tests compares thousands of small archives with a slow model. tests/guesses.tests does
-that for guesses, and tests/refusals.tests for bad rules. test/hosts.sh runs the Rust tests, which
+that for guesses, tests/stances.tests for qualifiers, and tests/refusals.tests for bad rules.
+tests/jumbles.tests tries qualifiers and names that overlap. test/hosts.sh runs the Rust tests, which
 include the large inputs.

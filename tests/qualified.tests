@@ -247,3 +247,14 @@ test "a qualifier needs a wording and one kind on its side, and may be a tag too
   expect answer(["past"], more) == Answer { implied: ["Past"] }
   expect answer(["past MCD"], more) == Answer { implied: deaths }
 }
+
+test "the limits that README.md and NOTES.md give" {
+  expect not is_hidden("Dark!Harry", [
+    each("Dark!Harry Potter", "past Dark!Harry", "Dark!Harry (mentioned)"),
+  ])
+  expect is_hidden("Dark!Harry", ["past Dark!Harry (mentioned)"], [:tag("Dark!Harry")])
+  expect answer(["Hurt/#Comfort"]) == Answer { possible: ["Hurt/Comfort"] }
+  expect answer(["No/MCD"]) == Answer { implied: deaths }
+  expect answer(["No Harry/Dark!Draco"]) == Answer { possible: drarry }
+  expect answer(["No Harry/No Draco", "No Angst & No Harry/Draco"]) == Answer {}
+}
