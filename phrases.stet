@@ -385,7 +385,18 @@ fn Name.meant_key(self, certain: Chains, suggested: Chains) -> Text {
     }
   }
 
-  if @tags(:settled(suggested), certain).keys().first() is some(tag) { key_of(tag) } else { @key }
+  tags = @tags(:settled(suggested), certain)
+
+  // A settled name has just one meaning, so it doesn't matter which comes first.
+  prove every vocabulary: Vocabulary {
+    if @is_from(vocabulary) and is_within(certain, suggested) {
+      every tag: Text {
+        means(vocabulary, :settled(suggested), certain, @text, tag) == (tags.keys().first() == tag)
+      }
+    }
+  }
+
+  if tags.keys().first() is some(tag) { key_of(tag) } else { @key }
 }
 
 // Returns the further term that a reader needs if their names could be a mix that a story has too

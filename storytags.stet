@@ -256,9 +256,11 @@ fn unknown_names(vocabulary: Vocabulary, phrases: [Phrase]) -> List<Unknown> {
     any phrase in phrases { phrase.wording == each.wording }
   }
 
-  var unknown = phrases
-    .filter(phrase => is_unknown(vocabulary, phrase))
-    .map(phrase => Unknown { wording: phrase.wording, name: phrase.name.text })
+  var unknown = phrases.filter_map(phrase => {
+    if not is_unknown(vocabulary, phrase) { return none }
+    Unknown { wording: phrase.wording, name: phrase.name.text }
+  })
+
   unknown.dedup()
   unknown
 }
