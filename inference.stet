@@ -118,10 +118,6 @@ fn guessed_starts(
     }
   }
 
-  prove every tag: Text {
-    guesses.has(tag) == is_guessed(vocabulary, story.tags, certain, suggested, tag)
-  }
-
   guesses.map(tag => Implied { tag, chain: [] })
 }
 
@@ -238,15 +234,6 @@ fn earned_starts(
       if step.from == phrase.bare() and step.link == start.link and step.to == start.tag {
         is_backed(vocabulary, reading, found, phrase.wording, step)
       }
-    }
-  }
-
-  prove every step: Step {
-    if (step.link is :part and step.from == phrase.wording and step.to == phrase.qualified())
-        or (step.link is :qualifier
-          and step.from == phrase.qualified()
-          and step.to == phrase.bare()) {
-      picks_out(vocabulary, phrase.wording, step)
     }
   }
 

@@ -46,8 +46,6 @@ pub fn stances_of(names: [Found], declared: [Pairing]) -> List<Stance> {
     invariant are_covered(names, declared, effects)
 
     for at in pairing.names.start..pairing.names.end {
-      invariant are_covered(names, declared, effects)
-
       effects[at] = covered(effects[at], pairing.ends)
     }
   }

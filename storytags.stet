@@ -88,12 +88,6 @@ export fn exclude(vocabulary: Vocabulary, wording: Str) -> Exclusion {
 
   phrases = phrases_excluded(vocabulary, wording)
   tags = tags_excluded(vocabulary, phrases)
-  prove if vocabulary.sense_of(key_of(wording)) is not :unknown {
-    phrases is [phrase]
-      and phrase.joined is none
-      and phrase.stance is :stated
-      and phrase.name.text == wording
-  }
 
   prove every tag: Text {
     if means(vocabulary, :all, Chains(), wording, tag) {

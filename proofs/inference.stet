@@ -41,8 +41,6 @@ pub proof fn pairs_more(
       }
     }
   }
-
-  means_more(vocabulary, first, before, second, after)
 }
 
 pub proof fn stands_for_more(
@@ -60,9 +58,6 @@ pub proof fn stands_for_more(
       }
     }
   }
-
-  means_more(vocabulary, first, before, second, after)
-  pairs_more(vocabulary, first, before, second, after)
 }
 
 pub proof fn gives_more(
@@ -183,22 +178,5 @@ proof fn stays_earned(
     or any start in starts { grew_from(vocabulary, start, tag, chain) }
   claim is_earned(vocabulary, tags, reading, after, tag, chain)
 
-  if starts.first_where(start => grew_from(vocabulary, start, tag, chain)) is some(start) {
-    growth_is_sound(vocabulary, reading, before, start, tag, chain)
-  }
-
   stays_sound(vocabulary, reading, before, reading, after, tag, chain)
-}
-
-proof fn growth_is_sound(
-  vocabulary: Vocabulary,
-  reading: Reading,
-  found: Chains,
-  start: Implied,
-  tag: Str,
-  chain: [Step],
-) {
-  require is_sound(vocabulary, reading, found, start.tag, start.chain),
-    grew_from(vocabulary, start, tag, chain)
-  claim is_sound(vocabulary, reading, found, tag, chain) and chain[0].from == start.chain[0].from
 }

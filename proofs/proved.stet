@@ -21,7 +21,6 @@ proof fn known_tag_is_stated(vocabulary: Vocabulary, tags: [Text], typed: Text) 
       and phrase.name.text == typed
   }
 
-  prove phrases_in(vocabulary, typed) returns _
   prove drafts_in(vocabulary, typed).is_empty() and is_name_in(vocabulary, typed, typed)
   prove any phrase in phrases_in(vocabulary, typed) {
     phrase.name.text == typed and phrase.is_plain(vocabulary)
@@ -110,10 +109,6 @@ proof fn resolved_is_settled(
     }
   }
 
-  prove if every each in story.ambiguous { each.name != name } {
-    not is_unsettled(vocabulary.sense_of(key_of(name)), whole)
-  }
-
   prove every each in story.implied {
     every step in each.chain {
       if step.from == name and step.link is :meaning(_) {
@@ -121,8 +116,6 @@ proof fn resolved_is_settled(
       }
     }
   }
-
-  prove not is_unsettled(vocabulary.sense_of(key_of(name)), whole)
 }
 
 proof fn suggests_less(
@@ -201,16 +194,6 @@ proof fn stands_for_nothing(
   require has_meanings(vocabulary, name, meanings), involves(vocabulary, phrase, name)
   require every meaning in meanings { not reading.counts(found, meanings, meaning) }
   claim every tag: Text { not stands_for(vocabulary, reading, found, phrase, tag) }
-
-  prove every inner: Text {
-    if key_of(inner) == key_of(name) { means_nothing(vocabulary, reading, found, inner) }
-  }
-
-  prove every tag: Text { not pairs(vocabulary, reading, found, phrase, tag) }
-}
-
-spec fn means_nothing(vocabulary: Vocabulary, reading: Reading, found: Chains, name: Str) -> Bool {
-  every tag: Text { not means(vocabulary, reading, found, name, tag) }
 }
 
 proof fn backed_by_rules(rules: [Rule], vocabulary: Vocabulary) {

@@ -147,14 +147,6 @@ proof fn pairing_remains(
       pairs(vocabulary, reading, found, phrase, tag)
     }
   }
-
-  prove every name: Text {
-    every tag: Text {
-      if resolution.might_mean(vocabulary, name, tag) {
-        means(vocabulary, reading, found, name, tag)
-      }
-    }
-  }
 }
 
 proof fn covering_qualified(resolution: Resolution, vocabulary: Vocabulary, tags: [Text]) {
@@ -194,11 +186,6 @@ proof fn is_touched(
   Findings { certain, suggested, .. } = findings
   remaining = Reading.remaining(certain, suggested)
   pairing_remains(resolution, vocabulary, findings, certain, phrase)
-  prove every tag: Text {
-    if resolution.might_stand_for(vocabulary, phrase, tag) {
-      stands_for(vocabulary, remaining, certain, phrase, tag)
-    }
-  }
 
   stands_for_more(vocabulary, remaining, certain, :all, Chains())
   prove every tag: Text {

@@ -66,6 +66,7 @@ proof fn findings_agree(
   prove is_complete(vocabulary, first, :fitting, other.suggested)
   prove is_complete(vocabulary, second, :fitting, one.suggested)
 
+  // Each set is the least of its kind, so each story's is within the other's.
   is_no_more_certain(vocabulary, first, second, one, other)
   is_no_more_certain(vocabulary, second, first, other, one)
   touches_no_more(vocabulary, first, second, one, other)
@@ -158,7 +159,11 @@ proof fn terms_agree(vocabulary: Vocabulary, one: Findings, other: Findings) {
   }
 
   (first, second) = (Reading.settled(one.suggested), Reading.settled(other.suggested))
+
+  // A name that's resolved in the first story is resolved in the second.
   means_more(vocabulary, first, one.certain, second, other.certain)
+
+  // One that isn't resolved in the first isn't in the second either.
   means_more(vocabulary, second, other.certain, first, one.certain)
   prove every name: Text {
     every key: Text {
