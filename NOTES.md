@@ -1,17 +1,18 @@
 # Notes
 
 ## Open questions about the spec
-- Does "No Harry/Dark!Draco" deny Drarry? The variant isn't at an end of the pairing, but the same
-  tag in the other order is only a guess. So it's a guess too, which hides the story.
-- Is "No Harry/No Draco" a double denial of Draco, whom the first "No" covers too? It's taken as one,
-  so it gives nothing, as "No Angst & No MCD" does.
-- Should excluding "Dark!Harry" hide "Dark!Harry (mentioned)" or "past Dark!Harry"? It doesn't, since
-  only labels are set aside when that wording is matched.
+- Should allowing mentions show a story that both mentions the tag and has it, or might have it? The
+  ticket says that a story that mentions it is shown, but rule 1 comes first. So excluding Death
+  still hides ["MCD (mentioned)", "Suicide"] and "MCD & Suicide (mentioned)".
+- Should it show what a mention only might mean? It doesn't, since those tags are `possible`. So
+  "Robin (mentioned)", in a story with no world, is hidden by excluding Dick Grayson or "Robin", and
+  "Comfort/Hurt (mentioned)" by excluding Hurt/Comfort, though neither can be more than a mention.
 
 ## Rules that must always hold
 1. If I exclude a tag, I never get a story that has it, a synonym of it, or anything that implies
    it, nor one that might mean it by these rules. That includes a story that has or mentions it
-   under any qualifiers, unless it's denied each time.
+   under any qualifiers, unless it's denied each time. If I allow mentions of it, I also get the
+   stories that only mention it, and no others.
 2. My story is never given a tag that my tags don't imply, even one that they might mean, and I can
    see the chain behind each one.
 3. Nobody guesses who I meant. An ambiguous name is resolved only when my other tags leave one
@@ -21,6 +22,9 @@
 6. Adding a tag that just denies a name never changes what my other tags give, or who they hide my
    story from.
 7. My story is never given, as implied, a tag that it only mentions or denies.
+8. Allowing mentions never hides a story that my ordinary exclusion would show.
+9. If I don't allow mentions, a mention hides a story from me as its name would, and how it's filed
+   hides no other story.
 
 ## Other rules
 - Two wordings are the same name if they differ only in case, spacing, invisible characters, curly
@@ -84,8 +88,8 @@
 ## Rules for qualifiers
 - A label or a variant leaves its name to count as it would alone.
 - A mention puts its name's tags, and all that they imply, in `mentioned`, and hides the story as
-  the name would. It never settles or holds up an ambiguous name, even its own. One that's itself
-  mentioned is resolved or listed as usual.
+  the name would, unless the reader allows mentions. It never settles or holds up an ambiguous name,
+  even its own. One that's itself mentioned is resolved or listed as usual.
 - What a mention only might mean, as in "Comfort/Hurt (mentioned)", is `possible`.
 - A denial makes its name give nothing and hide nothing. With any further qualifier except a label,
   the name is only a guess.
@@ -112,6 +116,21 @@
 - The tag's other names beyond it are only guesses, unless they have a mention or denial of their
   own, or their declared pairing has. Any other pairing with a mentioned, denied or guessed name is
   only a guess.
-- A denied pairing is only a guess if one of its names has more than labels and one denial.
+- A denied pairing is only a guess if one of its names has more than labels and one denial. So
+  "No Harry/Dark!Draco" leaves Drarry possible, and "No Harry/No Draco" gives nothing.
 - A reader's labels are ignored. With any other qualifier they exclude no standard tag, and their
-  wording matches as an unknown one does, labels aside.
+  wording matches as an unknown one does, labels aside. So excluding "Dark!Harry" shows
+  "Dark!Harry (mentioned)".
+
+## Rules for allowing mentions
+- A reader chooses for each tag that they exclude. Their wording is read in the same way, and the
+  same standard tags are reported.
+- A story isn't hidden for a tag that's in its `mentioned` list, nor for the wording of a name or a
+  typed pairing that's mentioned, whether or not a rule knows it.
+- All else hides it as usual: a tag that's implied or possible, or a wording that's stated or
+  guessed. So "Harry/Ron (mentioned)" is shown by excluding that pairing or Ron, but not Harry.
+- If the reader's wording has a qualifier other than a label, in any way that it can be read, both
+  ways hide the same stories. A known name, such as "No Powers", has no qualifier.
+- The site resolves a story once for all readers, and hides it just by the terms that it shares with
+  an exclusion.
+- In the demo, `--allow-mentions` applies to the next tag alone, and is refused if none follows.
