@@ -15,6 +15,16 @@ pub spec fn Resolution.mentions(self, tag: Str) -> Bool {
 // The tag is in one of the three lists.
 pub spec fn Resolution.touches(self, tag: Str) -> Bool { @might_have(tag) or @mentions(tag) }
 
+// The story has a term for the subject, even if it's just as a mention.
+pub spec fn Resolution.is_filed_under(self, subject: Str) -> Bool {
+  has_term(@terms, :full, subject) or has_term(@terms, :mention, subject)
+}
+
+// The exclusion has the subject's terms, even the one for a mention.
+pub spec fn Exclusion.rules_out(self, subject: Str) -> Bool {
+  has_term(@terms, :full, subject) and has_term(@terms, :mention, subject)
+}
+
 // The answer has all that follows from the story's tags, and nothing else.
 pub spec fn Resolution.is_exact(self, vocabulary: Vocabulary, tags: [Text]) -> Bool {
   any findings: Findings {
@@ -33,8 +43,8 @@ pub spec fn Resolution.lists(self, findings: Findings) -> Bool {
     and (every tag: Text {
       @mentions(tag) == (findings.mentioned.has(tag) and not findings.possible.has(tag))
     })
-    and (every tag, _ in findings.possible { @terms.has(tag) })
-    and (every tag, _ in findings.mentioned { @terms.has(tag) })
+    and (every tag, _ in findings.possible { has_term(@terms, :full, tag) })
+    and (every tag, _ in findings.mentioned { has_term(@terms, :mention, tag) })
     and (every each in @mentioned { findings.mentioned.get(each.tag) == each.chain })
     and every each in @implied { findings.certain.get(each.tag) == each.chain }
 }
@@ -84,12 +94,24 @@ pub spec fn Resolution.is_filed_exactly(
   tags: [Text],
   findings: Findings,
 ) -> Bool {
-  every term: Text {
-    @terms.has(term)
-      == (@touches(term) or any phrase: Phrase {
-        is_in_story(vocabulary, tags, phrase) and is_term_of(vocabulary, findings, phrase, term)
-      })
+  are_terms(@terms) and every presence: Presence {
+    every subject: Text {
+      has_term(@terms, presence, subject)
+        == (is_found_as(findings, presence, subject) or any phrase: Phrase {
+          is_in_story(vocabulary, tags, phrase)
+            and is_presence_of(phrase, presence)
+            and is_term_of(vocabulary, findings, phrase, subject)
+        })
+    }
   }
+}
+
+pub spec fn is_found_as(findings: Findings, presence: Presence, tag: Str) -> Bool {
+  if presence is :full { findings.possible.has(tag) } else { findings.mentioned.has(tag) }
+}
+
+pub spec fn is_presence_of(phrase: Phrase, presence: Presence) -> Bool {
+  (presence is :mention) == (phrase.stance is :mentioned)
 }
 
 pub spec fn is_term_of(
@@ -101,6 +123,13 @@ pub spec fn is_term_of(
   if phrase.stance.is_denied() { return false }
   is_wording_term(vocabulary, phrase, term)
     or is_resolved_term(vocabulary, :settled(findings.suggested), findings.certain, phrase, term)
+}
+
+// The subject is a tag that the reader could mean, or the reader's words.
+pub spec fn is_asked(vocabulary: Vocabulary, asked: [Phrase], subject: Str) -> Bool {
+  any phrase in asked {
+    excludes_tag(vocabulary, phrase, subject) or excludes_words(vocabulary, phrase, subject)
+  }
 }
 
 pub spec fn excludes_tag(vocabulary: Vocabulary, phrase: Phrase, tag: Str) -> Bool {
@@ -213,7 +242,7 @@ pub spec fn Resolution.might_stand_for(
 pub spec fn Resolution.is_closed(self, vocabulary: Vocabulary) -> Bool {
   every tag: Text {
     if @touches(tag) {
-      @terms.has(tag) and every edge in vocabulary.edges_from(tag) {
+      @is_filed_under(tag) and every edge in vocabulary.edges_from(tag) {
         if @has(tag) {
           @has(edge.to)
         } else if @might_have(tag) {

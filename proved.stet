@@ -20,6 +20,7 @@ import ./rules { Rule }
 import ./storytags {
   Exclusion, Resolution, exclude, excludes_tag, is_term_of, is_unsettled, lists_open_names, resolve,
 }
+import ./terms { Presence, has_term }
 import ./vocabulary {
   Meaning, Vocabulary, gives_edge, gives_meaning, gives_pairing, gives_synonym, gives_tag,
 }
@@ -86,7 +87,7 @@ pub proof fn exclusion_is_dependable(
   // The term that the two have in common is the path's last tag.
   last = path[path.size - 1]
   if exclude(vocabulary, excluded) returns exclusion {
-    prove if can_mean(vocabulary, excluded, last) { exclusion.terms.has(last) }
+    prove if can_mean(vocabulary, excluded, last) { exclusion.rules_out(last) }
   }
 
   // However the path's start was typed, the story touches it, and so all the rest.
@@ -129,7 +130,7 @@ pub proof fn wording_is_excluded(
 
     if resolve(vocabulary, tags) returns story {
       prove if is_in_story(vocabulary, tags, typed) and not typed.stance.is_denied() and key != "" {
-        story.terms.has(key)
+        story.is_filed_under(key)
       }
     }
   }

@@ -14,6 +14,7 @@ import ./phrases { Joined, Phrase, Story, phrases_excluded }
 import ./names {
   are_read, is_crowd_term, is_in_story, is_resolved_term, is_wording_term, means, pairs, stands_for,
 }
+import ./terms { Presence, are_terms, has_term, terms_for }
 import ./vocabulary { Sense, Vocabulary }
 import ./wording { key_of }
 
@@ -71,8 +72,8 @@ export fn resolve(vocabulary: Vocabulary, tags: [Text]) -> Resolution {
 // wording.
 export fn exclude(vocabulary: Vocabulary, wording: Str) -> Exclusion {
   claim match vocabulary.sense_of(key_of(wording)) {
-    :standard(tag) | :synonym(tag) => result.terms.has(tag)
-    :ambiguous(meanings) => every meaning in meanings { result.terms.has(meaning.tag) }
+    :standard(tag) | :synonym(tag) => result.rules_out(tag)
+    :ambiguous(meanings) => every meaning in meanings { result.rules_out(meaning.tag) }
     :unknown => true
   }
 
@@ -81,9 +82,10 @@ export fn exclude(vocabulary: Vocabulary, wording: Str) -> Exclusion {
     result.tags.has(tag) == any phrase in asked { excludes_tag(vocabulary, phrase, tag) }
   }
 
-  claim every term: Text {
-    result.terms.has(term)
-      == (result.tags.has(term) or any phrase in asked { excludes_words(vocabulary, phrase, term) })
+  claim are_terms(result.terms) and every presence: Presence {
+    every subject: Text {
+      has_term(result.terms, presence, subject) == is_asked(vocabulary, asked, subject)
+    }
   }
 
   phrases = phrases_excluded(vocabulary, wording)
@@ -95,7 +97,8 @@ export fn exclude(vocabulary: Vocabulary, wording: Str) -> Exclusion {
     }
   }
 
-  Exclusion { terms: in_order(tags + words_excluded(phrases)), tags }
+  subjects = tags + words_excluded(phrases)
+  Exclusion { terms: terms_for(subjects, subjects), tags }
 }
 
 fn tags_excluded(vocabulary: Vocabulary, phrases: [Phrase]) -> List<Text> {
@@ -179,25 +182,47 @@ fn only_mentioned(possible: Chains, mentioned: Chains) -> List<Implied> {
 }
 
 fn terms_of(phrases: [Phrase], findings: Findings) -> List<Text> {
-  claim every tag, _ in findings.possible { result.has(tag) }
-  claim every tag, _ in findings.mentioned { result.has(tag) }
-  claim every vocabulary: Vocabulary {
+  claim every tag, _ in findings.possible { has_term(result, :full, tag) }
+  claim every tag, _ in findings.mentioned { has_term(result, :mention, tag) }
+  claim are_terms(result) and every vocabulary: Vocabulary {
     if (every phrase in phrases { phrase.is_from(vocabulary) })
         and is_within(findings.certain, findings.suggested) {
-      every term: Text {
-        result.has(term)
-          == (findings.possible.has(term)
-            or findings.mentioned.has(term)
-            or any phrase in phrases { is_term_of(vocabulary, findings, phrase, term) })
+      every presence: Presence {
+        every subject: Text {
+          has_term(result, presence, subject)
+            == (is_found_as(findings, presence, subject) or any phrase in phrases {
+              is_presence_of(phrase, presence) and is_term_of(vocabulary, findings, phrase, subject)
+            })
+        }
       }
     }
   }
 
-  tags = findings.possible.keys() + findings.mentioned.keys()
-  in_order(tags + phrases.flat_map(phrase => terms_for(phrase, findings)))
+  terms_for(
+    findings.possible.keys() + words_present(phrases, findings, :full),
+    findings.mentioned.keys() + words_present(phrases, findings, :mention),
+  )
 }
 
-fn terms_for(phrase: Phrase, findings: Findings) -> List<Text> {
+fn words_present(phrases: [Phrase], findings: Findings, presence: Presence) -> List<Text> {
+  claim every vocabulary: Vocabulary {
+    if (every phrase in phrases { phrase.is_from(vocabulary) })
+        and is_within(findings.certain, findings.suggested) {
+      every subject: Text {
+        result.has(subject) == any phrase in phrases {
+          is_presence_of(phrase, presence) and is_term_of(vocabulary, findings, phrase, subject)
+        }
+      }
+    }
+  }
+
+  phrases.flat_map(phrase => {
+    own: Presence = if phrase.stance is :mentioned { :mention } else { :full }
+    if own == presence { words_of(phrase, findings) } else { List<Text>() }
+  })
+}
+
+fn words_of(phrase: Phrase, findings: Findings) -> List<Text> {
   claim every vocabulary: Vocabulary {
     if phrase.is_from(vocabulary) and is_within(findings.certain, findings.suggested) {
       every term: Text {

@@ -271,7 +271,8 @@ test "a tag that no rule mentions is excluded by its wording" {
   expect not is_hidden("Spiders", ["Snakes"])
   expect is_hidden("OC/MCD", ["major character death / oc"])
   expect not is_hidden("OC/MCD", ["OC & MCD"])
-  expect exclude(archive(), "MCD/") == Exclusion { tags: [], terms: ["mcd/"] }
+  expect exclude(archive(), "MCD/")
+    == Exclusion { tags: [], terms: ["%Term mention: mcd/", "mcd/"] }
 }
 
 test "beyond eight resolved names, a reader's mix matches by just the sign and the number of names" {
@@ -304,10 +305,16 @@ test "a control character or a blank Braille cell doesn't get a tag past an excl
 test "a known name matches another order of its parts, whether or not its own are alphabetical" {
   vocabulary = Vocabulary.compile([:tag("Dom/sub"), :tag("Hurt/Comfort")])
   expect resolve(vocabulary, ["sub/Dom"]).terms == ["Dom/sub", "dom", "dom/sub", "sub", "sub/dom"]
-  expect exclude(vocabulary, "Dom/sub").terms == ["Dom/sub", "dom/sub"]
+  expect exclude(vocabulary, "Dom/sub").terms
+    == ["%Term mention: Dom/sub", "%Term mention: dom/sub", "Dom/sub", "dom/sub"]
   expect resolve(vocabulary, ["Comfort/Hurt"]).terms
     == ["Hurt/Comfort", "comfort", "comfort/hurt", "hurt"]
-  expect exclude(vocabulary, "Hurt/Comfort").terms == ["Hurt/Comfort", "hurt/comfort"]
+  expect exclude(vocabulary, "Hurt/Comfort").terms == [
+    "%Term mention: Hurt/Comfort",
+    "%Term mention: hurt/comfort",
+    "Hurt/Comfort",
+    "hurt/comfort",
+  ]
 }
 
 test "a long tag isn't copied for each thing that a name in it might mean" {

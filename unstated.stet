@@ -49,11 +49,17 @@ spec fn is_unchanged(
   before: Resolution,
   after: Resolution,
 ) -> Bool {
-  have_same_tags(before, after)
-    and (every term in before.terms { after.terms.has(term) })
-    and every term in after.terms {
-      before.terms.has(term) or is_added_wording(vocabulary, tags, more, term)
+  have_same_tags(before, after) and every presence: Presence {
+    every subject: Text {
+      if has_term(before.terms, presence, subject) {
+        has_term(after.terms, presence, subject)
+      } else if has_term(after.terms, presence, subject) {
+        is_added_wording(vocabulary, tags, more, subject)
+      } else {
+        true
+      }
     }
+  }
 }
 
 spec fn have_same_tags(before: Resolution, after: Resolution) -> Bool {

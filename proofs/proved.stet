@@ -5,7 +5,7 @@ part of proved
 proof fn follows_the_path(vocabulary: Vocabulary, story: Resolution, path: [Text], at: Int) {
   require 0 <= at < path.size and is_path(vocabulary, path)
   claim if story.is_closed(vocabulary) and story.touches(path[0]) {
-    story.touches(path[at]) and story.terms.has(path[at])
+    story.touches(path[at]) and story.is_filed_under(path[at])
   }
 
   if at > 0 { follows_the_path(vocabulary, story, path, at - 1) }

@@ -4,6 +4,7 @@
 import random
 import ../rules { Bond, Rule }
 import ../storytags { exclude, resolve }
+import ../terms { terms_for }
 import ../vocabulary { Vocabulary }
 import ./model { Case, Join, Tag, draw_case, pick }
 
@@ -196,7 +197,9 @@ test "a variant changes no guess, and a mention hides the story for all that the
     })
 
     tags = alone.implied.map(each => each.tag) + alone.possible
-    expect (if needs_a_world { tags } else { alone.terms }).all(term => mentioned.terms.has(term))
+    for subject in if needs_a_world { tags } else { alone.terms } {
+      expect terms_for([subject], [subject]).any(term => mentioned.terms.has(term))
+    }
   }
 }
 

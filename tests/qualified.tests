@@ -147,6 +147,15 @@ test "a mentioned name hides its story, and its tags are listed unless they're i
   ]
 }
 
+test "a mention is filed apart from the thing itself, and no standard tag can pass for it" {
+  expect resolve(archive(), ["Angst (mentioned)"]).terms
+    == ["%Term mention: Angst", "%Term mention: angst", "angst (mentioned)"]
+  lookalike: Text = "%Term mention: Angst"
+  expect not is_hidden("Angst", [lookalike], [:tag(lookalike)])
+  expect not is_hidden(lookalike, ["Angst (mentioned)"], [:tag(lookalike)])
+  expect is_hidden(lookalike, ["L"], [:tag(lookalike), :synonym("L", lookalike)])
+}
+
 test "a mention neither settles nor holds up a name" {
   expect ambiguous(["Robin", "Batman (mentioned)"]) == [("Robin", robins)]
   expect answer(["Robin", "Stranger Things", "Batman (mentioned)"])
