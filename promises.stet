@@ -125,6 +125,29 @@ pub spec fn is_term_of(
     or is_resolved_term(vocabulary, :settled(findings.suggested), findings.certain, phrase, term)
 }
 
+// The exclusion has just the tags that the reader could mean, and the terms for what they asked.
+pub spec fn Exclusion.is_exact(
+  self,
+  vocabulary: Vocabulary,
+  asked: [Phrase],
+  hides_mentions: Bool,
+) -> Bool {
+  (every tag: Text {
+    @tags.has(tag) == any phrase in asked { excludes_tag(vocabulary, phrase, tag) }
+  })
+    and are_terms(@terms)
+    and every subject: Text {
+      has_term(@terms, :full, subject) == is_asked(vocabulary, asked, subject)
+        and has_term(@terms, :mention, subject)
+          == (hides_mentions and is_asked(vocabulary, asked, subject))
+    }
+}
+
+// The reader typed a qualifier other than a label.
+pub spec fn is_qualified(asked: [Phrase]) -> Bool {
+  any phrase in asked { phrase.stance is :literal }
+}
+
 // The subject is a tag that the reader could mean, or the reader's words.
 pub spec fn is_asked(vocabulary: Vocabulary, asked: [Phrase], subject: Str) -> Bool {
   any phrase in asked {

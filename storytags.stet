@@ -77,28 +77,37 @@ export fn exclude(vocabulary: Vocabulary, wording: Str) -> Exclusion {
     :unknown => true
   }
 
-  spec asked = phrases_excluded(vocabulary, wording)
-  claim every tag: Text {
-    result.tags.has(tag) == any phrase in asked { excludes_tag(vocabulary, phrase, tag) }
-  }
-
-  claim are_terms(result.terms) and every presence: Presence {
-    every subject: Text {
-      has_term(result.terms, presence, subject) == is_asked(vocabulary, asked, subject)
-    }
-  }
+  claim result.is_exact(vocabulary, phrases_excluded(vocabulary, wording), true)
 
   phrases = phrases_excluded(vocabulary, wording)
-  tags = tags_excluded(vocabulary, phrases)
+  exclusion = exclusion_of(vocabulary, phrases, hides_mentions: true)
 
   prove every tag: Text {
     if means(vocabulary, :all, Chains(), wording, tag) {
-      excludes_tag(vocabulary, phrases[0], tag) and tags.has(tag)
+      excludes_tag(vocabulary, phrases[0], tag) and exclusion.rules_out(tag)
     }
   }
 
+  exclusion
+}
+
+// Like `exclude`, but shows a story that only mentions the tag. A wording that has a qualifier
+// other than a label already says what the reader minds, so it hides just what `exclude` would.
+export fn exclude_allowing_mentions(vocabulary: Vocabulary, wording: Str) -> Exclusion {
+  spec asked = phrases_excluded(vocabulary, wording)
+  claim result.is_exact(vocabulary, asked, is_qualified(asked))
+
+  phrases = phrases_excluded(vocabulary, wording)
+  exclusion_of(vocabulary, phrases, hides_mentions: phrases.any(each => each.stance is :literal))
+}
+
+fn exclusion_of(vocabulary: Vocabulary, phrases: [Phrase], hides_mentions: Bool) -> Exclusion {
+  proved require every phrase in phrases { phrase.is_from(vocabulary) }
+  claim result.is_exact(vocabulary, phrases, hides_mentions)
+
+  tags = tags_excluded(vocabulary, phrases)
   subjects = tags + words_excluded(phrases)
-  Exclusion { terms: terms_for(subjects, subjects), tags }
+  Exclusion { terms: terms_for(subjects, if hides_mentions { subjects } else { [] }), tags }
 }
 
 fn tags_excluded(vocabulary: Vocabulary, phrases: [Phrase]) -> List<Text> {
