@@ -2,7 +2,7 @@
 
 import random
 import ../rules { Rule }
-import ../storytags { Resolution, exclude, resolve }
+import ../storytags { Resolution, exclude, exclude_allowing_mentions, resolve }
 import ../vocabulary { Vocabulary }
 import ../wording { key_of }
 import ./model { pick }
@@ -90,6 +90,21 @@ test "any jumble is hidden by its own wording, and its chains quote it as it was
       expect each.chain.all(
         step => step.link is not :part | :qualifier or step.from.contains(step.to)
       )
+    }
+  }
+}
+
+test "with mentions allowed, a jumble is hidden by its own wording and all that it might have" {
+  set_time_limit(120s)
+  vocabulary = Vocabulary.compile(names() + qualifiers)
+  for seed in 0..wording_count {
+    wording = draw_wording(seed)
+    if key_of(wording) == "" { continue }
+    resolution = resolve(vocabulary, [wording])
+    for excluded in [wording] + resolution.implied.map(each => each.tag) + resolution.possible {
+      allowing = exclude_allowing_mentions(vocabulary, excluded)
+      expect allowing.terms.any(term => resolution.terms.has(term))
+      expect Set.of(exclude(vocabulary, excluded).terms).has_all(Set.of(allowing.terms))
     }
   }
 }

@@ -3,7 +3,7 @@
 
 import random
 import ../rules { Kind, Rule }
-import ../storytags { exclude, resolve }
+import ../storytags { exclude, exclude_allowing_mentions, resolve }
 import ../vocabulary { Vocabulary }
 import ./model { Case, Join, draw_case, pick, with_signs }
 
@@ -212,11 +212,14 @@ test "qualified stories agree with the model, and are hidden for just the tags t
       :tag(tag) = rule else continue
       expect exclude(vocabulary, "#{tag}").terms.any(term => resolution.terms.has(term))
         == (implied.has(tag) or possible.has(tag) or mentioned.has(tag))
+      allowing = exclude_allowing_mentions(vocabulary, "#{tag}")
+      expect allowing.terms.any(term => resolution.terms.has(term))
+        == (implied.has(tag) or possible.has(tag))
     }
   }
 }
 
-test "an unknown name or its pairing hides a story unless it's denied each time" {
+test "an unknown name or its pairing hides a story, but for denials and allowed mentions" {
   set_time_limit(120s)
   for seed in 0..trial_count {
     trial = draw_trial(seed)
@@ -230,6 +233,9 @@ test "an unknown name or its pairing hides a story unless it's denied each time"
       )
       expect exclude(vocabulary, each.join.wording()).terms.any(term => resolution.terms.has(term))
         == same.any(other => other.status is not :denied)
+      allowing = exclude_allowing_mentions(vocabulary, each.join.wording())
+      expect allowing.terms.any(term => resolution.terms.has(term))
+        == same.any(other => other.status is :stated | :guessed)
     }
 
     expected = trial.tags.flat_map(
@@ -237,6 +243,22 @@ test "an unknown name or its pairing hides a story unless it's denied each time"
     )
     expect resolution.unknown.map(each => (each.wording, each.name))
       == Set.of(expected).keys().sorted()
+  }
+}
+
+test "allowing mentions reads a wording as usual, and changes nothing if it has more than labels" {
+  set_time_limit(120s)
+  for seed in 0..trial_count {
+    trial = draw_trial(seed)
+    vocabulary = Vocabulary.compile(trial.case.rules + qualifier_rules())
+    for words in trial.tags {
+      wording = written(words, word => word.typed())
+      ordinary = exclude(vocabulary, wording)
+      allowing = exclude_allowing_mentions(vocabulary, wording)
+      expect allowing.tags == ordinary.tags
+      expect (allowing == ordinary)
+        == words.any(word => (word.before + word.after).any(kind => kind is not :label))
+    }
   }
 }
 
@@ -256,6 +278,10 @@ test "a qualified name with signs in it does just what a plain name would" {
       resolution.possible,
       resolution.mentioned.map(each => each.tag),
     ] == [implied, possible, mentioned].map(tags => tags.map(tag => with_signs(tag, seed)).sorted())
+    for tag in mentioned {
+      allowing = exclude_allowing_mentions(vocabulary, with_signs(tag, seed))
+      expect not allowing.terms.any(term => resolution.terms.has(term))
+    }
   }
 }
 
