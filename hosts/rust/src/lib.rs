@@ -1,11 +1,18 @@
 //! The site's side of the job: it keeps the stories and the search index.
 
 use std::collections::{BTreeSet, HashMap};
-use stet_storytags::{exclude, resolve, stet::CallError, Bond, Kind, Rule, Side, Vocabulary};
+use stet_storytags::{exclude, exclude_allowing_mentions, resolve, stet::CallError};
+use stet_storytags::{Bond, Kind, Rule, Side, Vocabulary};
 
 pub struct Story {
     pub title: String,
     pub tags: Vec<String>,
+}
+
+/// One tag that a reader excludes, as they typed it.
+pub struct Excluded<'a> {
+    pub wording: &'a str,
+    pub allows_mentions: bool,
 }
 
 pub struct Archive {
@@ -28,11 +35,22 @@ impl Archive {
         Ok(())
     }
 
-    /// Returns the stories that a reader sees after excluding some tags.
+    /// Returns the stories that a reader sees after excluding some tags in the ordinary way.
     pub fn browse(&self, excluded: &[&str]) -> Result<Vec<&Story>, CallError> {
+        let ordinary = excluded.iter().map(|wording| Excluded { wording, allows_mentions: false });
+        self.browse_without(&ordinary.collect::<Vec<_>>())
+    }
+
+    /// Returns the stories that a reader sees after excluding some tags, each in its own way.
+    pub fn browse_without(&self, excluded: &[Excluded]) -> Result<Vec<&Story>, CallError> {
         let mut hidden = BTreeSet::<usize>::new();
-        for wording in excluded {
-            for term in exclude(&self.vocabulary, wording)?.terms {
+        for Excluded { wording, allows_mentions } in excluded {
+            let exclusion = if *allows_mentions {
+                exclude_allowing_mentions(&self.vocabulary, wording)?
+            } else {
+                exclude(&self.vocabulary, wording)?
+            };
+            for term in exclusion.terms {
                 hidden.extend(self.index.get(&term).into_iter().flatten());
             }
         }
@@ -112,5 +130,6 @@ pub fn sample_stories() -> Vec<Story> {
         story("Late Fees", &["robin/nancy", "fluff"]),
         story("Gotham, Indiana", &["Batman", "Stranger Things", "Robin"]),
         story("Night Off", &["Batman", "Robin", "Fluff"]),
+        story("The Empty Chair", &["Robin Buckley", "MCD (mentioned)", "i'm so sorry"]),
     ]
 }

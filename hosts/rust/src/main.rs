@@ -1,21 +1,41 @@
 //! Tries the library on a few sample rules and stories.
 
-use archive::{sample_rules, sample_stories, Archive};
+use archive::{sample_rules, sample_stories, Archive, Excluded};
 use std::{error::Error, process::ExitCode};
 use stet_storytags::{exclude, resolve, Implied, Link, Vocabulary};
+
+const ALLOW_MENTIONS: &str = "--allow-mentions";
 
 fn main() -> Result<ExitCode, Box<dyn Error>> {
     let vocabulary = Vocabulary::compile(&sample_rules())?;
     let args: Vec<String> = std::env::args().skip(1).collect();
     match args.split_first() {
         Some((command, tags)) if command == "explain" => explain(&vocabulary, tags)?,
-        Some((command, tags)) if command == "without" => browse(vocabulary, tags)?,
-        _ => {
-            eprintln!("usage: archive explain TAG...\n       archive without TAG...");
-            return Ok(ExitCode::from(2));
-        }
+        Some((command, words)) if command == "without" => match parse_excluded(words) {
+            Some(excluded) => browse(vocabulary, &excluded)?,
+            None => return Ok(usage()),
+        },
+        _ => return Ok(usage()),
     }
     Ok(ExitCode::SUCCESS)
+}
+
+fn usage() -> ExitCode {
+    eprintln!("usage: archive explain TAG...\n       archive without [[{ALLOW_MENTIONS}] TAG]...");
+    ExitCode::from(2)
+}
+
+/// Returns `None` if a flag has no tag after it.
+fn parse_excluded(words: &[String]) -> Option<Vec<Excluded<'_>>> {
+    let mut excluded = Vec::new();
+    let mut words = words.iter();
+    while let Some(word) = words.next() {
+        let allows_mentions = word == ALLOW_MENTIONS;
+        let wording =
+            if allows_mentions { words.next().filter(|tag| *tag != ALLOW_MENTIONS)? } else { word };
+        excluded.push(Excluded { wording, allows_mentions });
+    }
+    Some(excluded)
 }
 
 fn explain(vocabulary: &Vocabulary, tags: &[String]) -> Result<(), Box<dyn Error>> {
@@ -53,14 +73,13 @@ fn verb(link: &Link) -> String {
     }
 }
 
-fn browse(vocabulary: Vocabulary, excluded: &[String]) -> Result<(), Box<dyn Error>> {
-    for wording in excluded {
+fn browse(vocabulary: Vocabulary, excluded: &[Excluded]) -> Result<(), Box<dyn Error>> {
+    for Excluded { wording, .. } in excluded {
         if exclude(&vocabulary, wording)?.tags.is_empty() {
             eprintln!("{wording:?} isn't a known tag, so only that wording is hidden");
         }
     }
-    let excluded: Vec<&str> = excluded.iter().map(String::as_str).collect();
-    for story in Archive::new(vocabulary, sample_stories())?.browse(&excluded)? {
+    for story in Archive::new(vocabulary, sample_stories())?.browse_without(excluded)? {
         println!("{} [{}]", story.title, story.tags.join(", "));
     }
     Ok(())

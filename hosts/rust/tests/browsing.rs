@@ -24,7 +24,7 @@ fn a_crossover_that_might_have_the_character_is_hidden() {
 #[test]
 fn a_new_rule_reaches_old_stories_and_leaves_their_wording_alone() {
     let mut archive = archive();
-    assert_eq!(titles(&archive, &["Angst"]).len(), 4);
+    assert_eq!(titles(&archive, &["Angst"]).len(), 5);
     let mut rules = sample_rules();
     rules.push(Rule::Tag("Angst".into()));
     rules.push(Rule::Synonym { name: "I'm So Sorry".into(), tag: "Angst".into() });
@@ -74,4 +74,30 @@ mentions Death: "Implied/Referenced MCD" qualifies MCD > means Major Character D
 mentions Major Character Death: "Implied/Referenced MCD" qualifies MCD > means Major Character Death
 "#
     );
+}
+
+/// Returns the demo's exit code, and the titles that it lists.
+fn without(args: &[&str]) -> (i32, Vec<String>) {
+    let mut demo = Command::new(env!("CARGO_BIN_EXE_archive"));
+    let output = demo.arg("without").args(args).output().unwrap();
+    let listed = String::from_utf8(output.stdout).unwrap();
+    let titles = listed.lines().map(|line| line.split_once(" [").unwrap().0.into());
+    (output.status.code().unwrap(), titles.collect())
+}
+
+#[test]
+fn the_demo_allows_mentions_of_just_the_next_tag() {
+    let shown = |titles: &[&str]| (0, titles.iter().map(|title| title.to_string()).collect());
+    let (crossover, chair) = ("Gotham, Indiana", "The Empty Chair");
+    assert_eq!(without(&["Death", "Fluff"]), shown(&[crossover]));
+    assert_eq!(without(&["--allow-mentions", "Death", "Fluff"]), shown(&[crossover, chair]));
+    assert_eq!(without(&["Fluff", "--allow-mentions", "Death"]), shown(&[crossover, chair]));
+    assert_eq!(without(&["--allow-mentions", "Fluff", "Death"]), shown(&[crossover]));
+    assert_eq!(without(&["--allow-mentions", "Death", "MCD", "Fluff"]), shown(&[crossover]));
+}
+
+#[test]
+fn the_demo_refuses_the_flag_without_a_tag() {
+    assert_eq!(without(&["Death", "--allow-mentions"]), (2, vec![]));
+    assert_eq!(without(&["--allow-mentions", "--allow-mentions", "Death"]), (2, vec![]));
 }

@@ -1,7 +1,8 @@
 //! A large archive, and stories that are built to be slow. Run with --nocapture to see the times.
 
 use std::time::Instant;
-use stet_storytags::{exclude, resolve, Bond, Kind, Rule, Side, Vocabulary};
+use stet_storytags::{exclude, exclude_allowing_mentions, resolve};
+use stet_storytags::{Bond, Kind, Rule, Side, Vocabulary};
 
 fn timed<T>(what: &str, job: impl FnOnce() -> T) -> T {
     let start = Instant::now();
@@ -186,5 +187,16 @@ fn many_qualifiers() {
         assert_eq!((story.implied.len(), story.mentioned.len()), (implied, mentioned), "{what}");
         let exclusion = timed("  and excluding it", || exclude(&vocabulary, &tag).unwrap());
         assert!(exclusion.terms.iter().any(|term| story.terms.contains(term)), "{what}");
+        let allowing =
+            timed("  allowing mentions", || exclude_allowing_mentions(&vocabulary, &tag).unwrap());
+        assert!(allowing.terms.iter().any(|term| story.terms.contains(term)), "{what}");
     }
+
+    let tags: Vec<String> = (0..10_000)
+        .map(|n| format!("Implied/Referenced {}", character(n % WORLDS, n / WORLDS)))
+        .collect();
+    let story = timed("10,000 mentions", || resolve(&vocabulary, &tags).unwrap());
+    let hides = |terms: Vec<String>| terms.iter().any(|term| story.terms.contains(term));
+    assert!(hides(exclude(&vocabulary, "Name 0").unwrap().terms));
+    assert!(!hides(exclude_allowing_mentions(&vocabulary, "Name 0").unwrap().terms));
 }
