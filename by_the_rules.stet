@@ -12,7 +12,16 @@ pub proof fn chains_follow_the_rules(rules: [Rule], tags: [Text]) {
     }
   }
 
-  if Vocabulary.compile(rules) returns vocabulary { backed_by_rules(rules, vocabulary) }
+  if Vocabulary.compile(rules) returns vocabulary {
+    backed_by_rules(rules, vocabulary)
+
+    // The answer's chains are sound, so the vocabulary backs each step.
+    if resolve(vocabulary, tags) returns story {
+      prove every each in story.implied + story.mentioned {
+        is_sound(vocabulary, :all, Chains(), each.tag, each.chain)
+      }
+    }
+  }
 }
 
 // If the volunteers' rules lead from a name in the story to the one that a reader excludes, by
@@ -44,6 +53,7 @@ pub proof fn exclusion_follows_the_rules(
     has_what_is_given(rules, vocabulary)
     if resolve(vocabulary, tags) returns story {
       if gives_path(rules, path) { follows_the_path(vocabulary, story, path, path.size - 1) }
+      if exclude(vocabulary, excluded) returns exclusion { sharing(exclusion.terms, story.terms) }
     }
   }
 }

@@ -1,12 +1,12 @@
 // Rules about more than one call.
 
-part by_the_rules, unstated, proofs/proved, proofs/unstated
+part allowed, by_the_rules, unstated, proofs/proved, proofs/unstated
 
 import ./chains { Chains, Step, is_within }
 import ./drafts { drafts_in }
 import ./guesses { might_be, might_hold }
 import ./inference {
-  Findings, gives, has_each_mention, is_backed, is_complete, is_earned, is_found,
+  Findings, gives, has_each_mention, is_backed, is_complete, is_earned, is_found, is_sound,
   leaves_nothing_out, leaves_open, means_more, picks_out, stands_for_more, stays_complete,
 }
 import ./lists { in_order }
@@ -18,9 +18,10 @@ import ./names {
 import ./phrases { Joined, Phrase, phrases_excluded, phrases_in }
 import ./rules { Rule }
 import ./storytags {
-  Exclusion, Resolution, exclude, excludes_tag, is_term_of, is_unsettled, lists_open_names, resolve,
+  Exclusion, Resolution, exclude, exclude_allowing_mentions, excludes_tag, is_asked, is_qualified,
+  is_term_of, is_unsettled, lists_open_names, resolve,
 }
-import ./terms { Presence, has_term }
+import ./terms { Presence, has_term, sharing }
 import ./vocabulary {
   Meaning, Vocabulary, gives_edge, gives_meaning, gives_pairing, gives_synonym, gives_tag,
 }
@@ -88,6 +89,7 @@ pub proof fn exclusion_is_dependable(
   last = path[path.size - 1]
   if exclude(vocabulary, excluded) returns exclusion {
     prove if can_mean(vocabulary, excluded, last) { exclusion.rules_out(last) }
+    if resolve(vocabulary, tags) returns story { sharing(exclusion.terms, story.terms) }
   }
 
   // However the path's start was typed, the story touches it, and so all the rest.
@@ -132,6 +134,8 @@ pub proof fn wording_is_excluded(
       prove if is_in_story(vocabulary, tags, typed) and not typed.stance.is_denied() and key != "" {
         story.is_filed_under(key)
       }
+
+      if exclude(vocabulary, excluded) returns exclusion { sharing(exclusion.terms, story.terms) }
     }
   }
 }

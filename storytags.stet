@@ -94,6 +94,10 @@ export fn exclude(vocabulary: Vocabulary, wording: Str) -> Exclusion {
 // Like `exclude`, but shows a story that only mentions the tag. A wording that has a qualifier
 // other than a label already says what the reader minds, so it hides just what `exclude` would.
 export fn exclude_allowing_mentions(vocabulary: Vocabulary, wording: Str) -> Exclusion {
+  claim every tag: Text {
+    if means(vocabulary, :all, Chains(), wording, tag) { has_term(result.terms, :full, tag) }
+  }
+
   spec asked = phrases_excluded(vocabulary, wording)
   claim result.is_exact(vocabulary, asked, is_qualified(asked))
 

@@ -26,6 +26,7 @@ pub fn terms_for(full: [Text], mentions: [Text]) -> List<Text> {
       and has_term(result, :mention, subject) == mentions.has(subject)
   }
 
+  proof spelled_apart()
   in_order(
     full.map(subject => term_for(:full, subject))
       + mentions.map(subject => term_for(:mention, subject))
@@ -35,6 +36,22 @@ pub fn terms_for(full: [Text], mentions: [Text]) -> List<Text> {
 spec fn is_term_for(term: Str, presence: Presence, subject: Str) -> Bool {
   opaque
   term_for(presence, subject) returns _ and term == term_for(presence, subject)
+}
+
+// No term is for two things.
+proof fn spelled_apart() {
+  claim every term: Text {
+    every one: Text {
+      every other: Text {
+        not (is_term_for(term, :full, one) and is_term_for(term, :mention, other))
+          and every presence: Presence {
+            if is_term_for(term, presence, one) and is_term_for(term, presence, other) {
+              one == other
+            }
+          }
+      }
+    }
+  }
 }
 
 pub spec fn has_term(terms: [Text], presence: Presence, subject: Str) -> Bool {
@@ -48,6 +65,16 @@ pub spec fn are_terms(terms: [Text]) -> Bool {
   every term in terms {
     any presence: Presence {
       any subject: Text { is_term_for(term, presence, subject) }
+    }
+  }
+}
+
+// Two lists share a term just when they have one for the same subject and presence.
+pub proof fn sharing(first: [Text], second: [Text]) {
+  claim if are_terms(first) {
+    (any term in first { second.has(term) }) == any subject: Text {
+      (has_term(first, :full, subject) and has_term(second, :full, subject))
+        or (has_term(first, :mention, subject) and has_term(second, :mention, subject))
     }
   }
 }

@@ -8,6 +8,8 @@ proof fn follows_the_path(vocabulary: Vocabulary, story: Resolution, path: [Text
     story.touches(path[at]) and story.is_filed_under(path[at])
   }
 
+  claim if story.is_closed(vocabulary) and story.might_have(path[0]) { story.might_have(path[at]) }
+
   if at > 0 { follows_the_path(vocabulary, story, path, at - 1) }
 }
 
