@@ -5,7 +5,7 @@ freely typed tags imply or mention, by what chain, and what's still ambiguous. T
 stories and the index.
 
 ## Try it
-Build the crate, and run the demo in hosts/rust, which is a tiny site with four stories.
+Build the crate, and run the demo in hosts/rust, which is a tiny site with five stories.
 ```sh
 stet build --lib rust storytags.stet -o dist/rust   # To ship it, write `release` for `build`.
 cd hosts/rust
@@ -22,11 +22,19 @@ unknown: "i'm so sorry"
 The Last Patrol [batman, Robin, mcd, i'm so sorry]
 Night Off [Batman, Robin, Fluff]
 ```
+`--allow-mentions` before an excluded tag shows the stories that only mention that one tag.
+```console
+$ cargo run -q -- without Death Fluff
+Gotham, Indiana [Batman, Stranger Things, Robin]
+$ cargo run -q -- without --allow-mentions Death Fluff
+Gotham, Indiana [Batman, Stranger Things, Robin]
+The Empty Chair [Robin Buckley, MCD (mentioned), i'm so sorry]
+```
 
 ## Use it
 Add `stet_storytags = { path = "dist/rust" }` to your dependencies.
 ```rust
-use stet_storytags::{exclude, resolve, Rule, Vocabulary};
+use stet_storytags::{exclude, exclude_allowing_mentions, resolve, Kind, Rule, Side, Vocabulary};
 
 fn main() -> Result<(), Box<dyn std::error::Error>> {
     let vocabulary = Vocabulary::compile(&[
@@ -34,14 +42,19 @@ fn main() -> Result<(), Box<dyn std::error::Error>> {
         Rule::Tag("Major Character Death".into()),
         Rule::Synonym { name: "MCD".into(), tag: "Major Character Death".into() },
         Rule::Broader { tag: "Major Character Death".into(), broader: "Death".into() },
+        Rule::Qualifier { wording: "(mentioned)".into(), side: Side::After, kind: Kind::Mention },
     ])?;
 
     // When a story is saved, file it in your index under each of its terms.
-    let story = resolve(&vocabulary, &["mcd".into()])?;
+    let story = resolve(&vocabulary, &["mcd (mentioned)".into()])?;
 
     // When a reader excludes a tag, hide the stories that are filed under any of its terms.
     let exclusion = exclude(&vocabulary, "death")?;
     assert!(exclusion.terms.iter().any(|term| story.terms.contains(term)));
+
+    // If they allow mentions of that tag, do the same with these terms.
+    let exclusion = exclude_allowing_mentions(&vocabulary, "death")?;
+    assert!(!exclusion.terms.iter().any(|term| story.terms.contains(term)));
     Ok(())
 }
 ```
@@ -72,6 +85,31 @@ NOTES.md has the finer rules.
   couple of two such names takes 10 to 50 ms, and 500 of those couples take 4 seconds. So limit the
   number of tags too. A tag with 100,000 qualifiers takes up to a second.
 
+## Allowing mentions
+A reader chooses `exclude` or `exclude_allowing_mentions` for each tag. Both read the wording in the
+same way, report the same `tags`, and use the same index.
+
+| The story's tags | Excluding Death | With mentions allowed |
+|-|-|-|
+| "MCD", "tw: MCD" or "past MCD" | hides it | hides it |
+| "MCD (mentioned)" | hides it | shows it |
+| both "MCD (mentioned)" and "Suicide" | hides it | hides it |
+| "MCD & Angst (mentioned)", where MCD is `possible` | hides it | hides it |
+| "No MCD" | shows it | shows it |
+
+- That goes for pairings too, declared or not, and for unknown names, as in "spiders (mentioned)".
+- **A `possible` tag always hides its story,** even if it comes from a mention. So excluding Dick
+  Grayson still hides "Robin (mentioned)", unless the story's other tags say which Robin it is.
+- If the reader's wording has a qualifier other than a label, both ways hide the same stories.
+
+**To start offering it,** the site has to do these in order, since a mention now has its own terms.
+1. Use this version wherever you call `exclude`, and work out again any exclusion's terms that you've
+   saved. An older version's exclusion misses the mentions in a story that this one has filed.
+2. Resolve every story again, and replace its terms in the index. Until then, either way hides a
+   story as an ordinary exclusion did. The exception is a standard tag that begins with "%Term",
+   whose term has changed, so rebuild the index before you switch if you have one.
+3. Keep each reader's choice with each tag that they exclude, as `Excluded` does in the demo.
+
 ## Choosing a qualifier's kind
 A qualifier is declared once, with its wording, its side and its kind, and then works for every name.
 ```rust
@@ -84,7 +122,7 @@ Think of a story that has it on the name X, and take the first row that's always
 | has X, and the qualifier adds nothing | `Label` | "tw:", "#" | implied | hides it |
 | has some form of X | `Variant` | "Dark!", "past", "Graphic" | implied | hides it |
 | has no X at all | `Denial` | "No", "-free" | in no list | shows it |
-| may only touch on X | `Mention` | "Implied/Referenced", "(mentioned)" | mentioned | hides it |
+| may only touch on X | `Mention` | "Implied/Referenced", "(mentioned)" | mentioned | hides it, unless mentions are allowed |
 
 - **A wrong denial shows readers what they excluded.** If in doubt, as with "Almost no", choose a
   mention.
@@ -142,7 +180,7 @@ none is declared, it's proved that the names are just those above, and all state
 **finding the names, and which of the four each is, is only tested.** What follows from there is
 proved.
 
-**Exclusions**
+**Ordinary exclusions**
 - If the volunteers' rules lead from a name that isn't denied to the tag that a reader excludes,
   through synonyms, broader tags and pairings' members, the story shares a term with that exclusion.
 - So it does if the path starts at a meaning of an ambiguous name that isn't ruled out, or at the
@@ -159,6 +197,16 @@ proved.
   reader could mean, and the reader's words. A pairing of more than eight names can also have a term
   that stands for any pairing of that size and sign. Turning a pairing's names and meanings into its
   terms is only tested.
+- It makes no difference to them that mentions are filed apart, however a standard tag is spelled. A
+  story is hidden exactly when it has one of the exclusion's tags or words, as a mention or not.
+
+**With mentions allowed**
+- The same standard tags are reported, and no story is hidden that the ordinary exclusion shows.
+- A story is hidden if a tag that it has or might have leads to the excluded one, whatever else it
+  mentions.
+- If a qualifier other than a label is found in the reader's wording, both ways hide the same stories.
+- Otherwise it's hidden exactly as by the ordinary exclusion, but with its `mentioned` list and the
+  words of its mentioned names and pairings left out.
 
 **Answers**
 - The `implied`, `possible` and `mentioned` tags are exactly those that follow by the rules in
@@ -181,8 +229,8 @@ proved.
 - A vocabulary that compiles has every rule's tag, synonym, meaning, broader tag, pairing or
   qualifier, and none that no rule gives.
 
-The claims are on `resolve`, `exclude` and `Vocabulary.compile`, and in proved.stet,
-by_the_rules.stet and unstated.stet. None of them relies on a check at run time.
+The claims are on the four exported functions, and in proved.stet, by_the_rules.stet, unstated.stet
+and allowed.stet. None of them relies on a check at run time.
 
 ## What's only tested
 - The functions in wording.stet, which the claims share with the code. They decide which wordings
@@ -193,7 +241,8 @@ by_the_rules.stet and unstated.stet. None of them relies on a check at run time.
   that each such mix hides the story.
 - Reading a tag that has qualifiers, in drafts.stet and what it calls, which the claims take as
   given. That's where the qualifiers are, which names they leave, how far a mention or a denial
-  reaches, and what's left of a reader's wording without its labels.
+  reaches, what's left of a reader's wording without its labels, and whether it has any others.
+- That an index from before mentions were filed apart still works.
 - That compiling indexes each known name with a sign for those functions, and which are pairings.
 - That the calls return, and don't panic.
 - The list of unknown names, the order of each list, and that nothing is listed twice.
@@ -204,6 +253,6 @@ by_the_rules.stet and unstated.stet. None of them relies on a check at run time.
 - The Rust caller. The times above were only measured.
 
 tests/model.tests compares thousands of small archives with a slow model. tests/guesses.tests does
-that for guesses, tests/stances.tests for qualifiers, and tests/refusals.tests for bad rules.
-tests/jumbles.tests tries qualifiers and names that overlap. test/hosts.sh runs the Rust tests, which
-include the large inputs.
+that for guesses, tests/stances.tests for qualifiers and allowed mentions, and tests/refusals.tests
+for bad rules. tests/jumbles.tests tries qualifiers and names that overlap. test/hosts.sh runs the
+Rust tests, which include the large inputs.
