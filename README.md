@@ -103,8 +103,8 @@ same way, report the same `tags`, and use the same index.
 - If the reader's wording has a qualifier other than a label, both ways hide the same stories.
 
 **To start offering it,** the site has to do these in order, since a mention now has its own terms.
-1. Use this version wherever you call `exclude`, and work out again any exclusion's terms that you've
-   saved. An older version's exclusion misses the mentions in a story that this one has filed.
+1. Use this version wherever you call `exclude`, and work out again any exclusion's terms that
+   you've saved. An older version's exclusion misses the mentions in a story that this one filed.
 2. Resolve every story again, and replace its terms in the index. Until then, either way hides a
    story as an ordinary exclusion did. The exception is a standard tag that begins with "%Term",
    whose term has changed, so rebuild the index before you switch if you have one.
@@ -191,12 +191,12 @@ proved.
   reader's wording. Finding the known names that a guess rests on is only tested.
 - Excluding some words hides a story that has them as a name and doesn't deny it, even if no rule
   mentions them.
-- There are no other terms to hide a story by. A story's are just the tags that it has, might have
-  or mentions, the words of its names that aren't denied, and its wordings with their qualifiers,
-  with a resolved name in a pairing also as its meaning. An exclusion's are just the tags that the
-  reader could mean, and the reader's words. A pairing of more than eight names can also have a term
-  that stands for any pairing of that size and sign. Turning a pairing's names and meanings into its
-  terms is only tested.
+- There are no other terms to hide a story by. A story's are just for the tags that it has, might
+  have or mentions, the words of its names that aren't denied, and its wordings with their
+  qualifiers, with a resolved name in a pairing also as its meaning. An exclusion's are just for the
+  tags that the reader could mean, and the reader's words. A pairing of more than eight names can
+  also have a term that stands for any pairing of that size and sign. Turning a pairing's names and
+  meanings into its terms is only tested.
 - It makes no difference to them that mentions are filed apart, however a standard tag is spelled. A
   story is hidden exactly when it has one of the exclusion's tags or words, as a mention or not.
 
@@ -204,9 +204,10 @@ proved.
 - The same standard tags are reported, and no story is hidden that the ordinary exclusion shows.
 - A story is hidden if a tag that it has or might have leads to the excluded one, whatever else it
   mentions.
-- If a qualifier other than a label is found in the reader's wording, both ways hide the same stories.
-- Otherwise it's hidden exactly as by the ordinary exclusion, but with its `mentioned` list and the
-  words of its mentioned names and pairings left out.
+- If a qualifier other than a label is found in the reader's wording, both ways hide the same
+  stories.
+- Otherwise a story is hidden exactly as by the ordinary exclusion, but with its `mentioned` list
+  and the words of its mentioned names and pairings left out.
 
 **Answers**
 - The `implied`, `possible` and `mentioned` tags are exactly those that follow by the rules in
