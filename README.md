@@ -173,32 +173,35 @@ Rape/Non-Con.
 ## What's proved
 These hold for all rules and stories, whenever the calls return. A story's *names* are its tags and
 the parts that they're split into, such as MCD in "OC/MCD". A *typed pairing* is a name that's split
-into two or more. A name that a rule defines is never split, so it means only what the rules say.
+into two or more. Each name is *stated*, mentioned, guessed or denied. A story is *hidden* if it
+shares a term with the exclusion.
 
-Each name is *stated*, mentioned, guessed or denied. In a tag where no qualifier is found, as when
-none is declared, it's proved that the names are just those above, and all stated. In any other tag,
-**finding the names, and which of the four each is, is only tested.** What follows from there is
-proved.
+**Reading a wording is only tested,** whether it's a writer's or a reader's. The proofs begin with
+what was found in it, so they don't rule out a story being shown because something was missed.
+Reading means:
+- deciding which wordings are the same name, and where a tag is split
+- finding the qualifiers, the names that they leave, and which are mentioned, guessed or denied
+- finding the known names that a guess rests on, such as Rape/Non-Con for "Non-Con/Rape"
+- working out the words that a qualified wording or an undeclared pairing is matched by
+
+Two things about it are proved. A whole tag that a rule defines is never split or stripped of a
+qualifier. And in a tag where no qualifier is found, every name is stated.
 
 **Ordinary exclusions**
-- If the volunteers' rules lead from a name that isn't denied to the tag that a reader excludes,
-  through synonyms, broader tags and pairings' members, the story shares a term with that exclusion.
-- So it does if the path starts at a meaning of an ambiguous name that isn't ruled out, or at the
-  standard form of a typed pairing, in any order and by any of its members' names. A meaning is only
-  ruled out if the story is in another meaning's world, and not in this one's. The reader can type
-  an ambiguous name or a pairing too.
-- So it does if the path starts at a guess at one of the story's names, or ends at a guess at the
-  reader's wording. Finding the known names that a guess rests on is only tested.
+- A story is hidden if one of its names that isn't denied leads to the excluded tag, through the
+  volunteers' synonyms, broader tags and pairings' members.
+- That includes a declared pairing that's typed in any order and by any of its members' names, and
+  each guess that's found.
+- It includes each meaning of an ambiguous name, unless the story is in another meaning's world and
+  not in this one's.
+- The reader can also type an ambiguous name, a pairing, or a wording that's guessed at.
 - Excluding some words hides a story that has them as a name and doesn't deny it, even if no rule
-  mentions them.
-- There are no other terms to hide a story by. A story's are just for the tags that it has, might
-  have or mentions, the words of its names that aren't denied, and its wordings with their
-  qualifiers, with a resolved name in a pairing also as its meaning. An exclusion's are just for the
-  tags that the reader could mean, and the reader's words. A pairing of more than eight names can
-  also have a term that stands for any pairing of that size and sign. Turning a pairing's names and
-  meanings into its terms is only tested.
-- It makes no difference to them that mentions are filed apart, however a standard tag is spelled. A
-  story is hidden exactly when it has one of the exclusion's tags or words, as a mention or not.
+  knows them.
+- Nothing else hides a story. It must have, possibly have or mention a tag that the reader could
+  mean, or else match the reader's words. Those are matched with its names that aren't denied, its
+  wordings with their qualifiers, and its pairings with resolved names as their meanings. A pairing
+  of more than eight names can also match any other of that size and sign.
+- Filing mentions under their own terms changes none of this, however a standard tag is spelled.
 
 **With mentions allowed**
 - The same standard tags are reported, and no story is hidden that the ordinary exclusion shows.
@@ -210,17 +213,19 @@ proved.
   and the words of its mentioned names and pairings left out.
 
 **Answers**
-- The `implied`, `possible` and `mentioned` tags are exactly those that follow by the rules in
-  NOTES.md, and no tag is in two of those lists. The `ambiguous` names and their meanings are exactly
-  those that are left. A guess adds only to the `possible` tags.
+- The `implied`, `possible` and `mentioned` tags are exactly those that follow from the names and
+  guesses that were found, and no tag is in two of those lists. A guess adds only `possible` tags.
+- The `ambiguous` list has exactly the stated or mentioned names that aren't resolved, each with the
+  meanings that are left.
 - Every implied tag follows from stated names alone, so none is there just for a mention or a denial.
-- Adding a tag whose names are all denied changes none of the three lists' tags, and no term but
-  those for that tag's own wording.
+- Adding a tag whose names are all denied changes none of the three lists' tags, and loses no term.
+  That needs any typed pairing in it to be denied too. It's only tested that the terms it adds are
+  just for its own wording, so that "No MCD" isn't hidden by excluding MCD.
 - When a stated name is resolved, the story with that name struck out is still in the meaning's
   world, and in no world where the name means something else. When a chain resolves a mentioned one,
   the story's implied tags have the meaning's world, and no rival's.
-- Guesses aside, a typed pairing gives a standard one exactly when the sign is the same, and some
-  choice of its names' meanings that count gives all of the members and nobody else.
+- Guesses aside, a typed pairing gives a declared one exactly when the sign is the same, and its
+  names, as the story leaves their meanings, can be all of the members and nobody else.
 - Each implied or mentioned tag has an unbroken chain that begins with one of the author's tags.
   Each step is a volunteer's rule, or picks a name out of a joined tag or out of its qualifiers.
 - Where an answer quotes a whole tag, it's the author's, byte for byte.
