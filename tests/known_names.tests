@@ -1,0 +1,104 @@
+// The owner's cases of known names that have a qualifier's words, and others on the same rules.
+
+import ../rules { Rule }
+import ../storytags { exclude, exclude_allowing_mentions, resolve }
+import ../vocabulary { Vocabulary }
+
+fn archive(more: [Rule] = []) -> Vocabulary {
+  tags: List<Text> = [
+    "Rape/Non-Con",
+    "Sexual Violence",
+    "Hurt/No Comfort",
+    "Past Abuse/Trauma",
+    "Death",
+    "Suicide",
+    "Implied Character Death",
+    "Referenced Suicide",
+    "Angst",
+    "Harry Potter",
+    "Draco Malfoy",
+    "Ron Weasley",
+    "Dark!Harry",
+    "Drarry",
+    "Steve",
+    "OC",
+    "Threesome",
+    "Steve/OC/OC",
+  ]
+
+  rules: List<Rule> = [
+    :synonym("Noncon", "Rape/Non-Con"),
+    :synonym("Harry", "Harry Potter"),
+    :synonym("Draco", "Draco Malfoy"),
+    :synonym("Ron", "Ron Weasley"),
+    :broader("Rape/Non-Con", "Sexual Violence"),
+    :broader("Suicide", "Death"),
+    :broader("Implied Character Death", "Death"),
+    :broader("Dark!Harry", "Harry Potter"),
+    :broader("Steve/OC/OC", "Steve"),
+    :broader("Steve/OC/OC", "OC"),
+    :broader("Steve/OC/OC", "Threesome"),
+    :pairing("Drarry", :romantic, ["Harry Potter", "Draco Malfoy"]),
+    :qualifier("tw:", :before, :label),
+    :qualifier("Graphic", :before, :variant),
+    :qualifier("past", :before, :variant),
+    :qualifier("Dark!", :before, :variant),
+    :qualifier("Implied/Referenced", :before, :mention),
+    :qualifier("Mentioned/Implied", :before, :mention),
+    :qualifier("No", :before, :denial),
+    :qualifier("Non-", :before, :denial),
+    :qualifier("(mentioned)", :after, :mention),
+  ]
+
+  Vocabulary.compile(tags.map(tag => Rule.tag(tag)) + rules + more)
+}
+
+data Answer { implied: List<Text> = [], possible: List<Text> = [], mentioned: List<Text> = [] }
+
+fn answer(tags: [Text], more: [Rule] = []) -> Answer {
+  resolution = resolve(archive(more), tags)
+  Answer {
+    implied: resolution.implied.map(each => each.tag),
+    possible: resolution.possible,
+    mentioned: resolution.mentioned.map(each => each.tag),
+  }
+}
+
+// What the two ways of excluding do with a story.
+type Outcome = hidden | hidden_unless_allowed | shown
+
+fn excluding(wording: Str, tags: [Text], more: [Rule] = []) -> Outcome {
+  vocabulary = archive(more)
+  filed_under = resolve(vocabulary, tags).terms
+  ways = [exclude(vocabulary, wording), exclude_allowing_mentions(vocabulary, wording)]
+  match ways.map(way => way.terms.any(term => filed_under.has(term))) {
+    [true, true] => :hidden
+    [true, false] => :hidden_unless_allowed
+    [false, false] => :shown
+    else => panic("allowing mentions hid a story")
+  }
+}
+
+const noncon: List<Text> = ["Rape/Non-Con", "Sexual Violence"]
+const drarry: List<Text> = ["Draco Malfoy", "Drarry", "Harry Potter"]
+
+test "a known name in another order is guessed at under a label, a variant or a mention" {
+  wording =
+    each("Graphic Non-Con/Rape", "Implied/Referenced Non-Con/Rape", "Non-Con/Rape (mentioned)")
+  expect answer([wording]) == Answer { possible: noncon }
+  expect excluding(each("Rape/Non-Con", "Sexual Violence", "Noncon"), [wording]) == :hidden
+}
+
+test "it isn't guessed at if it's denied" {
+  wording = each("No Rape/Non-Con", "No Non-Con/Rape", "No tw: Non-Con/tw: Rape")
+  expect answer([wording]) == Answer {} and excluding("Noncon", [wording]) == :shown
+}
+
+test "a guess survives whatever words the known name has" {
+  expect excluding("Hurt/No Comfort", ["No Comfort/Hurt (mentioned)"]) == :hidden
+  expect excluding("Past Abuse/Trauma", ["Graphic Trauma/Past Abuse"]) == :hidden
+  short: List<Rule> = [:synonym("HP/Dark One", "Drarry"), :qualifier("Dark", :before, :variant)]
+  expect excluding("Drarry", ["past HP/Dark One/Angst"], short) == :hidden
+  expect answer(["past HP/Dark One/Angst"], short)
+    == Answer { implied: ["Angst"], possible: drarry }
+}
