@@ -1,0 +1,131 @@
+// Draws known names that have qualifiers' words in them, and types them under further qualifiers.
+// Each story is built from a name, so what it should give is known without reading it.
+
+import random
+import ../rules { Bond, Kind, Rule, Side }
+import ../storytags { exclude, exclude_allowing_mentions, resolve }
+import ../vocabulary { Vocabulary }
+import ./model { Join, pick }
+
+data Word { text: Text, side: Side, kind: Kind }
+
+const words: List<Word> = [
+  Word { text: "tw: ", side: :before, kind: :label },
+  Word { text: "w/", side: :before, kind: :label },
+  Word { text: " & co", side: :after, kind: :label },
+  Word { text: "past ", side: :before, kind: :variant },
+  Word { text: "Dark!", side: :before, kind: :variant },
+  Word { text: " Jr.", side: :after, kind: :variant },
+  Word { text: "Implied/Referenced ", side: :before, kind: :mention },
+  Word { text: " (mentioned)", side: :after, kind: :mention },
+  Word { text: "No ", side: :before, kind: :denial },
+  Word { text: "Non-", side: :before, kind: :denial },
+  Word { text: "-free", side: :after, kind: :denial },
+]
+
+const affirming: List<Kind> = [:label, :variant, :mention]
+
+fn Word.on(self, name: Str) -> Text {
+  if @side is :before { "{@text}{name}" } else { "{name}{@text}" }
+}
+
+fn Word.rule(self) -> Rule { :qualifier(@text, @side, @kind) }
+
+// Puts up to two qualifiers of these kinds on a name.
+fn dressed(edit rng: random.Rng, name: Text, kinds: [Kind]) -> Text {
+  suitable = words.filter(word => kinds.has(word.kind))
+  var text = name
+  for _ in 0..rng.below(3) { text = suitable[rng.below(suitable.size)].on(text) }
+
+  text
+}
+
+fn Join.dressed(self, edit rng: random.Rng, kinds: [Kind]) -> Join {
+  var names = List<Text>()
+  for name in @names { names.push(dressed(edit rng, name, kinds)) }
+
+  Join { ..self, names }
+}
+
+fn Join.rotated(self) -> Join { Join { ..self, names: @names[1..] + @names[..1] } }
+
+fn draw_name(edit rng: random.Rng) -> Join {
+  letters: List<Text> = ["A", "B", "C"]
+  Join { bond: Bond.all[rng.below(2)], names: letters[..2 + rng.below(2)] }.dressed(
+    edit rng,
+    Kind.all,
+  )
+}
+
+// Makes tags of some of the names.
+fn draw_tags(edit rng: random.Rng, names: [Text]) -> List<Rule> {
+  var tags = List<Rule>()
+  for _ in 0..rng.below(3) { tags.push(:tag(pick(edit rng, names))) }
+
+  tags
+}
+
+fn compiled(rules: [Rule]) -> Vocabulary {
+  cast: List<Rule> = [
+    :tag("Theme"),
+    :tag("Harry"),
+    :tag("Draco"),
+    :tag("Couple"),
+    :pairing("Couple", :romantic, ["Harry", "Draco"]),
+  ]
+  Vocabulary.compile(cast + words.map(word => word.rule()) + rules)
+}
+
+type Status = implied | possible | mentioned | absent
+
+// Returns the list that a story has the tag in, and checks that it's hidden accordingly.
+fn status_of(vocabulary: Vocabulary, tag: Str, wording: Text) -> Status {
+  story = resolve(vocabulary, [wording])
+  status: Status = if story.implied.any(each => each.tag == tag) {
+    :implied
+  } else if story.possible.has(tag) {
+    :possible
+  } else if story.mentioned.any(each => each.tag == tag) {
+    :mentioned
+  } else {
+    :absent
+  }
+
+  expect exclude(vocabulary, tag).terms.any(term => story.terms.has(term)) == (status != :absent)
+  expect exclude_allowing_mentions(vocabulary, tag).terms.any(term => story.terms.has(term))
+    == (status is :implied | :possible)
+  status
+}
+
+const trial_count = 3000
+
+test "any known name in another order is possible, unless it's denied or a part is missing" {
+  set_time_limit(120s)
+  for seed in 0..trial_count {
+    var rng = random.new(u64(seed))
+    name = draw_name(edit rng)
+    typed = name.rotated().dressed(edit rng, affirming)
+    others = draw_tags(edit rng, name.names + typed.names)
+    vocabulary = compiled(others + [:synonym(name.wording(), "Theme")])
+    expect status_of(vocabulary, "Theme", typed.wording()) == :possible
+    expect status_of(vocabulary, "Theme", typed.wording().replace("A", "X")) == :absent
+    labeled = name.rotated().dressed(edit rng, [:label])
+    expect status_of(vocabulary, "Theme", "No {labeled.wording()}") == :absent
+  }
+}
+
+test "any pairing's short name is possible in a longer tag, but not in another order" {
+  set_time_limit(120s)
+  for seed in 0..trial_count {
+    var rng = random.new(u64(seed))
+    name = draw_name(edit rng)
+    var typed = copy name
+    typed.names.insert([0, name.names.size][rng.below(2)], "X")
+    typed = typed.dressed(edit rng, affirming)
+    others = draw_tags(edit rng, name.names + typed.names)
+    vocabulary = compiled(others + [:synonym(name.wording(), "Couple")])
+    expect status_of(vocabulary, "Couple", typed.wording()) == :possible
+    reversed = Join { ..typed, names: typed.names.reversed() }
+    expect status_of(vocabulary, "Couple", reversed.wording()) == :absent
+  }
+}
