@@ -104,6 +104,9 @@
 - Two known names that overlap in one place of a pairing, as "Young Harry" and "Harry Jr." can, are
   each tried in that place. Beyond eight such readings of a tag, both are members. One that lies
   within the other's qualified wording, as "Dark!Y" does in "Dark!Y/N", counts but takes no place.
+- A guess by another order, or at a pairing's short name, survives labels, variants and mentions,
+  whatever words the known name has. It tries each qualifier both as one and as words of that name,
+  except that a denial that's part of a known name stays on.
 - A known name with a qualifier in its middle, as in "Hurt/#Comfort", is only a guess, and its parts
   count as names.
 - A sign inside a qualifier doesn't split the tag, unless the qualifier would cut a known name. A

@@ -28,6 +28,11 @@ pub fn Atoms.key_between(self, start: Int, end: Int) -> Str {
   @key[@all[start].key_start..@all[end - 1].key_end]
 }
 
+// Returns whether the key has a space before the atom at this position.
+pub fn Atoms.is_spaced_at(self, at: Int) -> Bool {
+  0 < at < @all.size and @all[at - 1].key_end < @all[at].key_start
+}
+
 // Returns each atom, and whether there's a space before it.
 fn cut(wording: Str) -> List<(Atom, Bool)> {
   signs = Map.of_pairs(signs_in(wording))

@@ -1,14 +1,15 @@
 // Lists what a tag with qualifiers says: each name and typed pairing in it, with its stance.
 
+import ./disguises { Search }
 import ./guesses { pairings_of }
-import ./outlines { Group, Outline, outlines_of }
+import ./outlines { Group, Outline, are_qualified, outlines_of }
 import ./phrases { meanings_of }
 import ./qualifiers { combined }
 import ./reach { Pairing, Stance, stances_of }
 import ./rules { Bond }
 import ./scans { Found, Scan, Span }
 import ./vocabulary { Vocabulary }
-import ./wording { key_of, names_cut, no_compounds, split_at }
+import ./wording { key_of, no_compounds, split_at }
 
 // A phrase that hasn't been looked up. Unless it's literal, its texts have no qualifiers.
 pub data Draft { text: Text, stance: Stance, split: Split? = none, quote: Quote? = none }
@@ -18,13 +19,28 @@ pub data Split { bond: Bond, names: List<Text> }
 // Some words as they were typed, with the qualifiers at their two ends and without them.
 pub data Quote { outer: Text, inner: Text }
 
-// Returns each draft once, sorted by its text, or none of them if the tag has no qualifiers.
-pub fn drafts_in(vocabulary: Vocabulary, wording: Str) -> List<Draft> {
+// What a tag says, which is empty if no qualifier comes off it, and what else it might mean. Even a
+// qualifier that's part of a known name, and so stays on, can lead to a guess.
+pub data Drafts { said: List<Draft> = [], guesses: List<Draft> = [] }
+
+pub spec fn Drafts.is_empty(self) -> Bool { @said.is_empty() and @guesses.is_empty() }
+
+// Returns each draft once, sorted by its text.
+pub fn drafts_in(vocabulary: Vocabulary, wording: Str) -> Drafts {
   claim if vocabulary.qualifiers.is_empty() or is_known(vocabulary, wording) { result.is_empty() }
 
-  if cannot_be_qualified(vocabulary, wording) { return [] }
-  scan = Scan.of(vocabulary, wording) else return []
-  drafts = outlines_of(vocabulary, scan).flat_map(outline => drafts_of(vocabulary, scan, outline))
+  if cannot_be_qualified(vocabulary, wording) { return Drafts {} }
+  loose = Scan.loose(vocabulary, wording) else return Drafts {}
+  scan = loose.settled(vocabulary)
+  outlines = outlines_of(vocabulary, scan)
+  all = outlines.map(outline => drafts_of(vocabulary, loose, scan, outline))
+  Drafts {
+    said: if are_qualified(outlines) { once_each(all.flat_map(each => each.said)) } else { [] },
+    guesses: once_each(all.flat_map(each => each.guesses)),
+  }
+}
+
+fn once_each(drafts: [Draft]) -> List<Draft> {
   Set.of(drafts).keys().sorted_by(draft => draft.text[..])
 }
 
@@ -34,7 +50,9 @@ pub fn drafts_for_reader(vocabulary: Vocabulary, wording: Str) -> List<Draft> {
 
   if cannot_be_qualified(vocabulary, wording) { return [] }
   scan = Scan.of(vocabulary, wording) else return []
-  outlines_of(vocabulary, scan).flat_map(outline => request_of(vocabulary, scan, outline))
+  outlines = outlines_of(vocabulary, scan)
+  if not are_qualified(outlines) { return [] }
+  outlines.flat_map(outline => request_of(vocabulary, scan, outline))
 }
 
 fn request_of(vocabulary: Vocabulary, scan: Scan, outline: Outline) -> List<Draft> {
@@ -59,7 +77,7 @@ fn is_known(vocabulary: Vocabulary, text: Str) -> Bool {
   vocabulary.sense_of(key_of(text)) is not :unknown
 }
 
-fn drafts_of(vocabulary: Vocabulary, scan: Scan, outline: Outline) -> List<Draft> {
+fn drafts_of(vocabulary: Vocabulary, loose: Scan, scan: Scan, outline: Outline) -> Drafts {
   joins = joins_in(scan, outline)
   declared = joins.filter(join => {
     join.pairing.ends.reaches() and not join.split.pairings(vocabulary).is_empty()
@@ -82,13 +100,13 @@ fn drafts_of(vocabulary: Vocabulary, scan: Scan, outline: Outline) -> List<Draft
   strays = outline.groups
     .filter(group => group.members.is_empty() and not group.span.is_empty())
     .map(group => Draft { text: scan.text_of(group.span), stance: :guessed })
-  names
+  said = names
     + pairings
     + strays
     + names_interrupted(vocabulary, scan, outline)
     + outline.groups.flat_map(group => pairings_swallowed(vocabulary, scan, outline, group))
-    + joins.flat_map(join => names_with_qualifiers(vocabulary, scan, outline, join))
     + literal_drafts(scan, outline)
+  Drafts { said, guesses: names_disguised(vocabulary, loose, outline, joins, pairings) }
 }
 
 // Returns the tag, and each part that has more than labels, as a reader might exclude them.
@@ -130,7 +148,7 @@ fn joins_in(scan: Scan, outline: Outline) -> List<Join> {
       join_of(outline, group, Split { bond: :romantic, names })
     })
 
-  if outline.groups.size == 1 { return couples }
+  if outline.groups.size == 1 or outline.names.is_empty() { return couples }
   names = outline.groups
     .filter(group => not group.span.is_empty())
     .map(group => scan.text_without(group.sole_name() else group.span, outline.qualifiers))
@@ -179,25 +197,33 @@ fn names_interrupted(vocabulary: Vocabulary, scan: Scan, outline: Outline) -> Li
   guesses
 }
 
-// A known name can have a qualifier's words in it, as "Hurt/No Comfort" does. Returns a guess at
-// each such name that a join has in another order or cuts up, which its bare text wouldn't show.
-fn names_with_qualifiers(
+// Returns a guess at each known name that the outline's bare text wouldn't show. `pairings` has the
+// draft of each join.
+fn names_disguised(
   vocabulary: Vocabulary,
-  scan: Scan,
+  loose: Scan,
   outline: Outline,
-  join: Join,
+  joins: [Join],
+  pairings: [Draft],
 ) -> List<Draft> {
-  bare = key_of(scan.text_without(join.span, outline.qualifiers))
-  bond = join.split.bond
-  Set.of([key_of(scan.text_without(join.span, outline.labels)), copy scan.key_of(join.span)])
-    .keys()
-    .filter(key => key != bare)
-    .flat_map(
-      key => vocabulary.orders.others_of(key, bond)
-        + names_cut(key, bond, vocabulary.compounds, vocabulary.pairing_names)
-    )
-    .filter(name => not bare.contains(name))
-    .map(name => Draft { text: name, stance: :guessed })
+  search = Search.of(vocabulary, loose, outline) else return []
+  var mentions = Map<(Span, Bond), Draft>()
+  for at, join in joins {
+    if pairings[at].stance is :mentioned { mentions[(join.span, join.split.bond)] = pairings[at] }
+  }
+
+  stretches =
+    outline.groups.map(group => (group.span, Bond.romantic)) + [(loose.whole(), Bond.platonic)]
+  reordered = stretches.flat_map(((span, bond)) => {
+    search.names_reordered(span, bond).map(text => guess_at(text, mentions.get((span, bond))))
+  })
+
+  reordered + search.names_in_order().map(text => guess_at(text))
+}
+
+// As another wording of a mentioned pairing, a guess leaves out what the mention certainly means.
+fn guess_at(text: Text, mention: Draft? = none) -> Draft {
+  if mention is some(draft) { Draft { ..draft, text } } else { Draft { text, stance: :guessed } }
 }
 
 // If "Dark!Harry" and "Harry/Draco" are both known, "Dark!Harry/Draco" isn't split. Returns a guess

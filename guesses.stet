@@ -85,7 +85,7 @@ fn pairings_overlapped(vocabulary: Vocabulary, text: Str, bond: Bond) -> List<Te
 
 // Returns the pairings that a name can mean, and whose members its parts can't. So cutting "H/D"
 // loses one, and cutting "Harry/Draco" doesn't.
-fn pairings_lost(vocabulary: Vocabulary, name: Str) -> List<Text> {
+pub fn pairings_lost(vocabulary: Vocabulary, name: Str) -> List<Text> {
   claim every tag: Text { result.has(tag) == is_short_name(vocabulary, name, tag) }
 
   spelled_out = Bond.all.flat_map(sign => pairings_spelled_out(vocabulary, name, sign))

@@ -25,13 +25,14 @@ pub fn Group.sole_name(self) -> Span? {
 // doubles the outlines, so beyond this many they're both members, as if they'd been joined.
 const most_outlines = 8
 
-// Returns none of them if no qualifier comes off a name.
-pub fn outlines_of(vocabulary: Vocabulary, scan: Scan) -> List<Outline> {
-  names = names_in(vocabulary, scan)
-  if names.all(found => found.name == found.extent) { return [] }
+// Returns whether a qualifier comes off any name.
+pub fn are_qualified(outlines: [Outline]) -> Bool {
+  outlines.any(outline => outline.names.any(found => found.name != found.extent))
+}
 
+pub fn outlines_of(vocabulary: Vocabulary, scan: Scan) -> List<Outline> {
   var choices: List<List<Found>> = [[]]
-  for place in names.chunks_by(found => found.extent) {
+  for place in names_in(vocabulary, scan).chunks_by(found => found.extent) {
     rivals = unlike(scan, place)
     if rivals.size > 1 and choices.size * rivals.size <= most_outlines {
       choices = choices.flat_map(choice => rivals.map(found => choice + [found]))

@@ -17,7 +17,9 @@ fn sample() -> Vocabulary {
 // Writes each outline with "+" between a group's members, and ";" between the groups.
 fn sketch(wording: Str) -> List<Text> {
   scan = Scan.of(sample(), wording) else return []
-  outlines_of(sample(), scan).map(outline => {
+  outlines = outlines_of(sample(), scan)
+  if not are_qualified(outlines) { return [] }
+  outlines.map(outline => {
     groups =
       outline.groups.map(group => group.members.map(found => scan.text_of(found.name)).join(" + "))
     groups.join("; ")

@@ -1,7 +1,7 @@
 // Finds the names and pairings in a story's tags, and looks each one up.
 
 import ./chains { Chains, Implied, Step, is_within }
-import ./drafts { Draft, Quote, drafts_for_reader, drafts_in }
+import ./drafts { Draft, Drafts, Quote, drafts_for_reader, drafts_in }
 import ./meanings { Reading }
 import ./names {
   are_keys_of, are_read, bond_of, is_crowd_term, is_joined_term, is_meant_key, is_name_in,
@@ -107,11 +107,22 @@ pub fn Story.read(vocabulary: Vocabulary, take tags: List<Text>) -> Story {
 
 pub fn phrases_in(vocabulary: Vocabulary, wording: Str) -> List<Phrase> {
   claim every phrase in result { phrase.wording == wording and phrase.is_from(vocabulary) }
-  claim are_phrases_of(vocabulary, wording, drafts_in(vocabulary, wording), result)
 
-  drafts = drafts_in(vocabulary, wording)
-  if drafts.is_empty() { return plain_phrases_in(vocabulary, wording) }
-  drafts.map(draft => phrase_from(vocabulary, wording, draft))
+  // It has what the tag says, and then the guesses.
+  spec drafted = drafts_in(vocabulary, wording)
+  spec count = result.size - drafted.guesses.size
+  claim count >= 0
+    and are_phrases_of(vocabulary, wording, drafted.said, result[..count])
+    and are_as_drafted(drafted.guesses, result[count..])
+
+  Drafts { said, guesses } = drafts_in(vocabulary, wording)
+  phrases = if said.is_empty() {
+    plain_phrases_in(vocabulary, wording)
+  } else {
+    said.map(draft => phrase_from(vocabulary, wording, draft))
+  }
+
+  phrases + guesses.map(draft => phrase_from(vocabulary, wording, draft))
 }
 
 // A tag with no qualifiers has a plain phrase for each name in it, and no others.
@@ -126,8 +137,12 @@ pub spec fn are_phrases_of(
       is_name_in(vocabulary, wording, name) == any phrase in phrases { phrase.name.text == name }
     }
   } else {
-    phrases.size == drafts.size and every at, phrase in phrases { phrase.is_as_drafted(drafts[at]) }
+    are_as_drafted(drafts, phrases)
   }
+}
+
+spec fn are_as_drafted(drafts: [Draft], phrases: [Phrase]) -> Bool {
+  phrases.size == drafts.size and every at, phrase in phrases { phrase.is_as_drafted(drafts[at]) }
 }
 
 fn phrase_from(vocabulary: Vocabulary, wording: Str, draft: Draft) -> Phrase {

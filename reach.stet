@@ -72,7 +72,7 @@ spec fn are_covered(names: [Found], declared: [Pairing], effects: [Effect]) -> B
 }
 
 // "No Harry/No Draco" says the same of Draco twice over, and doesn't deny a denial.
-fn covered(own: Effect, cover: Effect) -> Effect {
+pub fn covered(own: Effect, cover: Effect) -> Effect {
   if own == cover { own } else { combined(own, cover) }
 }
 

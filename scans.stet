@@ -27,24 +27,35 @@ data Path { origin: Int, previous: Int, kind: Kind = :label, effect: Effect = :l
 
 pub type Scan {
   pub readonly wording: Text,
-  atoms: Atoms,
+  pub readonly atoms: Atoms,
   starts: List<Path?> = [],  // For each position where a name can start.
   ends: List<Path?> = [],
 }
 
 // Returns none if no qualifier fits anywhere.
 pub fn Scan.of(vocabulary: Vocabulary, wording: Str) -> Scan? {
+  (try Scan.loose(vocabulary, wording)).settled(vocabulary)
+}
+
+// A loose scan keeps every sign, even one in a qualifier, so it has all that could be a name.
+pub fn Scan.loose(vocabulary: Vocabulary, wording: Str) -> Scan? {
   var scan = Scan { wording, atoms: Atoms.of(wording) }
   scan.uncover_signs(vocabulary.qualifiers)
   scan.follow(vocabulary.qualifiers, _ => true)
   if not has_a_qualifier(scan.starts) and not has_a_qualifier(scan.ends) { return none }
+  scan
+}
 
+// Returns a loose scan without the signs that belong to its qualifiers.
+pub fn Scan.settled(self, vocabulary: Vocabulary) -> Scan {
   // A qualifier can't take a sign by cutting a known name, as "w/" would in "B/W/Angst".
   kept = Set.of(
-    scan.known_names(vocabulary)
-      .filter(found => not scan.is_cut_in_a_longer_tag(vocabulary, found.name))
-      .flat_map(found => scan.signs_in(found.name))
+    @known_names(vocabulary)
+      .filter(found => not @is_cut_in_a_longer_tag(vocabulary, found.name))
+      .flat_map(found => @signs_in(found.name))
   )
+
+  var scan = self
   scan.follow(vocabulary.qualifiers, sign => not kept.has(sign))
   scan.forget_signs_in_qualifiers()
   scan.follow(vocabulary.qualifiers, _ => false)
@@ -111,6 +122,22 @@ fn Scan.qualifiers_at(self, qualifiers: Qualifiers, side: Side, at: Int) -> List
   }
 }
 
+// Returns each qualifier that fits, even those that overlap, sorted by where they start.
+pub fn Scan.all_qualifiers(self, qualifiers: Qualifiers) -> List<Qualifier> {
+  var all = List<Qualifier>()
+  for side in Side.all {
+    paths = if side is :before { @starts } else { @ends }
+    for at, path in paths {
+      if path is none { continue }
+      for (span, kind) in @qualifiers_at(qualifiers, side, at) {
+        all.push(Qualifier { span, side, kind })
+      }
+    }
+  }
+
+  all.sorted_by(qualifier => qualifier.span.start)
+}
+
 // A wording that leaves no name isn't a qualifier, so its signs still split the tag.
 fn Scan.forget_signs_in_qualifiers(edit self) {
   pieces = @pieces()
@@ -143,7 +170,7 @@ pub fn Scan.text_of(self, span: Span) -> Str {
 
 pub fn Scan.sign_at(self, at: Int) -> Bond? { @atoms.all[at].sign }
 
-fn Scan.signs_in(self, span: Span) -> List<Int> {
+pub fn Scan.signs_in(self, span: Span) -> List<Int> {
   List
     .filled_by(span.end - span.start, at => span.start + at)
     .filter(at => @sign_at(at) is not none)
@@ -241,7 +268,7 @@ pub fn Scan.text_without(self, span: Span, omitted: [Qualifier]) -> Text {
 }
 
 // Two words that only a qualifier kept apart get a space.
-fn add_apart(edit text: Text, more: Str) {
+pub fn add_apart(edit text: Text, more: Str) {
   would_meet = text.last_bytes(4).char_list().last() is some(last)
     and is_in_a_word(last)
     and more.first_bytes(4).char_list().first() is some(first)

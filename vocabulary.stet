@@ -6,7 +6,7 @@ import graph
 import ./pairings { Pairings }
 import ./qualifiers { Qualifiers }
 import ./rules { BadRules, Bond, Kind, Problem, Rule, Side }
-import ./wording { Compounds, Orders, has_sign, key_of }
+import ./wording { Beginnings, Compounds, Orders, has_sign, key_of }
 
 pub data Meaning { tag: Text, world: Text }
 
@@ -45,6 +45,7 @@ pub type Vocabulary {
   pub readonly compounds: Compounds = Compounds.among([]),
   pub readonly pairing_names: Compounds = Compounds.among([]),
   pub readonly orders: Orders = Orders.among([]),
+  pub readonly beginnings: Beginnings = Beginnings.of([]),
   pub readonly longest_key: Size = 0,
 }
 
@@ -294,6 +295,7 @@ fn Vocabulary.index_names_with_signs(edit self) {
   @compounds = Compounds.among(keys.filter(key => not @can_be_pairing(@sense_of(key))))
   @pairing_names = Compounds.among(keys.filter(key => @can_be_pairing(@sense_of(key))))
   @orders = Orders.among(keys)
+  @beginnings = Beginnings.of(keys)
 }
 
 pub fn Vocabulary.can_be_pairing(self, sense: Sense) -> Bool {

@@ -117,8 +117,24 @@ pub fn Compounds.has(self, key: Str) -> Bool { @keys.has(key) }
 
 pub fn Compounds.can_begin_with(self, key: Str) -> Bool { @beginnings.has(key) }
 
+// Some keys, for giving up early on words that begin none of them.
+pub type Beginnings { sorted: List<Text> }
+
+pub fn Beginnings.of(take keys: List<Text>) -> Beginnings {
+  keys.sort()
+  Beginnings { sorted: keys }
+}
+
+pub fn Beginnings.has(self, start: Str) -> Bool {
+  @sorted.get(@sorted.partition_point(key => key < start)) is some(key) and key.starts_with(start)
+}
+
 // The keys of names that have a sign in them, by their parts.
-pub type Orders { keys: Map<Parts, List<Text>> = Map() }
+pub type Orders {
+  keys: Map<Parts, List<Text>> = Map(),
+  positions_by_part: Map<Text, List<Int>> = Map(),
+  pub readonly part_beginnings: Beginnings = Beginnings.of([]),
+}
 
 // `keys` is sorted. Even a compound is cut up here, so that its own parts can be in any order.
 data Parts { bond: Bond, keys: List<Text> }
@@ -138,14 +154,40 @@ pub fn Orders.among(keys: [Text]) -> Orders {
     }
   }
 
+  for at in 0..orders.keys.size {
+    for part in orders.keys.key_at(at).keys {
+      orders.positions_by_part.get_or_insert(part, []).push(at)
+    }
+  }
+
+  orders.part_beginnings = Beginnings.of(orders.positions_by_part.keys())
   orders
+}
+
+// Returns the keys that have just these parts, which are sorted.
+pub fn Orders.made_of(self, parts: [Text], bond: Bond) -> List<Text> {
+  @keys.get(Parts { bond, keys: parts }) else []
+}
+
+// Returns the keys that have just this key's parts, in any order.
+pub fn Orders.like(self, key: Str, bond: Bond) -> List<Text> {
+  @made_of(Parts.of(key, bond).keys, bond)
+}
+
+// Returns whether any key has all of these parts, and perhaps others.
+pub fn Orders.can_have(self, parts: [Text]) -> Bool {
+  rarest = parts.min_by(part => @positions_by_part.get(part)?.size else 0) else return true
+  positions = @positions_by_part.get(rarest) else return false
+  positions.any(at => {
+    own = @keys.key_at(at).keys
+    parts.all(part => parts.count(each => each == part) <= own.count(each => each == part))
+  })
 }
 
 // Returns the keys that have just this key's parts, in another order. "Y/N/" isn't another order of
 // "Y/N", and a guess at it would bring back the meanings that the story had ruled out.
 pub fn Orders.others_of(self, key: Str, bond: Bond) -> List<Text> {
-  alike = @keys.get(Parts.of(key, bond)) else return []
-  alike.filter(other => not key.contains(other))
+  @like(key, bond).filter(other => not key.contains(other))
 }
 
 // A stretch of a wording, and the sign that follows it. Only the last one has none.

@@ -72,6 +72,7 @@ fn compiled(rules: [Rule]) -> Vocabulary {
     :tag("Draco"),
     :tag("Couple"),
     :pairing("Couple", :romantic, ["Harry", "Draco"]),
+    :qualifier("Without", :before, :denial),  // No drawn name has this one.
   ]
   Vocabulary.compile(cast + words.map(word => word.rule()) + rules)
 }
@@ -110,7 +111,7 @@ test "any known name in another order is possible, unless it's denied or a part 
     expect status_of(vocabulary, "Theme", typed.wording()) == :possible
     expect status_of(vocabulary, "Theme", typed.wording().replace("A", "X")) == :absent
     labeled = name.rotated().dressed(edit rng, [:label])
-    expect status_of(vocabulary, "Theme", "No {labeled.wording()}") == :absent
+    expect status_of(vocabulary, "Theme", "Without {labeled.wording()}") == :absent
   }
 }
 

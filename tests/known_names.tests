@@ -94,6 +94,16 @@ test "it isn't guessed at if it's denied" {
   expect answer([wording]) == Answer {} and excluding("Noncon", [wording]) == :shown
 }
 
+expect answer(["No No Comfort/Hurt"]) == Answer {}
+
+// A qualifier with no name to leave is a name itself, so this has a part too many.
+expect answer([each("Non-Con/Rape/Graphic", "Non-Con/(mentioned)/Rape")]) == Answer {}
+
+test "a guess at a mentioned pairing leaves out what the mention certainly means" {
+  more: List<Rule> = [:synonym("Harry/Draco", "Drarry"), :synonym("Dark!Draco", "Draco Malfoy")]
+  expect answer(["Dark!Draco/Harry (mentioned)"], more) == Answer { mentioned: drarry }
+}
+
 test "a guess survives whatever words the known name has" {
   expect excluding("Hurt/No Comfort", ["No Comfort/Hurt (mentioned)"]) == :hidden
   expect excluding("Past Abuse/Trauma", ["Graphic Trauma/Past Abuse"]) == :hidden
