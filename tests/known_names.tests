@@ -112,3 +112,18 @@ test "a guess survives whatever words the known name has" {
   expect answer(["past HP/Dark One/Angst"], short)
     == Answer { implied: ["Angst"], possible: drarry }
 }
+
+test "a pairing with a known variant of a name might be the one with that name" {
+  wording = each("Dark!Harry/Draco", "Draco/Dark!Harry", "past Dark!Harry/Draco")
+  expect answer([wording])
+    == Answer { implied: ["Dark!Harry", "Draco Malfoy", "Harry Potter"], possible: ["Drarry"] }
+  expect excluding("Drarry", [wording]) == :hidden
+  expect excluding("Harry/Ron", ["Dark!Harry/Ron"]) == :hidden
+}
+
+test "it's no guess at a pairing with other members" {
+  expect excluding("Drarry", [each("Dark!Harry/Ron", "Dark!Harry/Draco/Ron")]) == :shown
+  expect excluding("Drarry", ["Dark!Harry", "Draco"]) == :shown
+  wizard: List<Rule> = [:tag("Wizard"), :broader("Wizard", "Harry Potter")]
+  expect excluding("Drarry", ["Wizard/Draco"], wizard) == :shown
+}
