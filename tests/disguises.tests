@@ -130,3 +130,43 @@ test "any pairing's short name is possible in a longer tag, but not in another o
     expect status_of(vocabulary, "Couple", reversed.wording()) == :absent
   }
 }
+
+// Returns some ways to write a name, from the barest to the one that's typed.
+fn draw_layers(edit rng: random.Rng, name: Text) -> List<Text> {
+  inner = dressed(edit rng, name, [:label, :variant])
+  [name, inner, dressed(edit rng, inner, [:label, :variant])]
+}
+
+test "making tags of qualified names loses no pairing of the names inside, and implies none" {
+  set_time_limit(120s)
+  for seed in 0..trial_count {
+    var rng = random.new(u64(seed)), cast: List<Text> = ["Harry", "Draco", "who"]
+    cast.truncate(2 + rng.below(2))
+    bond = Bond.all[rng.below(2)]
+    var typed = Join { bond, names: [] }, meant = Join { bond, names: [] }, rules = List<Rule>()
+    var is_bare = true
+    for name in cast {
+      layers = draw_layers(edit rng, name)
+      known = layers.filter(_ => rng.below(2) == 0)
+      is_bare = is_bare and known.all(tag => tag == name)
+      rules.extend(known.map(tag => Rule.tag(tag)))
+      typed.names.push(layers[2])
+      meant.names.push(pick(edit rng, known + [name]))
+    }
+
+    is_declared = rng.below(2) == 0 and meant.names.all(name => rules.has(:tag(name)))
+    if is_declared and meant.names != ["Harry", "Draco"] {
+      rules.extend([:tag("Meant"), :pairing("Meant", bond, meant.names)])
+    }
+
+    vocabulary = compiled(rules)
+    wording = typed.rotated().wording()
+    filed_under = resolve(vocabulary, [wording]).terms
+    exclusion = exclude_allowing_mentions(vocabulary, meant.wording())
+    expect exclusion.terms.any(term => filed_under.has(term))
+
+    couple: Status = if is_bare { :implied } else { :possible }
+    expect status_of(vocabulary, "Couple", wording)
+      == if bond is :romantic and cast.size == 2 { couple } else { :absent }
+  }
+}
