@@ -104,6 +104,12 @@
 - Two known names that overlap in one place of a pairing, as "Young Harry" and "Harry Jr." can, are
   each tried in that place. Beyond eight such readings of a tag, both are members. One that lies
   within the other's qualified wording, as "Dark!Y" does in "Dark!Y/N", counts but takes no place.
+- If a known name in a typed pairing is another name with labels or variants, as "Dark!Harry" can
+  be, the pairing is also a guess at the one with that name in its place, declared or not. The other
+  name is a known one, or what's left without them all. Merely implying it isn't enough.
+- That goes for each mix of such names. Beyond 256 mixes, as with nine such names, it goes for the
+  declared pairings and the barest mix. It doesn't if all of the pairing's names are denied, or if
+  the pairing is denied and only labels come off, or if the two names are synonyms.
 - A guess by another order, or at a pairing's short name, survives labels, variants and mentions,
   whatever words the known name has. It tries each qualifier both as one and as words of that name,
   except that a denial that's part of a known name stays on.

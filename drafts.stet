@@ -8,6 +8,7 @@ import ./qualifiers { combined }
 import ./reach { Pairing, Stance, stances_of }
 import ./rules { Bond }
 import ./scans { Found, Scan, Span }
+import ./variants { Place, other_pairings, pairings_unlisted, written }
 import ./vocabulary { Vocabulary }
 import ./wording { key_of, no_compounds, split_at }
 
@@ -78,7 +79,7 @@ fn is_known(vocabulary: Vocabulary, text: Str) -> Bool {
 }
 
 fn drafts_of(vocabulary: Vocabulary, loose: Scan, scan: Scan, outline: Outline) -> Drafts {
-  joins = joins_in(scan, outline)
+  joins = joins_in(vocabulary, scan, outline)
   declared = joins.filter(join => {
     join.pairing.ends.reaches() and not join.split.pairings(vocabulary).is_empty()
   })
@@ -106,7 +107,12 @@ fn drafts_of(vocabulary: Vocabulary, loose: Scan, scan: Scan, outline: Outline) 
     + names_interrupted(vocabulary, scan, outline)
     + outline.groups.flat_map(group => pairings_swallowed(vocabulary, scan, outline, group))
     + literal_drafts(scan, outline)
-  Drafts { said, guesses: names_disguised(vocabulary, loose, outline, joins, pairings) }
+  var guesses = names_disguised(vocabulary, loose, outline, joins, pairings)
+  for at, join in joins {
+    guesses.extend(pairings_varied(vocabulary, join, pairings[at]))
+  }
+
+  Drafts { said, guesses }
 }
 
 // Returns the tag, and each part that has more than labels, as a reader might exclude them.
@@ -137,31 +143,28 @@ fn Split.pairings(self, vocabulary: Vocabulary) -> List<Text> {
 }
 
 // A typed pairing. `inner` is its span without the qualifiers at its very start and end.
-data Join { span: Span, inner: Span, split: Split, pairing: Pairing }
+data Join { span: Span, inner: Span, split: Split, places: List<Place>, pairing: Pairing }
 
 // Returns the couples, and then the list that "&" makes of the groups.
-fn joins_in(scan: Scan, outline: Outline) -> List<Join> {
-  couples = outline.groups
-    .filter(group => not group.members.is_empty() and group.sole_name() is none)
-    .map(group => {
-      names = group.members.map(found => copy scan.text_of(found.name))
-      join_of(outline, group, Split { bond: :romantic, names })
-    })
+fn joins_in(vocabulary: Vocabulary, scan: Scan, outline: Outline) -> List<Join> {
+  if outline.groups is [group] and group.sole_name() is not none { return [] }
+  var couples = List<Join>(), items = List<Place>()
+  for group in outline.groups.filter(group => not group.span.is_empty()) {
+    places = group.members.map(found => Place.of(vocabulary, scan, found.name))
+    if group.sole_name() is not none {
+      items.extend(places)
+    } else {
+      items.push(Place.of_couple(scan.text_without(group.span, outline.qualifiers), places))
+      if not places.is_empty() { couples.push(join_of(outline, group, :romantic, places)) }
+    }
+  }
 
   if outline.groups.size == 1 or outline.names.is_empty() { return couples }
-  names = outline.groups
-    .filter(group => not group.span.is_empty())
-    .map(group => scan.text_without(group.sole_name() else group.span, outline.qualifiers))
-  couples + [
-    join_of(
-      outline,
-      Group { span: scan.whole(), members: outline.members() },
-      Split { bond: :platonic, names },
-    ),
-  ]
+  list = Group { span: scan.whole(), members: outline.members() }
+  couples + [join_of(outline, list, :platonic, items)]
 }
 
-fn join_of(outline: Outline, group: Group, take split: Split) -> Join {
+fn join_of(outline: Outline, group: Group, bond: Bond, take places: List<Place>) -> Join {
   Group { span, members } = group
   (first, last) = (members[0], members[members.size - 1])
   inner = Span {
@@ -174,7 +177,33 @@ fn join_of(outline: Outline, group: Group, take split: Split) -> Join {
     end: outline.names.partition_point(found => found.extent.end <= span.end),
   }
 
-  Join { span, inner, split, pairing: Pairing { names, ends: combined(first.before, last.after) } }
+  split = Split { bond, names: places.map(place => place.typed()) }
+  pairing = Pairing { names, ends: combined(first.before, last.after) }
+  Join { span, inner, split, places, pairing }
+}
+
+// Returns a guess at each pairing that has another name in place of its variant, as "Harry/Draco"
+// has for "Dark!Harry/Draco".
+fn pairings_varied(vocabulary: Vocabulary, join: Join, typed: Draft) -> List<Draft> {
+  if typed.stance is :denied { return [] }
+  Split { bond, names } = join.split
+  var guesses = other_pairings(vocabulary, bond, join.places, typed.stance.is_denied())
+    .map(mix => Draft {
+      text: written(bond, mix),
+      stance: :guessed,
+      split: Split { bond, names: mix },
+    })
+
+  for tag in pairings_unlisted(vocabulary, bond, join.places) {
+    if not join.split.pairings(vocabulary).has(tag) { guesses.push(guess_at(tag)) }
+  }
+
+  // In "Dark!Y/N/B", the known name "Dark!Y" takes no place, but keeps its words in the text.
+  if bond is :romantic and join.pairing.names.end - join.pairing.names.start > names.size {
+    guesses.push(Draft { ..typed, text: written(bond, names) })
+  }
+
+  guesses
 }
 
 // Returns a guess at each known name that has a qualifier in its middle, as in "Y/#N".

@@ -21,7 +21,8 @@ fn said(wording: Str) -> List<(Text, Stance)> {
     .map(draft => (draft.text, draft.stance))
 }
 
-expect said(each("", "A", "A/OC", "Dark!A", "Dark!A/OC")) == []
+expect said(each("", "A", "A/OC", "Dark!A")) == []
+expect said("Dark!A/OC") == [("A/OC", :guessed)]
 expect said("#OC & #OC") == [("OC", :stated), ("OC & OC", :stated)]
 expect said("#OC & /") == [("/", :guessed), ("OC", :stated), ("OC & /", :stated)]
 

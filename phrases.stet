@@ -33,7 +33,8 @@ pub data Phrase {
   name: Name,
   joined: Joined?,
   stance: Stance = :stated,
-  quote: Quote? = none,  // A tag with no qualifiers needs none.
+  quote: Quote? = none,   // A tag with no qualifiers needs none.
+  is_typed: Bool = true,  // It isn't if it's just something that the tag might mean.
 }
 
 pub fn Phrase.qualified(self) -> Str {
@@ -122,7 +123,8 @@ pub fn phrases_in(vocabulary: Vocabulary, wording: Str) -> List<Phrase> {
     said.map(draft => phrase_from(vocabulary, wording, draft))
   }
 
-  phrases + guesses.map(draft => phrase_from(vocabulary, wording, draft))
+  phrases
+    + guesses.map(draft => Phrase { ..phrase_from(vocabulary, wording, draft), is_typed: false })
 }
 
 // A tag with no qualifiers has a plain phrase for each name in it, and no others.

@@ -15,6 +15,15 @@ pub fn Span.has(self, other: Span) -> Bool { @start <= other.start and other.end
 
 pub fn Span.is_empty(self) -> Bool { @start == @end }
 
+// `edge` is at one of its two ends.
+pub fn Span.without(self, edge: Span) -> Span {
+  if edge.start == @start {
+    Span { ..self, start: edge.end }
+  } else {
+    Span { ..self, end: edge.start }
+  }
+}
+
 // A name, its `extent` with its qualifiers, and what those on each side come to.
 pub data Found { name: Span, extent: Span, before: Effect, after: Effect }
 
@@ -212,12 +221,17 @@ pub fn Scan.is_cut_in_a_longer_tag(self, vocabulary: Vocabulary, name: Span) -> 
 pub fn Scan.stripped(self, qualifiers: Qualifiers, piece: Span) -> Span {
   var name = piece
   loop {
-    fits = (
-      @qualifiers_at(qualifiers, :before, name.start) + @qualifiers_at(qualifiers, :after, name.end)
-    ).filter(((span, _)) => name.has(span) and span != name)
+    fits = @qualifiers_on(qualifiers, name)
     (longest, _) = fits.min_by(((span, _)) => -@key_of(span).char_count()) else return name
-    if longest.start == name.start { name.start = longest.end } else { name.end = longest.start }
+    name = name.without(longest)
   }
+}
+
+// Returns the qualifiers at the two ends of a name that leave some of it.
+pub fn Scan.qualifiers_on(self, qualifiers: Qualifiers, name: Span) -> List<(Span, Kind)> {
+  (
+    @qualifiers_at(qualifiers, :before, name.start) + @qualifiers_at(qualifiers, :after, name.end)
+  ).filter(((span, _)) => name.has(span) and span != name)
 }
 
 pub fn Scan.found_at(self, name: Span) -> Found {

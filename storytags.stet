@@ -300,7 +300,8 @@ fn unknown_names(vocabulary: Vocabulary, phrases: [Phrase]) -> List<Unknown> {
 fn is_unknown(vocabulary: Vocabulary, phrase: Phrase) -> Bool {
   proved require phrase.is_from(vocabulary)
 
-  if phrase.stance is :literal or phrase.name.sense is not :unknown { return false }
+  if phrase.stance is :literal or not phrase.is_typed { return false }
+  if phrase.name.sense is not :unknown { return false }
   joined = phrase.joined else return true
 
   // If one of its names is unknown, that's what is reported.

@@ -127,3 +127,47 @@ test "it's no guess at a pairing with other members" {
   wizard: List<Rule> = [:tag("Wizard"), :broader("Wizard", "Harry Potter")]
   expect excluding("Drarry", ["Wizard/Draco"], wizard) == :shown
 }
+
+test "a guess at a pairing isn't listed as unknown" {
+  expect resolve(archive(), ["Dark!Harry/Ron"]).unknown.map(each => each.name) == ["Dark!Harry/Ron"]
+}
+
+test "the other name takes its place in a list too, and may itself be joined names" {
+  expect excluding(each("Harry/Ron", "OC & Harry/Ron"), ["Dark!Harry/Ron & OC"]) == :hidden
+  expect excluding("Angst/Trauma/Abuse", ["Past Abuse/Trauma/Angst"]) == :hidden
+}
+
+test "a mention or a denial of a variant's pairing leaves the other in doubt" {
+  wording = each("Dark!Harry/Draco (mentioned)", "No Dark!Harry/Draco")
+  expect excluding("Drarry", [wording]) == :hidden
+}
+
+test "a pairing whose names are all denied is no guess at another" {
+  dark: List<Rule> = [
+    :tag("Dark Drarry"),
+    :pairing("Dark Drarry", :romantic, ["Dark!Harry", "Draco Malfoy"]),
+  ]
+  expect answer([each("No Dark!Harry/Draco", "No Dark!Harry/No Draco")], dark) == Answer {}
+}
+
+test "with too many mixes to list, the barest one and each declared one are still guesses" {
+  size = each(8, 9, 40)
+  bare = List.filled_by(size, at => "Name {at}")
+  dark = bare.map(name => "Dark!{name}")
+  more = (bare + dark).map(tag => Rule.tag(tag))
+    + [Rule.tag("Crowd"), Rule.pairing("Crowd", :romantic, bare[..3] + dark[3..])]
+  story = [dark.join("/")]
+  expect answer(story, more).possible == (bare[..3] + ["Crowd"]).sorted()
+  expect excluding(bare.reversed().join("/"), story, more) == :hidden
+  expect excluding((dark[..3] + bare[3..]).join("/"), story, more)
+    == if size <= 8 { :hidden } else { :shown }
+}
+
+test "a variant that overlaps a known name loses no guess at a pairing" {
+  more: List<Rule> = [
+    :tag("Harry/OC"),
+    :tag("Trio"),
+    :pairing("Trio", :romantic, ["Harry Potter", "OC", "Steve"]),
+  ]
+  expect excluding("Trio", ["Dark!Harry/OC/Steve"], more) == :hidden
+}
