@@ -171,3 +171,18 @@ test "a variant that overlaps a known name loses no guess at a pairing" {
   ]
   expect excluding("Trio", ["Dark!Harry/OC/Steve"], more) == :hidden
 }
+
+test "a known name with a qualifier in its middle is a guess, whatever words it has" {
+  wording = each("Graphic Rape/Graphic Non-Con", "tw: Rape/tw: Non-Con")
+  expect answer([wording]) == Answer { possible: noncon }
+  expect excluding(each("Rape/Non-Con", "Sexual Violence", "Noncon"), [wording]) == :hidden
+  expect excluding("Past Abuse/Trauma", ["Past Abuse/Graphic Trauma"]) == :hidden
+}
+
+test "so it is in a longer tag, and whatever other names overlap it" {
+  wording = each("Rape/Graphic Non-Con/Dub-Con", "tw: Rape/tw: Non-Con/Dub-Con")
+  more = each(List<Rule>(), [Rule.tag("Non-Con/Dub-Con")], [Rule.tag("Graphic Non-Con")])
+  expect excluding("Noncon", [wording], more) == :hidden
+}
+
+expect answer(["Dark!past Harry"]) == Answer { implied: ["Harry Potter"], possible: ["Dark!Harry"] }
