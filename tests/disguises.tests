@@ -170,3 +170,24 @@ test "making tags of qualified names loses no pairing of the names inside, and i
       == if bond is :romantic and cast.size == 2 { couple } else { :absent }
   }
 }
+
+test "any known name with qualifiers in its middle is possible, whatever names are around it" {
+  set_time_limit(120s)
+  for seed in 0..trial_count {
+    var rng = random.new(u64(seed))
+    name = draw_name(edit rng)
+    var typed = name.dressed(edit rng, affirming)
+    typed.names[1] = "{pick(edit rng, ["tw: ", "Dark!", "Implied/Referenced "])}{typed.names[1]}"
+    last = typed.names[typed.names.size - 1]
+    overlapping = [
+      Join { ..name, names: ["X", name.names[0]] }.wording(),
+      Join { ..name, names: [name.names[name.names.size - 1], "Y"] }.wording(),
+      Join { ..name, names: [last, "Y"] }.wording(),
+    ]
+    others = draw_tags(edit rng, name.names + typed.names + overlapping)
+    vocabulary = compiled(others + [:synonym(name.wording(), "Theme")])
+    longer = Join { ..typed, names: ["X"] + typed.names + ["Y"] }
+    expect status_of(vocabulary, "Theme", longer.wording()) == :possible
+    expect status_of(vocabulary, "Theme", longer.wording().replace("B", "Z")) == :absent
+  }
+}
