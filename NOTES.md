@@ -114,7 +114,8 @@
   whatever words the known name has. It tries each qualifier both as one and as words of that name,
   except that a denial that's part of a known name stays on.
 - A known name with a qualifier in its middle, as in "Hurt/#Comfort", is only a guess, and its parts
-  count as names.
+  count as names. That's so whatever other names and qualifiers are declared, unless it's all inside
+  one known name. The qualifier has to be beside a sign or another one, as in "Dark!past Harry".
 - A sign inside a qualifier doesn't split the tag, unless the qualifier would cut a known name. A
   known name with qualifiers is kept whole wherever it would be without them.
 - An unknown name is listed without its qualifiers, even if it's denied. So is an undeclared

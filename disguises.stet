@@ -6,7 +6,7 @@
 
 import ./guesses { pairings_lost }
 import ./outlines { Outline }
-import ./qualifiers { Effect, combined, effect_of }
+import ./qualifiers { Effect, effect_of }
 import ./reach { covered }
 import ./rules { Bond }
 import ./scans { Qualifier, Scan, Span, add_apart }
@@ -23,10 +23,10 @@ pub type Search {
 // Returns none if there's nothing to try. A denial that's part of a known name always stays on,
 // since "Hurt/No Comfort" is no way to write Hurt/Comfort.
 pub fn Search.of(vocabulary: Vocabulary, loose: Scan, outline: Outline) -> Search? {
-  if loose.pieces().size == 1 { return none }
+  all = loose.all_qualifiers(vocabulary.qualifiers)
+  if all.size == 1 and loose.pieces().size == 1 { return none }
   removed = Set.of(outline.qualifiers)
-  removable = loose.all_qualifiers(vocabulary.qualifiers)
-    .filter(each => each.kind is not :denial or removed.has(each))
+  removable = all.filter(each => each.kind is not :denial or removed.has(each))
   Search { vocabulary, loose, outline, removable }
 }
 
@@ -42,10 +42,22 @@ pub fn Search.names_reordered(self, span: Span, bond: Bond) -> List<Text> {
   keys.filter(key => not shown.has(key))
 }
 
-// Returns the keys of the pairings' short names that the tag cuts up. A denial may not be of them.
+// Returns the keys of the names that have qualifiers in their middle, as in "Y/#N", and of the
+// pairings' short names that the tag cuts up.
 pub fn Search.names_in_order(self) -> List<Text> {
+  remainders = @remainders(@loose.whole(), none)
+  interrupted = remainders
+    .filter(each => each.is_interrupted and not each.is_denied)
+    .map(each => each.parts[0])
+    .filter(key => @vocabulary.sense_of(key) is not :unknown)
+    .filter(key => not @vocabulary.pairing_names.has(key))
+  interrupted + @short_names_among(remainders)
+}
+
+// A denial may not be of such a name, as it may not in "No H/D/Angst".
+fn Search.short_names_among(self, remainders: [Remainder]) -> List<Text> {
   wholes = Set.of(@outline.groups.map(group => group.span) + [@loose.whole()])
-  keys = @remainders(@loose.whole(), none)
+  keys = remainders
     .filter(each => not wholes.has(each.extent))
     .map(each => each.parts[0])
     .filter(key => @vocabulary.pairing_names.has(key))
@@ -90,7 +102,7 @@ fn Attempt.all_parts(self) -> List<Text> {
 }
 
 // A finished attempt. In a name's own order, its whole key is the one part.
-data Remainder { parts: List<Text>, extent: Span, is_denied: Bool }
+data Remainder { parts: List<Text>, extent: Span, is_interrupted: Bool, is_denied: Bool }
 
 // Returns what can be left that begins like a known name. With a `bond`, it's of the whole stretch,
 // as parts in any order. Otherwise it's in its own order, from any sign to any other.
@@ -185,5 +197,5 @@ fn Search.finished(self, attempt: Attempt, left: Span) -> Remainder? {
 
   ends = whole.effect()
   is_denied = ends is :denial and together(ends, attempt.middle) == :denial
-  Remainder { parts, extent: whole.extent, is_denied }
+  Remainder { parts, extent: whole.extent, is_interrupted: attempt.middle is not none, is_denied }
 }

@@ -104,7 +104,6 @@ fn drafts_of(vocabulary: Vocabulary, loose: Scan, scan: Scan, outline: Outline) 
   said = names
     + pairings
     + strays
-    + names_interrupted(vocabulary, scan, outline)
     + outline.groups.flat_map(group => pairings_swallowed(vocabulary, scan, outline, group))
     + literal_drafts(scan, outline)
   var guesses = names_disguised(vocabulary, loose, outline, joins, pairings)
@@ -201,26 +200,6 @@ fn pairings_varied(vocabulary: Vocabulary, join: Join, typed: Draft) -> List<Dra
   // In "Dark!Y/N/B", the known name "Dark!Y" takes no place, but keeps its words in the text.
   if bond is :romantic and join.pairing.names.end - join.pairing.names.start > names.size {
     guesses.push(Draft { ..typed, text: written(bond, names) })
-  }
-
-  guesses
-}
-
-// Returns a guess at each known name that has a qualifier in its middle, as in "Y/#N".
-fn names_interrupted(vocabulary: Vocabulary, scan: Scan, outline: Outline) -> List<Draft> {
-  members = outline.members()
-  var guesses = List<Draft>()
-  for at, first in members {
-    var text = copy scan.text_of(first.name)
-    for last in members[at + 1..] {
-      if not vocabulary.compounds.can_begin_with(key_of(text)) { break }
-      text =
-        scan.text_without(Span { start: first.name.start, end: last.name.end }, outline.qualifiers)
-      if vocabulary.compounds.has(key_of(text))
-          and combined(first.before, last.after) is not :denial {
-        guesses.push(Draft { text, stance: :guessed })
-      }
-    }
   }
 
   guesses

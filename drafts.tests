@@ -47,10 +47,10 @@ test "a pairing is quoted as it was typed, and named without any qualifiers" {
     }
 }
 
-expect said(each("Y/#N", "B/Y/Dark!N", "No B/Y/#N")).has(("Y/N", :guessed))
-expect not said("No Y/#N").has(("Y/N", :guessed))
+expect said(each("Y/#N", "B/Y/Dark!N", "No B/Y/#N")).has(("y/n", :guessed))
+expect not said("No Y/#N").has(("y/n", :guessed))
 
 // A pairing's name isn't guessed at in that way, even if it begins as another known name does.
-expect not said("#A/B/OC").has(("A/B", :guessed))
+expect not said("#A/B/OC").has(("a/b", :guessed))
 
 expect said("Dark!A/B") == [("A/B", :stated), ("Dark!A", :stated), ("Dark!A/B", :guessed)]

@@ -45,7 +45,7 @@ pub type Vocabulary {
   pub readonly compounds: Compounds = Compounds.among([]),
   pub readonly pairing_names: Compounds = Compounds.among([]),
   pub readonly orders: Orders = Orders.among([]),
-  pub readonly beginnings: Beginnings = Beginnings.of([]),
+  pub readonly beginnings: Beginnings = Beginnings.of([]),  // Only qualifiers need them.
   pub readonly longest_key: Size = 0,
 }
 
@@ -97,6 +97,10 @@ export fn Vocabulary.compile(rules: [Rule]) -> Vocabulary fails BadRules {
   spec unsorted = vocabulary
   vocabulary.sort()
   vocabulary.index_names_with_signs()
+  if not vocabulary.qualifiers.is_empty() {
+    vocabulary.beginnings = Beginnings.of(vocabulary.senses.keys())
+  }
+
   vocabulary.longest_key = vocabulary.senses.map((key, _) => key.size).max() else 0
   proof all_stay_recorded(unsorted, vocabulary, rules)
   vocabulary
@@ -295,7 +299,6 @@ fn Vocabulary.index_names_with_signs(edit self) {
   @compounds = Compounds.among(keys.filter(key => not @can_be_pairing(@sense_of(key))))
   @pairing_names = Compounds.among(keys.filter(key => @can_be_pairing(@sense_of(key))))
   @orders = Orders.among(keys)
-  @beginnings = Beginnings.of(keys)
 }
 
 pub fn Vocabulary.can_be_pairing(self, sense: Sense) -> Bool {

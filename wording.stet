@@ -115,8 +115,6 @@ pub fn Compounds.among(keys: [Text]) -> Compounds {
 
 pub fn Compounds.has(self, key: Str) -> Bool { @keys.has(key) }
 
-pub fn Compounds.can_begin_with(self, key: Str) -> Bool { @beginnings.has(key) }
-
 // Some keys, for giving up early on words that begin none of them.
 pub type Beginnings { sorted: List<Text> }
 
