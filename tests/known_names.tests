@@ -186,3 +186,12 @@ test "so it is in a longer tag, and whatever other names overlap it" {
 }
 
 expect answer(["Dark!past Harry"]) == Answer { implied: ["Harry Potter"], possible: ["Dark!Harry"] }
+
+test "a known name that a qualifier with a sign would cut counts as it would without it" {
+  expect answer(["Mentioned/Implied Character Death"])
+    == Answer { implied: ["Death", "Implied Character Death"] }
+  expect excluding("Death", ["Mentioned/Implied Character Death"]) == :hidden
+  expect answer(["Implied/Referenced Suicide"])
+    == Answer { implied: ["Referenced Suicide"], mentioned: ["Death", "Suicide"] }
+  expect answer(["Mentioned/Implied Death"]) == Answer { mentioned: ["Death"] }
+}
