@@ -191,3 +191,39 @@ test "any known name with qualifiers in its middle is possible, whatever names a
     expect status_of(vocabulary, "Theme", longer.wording().replace("B", "Z")) == :absent
   }
 }
+
+test "any known name that a qualifier's sign would cut counts as if that weren't declared" {
+  set_time_limit(120s)
+  for seed in 0..trial_count {
+    var rng = random.new(u64(seed))
+    sign = pick(edit rng, ["/", " & "])
+    side = Side.all[rng.below(2)]
+    text: Text = if side is :before { "Very{sign}Quite " } else { " Very{sign}Quite" }
+    cutter = Word { text, side, kind: Kind.all[rng.below(4)] }
+    rest = pick(edit rng, ["Harry", "who", "Y/N"])
+    name: Text = if side is :before { "Quite {rest}" } else { "{rest} Very" }
+    var typed = Join { bond: Bond.all[rng.below(2)], names: [cutter.on(rest)] }
+    for _ in 0..rng.below(3) {
+      other = pick(edit rng, ["Draco", "X", cutter.on("X")])
+      typed.names.insert([0, typed.names.size][rng.below(2)], other)
+    }
+
+    wording = typed.dressed(edit rng, Kind.all).wording()
+    named: List<Rule> = [
+      :tag(name),
+      :broader(name, "Theme"),
+      :tag("Pair"),
+      :pairing("Pair", typed.bond, [name, "Draco"]),
+    ]
+    vocabulary = compiled(named + [cutter.rule()])
+    (undeclared, unnamed) = (compiled(named), compiled([cutter.rule()]))
+    for tag in [name, "Theme", "Pair"] {
+      expect status_of(vocabulary, tag, wording) == status_of(undeclared, tag, wording)
+    }
+
+    // What the qualifier leaves still counts too.
+    if rest == "Harry" {
+      expect status_of(vocabulary, "Harry", wording) == status_of(unnamed, "Harry", wording)
+    }
+  }
+}
