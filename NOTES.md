@@ -118,6 +118,9 @@
   one known name. The qualifier has to be beside a sign or another one, as in "Dark!past Harry".
 - A sign inside a qualifier doesn't split the tag, unless the qualifier would cut a known name. A
   known name with qualifiers is kept whole wherever it would be without them.
+- If a qualifier with a sign takes just some of a known name's words, that name and its pairings
+  count as if the qualifier weren't declared. What the qualifier leaves counts as usual too. So
+  "Implied/Referenced Suicide" can both imply Referenced Suicide and mention Suicide.
 - An unknown name is listed without its qualifiers, even if it's denied. So is an undeclared
   pairing, so "Harry/Dark!Ron" is listed as "Harry/Ron".
 - A chain takes one step from the qualified wording to the bare name, both as typed.

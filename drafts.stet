@@ -7,7 +7,7 @@ import ./phrases { meanings_of }
 import ./qualifiers { combined }
 import ./reach { Pairing, Stance, stances_of }
 import ./rules { Bond }
-import ./scans { Found, Scan, Span }
+import ./scans { Found, Scan, Span, Uncut }
 import ./variants { Place, other_pairings, pairings_unlisted, written }
 import ./vocabulary { Vocabulary }
 import ./wording { key_of, no_compounds, split_at }
@@ -35,6 +35,10 @@ pub fn drafts_in(vocabulary: Vocabulary, wording: Str) -> Drafts {
   scan = loose.settled(vocabulary)
   outlines = outlines_of(vocabulary, scan)
   all = outlines.map(outline => drafts_of(vocabulary, loose, scan, outline))
+    + loose.uncut(vocabulary, scan).flat_map(uncut => {
+      outlines_of(vocabulary, uncut.scan).map(outline => drafts_uncut(vocabulary, uncut, outline))
+    })
+
   Drafts {
     said: if are_qualified(outlines) { once_each(all.flat_map(each => each.said)) } else { [] },
     guesses: once_each(all.flat_map(each => each.guesses)),
@@ -78,7 +82,10 @@ fn is_known(vocabulary: Vocabulary, text: Str) -> Bool {
   vocabulary.sense_of(key_of(text)) is not :unknown
 }
 
-fn drafts_of(vocabulary: Vocabulary, loose: Scan, scan: Scan, outline: Outline) -> Drafts {
+// The draft of each of an outline's names, and of each of its joins.
+data Statement { names: List<Draft>, joins: List<Join>, pairings: List<Draft> }
+
+fn Statement.of(vocabulary: Vocabulary, scan: Scan, outline: Outline) -> Statement {
   joins = joins_in(vocabulary, scan, outline)
   declared = joins.filter(join => {
     join.pairing.ends.reaches() and not join.split.pairings(vocabulary).is_empty()
@@ -96,6 +103,30 @@ fn drafts_of(vocabulary: Vocabulary, loose: Scan, scan: Scan, outline: Outline) 
     split: join.split,
     quote: quote_of(scan, join.span, join.inner),
   })
+
+  Statement { names, joins, pairings }
+}
+
+// Returns just what's said of the names that a qualifier would cut, and of their pairings.
+fn drafts_uncut(vocabulary: Vocabulary, uncut: Uncut, outline: Outline) -> Drafts {
+  Statement { names, joins, pairings } = Statement.of(vocabulary, uncut.scan, outline)
+  is_cut = outline.names.map(found => uncut.names.has(found.name))
+  var drafts = Drafts {}
+  for at, name in names {
+    if is_cut[at] { drafts.said.push(name) }
+  }
+
+  for at, join in joins {
+    if not is_cut[join.pairing.names.start..join.pairing.names.end].has(true) { continue }
+    drafts.said.push(pairings[at])
+    drafts.guesses.extend(pairings_varied(vocabulary, join, pairings[at]))
+  }
+
+  drafts
+}
+
+fn drafts_of(vocabulary: Vocabulary, loose: Scan, scan: Scan, outline: Outline) -> Drafts {
+  Statement { names, joins, pairings } = Statement.of(vocabulary, scan, outline)
 
   // A group such as "/" has no names, so it's an unknown one itself.
   strays = outline.groups

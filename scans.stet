@@ -37,7 +37,8 @@ data Path { origin: Int, previous: Int, kind: Kind = :label, effect: Effect = :l
 pub type Scan {
   pub readonly wording: Text,
   pub readonly atoms: Atoms,
-  starts: List<Path?> = [],  // For each position where a name can start.
+  ignored: List<(Side, Text)> = [],  // Qualifiers to take as undeclared, by their keys.
+  starts: List<Path?> = [],          // For each position where a name can start.
   ends: List<Path?> = [],
 }
 
@@ -48,10 +49,14 @@ pub fn Scan.of(vocabulary: Vocabulary, wording: Str) -> Scan? {
 
 // A loose scan keeps every sign, even one in a qualifier, so it has all that could be a name.
 pub fn Scan.loose(vocabulary: Vocabulary, wording: Str) -> Scan? {
-  var scan = Scan { wording, atoms: Atoms.of(wording) }
+  scan = Scan.ignoring(vocabulary, wording, [])
+  if has_a_qualifier(scan.starts) or has_a_qualifier(scan.ends) { scan } else { none }
+}
+
+fn Scan.ignoring(vocabulary: Vocabulary, wording: Str, take ignored: List<(Side, Text)>) -> Scan {
+  var scan = Scan { wording, atoms: Atoms.of(wording), ignored }
   scan.uncover_signs(vocabulary.qualifiers)
   scan.follow(vocabulary.qualifiers, _ => true)
-  if not has_a_qualifier(scan.starts) and not has_a_qualifier(scan.ends) { return none }
   scan
 }
 
@@ -69,6 +74,34 @@ pub fn Scan.settled(self, vocabulary: Vocabulary) -> Scan {
   scan.forget_signs_in_qualifiers()
   scan.follow(vocabulary.qualifiers, _ => false)
   scan
+}
+
+// Some known names that qualifiers cut, and the settled scan as if those weren't declared.
+pub data Uncut { names: Set<Span>, scan: Scan }
+
+// Returns the known names that a loose scan loses as it's settled, because a qualifier takes a sign
+// and just some of their words. "Mentioned/Implied" does that to "Implied Character Death".
+pub fn Scan.uncut(self, vocabulary: Vocabulary, settled: Scan) -> List<Uncut> {
+  if @pieces() == settled.pieces() { return [] }
+  signed =
+    @all_qualifiers(vocabulary.qualifiers).filter(each => not @signs_in(each.span).is_empty())
+  kept = Set.of(settled.known_names(vocabulary).map(found => found.name))
+  var lost = Map<List<(Side, Text)>, Set<Span>>()
+  for name in @known_names(vocabulary).map(found => found.name).filter(name => not kept.has(name)) {
+    first =
+      signed.partition_point(each => each.span.start < name.start - vocabulary.qualifiers.longest)
+    last = signed.partition_point(each => each.span.start < name.end)
+    cutters = signed[first..last]
+      .filter(
+        each => each.span.end > name.start and not each.span.has(name) and not name.has(each.span)
+      )
+      .map(each => (each.side, copy @key_of(each.span)))
+    if not cutters.is_empty() { lost.get_or_insert(cutters, Set()).add(name) }
+  }
+
+  lost.map((cutters, names) => {
+    Uncut { names, scan: Scan.ignoring(vocabulary, @wording, cutters).settled(vocabulary) }
+  })
 }
 
 fn has_a_qualifier(paths: [Path?]) -> Bool {
@@ -127,7 +160,10 @@ fn Scan.qualifiers_at(self, qualifiers: Qualifiers, side: Side, at: Int) -> List
   loop {
     if side is :before { span.end += 1 } else { span.start -= 1 }
     if not @whole().has(span) or @key_of(span).size > qualifiers.longest { return found }
-    if qualifiers.kind_of(side, @key_of(span)) is some(kind) { found.push((span, kind)) }
+    kind = qualifiers.kind_of(side, @key_of(span)) else continue
+    if not @ignored.any(((its_side, key)) => its_side == side and key == @key_of(span)) {
+      found.push((span, kind))
+    }
   }
 }
 

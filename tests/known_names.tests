@@ -195,3 +195,8 @@ test "a known name that a qualifier with a sign would cut counts as it would wit
     == Answer { implied: ["Referenced Suicide"], mentioned: ["Death", "Suicide"] }
   expect answer(["Mentioned/Implied Death"]) == Answer { mentioned: ["Death"] }
 }
+
+test "a known name that's all inside a qualifier isn't cut by it" {
+  expect answer(["Mentioned/Implied Death"], [:tag("Mentioned"), :tag("Implied")])
+    == Answer { mentioned: ["Death"] }
+}
