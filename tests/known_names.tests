@@ -1,6 +1,6 @@
 // The owner's cases of known names that have a qualifier's words, and others on the same rules.
 
-import ../rules { Rule }
+import ../rules { BadRules, Rule }
 import ../storytags { exclude, exclude_allowing_mentions, resolve }
 import ../vocabulary { Vocabulary }
 
@@ -199,4 +199,21 @@ test "a known name that a qualifier with a sign would cut counts as it would wit
 test "a known name that's all inside a qualifier isn't cut by it" {
   expect answer(["Mentioned/Implied Death"], [:tag("Mentioned"), :tag("Implied")])
     == Answer { mentioned: ["Death"] }
+}
+
+test "a pairing of three or more can't repeat a member" {
+  expect archive([:pairing("Steve/OC/OC", :romantic, ["Steve", "OC", "OC"])]) fails BadRules { .. }
+  expect archive([:tag("OCs"), :pairing("OCs", :romantic, ["OC", "OC", "OC"])]) fails BadRules {
+    ..,
+  }
+}
+
+expect answer(["OC/OC"], [:tag("OCs"), :pairing("OCs", :romantic, ["OC", "OC"])])
+  == Answer { implied: ["OC", "OCs"] }
+
+test "such a trio can be a plain tag, and a typed pairing can still repeat a name" {
+  expect answer(["Steve/OC"]) == Answer { implied: ["OC", "Steve"] }
+  expect excluding("Threesome", ["Steve/OC"]) == :shown
+  expect excluding("Threesome", [each("Steve/OC/OC", "OC/Steve/OC")]) == :hidden
+  expect answer(["Harry/Draco/Harry"]) == Answer { implied: drarry }
 }
