@@ -21,6 +21,13 @@ pub spec fn Vocabulary.records(self, rule: Rule) -> Bool {
   }
 }
 
+// It's a pairing of three or more, and two of them are the same name.
+spec fn repeats_a_member(rule: Rule) -> Bool {
+  rule is :pairing(_, _, members) and members.size >= 3 and any later in 0..members.size {
+    any earlier in 0..later { key_of(members[earlier]) == key_of(members[later]) }
+  }
+}
+
 // `tags` are the declared spellings of `names`, in the same order.
 spec fn Vocabulary.are_spelled(self, names: [Text], tags: [Text]) -> Bool {
   names.size == tags.size and every at in 0..names.size {

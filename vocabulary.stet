@@ -60,6 +60,11 @@ export fn Vocabulary.compile(rules: [Rule]) -> Vocabulary fails BadRules {
   // Nothing is added.
   claim if succeeds { result.is_from(rules) }
 
+  // Only a couple lists a member twice, so no pairing is made up by fewer names than it lists.
+  claim if succeeds {
+    every rule in rules { not repeats_a_member(rule) }
+  }
+
   var vocabulary = Vocabulary {}, problems = List<Problem>()
 
   // Tags are declared first, since a rule may come before a tag that it mentions.

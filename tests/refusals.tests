@@ -2,6 +2,7 @@
 
 import random
 import ../rules { Bond, Kind, Rule, Side }
+import ../storytags { resolve }
 import ../vocabulary { Vocabulary }
 
 const declared: List<Text> = ["A", "B", "C", "D"]
@@ -57,6 +58,9 @@ fn is_wrong_alone(rules: [Rule], rule: Rule) -> Bool {
   (definition(rule) is some((name, _)) and name == "")
     or (rule is :qualifier(wording, _, _) and key(wording) == "")
     or (rule is :pairing(_, _, members) and members.size < 2)
+    or (rule is :pairing(_, _, members)
+      and members.size >= 3
+      and Set.of(references(rule)[1..]).size < members.size)
     or references(rule).any(name => not rules.any(other => other is :tag(tag) and key(tag) == name))
 }
 
@@ -119,4 +123,30 @@ test "rules compile exactly when nothing is wrong with them, in any order" {
   }
 
   expect 2000 < accepted_count < 8000
+}
+
+fn draw_names(edit rng: random.Rng) -> List<Text> {
+  var names = List<Text>()
+  for _ in 0..2 + rng.below(3) { names.push(["A", "a", "B", "C", "D"][rng.below(5)]) }
+
+  names
+}
+
+test "no story is given a pairing that lists more members than the names that it joins" {
+  set_time_limit(120s)
+  var given_count = 0
+  for seed in u64(0)..10_000 {
+    var rng = random.new(seed)
+    (members, typed) = (draw_names(edit rng), draw_names(edit rng))
+    rules = declared.map(tag => Rule.tag(tag))
+      + [Rule.tag("Group"), Rule.pairing("Group", :romantic, members)]
+    vocabulary = Vocabulary.compile(rules) catch _ { continue }
+    story = resolve(vocabulary, [typed.join("/")])
+    if story.implied.any(each => each.tag == "Group") {
+      expect typed.size >= members.size
+      given_count += 1
+    }
+  }
+
+  expect given_count > 100
 }
