@@ -81,7 +81,8 @@
 - The rules are refused if a name is blank or has two senses, a tag has two spellings, a rule refers
   to something that isn't a standard tag (even a synonym), a pairing has under two members, two
   pairings have the same members and sign, one has two lists of members, or tags imply each other.
-  They're also refused if a qualifier is blank, or one wording has two kinds on one side.
+  They're also refused if a qualifier is blank, one wording has two kinds on one side, or a pairing
+  lists three or more members with any of them repeated.
   A tag may imply itself. A rule with several problems is listed with just the first.
 - Limits on a story's tags are left to the site.
 

@@ -77,6 +77,9 @@ NOTES.md has the finer rules.
   exclusions, as `Archive::set_vocabulary` does in the demo.
 - **Volunteers: a plain tag such as "Steve/OC" needs a rule to Steve.** A known name doesn't count
   as its parts, so without a `Broader` or `Pairing` rule that tag gets past an exclusion of Steve.
+- **Volunteers: only a couple can repeat a member,** as OC and OC do. Nobody can tell whether a
+  repeated name is one person or two, so a pairing of Steve, OC and OC is refused. Make
+  "Steve/OC/OC" a plain tag instead, with `Broader` rules to Steve and OC.
 - **The library sets no limits,** so limit a tag's length on your site. An answer quotes the whole
   tag for each name in it, so its size can grow with the square of that length. A pairing with eight
   resolved names has 256 terms, each as long as the pairing.

@@ -8,3 +8,24 @@ pub fn in_order(texts: [Text]) -> List<Text> {
   sorted.dedup()
   sorted
 }
+
+pub spec fn are_different(texts: [Text]) -> Bool {
+  every later in 0..texts.size {
+    every earlier in 0..later { texts[earlier] != texts[later] }
+  }
+}
+
+// Returns the first text that's the same as an earlier one.
+pub fn first_repeat(texts: [Text]) -> Text? {
+  claim if result is none { are_different(texts) }
+
+  var seen = Set<Text>()
+  for at, text in texts {
+    invariant are_different(texts[..at]) and every done in texts[..at] { seen.has(done) }
+
+    if seen.has(text) { return text }
+    seen.add(text)
+  }
+
+  none
+}

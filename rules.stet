@@ -46,6 +46,9 @@ pub type Problem =
   | too_few_members(rule: Size)
   // Each of these tags implies all the others, so some rule is the wrong way round.
   | cycle(tags: List<Text>)
+  // The pairing lists three or more members, and `name` more than once. Nobody can tell whether
+  // that's one person or two.
+  | repeated_member(rule: Size, name: Text)
 
 Problem is Shown {
   fn text(self) -> Text {
@@ -55,6 +58,7 @@ Problem is Shown {
       :clash(rule, name) => "rule {rule}: another rule says something else about \"{name}\""
       :too_few_members(rule) => "rule {rule}: a pairing needs at least two members"
       :cycle(tags) => "these tags imply each other: {tags.join(", ")}"
+      :repeated_member(rule, name) => "rule {rule}: a pairing of three or more can't repeat \"{name}\", who may be one person or two"
     }
   }
 }

@@ -3,6 +3,7 @@
 part recorded, given
 
 import graph
+import ./lists { are_different, first_repeat }
 import ./pairings { Pairings }
 import ./qualifiers { Qualifiers }
 import ./rules { BadRules, Bond, Kind, Problem, Rule, Side }
@@ -90,6 +91,9 @@ export fn Vocabulary.compile(rules: [Rule]) -> Vocabulary fails BadRules {
     }
 
     invariant if problems.is_empty() { vocabulary.is_from(rules) }
+    invariant if problems.is_empty() {
+      every done in rules[..at] { not repeats_a_member(done) }
+    }
 
     spec before = vocabulary
     vocabulary.relate(at, rule) catch problem { problems.push(problem) }
@@ -132,6 +136,7 @@ fn Vocabulary.declare(edit self, at: Size, rule: Rule) fails Problem {
 fn Vocabulary.relate(edit self, at: Size, rule: Rule) fails Problem {
   claim if succeeds { @keeps(old self) }
   claim if succeeds and rule is not :tag(_) { @records(rule) }
+  claim if succeeds { not repeats_a_member(rule) }
   claim every rules: List<Rule> {
     if succeeds and (old self).is_from(rules) and rules.has(rule) { @is_from(rules) }
   }
@@ -195,6 +200,7 @@ fn Vocabulary.add_pairing(edit self, at: Size, tag: Text, bond: Bond, members: [
   }
 
   claim if succeeds { @pairings.declares(tag, bond, members) }
+  claim if succeeds { members.size == 2 or are_different(members) }
   claim every rules: List<Rule> {
     if succeeds and (old self).is_from(rules) and gives_pairing(rules, tag, bond, members) {
       @is_from(rules)
@@ -202,6 +208,7 @@ fn Vocabulary.add_pairing(edit self, at: Size, tag: Text, bond: Bond, members: [
   }
 
   if members.size < 2 { fail :too_few_members(at) }
+  if members.size > 2 and first_repeat(members) is some(name) { fail :repeated_member(at, name) }
   spec before = self
   if not @pairings.add(tag, bond, members) { fail :clash(at, tag) }
   prove every rules: List<Rule> {

@@ -63,6 +63,7 @@ test "a refusal reads as one line for each problem" {
       :clash(2, "Feels"),
       :cycle(["A", "B"]),
       :too_few_members(3),
+      :repeated_member(4, "OC"),
     ],
   }
 
@@ -72,6 +73,7 @@ test "a refusal reads as one line for each problem" {
     `rule 2: another rule says something else about "Feels"`,
     "these tags imply each other: A, B",
     "rule 3: a pairing needs at least two members",
+    `rule 4: a pairing of three or more can't repeat "OC", who may be one person or two`,
   ]
 }
 
@@ -99,6 +101,8 @@ test "a pairing has one list of members, and they have one pairing of each kind"
   expect problems_of(rules + [:pairing("AB", :romantic, ["A", "C"])]) == [:clash(6, "AB")]
   expect problems_of(rules + [:pairing("Other", :romantic, ["A"])]) == [:too_few_members(6)]
   expect problems_of(rules + [:pairing("Other", :romantic, ["A", "Z"])]) == [:not_standard(6, "Z")]
+  expect problems_of(rules + [:pairing(each("AB", "Other"), :romantic, ["b", "A", "B"])])
+    == [:repeated_member(6, "B")]
   expect problems_of(rules + [:broader("A", "AB")]) == [:cycle(["A", "AB"])]
 }
 
