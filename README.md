@@ -86,7 +86,7 @@ NOTES.md has the finer rules.
 - A million rules compile in about 2 seconds. A story of 20 tags then takes about a millisecond,
   even with names that have 1,000 meanings each, if it's in one of their worlds. If it's in none, a
   couple of two such names takes 10 to 50 ms, and 500 of those couples take 4 seconds. So limit the
-  number of tags too. A tag with 100,000 qualifiers takes up to a second.
+  number of tags too. A tag with 100,000 qualifiers takes one to three seconds.
 
 ## Allowing mentions
 A reader chooses `exclude` or `exclude_allowing_mentions` for each tag. Both read the wording in the

@@ -172,14 +172,21 @@ pub fn Orders.like(self, key: Str, bond: Bond) -> List<Text> {
   @made_of(Parts.of(key, bond).keys, bond)
 }
 
-// Returns whether any key has all of these parts, and perhaps others.
+// Returns whether any key has all of these parts, which are sorted, and perhaps others.
 pub fn Orders.can_have(self, parts: [Text]) -> Bool {
   rarest = parts.min_by(part => @positions_by_part.get(part)?.size else 0) else return true
   positions = @positions_by_part.get(rarest) else return false
-  positions.any(at => {
-    own = @keys.key_at(at).keys
-    parts.all(part => parts.count(each => each == part) <= own.count(each => each == part))
-  })
+  positions.any(at => are_among(parts, @keys.key_at(at).keys))
+}
+
+// Both lists are sorted, and a repeat needs a repeat.
+fn are_among(wanted: [Text], all: [Text]) -> Bool {
+  var count = 0
+  for each in all {
+    if count < wanted.size and wanted[count] == each { count += 1 }
+  }
+
+  count == wanted.size
 }
 
 // Returns the keys that have just this key's parts, in another order. "Y/N/" isn't another order of

@@ -200,3 +200,43 @@ fn many_qualifiers() {
     assert!(hides(exclude(&vocabulary, "Name 0").unwrap().terms));
     assert!(!hides(exclude_allowing_mentions(&vocabulary, "Name 0").unwrap().terms));
 }
+
+#[test]
+fn known_names_with_qualifiers_in_them() {
+    let qualifier =
+        |wording: &str, kind| Rule::Qualifier { wording: wording.into(), side: Side::Before, kind };
+    let names = |size: usize, name: &dyn Fn(usize) -> String| {
+        (0..size).map(name).collect::<Vec<_>>().join("/")
+    };
+    let dark = |w| format!("Dark!{}", character(w, 0));
+    let mut rules = large_rules();
+    rules.extend((0..WORLDS).map(|w| Rule::Tag(dark(w))));
+    rules.extend([
+        qualifier("#", Kind::Label),
+        qualifier("Dark!", Kind::Variant),
+        qualifier("Mentioned/Implied", Kind::Mention),
+        qualifier("Non-", Kind::Denial),
+        Rule::Tag("Rape/Non-Con".into()),
+        Rule::Tag("Implied Death".into()),
+        Rule::Tag(names(100, &|n| format!("Dark!P{n}"))),
+        Rule::Tag(names(100, &|n| format!("P{n}"))),
+    ]);
+    let vocabulary = timed("a million rules with qualifiers", || Vocabulary::compile(&rules));
+    let vocabulary = vocabulary.unwrap();
+
+    let labels = "#Dark!".repeat(50_000);
+    for (what, tag, implied, possible) in [
+        ("100,000 qualifiers on another order", format!("{labels}Non-Con/Rape"), 0, 1),
+        ("100,000 qualifiers in a name's middle", format!("OC/Rape/{labels}Non-Con"), 0, 1),
+        ("another order 50,000 times", "#Non-Con/Rape & ".repeat(50_000), 0, 1),
+        ("100 parts to take both ways", names(100, &|n| format!("#Dark!P{}", 99 - n)), 0, 2),
+        ("a name that's cut 50,000 times", "Mentioned/Implied Death/".repeat(50_000), 1, 0),
+        ("8 known variants in a tag", names(8, &dark), 8, 0),
+        ("8 known variants and 1,000 more names", names(8, &dark) + &"/OC".repeat(1000), 8, 0),
+        ("1,000 known variants in a tag", names(WORLDS, &dark), WORLDS, 0),
+        ("a variant's couple 50,000 times", format!("{}/OC & ", dark(0)).repeat(50_000), 1, 0),
+    ] {
+        let story = timed(what, || resolve(&vocabulary, &[tag]).unwrap());
+        assert_eq!((story.implied.len(), story.possible.len()), (implied, possible), "{what}");
+    }
+}
