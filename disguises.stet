@@ -124,12 +124,12 @@ fn Search.remainders(self, span: Span, bond: Bond?) -> List<Remainder> {
       if at < span.end and @keeping(attempt, at, bond) is some(longer) {
         start = if attempt.is_blank() { at } else { left.start }
         end = if @loose.sign_at(at) is some(sign) and sign == bond { left.end } else { at + 1 }
-        join(edit waiting[at + 1 - span.start], longer, Span { start, end })
+        merge(edit waiting[at + 1 - span.start], longer, Span { start, end })
       }
 
       for each in @removable[first..next] {
         if each.span.end <= span.end and @removing(attempt, each) is some(shorter) {
-          join(edit waiting[each.span.end - span.start], shorter, left)
+          merge(edit waiting[each.span.end - span.start], shorter, left)
         }
       }
     }
@@ -139,7 +139,7 @@ fn Search.remainders(self, span: Span, bond: Bond?) -> List<Remainder> {
 }
 
 // Thousands of like qualifiers in a row can leave the same words in millions of ways.
-fn join(edit attempts: Map<Attempt, Span>, attempt: Attempt, left: Span) {
+fn merge(edit attempts: Map<Attempt, Span>, attempt: Attempt, left: Span) {
   edit both = attempts.get_or_insert(attempt, left)
   both = Span { start: min(both.start, left.start), end: max(both.end, left.end) }
 }

@@ -108,13 +108,8 @@ pub fn Story.read(vocabulary: Vocabulary, take tags: List<Text>) -> Story {
 
 pub fn phrases_in(vocabulary: Vocabulary, wording: Str) -> List<Phrase> {
   claim every phrase in result { phrase.wording == wording and phrase.is_from(vocabulary) }
-
-  // It has what the tag says, and then the guesses.
-  spec drafted = drafts_in(vocabulary, wording)
-  spec count = result.size - drafted.guesses.size
-  claim count >= 0
-    and are_phrases_of(vocabulary, wording, drafted.said, result[..count])
-    and are_as_drafted(drafted.guesses, result[count..])
+  claim drafts_in(vocabulary, wording) returns _
+  claim are_phrases_for(vocabulary, wording, drafts_in(vocabulary, wording), result)
 
   Drafts { said, guesses } = drafts_in(vocabulary, wording)
   phrases = if said.is_empty() {
@@ -127,8 +122,25 @@ pub fn phrases_in(vocabulary: Vocabulary, wording: Str) -> List<Phrase> {
     + guesses.map(draft => Phrase { ..phrase_from(vocabulary, wording, draft), is_typed: false })
 }
 
+// They're what the tag says, and then its guesses.
+pub spec fn are_phrases_for(
+  vocabulary: Vocabulary,
+  wording: Str,
+  drafts: Drafts,
+  phrases: [Phrase],
+) -> Bool {
+  if drafts.guesses.is_empty() {
+    return are_phrases_of(vocabulary, wording, drafts.said, phrases)
+  }
+
+  count = phrases.size - drafts.guesses.size
+  count >= 0
+    and are_phrases_of(vocabulary, wording, drafts.said, phrases[..count])
+    and are_as_drafted(drafts.guesses, phrases[count..])
+}
+
 // A tag with no qualifiers has a plain phrase for each name in it, and no others.
-pub spec fn are_phrases_of(
+spec fn are_phrases_of(
   vocabulary: Vocabulary,
   wording: Str,
   drafts: [Draft],

@@ -15,7 +15,7 @@ import ./names {
   are_read, is_in_story, is_meant_key, is_name_in, is_phrase_in, is_wording_term, means, pairs,
   stands_for,
 }
-import ./phrases { Joined, Phrase, phrases_excluded, phrases_in }
+import ./phrases { Joined, Phrase, are_phrases_for, phrases_excluded, phrases_in }
 import ./rules { Rule }
 import ./storytags {
   Exclusion, Resolution, exclude, exclude_allowing_mentions, excludes_tag, is_asked, is_qualified,
@@ -55,6 +55,11 @@ pub proof fn plain_tags_state_their_names(vocabulary: Vocabulary, tags: [Text], 
           }
         }
     }
+  }
+
+  if phrases_in(vocabulary, wording) returns phrases {
+    prove are_phrases_for(vocabulary, wording, drafts_in(vocabulary, wording), phrases)
+    prove every phrase in phrases { is_phrase_in(vocabulary, wording, phrase) }
   }
 }
 

@@ -23,6 +23,12 @@ proof fn known_tag_is_stated(vocabulary: Vocabulary, tags: [Text], typed: Text) 
       and phrase.name.text == typed
   }
 
+  prove are_phrases_for(
+    vocabulary,
+    typed,
+    drafts_in(vocabulary, typed),
+    phrases_in(vocabulary, typed),
+  )
   prove drafts_in(vocabulary, typed).is_empty() and is_name_in(vocabulary, typed, typed)
   prove any phrase in phrases_in(vocabulary, typed) {
     phrase.name.text == typed and phrase.is_plain(vocabulary)
