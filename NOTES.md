@@ -1,20 +1,21 @@
 # Notes
 
 ## Open questions about the spec
-- Should allowing mentions show a story that both mentions the tag and has it, or might have it? The
-  ticket says that a story that mentions it is shown, but rule 1 comes first. So excluding Death
-  still hides ["MCD (mentioned)", "Suicide"] and "MCD & Suicide (mentioned)".
-- Should it show what a mention only might mean? It doesn't, since those tags are `possible`. So
-  "Robin (mentioned)", in a story with no world, is hidden by excluding Dick Grayson or "Robin", and
-  "Comfort/Hurt (mentioned)" by excluding Hurt/Comfort, though neither can be more than a mention.
+- Should a known name still be guessed at inside another known name? The ticket says "whatever other
+  names are declared", but a known name means just what volunteers say. So once they make
+  "Rape/Graphic Non-Con" or "Dark!Harry/Draco" a tag, it needs its own rule to Rape/Non-Con or
+  Drarry.
+- Is a qualifier between two plain words in a name's "middle"? It isn't taken to be, since a
+  qualifier is never found inside a sentence. So "Implied Graphic Character Death" is unknown.
 
 ## Rules that must always hold
 1. If I exclude a tag, I never get a story that has it, a synonym of it, or anything that implies
    it, nor one that might mean it by these rules. That includes a story that has or mentions it
    under any qualifiers, unless it's denied each time. If I allow mentions of it, I also get the
-   stories that only mention it, and no others.
+   stories that only mention it, and no others. One that also has it or might have it stays hidden,
+   even if it's the mention that might mean it.
 2. My story is never given a tag that my tags don't imply, even one that they might mean, and I can
-   see the chain behind each one.
+   see the chain behind each one. A guess adds only possible tags.
 3. Nobody guesses who I meant. An ambiguous name is resolved only when my other tags leave one
    meaning.
 4. My wording is never changed.
@@ -23,8 +24,8 @@
    story from.
 7. My story is never given, as implied, a tag that it only mentions or denies.
 8. Allowing mentions never hides a story that my ordinary exclusion would show.
-9. If I don't allow mentions, a mention hides a story from me as its name would, and how it's filed
-   hides no other story.
+9. If I don't allow mentions, a mention hides a story from me as its name would once the story's
+   names are resolved, and how it's filed hides no other story. It holds up no ambiguous name.
 
 ## Other rules
 - Two wordings are the same name if they differ only in case, spacing, invisible characters, curly
@@ -89,8 +90,9 @@
 ## Rules for qualifiers
 - A label or a variant leaves its name to count as it would alone.
 - A mention puts its name's tags, and all that they imply, in `mentioned`, and hides the story as
-  the name would, unless the reader allows mentions. It never settles or holds up an ambiguous name,
-  even its own. One that's itself mentioned is resolved or listed as usual.
+  the name would once the story's names are resolved, unless the reader allows mentions. It never
+  settles or holds up an ambiguous name, even its own. One that's itself mentioned is resolved or
+  listed as usual.
 - What a mention only might mean, as in "Comfort/Hurt (mentioned)", is `possible`.
 - A denial makes its name give nothing and hide nothing. With any further qualifier except a label,
   the name is only a guess.
@@ -117,11 +119,12 @@
 - A known name with a qualifier in its middle, as in "Hurt/#Comfort", is only a guess, and its parts
   count as names. That's so whatever other names and qualifiers are declared, unless it's all inside
   one known name. The qualifier has to be beside a sign or another one, as in "Dark!past Harry".
-- A sign inside a qualifier doesn't split the tag, unless the qualifier would cut a known name. A
+- A sign inside a qualifier doesn't split the tag, unless a known name joins the words before the
+  qualifier to its first ones, as "B/W" does to "w/" in "B/W/Angst", or the reverse at its end. A
   known name with qualifiers is kept whole wherever it would be without them.
-- If a qualifier with a sign takes just some of a known name's words, that name and its pairings
-  count as if the qualifier weren't declared. What the qualifier leaves counts as usual too. So
-  "Implied/Referenced Suicide" can both imply Referenced Suicide and mention Suicide.
+- If such a qualifier takes just some of a known name's words in any other way, that name and its
+  pairings count as if the qualifier weren't declared. What the qualifier leaves counts as usual
+  too. So "Implied/Referenced Suicide" can both imply Referenced Suicide and mention Suicide.
 - An unknown name is listed without its qualifiers, even if it's denied. So is an undeclared
   pairing, so "Harry/Dark!Ron" is listed as "Harry/Ron".
 - A chain takes one step from the qualified wording to the bare name, both as typed.

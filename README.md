@@ -82,7 +82,8 @@ NOTES.md has the finer rules.
   "Steve/OC/OC" a plain tag instead, with `Broader` rules to Steve and OC.
 - **The library sets no limits,** so limit a tag's length on your site. An answer quotes the whole
   tag for each name in it, so its size can grow with the square of that length. A pairing with eight
-  resolved names has 256 terms, each as long as the pairing.
+  resolved names has 256 terms, each as long as the pairing. One with eight names such as
+  "Dark!Harry" that are tags themselves has 256 guesses, each with terms of its own.
 - A million rules compile in about 2 seconds. A story of 20 tags then takes about a millisecond,
   even with names that have 1,000 meanings each, if it's in one of their worlds. If it's in none, a
   couple of two such names takes 10 to 50 ms, and 500 of those couples take 4 seconds. So limit the
@@ -133,6 +134,7 @@ Think of a story that has it on the name X, and take the first row that's always
   excludes Death, but excluding "Dark!Harry" doesn't exclude Harry.
 - **A known name is never cut.** If "No Powers" is a theme of its own, make it a tag or a synonym.
   But a synonym such as "Implied/Referenced Suicide" goes on implying its tag until you remove it.
+  And with a tag Referenced Suicide, that wording implies it, as well as mentioning Suicide.
 
 Their limits:
 - A qualifier has to be on its own side of a name, and can't meet it or another between two letters
@@ -145,13 +147,19 @@ Their limits:
   "No Angst & MCD" is hidden by excluding Death, and "No Angst & No MCD" isn't. Any other pairing
   with such a name is only `possible` too, as in "Harry (mentioned)/Draco".
 - A mention settles no name. In "Steve/Eddie (mentioned)", Eddie doesn't tell us which Steve it is.
-- A qualifier in the middle of a known name, as in "Hurt/#Comfort", leaves that name only `possible`.
+- Nor does it hold one up. Where Ronance pairs Robin Buckley with Nancy, excluding it hides
+  ["Batman", "Robin/Nancy"], since Nancy's world leaves Robin ambiguous. But it shows
+  ["Batman", "Robin/Nancy (mentioned)"], where Robin is resolved as Dick Grayson.
+- A qualifier in the middle of a known name leaves that name only `possible`. It has to be beside a
+  sign or another qualifier, as in "Hurt/#Comfort", and not between two plain words.
+- A known name is no guess at another. If you make "Rape/Graphic Non-Con" or "Dark!Harry/Draco" a
+  tag, give it a rule to Rape/Non-Con or Drarry.
 - A reader who types more than labels excludes no standard tag, and just that wording. Excluding
   "Dark!Harry" hides "#Dark!Harry" and "Dark!Harry/Draco", but shows "Dark!Harry Potter",
   "past Dark!Harry" and "Dark!Harry (mentioned)". To do better, make "Dark!Harry" a tag.
 
 ## How far an exclusion reaches
-A story is also hidden for these wordings. The last three are *guesses*: what they might mean is
+A story is also hidden for these wordings. The last four are *guesses*: what they might mean is
 `possible`, and is never implied for that reason.
 
 - **An undeclared pairing with resolved names.** In Stranger Things, "Steve/Eddie" is hidden by
@@ -169,9 +177,16 @@ A story is also hidden for these wordings. The last three are *guesses*: what th
 - **An overlap.** With a plain tag "Steve/OC", "Steve/OC/Bucky" might mean a declared trio. It's cut
   at every "/" or at every "&", so a second known name with that sign, such as "Y/N", is cut too and
   the pairing is missed. If it gives no declared pairing, excluding Steve still shows the story.
+- **A variant that's a tag itself.** With a tag Dark!Harry, "Dark!Harry/Draco" might mean
+  "Harry/Draco", declared or not. A tag that merely implies Harry doesn't do that. With several such
+  names, each mix is a guess. Beyond 256 mixes, only the declared pairings and the barest mix are.
+
+In a story, a guess survives labels, variants and mentions, even if the known name has a qualifier's
+words in it. So "Graphic Non-Con/Rape" might mean Rape/Non-Con, though "Non-" is a denial.
 
 A reader's wording is only guessed at as a whole, so "Non-Con/Rape & Angst" doesn't exclude
-Rape/Non-Con.
+Rape/Non-Con. Nor does "Non-Con/Rape" once "Non-" is a denial, and "Dark!Harry/Draco" doesn't
+exclude Drarry.
 
 ## What's proved
 These hold for all rules and stories, whenever the calls return. A story's *names* are its tags and
@@ -184,11 +199,12 @@ what was found in it, so they don't rule out a story being shown because somethi
 Reading means:
 - deciding which wordings are the same name, and where a tag is split
 - finding the qualifiers, the names that they leave, and which are mentioned, guessed or denied
-- finding the known names that a guess rests on, such as Rape/Non-Con for "Non-Con/Rape"
+- finding the known names and pairings that a guess rests on, such as Rape/Non-Con for
+  "Non-Con/Rape", or "Harry/Draco" for "Dark!Harry/Draco"
 - working out the words that a qualified wording or an undeclared pairing is matched by
 
 Two things about it are proved. A whole tag that a rule defines is never split or stripped of a
-qualifier. And in a tag where no qualifier is found, every name is stated.
+qualifier. And in a tag where no qualifier is found, even inside a known name, every name is stated.
 
 **Ordinary exclusions**
 - A story is hidden if one of its names that isn't denied leads to the excluded tag, through the
@@ -202,8 +218,8 @@ qualifier. And in a tag where no qualifier is found, every name is stated.
   knows them.
 - Nothing else hides a story. It must have, possibly have or mention a tag that the reader could
   mean, or else match the reader's words. Those are matched with its names that aren't denied, its
-  wordings with their qualifiers, and its pairings with resolved names as their meanings. A pairing
-  of more than eight names can also match any other of that size and sign.
+  wordings with their qualifiers, and its typed or guessed pairings with resolved names as their
+  meanings. A pairing of more than eight names can also match any other of that size and sign.
 - Filing mentions under their own terms changes none of this, however a standard tag is spelled.
 
 **With mentions allowed**
@@ -237,6 +253,7 @@ qualifier. And in a tag where no qualifier is found, every name is stated.
 **Rules**
 - A vocabulary that compiles has every rule's tag, synonym, meaning, broader tag, pairing or
   qualifier, and none that no rule gives.
+- None of its pairings of three or more lists the same name twice.
 
 The claims are on the four exported functions, and in proved.stet, by_the_rules.stet, unstated.stet
 and allowed.stet. None of them relies on a check at run time.
@@ -250,7 +267,8 @@ and allowed.stet. None of them relies on a check at run time.
   that each such mix hides the story.
 - Reading a tag that has qualifiers, in drafts.stet and what it calls, which the claims take as
   given. That's where the qualifiers are, which names they leave, how far a mention or a denial
-  reaches, what's left of a reader's wording without its labels, and whether it has any others.
+  reaches, which known names and pairings they might disguise, what's left of a reader's wording
+  without its labels, and whether it has any others.
 - That an index from before mentions were filed apart still works.
 - That compiling indexes each known name with a sign for those functions, and which are pairings.
 - That the calls return, and don't panic.
@@ -263,5 +281,6 @@ and allowed.stet. None of them relies on a check at run time.
 
 tests/model.tests compares thousands of small archives with a slow model. tests/guesses.tests does
 that for guesses, tests/stances.tests for qualifiers and allowed mentions, and tests/refusals.tests
-for bad rules. tests/jumbles.tests tries qualifiers and names that overlap. test/hosts.sh runs the
-Rust tests, which include the large inputs.
+for bad rules. tests/jumbles.tests tries qualifiers and names that overlap, and
+tests/disguises.tests known names that have a qualifier's words. test/hosts.sh runs the Rust tests,
+which include the large inputs.

@@ -217,3 +217,29 @@ test "such a trio can be a plain tag, and a typed pairing can still repeat a nam
   expect excluding("Threesome", [each("Steve/OC/OC", "OC/Steve/OC")]) == :hidden
   expect answer(["Harry/Draco/Harry"]) == Answer { implied: drarry }
 }
+
+test "a mention holds up no name, so it hides a story as its name would once that's resolved" {
+  tags: List<Text> = [
+    "Batman", "Stranger Things", "Dick Grayson", "Robin Buckley", "Nancy", "Ronance",
+  ]
+  more = tags.map(tag => Rule.tag(tag)) + [
+    Rule.meaning("Robin", "Batman", "Dick Grayson"),
+    Rule.meaning("Robin", "Stranger Things", "Robin Buckley"),
+    Rule.broader("Nancy", "Stranger Things"),
+    Rule.pairing("Ronance", :romantic, ["Robin Buckley", "Nancy"]),
+  ]
+  expect excluding("Ronance", ["Batman", "Robin/Nancy"], more) == :hidden
+  expect excluding("Ronance", ["Batman", "Robin/Nancy (mentioned)"], more) == :shown
+  expect excluding("Dick Grayson", ["Batman", "Robin/Nancy (mentioned)"], more)
+    == :hidden_unless_allowed
+}
+
+test "the limits that README.md gives" {
+  expect answer(["Implied Graphic Character Death"]) == Answer {}
+  expect answer(
+    [each("Rape/Graphic Non-Con", "tw: Rape/Graphic Non-Con")],
+    [:tag("Rape/Graphic Non-Con")],
+  ) == Answer { implied: ["Rape/Graphic Non-Con"] }
+  expect excluding("Drarry", ["Dark!Harry/Draco"], [:tag("Dark!Harry/Draco")]) == :shown
+  expect exclude(archive(), each("Non-Con/Rape", "Dark!Harry/Draco")).tags == []
+}
