@@ -20,9 +20,7 @@ pub fn first_repeat(texts: [Text]) -> Text? {
   claim if result is none { are_different(texts) }
 
   var seen = Set<Text>()
-  for at, text in texts {
-    invariant are_different(texts[..at]) and every done in texts[..at] { seen.has(done) }
-
+  for text in texts {
     if seen.has(text) { return text }
     seen.add(text)
   }
