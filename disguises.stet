@@ -58,7 +58,7 @@ pub fn Search.names_in_order(self) -> List<Text> {
 fn Search.short_names_among(self, remainders: [Remainder]) -> List<Text> {
   wholes = Set.of(@outline.groups.map(group => group.span) + [@loose.whole()])
   keys = remainders
-    .filter(each => not wholes.has(each.extent))
+    .filter(each => not (each.is_denied and wholes.has(each.extent)))
     .map(each => each.parts[0])
     .filter(key => @vocabulary.pairing_names.has(key))
   if keys.is_empty() { return [] }
@@ -173,7 +173,7 @@ fn Search.keeping(self, attempt: Attempt, at: Int, bond: Bond?) -> Attempt? {
 fn Search.removing(self, attempt: Attempt, qualifier: Qualifier) -> Attempt? {
   latest = together(attempt.latest, effect_of(qualifier.kind))
   if qualifier.side is :before { return Attempt { ..attempt, needs_a_name: true, latest } }
-  if attempt.needs_a_name or not attempt.has_begun_a_part() { return none }
+  if attempt.needs_a_name or attempt.key.is_empty() { return none }
   Attempt { ..attempt, is_spaced: @loose.atoms.is_spaced_at(qualifier.span.end), latest }
 }
 

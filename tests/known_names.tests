@@ -243,3 +243,7 @@ test "the limits that README.md gives" {
   expect excluding("Drarry", ["Dark!Harry/Draco"], [:tag("Dark!Harry/Draco")]) == :shown
   expect exclude(archive(), each("Non-Con/Rape", "Dark!Harry/Draco")).tags == []
 }
+
+test "a known name that ends in a sign is guessed at like any other" {
+  expect answer(["OC/Y/tw: N/ (mentioned)"], [:tag("Y/N/")]).possible.has("Y/N/")
+}
