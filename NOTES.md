@@ -1,13 +1,5 @@
 # Notes
 
-## Open questions about the spec
-- Should a known name still be guessed at inside another known name? The ticket says "whatever other
-  names are declared", but a known name means just what volunteers say. So once they make
-  "Rape/Graphic Non-Con" or "Dark!Harry/Draco" a tag, it needs its own rule to Rape/Non-Con or
-  Drarry.
-- Is a qualifier between two plain words in a name's "middle"? It isn't taken to be, since a
-  qualifier is never found inside a sentence. So "Implied Graphic Character Death" is unknown.
-
 ## Rules that must always hold
 1. If I exclude a tag, I never get a story that has it, a synonym of it, or anything that implies
    it, nor one that might mean it by these rules. That includes a story that has or mentions it
@@ -50,7 +42,7 @@
   overlap, both count, unless one is wholly inside the other. Only a pairing's own name is split in
   a longer tag, so that "A/B/C" is three people.
 - A known name doesn't count as its parts, since volunteers can add an implication but can't take
-  one away.
+  one away. Nor is it a guess at another known name.
 - A typed pairing needs the same members and the same sign as the standard one. "A/B/C" and "A & B"
   don't imply "A/B" unless a volunteer says so.
 - Each name in a typed pairing stands for one member, so with an ambiguous name a pairing is only
@@ -119,6 +111,7 @@
 - A known name with a qualifier in its middle, as in "Hurt/#Comfort", is only a guess, and its parts
   count as names. That's so whatever other names and qualifiers are declared, unless it's all inside
   one known name. The qualifier has to be beside a sign or another one, as in "Dark!past Harry".
+  One between two plain words isn't in the middle, so "Implied Graphic Character Death" is unknown.
 - A sign inside a qualifier doesn't split the tag, unless a known name joins the words before the
   qualifier to its first ones, as "B/W" does to "w/" in "B/W/Angst", or the reverse at its end. A
   known name with qualifiers is kept whole wherever it would be without them.
