@@ -247,3 +247,55 @@ test "the limits that README.md gives" {
 test "a known name that ends in a sign is guessed at like any other" {
   expect answer(["OC/Y/tw: N/ (mentioned)"], [:tag("Y/N/")]).possible.has("Y/N/")
 }
+
+test "a denial in a known name's middle leaves it in doubt, unless it's denied from the start too" {
+  expect answer(["Angst/Rape/No Non-Con"]) == Answer { implied: ["Angst"], possible: noncon }
+  expect excluding("Noncon", ["Angst/Rape/No Non-Con"]) == :hidden
+  expect answer(["No Rape/No Non-Con"]) == Answer {}
+  expect excluding("Noncon", ["No Rape/No Non-Con"]) == :shown
+}
+
+test "a known variant gives its place in a pairing that a qualifier's sign would cut too" {
+  story: List<Text> = ["Mentioned/Implied Character Death/Dark!Harry"]
+  expect excluding("Harry/Implied Character Death/Mentioned", story) == :hidden
+  expect excluding("Ron/Implied Character Death/Mentioned", story) == :shown
+}
+
+test "a known name with a mention's words in it is no variant, so it gives no other its place" {
+  story: List<Text> = ["Harry (mentioned)/Draco"]
+  expect excluding("Drarry", story) == :hidden
+  more: List<Rule> = [:tag("Harry (mentioned)")]
+  expect answer(story, more) == Answer { implied: ["Draco Malfoy", "Harry (mentioned)"] }
+  expect excluding("Drarry", story, more) == :shown
+}
+
+test "a reader's own word can pass for a qualifier" {
+  expect exclude(archive(), "Non-Con/Rape").tags == []
+  expect exclude_allowing_mentions(archive(), "Non-Con/Rape").tags == []
+  expect excluding("Non-Con/Rape", ["Non-Con/Rape"]) == :hidden
+  expect excluding("Non-Con/Rape", [each("Rape/Non-Con", "Noncon")]) == :shown
+}
+
+test "a repeated name is ignored in a declared pairing, and counts in an undeclared one" {
+  expect excluding("Harry/Ron", ["Ron/Harry"]) == :hidden
+  expect excluding("Harry/Ron", ["Harry/Ron/Harry"]) == :shown
+  expect excluding("Drarry", ["Harry/Draco/Harry"]) == :hidden
+}
+
+test "a couple that's a plain tag isn't matched by its members' synonyms until it's a pairing" {
+  (couple, story) = ("Ron Weasley/OC", each("Ron/OC", "OC/Ron"))
+  expect excluding(couple, [story]) == :hidden
+
+  as_tag: List<Rule> = [:tag(couple)]
+  expect excluding(couple, [story], as_tag) == :shown
+  expect excluding(couple, ["OC/Ron Weasley"], as_tag) == :hidden
+
+  as_pairing = as_tag + [Rule.pairing(couple, :romantic, ["Ron Weasley", "OC"])]
+  expect excluding(couple, [story], as_pairing) == :hidden
+}
+
+test "more spaces make no difference, but a missing one does, and so does a Turkish dotted capital" {
+  more: List<Rule> = [:tag("Robin (DCU)"), :tag("İntihar")]
+  expect answer(["robin  (dcu)"], more) == Answer { implied: ["Robin (DCU)"] }
+  expect answer([each("Robin(DCU)", "intihar")], more) == Answer {}
+}

@@ -1,6 +1,6 @@
 use archive::{sample_rules, sample_stories, Archive};
 use std::process::Command;
-use stet_storytags::{Rule, Vocabulary};
+use stet_storytags::{resolve, Rule, Vocabulary};
 
 fn archive() -> Archive {
     Archive::new(Vocabulary::compile(&sample_rules()).unwrap(), sample_stories()).unwrap()
@@ -74,6 +74,18 @@ mentions Death: "Implied/Referenced MCD" qualifies MCD > means Major Character D
 mentions Major Character Death: "Implied/Referenced MCD" qualifies MCD > means Major Character Death
 "#
     );
+}
+
+#[test]
+fn the_demo_leaves_out_what_is_only_possible() {
+    let args = ["explain", "No Dark!MCD"];
+    let output = Command::new(env!("CARGO_BIN_EXE_archive")).args(args).output().unwrap();
+    assert!(output.status.success() && output.stdout.is_empty() && output.stderr.is_empty());
+
+    let vocabulary = Vocabulary::compile(&sample_rules()).unwrap();
+    let story = resolve(&vocabulary, &["No Dark!MCD".into()]).unwrap();
+    assert_eq!(story.possible, ["Death", "Major Character Death"]);
+    assert!(story.implied.is_empty() && story.mentioned.is_empty());
 }
 
 /// Returns the demo's exit code, and the titles that it lists.
