@@ -6,7 +6,7 @@ import ../rules { Bond, Rule }
 import ../storytags { exclude, resolve }
 import ../terms { terms_for }
 import ../vocabulary { Vocabulary }
-import ./model { Case, Join, Tag, draw_case, pick }
+import ./helpers/model { Case, Join, Tag, draw_case, pick }
 
 const pieces: List<Text> = ["A", "B", "C", "A", "B", "C", "x", "s", "who", "what"]
 const couples: List<Text> = ["P0", "P1", "P3", "P4", "P5"]

@@ -5,7 +5,7 @@ import ../rules { Rule }
 import ../storytags { Resolution, exclude, exclude_allowing_mentions, resolve }
 import ../vocabulary { Vocabulary }
 import ../wording { key_of }
-import ./model { pick }
+import ./helpers/model { pick }
 
 const scraps: List<Text> = [
   "A",

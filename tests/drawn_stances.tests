@@ -5,7 +5,7 @@ import random
 import ../rules { Kind, Rule }
 import ../storytags { exclude, exclude_allowing_mentions, resolve }
 import ../vocabulary { Vocabulary }
-import ./model { Case, Join, draw_case, pick, with_signs }
+import ./helpers/model { Case, Join, draw_case, pick, with_signs }
 
 table before(kind: Kind) -> Str {
   :label   => "#"

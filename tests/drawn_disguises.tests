@@ -5,7 +5,7 @@ import random
 import ../rules { Bond, Kind, Rule, Side }
 import ../storytags { exclude, exclude_allowing_mentions, resolve }
 import ../vocabulary { Vocabulary }
-import ./model { Join, pick }
+import ./helpers/model { Join, pick }
 
 data Word { text: Text, side: Side, kind: Kind }
 
