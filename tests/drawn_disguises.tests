@@ -5,6 +5,7 @@ import random
 import ../rules { Bond, Kind, Rule, Side }
 import ../storytags { exclude, exclude_allowing_mentions, resolve }
 import ../vocabulary { Vocabulary }
+import ./helpers/answers { hides }
 import ./helpers/model { Join, pick }
 
 data Word { text: Text, side: Side, kind: Kind }
@@ -92,8 +93,8 @@ fn status_of(vocabulary: Vocabulary, tag: Str, wording: Text) -> Status {
     :absent
   }
 
-  expect exclude(vocabulary, tag).terms.any(term => story.terms.has(term)) == (status != :absent)
-  expect exclude_allowing_mentions(vocabulary, tag).terms.any(term => story.terms.has(term))
+  expect hides(exclude(vocabulary, tag), story) == (status != :absent)
+  expect hides(exclude_allowing_mentions(vocabulary, tag), story)
     == (status is :implied | :possible)
   status
 }
@@ -161,9 +162,9 @@ test "making tags of qualified names loses no pairing of the names inside, and i
 
     vocabulary = compiled(rules)
     wording = typed.rotated().wording()
-    filed_under = resolve(vocabulary, [wording]).terms
+    story = resolve(vocabulary, [wording])
     exclusion = exclude_allowing_mentions(vocabulary, meant.wording())
-    expect exclusion.terms.any(term => filed_under.has(term))
+    expect hides(exclusion, story)
 
     couple: Status = if is_bare { :implied } else { :possible }
     expect status_of(vocabulary, "Couple", wording)

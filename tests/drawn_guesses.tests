@@ -3,9 +3,10 @@
 
 import random
 import ../rules { Bond, Rule }
-import ../storytags { exclude, resolve }
+import ../storytags { Exclusion, exclude, resolve }
 import ../terms { terms_for }
 import ../vocabulary { Vocabulary }
+import ./helpers/answers { hides }
 import ./helpers/model { Case, Join, Tag, draw_case, pick }
 
 const pieces: List<Text> = ["A", "B", "C", "A", "B", "C", "x", "s", "who", "what"]
@@ -145,9 +146,7 @@ test "what a tag might mean is possible and can be excluded, and changes nothing
     resolution = resolve(vocabulary, trial.wordings())
     expect resolution.implied.map(each => each.tag) == certain.keys().sorted()
     expect resolution.possible == possible.difference(certain).keys().sorted()
-    for tag in possible {
-      expect exclude(vocabulary, tag).terms.any(term => resolution.terms.has(term))
-    }
+    for tag in possible { expect hides(exclude(vocabulary, tag), resolution) }
 
     expect resolve(Vocabulary.compile(trial.case.rules.reversed()), trial.wordings().reversed())
       == resolution
@@ -198,7 +197,7 @@ test "a variant changes no guess, and a mention hides the story for all that the
 
     tags = alone.implied.map(each => each.tag) + alone.possible
     for subject in if needs_a_world { tags } else { alone.terms } {
-      expect terms_for([subject], [subject]).any(term => mentioned.terms.has(term))
+      expect hides(Exclusion { tags: [], terms: terms_for([subject], [subject]) }, mentioned)
     }
   }
 }

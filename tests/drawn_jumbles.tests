@@ -5,6 +5,7 @@ import ../rules { Rule }
 import ../storytags { Resolution, exclude, exclude_allowing_mentions, resolve }
 import ../vocabulary { Vocabulary }
 import ../wording { key_of }
+import ./helpers/answers { hides }
 import ./helpers/model { pick }
 
 const scraps: List<Text> = [
@@ -82,8 +83,7 @@ test "any jumble is hidden by its own wording, and its chains quote it as it was
   for seed in 0..wording_count {
     wording = draw_wording(seed)
     resolution = resolve(vocabulary, [wording])
-    expect exclude(vocabulary, wording).terms.any(term => resolution.terms.has(term))
-      == (key_of(wording) != "")
+    expect hides(exclude(vocabulary, wording), resolution) == (key_of(wording) != "")
     for each in resolution.implied + resolution.mentioned {
       expect each.chain[0].from == wording
       expect each.chain.count(step => step.link is :qualifier) <= 1
@@ -103,7 +103,7 @@ test "with mentions allowed, a jumble is hidden by its own wording and all that 
     resolution = resolve(vocabulary, [wording])
     for excluded in [wording] + resolution.implied.map(each => each.tag) + resolution.possible {
       allowing = exclude_allowing_mentions(vocabulary, excluded)
-      expect allowing.terms.any(term => resolution.terms.has(term))
+      expect hides(allowing, resolution)
       expect Set.of(exclude(vocabulary, excluded).terms).has_all(Set.of(allowing.terms))
     }
   }
@@ -133,6 +133,6 @@ test "a label at either end of any jumble changes nothing, for a story or a read
 test "any text at all can have qualifiers around it" (text: Text) {
   vocabulary = Vocabulary.compile(names() + qualifiers)
   wording = "big #{text}/A Jr./no {text})"
-  filed_under = resolve(vocabulary, [wording]).terms
-  expect exclude(vocabulary, wording).terms.any(term => filed_under.has(term))
+  story = resolve(vocabulary, [wording])
+  expect hides(exclude(vocabulary, wording), story)
 }

@@ -5,6 +5,7 @@ import random
 import ../rules { Kind, Rule }
 import ../storytags { exclude, exclude_allowing_mentions, resolve }
 import ../vocabulary { Vocabulary }
+import ./helpers/answers { hides }
 import ./helpers/model { Case, Join, draw_case, pick, with_signs }
 
 table before(kind: Kind) -> Str {
@@ -210,11 +211,10 @@ test "qualified stories agree with the model, and are hidden for just the tags t
     expect Set.of(resolution.ambiguous.map(each => each.name)) == ambiguous
     for rule in trial.case.rules {
       :tag(tag) = rule else continue
-      expect exclude(vocabulary, "#{tag}").terms.any(term => resolution.terms.has(term))
+      expect hides(exclude(vocabulary, "#{tag}"), resolution)
         == (implied.has(tag) or possible.has(tag) or mentioned.has(tag))
       allowing = exclude_allowing_mentions(vocabulary, "#{tag}")
-      expect allowing.terms.any(term => resolution.terms.has(term))
-        == (implied.has(tag) or possible.has(tag))
+      expect hides(allowing, resolution) == (implied.has(tag) or possible.has(tag))
     }
   }
 }
@@ -231,11 +231,10 @@ test "an unknown name or its pairing hides a story, but for denials and allowed 
         other => other.join.bond == each.join.bond
           and other.join.names.sorted() == each.join.names.sorted()
       )
-      expect exclude(vocabulary, each.join.wording()).terms.any(term => resolution.terms.has(term))
+      expect hides(exclude(vocabulary, each.join.wording()), resolution)
         == same.any(other => other.status is not :denied)
       allowing = exclude_allowing_mentions(vocabulary, each.join.wording())
-      expect allowing.terms.any(term => resolution.terms.has(term))
-        == same.any(other => other.status is :stated | :guessed)
+      expect hides(allowing, resolution) == same.any(other => other.status is :stated | :guessed)
     }
 
     expected = trial.tags.flat_map(
@@ -280,7 +279,7 @@ test "a qualified name with signs in it does just what a plain name would" {
     ] == [implied, possible, mentioned].map(tags => tags.map(tag => with_signs(tag, seed)).sorted())
     for tag in mentioned {
       allowing = exclude_allowing_mentions(vocabulary, with_signs(tag, seed))
-      expect not allowing.terms.any(term => resolution.terms.has(term))
+      expect not hides(allowing, resolution)
     }
   }
 }

@@ -7,6 +7,7 @@ import ../rules { Bond, Rule }
 import ../storytags { exclude, resolve }
 import ../vocabulary { Vocabulary }
 import ../wording { key_of }
+import ./helpers/answers { hides }
 import ./helpers/model { Case, Join, Tag, ambiguous, draw_case, pairings, plain, with_signs }
 
 fn Case.allows(self, step: Step, certain: Set<Text>) -> Bool {
@@ -112,11 +113,10 @@ test "a story is hidden exactly when it might have a tag that the reader means" 
   for seed in 0..case_count {
     case = draw_case(seed)
     vocabulary = Vocabulary.compile(case.rules)
-    filed_under = resolve(vocabulary, case.wordings()).terms
+    story = resolve(vocabulary, case.wordings())
     (_, possible) = case.model()
     for name in plain + ambiguous + ["s", "t"] + List.filled_by(pairings.size, at => "P{at}") {
-      is_hidden = exclude(vocabulary, name).terms.any(term => filed_under.has(term))
-      expect is_hidden == possible.has_any(case.senses(name, none))
+      expect hides(exclude(vocabulary, name), story) == possible.has_any(case.senses(name, none))
     }
   }
 }
@@ -143,7 +143,7 @@ test "a typed pairing hides exactly the stories that might have it, or that join
   for seed in 0..case_count {
     case = draw_case(seed)
     vocabulary = Vocabulary.compile(case.rules)
-    filed_under = resolve(vocabulary, case.wordings()).terms
+    story = resolve(vocabulary, case.wordings())
     suggested = case.closure((name, found) => case.senses(name, found))
     (certain, possible) = case.model()
     typed = case.story.flat_map(tag => tag.joins())
@@ -166,7 +166,7 @@ test "a typed pairing hides exactly the stories that might have it, or that join
       meant = case.pairings_of(join, name => case.senses(name, none))
       exclusion = exclude(vocabulary, join.wording())
       expect exclusion.tags == meant
-      expect exclusion.terms.any(term => filed_under.has(term))
+      expect hides(exclusion, story)
         == (meant.any(tag => possible.has(tag)) or same.has(case.spelled_out(join)))
     }
   }
@@ -182,14 +182,14 @@ test "however many of a pairing's names are resolved, any mix of them and their 
   vocabulary = Vocabulary.compile(rules)
   for size in 2..=40 {
     typed = Join { bond: Bond.all[rng.below(2)], names: List.filled_by(size, at => "Short {at}") }
-    filed_under = resolve(vocabulary, [typed.wording(), "World"]).terms
+    story = resolve(vocabulary, [typed.wording(), "World"])
     for full_count in 0..=size {
       var is_full = List.filled_by(size, at => at < full_count)
       rng.shuffle(edit is_full)
       var mix = List.filled_by(size, at => if is_full[at] { "Full {at}" } else { "Short {at}" })
       rng.shuffle(edit mix)
       exclusion = exclude(vocabulary, Join { ..typed, names: mix }.wording())
-      expect exclusion.terms.any(term => filed_under.has(term))
+      expect hides(exclusion, story)
     }
   }
 }
@@ -263,7 +263,7 @@ test "any text at all is quoted as it was typed, and hidden by its own wording" 
   resolution = resolve(vocabulary, tags)
   expect resolution.unknown.all(each => tags.has(each.wording) and each.wording.contains(each.name))
   for tag in tags.filter(tag => key_of(tag) != "") {
-    expect exclude(vocabulary, tag).terms.any(term => resolution.terms.has(term))
+    expect hides(exclude(vocabulary, tag), resolution)
   }
 }
 

@@ -2,13 +2,17 @@
 
 use std::time::Instant;
 use stet_storytags::{exclude, exclude_allowing_mentions, resolve};
-use stet_storytags::{Bond, Kind, Rule, Side, Vocabulary};
+use stet_storytags::{Bond, Exclusion, Kind, Resolution, Rule, Side, Vocabulary};
 
 fn timed<T>(what: &str, job: impl FnOnce() -> T) -> T {
     let start = Instant::now();
     let answer = job();
     println!("{what}: {:.1?}", start.elapsed());
     answer
+}
+
+fn hides(exclusion: &Exclusion, story: &Resolution) -> bool {
+    exclusion.terms.iter().any(|term| story.terms.contains(term))
 }
 
 const WORLDS: usize = 1000;
@@ -142,7 +146,7 @@ fn wordings_that_might_mean_more() {
 
         names[3] = character(7, 3);
         let exclusion = exclude(&vocabulary, &names.join("/")).unwrap();
-        assert!(exclusion.terms.iter().any(|term| story.terms.contains(term)));
+        assert!(hides(&exclusion, &story));
     }
 }
 
@@ -186,19 +190,18 @@ fn many_qualifiers() {
         let story = timed(what, || resolve(&vocabulary, std::slice::from_ref(&tag)).unwrap());
         assert_eq!((story.implied.len(), story.mentioned.len()), (implied, mentioned), "{what}");
         let exclusion = timed("  and excluding it", || exclude(&vocabulary, &tag).unwrap());
-        assert!(exclusion.terms.iter().any(|term| story.terms.contains(term)), "{what}");
+        assert!(hides(&exclusion, &story), "{what}");
         let allowing =
             timed("  allowing mentions", || exclude_allowing_mentions(&vocabulary, &tag).unwrap());
-        assert!(allowing.terms.iter().any(|term| story.terms.contains(term)), "{what}");
+        assert!(hides(&allowing, &story), "{what}");
     }
 
     let tags: Vec<String> = (0..10_000)
         .map(|n| format!("Implied/Referenced {}", character(n % WORLDS, n / WORLDS)))
         .collect();
     let story = timed("10,000 mentions", || resolve(&vocabulary, &tags).unwrap());
-    let hides = |terms: Vec<String>| terms.iter().any(|term| story.terms.contains(term));
-    assert!(hides(exclude(&vocabulary, "Name 0").unwrap().terms));
-    assert!(!hides(exclude_allowing_mentions(&vocabulary, "Name 0").unwrap().terms));
+    assert!(hides(&exclude(&vocabulary, "Name 0").unwrap(), &story));
+    assert!(!hides(&exclude_allowing_mentions(&vocabulary, "Name 0").unwrap(), &story));
 }
 
 #[test]
