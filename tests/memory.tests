@@ -42,3 +42,16 @@ test "a long tag takes little memory if the answer seldom quotes it" {
   expect tasks.isolated(limits: limits, () => resolve(vocabulary, [wording, world]).terms.size) > 0
   expect tasks.isolated(limits: limits, () => exclude(vocabulary, wording).terms.size) > 0
 }
+
+test "a long tag isn't copied for each thing that a name in it might mean" {
+  set_time_limit(120s)
+  var rules = List<Rule>()
+  for at in 0..1000 {
+    rules.extend([:tag("World {at}"), :tag("Sam {at}"), :meaning("Sam", "World {at}", "Sam {at}")])
+  }
+
+  vocabulary = Vocabulary.compile(rules)
+  wording = "Sam/" + "x".repeat(200_000)
+  limits = tasks.Limits { memory: 32 << 20 }
+  expect tasks.isolated(limits: limits, () => resolve(vocabulary, [wording]).possible.size) == 1000
+}

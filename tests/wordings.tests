@@ -1,153 +1,118 @@
 // The owner's cases of wordings that mustn't get past an exclusion.
 
-import ../rules { Rule }
-import ../storytags { Unknown, exclude, resolve }
-import ../vocabulary { Vocabulary }
-
-fn archive(more: [Rule] = []) -> Vocabulary {
-  tags: List<Text> = [
-    "Angst", "Self-Harm", "Hawai'i", "Sexual Violence", "Rape/Non-Con", "Marvel", "Stranger Things",
-    "Harry Potter", "Draco Malfoy", "Ron Weasley", "Bucky Barnes", "Steve Rogers",
-    "Steve Harrington", "Eddie Munson", "OC", "Drarry", "Trio", "Steve Rogers/OC",
-  ]
-
-  rules: List<Rule> = [
-    :synonym("Harry", "Harry Potter"),
-    :synonym("Draco", "Draco Malfoy"),
-    :synonym("Ron", "Ron Weasley"),
-    :synonym("Bucky", "Bucky Barnes"),
-    :synonym(`James "Bucky" Barnes`, "Bucky Barnes"),
-    :synonym("Noncon", "Rape/Non-Con"),
-    :synonym("H/D", "Drarry"),
-    :synonym("Harry/Draco", "Drarry"),
-    :broader("Rape/Non-Con", "Sexual Violence"),
-    :broader("Eddie Munson", "Stranger Things"),
-    :pairing("Drarry", :romantic, ["Harry Potter", "Draco Malfoy"]),
-    :pairing("Trio", :romantic, ["Steve Rogers", "OC", "Bucky Barnes"]),
-    :meaning("Steve", "Marvel", "Steve Rogers"),
-    :meaning("Steve", "Stranger Things", "Steve Harrington"),
-  ]
-
-  Vocabulary.compile(tags.map(tag => Rule.tag(tag)) + rules + more)
-}
-
-fn implied(tags: [Text]) -> List<Text> { resolve(archive(), tags).implied.map(each => each.tag) }
-
-fn possible(tags: [Text]) -> List<Text> { resolve(archive(), tags).possible }
-
-fn unknown(tags: [Text]) -> List<Text> { resolve(archive(), tags).unknown.map(each => each.name) }
-
-fn is_hidden(excluded: Str, tags: [Text]) -> Bool {
-  filed_under = resolve(archive(), tags).terms
-  exclude(archive(), excluded).terms.any(term => filed_under.has(term))
-}
+import ../storytags { Unknown }
+import ./helpers/archives { signed }
 
 test "a part with nothing visible in it is no member of a pairing" {
-  expect implied(["Draco/Harry/\u{200b}"]) == ["Draco Malfoy", "Drarry", "Harry Potter"]
-  expect unknown(["Draco/Harry/\u{200b}"]) == []
+  expect signed.answer(["Draco/Harry/\u{200b}"]).implied
+    == ["Draco Malfoy", "Drarry", "Harry Potter"]
+  expect signed.unknown(["Draco/Harry/\u{200b}"]) == []
 }
 
 test "both curly apostrophes are straight ones" {
-  expect implied([each("Hawai\u{2018}i", "Hawai\u{2019}i")]) == ["Hawai'i"]
+  expect signed.answer([each("Hawai\u{2018}i", "Hawai\u{2019}i")]).implied == ["Hawai'i"]
 }
 
 test "a part is quoted without the spaces around it, of any kind" {
   wording = each("Harry/\u{3000}somebody", "somebody\u{a0}/Harry")
-  expect implied([wording]) == ["Harry Potter"]
-  expect resolve(archive(), [wording]).unknown == [Unknown { wording, name: "somebody" }]
+  expect signed.answer([wording]).implied == ["Harry Potter"]
+  expect signed.resolve([wording]).unknown == [Unknown { wording, name: "somebody" }]
 }
 
 test "a phone's quotes and dashes are the plain ones" {
   bucky = "James \u{201c}Bucky\u{201d} Barnes"
   harm = each("Self\u{2013}Harm", "Self\u{2011}Harm")
-  expect implied([bucky, harm]) == ["Bucky Barnes", "Self-Harm"]
-  expect resolve(archive(), [bucky, harm]).implied.map(each => each.chain[0].from) == [bucky, harm]
-  expect unknown(["Self Harm"]) == ["Self Harm"]
+  expect signed.answer([bucky, harm]).implied == ["Bucky Barnes", "Self-Harm"]
+  expect signed.resolve([bucky, harm]).implied.map(each => each.chain[0].from) == [bucky, harm]
+  expect signed.unknown(["Self Harm"]) == ["Self Harm"]
 }
 
 test "a resolved name in an undeclared pairing matches as its meaning, and as itself" {
-  exclusions: List<Text> = [
-    "Steve Harrington/Eddie Munson",
-    "Eddie Munson/Steve Harrington",
-    "Eddie Munson/Steve",
-    "Steve Rogers/Eddie Munson",
-    "Steve Harrington & Eddie Munson",
-  ]
+  by_meaning = each("Steve Harrington/Eddie Munson", "Eddie Munson/Steve Harrington")
+  expect signed.excluding(by_meaning, ["Steve/Eddie Munson"]) == :hidden
+  expect signed.excluding("Eddie Munson/Steve", ["Steve/Eddie Munson"]) == :hidden
+  other = each("Steve Rogers/Eddie Munson", "Steve Harrington & Eddie Munson")
+  expect signed.excluding(other, ["Steve/Eddie Munson"]) == :shown
 
-  expect exclusions.filter(each => is_hidden(each, ["Steve/Eddie Munson"])) == exclusions[..3]
-  expect exclusions.filter(each => is_hidden(each, ["Steve/Eddie Munson", "Marvel"]))
-    == ["Eddie Munson/Steve"]
+  crossover: List<Text> = ["Steve/Eddie Munson", "Marvel"]
+  expect signed.excluding("Eddie Munson/Steve", crossover) == :hidden
+  expect signed.excluding(each(by_meaning, other), crossover) == :shown
 }
 
 // An ambiguous name that the reader types matches only the same name.
-expect not is_hidden("Steve/Eddie Munson", ["Steve Harrington/Eddie Munson"])
+expect signed.excluding("Steve/Eddie Munson", ["Steve Harrington/Eddie Munson"]) == :shown
 
 test "a known name's parts in another order might mean that name" {
-  expect implied(["Non-Con/Rape"]) == []
-  expect possible(["Non-Con/Rape"]) == ["Rape/Non-Con", "Sexual Violence"]
-  expect unknown(["Non-Con/Rape"]) == ["Non-Con", "Rape"]
+  expect signed.answer(["Non-Con/Rape"]).implied == []
+  expect signed.answer(["Non-Con/Rape"]).possible == ["Rape/Non-Con", "Sexual Violence"]
+  expect signed.unknown(["Non-Con/Rape"]) == ["Non-Con", "Rape"]
   excluded = each("Rape/Non-Con", "Noncon", "Sexual Violence")
-  expect is_hidden(excluded, ["Non-Con/Rape"]) and is_hidden(excluded, ["Non-Con/Rape & Angst"])
-  expect not is_hidden(excluded, ["Non-Con & Rape"])
+  expect signed.excluding(excluded, ["Non-Con/Rape"]) == :hidden
+    and signed.excluding(excluded, ["Non-Con/Rape & Angst"]) == :hidden
+  expect signed.excluding(excluded, ["Non-Con & Rape"]) == :shown
 }
 
-expect is_hidden(each("Drarry", "Harry"), ["D/H"])
+expect signed.excluding(each("Drarry", "Harry"), ["D/H"]) == :hidden
 
 test "a reader who types another order excludes the known name" {
-  expect exclude(archive(), "Non-Con/Rape").tags == ["Rape/Non-Con"]
-  expect is_hidden("Non-Con/Rape", ["Noncon"])
+  expect signed.exclude("Non-Con/Rape").tags == ["Rape/Non-Con"]
+  expect signed.excluding("Non-Con/Rape", ["Noncon"]) == :hidden
 }
 
 test "a part can have a sign of its own, and is compared by its wording" {
-  vocabulary = archive([:tag("D & D"), :tag("D & D/Ron"), :tag("H/D & Angst"), :tag("A (B/C)/E")])
-  expect exclude(vocabulary, each("Ron/d&d", "ron \u{ff0f} D & D")).tags == ["D & D/Ron"]
-  expect exclude(vocabulary, "Angst & H/D").tags == ["H/D & Angst"]
-  expect exclude(vocabulary, "E/A (B/C)").tags == ["A (B/C)/E"]
-  expect exclude(vocabulary, each("Ron Weasley/D & D", "Angst & D/H", "C)/A (B/E")).tags == []
+  archive = signed.plus([:tag("D & D"), :tag("D & D/Ron"), :tag("H/D & Angst"), :tag("A (B/C)/E")])
+  expect archive.exclude(each("Ron/d&d", "ron \u{ff0f} D & D")).tags == ["D & D/Ron"]
+  expect archive.exclude("Angst & H/D").tags == ["H/D & Angst"]
+  expect archive.exclude("E/A (B/C)").tags == ["A (B/C)/E"]
+  expect archive.exclude(each("Ron Weasley/D & D", "Angst & D/H", "C)/A (B/E")).tags == []
 }
 
 test "a pairing's short name in a longer tag might mean that pairing" {
-  expect implied(["H/D/Angst"]) == ["Angst"]
-  expect possible(["H/D/Angst"]) == ["Draco Malfoy", "Drarry", "Harry Potter"]
-  expect unknown(["H/D/Angst"]) == ["D", "H"]
-  expect is_hidden(each("Drarry", "Harry"), [each("H/D/Angst", "H/D/")])
-  expect not is_hidden("H/D/Angst", ["Drarry"])
+  expect signed.answer(["H/D/Angst"]).implied == ["Angst"]
+  expect signed.answer(["H/D/Angst"]).possible == ["Draco Malfoy", "Drarry", "Harry Potter"]
+  expect signed.unknown(["H/D/Angst"]) == ["D", "H"]
+  expect signed.excluding(each("Drarry", "Harry"), [each("H/D/Angst", "H/D/")]) == :hidden
+  expect signed.excluding("H/D/Angst", ["Drarry"]) == :shown
 }
 
 test "a pairing's name that spells out its members is just those people in a longer tag" {
-  expect implied(["Harry/Draco/Ron"]) == ["Draco Malfoy", "Harry Potter", "Ron Weasley"]
-  expect possible(["Harry/Draco/Ron"]) == []
-  expect not is_hidden("Drarry", ["Harry/Draco/Ron"])
+  expect signed.answer(["Harry/Draco/Ron"]).implied
+    == ["Draco Malfoy", "Harry Potter", "Ron Weasley"]
+  expect signed.answer(["Harry/Draco/Ron"]).possible == []
+  expect signed.excluding("Drarry", ["Harry/Draco/Ron"]) == :shown
 }
 
 test "a short name is found beside the other sign, but not in parentheses or a known name" {
-  vocabulary = archive([
+  archive = signed.plus([
     :tag("Friends"),
     :pairing("Friends", :platonic, ["Harry Potter", "Ron Weasley"]),
     :synonym("H&R", "Friends"),
     :tag("H/D/Fest"),
   ])
 
-  expect resolve(vocabulary, [each("H & R/Angst", "Angst/h&r", "H&R&")]).possible.has("Friends")
-  expect resolve(vocabulary, ["OC & Angst/H \u{ff0f} D"]).possible.has("Drarry")
+  expect archive.resolve([each("H & R/Angst", "Angst/h&r", "H&R&")]).possible.has("Friends")
+  expect archive.resolve(["OC & Angst/H \u{ff0f} D"]).possible.has("Drarry")
   wording = each("H/D/Fest", "H/D/Fest/Angst", "Angst & H/D/Fest", "Angst (H/D/OC)/OC", "H & D/OC")
-  expect resolve(vocabulary, [wording]).possible == []
+  expect archive.resolve([wording]).possible == []
 }
 
 test "a tag with a known name kept whole might mean the pairing that it gives when it's all cut" {
-  expect implied(["Steve Rogers/OC/Bucky"]) == ["Bucky Barnes", "Steve Rogers/OC"]
-  expect possible(["Steve Rogers/OC/Bucky"]) == ["OC", "Steve Rogers", "Trio"]
-  expect is_hidden("Trio", [each("Steve Rogers/OC/Bucky", "Steve Rogers/OC/Bucky & Angst")])
-  expect is_hidden("Steve Rogers/OC/Bucky", ["Trio"])
-  expect possible(["Steve Rogers/OC"]) == []
+  expect signed.answer(["Steve Rogers/OC/Bucky"]).implied == ["Bucky Barnes", "Steve Rogers/OC"]
+  expect signed.answer(["Steve Rogers/OC/Bucky"]).possible == ["OC", "Steve Rogers", "Trio"]
+  expect signed.excluding("Trio", [each("Steve Rogers/OC/Bucky", "Steve Rogers/OC/Bucky & Angst")])
+    == :hidden
+  expect signed.excluding("Steve Rogers/OC/Bucky", ["Trio"]) == :hidden
+  expect signed.answer(["Steve Rogers/OC"]).possible == []
 }
 
 test "the limits that README.md gives" {
-  expect not is_hidden("Steve Harrington/Eddie Munson & Ron", ["Steve/Eddie Munson & Ron"])
-  expect is_hidden("Steve Harrington/Eddie Munson", ["Steve/Eddie Munson & Ron"])
-  expect possible([each("Non-Con/Rape/Angst", "D/H/Angst", "Steve Rogers/OC/Ron")]) == []
-  expect exclude(archive(), "Non-Con/Rape & Angst").tags == []
+  expect signed.excluding("Steve Harrington/Eddie Munson & Ron", ["Steve/Eddie Munson & Ron"])
+    == :shown
+  expect signed.excluding("Steve Harrington/Eddie Munson", ["Steve/Eddie Munson & Ron"]) == :hidden
+  expect signed.answer([each("Non-Con/Rape/Angst", "D/H/Angst", "Steve Rogers/OC/Ron")]).possible
+    == []
+  expect signed.exclude("Non-Con/Rape & Angst").tags == []
 
-  vocabulary = archive([:synonym("B/B", "Bucky Barnes")])
-  expect resolve(vocabulary, ["Steve Rogers/OC/B/B"]).possible == []
+  archive = signed.plus([:synonym("B/B", "Bucky Barnes")])
+  expect archive.resolve(["Steve Rogers/OC/B/B"]).possible == []
 }

@@ -3,6 +3,8 @@
 import ../../rules { Rule }
 import ./answers { Archive }
 
+pub const no_rules = Archive { rules: [] }
+
 const common = Archive {
   rules: [
     :tag("Angst"),
@@ -40,6 +42,8 @@ pub const plain = common.plus([
   :tag("Major Character Death"),
   :synonym("MCD", "Major Character Death"),
   :broader("Major Character Death", "Death"),
+  :tag("Self-Harm"),
+  :tag("Hawai'i"),
   :tag("Hurt/Comfort"),
   :tag("Dungeons & Dragons"),
   :tag("Reader"),
@@ -69,6 +73,7 @@ pub const plain = common.plus([
   :tag("Steve Rogers"),
   :tag("Bucky Barnes"),
   :synonym("Bucky", "Bucky Barnes"),
+  :synonym(`James "Bucky" Barnes`, "Bucky Barnes"),
   :tag("Mystique"),
   :broader("Mystique", "Marvel"),
   :tag("Mystique/Reader"),
@@ -85,7 +90,17 @@ pub const plain = common.plus([
   :meaning("Nance", "Marvel", "Nancy Wheeler"),
 ])
 
-// It has each kind of qualifier too.
+// It has more known names that a longer tag can cut up or swallow.
+pub const signed = plain.plus([
+  :synonym("H/D", "Drarry"),
+  :synonym("Harry/Draco", "Drarry"),
+  :tag("OC"),
+  :tag("Steve Rogers/OC"),
+  :tag("Trio"),
+  :pairing("Trio", :romantic, ["Steve Rogers", "OC", "Bucky Barnes"]),
+])
+
+// It has each kind of qualifier.
 pub const qualified = plain.plus(usual_qualifiers).plus([
   :qualifier("#", :before, :label),
   :qualifier("-free", :after, :denial),
