@@ -1,25 +1,19 @@
 import ./tests/helpers/answers { hides }
 import ./tests/helpers/archives { no_rules, plain, robins }
 
-fn chain_to(tag: Str, tags: [Text]) -> List<Step> {
-  resolution = plain.resolve(tags)
-  found = resolution.implied.first_where(each => each.tag == tag) else panic("it isn't implied")
-  found.chain
-}
-
 expect plain.answer([]).implied == []
 expect plain.answer(["death"]).implied == ["Death"]
 expect plain.answer(["mcd"]).implied == ["Death", "Major Character Death"]
 
 test "a chain begins with the author's own wording" {
-  expect chain_to("Death", [" mCd "]) == [
+  expect plain.chain_to("Death", [" mCd "]) == [
     Step { from: " mCd ", link: :synonym, to: "Major Character Death" },
     Step { from: "Major Character Death", link: :broader, to: "Death" },
   ]
 }
 
 test "a tag that the author typed is its own reason" {
-  expect chain_to("Death", ["MCD", "death"])
+  expect plain.chain_to("Death", ["MCD", "death"])
     == [Step { from: "death", link: :spelling, to: "Death" }]
 }
 
@@ -36,7 +30,7 @@ test "a name is resolved by its world, even one that's only implied" {
   expect plain.answer(["robin", "Nancy Wheeler"]).implied
     == ["Nancy Wheeler", "Robin Buckley", "Stranger Things"]
   expect plain.ambiguous(["robin", "Nancy Wheeler"]) == []
-  expect chain_to("Dick Grayson", ["robin", "Batman"])
+  expect plain.chain_to("Dick Grayson", ["robin", "Batman"])
     == [Step { from: "robin", link: :meaning("Batman"), to: "Dick Grayson" }]
 }
 
@@ -81,19 +75,19 @@ test "a resolved name can bring in the world of a rival meaning" {
 test "a pairing implies its members, and so their world" {
   expect plain.answer(["Ronance"]).implied
     == ["Nancy Wheeler", "Nancy Wheeler/Robin Buckley", "Robin Buckley", "Stranger Things"]
-  expect chain_to("Robin Buckley", ["Ronance"]).map(step => step.link) == [:synonym, :member]
+  expect plain.chain_to("Robin Buckley", ["Ronance"]).map(step => step.link) == [:synonym, :member]
   expect plain.answer(["Ronance", "Steve"]).implied.has("Steve Harrington")
 }
 
 test "a typed pairing is found in either order, by any of its members' names" {
   wording = each("Robin Buckley / nancy wheeler", "Nancy Wheeler/Robin", "Robin/Nancy Wheeler")
   expect plain.answer([wording]).implied == plain.answer(["Ronance"]).implied
-  expect chain_to("Nancy Wheeler/Robin Buckley", [wording])
+  expect plain.chain_to("Nancy Wheeler/Robin Buckley", [wording])
     == [Step { from: wording, link: :pairing, to: "Nancy Wheeler/Robin Buckley" }]
 }
 
 test "a part's chain begins with the whole tag" {
-  expect chain_to("Dick Grayson", ["robin / OC", "Batman"]) == [
+  expect plain.chain_to("Dick Grayson", ["robin / OC", "Batman"]) == [
     Step { from: "robin / OC", link: :part, to: "robin" },
     Step { from: "robin", link: :meaning("Batman"), to: "Dick Grayson" },
   ]

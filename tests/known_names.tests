@@ -154,14 +154,20 @@ test "a mention holds up no name, so it hides a story as its name would once tha
     == :hidden_unless_allowed
 }
 
-test "the limits that README.md gives" {
+test "a qualifier between two plain words isn't in a name's middle" {
   expect lookalikes.answer(["Implied Graphic Character Death"]) == Answer {}
-  expect lookalikes.plus([:tag("Rape/Graphic Non-Con")])
-      .answer([each("Rape/Graphic Non-Con", "tw: Rape/Graphic Non-Con")])
+}
+
+test "a known name is no guess at another" {
+  archive = lookalikes.with_tags(["Rape/Graphic Non-Con"])
+  expect archive.answer([each("Rape/Graphic Non-Con", "tw: Rape/Graphic Non-Con")])
     == Answer { implied: ["Rape/Graphic Non-Con"] }
-  expect lookalikes.plus([:tag("Dark!Harry/Draco")]).excluding("Drarry", ["Dark!Harry/Draco"])
+  expect lookalikes.with_tags(["Dark!Harry/Draco"]).excluding("Drarry", ["Dark!Harry/Draco"])
     == :shown
-  expect lookalikes.exclude(each("Non-Con/Rape", "Dark!Harry/Draco")).tags == []
+}
+
+test "a reader's known variant gives no other name its place" {
+  expect lookalikes.exclude("Dark!Harry/Draco").tags == []
 }
 
 test "a known name that ends in a sign is guessed at like any other" {

@@ -203,15 +203,23 @@ test "a qualifier needs a wording and one kind on its side, and may be a tag too
   expect archive.answer(["past MCD"]) == Answer { implied: deaths }
 }
 
-test "the limits that README.md and NOTES.md give" {
-  expect qualified.excluding("Dark!Harry", [
-    each("Dark!Harry Potter", "past Dark!Harry", "Dark!Harry (mentioned)"),
-  ]) == :shown
-  expect qualified.plus([:tag("Dark!Harry")])
+test "a reader's qualified wording has no synonyms or further qualifiers, until it's a tag" {
+  story = each("Dark!Harry Potter", "past Dark!Harry", "Dark!Harry (mentioned)")
+  expect qualified.excluding("Dark!Harry", [story]) == :shown
+  expect qualified.with_tags(["Dark!Harry"])
       .excluding("Dark!Harry", ["past Dark!Harry (mentioned)"])
     == :hidden_unless_allowed
+}
+
+test "even a label in a known name's middle leaves it only possible" {
   expect qualified.answer(["Hurt/#Comfort"]) == Answer { possible: ["Hurt/Comfort"] }
+}
+
+test "a qualifier with a sign between it and the name is a name itself" {
   expect qualified.answer(["No/MCD"]) == Answer { implied: deaths }
+}
+
+test "a variant on a member leaves a denied pairing in doubt, and a second denial doesn't" {
   expect qualified.answer(["No Harry/Dark!Draco"]) == Answer { possible: drarry }
   expect qualified.answer(["No Harry/No Draco", "No Angst & No Harry/Draco"]) == Answer {}
 }

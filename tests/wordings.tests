@@ -105,14 +105,22 @@ test "a tag with a known name kept whole might mean the pairing that it gives wh
   expect signed.answer(["Steve Rogers/OC"]).possible == []
 }
 
-test "the limits that README.md gives" {
-  expect signed.excluding("Steve Harrington/Eddie Munson & Ron", ["Steve/Eddie Munson & Ron"])
-    == :shown
-  expect signed.excluding("Steve Harrington/Eddie Munson", ["Steve/Eddie Munson & Ron"]) == :hidden
-  expect signed.answer([each("Non-Con/Rape/Angst", "D/H/Angst", "Steve Rogers/OC/Ron")]).possible
-    == []
-  expect signed.exclude("Non-Con/Rape & Angst").tags == []
+test "a couple in an undeclared list matches by its meanings alone, but not as an item of the list" {
+  story: List<Text> = ["Steve/Eddie Munson & Ron"]
+  expect signed.excluding("Steve Harrington/Eddie Munson", story) == :hidden
+  expect signed.excluding("Steve Harrington/Eddie Munson & Ron", story) == :shown
+}
 
+test "another order isn't found with one more part, even for a pairing's short name" {
+  expect signed.answer([each("Non-Con/Rape/Angst", "D/H/Angst")]).possible == []
+}
+
+test "a reader's wording is only guessed at as a whole" {
+  expect signed.exclude("Non-Con/Rape & Angst").tags == []
+}
+
+test "an overlap gives only a declared pairing, and cuts every known name to find it" {
+  expect signed.answer(["Steve Rogers/OC/Ron"]).possible == []
   archive = signed.plus([:synonym("B/B", "Bucky Barnes")])
-  expect archive.resolve(["Steve Rogers/OC/B/B"]).possible == []
+  expect archive.answer(["Steve Rogers/OC/B/B"]).possible == []
 }

@@ -1,5 +1,6 @@
 // Asks the library what the site would, and boils its answers down for comparing.
 
+import ../../chains { Step }
 import ../../rules { Rule }
 import ../../storytags { Exclusion, Resolution, exclude, exclude_allowing_mentions, resolve }
 import ../../vocabulary { Vocabulary }
@@ -36,6 +37,12 @@ pub fn Archive.answer(self, tags: [Text]) -> Answer {
     possible: story.possible,
     mentioned: story.mentioned.map(each => each.tag),
   }
+}
+
+pub fn Archive.chain_to(self, tag: Str, tags: [Text]) -> List<Step> {
+  story = @resolve(tags)
+  found = story.implied.first_where(each => each.tag == tag) else panic("it isn't implied")
+  found.chain
 }
 
 pub fn Archive.unknown(self, tags: [Text]) -> List<Text> {
