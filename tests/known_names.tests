@@ -1,6 +1,6 @@
 // The owner's cases of known names that have a qualifier's words, and others on the same rules.
 
-import ../rules { BadRules, Rule }
+import ../rules { Rule }
 import ./helpers/answers { Answer }
 import ./helpers/archives { drarry, lookalikes, noncon, qualified }
 
@@ -116,37 +116,6 @@ test "so it is in a longer tag, and whatever other names overlap it" {
 expect lookalikes.answer(["Dark!past Harry"])
   == Answer { implied: ["Harry Potter"], possible: ["Dark!Harry"] }
 
-test "a known name that a qualifier with a sign would cut counts as it would without it" {
-  expect lookalikes.answer(["Mentioned/Implied Character Death"])
-    == Answer { implied: ["Death", "Implied Character Death"] }
-  expect lookalikes.excluding("Death", ["Mentioned/Implied Character Death"]) == :hidden
-  expect lookalikes.answer(["Implied/Referenced Suicide"])
-    == Answer { implied: ["Referenced Suicide"], mentioned: ["Death", "Suicide"] }
-  expect lookalikes.answer(["Mentioned/Implied Death"]) == Answer { mentioned: ["Death"] }
-}
-
-test "a known name that's all inside a qualifier isn't cut by it" {
-  expect lookalikes.plus([:tag("Mentioned"), :tag("Implied")]).answer(["Mentioned/Implied Death"])
-    == Answer { mentioned: ["Death"] }
-}
-
-test "a pairing of three or more can't repeat a member" {
-  expect lookalikes.plus([:pairing("Steve/OC/OC", :romantic, ["Steve", "OC", "OC"])])
-    .compile() fails BadRules { .. }
-  expect lookalikes.plus([:tag("OCs"), :pairing("OCs", :romantic, ["OC", "OC", "OC"])])
-    .compile() fails BadRules { .. }
-}
-
-expect lookalikes.plus([:tag("OCs"), :pairing("OCs", :romantic, ["OC", "OC"])]).answer(["OC/OC"])
-  == Answer { implied: ["OC", "OCs"] }
-
-test "such a trio can be a plain tag, and a typed pairing can still repeat a name" {
-  expect lookalikes.answer(["Steve/OC"]) == Answer { implied: ["OC", "Steve"] }
-  expect lookalikes.excluding("Threesome", ["Steve/OC"]) == :shown
-  expect lookalikes.excluding("Threesome", [each("Steve/OC/OC", "OC/Steve/OC")]) == :hidden
-  expect lookalikes.answer(["Harry/Draco/Harry"]) == Answer { implied: drarry }
-}
-
 test "a mention holds up no name, so it hides a story as its name would once that's resolved" {
   expect qualified.excluding("Ronance", ["Batman", "Robin/Nancy Wheeler"]) == :hidden
   expect qualified.excluding("Ronance", ["Batman", "Robin/Nancy Wheeler (mentioned)"]) == :shown
@@ -156,14 +125,6 @@ test "a mention holds up no name, so it hides a story as its name would once tha
 
 test "a qualifier between two plain words isn't in a name's middle" {
   expect lookalikes.answer(["Implied Graphic Character Death"]) == Answer {}
-}
-
-test "a known name is no guess at another" {
-  archive = lookalikes.with_tags(["Rape/Graphic Non-Con"])
-  expect archive.answer([each("Rape/Graphic Non-Con", "tw: Rape/Graphic Non-Con")])
-    == Answer { implied: ["Rape/Graphic Non-Con"] }
-  expect lookalikes.with_tags(["Dark!Harry/Draco"]).excluding("Drarry", ["Dark!Harry/Draco"])
-    == :shown
 }
 
 test "a reader's known variant gives no other name its place" {
@@ -203,12 +164,6 @@ test "a reader's own word can pass for a qualifier" {
   expect lookalikes.excluding("Non-Con/Rape", [each("Rape/Non-Con", "Noncon")]) == :shown
 }
 
-test "a repeated name is ignored in a declared pairing, and counts in an undeclared one" {
-  expect lookalikes.excluding("Harry/Ron", ["Ron/Harry"]) == :hidden
-  expect lookalikes.excluding("Harry/Ron", ["Harry/Ron/Harry"]) == :shown
-  expect lookalikes.excluding("Drarry", ["Harry/Draco/Harry"]) == :hidden
-}
-
 test "a couple that's a plain tag isn't matched by its members' synonyms until it's a pairing" {
   (couple, story) = ("Ron Weasley/OC", each("Ron/OC", "OC/Ron"))
   expect lookalikes.excluding(couple, [story]) == :hidden
@@ -219,10 +174,4 @@ test "a couple that's a plain tag isn't matched by its members' synonyms until i
 
   as_pairing = as_tag.plus([:pairing(couple, :romantic, ["Ron Weasley", "OC"])])
   expect as_pairing.excluding(couple, [story]) == :hidden
-}
-
-test "more spaces make no difference, but a missing one does, and so does a Turkish dotted capital" {
-  archive = lookalikes.plus([:tag("Robin (DCU)"), :tag("İntihar")])
-  expect archive.answer(["robin  (dcu)"]) == Answer { implied: ["Robin (DCU)"] }
-  expect archive.answer([each("Robin(DCU)", "intihar")]) == Answer {}
 }

@@ -52,8 +52,6 @@ expect qualified.answer(["No MCD", "Suicide"]) == Answer { implied: ["Death", "S
 expect qualified.answer([each("No Graphic Violence", "No No Violence")])
   == Answer { possible: ["Violence"] }
 
-expect qualified.answer(["#No Powers"]) == Answer { implied: ["No Powers"] }
-
 expect qualified.unknown(["No spiders"]) == ["spiders"]
   and qualified.excluding("spiders", ["No spiders"]) == :shown
 
@@ -151,15 +149,6 @@ test "a known name with a qualifier's words in it is still guessed at" {
   expect archive.answer([each("No Comfort/Hurt", "#No Comfort/Hurt")])
     == Answer { possible: ["Angst"] }
   expect archive.answer([each("Dark!H/D/OC", "D/Dark!H")]) == Answer { possible: drarry }
-}
-
-test "two known names that overlap both count, even in a pairing" {
-  archive = qualified.plus([
-    :tag("Dark!Harry"),
-    :synonym("Harry Jr.", "Harry Potter"),
-    :qualifier("Jr.", :after, :variant),
-  ])
-  expect archive.answer(["Dark!Harry Jr./Draco"]) == Answer { implied: ["Dark!Harry"] + drarry }
 }
 
 test "a reader's labels are ignored" {

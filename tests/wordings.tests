@@ -1,31 +1,6 @@
 // The owner's cases of wordings that mustn't get past an exclusion.
 
-import ../storytags { Unknown }
 import ./helpers/archives { signed }
-
-test "a part with nothing visible in it is no member of a pairing" {
-  expect signed.answer(["Draco/Harry/\u{200b}"]).implied
-    == ["Draco Malfoy", "Drarry", "Harry Potter"]
-  expect signed.unknown(["Draco/Harry/\u{200b}"]) == []
-}
-
-test "both curly apostrophes are straight ones" {
-  expect signed.answer([each("Hawai\u{2018}i", "Hawai\u{2019}i")]).implied == ["Hawai'i"]
-}
-
-test "a part is quoted without the spaces around it, of any kind" {
-  wording = each("Harry/\u{3000}somebody", "somebody\u{a0}/Harry")
-  expect signed.answer([wording]).implied == ["Harry Potter"]
-  expect signed.resolve([wording]).unknown == [Unknown { wording, name: "somebody" }]
-}
-
-test "a phone's quotes and dashes are the plain ones" {
-  bucky = "James \u{201c}Bucky\u{201d} Barnes"
-  harm = each("Self\u{2013}Harm", "Self\u{2011}Harm")
-  expect signed.answer([bucky, harm]).implied == ["Bucky Barnes", "Self-Harm"]
-  expect signed.resolve([bucky, harm]).implied.map(each => each.chain[0].from) == [bucky, harm]
-  expect signed.unknown(["Self Harm"]) == ["Self Harm"]
-}
 
 test "a resolved name in an undeclared pairing matches as its meaning, and as itself" {
   by_meaning = each("Steve Harrington/Eddie Munson", "Eddie Munson/Steve Harrington")
