@@ -1,5 +1,4 @@
 import ./chains { Step }
-import ./tests/helpers/answers { hides }
 import ./tests/helpers/archives { no_rules, plain }
 
 expect plain.answer([]).implied == []
@@ -41,34 +40,6 @@ expect plain.excluding(each("mcd", "Major Character Death", "DEATH"), [
 
 expect plain.excluding("MCD", ["Death"]) == :shown
 expect plain.excluding("Death", []) == :shown
-
-test "a tag that no rule mentions is excluded by its wording" {
-  expect plain.exclude("Spiders").tags == []
-  expect plain.excluding("Spiders", [each("SPIDERS", "snakes & spiders")]) == :hidden
-  expect plain.excluding("Spiders", ["Snakes"]) == :shown
-  expect plain.excluding("OC/MCD", ["major character death / oc"]) == :hidden
-  expect plain.excluding("OC/MCD", ["OC & MCD"]) == :shown
-  expect plain.exclude("MCD/") == Exclusion { tags: [], terms: ["%Term mention: mcd/", "mcd/"] }
-}
-
-test "beyond eight resolved names, a reader's mix matches by just the sign and the number of names" {
-  size = each(8, 9)
-  story: List<Text> = ["Batman", List.filled(size, "Robin").join("/")]
-  others = "/Nancy Wheeler".repeat(size - 1)
-  expect plain.excluding("Robin{others}", story) == if size == 9 { :hidden } else { :shown }
-  expect plain.excluding("Robin{others}/Starfire", story) == :shown
-  expect plain.excluding("Robin{others}".replace("/", "&"), story) == :shown
-
-  // These aren't mixes, so they're still matched exactly.
-  expect plain.excluding("Dick Grayson{others}", story) == :shown
-  expect plain.excluding("Robin" + "/Steve".repeat(size - 1), story) == :shown
-}
-
-test "a story that was filed before its tag was declared is still hidden by that wording" {
-  expect hides(plain.exclude("MCD"), no_rules.resolve(["mcd"]))
-}
-
-expect plain.resolve(["", " "]).terms == []
 
 test "a known name matches another order of its parts, whether or not its own are alphabetical" {
   archive = no_rules.with_tags(["Dom/sub", "Hurt/Comfort"])

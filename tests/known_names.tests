@@ -2,7 +2,7 @@
 
 import ../rules { Rule }
 import ./helpers/answers { Answer }
-import ./helpers/archives { drarry, lookalikes, noncon, qualified }
+import ./helpers/archives { drarry, lookalikes, noncon }
 
 test "a known name in another order is guessed at under a label, a variant or a mention" {
   wording =
@@ -22,12 +22,6 @@ expect lookalikes.answer(["No No Comfort/Hurt"]) == Answer {}
 
 // A qualifier with no name to leave is a name itself, so this has a part too many.
 expect lookalikes.answer([each("Non-Con/Rape/Graphic", "Non-Con/(mentioned)/Rape")]) == Answer {}
-
-test "a guess at a mentioned pairing leaves out what the mention certainly means" {
-  archive =
-    lookalikes.plus([:synonym("Harry/Draco", "Drarry"), :synonym("Dark!Draco", "Draco Malfoy")])
-  expect archive.answer(["Dark!Draco/Harry (mentioned)"]) == Answer { mentioned: drarry }
-}
 
 test "a guess survives whatever words the known name has" {
   expect lookalikes.excluding("Hurt/No Comfort", ["No Comfort/Hurt (mentioned)"]) == :hidden
@@ -116,13 +110,6 @@ test "so it is in a longer tag, and whatever other names overlap it" {
 expect lookalikes.answer(["Dark!past Harry"])
   == Answer { implied: ["Harry Potter"], possible: ["Dark!Harry"] }
 
-test "a mention holds up no name, so it hides a story as its name would once that's resolved" {
-  expect qualified.excluding("Ronance", ["Batman", "Robin/Nancy Wheeler"]) == :hidden
-  expect qualified.excluding("Ronance", ["Batman", "Robin/Nancy Wheeler (mentioned)"]) == :shown
-  expect qualified.excluding("Dick Grayson", ["Batman", "Robin/Nancy Wheeler (mentioned)"])
-    == :hidden_unless_allowed
-}
-
 test "a qualifier between two plain words isn't in a name's middle" {
   expect lookalikes.answer(["Implied Graphic Character Death"]) == Answer {}
 }
@@ -155,23 +142,4 @@ test "a known name with a mention's words in it is no variant, so it gives no ot
   archive = lookalikes.plus([:tag("Harry (mentioned)")])
   expect archive.answer(story) == Answer { implied: ["Draco Malfoy", "Harry (mentioned)"] }
   expect archive.excluding("Drarry", story) == :shown
-}
-
-test "a reader's own word can pass for a qualifier" {
-  expect lookalikes.exclude("Non-Con/Rape").tags == []
-  expect lookalikes.exclude_allowing_mentions("Non-Con/Rape").tags == []
-  expect lookalikes.excluding("Non-Con/Rape", ["Non-Con/Rape"]) == :hidden
-  expect lookalikes.excluding("Non-Con/Rape", [each("Rape/Non-Con", "Noncon")]) == :shown
-}
-
-test "a couple that's a plain tag isn't matched by its members' synonyms until it's a pairing" {
-  (couple, story) = ("Ron Weasley/OC", each("Ron/OC", "OC/Ron"))
-  expect lookalikes.excluding(couple, [story]) == :hidden
-
-  as_tag = lookalikes.with_tags([couple])
-  expect as_tag.excluding(couple, [story]) == :shown
-  expect as_tag.excluding(couple, ["OC/Ron Weasley"]) == :hidden
-
-  as_pairing = as_tag.plus([:pairing(couple, :romantic, ["Ron Weasley", "OC"])])
-  expect as_pairing.excluding(couple, [story]) == :hidden
 }

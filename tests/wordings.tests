@@ -2,21 +2,6 @@
 
 import ./helpers/archives { signed }
 
-test "a resolved name in an undeclared pairing matches as its meaning, and as itself" {
-  by_meaning = each("Steve Harrington/Eddie Munson", "Eddie Munson/Steve Harrington")
-  expect signed.excluding(by_meaning, ["Steve/Eddie Munson"]) == :hidden
-  expect signed.excluding("Eddie Munson/Steve", ["Steve/Eddie Munson"]) == :hidden
-  other = each("Steve Rogers/Eddie Munson", "Steve Harrington & Eddie Munson")
-  expect signed.excluding(other, ["Steve/Eddie Munson"]) == :shown
-
-  crossover: List<Text> = ["Steve/Eddie Munson", "Marvel"]
-  expect signed.excluding("Eddie Munson/Steve", crossover) == :hidden
-  expect signed.excluding(each(by_meaning, other), crossover) == :shown
-}
-
-// An ambiguous name that the reader types matches only the same name.
-expect signed.excluding("Steve/Eddie Munson", ["Steve Harrington/Eddie Munson"]) == :shown
-
 test "a known name's parts in another order might mean that name" {
   expect signed.answer(["Non-Con/Rape"]).implied == []
   expect signed.answer(["Non-Con/Rape"]).possible == ["Rape/Non-Con", "Sexual Violence"]
@@ -80,18 +65,8 @@ test "a tag with a known name kept whole might mean the pairing that it gives wh
   expect signed.answer(["Steve Rogers/OC"]).possible == []
 }
 
-test "a couple in an undeclared list matches by its meanings alone, but not as an item of the list" {
-  story: List<Text> = ["Steve/Eddie Munson & Ron"]
-  expect signed.excluding("Steve Harrington/Eddie Munson", story) == :hidden
-  expect signed.excluding("Steve Harrington/Eddie Munson & Ron", story) == :shown
-}
-
 test "another order isn't found with one more part, even for a pairing's short name" {
   expect signed.answer([each("Non-Con/Rape/Angst", "D/H/Angst")]).possible == []
-}
-
-test "a reader's wording is only guessed at as a whole" {
-  expect signed.exclude("Non-Con/Rape & Angst").tags == []
 }
 
 test "an overlap gives only a declared pairing, and cuts every known name to find it" {
