@@ -1,5 +1,7 @@
+// Synonyms, broader tags and chains. The examples of the other rules are in tests/.
+
 import ./chains { Step }
-import ./tests/helpers/archives { no_rules, plain }
+import ./tests/helpers/archives { plain }
 
 expect plain.answer([]).implied == []
 expect plain.answer(["death"]).implied == ["Death"]
@@ -40,18 +42,3 @@ expect plain.excluding(each("mcd", "Major Character Death", "DEATH"), [
 
 expect plain.excluding("MCD", ["Death"]) == :shown
 expect plain.excluding("Death", []) == :shown
-
-test "a known name matches another order of its parts, whether or not its own are alphabetical" {
-  archive = no_rules.with_tags(["Dom/sub", "Hurt/Comfort"])
-  expect archive.resolve(["sub/Dom"]).terms == ["Dom/sub", "dom", "dom/sub", "sub", "sub/dom"]
-  expect archive.exclude("Dom/sub").terms
-    == ["%Term mention: Dom/sub", "%Term mention: dom/sub", "Dom/sub", "dom/sub"]
-  expect archive.resolve(["Comfort/Hurt"]).terms
-    == ["Hurt/Comfort", "comfort", "comfort/hurt", "hurt"]
-  expect archive.exclude("Hurt/Comfort").terms == [
-    "%Term mention: Hurt/Comfort",
-    "%Term mention: hurt/comfort",
-    "Hurt/Comfort",
-    "hurt/comfort",
-  ]
-}

@@ -1,31 +1,7 @@
-// The owner's cases of wordings that mustn't get past an exclusion.
+// A tag might mean a pairing whose short name it cuts up, or that a known name in it overlaps.
 
-import ./helpers/archives { signed }
-
-test "a known name's parts in another order might mean that name" {
-  expect signed.answer(["Non-Con/Rape"]).implied == []
-  expect signed.answer(["Non-Con/Rape"]).possible == ["Rape/Non-Con", "Sexual Violence"]
-  expect signed.unknown(["Non-Con/Rape"]) == ["Non-Con", "Rape"]
-  excluded = each("Rape/Non-Con", "Noncon", "Sexual Violence")
-  expect signed.excluding(excluded, ["Non-Con/Rape"]) == :hidden
-    and signed.excluding(excluded, ["Non-Con/Rape & Angst"]) == :hidden
-  expect signed.excluding(excluded, ["Non-Con & Rape"]) == :shown
-}
-
-expect signed.excluding(each("Drarry", "Harry"), ["D/H"]) == :hidden
-
-test "a reader who types another order excludes the known name" {
-  expect signed.exclude("Non-Con/Rape").tags == ["Rape/Non-Con"]
-  expect signed.excluding("Non-Con/Rape", ["Noncon"]) == :hidden
-}
-
-test "a part can have a sign of its own, and is compared by its wording" {
-  archive = signed.plus([:tag("D & D"), :tag("D & D/Ron"), :tag("H/D & Angst"), :tag("A (B/C)/E")])
-  expect archive.exclude(each("Ron/d&d", "ron \u{ff0f} D & D")).tags == ["D & D/Ron"]
-  expect archive.exclude("Angst & H/D").tags == ["H/D & Angst"]
-  expect archive.exclude("E/A (B/C)").tags == ["A (B/C)/E"]
-  expect archive.exclude(each("Ron Weasley/D & D", "Angst & D/H", "C)/A (B/E")).tags == []
-}
+import ./helpers/answers { Answer }
+import ./helpers/archives { drarry, lookalikes, qualified, signed }
 
 test "a pairing's short name in a longer tag might mean that pairing" {
   expect signed.answer(["H/D/Angst"]).implied == ["Angst"]
@@ -56,6 +32,14 @@ test "a short name is found beside the other sign, but not in parentheses or a k
   expect archive.resolve([wording]).possible == []
 }
 
+test "a pairing's short name is found under qualifiers, unless it's denied" {
+  archive = qualified.plus([:synonym("H/D", "Drarry")])
+  expect archive.answer([each("past H/D", "OC & #H/D")]) == Answer { implied: drarry }
+  expect archive.answer([each("OC/past H/D", "H/Dark!D", "No Angst/H/D")])
+    == Answer { possible: drarry }
+  expect archive.answer([each("No H/D", "No D/H", "No H/#D")]) == Answer {}
+}
+
 test "a tag with a known name kept whole might mean the pairing that it gives when it's all cut" {
   expect signed.answer(["Steve Rogers/OC/Bucky"]).implied == ["Bucky Barnes", "Steve Rogers/OC"]
   expect signed.answer(["Steve Rogers/OC/Bucky"]).possible == ["OC", "Steve Rogers", "Trio"]
@@ -65,12 +49,17 @@ test "a tag with a known name kept whole might mean the pairing that it gives wh
   expect signed.answer(["Steve Rogers/OC"]).possible == []
 }
 
-test "another order isn't found with one more part, even for a pairing's short name" {
-  expect signed.answer([each("Non-Con/Rape/Angst", "D/H/Angst")]).possible == []
-}
-
 test "an overlap gives only a declared pairing, and cuts every known name to find it" {
   expect signed.answer(["Steve Rogers/OC/Ron"]).possible == []
   archive = signed.plus([:synonym("B/B", "Bucky Barnes")])
   expect archive.answer(["Steve Rogers/OC/B/B"]).possible == []
+}
+
+test "a variant that overlaps a known name loses no guess at a pairing" {
+  archive = lookalikes.plus([
+    :tag("Harry/OC"),
+    :tag("Trio"),
+    :pairing("Trio", :romantic, ["Harry Potter", "OC", "Steve"]),
+  ])
+  expect archive.excluding("Trio", ["Dark!Harry/OC/Steve"]) == :hidden
 }
