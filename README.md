@@ -255,8 +255,8 @@ qualifier. And in a tag where no qualifier is found, even inside a known name, e
   qualifier, and none that no rule gives.
 - None of its pairings of three or more lists the same name twice.
 
-The claims are on the four exported functions, and in proved.stet, by_the_rules.stet, unstated.stet
-and allowed.stet. None of them relies on a check at run time.
+The claims are on the four exported functions, and in claims/. None of them relies on a check at
+run time.
 
 ## What's only tested
 - The functions in wording.stet, which the claims share with the code. They decide which wordings

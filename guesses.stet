@@ -2,11 +2,11 @@
 //
 // A guess takes every meaning of an ambiguous name, so it's the same in any story.
 
-part guessed
+part claims/guesses
 
 import ./chains { Chains }
 import ./phrases { Joined, Phrase, meanings_of }
-import ./names { means, stands_for }
+import ./claims/names { means, stands_for }
 import ./rules { Bond }
 import ./vocabulary { Vocabulary }
 import ./wording { keeps_a_sign, key_of, names_cut, no_compounds, split_at }

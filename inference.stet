@@ -1,6 +1,6 @@
 // Works out which standard tags a story has, and which it might have.
 
-part entailed, proofs/inference
+part claims/inference, proofs/inference
 
 import ./chains {
   Chains, Implied, Step, follow, grew_from, is_closed, is_edge, is_within, only_grew_from,
@@ -8,7 +8,7 @@ import ./chains {
 import ./guesses { guesses_in, might_hold }
 import ./meanings { Reading }
 import ./phrases { Phrase, Story }
-import ./names { is_in_story, is_phrase_in, means, pairs, stands_for }
+import ./claims/names { is_in_story, is_phrase_in, means, pairs, stands_for }
 import ./reach { Stance }
 import ./vocabulary { Meaning, Vocabulary }
 import ./wording { key_of }

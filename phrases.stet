@@ -3,7 +3,7 @@
 import ./chains { Chains, Implied, Step, is_within }
 import ./drafts { Draft, Drafts, Quote, drafts_for_reader, drafts_in }
 import ./meanings { Reading }
-import ./names {
+import ./claims/names {
   are_keys_of, are_read, bond_of, is_crowd_term, is_joined_term, is_meant_key, is_name_in,
   is_part_of, is_in_story, is_resolved_term, is_standard_key, is_wording_term, means, pairs,
   stands_for,

@@ -1,6 +1,6 @@
 // Works out what a story's freely typed tags imply.
 
-part promises, proofs/storytags
+part claims/storytags, proofs/storytags
 
 import ./chains { Chains, Implied, Step, is_closed, is_within, listed }
 import ./guesses { might_be, might_hold, tags_meant_by }
@@ -11,7 +11,7 @@ import ./inference {
 import ./lists { in_order }
 import ./meanings { Reading }
 import ./phrases { Joined, Phrase, Story, phrases_excluded }
-import ./names {
+import ./claims/names {
   are_read, is_crowd_term, is_in_story, is_resolved_term, is_wording_term, means, pairs, stands_for,
 }
 import ./terms { Presence, are_terms, has_term, terms_for }

@@ -1,6 +1,6 @@
 // Checks volunteers' rules, and arranges them for looking up.
 
-part recorded, given
+part claims/vocabulary_drops_nothing, claims/vocabulary_adds_nothing
 
 import graph
 import ./lists { are_different, first_repeat }

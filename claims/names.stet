@@ -1,12 +1,12 @@
 // Says which names a tag holds and what they stand for, for the claims. It's in terms of the
 // author's text, and takes no notice of what the code has looked up.
 
-import ./chains { Chains }
-import ./meanings { Reading }
-import ./phrases { Joined, Name, Phrase, phrases_in }
-import ./rules { Bond }
-import ./vocabulary { Vocabulary }
-import ./wording { crowd_key, joined_key, key_of, mixed_keys, most_mixed, split_at }
+import ../chains { Chains }
+import ../meanings { Reading }
+import ../phrases { Joined, Name, Phrase, phrases_in }
+import ../rules { Bond }
+import ../vocabulary { Vocabulary }
+import ../wording { crowd_key, joined_key, key_of, mixed_keys, most_mixed, split_at }
 
 // A known name is never split, and any other is split at "&" before "/".
 pub spec fn bond_of(vocabulary: Vocabulary, text: Str) -> Bond? {
