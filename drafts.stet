@@ -5,10 +5,10 @@ import ./guesses { pairings_of }
 import ./outlines { Group, Outline, are_qualified, outlines_of }
 import ./phrases { meanings_of }
 import ./qualifiers { combined }
-import ./reach { Pairing, Stance, stances_of }
+import ./reach { Ends, Stance, stances_of }
 import ./rules { Bond }
 import ./scans { Found, Scan, Span, Uncut }
-import ./variants { Place, other_pairings, pairings_unlisted, written }
+import ./variants { Forms, other_pairings, pairings_unlisted, written }
 import ./vocabulary { Vocabulary }
 import ./wording { key_of, no_compounds, split_at }
 
@@ -88,10 +88,10 @@ data Statement { names: List<Draft>, joins: List<Join>, pairings: List<Draft> }
 fn Statement.of(vocabulary: Vocabulary, scan: Scan, outline: Outline) -> Statement {
   joins = joins_in(vocabulary, scan, outline)
   declared = joins.filter(join => {
-    join.pairing.ends.reaches() and not join.split.pairings(vocabulary).is_empty()
+    join.ends.effect.reaches() and not join.split.pairings(vocabulary).is_empty()
   })
 
-  stances = stances_of(outline.names, declared.map(join => join.pairing))
+  stances = stances_of(outline.names, declared.map(join => join.ends))
   names = List.filled_by(stances.size, at => {
     Found { name, extent, .. } = outline.names[at]
     Draft { text: scan.text_of(name), stance: stances[at], quote: quote_of(scan, extent, name) }
@@ -99,7 +99,7 @@ fn Statement.of(vocabulary: Vocabulary, scan: Scan, outline: Outline) -> Stateme
 
   pairings = joins.map(join => Draft {
     text: scan.text_without(join.span, outline.qualifiers),
-    stance: join.pairing.stance(outline.names, stances),
+    stance: join.ends.stance(outline.names, stances),
     split: join.split,
     quote: quote_of(scan, join.span, join.inner),
   })
@@ -117,7 +117,7 @@ fn drafts_uncut(vocabulary: Vocabulary, uncut: Uncut, outline: Outline) -> Draft
   }
 
   for at, join in joins {
-    if not is_cut[join.pairing.names.start..join.pairing.names.end].has(true) { continue }
+    if not is_cut[join.ends.names.start..join.ends.names.end].has(true) { continue }
     drafts.said.push(pairings[at])
     drafts.guesses.extend(pairings_varied(vocabulary, join, pairings[at]))
   }
@@ -173,19 +173,19 @@ fn Split.pairings(self, vocabulary: Vocabulary) -> List<Text> {
 }
 
 // A typed pairing. `inner` is its span without the qualifiers at its very start and end.
-data Join { span: Span, inner: Span, split: Split, places: List<Place>, pairing: Pairing }
+data Join { span: Span, inner: Span, split: Split, forms: List<Forms>, ends: Ends }
 
 // Returns the couples, and then the list that "&" makes of the groups.
 fn joins_in(vocabulary: Vocabulary, scan: Scan, outline: Outline) -> List<Join> {
   if outline.groups is [group] and group.sole_name() is not none { return [] }
-  var couples = List<Join>(), items = List<Place>()
+  var couples = List<Join>(), items = List<Forms>()
   for group in outline.groups.filter(group => not group.span.is_empty()) {
-    places = group.members.map(found => Place.of(vocabulary, scan, found.name))
+    forms = group.members.map(found => Forms.of(vocabulary, scan, found.name))
     if group.sole_name() is not none {
-      items.extend(places)
+      items.extend(forms)
     } else {
-      items.push(Place.of_couple(scan.text_without(group.span, outline.qualifiers), places))
-      if not places.is_empty() { couples.push(join_of(outline, group, :romantic, places)) }
+      items.push(Forms.of_couple(scan.text_without(group.span, outline.qualifiers), forms))
+      if not forms.is_empty() { couples.push(join_of(outline, group, :romantic, forms)) }
     }
   }
 
@@ -194,7 +194,7 @@ fn joins_in(vocabulary: Vocabulary, scan: Scan, outline: Outline) -> List<Join> 
   couples + [join_of(outline, list, :platonic, items)]
 }
 
-fn join_of(outline: Outline, group: Group, bond: Bond, take places: List<Place>) -> Join {
+fn join_of(outline: Outline, group: Group, bond: Bond, take forms: List<Forms>) -> Join {
   Group { span, members } = group
   (first, last) = (members[0], members[members.size - 1])
   inner = Span {
@@ -207,9 +207,9 @@ fn join_of(outline: Outline, group: Group, bond: Bond, take places: List<Place>)
     end: outline.names.partition_point(found => found.extent.end <= span.end),
   }
 
-  split = Split { bond, names: places.map(place => place.typed()) }
-  pairing = Pairing { names, ends: combined(first.before, last.after) }
-  Join { span, inner, split, places, pairing }
+  split = Split { bond, names: forms.map(each => each.typed()) }
+  ends = Ends { effect: combined(first.before, last.after), names }
+  Join { span, inner, split, forms, ends }
 }
 
 // Returns a guess at each pairing that has another name in place of its variant, as "Harry/Draco"
@@ -217,19 +217,19 @@ fn join_of(outline: Outline, group: Group, bond: Bond, take places: List<Place>)
 fn pairings_varied(vocabulary: Vocabulary, join: Join, typed: Draft) -> List<Draft> {
   if typed.stance is :denied { return [] }
   Split { bond, names } = join.split
-  var guesses = other_pairings(vocabulary, bond, join.places, typed.stance.is_denied())
+  var guesses = other_pairings(vocabulary, bond, join.forms, typed.stance.is_denied())
     .map(mix => Draft {
       text: written(bond, mix),
       stance: :guessed,
       split: Split { bond, names: mix },
     })
 
-  for tag in pairings_unlisted(vocabulary, bond, join.places) {
+  for tag in pairings_unlisted(vocabulary, bond, join.forms) {
     if not join.split.pairings(vocabulary).has(tag) { guesses.push(guess_at(tag)) }
   }
 
   // In "Dark!Y/N/B", the known name "Dark!Y" takes no place, but keeps its words in the text.
-  if bond is :romantic and join.pairing.names.end - join.pairing.names.start > names.size {
+  if bond is :romantic and join.ends.names.end - join.ends.names.start > names.size {
     guesses.push(Draft { ..typed, text: written(bond, names) })
   }
 

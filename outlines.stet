@@ -32,8 +32,8 @@ pub fn are_qualified(outlines: [Outline]) -> Bool {
 
 pub fn outlines_of(vocabulary: Vocabulary, scan: Scan) -> List<Outline> {
   var choices: List<List<Found>> = [[]]
-  for place in names_in(vocabulary, scan).chunks_by(found => found.extent) {
-    rivals = unlike(scan, place)
+  for overlapping in names_in(vocabulary, scan).chunks_by(found => found.extent) {
+    rivals = unlike(scan, overlapping)
     if rivals.size > 1 and choices.size * rivals.size <= most_outlines {
       choices = choices.flat_map(choice => rivals.map(found => choice + [found]))
     } else {
@@ -113,18 +113,18 @@ fn groups_of(scan: Scan, with_blanks: [Found]) -> List<Group> {
   groups
 }
 
-// A name that lies within another's qualified wording counts, but takes no place in a pairing.
+// A name that lies within another's qualified wording counts, but is no member of a pairing.
 fn members_among(names: [Found]) -> List<Found> {
   var members = List<Found>()
   for found in names {
-    while members.last() is some(last) and is_within(last, found) { _ = members.pop() }
-    if members.last() is some(last) and is_within(found, last) { continue }
+    while members.last() is some(last) and is_enclosed(last, found) { _ = members.pop() }
+    if members.last() is some(last) and is_enclosed(found, last) { continue }
     members.push(found)
   }
 
   members
 }
 
-fn is_within(inner: Found, outer: Found) -> Bool {
+fn is_enclosed(inner: Found, outer: Found) -> Bool {
   outer.extent.has(inner.extent) and outer.extent != inner.extent
 }

@@ -23,12 +23,13 @@ table stance_for(effect: Effect) -> Stance {
   :doubt             => :guessed
 }
 
-// A typed pairing. `names` are positions among the tag's names, and `ends` is what the qualifiers
-// at its very start and end come to.
-pub data Pairing { names: Span, ends: Effect }
+// What the qualifiers at the very start and end of a typed pairing come to. `names` are the
+// positions, among the tag's names, of those that lie between them.
+pub data Ends { effect: Effect, names: Span }
 
-// Returns the stance of each name. `declared` are the pairings whose names can mean a declared one.
-pub fn stances_of(names: [Found], declared: [Pairing]) -> List<Stance> {
+// Returns the stance of each name. `declared` has the ends of each typed pairing whose names can
+// mean a declared one.
+pub fn stances_of(names: [Found], declared: [Ends]) -> List<Stance> {
   claim result.size == names.size
 
   // A name that's mentioned or denied is never stated.
@@ -42,12 +43,10 @@ pub fn stances_of(names: [Found], declared: [Pairing]) -> List<Stance> {
   }
 
   var effects = names.map(found => found.effect())
-  for pairing in declared.filter(pairing => pairing.ends.reaches()) {
+  for ends in declared.filter(ends => ends.effect.reaches()) {
     invariant are_covered(names, declared, effects)
 
-    for at in pairing.names.start..pairing.names.end {
-      effects[at] = covered(effects[at], pairing.ends)
-    }
+    for at in ends.names.start..ends.names.end { effects[at] = covered(effects[at], ends.effect) }
   }
 
   first = names.find_where(found => found.before.reaches()) else names.size
@@ -58,13 +57,13 @@ pub fn stances_of(names: [Found], declared: [Pairing]) -> List<Stance> {
   })
 }
 
-spec fn is_denied(found: Found, at: Int, declared: [Pairing]) -> Bool {
-  found.effect() is :denial or any pairing in declared {
-    pairing.ends is :denial and pairing.names.start <= at < pairing.names.end
+spec fn is_denied(found: Found, at: Int, declared: [Ends]) -> Bool {
+  found.effect() is :denial or any ends in declared {
+    ends.effect is :denial and ends.names.start <= at < ends.names.end
   }
 }
 
-spec fn are_covered(names: [Found], declared: [Pairing], effects: [Effect]) -> Bool {
+spec fn are_covered(names: [Found], declared: [Ends], effects: [Effect]) -> Bool {
   effects.size == names.size and every at, found in names {
     (if found.effect().reaches() { effects[at].reaches() })
       and if effects[at] is :denial { is_denied(found, at, declared) }
@@ -76,11 +75,12 @@ pub fn covered(own: Effect, cover: Effect) -> Effect {
   if own == cover { own } else { combined(own, cover) }
 }
 
-pub fn Pairing.stance(self, all_names: [Found], all_stances: [Stance]) -> Stance {
+// Returns the stance of the pairing that has these ends.
+pub fn Ends.stance(self, all_names: [Found], all_stances: [Stance]) -> Stance {
   stances = all_stances[@names.start..@names.end]
-  match @ends {
+  match @effect {
     :label | :variant => if stances.all(stance => stance is :stated) { :stated } else { :guessed }
-    :mention | :doubt => stance_for(@ends)
+    :mention | :doubt => stance_for(@effect)
     :denial => {
       names = all_names[@names.start..@names.end]
       if names.any(found => covered(found.effect(), :denial) is :doubt) { return :guessed }

@@ -5,10 +5,10 @@ fn name(before: Effect = :label, after: Effect = :label) -> Found {
 
 // Returns the stance of each name, and then that of their pairing.
 fn joined(names: [Found], is_declared: Bool = false) -> List<Stance> {
-  ends = combined(names[0].before, names[names.size - 1].after)
-  pairing = Pairing { names: Span { start: 0, end: names.size }, ends }
-  stances = stances_of(names, [pairing].filter(_ => is_declared))
-  stances + [pairing.stance(names, stances)]
+  effect = combined(names[0].before, names[names.size - 1].after)
+  ends = Ends { effect, names: Span { start: 0, end: names.size } }
+  stances = stances_of(names, [ends].filter(_ => is_declared))
+  stances + [ends.stance(names, stances)]
 }
 
 expect joined([name(:variant), name()], each(false, true)) == [:stated, :stated, :stated]

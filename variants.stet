@@ -4,20 +4,20 @@ import ./phrases { meanings_of }
 import ./rules { Bond }
 import ./scans { Scan, Span }
 import ./vocabulary { Vocabulary }
-import ./wording { key_of, most_mixed, split_at }
+import ./wording { key_of, split_at }
 
 // A name that can be in a pairing. It `has_lost_a_variant` if more than labels came off to leave
 // it.
 data Form { text: Text, has_lost_a_variant: Bool = false }
 
-// The names that can be in one place of a pairing, from the one that's typed to the barest.
-pub type Place { forms: List<Form> }
+// The forms of one of a typed pairing's names, from the one that's typed to the barest.
+pub type Forms { all: List<Form> }
 
-pub fn Place.typed(self) -> Text { @forms[0].text }
+pub fn Forms.typed(self) -> Text { @all[0].text }
 
-// A known name such as "Dark!Harry" can give its place to each known name that its labels and
-// variants leave, and to what's left without them all, even if no rule knows that.
-pub fn Place.of(vocabulary: Vocabulary, scan: Scan, name: Span) -> Place {
+// The other forms of a known name such as "Dark!Harry" are each known name that its labels and
+// variants leave, and what's left without them all, even if no rule knows that.
+pub fn Forms.of(vocabulary: Vocabulary, scan: Scan, name: Span) -> Forms {
   var reached = Set.of([(name, false)]), forms = Map<Text, Form>(), at = 0
   while at < reached.size {
     (span, has_lost_a_variant) = reached.key_at(at)
@@ -33,64 +33,66 @@ pub fn Place.of(vocabulary: Vocabulary, scan: Scan, name: Span) -> Place {
     at += 1
   }
 
-  Place { forms: forms.values().sorted_by(form => -form.text.size) }
+  Forms { all: forms.values().sorted_by(form => -form.text.size) }
 }
 
-// A couple's place in a list can be taken by any of its mixes.
-pub fn Place.of_couple(take typed: Text, places: [Place]) -> Place {
-  others = mixes(places).map(mix => Form {
+// The other forms of a couple in a list are its mixes.
+pub fn Forms.of_couple(take typed: Text, names: [Forms]) -> Forms {
+  others = mixes(names).map(mix => Form {
     text: written(:romantic, mix.map(form => form.text)),
     has_lost_a_variant: mix.any(form => form.has_lost_a_variant),
   })
 
-  Place { forms: [Form { text: typed }] + others }
+  Forms { all: [Form { text: typed }] + others }
 }
 
 pub fn written(bond: Bond, names: [Text]) -> Text {
   names.join(if bond is :romantic { "/" } else { " & " })
 }
 
-// Returns each other way to fill the places, with the barest last. Each variant doubles them, so if
-// there are too many it returns just that one.
-fn mixes(places: [Place]) -> List<List<Form>> {
-  if has_too_many(places) {
-    return [places.map(place => place.forms[place.forms.size - 1])]
-  }
+// Each name such as "Dark!Harry" doubles a pairing's mixes, and each mix is a guess with index
+// terms of its own. This allows for eight such names.
+const most_mixes = 256
+
+// Returns each other way to pick a form of each name, with the barest last. If there are too many,
+// it returns just that one.
+fn mixes(names: [Forms]) -> List<List<Form>> {
+  if has_too_many(names) { return [names.map(name => name.all[name.all.size - 1])] }
 
   var all: List<List<Form>> = [[]]
-  for place in places {
-    if place.forms is [form] {
+  for name in names {
+    if name.all is [form] {
       for edit mix in all { mix.push(form) }
     } else {
-      all = all.flat_map(mix => place.forms.map(form => mix + [form]))
+      all = all.flat_map(mix => name.all.map(form => mix + [form]))
     }
   }
 
   all[1..]
 }
 
-fn has_too_many(places: [Place]) -> Bool {
+fn has_too_many(names: [Forms]) -> Bool {
   var count = 1
-  for place in places {
-    count *= place.forms.size
-    if count > 1 << most_mixed { return true }
+  for name in names {
+    count *= name.all.size
+    if count > most_mixes { return true }
   }
 
   false
 }
 
-// Returns the names of each other pairing that the places can make. A denial still denies one that
+// Returns the names of each other pairing that the forms can make. A denial still denies one that
 // has only lost labels. One of mere synonyms is the same, and a guess would hide a mention of it.
 pub fn other_pairings(
   vocabulary: Vocabulary,
   bond: Bond,
-  places: [Place],
+  names: [Forms],
   is_denied: Bool,
 ) -> List<List<Text>> {
-  if places.size < 2 { return [] }
-  mixes(places)
+  if names.size < 2 { return [] }
+  mixes(names)
     .filter(mix => not is_denied or mix.any(form => form.has_lost_a_variant))
-    .filter(mix => any at, form in mix { not are_same(vocabulary, form.text, places[at].typed()) })
+    .filter(mix => any at, form in mix { not are_same(vocabulary, form.text, names[at].typed()) })
     .map(mix => mix.flat_map(form => parts_of(vocabulary, bond, form.text)))
 }
 
@@ -108,9 +110,8 @@ fn parts_of(vocabulary: Vocabulary, bond: Bond, name: Text) -> List<Text> {
 }
 
 // Returns the declared pairings among any mixes that are too many to list.
-pub fn pairings_unlisted(vocabulary: Vocabulary, bond: Bond, places: [Place]) -> List<Text> {
-  if not has_too_many(places) { return [] }
-  people =
-    places.map(place => Set.of(place.forms.flat_map(form => meanings_of(vocabulary, form.text))))
+pub fn pairings_unlisted(vocabulary: Vocabulary, bond: Bond, names: [Forms]) -> List<Text> {
+  if not has_too_many(names) { return [] }
+  people = names.map(name => Set.of(name.all.flat_map(form => meanings_of(vocabulary, form.text))))
   vocabulary.pairings.matching(bond, people)
 }

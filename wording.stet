@@ -201,7 +201,7 @@ data Piece { start: Int, end: Int, sign: Bond? }
 // Splits a wording where it has the bond's sign, and leaves out blank parts. A sign in parentheses
 // or in a compound belongs to a name, as in "Saber (Fate/Zero)". With no other, there are no parts.
 pub fn split_at(wording: Str, bond: Bond, compounds: Compounds) -> List<Str> {
-  joined_between(names_in(wording, compounds), bond)
+  joined_between(pieces_with_compounds(wording, compounds), bond)
     .map(part => unicode.trim(wording[part.start..part.end]))
     .filter(part => not key_of(part).is_empty())
 }
@@ -209,13 +209,13 @@ pub fn split_at(wording: Str, bond: Bond, compounds: Compounds) -> List<Str> {
 // Returns whether `split_at` leaves one of the bond's signs uncut because it's in a compound.
 pub fn keeps_a_sign(wording: Str, bond: Bond, compounds: Compounds) -> Bool {
   cut = joined_between(pieces_of(wording), bond)
-  not cut.is_empty() and cut != joined_between(names_in(wording, compounds), bond)
+  not cut.is_empty() and cut != joined_between(pieces_with_compounds(wording, compounds), bond)
 }
 
 // Returns the keys among `wanted` that a wording has, but that `split_at` leaves in no one part.
 pub fn names_cut(wording: Str, bond: Bond, compounds: Compounds, wanted: Compounds) -> List<Text> {
   pieces = pieces_of(wording)
-  parts = joined_between(names_in(wording, compounds), bond)
+  parts = joined_between(pieces_with_compounds(wording, compounds), bond)
   var keys = Set<Text>()
   for at in 0..pieces.size {
     for name in compounds_from(wording, pieces[at..], wanted) {
@@ -246,7 +246,7 @@ fn joined_between(pieces: [Piece], bond: Bond) -> List<Piece> {
 
 // Returns the pieces, with those of each compound put back together. Two compounds can share a
 // piece, and then both count, since choosing one would let the other slip past an exclusion.
-fn names_in(wording: Str, compounds: Compounds) -> List<Piece> {
+fn pieces_with_compounds(wording: Str, compounds: Compounds) -> List<Piece> {
   pieces = pieces_of(wording)
   var names = List<Piece>()
   for at in 0..pieces.size {

@@ -9,8 +9,8 @@ pub spec fn Vocabulary.records(self, rule: Rule) -> Bool {
       and @sense_of(key_of(name)) is :standard(found) | :synonym(found)
       and found == meant
     :meaning(name, world, tag) => @sense_of(key_of(tag)) is :standard(meant)
-      and @sense_of(key_of(world)) is :standard(place)
-      and has_meaning(@sense_of(key_of(name)), meant, place)
+      and @sense_of(key_of(world)) is :standard(its_world)
+      and has_meaning(@sense_of(key_of(name)), meant, its_world)
     :broader(tag, broader) => @connects(tag, broader)
     :pairing(tag, bond, members) => (every member in members { @connects(tag, member) })
       and @sense_of(key_of(tag)) is :standard(meant)
