@@ -2,6 +2,7 @@
 
 import ./disguises { Search }
 import ./guesses { pairings_of }
+import ./name_indexes { no_compounds }
 import ./outlines { Group, Outline, are_qualified, outlines_of }
 import ./phrases { meanings_of }
 import ./qualifiers { combined }
@@ -10,7 +11,7 @@ import ./rules { Bond }
 import ./scans { Found, Scan, Span, Uncut }
 import ./variants { Forms, other_pairings, pairings_unlisted, written }
 import ./vocabulary { Vocabulary }
-import ./wording { key_of, no_compounds, split_at }
+import ./wording { key_of, split_at }
 
 // A phrase that hasn't been looked up. Unless it's literal, its texts have no qualifiers.
 pub data Draft { text: Text, stance: Stance, split: Split? = none, quote: Quote? = none }

@@ -5,11 +5,12 @@
 part claims/guesses
 
 import ./chains { Chains }
+import ./name_indexes { no_compounds }
 import ./phrases { Joined, Phrase, meanings_of }
 import ./claims/names { means, stands_for }
 import ./rules { Bond }
 import ./vocabulary { Vocabulary }
-import ./wording { keeps_a_sign, key_of, names_cut, no_compounds, split_at }
+import ./wording { keeps_a_sign, key_of, names_cut, split_at }
 
 // Returns the standard tags that a story might have for one of its phrases.
 pub fn guesses_in(vocabulary: Vocabulary, phrase: Phrase) -> List<Text> {

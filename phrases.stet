@@ -8,10 +8,11 @@ import ./claims/names {
   is_part_of, is_in_story, is_resolved_term, is_standard_key, is_wording_term, means, pairs,
   stands_for,
 }
+import ./pairing_keys { crowd_key, joined_key, mixed_keys, most_mixed }
 import ./reach { Stance }
 import ./rules { Bond }
 import ./vocabulary { Link, Meaning, Sense, Vocabulary }
-import ./wording { crowd_key, joined_key, key_of, mixed_keys, most_mixed, split_at }
+import ./wording { key_of, split_at }
 
 // Some of the author's words as they were typed, but for any qualifiers.
 pub data Name { text: Text, key: Text, sense: Sense }

@@ -4,10 +4,11 @@ part claims/vocabulary_drops_nothing, claims/vocabulary_adds_nothing
 
 import graph
 import ./lists { are_different, first_repeat }
+import ./name_indexes { Beginnings, Compounds, Orders }
 import ./pairings { Pairings }
 import ./qualifiers { Qualifiers }
 import ./rules { BadRules, Bond, Kind, Problem, Rule, Side }
-import ./wording { Beginnings, Compounds, Orders, has_sign, key_of }
+import ./wording { has_sign, key_of }
 
 pub data Meaning { tag: Text, world: Text }
 

@@ -1,6 +1,7 @@
 // Decides when two wordings are the same name, and where a pairing's names begin and end.
 
 import unicode
+import ./name_indexes { Compounds }
 import ./rules { Bond }
 
 // Returns the form in which wordings are compared. It ignores what a reader can't see or wouldn't
@@ -55,145 +56,7 @@ fn is_invisible(c: Char) -> Bool {
   unicode.is_default_ignorable(c) or (is_control and not c.is_space())
 }
 
-// Returns a key for some joined names that's the same in any order.
-pub fn joined_key(bond: Bond, keys: [Text]) -> Text {
-  keys.sorted().join(if bond is :romantic { "/" } else { "&" })
-}
-
-// Each resolved name doubles a pairing's mixes, so 40 in one short tag would fill any index.
-pub const most_mixed = 8
-
-// `typed` has the keys of some joined names, and `meant` has those of their meanings. Returns the
-// joined key of each mix that uses a meaning. If there are too many, the crowd's key stands for
-// those that use only some.
-pub fn mixed_keys(bond: Bond, typed: [Text], meant: [Text]) -> List<Text> {
-  require typed.size == meant.size
-
-  resolved = List.filled_by(typed.size, at => at).filter(at => typed[at] != meant[at])
-  if resolved.size > most_mixed {
-    return [joined_key(bond, meant), crowd_key(bond, meant.size)]
-  }
-
-  var keys = List<Text>()
-  for mask in 1..(1 << resolved.size) {
-    var mix = copy typed
-    for bit, at in resolved {
-      if (mask >> bit) % 2 == 1 { mix[at] = meant[at] }
-    }
-
-    keys.push(joined_key(bond, mix))
-  }
-
-  keys
-}
-
-// Returns a key for any `size` names that are joined. Its capital keeps it from being a wording's.
-pub fn crowd_key(bond: Bond, size: Int) -> Text { "Any {size} {bond.name} names" }
-
 pub fn has_sign(key: Str) -> Bool { key.has('/') or key.has('&') }
-
-// The keys of names that have a sign in them, such as "Y/N", for finding in a longer wording.
-pub type Compounds {
-  keys: Set<Text> = Set(),
-  beginnings: Set<Text> = Set(),  // Each key as far as each of its signs.
-}
-
-pub const no_compounds = Compounds {}
-
-// Keeps those of the keys that have a sign.
-pub fn Compounds.among(keys: [Text]) -> Compounds {
-  var compounds = Compounds {}
-  for key in keys {
-    for piece in pieces_of(key).filter(piece => piece.sign is not none) {
-      compounds.keys.add(key)
-      compounds.beginnings.add(key[..piece.end])
-    }
-  }
-
-  compounds
-}
-
-pub fn Compounds.has(self, key: Str) -> Bool { @keys.has(key) }
-
-// Some keys, for giving up early on words that begin none of them.
-pub type Beginnings { sorted: List<Text> }
-
-pub fn Beginnings.of(take keys: List<Text>) -> Beginnings {
-  keys.sort()
-  Beginnings { sorted: keys }
-}
-
-pub fn Beginnings.has(self, start: Str) -> Bool {
-  @sorted.get(@sorted.partition_point(key => key < start)) is some(key) and key.starts_with(start)
-}
-
-// The keys of names that have a sign in them, by their parts.
-pub type Orders {
-  keys: Map<Parts, List<Text>> = Map(),
-  positions_by_part: Map<Text, List<Int>> = Map(),
-  pub readonly part_beginnings: Beginnings = Beginnings.of([]),
-}
-
-// `keys` is sorted. Even a compound is cut up here, so that its own parts can be in any order.
-data Parts { bond: Bond, keys: List<Text> }
-
-fn Parts.of(key: Str, bond: Bond) -> Parts {
-  parts = joined_between(pieces_of(key), bond).filter(part => part.start < part.end)
-  Parts { bond, keys: parts.map(part => copy key[part.start..part.end]).sorted() }
-}
-
-// Keeps those of the keys that have two or more parts.
-pub fn Orders.among(keys: [Text]) -> Orders {
-  var orders = Orders {}
-  for key in keys {
-    for bond in Bond.all {
-      parts = Parts.of(key, bond)
-      if parts.keys.size >= 2 { orders.keys.get_or_insert(parts, []).push(key) }
-    }
-  }
-
-  for at in 0..orders.keys.size {
-    for part in orders.keys.key_at(at).keys {
-      orders.positions_by_part.get_or_insert(part, []).push(at)
-    }
-  }
-
-  orders.part_beginnings = Beginnings.of(orders.positions_by_part.keys())
-  orders
-}
-
-// Returns the keys that have just these parts, which are sorted.
-pub fn Orders.made_of(self, parts: [Text], bond: Bond) -> List<Text> {
-  @keys.get(Parts { bond, keys: parts }) else []
-}
-
-// Returns the keys that have just this key's parts, in any order.
-pub fn Orders.like(self, key: Str, bond: Bond) -> List<Text> {
-  @made_of(Parts.of(key, bond).keys, bond)
-}
-
-// Returns whether any key has all of these parts, which are sorted, and perhaps others.
-pub fn Orders.can_have(self, parts: [Text]) -> Bool {
-  rarest = parts.min_by(part => @positions_by_part.get(part)?.size else 0) else return true
-  positions = @positions_by_part.get(rarest) else return false
-  positions.any(at => are_among(parts, @keys.key_at(at).keys))
-}
-
-// Both lists are sorted, and a repeat needs a repeat.
-fn are_among(wanted: [Text], all: [Text]) -> Bool {
-  var count = 0
-  for each in all {
-    if count < wanted.size and wanted[count] == each { count += 1 }
-  }
-
-  count == wanted.size
-}
-
-// Returns the keys that have just this key's parts, in another order. "Y/N/" isn't another order of
-// "Y/N", and a guess at it would bring back the meanings that the story had ruled out.
-pub fn Orders.others_of(self, key: Str, bond: Bond) -> List<Text> {
-  @like(key, bond).filter(other => not key.contains(other))
-}
 
 // A stretch of a wording, and the sign that follows it. Only the last one has none.
 data Piece { start: Int, end: Int, sign: Bond? }
@@ -204,6 +67,13 @@ pub fn split_at(wording: Str, bond: Bond, compounds: Compounds) -> List<Str> {
   joined_between(pieces_with_compounds(wording, compounds), bond)
     .map(part => unicode.trim(wording[part.start..part.end]))
     .filter(part => not key_of(part).is_empty())
+}
+
+// Cuts a key at each of the bond's signs, even one in a compound, and leaves out empty parts.
+pub fn split_key(key: Str, bond: Bond) -> List<Text> {
+  joined_between(pieces_of(key), bond)
+    .filter(part => part.start < part.end)
+    .map(part => copy key[part.start..part.end])
 }
 
 // Returns whether `split_at` leaves one of the bond's signs uncut because it's in a compound.
@@ -263,9 +133,9 @@ fn compounds_from(wording: Str, pieces: [Piece], compounds: Compounds) -> List<P
   var found = List<Piece>()
   start = pieces[0].start
   for at in 1..pieces.size {
-    if not compounds.beginnings.has(key_of(wording[start..pieces[at - 1].end])) { break }
+    if not compounds.has_beginning(key_of(wording[start..pieces[at - 1].end])) { break }
     name = Piece { ..pieces[at], start }
-    if compounds.keys.has(key_of(wording[start..name.end])) { found.push(name) }
+    if compounds.has(key_of(wording[start..name.end])) { found.push(name) }
   }
 
   found

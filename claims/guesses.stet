@@ -1,5 +1,5 @@
-// What a wording might mean, for the claims. It shares only wording.stet with the code that
-// guesses.
+// What a wording might mean, for the claims. It shares only wording.stet and name_indexes.stet with
+// the code that guesses.
 
 part of guesses
 

@@ -3,10 +3,11 @@
 
 import ../chains { Chains }
 import ../meanings { Reading }
+import ../pairing_keys { crowd_key, joined_key, mixed_keys, most_mixed }
 import ../phrases { Joined, Name, Phrase, phrases_in }
 import ../rules { Bond }
 import ../vocabulary { Vocabulary }
-import ../wording { crowd_key, joined_key, key_of, mixed_keys, most_mixed, split_at }
+import ../wording { key_of, split_at }
 
 // A known name is never split, and any other is split at "&" before "/".
 pub spec fn bond_of(vocabulary: Vocabulary, text: Str) -> Bond? {
