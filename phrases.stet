@@ -1,14 +1,11 @@
 // Finds the names and pairings in a story's tags, and looks each one up.
 
-import ./chains { Chains, Implied, Step, is_within }
+import ./chains { Chains, Implied, Step }
 import ./drafts { Draft, Drafts, Quote, drafts_for_reader, drafts_in }
 import ./meanings { Reading }
 import ./claims/names {
-  are_keys_of, are_read, bond_of, is_crowd_term, is_joined_term, is_meant_key, is_name_in,
-  is_part_of, is_in_story, is_resolved_term, is_standard_key, is_wording_term, means, pairs,
-  stands_for,
+  are_read, bond_of, is_in_story, is_name_in, is_part_of, means, pairs, stands_for,
 }
-import ./pairing_keys { crowd_key, joined_key, mixed_keys, most_mixed }
 import ./reach { Stance }
 import ./rules { Bond }
 import ./vocabulary { Link, Meaning, Sense, Vocabulary }
@@ -330,118 +327,6 @@ fn Phrase.pairings(self, vocabulary: Vocabulary, reading: Reading, found: Chains
   }
 
   vocabulary.pairings.matching(joined.bond, places)
-}
-
-// Returns search terms for the words themselves, so that even a tag that no volunteer has seen can
-// be excluded. Joined names also get one that's the same in any order, and for any synonyms.
-pub fn Phrase.wording_terms(self) -> List<Text> {
-  claim every vocabulary: Vocabulary {
-    if @is_from(vocabulary) {
-      every term: Text { result.has(term) == is_wording_term(vocabulary, self, term) }
-    }
-  }
-
-  key = @name.key
-  if key.is_empty() { return [] }
-  joined = @joined else return [key]
-  if joined.names.size < 2 { [key] } else { [key, joined.term()] }
-}
-
-fn Joined.term(self) -> Text {
-  claim every vocabulary: Vocabulary {
-    if @names.size >= 2 and @is_from(vocabulary) {
-      every term: Text { (term == result) == is_joined_term(vocabulary, self, term) }
-    }
-  }
-
-  keys = @names.map(name => name.standard_key())
-  prove every vocabulary: Vocabulary {
-    every at in 0..keys.size {
-      if @names[at].is_from(vocabulary) {
-        every key: Text {
-          (key == keys[at]) == is_standard_key(vocabulary, @names[at].text, key)
-        }
-      }
-    }
-  }
-
-  joined_key(@bond, keys)
-}
-
-fn Name.standard_key(self) -> Text {
-  if @sense is :standard(tag) | :synonym(tag) { key_of(tag) } else { @key }
-}
-
-// Returns the further terms that a story's joined names get from those that are resolved.
-pub fn Phrase.resolved_terms(self, certain: Chains, suggested: Chains) -> List<Text> {
-  claim every vocabulary: Vocabulary {
-    if @is_from(vocabulary) and is_within(certain, suggested) {
-      every term: Text {
-        result.has(term) == is_resolved_term(vocabulary, :settled(suggested), certain, self, term)
-      }
-    }
-  }
-
-  joined = @joined else return []
-  if joined.names.size < 2 { return [] }
-  (typed, meant) = joined.keys(certain, suggested)
-  mixed_keys(joined.bond, typed, meant)
-}
-
-// Returns the keys of the names as they're typed, and as they're meant.
-fn Joined.keys(self, certain: Chains, suggested: Chains) -> (List<Text>, List<Text>) {
-  claim every vocabulary: Vocabulary {
-    if @is_from(vocabulary) and is_within(certain, suggested) {
-      are_keys_of(vocabulary, :settled(suggested), certain, @names, result.0, result.1)
-        and every typed: List<Text> {
-          every meant: List<Text> {
-            if are_keys_of(vocabulary, :settled(suggested), certain, @names, typed, meant) {
-              typed == result.0 and meant == result.1
-            }
-          }
-        }
-    }
-  }
-
-  (@names.map(name => name.standard_key()), @names.map(name => name.meant_key(certain, suggested)))
-}
-
-fn Name.meant_key(self, certain: Chains, suggested: Chains) -> Text {
-  claim every vocabulary: Vocabulary {
-    if @is_from(vocabulary) and is_within(certain, suggested) {
-      every key: Text {
-        (key == result) == is_meant_key(vocabulary, :settled(suggested), certain, @text, key)
-      }
-    }
-  }
-
-  tags = @tags(:settled(suggested), certain)
-
-  // A settled name has just one meaning, so it doesn't matter which comes first.
-  prove every vocabulary: Vocabulary {
-    if @is_from(vocabulary) and is_within(certain, suggested) {
-      every tag: Text {
-        means(vocabulary, :settled(suggested), certain, @text, tag) == (tags.keys().first() == tag)
-      }
-    }
-  }
-
-  if tags.keys().first() is some(tag) { key_of(tag) } else { @key }
-}
-
-// Returns the further term that a reader needs if their names could be a mix that a story has too
-// many of to be filed under.
-pub fn Phrase.crowd_terms(self) -> List<Text> {
-  claim every vocabulary: Vocabulary {
-    if @is_from(vocabulary) {
-      every term: Text { result.has(term) == is_crowd_term(vocabulary, self, term) }
-    }
-  }
-
-  Joined { bond, names } = @joined else return []
-  is_mix = names.any(name => name.sense is :ambiguous(_))
-    and names.any(name => name.sense is :standard(_) | :synonym(_))
-  if is_mix and names.size > most_mixed { [crowd_key(bond, names.size)] } else { [] }
 }
 
 pub fn Name.tags(self, reading: Reading, found: Chains) -> Set<Text> {

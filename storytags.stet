@@ -10,6 +10,7 @@ import ./inference {
 }
 import ./lists { in_order }
 import ./meanings { Reading }
+import ./phrase_terms { crowd_terms, resolved_terms, wording_terms }
 import ./phrases { Joined, Phrase, Story, phrases_excluded }
 import ./claims/names {
   are_read, is_crowd_term, is_in_story, is_resolved_term, is_wording_term, means, pairs, stands_for,
@@ -134,8 +135,8 @@ fn words_excluded(phrases: [Phrase]) -> List<Text> {
     }
   }
 
-  phrases.flat_map(phrase => phrase.wording_terms())
-    + phrases.flat_map(phrase => phrase.crowd_terms())
+  phrases.flat_map(phrase => wording_terms(phrase))
+    + phrases.flat_map(phrase => crowd_terms(phrase))
 }
 
 fn resolve_in_order(vocabulary: Vocabulary, tags: [Text]) -> Resolution {
@@ -245,7 +246,7 @@ fn words_of(phrase: Phrase, findings: Findings) -> List<Text> {
   }
 
   if phrase.stance.is_denied() { return [] }
-  phrase.wording_terms() + phrase.resolved_terms(findings.certain, findings.suggested)
+  wording_terms(phrase) + resolved_terms(phrase, findings.certain, findings.suggested)
 }
 
 fn ambiguous_names(vocabulary: Vocabulary, story: Story, findings: Findings) -> List<Ambiguous> {
