@@ -4,10 +4,10 @@ import ./disguises { Search }
 import ./guesses { pairings_of }
 import ./name_indexes { no_compounds }
 import ./outlines { Group, Outline, are_qualified, outlines_of }
-import ./phrases { meanings_of }
 import ./qualifiers { combined }
 import ./reach { Ends, Stance, stances_of }
 import ./rules { Bond }
+import ./senses { meanings_of }
 import ./scans { Found, Scan, Span, Uncut }
 import ./variants { Forms, other_pairings, pairings_unlisted, written }
 import ./vocabulary { Vocabulary }

@@ -6,9 +6,10 @@ part claims/guesses
 
 import ./chains { Chains }
 import ./name_indexes { no_compounds }
-import ./phrases { Joined, Phrase, meanings_of }
+import ./phrases { Joined, Phrase }
 import ./claims/names { means, stands_for }
 import ./rules { Bond }
+import ./senses { meanings_of, tags_named, tags_of }
 import ./vocabulary { Vocabulary }
 import ./wording { keeps_a_sign, key_of, names_cut, split_at }
 
@@ -35,7 +36,7 @@ pub fn tags_meant_by(vocabulary: Vocabulary, phrase: Phrase) -> List<Text> {
       == (stands_for(vocabulary, :all, Chains(), phrase, tag) or might_be(vocabulary, phrase, tag))
   }
 
-  phrase.tags(vocabulary, :all, Chains()) + guesses_for(vocabulary, phrase)
+  tags_of(vocabulary, phrase, :all, Chains()) + guesses_for(vocabulary, phrase)
 }
 
 fn guesses_inside(vocabulary: Vocabulary, phrase: Phrase) -> List<Text> {
@@ -53,7 +54,7 @@ fn guesses_for(vocabulary: Vocabulary, phrase: Phrase) -> List<Text> {
   claim every tag: Text { result.has(tag) == might_be(vocabulary, phrase, tag) }
 
   joined = phrase.joined else return []
-  own = phrase.name.tags(:all, Chains()).keys()
+  own = tags_named(phrase.name, :all, Chains()).keys()
   overlapped = Bond.all.flat_map(bond => pairings_overlapped(vocabulary, phrase.name.text, bond))
   prove every tag: Text {
     own.has(tag) == means(vocabulary, :all, Chains(), phrase.name.text, tag)

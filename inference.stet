@@ -10,6 +10,7 @@ import ./meanings { Reading }
 import ./phrases { Phrase, Story }
 import ./claims/names { is_in_story, is_phrase_in, means, pairs, stands_for }
 import ./reach { Stance }
+import ./senses { Start, starts_of, tags_of }
 import ./vocabulary { Meaning, Vocabulary }
 import ./wording { key_of }
 
@@ -134,8 +135,8 @@ fn left_open(
 
   guesses = guesses_in(vocabulary, phrase)
   if phrase.stance is not :mentioned { return guesses }
-  settled = phrase.tags(vocabulary, :settled(suggested), certain)
-  remaining = phrase.tags(vocabulary, :remaining(certain, suggested), certain)
+  settled = tags_of(vocabulary, phrase, :settled(suggested), certain)
+  remaining = tags_of(vocabulary, phrase, :remaining(certain, suggested), certain)
   (guesses + remaining).filter(tag => not settled.has(tag))
 }
 
@@ -223,7 +224,7 @@ fn earned_starts(
   }
 
   // Each chain has a copy of the author's tag, so one is only made if the answer could use it.
-  var starts = phrase.starts(vocabulary, reading, found)
+  var starts = starts_of(vocabulary, phrase, reading, found)
   if reading is not :settled(_) {
     return starts.map(start => Implied { tag: start.tag, chain: [] })
   }
@@ -237,5 +238,21 @@ fn earned_starts(
     }
   }
 
-  starts.map(start => phrase.explain(start))
+  starts.map(start => explain(phrase, start))
+}
+
+// Returns the start with its chain, which begins with the whole tag.
+fn explain(phrase: Phrase, start: Start) -> Implied {
+  Start { link, tag } = start
+  var chain = List<Step>()
+  if phrase.wording != phrase.qualified() {
+    chain.push(Step { from: phrase.wording, link: :part, to: phrase.qualified() })
+  }
+
+  if phrase.qualified() != phrase.bare() {
+    chain.push(Step { from: phrase.qualified(), link: :qualifier, to: phrase.bare() })
+  }
+
+  chain.push(Step { from: phrase.bare(), link, to: tag })
+  Implied { tag, chain }
 }

@@ -7,6 +7,7 @@ import ./claims/names {
 }
 import ./pairing_keys { crowd_key, joined_key, mixed_keys, most_mixed }
 import ./phrases { Joined, Name, Phrase }
+import ./senses { tags_named }
 import ./vocabulary { Vocabulary }
 import ./wording { key_of }
 
@@ -98,7 +99,7 @@ fn meant_key(name: Name, certain: Chains, suggested: Chains) -> Text {
     }
   }
 
-  tags = name.tags(:settled(suggested), certain)
+  tags = tags_named(name, :settled(suggested), certain)
 
   // A settled name has just one meaning, so it doesn't matter which comes first.
   prove every vocabulary: Vocabulary {

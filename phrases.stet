@@ -1,14 +1,10 @@
 // Finds the names and pairings in a story's tags, and looks each one up.
 
-import ./chains { Chains, Implied, Step }
 import ./drafts { Draft, Drafts, Quote, drafts_for_reader, drafts_in }
-import ./meanings { Reading }
-import ./claims/names {
-  are_read, bond_of, is_in_story, is_name_in, is_part_of, means, pairs, stands_for,
-}
+import ./claims/names { are_read, bond_of, is_in_story, is_name_in, is_part_of }
 import ./reach { Stance }
 import ./rules { Bond }
-import ./vocabulary { Link, Meaning, Sense, Vocabulary }
+import ./vocabulary { Sense, Vocabulary }
 import ./wording { key_of, split_at }
 
 // Some of the author's words as they were typed, but for any qualifiers.
@@ -248,7 +244,7 @@ fn phrase_of(vocabulary: Vocabulary, wording: Str) -> Phrase {
   Phrase { wording, joined: name.split(vocabulary), name }
 }
 
-fn look_up(vocabulary: Vocabulary, text: Str) -> Name {
+pub fn look_up(vocabulary: Vocabulary, text: Str) -> Name {
   claim result.text == text and result.is_from(vocabulary)
 
   key = key_of(text)
@@ -267,105 +263,4 @@ fn Name.split_by(self, vocabulary: Vocabulary, bond: Bond) -> Joined? {
   texts = split_at(@text, bond, vocabulary.compounds)
   if texts.is_empty() { return none }
   Joined { bond, names: texts.map(text => look_up(vocabulary, text)) }
-}
-
-// A standard tag that a phrase stands for, and why. It doesn't quote the author, since a long tag
-// can have thousands of these.
-pub data Start { link: Link, tag: Text }
-
-pub fn Phrase.starts(self, vocabulary: Vocabulary, reading: Reading, found: Chains) -> List<Start> {
-  proved require @is_from(vocabulary)
-  claim every tag: Text {
-    (any start in result { start.tag == tag }) == stands_for(vocabulary, reading, found, self, tag)
-  }
-
-  if @joined is not none {
-    return @pairings(vocabulary, reading, found).map(tag => Start { link: :pairing, tag })
-  }
-
-  match @name.sense {
-    :standard(tag) => [Start { link: :spelling, tag }]
-    :synonym(tag) => [Start { link: :synonym, tag }]
-    :ambiguous(meanings) => reading.choose(found, meanings)
-      .map(each => Start { link: :meaning(each.world), tag: each.tag })
-    :unknown => []
-  }
-}
-
-pub fn Phrase.tags(self, vocabulary: Vocabulary, reading: Reading, found: Chains) -> List<Text> {
-  proved require @is_from(vocabulary)
-  claim every tag: Text {
-    result.has(tag) == stands_for(vocabulary, reading, found, self, tag)
-  }
-
-  @starts(vocabulary, reading, found).map(start => start.tag)
-}
-
-fn Phrase.pairings(self, vocabulary: Vocabulary, reading: Reading, found: Chains) -> List<Text> {
-  proved require @is_from(vocabulary)
-  claim every tag: Text {
-    result.has(tag) == pairs(vocabulary, reading, found, self, tag)
-  }
-
-  prove every tag: Text {
-    if pairs(vocabulary, reading, found, self, tag) {
-      @joined is some(joined) and joined.names.size >= 2
-    }
-  } by {
-    unfold pairs(vocabulary, reading, found, self, tag)
-  }
-
-  joined = @joined else return []
-
-  // "A/" isn't the pairing "A/A".
-  if joined.names.size < 2 { return [] }
-  places = joined.names.map(name => name.tags(reading, found))
-  prove every at in 0..places.size {
-    every tag: Text {
-      places[at].has(tag) == means(vocabulary, reading, found, joined.names[at].text, tag)
-    }
-  }
-
-  vocabulary.pairings.matching(joined.bond, places)
-}
-
-pub fn Name.tags(self, reading: Reading, found: Chains) -> Set<Text> {
-  claim every vocabulary: Vocabulary {
-    if @is_from(vocabulary) {
-      every tag: Text {
-        result.has(tag) == means(vocabulary, reading, found, @text, tag)
-      }
-    }
-  }
-
-  match @sense {
-    :standard(tag) | :synonym(tag) => Set.of([tag])
-    :ambiguous(meanings) => Set.of(reading.choose(found, meanings).map(meaning => meaning.tag))
-    :unknown => Set<Text>()
-  }
-}
-
-// Returns the standard tags that a name can mean in any world.
-pub fn meanings_of(vocabulary: Vocabulary, name: Str) -> List<Text> {
-  claim every tag: Text {
-    result.has(tag) == means(vocabulary, :all, Chains(), name, tag)
-  }
-
-  look_up(vocabulary, name).tags(:all, Chains()).keys()
-}
-
-// Returns the start with its chain, which begins with the whole tag.
-pub fn Phrase.explain(self, start: Start) -> Implied {
-  Start { link, tag } = start
-  var chain = List<Step>()
-  if @wording != @qualified() {
-    chain.push(Step { from: @wording, link: :part, to: @qualified() })
-  }
-
-  if @qualified() != @bare() {
-    chain.push(Step { from: @qualified(), link: :qualifier, to: @bare() })
-  }
-
-  chain.push(Step { from: @bare(), link, to: tag })
-  Implied { tag, chain }
 }

@@ -15,6 +15,7 @@ import ./phrases { Joined, Phrase, Story, phrases_excluded }
 import ./claims/names {
   are_read, is_crowd_term, is_in_story, is_resolved_term, is_wording_term, means, pairs, stands_for,
 }
+import ./senses { starts_of }
 import ./terms { Presence, are_terms, has_term, terms_for }
 import ./vocabulary { Sense, Vocabulary }
 import ./wording { key_of }
@@ -307,5 +308,5 @@ fn is_unknown(vocabulary: Vocabulary, phrase: Phrase) -> Bool {
 
   // If one of its names is unknown, that's what is reported.
   joined.names.all(name => name.sense is not :unknown)
-    and phrase.starts(vocabulary, :all, Chains()).is_empty()
+    and starts_of(vocabulary, phrase, :all, Chains()).is_empty()
 }

@@ -1,7 +1,7 @@
 // Finds the pairings that a typed one might be, if a known name in it is a variant of another.
 
-import ./phrases { meanings_of }
 import ./rules { Bond }
+import ./senses { meanings_of }
 import ./scans { Scan, Span }
 import ./vocabulary { Vocabulary }
 import ./wording { key_of, split_at }
