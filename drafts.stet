@@ -1,6 +1,7 @@
 // Lists what a tag with qualifiers says: each name and typed pairing in it, with its stance.
 
-import ./disguises { Search }
+import ./attempts { Walk }
+import ./disguises { names_in_any_order, names_in_own_order }
 import ./guesses { pairings_of }
 import ./name_indexes { no_compounds }
 import ./outlines { Group, Outline, are_qualified, outlines_of }
@@ -246,7 +247,7 @@ fn names_disguised(
   joins: [Join],
   pairings: [Draft],
 ) -> List<Draft> {
-  search = Search.of(vocabulary, loose, outline) else return []
+  walk = Walk.of(vocabulary, loose, outline) else return []
   var mentions = Map<(Span, Bond), Draft>()
   for at, join in joins {
     if pairings[at].stance is :mentioned { mentions[(join.span, join.split.bond)] = pairings[at] }
@@ -255,10 +256,10 @@ fn names_disguised(
   stretches =
     outline.groups.map(group => (group.span, Bond.romantic)) + [(loose.whole(), Bond.platonic)]
   reordered = stretches.flat_map(((span, bond)) => {
-    search.names_reordered(span, bond).map(text => guess_at(text, mentions.get((span, bond))))
+    names_in_any_order(walk, span, bond).map(text => guess_at(text, mentions.get((span, bond))))
   })
 
-  reordered + search.names_in_order().map(text => guess_at(text))
+  reordered + names_in_own_order(walk).map(text => guess_at(text))
 }
 
 // As another wording of a mentioned pairing, a guess leaves out what the mention certainly means.
