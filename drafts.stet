@@ -51,36 +51,11 @@ fn once_each(drafts: [Draft]) -> List<Draft> {
   Set.of(drafts).keys().sorted_by(draft => draft.text[..])
 }
 
-// Returns what a reader asks to exclude, or none of it if their wording has no qualifiers.
-pub fn drafts_for_reader(vocabulary: Vocabulary, wording: Str) -> List<Draft> {
-  claim if vocabulary.qualifiers.is_empty() or is_known(vocabulary, wording) { result.is_empty() }
-
-  if cannot_be_qualified(vocabulary, wording) { return [] }
-  scan = Scan.of(vocabulary, wording) else return []
-  outlines = outlines_of(vocabulary, scan)
-  if not are_qualified(outlines) { return [] }
-  outlines.flat_map(outline => request_of(vocabulary, scan, outline))
-}
-
-fn request_of(vocabulary: Vocabulary, scan: Scan, outline: Outline) -> List<Draft> {
-  labels = outline.labels
-  text = scan.text_without(scan.whole(), labels)
-  if labels.size < outline.qualifiers.size and not is_known(vocabulary, text) {
-    return [Draft { text, stance: :literal }]
-  }
-
-  // A label is still in `text` if it's also part of a known name that overlaps this one.
-  names = outline.names
-    .filter(found => found.extent == scan.whole() and found.effect() is :label)
-    .map(found => Draft { text: scan.text_of(found.name), stance: :stated })
-  names + [Draft { text, stance: :stated }]
-}
-
-fn cannot_be_qualified(vocabulary: Vocabulary, wording: Str) -> Bool {
+pub fn cannot_be_qualified(vocabulary: Vocabulary, wording: Str) -> Bool {
   vocabulary.qualifiers.is_empty() or is_known(vocabulary, wording)
 }
 
-fn is_known(vocabulary: Vocabulary, text: Str) -> Bool {
+pub fn is_known(vocabulary: Vocabulary, text: Str) -> Bool {
   vocabulary.sense_of(key_of(text)) is not :unknown
 }
 

@@ -1,6 +1,6 @@
 // Finds the names and pairings in a story's tags, and looks each one up.
 
-import ./drafts { Draft, Drafts, Quote, drafts_for_reader, drafts_in }
+import ./drafts { Draft, Drafts, Quote, drafts_in }
 import ./claims/names { are_read, bond_of, is_in_story, is_name_in, is_part_of }
 import ./reach { Stance }
 import ./rules { Bond }
@@ -224,19 +224,8 @@ fn once_each(names: [Name]) -> List<Name> {
   sorted
 }
 
-// Returns the phrases that a reader excludes by a wording.
-pub fn phrases_excluded(vocabulary: Vocabulary, wording: Str) -> List<Phrase> {
-  claim every phrase in result { phrase.is_from(vocabulary) }
-  claim if drafts_for_reader(vocabulary, wording).is_empty() {
-    result is [phrase] and phrase.name.text == wording and phrase.is_plain(vocabulary)
-  }
-
-  drafts = drafts_for_reader(vocabulary, wording)
-  if drafts.is_empty() { return [phrase_of(vocabulary, wording)] }
-  drafts.map(draft => Phrase { ..phrase_of(vocabulary, draft.text), stance: draft.stance })
-}
-
-fn phrase_of(vocabulary: Vocabulary, wording: Str) -> Phrase {
+// Reads a wording just as it's written, and not its parts.
+pub fn phrase_of(vocabulary: Vocabulary, wording: Str) -> Phrase {
   claim result.wording == wording and result.name.text == wording
   claim result.is_from(vocabulary) and result.is_plain(vocabulary)
 

@@ -21,7 +21,8 @@ import ./claims/names {
   are_read, is_in_story, is_meant_key, is_name_in, is_phrase_in, is_wording_term, means, pairs,
   stands_for,
 }
-import ./phrases { Joined, Phrase, are_phrases_for, phrases_excluded, phrases_in }
+import ./phrases { Joined, Phrase, are_phrases_for, phrases_in }
+import ./requests { phrases_excluded }
 import ./rules { Rule }
 import ./storytags {
   Exclusion, Resolution, exclude, exclude_allowing_mentions, excludes_tag, is_asked, is_qualified,

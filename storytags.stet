@@ -11,10 +11,11 @@ import ./inference {
 import ./lists { in_order }
 import ./meanings { Reading }
 import ./phrase_terms { crowd_terms, resolved_terms, wording_terms }
-import ./phrases { Joined, Phrase, Story, phrases_excluded }
+import ./phrases { Joined, Phrase, Story }
 import ./claims/names {
   are_read, is_crowd_term, is_in_story, is_resolved_term, is_wording_term, means, pairs, stands_for,
 }
+import ./requests { phrases_excluded }
 import ./senses { starts_of }
 import ./terms { Presence, are_terms, has_term, terms_for }
 import ./vocabulary { Sense, Vocabulary }
