@@ -40,6 +40,14 @@ test "two known names that overlap both count, even in a pairing" {
   expect archive.answer(["Dark!Harry Jr./Draco"]) == Answer { implied: ["Dark!Harry"] + drarry }
 }
 
+test "a known name within another's qualified wording counts, and is no member of the pairing" {
+  archive = qualified.with_tags(["Dark!Y"])
+  expect archive.answer(["Dark!Y/N/Ron"]).implied == ["Dark!Y", "Reader", "Ron Weasley"]
+  expect archive.excluding("Y/N/Ron", ["Dark!Y/N/Ron"]) == :hidden
+  expect archive.resolve(["Dark!Y/N/Ron"]).terms.has("y/n/ron")
+  expect archive.resolve(["Dark!Y/N/Ron (mentioned)"]).terms.has("%Term mention: y/n/ron")
+}
+
 test "a known name that a qualifier with a sign would cut counts as it would without it" {
   expect lookalikes.answer(["Mentioned/Implied Character Death"])
     == Answer { implied: ["Death", "Implied Character Death"] }
