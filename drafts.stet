@@ -2,22 +2,19 @@
 
 import ./attempts { Walk }
 import ./disguises { names_in_any_order, names_in_own_order }
-import ./guesses { pairings_of }
 import ./name_indexes { no_compounds }
 import ./outlines { Group, Outline, are_qualified, outlines_of }
-import ./qualifiers { combined }
-import ./reach { Ends, Stance, stances_of }
+import ./reach { Stance, stances_of }
 import ./rules { Bond }
 import ./senses { meanings_of }
 import ./scans { Found, Scan, Span, Uncut }
-import ./variants { Forms, other_pairings, pairings_unlisted, written }
+import ./typed_pairings { Joined, TypedPairing, pairings_meant, typed_pairings_in }
+import ./variants { other_pairings, pairings_unlisted, written }
 import ./vocabulary { Vocabulary }
 import ./wording { key_of, split_at }
 
 // A phrase that hasn't been looked up. Unless it's literal, its texts have no qualifiers.
-pub data Draft { text: Text, stance: Stance, split: Split? = none, quote: Quote? = none }
-
-pub data Split { bond: Bond, names: List<Text> }
+pub data Draft { text: Text, stance: Stance, joined: Joined<Text>? = none, quote: Quote? = none }
 
 // Some words as they were typed, with the qualifiers at their two ends and without them.
 pub data Quote { outer: Text, inner: Text }
@@ -60,12 +57,12 @@ pub fn is_known(vocabulary: Vocabulary, text: Str) -> Bool {
 }
 
 // The draft of each of an outline's names, and of each of its joins.
-data Statement { names: List<Draft>, joins: List<Join>, pairings: List<Draft> }
+data Statement { names: List<Draft>, joins: List<TypedPairing>, pairings: List<Draft> }
 
 fn Statement.of(vocabulary: Vocabulary, scan: Scan, outline: Outline) -> Statement {
-  joins = joins_in(vocabulary, scan, outline)
+  joins = typed_pairings_in(vocabulary, scan, outline)
   declared = joins.filter(join => {
-    join.ends.effect.reaches() and not join.split.pairings(vocabulary).is_empty()
+    join.ends.effect.reaches() and not pairings_meant(vocabulary, join.joined).is_empty()
   })
 
   stances = stances_of(outline.names, declared.map(join => join.ends))
@@ -77,7 +74,7 @@ fn Statement.of(vocabulary: Vocabulary, scan: Scan, outline: Outline) -> Stateme
   pairings = joins.map(join => Draft {
     text: scan.text_without(join.span, outline.qualifiers),
     stance: join.ends.stance(outline.names, stances),
-    split: join.split,
+    joined: join.joined,
     quote: quote_of(scan, join.span, join.inner),
   })
 
@@ -145,64 +142,20 @@ fn quote_of(scan: Scan, outer: Span, inner: Span) -> Quote {
   Quote { outer: typed, inner: if inner == outer { typed } else { scan.text_of(inner) } }
 }
 
-fn Split.pairings(self, vocabulary: Vocabulary) -> List<Text> {
-  pairings_of(vocabulary, @bond, @names.map(name => name[..]))
-}
-
-// A typed pairing. `inner` is its span without the qualifiers at its very start and end.
-data Join { span: Span, inner: Span, split: Split, forms: List<Forms>, ends: Ends }
-
-// Returns the couples, and then the list that "&" makes of the groups.
-fn joins_in(vocabulary: Vocabulary, scan: Scan, outline: Outline) -> List<Join> {
-  if outline.groups is [group] and group.sole_name() is not none { return [] }
-  var couples = List<Join>(), items = List<Forms>()
-  for group in outline.groups.filter(group => not group.span.is_empty()) {
-    forms = group.members.map(found => Forms.of(vocabulary, scan, found.name))
-    if group.sole_name() is not none {
-      items.extend(forms)
-    } else {
-      items.push(Forms.of_couple(scan.text_without(group.span, outline.qualifiers), forms))
-      if not forms.is_empty() { couples.push(join_of(outline, group, :romantic, forms)) }
-    }
-  }
-
-  if outline.groups.size == 1 or outline.names.is_empty() { return couples }
-  list = Group { span: scan.whole(), members: outline.members() }
-  couples + [join_of(outline, list, :platonic, items)]
-}
-
-fn join_of(outline: Outline, group: Group, bond: Bond, take forms: List<Forms>) -> Join {
-  Group { span, members } = group
-  (first, last) = (members[0], members[members.size - 1])
-  inner = Span {
-    start: if first.extent.start == span.start { first.name.start } else { span.start },
-    end: if last.extent.end == span.end { last.name.end } else { span.end },
-  }
-
-  names = Span {
-    start: outline.names.partition_point(found => found.extent.start < span.start),
-    end: outline.names.partition_point(found => found.extent.end <= span.end),
-  }
-
-  split = Split { bond, names: forms.map(each => each.typed()) }
-  ends = Ends { effect: combined(first.before, last.after), names }
-  Join { span, inner, split, forms, ends }
-}
-
 // Returns a guess at each pairing that has another name in place of its variant, as "Harry/Draco"
 // has for "Dark!Harry/Draco".
-fn pairings_varied(vocabulary: Vocabulary, join: Join, typed: Draft) -> List<Draft> {
+fn pairings_varied(vocabulary: Vocabulary, join: TypedPairing, typed: Draft) -> List<Draft> {
   if typed.stance is :denied { return [] }
-  Split { bond, names } = join.split
+  Joined { bond, names } = join.joined
   var guesses = other_pairings(vocabulary, bond, join.forms, typed.stance.is_denied())
     .map(mix => Draft {
       text: written(bond, mix),
       stance: :guessed,
-      split: Split { bond, names: mix },
+      joined: Joined { bond, names: mix },
     })
 
   for tag in pairings_unlisted(vocabulary, bond, join.forms) {
-    if not join.split.pairings(vocabulary).has(tag) { guesses.push(guess_at(tag)) }
+    if not pairings_meant(vocabulary, join.joined).has(tag) { guesses.push(guess_at(tag)) }
   }
 
   // In "Dark!Y/N/B", the known name "Dark!Y" takes no place, but keeps its words in the text.
@@ -219,13 +172,13 @@ fn names_disguised(
   vocabulary: Vocabulary,
   loose: Scan,
   outline: Outline,
-  joins: [Join],
+  joins: [TypedPairing],
   pairings: [Draft],
 ) -> List<Draft> {
   walk = Walk.of(vocabulary, loose, outline) else return []
   var mentions = Map<(Span, Bond), Draft>()
   for at, join in joins {
-    if pairings[at].stance is :mentioned { mentions[(join.span, join.split.bond)] = pairings[at] }
+    if pairings[at].stance is :mentioned { mentions[(join.span, join.joined.bond)] = pairings[at] }
   }
 
   stretches =
@@ -255,7 +208,7 @@ fn pairings_swallowed(
   if text == name { return [] }
   meant = meanings_of(vocabulary, name)
   Bond.all
-    .map(bond => Split { bond, names: split_at(text, bond, no_compounds).map(part => copy part) })
-    .filter(split => split.pairings(vocabulary).any(tag => not meant.has(tag)))
-    .map(split => Draft { text, stance: :guessed, split })
+    .map(bond => Joined { bond, names: split_at(text, bond, no_compounds).map(part => copy part) })
+    .filter(joined => pairings_meant(vocabulary, joined).any(tag => not meant.has(tag)))
+    .map(joined => Draft { text, stance: :guessed, joined })
 }

@@ -38,11 +38,11 @@ test "a denial covers a declared couple, and leaves the rest of the list in doub
 }
 
 test "a pairing is quoted as it was typed, and named without any qualifiers" {
-  expect drafts_in(sample(), " #OC / Dark!B").said.first_where(draft => draft.split is not none)
+  expect drafts_in(sample(), " #OC / Dark!B").said.first_where(draft => draft.joined is not none)
     == Draft {
       text: "OC / B",
       stance: :stated,
-      split: Split { bond: :romantic, names: ["OC", "B"] },
+      joined: Joined { bond: :romantic, names: ["OC", "B"] },
       quote: Quote { outer: " #OC / Dark!B", inner: "OC / Dark!B" },
     }
 }

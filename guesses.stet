@@ -6,10 +6,11 @@ part claims/guesses
 
 import ./chains { Chains }
 import ./name_indexes { no_compounds }
-import ./phrases { Joined, Phrase }
+import ./phrases { Phrase }
 import ./claims/names { means, stands_for }
 import ./rules { Bond }
 import ./senses { meanings_of, tags_named, tags_of }
+import ./typed_pairings { Joined }
 import ./vocabulary { Vocabulary }
 import ./wording { keeps_a_sign, key_of, names_cut, split_at }
 

@@ -6,8 +6,9 @@ import ./claims/names {
   is_wording_term, means,
 }
 import ./pairing_keys { crowd_key, joined_key, mixed_keys, most_mixed }
-import ./phrases { Joined, Name, Phrase }
+import ./phrases { Name, Phrase, are_from }
 import ./senses { tags_named }
+import ./typed_pairings { Joined }
 import ./vocabulary { Vocabulary }
 import ./wording { key_of }
 
@@ -28,9 +29,9 @@ pub fn wording_terms(phrase: Phrase) -> List<Text> {
   if joined.names.size < 2 { [key] } else { [key, joined_term(joined)] }
 }
 
-fn joined_term(joined: Joined) -> Text {
+fn joined_term(joined: Joined<Name>) -> Text {
   claim every vocabulary: Vocabulary {
-    if joined.names.size >= 2 and joined.is_from(vocabulary) {
+    if joined.names.size >= 2 and are_from(vocabulary, joined) {
       every term: Text { (term == result) == is_joined_term(vocabulary, joined, term) }
     }
   }
@@ -70,9 +71,9 @@ pub fn resolved_terms(phrase: Phrase, certain: Chains, suggested: Chains) -> Lis
 }
 
 // Returns the keys of the names as they're typed, and as they're meant.
-fn keys_of(joined: Joined, certain: Chains, suggested: Chains) -> (List<Text>, List<Text>) {
+fn keys_of(joined: Joined<Name>, certain: Chains, suggested: Chains) -> (List<Text>, List<Text>) {
   claim every vocabulary: Vocabulary {
-    if joined.is_from(vocabulary) and is_within(certain, suggested) {
+    if are_from(vocabulary, joined) and is_within(certain, suggested) {
       are_keys_of(vocabulary, :settled(suggested), certain, joined.names, result.0, result.1)
         and every typed: List<Text> {
           every meant: List<Text> {

@@ -4,6 +4,7 @@ import ./drafts { Draft, Drafts, Quote, drafts_in }
 import ./claims/names { are_read, bond_of, is_in_story, is_name_in, is_part_of }
 import ./reach { Stance }
 import ./rules { Bond }
+import ./typed_pairings { Joined }
 import ./vocabulary { Sense, Vocabulary }
 import ./wording { key_of, split_at }
 
@@ -14,18 +15,15 @@ pub spec fn Name.is_from(self, vocabulary: Vocabulary) -> Bool {
   key_of(@text) returns _ and @key == key_of(@text) and identical(@sense, vocabulary.sense_of(@key))
 }
 
-// Names that the author joined with "/" or "&". There's only one in "MCD/".
-pub data Joined { bond: Bond, names: List<Name> }
-
-pub spec fn Joined.is_from(self, vocabulary: Vocabulary) -> Bool {
-  every name in @names { name.is_from(vocabulary) }
+pub spec fn are_from(vocabulary: Vocabulary, joined: Joined<Name>) -> Bool {
+  every name in joined.names { name.is_from(vocabulary) }
 }
 
 // One of the story's tags, or a part of one. `wording` is the whole tag.
 pub data Phrase {
   wording: Text,
   name: Name,
-  joined: Joined?,
+  joined: Joined<Name>?,
   stance: Stance = :stated,
   quote: Quote? = none,   // A tag with no qualifiers needs none.
   is_typed: Bool = true,  // It isn't if it's just something that the tag might mean.
@@ -43,7 +41,7 @@ pub fn Phrase.bare(self) -> Str {
 pub fn Phrase.can_be_resolved(self) -> Bool { @joined is none and @stance is :stated | :mentioned }
 
 pub spec fn Phrase.is_from(self, vocabulary: Vocabulary) -> Bool {
-  @name.is_from(vocabulary) and if @joined is some(joined) { joined.is_from(vocabulary) }
+  @name.is_from(vocabulary) and if @joined is some(joined) { are_from(vocabulary, joined) }
 }
 
 // It's read just as it's written.
@@ -55,17 +53,17 @@ pub spec fn Phrase.is_as_drafted(self, draft: Draft) -> Bool {
   @name.text == draft.text
     and @stance == draft.stance
     and @quote == draft.quote
-    and if draft.split is some(split) {
+    and if draft.joined is some(drafted) {
       @joined is some(joined)
-        and joined.bond == split.bond
-        and joined.names.size == split.names.size
-        and every at, name in joined.names { name.text == split.names[at] }
+        and joined.bond == drafted.bond
+        and joined.names.size == drafted.names.size
+        and every at, name in joined.names { name.text == drafted.names[at] }
     } else {
       @joined is none or @stance is :literal
     }
 }
 
-spec fn is_split_of(vocabulary: Vocabulary, text: Str, split: Joined?) -> Bool {
+spec fn is_split_of(vocabulary: Vocabulary, text: Str, split: Joined<Name>?) -> Bool {
   joined = split else return bond_of(vocabulary, text) is none
   parts = split_at(text, joined.bond, vocabulary.compounds)
   bond_of(vocabulary, text) == joined.bond
@@ -156,12 +154,12 @@ spec fn are_as_drafted(drafts: [Draft], phrases: [Phrase]) -> Bool {
 fn phrase_from(vocabulary: Vocabulary, wording: Str, draft: Draft) -> Phrase {
   claim result.wording == wording and result.is_from(vocabulary) and result.is_as_drafted(draft)
 
-  Draft { text, stance, split, quote } = draft
-  if stance is :literal and split is none {
+  Draft { text, stance, quote, .. } = draft
+  if stance is :literal and draft.joined is none {
     return Phrase { ..phrase_of(vocabulary, text), wording, stance, quote }
   }
 
-  joined = split.map(each => Joined {
+  joined = draft.joined.map(each => Joined {
     bond: each.bond,
     names: each.names.map(name => look_up(vocabulary, name)),
   })
@@ -211,7 +209,7 @@ fn Name.parts(self, vocabulary: Vocabulary) -> List<Name> {
   names_of(@split(vocabulary))
 }
 
-fn names_of(joined: Joined?) -> List<Name> { joined?.names else [] }
+fn names_of(joined: Joined<Name>?) -> List<Name> { joined?.names else [] }
 
 fn once_each(names: [Name]) -> List<Name> {
   claim every name in result { names.has(name) }
@@ -241,14 +239,14 @@ pub fn look_up(vocabulary: Vocabulary, text: Str) -> Name {
 }
 
 // A name that volunteers know is never split, since "Hurt/Comfort" isn't a couple.
-fn Name.split(self, vocabulary: Vocabulary) -> Joined? {
+fn Name.split(self, vocabulary: Vocabulary) -> Joined<Name>? {
   claim if @is_from(vocabulary) { is_split_of(vocabulary, @text, result) }
 
   if @sense is not :unknown { return none }
   @split_by(vocabulary, :platonic) else @split_by(vocabulary, :romantic)
 }
 
-fn Name.split_by(self, vocabulary: Vocabulary, bond: Bond) -> Joined? {
+fn Name.split_by(self, vocabulary: Vocabulary, bond: Bond) -> Joined<Name>? {
   texts = split_at(@text, bond, vocabulary.compounds)
   if texts.is_empty() { return none }
   Joined { bond, names: texts.map(text => look_up(vocabulary, text)) }

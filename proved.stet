@@ -21,7 +21,7 @@ import ./claims/names {
   are_read, is_in_story, is_meant_key, is_name_in, is_phrase_in, is_wording_term, means, pairs,
   stands_for,
 }
-import ./phrases { Joined, Phrase, are_phrases_for, phrases_in }
+import ./phrases { Phrase, are_phrases_for, phrases_in }
 import ./requests { phrases_excluded }
 import ./rules { Rule }
 import ./storytags {
@@ -29,6 +29,7 @@ import ./storytags {
   is_term_of, is_unsettled, lists_open_names, resolve,
 }
 import ./terms { Presence, has_term, sharing }
+import ./typed_pairings { Joined }
 import ./vocabulary {
   Meaning, Vocabulary, gives_edge, gives_meaning, gives_pairing, gives_synonym, gives_tag,
 }

@@ -11,13 +11,14 @@ import ./inference {
 import ./lists { in_order }
 import ./meanings { Reading }
 import ./phrase_terms { crowd_terms, resolved_terms, wording_terms }
-import ./phrases { Joined, Phrase, Story }
+import ./phrases { Phrase, Story }
 import ./claims/names {
   are_read, is_crowd_term, is_in_story, is_resolved_term, is_wording_term, means, pairs, stands_for,
 }
 import ./requests { phrases_excluded }
 import ./senses { starts_of }
 import ./terms { Presence, are_terms, has_term, terms_for }
+import ./typed_pairings { Joined }
 import ./vocabulary { Sense, Vocabulary }
 import ./wording { key_of }
 

@@ -4,8 +4,9 @@
 import ../chains { Chains }
 import ../meanings { Reading }
 import ../pairing_keys { crowd_key, joined_key, mixed_keys, most_mixed }
-import ../phrases { Joined, Name, Phrase, phrases_in }
+import ../phrases { Name, Phrase, phrases_in }
 import ../rules { Bond }
+import ../typed_pairings { Joined }
 import ../vocabulary { Vocabulary }
 import ../wording { key_of, split_at }
 
@@ -108,7 +109,7 @@ pub spec fn is_wording_term(vocabulary: Vocabulary, phrase: Phrase, term: Str) -
     and (term == key_of(phrase.name.text) or is_joined_term(vocabulary, phrase.joined, term))
 }
 
-pub spec fn is_joined_term(vocabulary: Vocabulary, joined: Joined?, term: Str) -> Bool {
+pub spec fn is_joined_term(vocabulary: Vocabulary, joined: Joined<Name>?, term: Str) -> Bool {
   Joined { bond, names } = joined else return false
   names.size >= 2 and any keys: List<Text> {
     keys.size == names.size
