@@ -4,11 +4,12 @@ import ./attempts { Walk }
 import ./disguises { names_in_any_order, names_in_own_order }
 import ./name_indexes { no_compounds }
 import ./outlines { Group, Outline, are_qualified, outlines_of }
-import ./reach { Stance, stances_of }
+import ./reach { Stance }
 import ./rules { Bond }
 import ./senses { meanings_of }
-import ./scans { Found, Scan, Span, Uncut }
-import ./typed_pairings { Joined, TypedPairing, pairings_meant, typed_pairings_in }
+import ./scans { Scan, Span }
+import ./statements { Statement, statements_uncut }
+import ./typed_pairings { Joined, TypedPairing, pairings_meant }
 import ./variants { other_pairings, pairings_unlisted, written }
 import ./vocabulary { Vocabulary }
 import ./wording { key_of, split_at }
@@ -33,14 +34,30 @@ pub fn drafts_in(vocabulary: Vocabulary, wording: Str) -> Drafts {
   loose = Scan.loose(vocabulary, wording) else return Drafts {}
   scan = loose.settled(vocabulary)
   outlines = outlines_of(vocabulary, scan)
-  all = outlines.map(outline => drafts_of(vocabulary, loose, scan, outline))
-    + loose.uncut(vocabulary, scan).flat_map(uncut => {
-      outlines_of(vocabulary, uncut.scan).map(outline => drafts_uncut(vocabulary, uncut, outline))
-    })
+  var all = Drafts {}
+  for outline in outlines {
+    statement = Statement.of(vocabulary, scan, outline)
+    all.said += nameless_groups(scan, outline) + literal_drafts(scan, outline)
+    all.said += outline.groups.flat_map(
+      group => pairings_swallowed(vocabulary, scan, outline, group)
+    )
+    all.guesses += names_disguised(vocabulary, loose, outline, statement)
+    all.add(vocabulary, statement)
+  }
+
+  for statement in statements_uncut(vocabulary, loose, scan) { all.add(vocabulary, statement) }
 
   Drafts {
-    said: if are_qualified(outlines) { once_each(all.flat_map(each => each.said)) } else { [] },
-    guesses: once_each(all.flat_map(each => each.guesses)),
+    said: if are_qualified(outlines) { once_each(all.said) } else { [] },
+    guesses: once_each(all.guesses),
+  }
+}
+
+fn Drafts.add(edit self, vocabulary: Vocabulary, statement: Statement) {
+  @said.extend(statement.names)
+  for (pairing, draft) in statement.pairings {
+    @said.push(draft)
+    @guesses += pairings_varied(vocabulary, pairing, draft)
   }
 }
 
@@ -56,67 +73,11 @@ pub fn is_known(vocabulary: Vocabulary, text: Str) -> Bool {
   vocabulary.sense_of(key_of(text)) is not :unknown
 }
 
-// The draft of each of an outline's names, and of each of its joins.
-data Statement { names: List<Draft>, joins: List<TypedPairing>, pairings: List<Draft> }
-
-fn Statement.of(vocabulary: Vocabulary, scan: Scan, outline: Outline) -> Statement {
-  joins = typed_pairings_in(vocabulary, scan, outline)
-  declared = joins.filter(join => {
-    join.ends.effect.reaches() and not pairings_meant(vocabulary, join.joined).is_empty()
-  })
-
-  stances = stances_of(outline.names, declared.map(join => join.ends))
-  names = List.filled_by(stances.size, at => {
-    Found { name, extent, .. } = outline.names[at]
-    Draft { text: scan.text_of(name), stance: stances[at], quote: quote_of(scan, extent, name) }
-  })
-
-  pairings = joins.map(join => Draft {
-    text: scan.text_without(join.span, outline.qualifiers),
-    stance: join.ends.stance(outline.names, stances),
-    joined: join.joined,
-    quote: quote_of(scan, join.span, join.inner),
-  })
-
-  Statement { names, joins, pairings }
-}
-
-// Returns just what's said of the names that a qualifier would cut, and of their pairings.
-fn drafts_uncut(vocabulary: Vocabulary, uncut: Uncut, outline: Outline) -> Drafts {
-  Statement { names, joins, pairings } = Statement.of(vocabulary, uncut.scan, outline)
-  is_cut = outline.names.map(found => uncut.names.has(found.name))
-  var drafts = Drafts {}
-  for at, name in names {
-    if is_cut[at] { drafts.said.push(name) }
-  }
-
-  for at, join in joins {
-    if not is_cut[join.ends.names.start..join.ends.names.end].has(true) { continue }
-    drafts.said.push(pairings[at])
-    drafts.guesses.extend(pairings_varied(vocabulary, join, pairings[at]))
-  }
-
-  drafts
-}
-
-fn drafts_of(vocabulary: Vocabulary, loose: Scan, scan: Scan, outline: Outline) -> Drafts {
-  Statement { names, joins, pairings } = Statement.of(vocabulary, scan, outline)
-
-  // A group such as "/" has no names, so it's an unknown one itself.
-  strays = outline.groups
+// A group such as "/" has no names, so it's an unknown one itself.
+fn nameless_groups(scan: Scan, outline: Outline) -> List<Draft> {
+  outline.groups
     .filter(group => group.members.is_empty() and not group.span.is_empty())
     .map(group => Draft { text: scan.text_of(group.span), stance: :guessed })
-  said = names
-    + pairings
-    + strays
-    + outline.groups.flat_map(group => pairings_swallowed(vocabulary, scan, outline, group))
-    + literal_drafts(scan, outline)
-  var guesses = names_disguised(vocabulary, loose, outline, joins, pairings)
-  for at, join in joins {
-    guesses.extend(pairings_varied(vocabulary, join, pairings[at]))
-  }
-
-  Drafts { said, guesses }
 }
 
 // Returns the tag, and each part that has more than labels, as a reader might exclude them.
@@ -137,48 +98,41 @@ fn literal_drafts(scan: Scan, outline: Outline) -> List<Draft> {
     .map(span => Draft { text: scan.text_without(span, labels), stance: :literal })
 }
 
-fn quote_of(scan: Scan, outer: Span, inner: Span) -> Quote {
-  typed: Text = if outer == scan.whole() { scan.wording } else { scan.text_of(outer) }
-  Quote { outer: typed, inner: if inner == outer { typed } else { scan.text_of(inner) } }
-}
-
 // Returns a guess at each pairing that has another name in place of its variant, as "Harry/Draco"
 // has for "Dark!Harry/Draco".
-fn pairings_varied(vocabulary: Vocabulary, join: TypedPairing, typed: Draft) -> List<Draft> {
+fn pairings_varied(vocabulary: Vocabulary, pairing: TypedPairing, typed: Draft) -> List<Draft> {
   if typed.stance is :denied { return [] }
-  Joined { bond, names } = join.joined
-  var guesses = other_pairings(vocabulary, bond, join.forms, typed.stance.is_denied())
+  Joined { bond, names } = pairing.joined
+  var guesses = other_pairings(vocabulary, bond, pairing.forms, typed.stance.is_denied())
     .map(mix => Draft {
       text: written(bond, mix),
       stance: :guessed,
       joined: Joined { bond, names: mix },
     })
 
-  for tag in pairings_unlisted(vocabulary, bond, join.forms) {
-    if not pairings_meant(vocabulary, join.joined).has(tag) { guesses.push(guess_at(tag)) }
+  for tag in pairings_unlisted(vocabulary, bond, pairing.forms) {
+    if not pairings_meant(vocabulary, pairing.joined).has(tag) { guesses.push(guess_at(tag)) }
   }
 
   // In "Dark!Y/N/B", the known name "Dark!Y" takes no place, but keeps its words in the text.
-  if bond is :romantic and join.ends.names.end - join.ends.names.start > names.size {
+  if bond is :romantic and pairing.ends.names.end - pairing.ends.names.start > names.size {
     guesses.push(Draft { ..typed, text: written(bond, names) })
   }
 
   guesses
 }
 
-// Returns a guess at each known name that the outline's bare text wouldn't show. `pairings` has the
-// draft of each join.
+// Returns a guess at each known name that the outline's bare text wouldn't show.
 fn names_disguised(
   vocabulary: Vocabulary,
   loose: Scan,
   outline: Outline,
-  joins: [TypedPairing],
-  pairings: [Draft],
+  statement: Statement,
 ) -> List<Draft> {
   walk = Walk.of(vocabulary, loose, outline) else return []
   var mentions = Map<(Span, Bond), Draft>()
-  for at, join in joins {
-    if pairings[at].stance is :mentioned { mentions[(join.span, join.joined.bond)] = pairings[at] }
+  for (pairing, draft) in statement.pairings {
+    if draft.stance is :mentioned { mentions[(pairing.span, pairing.joined.bond)] = draft }
   }
 
   stretches =
