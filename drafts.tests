@@ -16,7 +16,7 @@ fn sample() -> Vocabulary {
 
 fn said(wording: Str) -> List<(Text, Stance)> {
   drafts = drafts_in(sample(), wording)
-  (drafts.said + drafts.guesses)
+  (drafts.typed + drafts.rewordings)
     .filter(draft => draft.stance is not :literal)
     .map(draft => (draft.text, draft.stance))
 }
@@ -38,7 +38,7 @@ test "a denial covers a declared couple, and leaves the rest of the list in doub
 }
 
 test "a pairing is quoted as it was typed, and named without any qualifiers" {
-  expect drafts_in(sample(), " #OC / Dark!B").said.first_where(draft => draft.joined is not none)
+  expect drafts_in(sample(), " #OC / Dark!B").typed.first_where(draft => draft.joined is not none)
     == Draft {
       text: "OC / B",
       stance: :stated,

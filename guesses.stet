@@ -1,6 +1,7 @@
 // Finds what a wording that no rule mentions might mean, beyond the names that it's split into.
 //
-// A guess takes every meaning of an ambiguous name, so it's the same in any story.
+// A guess takes every meaning of an ambiguous name, so it's the same in any story. These need only
+// a phrase's bare words. The guesses that depend on a tag's qualifiers begin in rewordings.stet.
 
 part claims/guesses
 

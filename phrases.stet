@@ -26,7 +26,7 @@ pub data Phrase {
   joined: Joined<Name>?,
   stance: Stance = :stated,
   quote: Quote? = none,   // A tag with no qualifiers needs none.
-  is_typed: Bool = true,  // It isn't if it's just something that the tag might mean.
+  is_typed: Bool = true,  // A rewording isn't, so it's never listed as unknown.
 }
 
 pub fn Phrase.qualified(self) -> Str {
@@ -103,32 +103,32 @@ pub fn phrases_in(vocabulary: Vocabulary, wording: Str) -> List<Phrase> {
   claim drafts_in(vocabulary, wording) returns _
   claim are_phrases_for(vocabulary, wording, drafts_in(vocabulary, wording), result)
 
-  Drafts { said, guesses } = drafts_in(vocabulary, wording)
-  phrases = if said.is_empty() {
+  Drafts { typed, rewordings } = drafts_in(vocabulary, wording)
+  phrases = if typed.is_empty() {
     plain_phrases_in(vocabulary, wording)
   } else {
-    said.map(draft => phrase_from(vocabulary, wording, draft))
+    typed.map(draft => phrase_from(vocabulary, wording, draft))
   }
 
   phrases
-    + guesses.map(draft => Phrase { ..phrase_from(vocabulary, wording, draft), is_typed: false })
+    + rewordings.map(draft => Phrase { ..phrase_from(vocabulary, wording, draft), is_typed: false })
 }
 
-// They're what the tag says, and then its guesses.
+// They're what the author typed, and then its rewordings.
 pub spec fn are_phrases_for(
   vocabulary: Vocabulary,
   wording: Str,
   drafts: Drafts,
   phrases: [Phrase],
 ) -> Bool {
-  if drafts.guesses.is_empty() {
-    return are_phrases_of(vocabulary, wording, drafts.said, phrases)
+  if drafts.rewordings.is_empty() {
+    return are_phrases_of(vocabulary, wording, drafts.typed, phrases)
   }
 
-  count = phrases.size - drafts.guesses.size
+  count = phrases.size - drafts.rewordings.size
   count >= 0
-    and are_phrases_of(vocabulary, wording, drafts.said, phrases[..count])
-    and are_as_drafted(drafts.guesses, phrases[count..])
+    and are_phrases_of(vocabulary, wording, drafts.typed, phrases[..count])
+    and are_as_drafted(drafts.rewordings, phrases[count..])
 }
 
 // A tag with no qualifiers has a plain phrase for each name in it, and no others.

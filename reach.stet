@@ -7,6 +7,7 @@ import ./scans { Found, Span }
 pub type Stance =
   | stated
   | mentioned
+  // The story might have it, so whatever it can mean is only possible.
   | guessed
   | denied
   // A pairing that's denied, though some of its names aren't.
