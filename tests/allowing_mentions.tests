@@ -108,3 +108,10 @@ test "a story that was filed before mentions were set apart is hidden either way
   expect hides(qualified.exclude("Death"), story)
   expect hides(qualified.exclude_allowing_mentions("Death"), story)
 }
+
+test "a plain mention still hides its story if it's of a guess, or of an undeclared couple" {
+  archive = qualified.plus([:synonym("H/D", "Drarry")])
+  expect archive.excluding("Drarry", ["D/H (mentioned)"]) == :hidden
+  expect archive.excluding("Alcohol", ["Implied/Referenced Drugs/Alcohol"]) == :hidden
+  expect archive.excluding("Drugs", ["Implied/Referenced Drugs/Alcohol"]) == :hidden_unless_allowed
+}

@@ -40,3 +40,9 @@ test "a guessed name takes every meaning, and neither it nor a denied one is lis
     == Answer { implied: ["Batman"], possible: robins + ["Stranger Things"] }
   expect qualified.ambiguous([each("No Robin", "No Dark!Robin")]) == []
 }
+
+test "a denial covers a declared pairing even by a meaning that the story rules out" {
+  expect qualified.excluding("Nancy Wheeler", ["Batman", "No Robin/Nancy Wheeler"]) == :shown
+  expect qualified.excluding("Nancy Wheeler", ["Batman", "No Dick Grayson/Nancy Wheeler"])
+    == :hidden
+}

@@ -111,3 +111,17 @@ test "a reader's own word can pass for a qualifier" {
 test "a reader's wording is only guessed at as a whole" {
   expect signed.exclude("Non-Con/Rape & Angst").tags == []
 }
+
+test "a reader's qualified wording keeps its spaces, and each qualifier stays on its own name" {
+  expect qualified.excluding("Dark!Harry", ["Dark! Harry"]) == :shown
+  expect qualified.excluding("past Draco/Harry", ["past Harry/Draco"]) == :shown
+}
+
+test "an undeclared pairing isn't matched by the meanings of a name that's still ambiguous" {
+  expect plain.excluding("Steve Harrington/OC", ["Steve/OC"]) == :shown
+}
+
+test "a couple that's a plain tag is still matched by synonyms if its parts are alphabetical" {
+  archive = plain.with_tags(["OC", "Bucky Barnes/OC"])
+  expect archive.excluding("Bucky Barnes/OC", ["Bucky/OC"]) == :hidden
+}

@@ -1,7 +1,7 @@
 // A tag might mean a pairing whose short name it cuts up, or that a known name in it overlaps.
 
 import ./helpers/answers { Answer }
-import ./helpers/archives { drarry, lookalikes, qualified, signed }
+import ./helpers/archives { drarry, lookalikes, plain, qualified, signed }
 
 test "a pairing's short name in a longer tag might mean that pairing" {
   expect signed.answer(["H/D/Angst"]).implied == ["Angst"]
@@ -62,4 +62,15 @@ test "a variant that overlaps a known name loses no guess at a pairing" {
     :pairing("Trio", :romantic, ["Harry Potter", "OC", "Steve"]),
   ])
   expect archive.excluding("Trio", ["Dark!Harry/OC/Steve"]) == :hidden
+}
+
+test "once a name can mean a pairing in any world, a longer tag loses its other meanings" {
+  story: List<Text> = ["Gen", "H/C/Angst"]
+  archive = plain.with_tags(["Gen"]).plus([:meaning("H/C", "Gen", "Hurt/Comfort")])
+  expect archive.excluding("Hurt/Comfort", story) == :hidden
+
+  with_huddy = archive.with_tags(["House MD", "House", "Cuddy", "Huddy"])
+    .plus([:pairing("Huddy", :romantic, ["House", "Cuddy"]), :meaning("H/C", "House MD", "Huddy")])
+  expect with_huddy.excluding("Hurt/Comfort", story) == :shown
+  expect with_huddy.answer(story).possible == ["Cuddy", "House", "Huddy"]
 }

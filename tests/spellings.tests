@@ -1,7 +1,7 @@
 // Which wordings are the same name.
 
 import ./helpers/answers { Answer }
-import ./helpers/archives { lookalikes, plain, signed }
+import ./helpers/archives { lookalikes, plain, qualified, signed }
 
 test "both curly apostrophes are straight ones" {
   expect signed.answer([each("Hawai\u{2018}i", "Hawai\u{2019}i")]).implied == ["Hawai'i"]
@@ -25,4 +25,10 @@ test "more spaces make no difference, but a missing one does, and so does a Turk
   archive = lookalikes.plus([:tag("Robin (DCU)"), :tag("İntihar")])
   expect archive.answer(["robin  (dcu)"]) == Answer { implied: ["Robin (DCU)"] }
   expect archive.answer([each("Robin(DCU)", "intihar")]) == Answer {}
+}
+
+test "a Turkish dotless i has no capital, and words that are run together are another name" {
+  expect plain.with_tags(["Kayıp"]).excluding("Kayıp", ["KAYIP"]) == :shown
+  expect qualified.excluding("Major Character Death", ["#MajorCharacterDeath"]) == :shown
+  expect qualified.excluding("Suicide", ["tw : suicide"]) == :shown
 }

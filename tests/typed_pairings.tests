@@ -97,3 +97,12 @@ test "a repeated name is ignored in a declared pairing, and counts in an undecla
   expect lookalikes.excluding("Harry/Ron", ["Harry/Ron/Harry"]) == :shown
   expect lookalikes.excluding("Drarry", ["Harry/Draco/Harry"]) == :hidden
 }
+
+test "a tag isn't split at a comma or inside parentheses, even those of two faces" {
+  expect plain.excluding("Death", [each("Angst, Suicide", "Angst (MCD)", "sad :(/MCD/happy :)")])
+    == :shown
+}
+
+test "one more part makes another pairing, even if it's no character" {
+  expect plain.excluding("Drarry", ["Harry/Draco/Angst"]) == :shown
+}
