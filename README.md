@@ -1,28 +1,29 @@
 # Story Tag Synonyms
-A library for a fan fiction site in Rust. It compiles volunteers' synonyms, broader tags, pairings,
-qualifiers and names that depend on the fictional world. Then it says which standard tags a story's
-freely typed tags imply or mention, by what chain, and what's still ambiguous. The site keeps the
-stories and the index.
+Writers on a fan fiction site tag their stories however they like, and readers need a dependable way
+to avoid certain themes. This library connects the two. Volunteers write rules, such as that "MCD"
+means Major Character Death, which implies Death. The library then works out what each story's tags
+come to, and how to find the stories to hide from a reader who excludes Death.
+
+It's written in Stet for a site in Rust. The site keeps the stories and the search index.
 
 ## Try it
-Build the crate, and run the demo in hosts/rust, which is a tiny site with five stories.
+You need `stet` and `cargo`. Build the library, and go to the small demo site that calls it.
 ```sh
-stet build --lib rust storytags.stet -o dist/rust   # To ship it, write `release` for `build`.
+stet build --lib rust storytags.stet -o dist/rust
 cd hosts/rust
-cargo run -q -- explain Batman robin mcd "fluff (mentioned)" "i'm so sorry"
-cargo run -q -- without "Robin Buckley"
 ```
-```
+Then ask it to explain one story's tags.
+```console
+$ cargo run -q -- explain Batman robin mcd "fluff (mentioned)" "i'm so sorry"
 Batman: "Batman" is Batman
 Death: "mcd" means Major Character Death > implies Death
 Dick Grayson: "robin" in Batman means Dick Grayson
 Major Character Death: "mcd" means Major Character Death
 mentions Fluff: "fluff (mentioned)" qualifies fluff > is Fluff
 unknown: "i'm so sorry"
-The Last Patrol [batman, Robin, mcd, i'm so sorry]
-Night Off [Batman, Robin, Fluff]
 ```
-`--allow-mentions` before an excluded tag shows the stories that only mention that one tag.
+The demo has five stories, and `without` lists those that are left once a reader excludes some tags.
+With `--allow-mentions` before a tag, the reader also sees the stories that only mention that one.
 ```console
 $ cargo run -q -- without Death Fluff
 Gotham, Indiana [Batman, Stranger Things, Robin]
@@ -32,11 +33,16 @@ The Empty Chair [Robin Buckley, MCD (mentioned), i'm so sorry]
 ```
 
 ## Use it
-Add `stet_storytags = { path = "dist/rust" }` to your dependencies.
+Add `stet_storytags = { path = "dist/rust" }` to your dependencies. To ship the library, build it
+with `stet release` in place of `stet build`.
+
+The library gives each story some *terms*, which are strings to file it under in your index. It
+gives each exclusion some terms too, and your site hides any story that shares one.
 ```rust
 use stet_storytags::{exclude, exclude_allowing_mentions, resolve, Kind, Rule, Side, Vocabulary};
 
 fn main() -> Result<(), Box<dyn std::error::Error>> {
+    // Compile the volunteers' rules once. Bad ones are refused with a list of their problems.
     let vocabulary = Vocabulary::compile(&[
         Rule::Tag("Death".into()),
         Rule::Tag("Major Character Death".into()),
@@ -59,67 +65,99 @@ fn main() -> Result<(), Box<dyn std::error::Error>> {
 }
 ```
 
-| Rule | Says |
+## Rules and answers
+A *wording* is any text that a writer or a reader types. A story's *names* are its tags and the
+parts that "/" or "&" joins in them, such as MCD in "OC/MCD". A name is *known* if a rule defines
+it.
+
+| Rule | What it says |
 |-|-|
-| `Tag` | This is a standard tag. Other rules refer only to standard tags, apart from the `name` that they define. |
+| `Tag` | This is a *standard tag*. Answers list only those, and other rules refer only to those. |
 | `Synonym` | "MCD" is another name for Major Character Death. |
 | `Broader` | Major Character Death implies Death. |
-| `Pairing` | This tag pairs these characters and implies each. Writers can type it in any order and by any of their names, with "/" if it's romantic and "&" if it's platonic. |
-| `Meaning` | "Robin" means Dick Grayson in a story that has the tag Batman. |
-| `Qualifier` | Writers put "tw:" before any name, and it's a label. |
+| `Pairing` | Drarry pairs Harry with Draco, and implies each. Writers can type it in any order and by any of their names, with "/" if it's romantic and "&" if it's platonic. Names that are joined with no such rule are an *undeclared* pairing. |
+| `Meaning` | The *ambiguous* name "Robin" means Dick Grayson in a story that has the tag Batman. Batman is that meaning's *world*. The name is *resolved* when a story's worlds leave just one meaning. |
+| `Qualifier` | Writers put this wording before or after any name. It's a *label* such as "tw:", a *variant* such as "Dark!", a *mention* such as "(mentioned)" or a *denial* such as "No". |
 
-`compile` refuses bad rules with a list of their problems. `resolve` returns the `implied` tags with
-their chains, the tags that are only `possible`, those that are only `mentioned` with their chains,
-the `ambiguous` and `unknown` names, and the index `terms`. Threads can share a `Vocabulary`.
-NOTES.md has the finer rules.
+`resolve` sorts a story's standard tags into three lists.
+- The story certainly has the `implied` tags. Each has a *chain* of steps from the writer's own tag.
+- It might have the `possible` tags. They come from a name that's still ambiguous, or from a *guess*
+  at what a wording means, as "Non-Con/Rape" might mean Rape/Non-Con.
+- It only touches on the `mentioned` tags, which have chains too.
 
+It also lists the `ambiguous` and `unknown` names, for volunteers to look at. An exclusion hides a
+story for a tag in any of the three lists. If the reader allows mentions, the third doesn't count.
+
+## What's proved
+Stet has proved these for all rules and stories, whenever the calls return. **Reading a wording is
+only tested,** whether it's a writer's or a reader's. The proofs begin with the names, qualifiers
+and guesses that were found in it, so they don't rule out a story being shown because one was
+missed.
+
+- **An excluded story is hidden.** That's so if any of its names that isn't denied leads to the
+  excluded tag, by synonyms, broader tags, declared pairings or guesses. Each meaning of an
+  ambiguous name counts, unless the story is in another meaning's world and not in this one's.
+  Excluding a name that no rule knows hides a story that has it and doesn't deny it.
+- **No other story is hidden.** It has to have, possibly have or mention a tag that the reader could
+  mean, or else match the reader's words. A pairing of more than eight names can match any other of
+  that size and sign.
+- **Allowing mentions only lets mentions through.** It reports the same tags, and hides just what
+  the ordinary exclusion would without the story's mentioned tags and words. If the reader types a
+  qualifier other than a label, both ways hide the same stories.
+- **The answer is exact.** The three lists have just the tags that follow from the story's names and
+  guesses, and no tag is in two of them. No tag is implied just for a guess, a mention or a denial.
+  The `ambiguous` list has just the names that aren't resolved, denied or guessed, with the meanings
+  that are left.
+- **An ambiguous name is resolved only by other tags,** which put the story in that meaning's world
+  and in no rival's.
+- **Each chain is unbroken,** and begins with one of the writer's tags, byte for byte. Each step is
+  a volunteer's rule, or picks a name out of a joined tag or out of its qualifiers.
+- **The order of a story's tags makes no difference,** and nor do repeats.
+- **A tag that only denies takes nothing away.** Adding one whose names and pairings are all denied
+  changes none of the three lists' tags, and loses no term.
+- **Compiling drops no rule and adds none,** and accepts no pairing of three or more that repeats a
+  name. A whole tag that a rule defines is never split or stripped of a qualifier.
+
+The claims are on the exported functions and in claims/. None relies on a check at run time.
+
+## What's only tested
+- Reading a wording is only tested. That covers which wordings are the same name, where a tag is
+  split, where its qualifiers are and how far they reach, which known names a guess rests on, and
+  which words an undeclared pairing or a qualified wording is matched by. So it's only tested that
+  excluding MCD shows "No MCD", and that a part of a tag is quoted as it was typed.
+- Tests check the list of unknown names, the order of each list, and that nothing is listed twice.
+  They check that a chain is a shortest one, and that a name's world didn't come from that name.
+- Tests check that good rules compile, that bad ones are refused, and that their order is ignored.
+- Tests check the Rust caller, the use of an older index, that the calls return without a panic, and
+  that a long tag isn't copied for each meaning of a name in it. The times below were only measured.
+
+The tests try thousands of random rules and stories against slow models, and large inputs in Rust.
+To run everything, use `stet prove --thorough` and then `stet test --thorough --scripts`.
+
+## Advice for the site
 - **When the rules change, resolve every story again** before you use the new vocabulary for
   exclusions, as `Archive::set_vocabulary` does in the demo.
-- **Volunteers: a plain tag such as "Steve/OC" needs a rule to Steve.** A known name doesn't count
-  as its parts, so without a `Broader` or `Pairing` rule that tag gets past an exclusion of Steve.
-- **Volunteers: only a couple can repeat a member,** as OC and OC do. Nobody can tell whether a
-  repeated name is one person or two, so a pairing of Steve, OC and OC is refused. Make
-  "Steve/OC/OC" a plain tag instead, with `Broader` rules to Steve and OC.
-- **The library sets no limits,** so limit a tag's length on your site. An answer quotes the whole
-  tag for each name in it, so its size can grow with the square of that length. A pairing with eight
-  resolved names has 256 terms, each as long as the pairing. One with eight names such as
-  "Dark!Harry" that are tags themselves has 256 guesses, each with terms of its own.
-- A million rules compile in about 2 seconds. A story of 20 tags then takes about a millisecond,
-  even with names that have 1,000 meanings each, if it's in one of their worlds. If it's in none, a
-  couple of two such names takes 10 to 50 ms, and 500 of those couples take 4 seconds. So limit the
-  number of tags too. A tag with 100,000 qualifiers takes one to three seconds.
+- **Threads can share a `Vocabulary`.** A call on a thread with too small a stack returns an error.
+- **Tell a reader if an exclusion's `tags` is empty,** since then only their wording is hidden.
+- **Limit the length and the number of a story's tags,** since the library doesn't. An answer quotes
+  the whole tag for each name in it, so it can grow with the square of that length. Eight resolved
+  names in a pairing give 256 terms, and eight tags such as "Dark!Harry" in one give 256 guesses
+  with terms of their own.
+- A million rules compile in about 2 seconds, and a story of 20 tags then takes about a millisecond.
+  A couple of two names with 1,000 meanings each takes 10 to 50 ms if the story is in none of their
+  worlds, and 500 of those take 4 seconds. One tag of a megabyte that's full of qualifiers can take
+  as long.
 
-## Allowing mentions
-A reader chooses `exclude` or `exclude_allowing_mentions` for each tag. Both read the wording in the
-same way, report the same `tags`, and use the same index.
-
-| The story's tags | Excluding Death | With mentions allowed |
-|-|-|-|
-| "MCD", "tw: MCD" or "past MCD" | hides it | hides it |
-| "MCD (mentioned)" | hides it | shows it |
-| both "MCD (mentioned)" and "Suicide" | hides it | hides it |
-| "MCD & Angst (mentioned)", where MCD is `possible` | hides it | hides it |
-| "No MCD" | shows it | shows it |
-
-- That goes for pairings too, declared or not, and for unknown names, as in "spiders (mentioned)".
-- **A `possible` tag always hides its story,** even if it comes from a mention. So excluding Dick
-  Grayson still hides "Robin (mentioned)", unless the story's other tags say which Robin it is.
-- If the reader's wording has a qualifier other than a label, both ways hide the same stories.
-
-**To start offering it,** the site has to do these in order, since a mention now has its own terms.
-1. Use this version wherever you call `exclude`, and work out again any exclusion's terms that
-   you've saved. An older version's exclusion misses the mentions in a story that this one filed.
-2. Resolve every story again, and replace its terms in the index. Until then, either way hides a
-   story as an ordinary exclusion did. The exception is a standard tag that begins with "%Term",
-   whose term has changed, so rebuild the index before you switch if you have one.
+If your index is from before mentions had terms of their own, do these in order to offer them.
+1. Use this version wherever you call `exclude`, and work out any saved exclusion's terms again. An
+   older version's exclusion misses the mentions in a story that this one filed.
+2. Resolve every story again. Until then, either way hides a story as an ordinary exclusion did. If
+   a standard tag begins with "%Term", its term has changed, so rebuild the index before you switch.
 3. Keep each reader's choice with each tag that they exclude, as `Excluded` does in the demo.
 
-## Choosing a qualifier's kind
-A qualifier is declared once, with its wording, its side and its kind, and then works for every name.
-```rust
-Rule::Qualifier { wording: "tw:".into(), side: Side::Before, kind: Kind::Label }
-```
-Think of a story that has it on the name X, and take the first row that's always true.
+## Advice for volunteers
+To choose a qualifier's kind, think of a story that has it on the name X, and take the first row
+that's always true.
 
 | The story | Kind | Such as | X is | Excluding X |
 |-|-|-|-|-|
@@ -130,157 +168,80 @@ Think of a story that has it on the name X, and take the first row that's always
 
 - **A wrong denial shows readers what they excluded.** If in doubt, as with "Almost no", choose a
   mention.
-- **Label or variant?** Ask what a reader who excludes the whole wording wants. Excluding "tw: death"
-  excludes Death, but excluding "Dark!Harry" doesn't exclude Harry.
+- **To choose between a label and a variant,** ask what a reader who excludes the whole wording
+  wants. Excluding "tw: death" excludes Death, but excluding "Dark!Harry" doesn't exclude Harry.
 - **A known name is never cut.** If "No Powers" is a theme of its own, make it a tag or a synonym.
   But a synonym such as "Implied/Referenced Suicide" goes on implying its tag until you remove it.
-  And with a tag Referenced Suicide, that wording implies it, as well as mentioning Suicide.
+- **A known name means only what you say.** It doesn't count as its parts, and it's no guess at
+  another. So a tag "Steve/OC" needs a rule to Steve, a tag "Rape/Graphic Non-Con" needs one to
+  Rape/Non-Con, and a tag "Dark!Harry/Draco" needs one to Drarry.
+- **Declare a couple's tag as a pairing too.** Excluding "Ron Weasley/OC" hides "Ron/OC" and
+  "OC/Ron". Once it's a plain tag, it shows both, and hides "OC/Ron Weasley". As a pairing it hides
+  them again. A plain tag only escapes this if its parts are standard tags in alphabetical order.
+- **Don't make a tag of a name with a mention on it.** Excluding Drarry hides
+  "Harry (mentioned)/Draco", but shows it once "Harry (mentioned)" is a tag.
+- **Only a couple can repeat a member,** since nobody can tell whether a repeated name is one person
+  or two. A pairing of Steve, OC and OC is refused, so make "Steve/OC/OC" a plain tag, with
+  `Broader` rules to Steve and OC.
 
-Their limits:
-- A qualifier has to be on its own side of a name, and can't meet it or another between two letters
-  or digits. So "MCD past" and "pastMCD" are unknown, as is such a tag in a script with no spaces.
-- A denial with more than labels, as in "No Graphic Violence", only makes its name `possible`.
-- Nobody can tell how far a mention or a denial reaches among joined names. It covers its own name.
-  At the very start or end of a typed pairing it covers that too, and all of its names if they can
-  mean a declared one. So "No Harry/Draco" gives nothing.
-- Other names beyond it are only `possible`, unless they have a mention or a denial of their own. So
-  "No Angst & MCD" is hidden by excluding Death, and "No Angst & No MCD" isn't. Any other pairing
-  with such a name is only `possible` too, as in "Harry (mentioned)/Draco".
-- A mention settles no name. In "Steve/Eddie (mentioned)", Eddie doesn't tell us which Steve it is.
-- Nor does it hold one up. Where Ronance pairs Robin Buckley with Nancy, excluding it hides
-  ["Batman", "Robin/Nancy"], since Nancy's world leaves Robin ambiguous. But it shows
-  ["Batman", "Robin/Nancy (mentioned)"], where Robin is resolved as Dick Grayson.
-- A qualifier in the middle of a known name leaves that name only `possible`. It has to be beside a
-  sign or another qualifier, as in "Hurt/#Comfort", and not between two plain words.
-- A known name is no guess at another. If you make "Rape/Graphic Non-Con" or "Dark!Harry/Draco" a
-  tag, give it a rule to Rape/Non-Con or Drarry.
-- A reader who types more than labels excludes no standard tag, and just that wording. Excluding
-  "Dark!Harry" hides "#Dark!Harry" and "Dark!Harry/Draco", but shows "Dark!Harry Potter",
-  "past Dark!Harry" and "Dark!Harry (mentioned)". To do better, make "Dark!Harry" a tag.
+## Limits
+In most of these cases a reader sees a story that they meant to exclude, and a synonym often mends
+it. NOTES.md has the finer rules behind them.
 
-## How far an exclusion reaches
-A story is also hidden for these wordings. The last four are *guesses*: what they might mean is
-`possible`, and is never implied for that reason.
+**Spelling and splitting**
+- Case and extra spaces are ignored, so "robin  (dcu)" is Robin (DCU). But "Robin(DCU)" isn't, and
+  "#MajorCharacterDeath" and "tw : suicide" are unknown too. Turkish capitals aren't matched, so
+  "intihar" isn't İntihar, and "KAYIP" isn't Kayıp.
+- No name is found in a sentence, after a comma or inside parentheses. So excluding Death shows
+  "Angst, Suicide", "Angst (MCD)" and "sad :(/MCD/happy :)", whose two faces make a pair.
+- A qualifier has to be on its own side, and can't meet a name or another qualifier between two
+  letters or digits. So "MCD past" and "pastMCD" are unknown, as is such a tag in a script with no
+  spaces.
 
-- **An undeclared pairing with resolved names.** In Stranger Things, "Steve/Eddie" is hidden by
-  excluding "Steve Harrington/Eddie". A name that's still ambiguous, or that the reader types,
-  matches only the same name. As one item of a list, a couple matches only by its own wording, so
-  excluding "Steve Harrington/Eddie & Robin" shows "Steve/Eddie & Robin". With more than eight
-  resolved names, a story can be hidden too often. That's by design, and NOTES.md has the rule.
-- **Another order.** "Non-Con/Rape" might mean Rape/Non-Con. The tag, or a part of it, needs just
-  the same parts and sign. So it isn't found with a synonym for a part, in "Non-Con & Rape", or in
-  "Non-Con/Rape/Angst".
-- **A pairing's short name.** "H/D/Angst" might mean the pairing whose synonym is "H/D". It isn't
-  found in another order, as in "D/H/Angst", inside parentheses or a known name, or if its parts can
-  mean the members, as in "Harry/Draco/Ron". If the name is ambiguous, only its pairings count. A
-  reader who excludes "H/D/Angst" doesn't exclude the pairing.
-- **An overlap.** With a plain tag "Steve/OC", "Steve/OC/Bucky" might mean a declared trio. It's cut
-  at every "/" or at every "&", so a second known name with that sign, such as "Y/N", is cut too and
-  the pairing is missed. If it gives no declared pairing, excluding Steve still shows the story.
-- **A variant that's a tag itself.** With a tag Dark!Harry, "Dark!Harry/Draco" might mean
-  "Harry/Draco", declared or not. A tag that merely implies Harry doesn't do that. With several such
-  names, each mix is a guess. Beyond 256 mixes, only the declared pairings and the barest mix are.
+**Pairings**
+- One more part makes another pairing, so excluding Drarry shows "Harry/Draco/Angst".
+- A repeated name is ignored only in a declared pairing. Excluding Drarry hides "Harry/Draco/Harry",
+  but excluding the undeclared "Harry/Ron" shows "Harry/Ron/Harry", though it hides "Ron/Harry".
+- In an undeclared pairing, a name that's still ambiguous or that the reader types matches only the
+  same name. So excluding "Steve/Eddie" shows "Steve Harrington/Eddie", and so does the reverse in a
+  story with no world. With more than eight resolved names, a story can be hidden too often.
+- As one item of an undeclared list, a couple matches only by the same names in the same order. So
+  excluding "Steve Harrington/Eddie & Robin" shows "Steve/Eddie & Robin".
 
-In a story, a guess survives labels, variants and mentions, even if the known name has a qualifier's
-words in it. So "Graphic Non-Con/Rape" might mean Rape/Non-Con, though "Non-" is a denial.
+**Guesses**
+- Another order needs just the same parts and sign, with no synonyms. So Rape/Non-Con isn't found in
+  "Non-Con & Rape" or "Non-Con/Rape/Angst".
+- "H/D/Angst" might mean the pairing whose synonym is "H/D", but "D/H/Angst" doesn't. If such a name
+  is ambiguous, only its pairings count. So once "H/C" can mean a pairing in any world, "H/C/Angst"
+  no longer means Hurt/Comfort in another.
+- With a plain tag "Steve/OC", "Steve/OC/Bucky" might mean a declared trio. If there's none, or a
+  second known name such as "Y/N" is cut up on the way, excluding Steve shows the story.
+- With a tag Dark!Harry, "Dark!Harry/Draco" might mean "Harry/Draco". Each such name doubles the
+  mixes, and beyond 256 only the declared pairings and the barest mix are guesses.
+- "Hurt/#Comfort" might mean Hurt/Comfort, but a qualifier between two plain words isn't in a name's
+  middle. So "Implied Graphic Character Death" is unknown.
 
-A reader's wording is only guessed at as a whole, so "Non-Con/Rape & Angst" doesn't exclude
-Rape/Non-Con. Nor does "Non-Con/Rape" once "Non-" is a denial, and "Dark!Harry/Draco" doesn't
-exclude Drarry.
+**Mentions and denials**
+- Nobody can tell how far one reaches among joined names, so those beyond it are only possible.
+  Excluding Death hides "No Angst & MCD".
+- A possible tag always hides its story, even if mentions are allowed. So excluding Dick Grayson
+  hides "Robin (mentioned)" in a story with no world, and excluding Drarry hides "D/H (mentioned)".
+  Excluding "Alcohol" hides "Implied/Referenced Drugs/Alcohol", though excluding "Drugs" shows it.
+- A denial covers a declared pairing even by a meaning that the story rules out. Where Ronance pairs
+  Robin Buckley with Nancy, excluding Nancy shows a Batman story with "No Robin/Nancy".
+- A mention brings in no world. Excluding Ronance hides a Batman story with "Robin/Nancy", since
+  Nancy's world leaves Robin ambiguous. It shows one with "Robin/Nancy (mentioned)".
 
-## What's proved
-These hold for all rules and stories, whenever the calls return. A story's *names* are its tags and
-the parts that they're split into, such as MCD in "OC/MCD". A *typed pairing* is a name that's split
-into two or more. Each name is *stated*, mentioned, guessed or denied. A story is *hidden* if it
-shares a term with the exclusion.
+**A reader's wording**
+- With a qualifier other than a label, it excludes no standard tag, and just those words. Excluding
+  "Dark!Harry" hides "#Dark!Harry" and "Dark!Harry/Draco". It shows "Dark!Harry Potter",
+  "Dark! Harry", "past Dark!Harry" and "Dark!Harry (mentioned)", so it's better to make it a tag.
+  Likewise, excluding "past Draco/Harry" shows "past Harry/Draco".
+- A reader's own word can pass for a qualifier. Once "Non-" is a denial, excluding "Non-Con/Rape"
+  reports no tag. It hides that wording, but shows "Rape/Non-Con" and its synonyms.
+- It's only guessed at as a whole. So "Non-Con/Rape & Angst" doesn't exclude Rape/Non-Con, and
+  neither "H/D/Angst" nor "Dark!Harry/Draco" excludes Drarry.
 
-**Reading a wording is only tested,** whether it's a writer's or a reader's. The proofs begin with
-what was found in it, so they don't rule out a story being shown because something was missed.
-Reading means:
-- deciding which wordings are the same name, and where a tag is split
-- finding the qualifiers, the names that they leave, and which are mentioned, guessed or denied
-- finding the known names and pairings that a guess rests on, such as Rape/Non-Con for
-  "Non-Con/Rape", or "Harry/Draco" for "Dark!Harry/Draco"
-- working out the words that a qualified wording or an undeclared pairing is matched by
-
-Two things about it are proved. A whole tag that a rule defines is never split or stripped of a
-qualifier. And in a tag where no qualifier is found, even inside a known name, every name is stated.
-
-**Ordinary exclusions**
-- A story is hidden if one of its names that isn't denied leads to the excluded tag, through the
-  volunteers' synonyms, broader tags and pairings' members.
-- That includes a declared pairing that's typed in any order and by any of its members' names, and
-  each guess that's found.
-- It includes each meaning of an ambiguous name, unless the story is in another meaning's world and
-  not in this one's.
-- The reader can also type an ambiguous name, a pairing, or a wording that's guessed at.
-- Excluding some words hides a story that has them as a name and doesn't deny it, even if no rule
-  knows them.
-- Nothing else hides a story. It must have, possibly have or mention a tag that the reader could
-  mean, or else match the reader's words. Those are matched with its names that aren't denied, its
-  wordings with their qualifiers, and its typed or guessed pairings with resolved names as their
-  meanings. A pairing of more than eight names can also match any other of that size and sign.
-- Filing mentions under their own terms changes none of this, however a standard tag is spelled.
-
-**With mentions allowed**
-- The same standard tags are reported, and no story is hidden that the ordinary exclusion shows.
-- A story is hidden if a tag that it has or might have leads to the excluded one, whatever else it
-  mentions.
-- If a qualifier other than a label is found in the reader's wording, both ways hide the same
-  stories.
-- Otherwise a story is hidden exactly as by the ordinary exclusion, but with its `mentioned` list
-  and the words of its mentioned names and pairings left out.
-
-**Answers**
-- The `implied`, `possible` and `mentioned` tags are exactly those that follow from the names and
-  guesses that were found, and no tag is in two of those lists. A guess adds only `possible` tags.
-- The `ambiguous` list has exactly the stated or mentioned names that aren't resolved, each with the
-  meanings that are left.
-- Every implied tag follows from stated names alone, so none is there just for a mention or a denial.
-- Adding a tag whose names are all denied changes none of the three lists' tags, and loses no term.
-  That needs any typed pairing in it to be denied too. It's only tested that the terms it adds are
-  just for its own wording, so that "No MCD" isn't hidden by excluding MCD.
-- When a stated name is resolved, the story with that name struck out is still in the meaning's
-  world, and in no world where the name means something else. When a chain resolves a mentioned one,
-  the story's implied tags have the meaning's world, and no rival's.
-- Guesses aside, a typed pairing gives a declared one exactly when the sign is the same, and its
-  names, as the story leaves their meanings, can be all of the members and nobody else.
-- Each implied or mentioned tag has an unbroken chain that begins with one of the author's tags.
-  Each step is a volunteer's rule, or picks a name out of a joined tag or out of its qualifiers.
-- Where an answer quotes a whole tag, it's the author's, byte for byte.
-- The order of a story's tags, and any repeats, make no difference to the answer.
-
-**Rules**
-- A vocabulary that compiles has every rule's tag, synonym, meaning, broader tag, pairing or
-  qualifier, and none that no rule gives.
-- None of its pairings of three or more lists the same name twice.
-
-The claims are on the four exported functions, and in claims/. None of them relies on a check at
-run time.
-
-## What's only tested
-- The functions in wording.stet, which the claims share with the code. They decide which wordings
-  are the same name, where a tag is cut into parts, and which undeclared pairings are the same. So
-  it's only tested that a part is quoted as it was typed, and that a known name with a sign in it,
-  such as "Y/N", is kept whole in a longer tag. They also find a known name in another order or cut
-  up by a longer tag, and list the mixes of resolved names and their meanings. So it's only tested
-  that each such mix hides the story.
-- Reading a tag that has qualifiers, in drafts.stet and what it calls, which the claims take as
-  given. That's where the qualifiers are, which names they leave, how far a mention or a denial
-  reaches, which known names and pairings they might disguise, what's left of a reader's wording
-  without its labels, and whether it has any others.
-- That an index from before mentions were filed apart still works.
-- That compiling indexes each known name with a sign for those functions, and which are pairings.
-- That the calls return, and don't panic.
-- The list of unknown names, the order of each list, and that nothing is listed twice.
-- That a chain is a shortest one in the sense of NOTES.md, and that the world it names didn't itself
-  come from that name.
-- That good rules compile, bad ones are refused, and their order is ignored.
-- That a long tag isn't copied for each meaning of a name in it.
-- The Rust caller. The times above were only measured.
-
-tests/model.tests compares thousands of small archives with a slow model. tests/guesses.tests does
-that for guesses, tests/stances.tests for qualifiers and allowed mentions, and tests/refusals.tests
-for bad rules. tests/jumbles.tests tries qualifiers and names that overlap, and
-tests/disguises.tests known names that have a qualifier's words. test/hosts.sh runs the Rust tests,
-which include the large inputs.
+**The demo**
+- Its `explain` doesn't list the possible tags. So it prints nothing for "No Dark!MCD", though
+  excluding Death hides that story.

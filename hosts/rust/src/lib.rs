@@ -4,6 +4,11 @@ use std::collections::{BTreeSet, HashMap};
 use stet_storytags::{exclude, exclude_allowing_mentions, resolve, stet::CallError};
 use stet_storytags::{Bond, Kind, Rule, Side, Vocabulary};
 
+/// Has `cargo test` run the example in README.md.
+#[cfg(doctest)]
+#[doc = include_str!("../../../README.md")]
+struct Readme;
+
 pub struct Story {
     pub title: String,
     pub tags: Vec<String>,
