@@ -1,8 +1,8 @@
 // Finds the pairings that a typed one might be, if a known name in it is a variant of another.
 
 import ./rules { Bond }
-import ./senses { meanings_of }
 import ./scans { Scan, Span }
+import ./senses { meanings_of }
 import ./vocabulary { Vocabulary }
 import ./wording { key_of, split_at }
 

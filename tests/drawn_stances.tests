@@ -167,13 +167,18 @@ fn Case.remaining(self, name: Str, worlds: Worlds) -> Set<Text> {
   }
 }
 
-data Answer { implied: Set<Text>, possible: Set<Text>, mentioned: Set<Text>, ambiguous: Set<Text> }
+data Expected {
+  implied: Set<Text>,
+  possible: Set<Text>,
+  mentioned: Set<Text>,
+  ambiguous: Set<Text>,
+}
 
 fn having(said: [Said], status: Status) -> List<Join> {
   said.filter(each => each.status == status).map(each => each.join)
 }
 
-fn Trial.model(self) -> Answer {
+fn Trial.model(self) -> Expected {
   (case, said) = (@case, @said())
   (stated, mentions) = (having(said, :stated), having(said, :mentioned))
   suggested = case.grown(stated, (name, found) => case.senses(name, found))
@@ -193,7 +198,7 @@ fn Trial.model(self) -> Answer {
 
   possible = case.implied_by(maybe).difference(implied)
   mentioned = case.implied_by(touched).difference(implied).difference(possible)
-  Answer { implied, possible, mentioned, ambiguous }
+  Expected { implied, possible, mentioned, ambiguous }
 }
 
 const trial_count = 4000
@@ -204,7 +209,7 @@ test "qualified stories agree with the model, and are hidden for just the tags t
     trial = draw_trial(seed)
     vocabulary = Vocabulary.compile(trial.case.rules + qualifier_rules())
     resolution = resolve(vocabulary, trial.wordings())
-    Answer { implied, possible, mentioned, ambiguous } = trial.model()
+    Expected { implied, possible, mentioned, ambiguous } = trial.model()
     expect resolution.implied.map(each => each.tag) == implied.keys().sorted()
     expect resolution.possible == possible.keys().sorted()
     expect resolution.mentioned.map(each => each.tag) == mentioned.keys().sorted()
@@ -271,7 +276,7 @@ test "a qualified name with signs in it does just what a plain name would" {
     })
 
     resolution = resolve(vocabulary, wordings)
-    Answer { implied, possible, mentioned, .. } = trial.model()
+    Expected { implied, possible, mentioned, .. } = trial.model()
     expect [
       resolution.implied.map(each => each.tag),
       resolution.possible,
